@@ -1,0 +1,35 @@
+# Notes
+
+## Open questions about the spec
+- **Who is an organizer?** Whoever sets up an album organizes that album, and anyone who is signed in may set one up. One server can then hold a class, an office and a family.
+- **What is "the whole group"?** It's taken to be everyone who has joined that album, including the two who are swapping.
+- **Does the preference for rare stickers apply to what you give, too?** Yes. Whichever side has a choice hands over its hardest-to-find spares, so both collectors are shown the same swap. Among equally rare stickers, the lowest number goes first.
+- **Does proposing a swap reserve its stickers?** No, since the spec refuses an acceptance after an album has changed. One spare can be offered to several people, and the first to accept gets it.
+
+## Rules that must always hold
+### Swaps
+1. A swap has the same number of stickers on each side, and at least one.
+2. A swap never takes anyone's last copy, and never brings them a sticker that they already have.
+3. The swap that's built for two collectors is the largest that they could make.
+4. No sticker is left out of it while one with more spares in the group goes in on the same side.
+5. Only the collector who was asked can accept or decline a swap, and only the one who asked can withdraw it. Nobody proposes in someone else's name.
+6. What a swap lists never changes once it's proposed, and a swap that has ended stays ended. So none is carried out twice.
+7. Accepting updates both albums together, by exactly the stickers that are listed.
+8. If a listed sticker is no longer spare or no longer needed, acceptance is refused and nothing moves.
+
+### Albums
+9. Your counts change only when you change them, or by a swap that you proposed or accepted.
+10. Nobody holds a sticker whose number isn't in the album.
+11. Only an album's organizer can change it, delete it, or remove someone else from it.
+
+### Who sees what
+| Who | May see | May do |
+|-|-|-|
+| A visitor | The sign-in page | Create an account |
+| Anyone signed in | The title, size and organizer of an album whose invitation link they have, and how many have joined | Set up an album, or join one by its link |
+| A collector | The names and stickers of everyone in their album, and their own swaps. Never other people's swaps, messages or email addresses | Enter their own stickers, propose and answer swaps, and leave |
+| The organizer | The same, and the invitation link | The same, except leave. They also edit the album, replace its link, remove a collector, hand the album over and delete it |
+| Site staff and admins | Every account's name and email address, but no album that they haven't joined | Invite and disable accounts. Admins give out those two roles |
+
+## Other rules that a user would notice
+- An album has 1 to 2,000 stickers, numbered from 1. A collector can record up to 99 copies of each.
