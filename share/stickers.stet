@@ -1,4 +1,18 @@
-// Sticker numbers, which both the server and the page work with.
+// Stickers, and one collector's collection of them. The server and the page both work with these.
 
 // The largest printed albums have about a thousand stickers.
 pub const max_sticker = 2_000
+pub const max_copies = 99
+
+pub type Sticker = Int where 1 <= it <= max_sticker
+pub type Copies = Int where 0 <= it <= max_copies
+
+// How many copies someone has of each sticker. One that isn't listed has none.
+pub data Collection { copies: Map<Sticker, Copies> = Map() }
+
+pub fn Collection.count(self, sticker: Sticker) -> Copies { @copies.get(sticker) else 0 }
+
+pub fn Collection.needs(self, sticker: Sticker) -> Bool { @count(sticker) == 0 }
+
+// The first copy goes in the album, so only the others are spare.
+pub fn Collection.can_spare(self, sticker: Sticker) -> Bool { @count(sticker) >= 2 }
