@@ -16,3 +16,15 @@ pub fn Collection.needs(self, sticker: Sticker) -> Bool { @count(sticker) == 0 }
 
 // The first copy goes in the album, so only the others are spare.
 pub fn Collection.can_spare(self, sticker: Sticker) -> Bool { @count(sticker) >= 2 }
+
+pub fn Collection.spares_of(self, sticker: Sticker) -> Copies { max(0, @count(sticker) - 1) }
+
+// The stickers that this collector can spare and the other needs, in no particular order.
+pub fn Collection.spares_for(self, other: Collection) -> List<Sticker> {
+  claim every sticker: Sticker {
+    result.has(sticker) == (@count(sticker) > 1 and other.count(sticker) == 0)
+  }
+  claim result.all_distinct(sticker => sticker)
+
+  @copies.keys().filter(sticker => @can_spare(sticker) and other.needs(sticker))
+}

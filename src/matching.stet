@@ -1,0 +1,96 @@
+// Building the largest even trade between two collectors, from the hardest stickers to find.
+import ../share/stickers { Collection, Sticker }
+import ./trade { Trade }
+
+// How many spares a whole group has of each sticker.
+pub type Supply { spares: Map<Sticker, Int> }
+
+pub fn Supply.new(group: [Collection]) -> Supply {
+  // Every copy after a collector's first is counted.
+  claim every sticker: Sticker {
+    result.spares_of(sticker) == group.sum(collection => max(0, collection.count(sticker) - 1))
+  }
+
+  var spares = Map<Sticker, Int>()
+  for collection in group {
+    for sticker, copies in collection.copies {
+      if copies > 1 { spares[sticker] = (spares.get(sticker) else 0) + copies - 1 }
+    }
+  }
+
+  Supply { spares }
+}
+
+pub fn Supply.spares_of(self, sticker: Sticker) -> Int { @spares.get(sticker) else 0 }
+
+// Returns the trade as the owner of `mine` sees it. It's empty if either has nothing for the other.
+pub fn best_trade(mine: Collection, theirs: Collection, supply: Supply) -> Trade {
+  claim result.is_possible(mine, theirs)
+
+  // One of them gives everything that the other could use, so no even trade is larger.
+  claim is_everything(result.gives, mine, theirs) or is_everything(result.gets, theirs, mine)
+
+  claim has_the_rarest(result.gives, mine, theirs, supply)
+  claim has_the_rarest(result.gets, theirs, mine, supply)
+
+  (could_give, could_get) = (mine.spares_for(theirs), theirs.spares_for(mine))
+  size = min(could_give.size, could_get.size)
+  Trade { gives: supply.rarest(could_give, size), gets: supply.rarest(could_get, size) }
+}
+
+fn Supply.rarest(self, stickers: [Sticker], count: Size) -> Set<Sticker> {
+  proved require count <= stickers.size and stickers.all_distinct(sticker => sticker)
+  claim result.size == count and every chosen in result { stickers.has(chosen) }
+  claim every left_out in stickers {
+    result.has(left_out) or every chosen in result { @spares_of(chosen) <= @spares_of(left_out) }
+  }
+
+  Set.of(@rarest_first(stickers)[..count])
+}
+
+// A tie goes to the lower number, so that both collectors are shown the same trade.
+pub fn Supply.rarest_first(self, stickers: [Sticker]) -> List<Sticker> {
+  stickers.sorted_by(sticker => (@spares_of(sticker), sticker))
+}
+
+// ## What the claims mean
+
+spec fn could_pass(sticker: Sticker, giver: Collection, taker: Collection) -> Bool {
+  giver.count(sticker) > 1 and taker.count(sticker) == 0
+}
+
+spec fn is_everything(side: Set<Sticker>, giver: Collection, taker: Collection) -> Bool {
+  every sticker: Sticker {
+    if could_pass(sticker, giver, taker) { side.has(sticker) }
+  }
+}
+
+spec fn has_the_rarest(
+  side: Set<Sticker>,
+  giver: Collection,
+  taker: Collection,
+  supply: Supply,
+) -> Bool {
+  every left_out: Sticker {
+    if could_pass(left_out, giver, taker) and not side.has(left_out) {
+      every chosen in side { supply.spares_of(chosen) <= supply.spares_of(left_out) }
+    }
+  }
+}
+
+pub proof fn no_trade_is_larger(
+  other: Trade,
+  mine: Collection,
+  theirs: Collection,
+  supply: Supply,
+) {
+  require other.is_possible(mine, theirs)
+  claim other.gives.size <= best_trade(mine, theirs, supply).gives.size
+
+  best = best_trade(mine, theirs, supply)
+  if is_everything(best.gives, mine, theirs) {
+    pigeonhole(other.gives.keys(), sticker => sticker, best.gives.keys())
+  } else {
+    pigeonhole(other.gets.keys(), sticker => sticker, best.gets.keys())
+  }
+}
