@@ -24,7 +24,23 @@ pub fn Collection.spares_for(self, other: Collection) -> List<Sticker> {
   claim every sticker: Sticker {
     result.has(sticker) == (@count(sticker) > 1 and other.count(sticker) == 0)
   }
+
   claim result.all_distinct(sticker => sticker)
 
   @copies.keys().filter(sticker => @can_spare(sticker) and other.needs(sticker))
 }
+
+// `got` and `needed` count different stickers, and `spares` counts copies.
+pub data Progress { got: Int, needed: Int, spares: Int }
+
+pub fn Collection.progress(self, album_size: Int) -> Progress {
+  got = @copies.count((_, copies) => copies > 0)
+  Progress {
+    got,
+    needed: album_size - got,
+    spares: @copies.values().sum(copies => Int(copies)) - got,
+  }
+}
+
+// This rounds down, so that only a full album says 100.
+pub fn Progress.percent(self) -> Int { @got * 100 / (@got + @needed) }

@@ -1,10 +1,12 @@
 // What the server saves, and the rules that it follows. Rows are held in memory, and each change is
 // synced to a log on disk before the reply is sent.
 import server/members
+import server/private_rows { Private }
 import server/saved_state
 import server/store
-import ../share/stickers { max_sticker }
+import ../share/stickers { Collection, max_sticker }
 import ./roles { Role }
+import ./rules
 
 // A form shows the message that follows each `where`.
 pub type UserName = Text
@@ -17,15 +19,43 @@ pub type Note = Text where it.char_count() <= 300, "Keep it to 300 characters."
 pub type AlbumSize = Int where 1 <= it <= max_sticker, "An album can have 1 to 2,000 stickers."
 
 // `note` is the organizer's word to the group, such as where they meet.
-pub data Album { title: Title, size: AlbumSize, note: Note, organizer_id: Text }
+pub data Album { title: Title, size: AlbumSize, note: Note, organizer_id: Text, invite_code: Text }
+
+pub data AlbumIndexes { invite_code: store.Index<Text> }
+
+pub AlbumIndexes is store.Indexes<Text, Album> {
+  fn add_keys(edit self, _id: Text, album: Album) { @invite_code.add_unique(album.invite_code) }
+}
+
+pub data CollectionIndexes { collector: store.Index<Text> }
+
+pub CollectionIndexes is store.Indexes<(Text, Text), Private<Collection>> {
+  fn add_keys(edit self, key: (Text, Text), _stored: Private<Collection>) { @collector.add(key.1) }
+}
 
 pub type State {
   // By user id. Show these to others, and not email addresses.
   pub names: store.Table<Text, UserName> = store.Table(),
-  pub albums: store.Table<Text, Album> = store.Table(),  // by id
+  pub albums: store.Table<Text, Album, store.InMemory, AlbumIndexes> = store.Table(),  // by id
+
+  // By album and collector. Someone is in an album for as long as they have a row here.
+  pub collections: store.Table<(
+    Text,
+    Text,
+  ), Private<Collection>, store.InMemory, CollectionIndexes> = store.Table(),
 }
 
 pub State is store.Tables
+
+// A private row is owned by its album, so only that album's collectors can read it.
+pub fn State.put_collection(
+  edit self,
+  album_id: Str,
+  collector_id: Str,
+  take collection: Collection,
+) {
+  @collections.put((album_id, collector_id), Private(album_id, collection))
+}
 
 pub const database = saved_state.Database<State>.new()
 
@@ -45,10 +75,10 @@ pub State is saved_state.Stored {
   staff_role = Role.staff.rank()  // The lowest rank for an export that takes `Staff`.
 
   // This runs after every change, whichever mutation, job or sign-up made it. If a rule is broken,
-  // nothing is saved. state.tests breaks each one on purpose.
+  // nothing is saved. rules.tests breaks each one on purpose.
   fn rules(before: State, after: State, edit tx: saved_state.Tx) {
-    // A new table won't compile until it's listed here. Give it a rule, or write `name: _`.
-    State { names, albums } = after
+    // A new table won't compile until it's listed here. rules.stet has the others' rules.
+    State { names, albums: _, collections: _ } = after
 
     only_own_name = names.all_changes(before.names, (member_id, _, _) => member_id == tx.user_id)
     tx.guard_rule(
@@ -56,12 +86,25 @@ pub State is saved_state.Stored {
       only_own_name or tx.role >= Role.staff.rank(),
     )
 
-    by_organizer = albums.all_changes(before.albums, (_, old_album, new_album) => {
-      if old_album is some(album) { return album.organizer_id == tx.user_id }
-      new_album is some(album) and album.organizer_id == tx.user_id
-    })
+    kept_albums = tx.keeps_rule(
+      "only its organizer changes an album",
+      rules.only_organizers_change_albums(before, after, tx.user_id),
+    )
+    proved require kept_albums
 
-    kept_by_organizer = tx.keeps_rule("only its organizer changes an album", by_organizer)
-    proved require kept_by_organizer
+    kept_collections = tx.keeps_rule(
+      "a collection only changes with its owner's consent",
+      rules.only_owners_change_collections(before, after, tx.user_id),
+    )
+    proved require kept_collections
+  }
+
+  // These are tested after every change too, and on all the rows when a new release starts.
+  fn invariants(before: State, after: State, edit checks: saved_state.Checks) {
+    checks.guard_rule("a collection is in an album", rules.collections_have_albums(before, after))
+    checks.guard_rule(
+      "an organizer is one of the album's collectors",
+      rules.organizers_are_collectors(before, after),
+    )
   }
 }

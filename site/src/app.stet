@@ -5,9 +5,11 @@ import site
 import ./layout { Layout }
 import ./account_screen
 import ./home_screen
+import ./join_screen
 import ./people_screen
 import ./reset_screens
 import ./sign_in { SignInForm }
+import ./stickers_screen
 
 // The page's settings, which an ordinary app leaves as they are.
 const config = site.Config {}
@@ -17,9 +19,13 @@ const config = site.Config {}
 view ErrorPage(error: CallError) at else in Layout {
   // If a session has just ended, the layout is already offering a sign-in.
   if error.kind is :signed_out and not Server.session_ended {
-    <SignInForm/>
+    <main class="flow"><SignInForm/></main>
   } else {
-    <h1>{error.message}</h1>
-    <a href="/">"Go to your albums"</a>
+    <main class="flow narrow">
+      <div class="empty">
+        <h1>{error.message}</h1>
+        <a class="button" href="/">"Go to your albums"</a>
+      </div>
+    </main>
   }
 }

@@ -1,0 +1,30 @@
+// A collector's own stickers.
+import ../../share/stickers { Progress }
+import ../../src/albums
+import ./album_layout { AlbumLayout }
+import ./album_parts { ProgressBar }
+
+view StickersScreen(album_id: Text) at "/albums/{album_id}" in AlbumLayout {
+  live album = await Server.albums.summary(album_id)
+
+  <title>"My stickers"</title>
+  <Scoreboard progress={@album.progress}/>
+}
+
+view Scoreboard(progress: Progress) {
+  <div class="card stack scoreboard">
+    <h2>
+      if progress.needed == 0 {
+        "Your album is complete!"
+      } else {
+        "{progress.percent()}% complete"
+      }
+    </h2>
+    <ProgressBar progress={progress}/>
+    <dl>
+      <div><dt>"Got"</dt><dd>"{progress.got}"</dd></div>
+      <div><dt>"Need"</dt><dd>"{progress.needed}"</dd></div>
+      <div><dt>"Spares"</dt><dd>"{progress.spares}"</dd></div>
+    </dl>
+  </div>
+}

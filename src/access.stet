@@ -1,0 +1,58 @@
+// Who may see and do what. Queries and mutations get their rows from here, and don't test the user
+// themselves.
+import calls
+import server/backend { User }
+import server/private_rows { Reader }
+import ../share/stickers { Collection }
+import ./state { Album, State }
+
+// One of an album's collectors, with the right to read that album's private rows. Only this module
+// can make one.
+pub check Viewer {
+  reader: Reader,
+  pub readonly id: Text,
+  pub readonly album_id: Text,
+  pub readonly album: Album,
+}
+
+const not_in_album = "You aren't in this album, or it has been deleted."
+
+// An outsider gets the same answer whether or not the album exists.
+pub fn viewer(db: State, user: User, album_id: Str) -> Viewer {
+  claim succeeds == (db.albums.has(album_id) and db.collections.has((album_id, user.id)))
+  claim if succeeds { result.reader.owner == album_id and result.id == user.id }
+
+  album = db.albums.get(album_id) else fail calls.not_found(not_in_album)
+  if not db.collections.has((album_id, user.id)) { fail calls.not_found(not_in_album) }
+  Viewer { reader: private_rows.read_as(album_id), id: user.id, album_id, album }
+}
+
+pub fn Viewer.is_organizer(self) -> Bool { @album.organizer_id == @id }
+
+// ## Albums
+
+// The newest album comes first.
+pub fn own_album_ids(db: State, user: User) -> List<Text> {
+  db.collections.all_with_key(it => it.collector, user.id).reversed().keys().map(key => key.0)
+}
+
+// Whoever has an album's link may see what it is, and join it. Returns its id too.
+pub fn invited_to(db: State, code: Str) -> (Text, Album) {
+  db.albums.find(it => it.invite_code, code)
+    else fail calls.not_found("This invitation doesn't work. Ask the organizer for a new link.")
+}
+
+pub fn Viewer.invite_code(self) -> Text? {
+  if @is_organizer() { @album.invite_code } else { none }
+}
+
+// ## Collections
+
+pub fn Viewer.collection_of(self, db: State, collector_id: Str) -> Collection {
+  stored = db.collections.get((@album_id, collector_id))
+    else fail calls.not_found("That collector is no longer in this album.")
+
+  stored.read(@reader) else panic("a collection is saved under the album that owns it")
+}
+
+pub fn Viewer.own_collection(self, db: State) -> Collection { @collection_of(db, @id) }

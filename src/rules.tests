@@ -1,0 +1,65 @@
+// These tests break each rule on purpose. The mutations never do, so nothing else would notice if a
+// rule were weakened or removed.
+import server/saved_state
+import ./roles { Role }
+import ./state { Album, AlbumSize }
+import ./trade { holding }
+
+// Ann organizes the album "cup", and Bo and Cy have joined it.
+fn sample_state() -> State {
+  var db = State {}
+  db.albums.insert("cup", album_of("ann"))
+  db.put_collection("cup", "ann", holding([1, 1, 1]))
+  db.put_collection("cup", "bo", holding([2, 0, 1]))
+  db.put_collection("cup", "cy", holding([0, 3]))
+  db
+}
+
+fn album_of(organizer_id: Str, size: AlbumSize = 4, invite_code: Str = "code") -> Album {
+  Album { title: "Cup", size, note: "", organizer_id, invite_code }
+}
+
+// Returns the name of the rule that `user_id` would break by this edit, or else "allowed".
+fn verdict(user_id: Str, role: Int = 0, make_edit: fn(edit State)) -> Text {
+  before = sample_state()
+  var after = copy before, tx = saved_state.fake_tx(user_id, Moment.epoch(), role)
+  make_edit(edit after)
+  saved_state.run_rules(before, after, edit tx)
+  if tx.broken_rule is some(rule) { "{rule.text()}" } else { "allowed" }
+}
+
+test "only staff can set someone else's name" {
+  expect verdict("ann", db => db.names.put("ann", "Ann")) == "allowed"
+  expect verdict("bo", db => db.names.put("ann", "Ann")) == "only staff can set someone else's name"
+  expect verdict("bo", Role.staff.rank(), db => db.names.put("ann", "Ann")) == "allowed"
+}
+
+test "only its organizer changes an album" {
+  (who, expected) = each(("ann", "allowed"), ("bo", "only its organizer changes an album"))
+  expect verdict(who, db => db.albums.put("cup", album_of("bo"))) == expected
+  expect verdict(who, db => {
+    db.albums.put("new", album_of("ann", invite_code: "another"))
+    db.put_collection("new", "ann", holding([]))
+  }) == expected
+}
+
+test "nobody changes another's collection, though the organizer may remove it" {
+  broken = "a collection only changes with its owner's consent"
+  expect verdict("bo", db => db.put_collection("cup", "bo", holding([9]))) == "allowed"
+  expect verdict(each("ann", "cy"), db => db.put_collection("cup", each("bo", "di"), holding([9])))
+    == broken
+  expect verdict(each("ann", "bo"), db => db.collections.remove(("cup", "bo"))) == "allowed"
+  expect verdict("cy", db => db.collections.remove(("cup", "bo"))) == broken
+}
+
+test "a collection is in an album" {
+  broken = "a collection is in an album"
+  expect verdict("bo", db => db.put_collection("gone", "bo", holding([]))) == broken
+  expect verdict("ann", db => db.albums.remove("cup")) == broken
+}
+
+test "an organizer is one of the album's collectors" {
+  broken = "an organizer is one of the album's collectors"
+  expect verdict("ann", db => db.collections.remove(("cup", "ann"))) == broken
+  expect verdict("ann", db => db.albums.put("cup", album_of("di"))) == broken
+}
