@@ -1,5 +1,5 @@
-import ../share/stickers { Copies }
-import ./trade { holding, trade_of }
+import ../share/stickers { Copies, holding }
+import ./trade { trade_of }
 
 fn best_among(group: [Collection]) -> Trade { best_trade(group[0], group[1], Supply(group)) }
 

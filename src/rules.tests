@@ -1,9 +1,9 @@
 // These tests break each rule on purpose. The mutations never do, so nothing else would notice if a
 // rule were weakened or removed.
 import server/saved_state
+import ../share/stickers { holding }
 import ./roles { Role }
 import ./state { Album, AlbumSize }
-import ./trade { holding }
 
 // Ann organizes the album "cup", and Bo and Cy have joined it.
 fn sample_state() -> State {

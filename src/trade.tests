@@ -1,14 +1,4 @@
-import ../share/stickers { Copies }
-
-// `counts` has the copies of sticker 1, then those of sticker 2, and so on.
-pub fn holding(counts: [Copies]) -> Collection {
-  var collection = Collection {}
-  for index, copies in counts {
-    if copies > 0 { collection.copies[index + 1] = copies }
-  }
-
-  collection
-}
+import ../share/stickers { holding }
 
 pub fn trade_of(gives: [Sticker], gets: [Sticker]) -> Trade {
   Trade { gives: Set.of(gives), gets: Set.of(gets) }

@@ -1,0 +1,111 @@
+// Lists of stickers as collectors write them, such as "1-12, 20, 31x3".
+import ./stickers { Collection, Copies, Sticker, max_copies }
+
+// `message` is for the person who typed the list.
+pub data ListError { message: Text }
+
+// Counts the copies that a list names. A number that comes twice counts twice.
+pub fn parse(text: Str, album_size: Sticker) -> Collection fails ListError {
+  claim if succeeds {
+    every sticker, _ in result.copies { sticker <= album_size }
+  }
+
+  var listed = Collection {}
+  for item in items_in(text) {
+    run = parse_run(item, album_size)
+    for sticker in run.first..=run.last {
+      listed.copies[sticker] =
+        Copies.of(listed.count(sticker) + run.copies) else fail too_many(sticker)
+    }
+  }
+
+  listed
+}
+
+pub fn too_many(sticker: Int) -> ListError {
+  ListError { message: "That would be more than {max_copies} copies of sticker {sticker}." }
+}
+
+// Lists are pasted from chats and other sites, which each have their own punctuation.
+const other_spellings: [(Str, Str)] = [
+  ("\n", ","), (";", ","), ("#", " "), ("\u{a0}", " "), ("–", "-"), ("—", "-"),
+  ("×", "x"), ("X", "x"), ("*", "x"), ("(x", "x"), ("(", "x"), (")", ","),
+]
+
+// A space separates two items, unless it's beside a dash or an x.
+fn items_in(text: Str) -> List<Text> {
+  var plain = Text(text)
+  for (spelling, usual) in other_spellings { plain = plain.replace(spelling, usual) }
+
+  var items = List<Text>()
+  for part in plain.split(',') {
+    var joined = part.words().list().join(" ")
+    for sign in ["-", "x"] {
+      joined = joined.replace(" {sign}", sign).replace("{sign} ", sign)
+    }
+
+    for word in joined.words() { items.push(word) }
+  }
+
+  items
+}
+
+// "3-7x2" is two copies each of stickers 3 to 7.
+data Run { first: Sticker, last: Sticker, copies: Copies }
+
+fn parse_run(item: Str, album_size: Sticker) -> Run fails ListError {
+  (numbers, times) = item.cut('x')
+  (start, end) = numbers.cut('-')
+  first = parse_sticker(start, item, album_size)
+  last = parse_sticker(end else start, item, album_size)
+  if last < first {
+    fail ListError { message: "“{item}” runs backward. Write it as {last}-{first}." }
+  }
+
+  copies = Copies.of(parse_number(times else "1", item)) else fail too_many(first)
+  Run { first, last, copies }
+}
+
+fn parse_sticker(digits: Str, item: Str, album_size: Sticker) -> Sticker fails ListError {
+  number = parse_number(digits, item)
+  if 1 <= number <= album_size { return number }
+  fail not_in_album(number, album_size)
+}
+
+pub fn not_in_album(number: Int, album_size: Int) -> ListError {
+  ListError { message: "There's no sticker {number}. This album runs from 1 to {album_size}." }
+}
+
+fn parse_number(digits: Str, item: Str) -> Int fails ListError {
+  digits.parse_digits(10) else fail ListError {
+    message: "“{item.first_bytes(20)}” isn't a sticker number. Write them like this: 7, 12-15, 20x3.",
+  }
+}
+
+// Writes a list that `parse` reads back. Three or more single copies in a row become a range.
+pub fn write(listed: Collection) -> Text {
+  var runs = List<Run>()
+  for sticker in listed.copies.keys().sorted() {
+    copies = listed.count(sticker)
+    if copies == 1 and runs.last() is some(run) and run.copies == 1 and run.last + 1 == sticker {
+      runs[runs.size - 1].last = sticker
+    } else if copies > 0 {
+      runs.push(Run { first: sticker, last: sticker, copies })
+    }
+  }
+
+  runs.map(write_run).join(", ")
+}
+
+pub fn write_numbers(numbers: [Sticker]) -> Text {
+  write(Collection { copies: Map.of(numbers, sticker => (sticker, 1)) })
+}
+
+fn write_run(run: Run) -> Text {
+  if run.copies > 1 { return "{run.first}x{run.copies}" }
+  match run.last - run.first {
+    0 => "{run.first}"
+    1 => "{run.first}, {run.last}"
+    else => "{run.first}-{run.last}"
+  }
+}

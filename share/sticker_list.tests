@@ -1,0 +1,39 @@
+import ./stickers { holding }
+
+fn problem_with(text: Str) -> Text {
+  _ = parse(text, 20) catch error { return error.message }
+  "none"
+}
+
+test "numbers, ranges and copies add up" {
+  expect parse("1-3, 5x3 2 2", 5) == holding([1, 3, 1, 0, 3])
+  expect parse("2-3x2", 5) == holding([0, 2, 2])
+  expect parse(" , ", 5) == holding([])
+}
+
+test "a pasted list may be spaced and punctuated in other ways" {
+  text = each("1 - 2, 4 x 3", "#1–#2; #4×3", "01\r\n02\r\n4X3", "1\t2\u{a0}4 (3)", "4 (x3) 1 2")
+  expect parse(text, 5) == holding([1, 1, 0, 3])
+}
+
+test "a mistake is explained" {
+  expect problem_with("3, 21") == "There's no sticker 21. This album runs from 1 to 20."
+  expect problem_with("0-4") == "There's no sticker 0. This album runs from 1 to 20."
+  expect problem_with("9-4") == "“9-4” runs backward. Write it as 4-9."
+  expect problem_with(each("4x100", "4x99 4")) == "That would be more than 99 copies of sticker 4."
+  item = each("ten", "-5", "5-", "1-2-3", "4x", "1.5", "99999999999999999999")
+  expect problem_with("1, {item}").starts_with("“{item}” isn't a sticker number.")
+}
+
+test "a list is written in order, with ranges" {
+  expect write(holding([1, 1, 1, 2, 1, 1, 0, 1])) == "1-3, 4x2, 5, 6, 8"
+  expect write_numbers([9, 2, 8, 7]) == "2, 7-9"
+}
+
+test "a list that's written reads back the same" (counts: List<Copies>) {
+  // The second has long rows of single copies.
+  listed = holding(each(counts, counts.map(copies => Copies(min(copies % 4, 1)))))
+  expect parse(write(listed), stickers.max_sticker) == listed
+}
+
+test "no text makes the parser panic" (text: Text) { _ = problem_with(text) }
