@@ -30,6 +30,11 @@ pub fn Collection.spares_for(self, other: Collection) -> List<Sticker> {
   @copies.keys().filter(sticker => @can_spare(sticker) and other.needs(sticker))
 }
 
+// The highest number that this collector has a copy of, or 0.
+pub fn Collection.highest(self) -> Int {
+  @copies.keys().filter(sticker => not @needs(sticker)).map(sticker => Int(sticker)).max() else 0
+}
+
 // `got` and `needed` count different stickers, and `spares` counts copies.
 pub data Progress { got: Int, needed: Int, spares: Int }
 

@@ -57,6 +57,12 @@ h1, h2 { font-weight: 800 }
 .invitation .cover { font-size: 1.6rem }
 
 progress { width: 100%; height: 0.6rem; --primary: var(--got) }
+
+/* My stickers */
+.desk { display: flex; flex-wrap: wrap; gap: 1rem }
+.scoreboard { flex: 1 1 16rem; justify-content: space-between }
+.entry { flex: 2 1 26rem; max-width: none; gap: 0.75rem }
+.entry textarea { width: 100%; min-height: 3rem; max-height: 12rem; font-size: 1.15rem }
 .scoreboard dl { display: flex; justify-content: space-between; gap: 1rem }
 .scoreboard dd { font: 800 2rem var(--font-heading) }
 

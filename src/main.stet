@@ -17,8 +17,9 @@ import ./people
 import ./routes
 import ./state { database }
 
-// Only an album's collectors can look inside its private rows. This doesn't cover a copy of one.
-claim never uses private_rows.read_as except [access.viewer]
+// Only an album's collectors, and the rules, can look inside its private rows. This doesn't cover a
+// copy of one.
+claim never uses private_rows.read_as except [access.viewer, state.State.invariants]
 
 fn main() {
   system.private_file_modes()  // so that this machine's other users can't read what it saves

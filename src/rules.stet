@@ -1,5 +1,6 @@
 // The rules that every change to the saved data has to follow, whichever mutation made it.
 // `State.rules` and `State.invariants` apply them.
+import server/private_rows { Private }
 import ./state { State }
 
 pub fn only_organizers_change_albums(before: State, after: State, user_id: Str) -> Bool {
@@ -38,4 +39,23 @@ pub fn organizers_are_collectors(before: State, after: State) -> Bool {
 fn has_its_organizer(db: State, album_id: Str) -> Bool {
   album = db.albums.get(album_id) else return true
   db.collections.has((album_id, album.organizer_id))
+}
+
+// This can be broken by saving a collection, or by making an album smaller.
+pub fn stickers_are_in_albums(before: State, after: State) -> Bool {
+  after.collections.all_changes(before.collections, (key, _, new_row) => {
+    (some(row), some(album)) = (new_row, after.albums.get(key.0)) else return true
+    inside(row).highest() <= album.size
+  })
+    and after.albums.all_changes(before.albums, (id, _, new_album) => {
+      album = new_album else return true
+      after.collections.all().under(id).values().all(row => inside(row).highest() <= album.size)
+    })
+}
+
+// A rule has to read every album's rows. It gives nothing away, since it only says yes or no.
+fn inside<T>(stored: Private<T>) -> read T {
+  from stored
+
+  stored.read(private_rows.read_as(stored.owner)) else panic("its owner can read it")
 }

@@ -63,3 +63,11 @@ test "an organizer is one of the album's collectors" {
   expect verdict("ann", db => db.collections.remove(("cup", "ann"))) == broken
   expect verdict("ann", db => db.albums.put("cup", album_of("di"))) == broken
 }
+
+test "every sticker is in its album" {
+  broken = "every sticker is in its album"
+  expect verdict("bo", db => db.put_collection("cup", "bo", holding([0, 0, 0, 1]))) == "allowed"
+  expect verdict("bo", db => db.put_collection("cup", "bo", holding([0, 0, 0, 0, 1]))) == broken
+  expect verdict("ann", db => db.albums.put("cup", album_of("ann", size: 3))) == "allowed"
+  expect verdict("ann", db => db.albums.put("cup", album_of("ann", size: 2))) == broken
+}

@@ -101,6 +101,7 @@ pub State is saved_state.Stored {
 
   // These are tested after every change too, and on all the rows when a new release starts.
   fn invariants(before: State, after: State, edit checks: saved_state.Checks) {
+    checks.guard_rule("every sticker is in its album", rules.stickers_are_in_albums(before, after))
     checks.guard_rule("a collection is in an album", rules.collections_have_albums(before, after))
     checks.guard_rule(
       "an organizer is one of the album's collectors",

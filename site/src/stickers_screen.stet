@@ -3,12 +3,16 @@ import ../../share/stickers { Progress }
 import ../../src/albums
 import ./album_layout { AlbumLayout }
 import ./album_parts { ProgressBar }
+import ./entry_form { EntryForm }
 
 view StickersScreen(album_id: Text) at "/albums/{album_id}" in AlbumLayout {
   live album = await Server.albums.summary(album_id)
 
   <title>"My stickers"</title>
-  <Scoreboard progress={@album.progress}/>
+  <div class="desk">
+    <Scoreboard progress={@album.progress}/>
+    <EntryForm album_id={album_id} album_size={@album.details.size}/>
+  </div>
 }
 
 view Scoreboard(progress: Progress) {

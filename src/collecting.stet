@@ -1,0 +1,83 @@
+// A collector's record of their own stickers.
+import calls
+import server/backend { User }
+import ../share/sticker_list
+import ../share/stickers { Copies, Sticker }
+import ./access { Viewer }
+import ./state { State }
+
+// What a typed list does to the counts of the stickers that it names.
+pub type Entry = add | remove | set
+
+// There's room to list every sticker of the largest album, each with its count.
+pub type ListText = Text where it.size <= 30_000, "That list is too long. Enter it in parts."
+
+// One sticker's count, as the collector saw it and as they want it.
+pub data Change { sticker: Sticker, was: Copies, now: Copies }
+
+// Returns what changed, so that the page can offer to undo it.
+export mutation enter(
+  user: User,
+  edit db: State,
+  album_id: Text,
+  entry: Entry,
+  list: ListText,
+) -> List<Change> {
+  viewer = access.viewer(db, user, album_id)
+  listed = sticker_list.parse(list, viewer.album.size) catch error { fail bad_list(error.message) }
+  if listed.copies.is_empty() { fail bad_list("Type at least one sticker's number.") }
+
+  mine = viewer.own_collection(db)
+  var changes = List<Change>()
+  for sticker, copies in listed.copies {
+    was = mine.count(sticker)
+    now = count_after(entry, sticker, was, copies)
+    if now != was { changes.push(Change { sticker, was, now }) }
+  }
+
+  save(edit db, viewer, changes)
+  changes
+}
+
+fn count_after(entry: Entry, sticker: Sticker, held: Copies, listed: Copies) -> Copies {
+  match entry {
+    :add => Copies.of(held + listed) else fail bad_list(sticker_list.too_many(sticker).message)
+    :remove => Copies.of(held - listed) else fail bad_list(
+      "You have {held.with_noun("copy", "copies")} of sticker {sticker}, so you can't remove {listed}."
+    )
+    :set => listed
+  }
+}
+
+fn bad_list(message: Str) -> calls.CallError { calls.invalid(message, field: "list") }
+
+// This is for a tap on one sticker, and for undoing a list.
+export mutation adjust(user: User, edit db: State, album_id: Text, changes: List<Change>) {
+  viewer = access.viewer(db, user, album_id)
+  save(edit db, viewer, changes)
+}
+
+// Each change says what it starts from, so that a screen that's out of date can't undo a swap.
+fn save(edit db: State, viewer: Viewer, changes: [Change]) {
+  var mine = viewer.own_collection(db)
+  for change in changes {
+    sticker = change.sticker
+    if sticker > viewer.album.size {
+      fail calls.invalid(sticker_list.not_in_album(sticker, viewer.album.size).message)
+    }
+
+    if mine.count(sticker) != change.was {
+      fail calls.invalid(
+        "Your count of sticker {sticker} has changed to {mine.count(sticker)} in the meantime, so nothing was saved."
+      )
+    }
+
+    if change.now == 0 {
+      mine.copies.swap_remove(sticker)
+    } else {
+      mine.copies[sticker] = change.now
+    }
+  }
+
+  db.put_collection(viewer.album_id, viewer.id, mine)
+}

@@ -1,0 +1,93 @@
+import test_tabs { BrowserTab, css }
+import server/scenarios { TestClient, wait }
+import ./account { joined }
+import ./albums { TestAlbum, set_up_album }
+import ./main { play }
+
+// Has someone join the album, with these stickers.
+pub fn collector(name: Str, album: TestAlbum, list: Str) -> TestClient {
+  client = joined(name)
+  _ = client.send(Server.albums.join(album.code))
+  type_in(client, album, :add, list)
+  client
+}
+
+pub fn type_in(client: TestClient, album: TestAlbum, entry: Entry, list: Str) {
+  _ = client.send(Server.collecting.enter(album.id, entry, list))
+}
+
+// Returns how many they've got, how many they need, and their spares.
+fn score(tab: BrowserTab) -> List<Text> { tab.texts(css(".scoreboard dd")) }
+
+test "a collector adds, removes and recounts stickers, and undoes the last list"
+    with scenarios, test_tabs {
+  play(() => {
+    ann = joined("ann")
+    tab = ann.open_tab("/albums/{set_up_album(ann).id}")
+    tab.type("Sticker numbers", "1-4, 7x3, 2")
+    tab.click("Add 8 stickers")
+    expect score(tab) == ["5", "15", "3"] and tab.is_visible("25% complete")
+    expect tab.is_visible("Added 8 stickers: 5 new.") and tab.value("Sticker numbers") == ""
+
+    tab.click("Remove")
+    tab.type("Sticker numbers", "1 7")
+    tab.click("Remove 2 stickers")
+    expect score(tab) == ["4", "16", "2"] and tab.is_visible("Removed 2 stickers.")
+
+    tab.click("Recount")
+    tab.type("Sticker numbers", "2x0, 3, 4x5")
+    tab.click("Recount 6 stickers")
+    expect score(tab) == ["3", "17", "5"] and tab.is_visible("Changed 2 counts.")
+    tab.click("Undo")
+    expect score(tab) == ["4", "16", "2"]
+  })
+}
+
+test "a list with a mistake saves nothing, and stays to be corrected" with scenarios, test_tabs {
+  play(() => {
+    album = set_up_album(joined("ann"))
+    tab = collector("bo", album, "1x99").open_tab("/albums/{album.id}")
+    (verb, list, message) = each(
+      ("Add", "2, 21", "There's no sticker 21. This album runs from 1 to 20."),
+      ("Add", "2, 1", "That would be more than 99 copies of sticker 1."),
+      ("Add", " ", "Type at least one sticker's number."),
+      ("Remove", "1, 2", "You have 0 copies of sticker 2, so you can't remove 1."),
+    )
+    tab.click(verb)
+    tab.type("Sticker numbers", list)
+    tab.click(css(".entry .primary"))
+    expect tab.is_visible(message) and tab.value("Sticker numbers") == list
+    expect score(tab) == ["1", "19", "98"]
+  })
+}
+
+test "a list is added once, whatever the network does" with scenarios, test_tabs {
+  play(() => {
+    ann = joined("ann")
+    tab = ann.open_tab("/albums/{set_up_album(ann).id}")
+    tab.type("Sticker numbers", "1-20")
+    tab.set_network(each(:lost_request(1), :lost_reply(1), :repeat(5s)))
+    tab.click("Add 20 stickers")
+    wait(45s)
+    expect score(tab) == ["20", "0", "0"] and tab.is_visible("Your album is complete!")
+  })
+}
+
+test "opening the invitation again keeps a collector's stickers" with scenarios, test_tabs {
+  play(() => {
+    album = set_up_album(joined("ann"))
+    tab = collector("bo", album, "1x2").open_tab("/join/{album.code}")
+    tab.click("Open this album")
+    expect score(tab) == ["1", "19", "1"]
+  })
+}
+
+test "a direct call can't add a sticker outside the album, or let a stranger in" with scenarios {
+  play(() => {
+    ann = joined("ann")
+    album = set_up_album(ann)
+    adding = Server.collecting.adjust(album.id, [Change { sticker: 21, was: 0, now: 1 }])
+    expect ann.send(adding) fails e and e.message.starts_with("There's no sticker 21.")
+    expect type_in(joined("mal"), album, :add, "1") fails e and e.kind is :not_found
+  })
+}
