@@ -7,6 +7,8 @@ pub const max_copies = 99
 pub type Sticker = Int where 1 <= it <= max_sticker
 pub type Copies = Int where 0 <= it <= max_copies
 
+pub fn up_to(last: Sticker) -> List<Sticker> { List.filled_by(last, index => Sticker(index + 1)) }
+
 // How many copies someone has of each sticker. One that isn't listed has none.
 pub data Collection { copies: Map<Sticker, Copies> = Map() }
 
@@ -16,8 +18,6 @@ pub fn Collection.needs(self, sticker: Sticker) -> Bool { @count(sticker) == 0 }
 
 // The first copy goes in the album, so only the others are spare.
 pub fn Collection.can_spare(self, sticker: Sticker) -> Bool { @count(sticker) >= 2 }
-
-pub fn Collection.spares_of(self, sticker: Sticker) -> Copies { max(0, @count(sticker) - 1) }
 
 // The stickers that this collector can spare and the other needs, in no particular order.
 pub fn Collection.spares_for(self, other: Collection) -> List<Sticker> {

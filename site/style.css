@@ -56,7 +56,9 @@ h1, h2 { font-weight: 800 }
 .invitation { max-width: 28rem; margin-inline: auto; padding: 2.5rem; align-items: center; text-align: center }
 .invitation .cover { font-size: 1.6rem }
 
-progress { width: 100%; height: 0.6rem; --primary: var(--got) }
+progress { width: 100%; height: 0.6rem; border-radius: 1rem; overflow: hidden }
+progress::-webkit-progress-value { height: 100%; background: var(--got) }
+progress::-moz-progress-bar { height: 100%; background: var(--got) }
 
 /* My stickers */
 .desk { display: flex; flex-wrap: wrap; gap: 1rem }
@@ -65,6 +67,42 @@ progress { width: 100%; height: 0.6rem; --primary: var(--got) }
 .entry textarea { width: 100%; min-height: 3rem; max-height: 12rem; font-size: 1.15rem }
 .scoreboard dl { display: flex; justify-content: space-between; gap: 1rem }
 .scoreboard dd { font: 800 2rem var(--font-heading) }
+
+.sheet { display: grid; grid-template-columns: repeat(5, 1fr); gap: 0.65rem }
+.sheet .sticker { width: auto; touch-action: manipulation; user-select: none; transition: scale 0.1s }
+.sheet .sticker:hover { scale: 1.06 }
+@media (width <= 34rem) {
+  .segmented, .entry .primary { width: 100% }
+  .segmented button { flex: 1 }
+}
+@media (width > 34rem) { .sheet { grid-template-columns: repeat(10, 1fr) } }
+@media (width > 72rem) { .sheet { grid-template-columns: repeat(20, 1fr); gap: 0.6rem 0.45rem; font-size: 0.9rem } }
+.legend { padding: 0; gap: 0.4rem 1.25rem; color: var(--muted-foreground); font-size: 0.85rem }
+.legend li { display: flex; align-items: center; gap: 0.45rem }
+.legend .sticker { width: 1em; height: 1.2em; border-width: 1.5px; border-radius: 3px }
+
+/* One sticker */
+.sticker {
+  position: relative;
+  display: grid;
+  flex: none;
+  place-content: center;
+  width: 3.2em;
+  height: 3.8em;
+  padding: 0;
+  border: 3px solid var(--sticker-edge);
+  border-radius: 0.55em;
+  background: var(--got) linear-gradient(135deg, rgb(255 255 255 / 0.16) 45%, transparent 0);
+  color: white;
+  box-shadow: var(--sticker-shadow);
+  text-align: center;
+  white-space: nowrap;
+}
+.sticker b { font: 800 1.1em var(--font-heading) }
+.sticker.spare { background-color: var(--spare); color: var(--on-spare) }
+.sticker.needed { border: 2px dashed var(--slot); background: none; color: var(--muted-foreground); box-shadow: none }
+.sticker.on-offer { border-color: var(--primary-text); background: color-mix(in oklab, var(--primary) 12%, transparent); color: var(--primary-text) }
+.sticker .copies { position: absolute; top: -0.7em; right: -0.6em; padding: 0 0.4em; border-radius: 1em; background: var(--on-spare); color: white; font-size: 0.75em; font-weight: 700 }
 
 /* Signing in */
 .sign-in { width: 100%; max-width: 24rem; margin-inline: auto }

@@ -56,3 +56,9 @@ pub fn Viewer.collection_of(self, db: State, collector_id: Str) -> Collection {
 }
 
 pub fn Viewer.own_collection(self, db: State) -> Collection { @collection_of(db, @id) }
+
+// Everyone's collection, by their id.
+pub fn Viewer.group(self, db: State) -> Map<Text, Collection> {
+  keys = db.collections.all().under(@album_id).keys()
+  Map.of(keys, key => (key.1, @collection_of(db, key.1)))
+}

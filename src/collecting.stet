@@ -4,7 +4,22 @@ import server/backend { User }
 import ../share/sticker_list
 import ../share/stickers { Copies, Sticker }
 import ./access { Viewer }
+import ./matching { Supply }
 import ./state { State }
+
+// A sticker's place in a collector's album, and how easy it is to find.
+pub data Slot { key sticker: Sticker, copies: Copies, group_spares: Int }
+
+// Returns a slot for every sticker in the album, in order.
+export query slots(user: User, db: State, album_id: Text) -> List<Slot> {
+  viewer = access.viewer(db, user, album_id)
+  (mine, supply) = (viewer.own_collection(db), Supply(viewer.group(db).values()))
+  stickers.up_to(viewer.album.size).map(sticker => Slot {
+    sticker,
+    copies: mine.count(sticker),
+    group_spares: supply.spares_of(sticker),
+  })
+}
 
 // What a typed list does to the counts of the stickers that it names.
 pub type Entry = add | remove | set

@@ -16,6 +16,11 @@ pub fn type_in(client: TestClient, album: TestAlbum, entry: Entry, list: Str) {
   _ = client.send(Server.collecting.enter(album.id, entry, list))
 }
 
+pub fn stickers_of(client: TestClient, album: TestAlbum) -> Text {
+  held = client.send(Server.collecting.slots(album.id))
+  sticker_list.write(stickers.holding(held.map(slot => slot.copies)))
+}
+
 // Returns how many they've got, how many they need, and their spares.
 fn score(tab: BrowserTab) -> List<Text> { tab.texts(css(".scoreboard dd")) }
 
@@ -89,5 +94,56 @@ test "a direct call can't add a sticker outside the album, or let a stranger in"
     adding = Server.collecting.adjust(album.id, [Change { sticker: 21, was: 0, now: 1 }])
     expect ann.send(adding) fails e and e.message.starts_with("There's no sticker 21.")
     expect type_in(joined("mal"), album, :add, "1") fails e and e.kind is :not_found
+  })
+}
+
+// ## The grid
+
+test "the grid shows what's got, spare, needed and to be had" with scenarios, test_tabs {
+  play(() => {
+    album = set_up_album(joined("ann"), size: 6)
+    _ = collector("cy", album, "1x2, 3x2, 4")
+    tab = collector("bo", album, "1, 2x3, 6x2").open_tab("/albums/{album.id}")
+    expect tab.texts(css(".sheet b")) == ["1", "2", "3", "4", "5", "6"]
+    expect tab.texts(css(".sheet .spare .copies")) == ["×3", "×2"]
+    expect tab.texts(css(".sheet .needed")) == ["3", "4", "5"]
+    expect tab.texts(css(".sheet .on-offer")) == ["3"]
+    for (filter, shown) in [("Got", "1 2 6"), ("Need", "3 4 5"), ("Spares", "2 6")] {
+      tab.click(test_tabs.role(:tab, filter))
+      expect tab.texts(css(".sheet b")).join(" ") == shown
+    }
+
+    tab.click("Copy my list")
+    expect tab.copied() == "Need: 3-5\nSpares: 2x2, 6"
+  })
+}
+
+test "quick taps all count and show at once, on a slow network too" with scenarios, test_tabs {
+  play(() => {
+    album = set_up_album(joined("ann"))
+    bo = collector("bo", album, "1")
+    tab = bo.open_tab("/albums/{album.id}")
+    tab.click(test_tabs.role(:tab, "Need"))
+    tab.set_network(:late_reply(1s))
+    for held in ["needed", "1 copy", "2 copies"] { tab.click("Sticker 5, {held}") }
+    tab.click("Tap removes")
+    tab.click("Sticker 5, 3 copies")
+    tab.click("Sticker 6, needed")
+    wait(5s)
+    expect stickers_of(bo, album) == "1, 5x2"
+  })
+}
+
+test "a tap on a screen that's out of date doesn't overwrite a newer count" with scenarios {
+  play(() => {
+    album = set_up_album(joined("ann"))
+    bo = collector("bo", album, "1x2")
+    changes: List<Change> = [
+      Change { sticker: 2, was: 0, now: 1 },
+      Change { sticker: 1, was: 3, now: 4 },
+    ]
+    expect bo.send(Server.collecting.adjust(album.id, changes)) fails e
+      and e.message.contains("has changed to 2")
+    expect stickers_of(bo, album) == "1x2"
   })
 }

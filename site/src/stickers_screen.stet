@@ -1,18 +1,22 @@
 // A collector's own stickers.
 import ../../share/stickers { Progress }
 import ../../src/albums
+import ../../src/collecting
 import ./album_layout { AlbumLayout }
 import ./album_parts { ProgressBar }
 import ./entry_form { EntryForm }
+import ./sticker_grid { StickerGrid }
 
 view StickersScreen(album_id: Text) at "/albums/{album_id}" in AlbumLayout {
   live album = await Server.albums.summary(album_id)
+  live slots = await Server.collecting.slots(album_id)
 
   <title>"My stickers"</title>
   <div class="desk">
     <Scoreboard progress={@album.progress}/>
     <EntryForm album_id={album_id} album_size={@album.details.size}/>
   </div>
+  <StickerGrid album_id={album_id} slots={@slots}/>
 }
 
 view Scoreboard(progress: Progress) {
