@@ -103,6 +103,29 @@ progress::-moz-progress-bar { height: 100%; background: var(--got) }
 .sticker.needed { border: 2px dashed var(--slot); background: none; color: var(--muted-foreground); box-shadow: none }
 .sticker.on-offer { border-color: var(--primary-text); background: color-mix(in oklab, var(--primary) 12%, transparent); color: var(--primary-text) }
 .sticker .copies { position: absolute; top: -0.7em; right: -0.6em; padding: 0 0.4em; border-radius: 1em; background: var(--on-spare); color: white; font-size: 0.75em; font-weight: 700 }
+.sticker.rare, .badge.rare { background: linear-gradient(125deg, #ffc2e2, #ffe9a3 25%, #b6f5d8 50%, #b3dcff 75%, #dcc2ff); color: #2b2140 }
+
+/* Swaps */
+.who { display: flex; align-items: center; gap: 0.65rem }
+.who h2 { flex: 1 }
+.swap-size { font: 800 1.35rem var(--font-heading); white-space: nowrap }
+.sides { display: grid; grid-template-columns: 1fr auto 1fr; gap: 0.6rem }
+.sides > svg { place-self: center; color: var(--muted-foreground) }
+.sides h3 { margin-bottom: 0.5rem; font-size: 0.75rem; letter-spacing: 0.06em; text-transform: uppercase }
+.gives, .gets { padding: 0.7rem 0.8rem; border-radius: var(--radius) }
+.gives { background: color-mix(in oklab, var(--spare) 14%, transparent) }
+.gets { background: color-mix(in oklab, var(--got) 11%, transparent) }
+.sticker-row { display: flex; flex-wrap: wrap; gap: 0.6em 0.45em; padding: 0 }
+.sticker-row li { display: grid; justify-items: center; gap: 0.2em }
+.sticker-row small { color: var(--muted-foreground); font-size: 0.72em; white-space: nowrap }
+.sticker-row .more { height: 3.8em; align-items: center; font-weight: 700 }
+.partner { display: grid; grid-template-columns: 11rem 1fr auto; align-items: center; gap: 1rem }
+.partner .stack { --gap: 0.5rem }
+@media (width <= 64rem) { .partner { grid-template-columns: 1fr } }
+@media (width <= 44rem) {
+  .sides { grid-template-columns: 1fr; font-size: 0.9rem }
+  .sides > svg { display: none }
+}
 
 /* Signing in */
 .sign-in { width: 100%; max-width: 24rem; margin-inline: auto }

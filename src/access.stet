@@ -4,6 +4,7 @@ import calls
 import server/backend { User }
 import server/private_rows { Reader }
 import ../share/stickers { Collection }
+import ./matching { Supply }
 import ./state { Album, State }
 
 // One of an album's collectors, with the right to read that album's private rows. Only this module
@@ -57,8 +58,15 @@ pub fn Viewer.collection_of(self, db: State, collector_id: Str) -> Collection {
 
 pub fn Viewer.own_collection(self, db: State) -> Collection { @collection_of(db, @id) }
 
+pub fn Viewer.partners_collection(self, db: State, partner_id: Str) -> Collection {
+  if partner_id == @id { fail calls.invalid("You can't swap with yourself.") }
+  @collection_of(db, partner_id)
+}
+
 // Everyone's collection, by their id.
 pub fn Viewer.group(self, db: State) -> Map<Text, Collection> {
   keys = db.collections.all().under(@album_id).keys()
   Map.of(keys, key => (key.1, @collection_of(db, key.1)))
 }
+
+pub fn Viewer.supply(self, db: State) -> Supply { Supply(@group(db).values()) }

@@ -4,7 +4,6 @@ import server/backend { User }
 import ../share/sticker_list
 import ../share/stickers { Copies, Sticker }
 import ./access { Viewer }
-import ./matching { Supply }
 import ./state { State }
 
 // A sticker's place in a collector's album, and how easy it is to find.
@@ -13,7 +12,7 @@ pub data Slot { key sticker: Sticker, copies: Copies, group_spares: Int }
 // Returns a slot for every sticker in the album, in order.
 export query slots(user: User, db: State, album_id: Text) -> List<Slot> {
   viewer = access.viewer(db, user, album_id)
-  (mine, supply) = (viewer.own_collection(db), Supply(viewer.group(db).values()))
+  (mine, supply) = (viewer.own_collection(db), viewer.supply(db))
   stickers.up_to(viewer.album.size).map(sticker => Slot {
     sticker,
     copies: mine.count(sticker),

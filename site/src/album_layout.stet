@@ -29,6 +29,9 @@ view AlbumNav(album: Summary) {
     <a href="/albums/{album.id}" aria-current={if @section == "" { "page" }}>
       <Icon name={icons.layout_grid}/>"My stickers"
     </a>
+    <a href="/albums/{album.id}/partners" aria-current={if @section == "partners" { "page" }}>
+      <Icon name={icons.search}/>"Find a swap"
+    </a>
   </nav>
 }
 

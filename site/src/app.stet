@@ -6,6 +6,8 @@ import ./layout { Layout }
 import ./account_screen
 import ./home_screen
 import ./join_screen
+import ./match_screen
+import ./partners_screen
 import ./people_screen
 import ./reset_screens
 import ./sign_in { SignInForm }

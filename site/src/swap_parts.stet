@@ -1,0 +1,47 @@
+// How a swap's stickers are drawn.
+import icons { Icon }
+import ../../src/partners { RatedSticker, Sides }
+
+// `size` is how many the whole swap has on each side, since `sides` may have only the first few.
+pub view SwapSides(sides: Sides, size: Int) {
+  <div class="sides">
+    <div class="gives">
+      <h3>"You give"</h3>
+      <StickerRow stickers={sides.gives} more={size - sides.gives.size} are_mine={true}/>
+    </div>
+    <Icon name={icons.arrow_left_right}/>
+    <div class="gets">
+      <h3>"You get"</h3>
+      <StickerRow stickers={sides.gets} more={size - sides.gets.size} are_mine={false}/>
+    </div>
+  </div>
+}
+
+pub view StickerRow(stickers: List<RatedSticker>, are_mine: Bool, more: Int = 0) {
+  <ul class="sticker-row">
+    for sticker in stickers {
+      is_rare = sticker.group_spares == 1
+      <li>
+        <span class="sticker" class.spare={are_mine} class.rare={is_rare}>
+          <b>"{sticker.number}"</b>
+        </span>
+        <small>
+          if is_rare { "only one" } else { {sticker.group_spares.with_noun("spare", "spares")} }
+        </small>
+      </li>
+    }
+    if more > 0 { <li class="more">"+{more}"</li> }
+  </ul>
+}
+
+pub view SwapSize(size: Int) { <strong class="swap-size">"{size} for {size}"</strong> }
+
+pub fn why_no_swap(could_give: Int, could_get: Int) -> Text {
+  if could_give > 0 {
+    "They need {could_give} of your spares, but have none that you need."
+  } else if could_get > 0 {
+    "You need {could_get} of their spares, but have none that they need."
+  } else {
+    "Neither of you has a spare that the other needs."
+  }
+}

@@ -1,0 +1,81 @@
+// The best swap that a collector could make with each of the others.
+import server/backend { User }
+import ../share/stickers { Collection, Sticker }
+import ./access
+import ./account
+import ./matching { Supply, best_trade }
+import ./state { State }
+import ./trade { Trade }
+
+pub data RatedSticker { key number: Sticker, group_spares: Int }
+
+// A trade as it's shown, with the hardest stickers to find first.
+pub data Sides { gives: List<RatedSticker>, gets: List<RatedSticker> }
+
+pub fn sides_of(trade: Trade, supply: Supply) -> Sides {
+  Sides { gives: rate(trade.gives.keys(), supply), gets: rate(trade.gets.keys(), supply) }
+}
+
+fn rate(numbers: [Sticker], supply: Supply) -> List<RatedSticker> {
+  supply.rarest_first(numbers)
+    .map(number => RatedSticker { number, group_spares: supply.spares_of(number) })
+}
+
+// ## Every partner
+
+pub data Partner {
+  key id: Text,
+  name: Text,
+  size: Int,
+  rare_count: Int,  // how many of the viewer's new stickers would be the group's only spare
+  could_give: Int,
+  could_get: Int,
+  preview: Sides,
+}
+
+const preview_size = 5
+
+// The largest swap comes first, and then the one that brings the most rare stickers.
+export query list(user: User, db: State, album_id: Text) -> List<Partner> {
+  viewer = access.viewer(db, user, album_id)
+  (mine, group) = (viewer.own_collection(db), viewer.group(db))
+  supply = Supply(group.values())
+
+  var found = List<Partner>()
+  for id, theirs in group {
+    if id != viewer.id {
+      found.push(compare(id, account.name_of(db, id), mine, theirs, supply))
+    }
+  }
+
+  found.sorted_by(partner => (-partner.size, -partner.rare_count, partner.name[..]))
+}
+
+fn compare(id: Str, name: Str, mine: Collection, theirs: Collection, supply: Supply) -> Partner {
+  var sides = sides_of(best_trade(mine, theirs, supply), supply)
+  (size, rare_count) = (sides.gets.size, sides.gets.count(sticker => sticker.group_spares == 1))
+  sides.gives.truncate(preview_size)
+  sides.gets.truncate(preview_size)
+  (could_give, could_get) = (mine.spares_for(theirs).size, theirs.spares_for(mine).size)
+  Partner { id, name, size, rare_count, could_give, could_get, preview: sides }
+}
+
+// ## One partner
+
+// `left_out` has what one side could also give, if the other had more to give in return.
+pub data Match { partner: Text, sides: Sides, left_out: Sides }
+
+export query best_swap(user: User, db: State, album_id: Text, partner_id: Text) -> Match {
+  viewer = access.viewer(db, user, album_id)
+  (mine, theirs) = (viewer.own_collection(db), viewer.partners_collection(db, partner_id))
+  supply = viewer.supply(db)
+  best = best_trade(mine, theirs, supply)
+  Match {
+    partner: account.name_of(db, partner_id),
+    sides: sides_of(best, supply),
+    left_out: Sides {
+      gives: rate(mine.spares_for(theirs).filter(sticker => not best.gives.has(sticker)), supply),
+      gets: rate(theirs.spares_for(mine).filter(sticker => not best.gets.has(sticker)), supply),
+    },
+  }
+}
