@@ -19,7 +19,11 @@ import ./state { database }
 
 // Only an album's collectors, and the rules, can look inside its private rows. This doesn't cover a
 // copy of one.
-claim never uses private_rows.read_as except [access.viewer, state.State.invariants]
+claim never uses private_rows.read_as except [
+  access.viewer,
+  state.State.rules,
+  state.State.invariants,
+]
 
 fn main() {
   system.private_file_modes()  // so that this machine's other users can't read what it saves

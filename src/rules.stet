@@ -2,6 +2,7 @@
 // `State.rules` and `State.invariants` apply them.
 import server/private_rows { Private }
 import ./state { State }
+import ./swap_rules
 
 pub fn only_organizers_change_albums(before: State, after: State, user_id: Str) -> Bool {
   after.albums.all_changes(before.albums, (_, old_album, new_album) => {
@@ -14,7 +15,8 @@ pub fn only_owners_change_collections(before: State, after: State, user_id: Str)
   after.collections.all_changes(before.collections, (key, _, new_row) => {
     (album_id, collector_id) = key
     if collector_id == user_id { return true }
-    new_row is none and before.albums.get(album_id)?.organizer_id == user_id
+    if new_row is none { return before.albums.get(album_id)?.organizer_id == user_id }
+    swap_rules.accepts_offer_from(before, after, album_id, collector_id)
   })
 }
 
@@ -53,8 +55,8 @@ pub fn stickers_are_in_albums(before: State, after: State) -> Bool {
     })
 }
 
-// A rule has to read every album's rows. It gives nothing away, since it only says yes or no.
-fn inside<T>(stored: Private<T>) -> read T {
+// A rule has to read every album's rows. A claim in main.stet keeps any query from using this.
+pub fn inside<T>(stored: Private<T>) -> read T {
   from stored
 
   stored.read(private_rows.read_as(stored.owner)) else panic("its owner can read it")

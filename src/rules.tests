@@ -3,7 +3,8 @@
 import server/saved_state
 import ../share/stickers { holding }
 import ./roles { Role }
-import ./state { Album, AlbumSize }
+import ./state { Album, AlbumSize, Swap }
+import ./trade { trade_of }
 
 // Ann organizes the album "cup", and Bo and Cy have joined it.
 fn sample_state() -> State {
@@ -12,7 +13,21 @@ fn sample_state() -> State {
   db.put_collection("cup", "ann", holding([1, 1, 1]))
   db.put_collection("cup", "bo", holding([2, 0, 1]))
   db.put_collection("cup", "cy", holding([0, 3]))
+  db.put_swap("cup", "open", bos_offer())
+  db.put_swap("cup", "withdrawn", Swap { ..bos_offer(), status: :withdrawn })
+  db.put_swap("cup", "last copy", Swap { ..bos_offer(), trade: trade_of([3], [2]) })
   db
+}
+
+pub fn bos_offer() -> Swap {
+  Swap {
+    proposer_id: "bo",
+    partner_id: "cy",
+    trade: trade_of([1], [2]),
+    message: "",
+    status: :open,
+    changed_at: Moment.epoch(),
+  }
 }
 
 fn album_of(organizer_id: Str, size: AlbumSize = 4, invite_code: Str = "code") -> Album {
@@ -20,7 +35,7 @@ fn album_of(organizer_id: Str, size: AlbumSize = 4, invite_code: Str = "code") -
 }
 
 // Returns the name of the rule that `user_id` would break by this edit, or else "allowed".
-fn verdict(user_id: Str, role: Int = 0, make_edit: fn(edit State)) -> Text {
+pub fn verdict(user_id: Str, role: Int = 0, make_edit: fn(edit State)) -> Text {
   before = sample_state()
   var after = copy before, tx = saved_state.fake_tx(user_id, Moment.epoch(), role)
   make_edit(edit after)

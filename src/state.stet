@@ -7,6 +7,8 @@ import server/store
 import ../share/stickers { Collection, max_sticker }
 import ./roles { Role }
 import ./rules
+import ./swap_rules
+import ./trade { Trade }
 
 // A form shows the message that follows each `where`.
 pub type UserName = Text
@@ -33,6 +35,31 @@ pub CollectionIndexes is store.Indexes<(Text, Text), Private<Collection>> {
   fn add_keys(edit self, key: (Text, Text), _stored: Private<Collection>) { @collector.add(key.1) }
 }
 
+// A swap lapses if it has become impossible, and then a new one replaces it or one of the two
+// leaves.
+pub type Status = open | accepted | declined | withdrawn | lapsed
+
+pub data Swap {
+  proposer_id: Text,
+  partner_id: Text,
+  trade: Trade,  // as the proposer sees it
+  message: Note,
+  status: Status,
+  changed_at: Moment,
+} where proposer_id != partner_id and trade.gives.size > 0
+
+// Both are by album and collector, and list a swap under each of its two.
+pub data SwapIndexes { open: store.Index<(Text, Text)>, ended: store.Index<(Text, Text)> }
+
+pub SwapIndexes is store.Indexes<(Text, Text), Private<Swap>> {
+  fn add_keys(edit self, key: (Text, Text), stored: Private<Swap>) {
+    swap = stored.read_for_index(@open)
+    edit index = if swap.status == :open { @open } else { @ended }
+    index.add((key.0, swap.proposer_id))
+    index.add((key.0, swap.partner_id))
+  }
+}
+
 pub type State {
   // By user id. Show these to others, and not email addresses.
   pub names: store.Table<Text, UserName> = store.Table(),
@@ -43,6 +70,9 @@ pub type State {
     Text,
     Text,
   ), Private<Collection>, store.InMemory, CollectionIndexes> = store.Table(),
+
+  // By album and id.
+  pub swaps: store.Table<(Text, Text), Private<Swap>, store.InMemory, SwapIndexes> = store.Table(),
 }
 
 pub State is store.Tables
@@ -55,6 +85,10 @@ pub fn State.put_collection(
   take collection: Collection,
 ) {
   @collections.put((album_id, collector_id), Private(album_id, collection))
+}
+
+pub fn State.put_swap(edit self, album_id: Str, id: Str, take swap: Swap) {
+  @swaps.put((album_id, id), Private(album_id, swap))
 }
 
 pub const database = saved_state.Database<State>.new()
@@ -77,8 +111,8 @@ pub State is saved_state.Stored {
   // This runs after every change, whichever mutation, job or sign-up made it. If a rule is broken,
   // nothing is saved. rules.tests breaks each one on purpose.
   fn rules(before: State, after: State, edit tx: saved_state.Tx) {
-    // A new table won't compile until it's listed here. rules.stet has the others' rules.
-    State { names, albums: _, collections: _ } = after
+    // A new table won't compile until it's listed here. The functions below read the others.
+    State { names, albums: _, collections: _, swaps: _ } = after
 
     only_own_name = names.all_changes(before.names, (member_id, _, _) => member_id == tx.user_id)
     tx.guard_rule(
@@ -91,6 +125,18 @@ pub State is saved_state.Stored {
       rules.only_organizers_change_albums(before, after, tx.user_id),
     )
     proved require kept_albums
+
+    kept_steps = tx.keeps_rule(
+      "a swap is proposed and ended by the right people, and never altered",
+      swap_rules.steps_are_allowed(before, after, tx.user_id),
+    )
+    proved require kept_steps
+
+    kept_moves = tx.keeps_rule(
+      "accepting a swap moves its spares to both albums, and nothing else",
+      swap_rules.acceptance_updates_both(before, after),
+    )
+    proved require kept_moves
 
     kept_collections = tx.keeps_rule(
       "a collection only changes with its owner's consent",

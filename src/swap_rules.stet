@@ -1,0 +1,70 @@
+// The rules about swaps, which `State.rules` applies to every change.
+import server/private_rows { Private }
+import ./rules { inside }
+import ./state { State, Swap }
+import ./trade { Trade }
+
+// A swap is proposed, and then ends once, at the hands of the right person. What it lists is fixed.
+pub fn steps_are_allowed(before: State, after: State, user_id: Str) -> Bool {
+  after.swaps.all_changes(before.swaps, (key, old_row, new_row) => {
+    album_id = key.0
+    row = new_row else return not after.albums.has(album_id)
+    swap = inside(row)
+    if row.owner != album_id { return false }
+    earlier_row = old_row else return swap.status == :open and swap.proposer_id == user_id
+    earlier = inside(earlier_row)
+    earlier.status == :open
+      and has_same_terms(earlier, swap)
+      and may_end(after, album_id, swap, user_id)
+  })
+}
+
+fn has_same_terms(earlier: Swap, later: Swap) -> Bool {
+  earlier.proposer_id == later.proposer_id
+    and earlier.partner_id == later.partner_id
+    and earlier.trade == later.trade
+    and earlier.message == later.message
+}
+
+fn may_end(db: State, album_id: Str, ended: Swap, user_id: Str) -> Bool {
+  match ended.status {
+    :open => false
+    :accepted | :declined => user_id == ended.partner_id
+    :withdrawn => user_id == ended.proposer_id
+    :lapsed => not is_possible(db, album_id, ended)
+  }
+}
+
+fn is_possible(db: State, album_id: Str, swap: Swap) -> Bool {
+  db.collections.get((album_id, swap.proposer_id)) is some(proposers)
+    and db.collections.get((album_id, swap.partner_id)) is some(partners)
+    and swap.trade.is_possible(inside(proposers), inside(partners))
+}
+
+// A swap is only accepted while it suits both collectors, and the same change updates them both.
+pub fn acceptance_updates_both(before: State, after: State) -> Bool {
+  after.swaps.all_changes(before.swaps, (key, _, new_row) => {
+    swap = accepted(new_row) else return true
+    has_traded(before, after, (key.0, swap.proposer_id), swap.trade)
+      and has_traded(before, after, (key.0, swap.partner_id), swap.trade.reversed())
+  })
+}
+
+fn has_traded(before: State, after: State, key: (Text, Text), trade: Trade) -> Bool {
+  before.collections.get(key) is some(old_row)
+    and after.collections.get(key) is some(new_row)
+    and trade.suits(inside(old_row))
+    and inside(new_row) == trade.applied_to(inside(old_row))
+}
+
+// Whether this change accepts a swap that the collector proposed.
+pub fn accepts_offer_from(before: State, after: State, album_id: Str, collector_id: Str) -> Bool {
+  not after.swaps.all_changes(before.swaps, (key, _, new_row) => {
+    key.0 != album_id or accepted(new_row)?.proposer_id != collector_id
+  })
+}
+
+fn accepted(row: Private<Swap>?) -> Swap? {
+  swap = inside(try row)
+  if swap.status == :accepted { swap } else { none }
+}

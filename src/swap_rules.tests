@@ -1,0 +1,62 @@
+import ../share/stickers { Copies, holding }
+import ./rules { bos_offer, verdict }
+import ./state { Status }
+import ./trade { trade_of }
+
+const wrong_step = "a swap is proposed and ended by the right people, and never altered"
+const wrong_move = "accepting a swap moves its spares to both albums, and nothing else"
+
+fn set_status(edit db: State, id: Str, status: Status) {
+  swap = inside(db.swaps.get(("cup", id)) else panic("it's in the sample"))
+  db.put_swap("cup", id, Swap { ..swap, status })
+}
+
+// Marks a swap as accepted, and gives Bo and Cy these collections.
+fn force_accept(edit db: State, id: Str, bos: [Copies] = [1, 1, 1], cys: [Copies] = [1, 2]) {
+  set_status(edit db, id, :accepted)
+  db.put_collection("cup", "bo", holding(bos))
+  db.put_collection("cup", "cy", holding(cys))
+}
+
+fn allowed_for(allowed: Str, who: Str) -> Text {
+  if who == allowed { "allowed" } else { wrong_step }
+}
+
+test "only Bo can make or withdraw his offer, and only Cy can answer it" {
+  who = each("ann", "bo", "cy")
+  expect verdict(who, db => db.put_swap("cup", "new", bos_offer())) == allowed_for("bo", who)
+  expect verdict(who, db => set_status(edit db, "open", :withdrawn)) == allowed_for("bo", who)
+  expect verdict(who, db => set_status(edit db, "open", :declined)) == allowed_for("cy", who)
+  expect verdict(who, db => force_accept(edit db, "open")) == allowed_for("cy", who)
+}
+
+test "a swap isn't altered, erased or ended twice" {
+  altered = Swap { ..bos_offer(), trade: trade_of([1], [4]), status: each(:open, :withdrawn) }
+  expect verdict("bo", db => db.put_swap("cup", "open", altered)) == wrong_step
+  expect verdict("bo", db => db.swaps.remove(("cup", "open"))) == wrong_step
+  expect verdict("bo", db => set_status(edit db, "withdrawn", :open)) == wrong_step
+  expect verdict("cy", db => force_accept(edit db, "withdrawn")) == wrong_step
+}
+
+test "only a swap that has become impossible can lapse" {
+  expect verdict("ann", db => set_status(edit db, "last copy", :lapsed)) == "allowed"
+  expect verdict("ann", db => set_status(edit db, "open", :lapsed)) == wrong_step
+}
+
+test "accepting moves exactly what's listed, in both albums" {
+  expect verdict("cy", db => force_accept(edit db, "open", bos: [2, 0, 1])) == wrong_move
+  expect verdict("cy", db => force_accept(edit db, "open", cys: [1, 3])) == wrong_move
+  expect verdict("cy", db => force_accept(edit db, "open", bos: [1, 1, 0])) == wrong_move
+}
+
+test "accepting never takes a last copy" {
+  expect verdict("cy", db => force_accept(edit db, "last copy", bos: [2, 1], cys: [0, 2, 1]))
+    == wrong_move
+}
+
+test "accepting is no cover for changing a third collection" {
+  expect verdict("cy", db => {
+    force_accept(edit db, "open")
+    db.put_collection("cup", "ann", holding([]))
+  }) == "a collection only changes with its owner's consent"
+}
