@@ -33,3 +33,5 @@
 
 ## Other rules that a user would notice
 - An album has 1 to 2,000 stickers, numbered from 1. A collector can record up to 99 copies of each.
+- Two collectors have at most one open swap. While it's possible, neither can propose another. Once it isn't, a new proposal replaces it, and it's shown as lapsed.
+- An open swap never expires. One that has become impossible can be accepted after all if the albums change back.

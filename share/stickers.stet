@@ -12,7 +12,12 @@ pub fn up_to(last: Sticker) -> List<Sticker> { List.filled_by(last, index => Sti
 // How many copies someone has of each sticker. One that isn't listed has none.
 pub data Collection { copies: Map<Sticker, Copies> = Map() }
 
-pub fn Collection.count(self, sticker: Sticker) -> Copies { @copies.get(sticker) else 0 }
+pub fn Collection.count(self, sticker: Sticker) -> Copies {
+  // The other claims all call this, so only this one would notice a mistake in it.
+  claim if @copies.has(sticker) { result == @copies[sticker] } else { result == 0 }
+
+  @copies.get(sticker) else 0
+}
 
 pub fn Collection.needs(self, sticker: Sticker) -> Bool { @count(sticker) == 0 }
 

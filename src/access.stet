@@ -5,7 +5,7 @@ import server/backend { User }
 import server/private_rows { Reader }
 import ../share/stickers { Collection }
 import ./matching { Supply }
-import ./state { Album, State }
+import ./state { Album, State, Swap }
 
 // One of an album's collectors, with the right to read that album's private rows. Only this module
 // can make one.
@@ -70,3 +70,59 @@ pub fn Viewer.group(self, db: State) -> Map<Text, Collection> {
 }
 
 pub fn Viewer.supply(self, db: State) -> Supply { Supply(@group(db).values()) }
+
+// ## Swaps
+
+// A swap is between its two collectors. Not even the organizer can read it.
+pub fn Viewer.swap(self, db: State, id: Str) -> Swap {
+  claim if succeeds { result.proposer_id == @id or result.partner_id == @id }
+
+  if db.swaps.get((@album_id, id)) is some(stored)
+      and stored.read(@reader) is some(swap)
+      and swap.involves(@id) {
+    return swap
+  }
+
+  fail calls.not_found("That isn't one of your swaps.")
+}
+
+// The newest comes first.
+pub fn Viewer.open_swap_ids(self, db: State) -> List<Text> {
+  db.swaps.all_with_key(it => it.open, (@album_id, @id)).reversed().keys().map(key => key.1)
+}
+
+// Two collectors have at most one open swap.
+pub fn Viewer.open_swap_id_with(self, db: State, partner_id: Str) -> Text? {
+  @open_swap_ids(db).first_where(id => @swap(db, id).other_than(@id) == partner_id)
+}
+
+pub fn Viewer.swap_to_answer(self, db: State, id: Str) -> Swap {
+  swap = @open_swap(db, id)
+  if swap.partner_id != @id {
+    fail calls.forbidden("Only the collector you asked can answer this swap.")
+  }
+
+  swap
+}
+
+pub fn Viewer.swap_to_withdraw(self, db: State, id: Str) -> Swap {
+  swap = @open_swap(db, id)
+  if swap.proposer_id != @id {
+    fail calls.forbidden("Only the collector who proposed this swap can withdraw it.")
+  }
+
+  swap
+}
+
+pub fn Viewer.open_swap(self, db: State, id: Str) -> Swap {
+  swap = @swap(db, id)
+  match swap.status {
+    :open => swap
+    :lapsed => fail calls.invalid("This swap has lapsed, since it could no longer be made.")
+    else => fail calls.invalid("This swap has already been {swap.status.name}.")
+  }
+}
+
+pub fn Viewer.can_go_ahead(self, db: State, swap: Swap) -> Bool {
+  swap.trade.is_possible(@collection_of(db, swap.proposer_id), @collection_of(db, swap.partner_id))
+}

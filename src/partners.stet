@@ -5,6 +5,7 @@ import ./access
 import ./account
 import ./matching { Supply, best_trade }
 import ./state { State }
+import ./swaps { Terms, terms_of }
 import ./trade { Trade }
 
 pub data RatedSticker { key number: Sticker, group_spares: Int }
@@ -63,7 +64,7 @@ fn compare(id: Str, name: Str, mine: Collection, theirs: Collection, supply: Sup
 // ## One partner
 
 // `left_out` has what one side could also give, if the other had more to give in return.
-pub data Match { partner: Text, sides: Sides, left_out: Sides }
+pub data Match { partner: Text, terms: Terms, sides: Sides, left_out: Sides }
 
 export query best_swap(user: User, db: State, album_id: Text, partner_id: Text) -> Match {
   viewer = access.viewer(db, user, album_id)
@@ -72,6 +73,7 @@ export query best_swap(user: User, db: State, album_id: Text, partner_id: Text) 
   best = best_trade(mine, theirs, supply)
   Match {
     partner: account.name_of(db, partner_id),
+    terms: terms_of(best),
     sides: sides_of(best, supply),
     left_out: Sides {
       gives: rate(mine.spares_for(theirs).filter(sticker => not best.gives.has(sticker)), supply),

@@ -48,6 +48,18 @@ pub data Swap {
   changed_at: Moment,
 } where proposer_id != partner_id and trade.gives.size > 0
 
+pub fn Swap.involves(self, collector_id: Str) -> Bool {
+  collector_id == @proposer_id or collector_id == @partner_id
+}
+
+pub fn Swap.other_than(self, collector_id: Str) -> Text {
+  if collector_id == @proposer_id { @partner_id } else { @proposer_id }
+}
+
+pub fn Swap.trade_for(self, collector_id: Str) -> Trade {
+  if collector_id == @proposer_id { @trade } else { @trade.reversed() }
+}
+
 // Both are by album and collector, and list a swap under each of its two.
 pub data SwapIndexes { open: store.Index<(Text, Text)>, ended: store.Index<(Text, Text)> }
 
@@ -78,17 +90,22 @@ pub type State {
 pub State is store.Tables
 
 // A private row is owned by its album, so only that album's collectors can read it.
-pub fn State.put_collection(
-  edit self,
-  album_id: Str,
-  collector_id: Str,
-  take collection: Collection,
-) {
-  @collections.put((album_id, collector_id), Private(album_id, collection))
+fn owned_by<T: Copy>(album_id: Str, row: T) -> Private<T> {
+  claim result.owner == album_id and identical(rules.inside(result), row)
+
+  Private(album_id, row)
 }
 
-pub fn State.put_swap(edit self, album_id: Str, id: Str, take swap: Swap) {
-  @swaps.put((album_id, id), Private(album_id, swap))
+pub fn State.put_collection(edit self, album_id: Str, collector_id: Str, collection: Collection) {
+  @collections.put((album_id, collector_id), owned_by(album_id, collection))
+}
+
+pub fn State.add_swap(edit self, album_id: Str, id: Str, swap: Swap) {
+  @swaps.insert((album_id, id), owned_by(album_id, swap))
+}
+
+pub fn State.put_swap(edit self, album_id: Str, id: Str, swap: Swap) {
+  @swaps.put((album_id, id), owned_by(album_id, swap))
 }
 
 pub const database = saved_state.Database<State>.new()

@@ -1,5 +1,4 @@
 // The rules about swaps, which `State.rules` applies to every change.
-import server/private_rows { Private }
 import ./rules { inside }
 import ./state { State, Swap }
 import ./trade { Trade }
@@ -44,7 +43,9 @@ fn is_possible(db: State, album_id: Str, swap: Swap) -> Bool {
 // A swap is only accepted while it suits both collectors, and the same change updates them both.
 pub fn acceptance_updates_both(before: State, after: State) -> Bool {
   after.swaps.all_changes(before.swaps, (key, _, new_row) => {
-    swap = accepted(new_row) else return true
+    row = new_row else return true
+    swap = inside(row)
+    if swap.status != :accepted { return true }
     has_traded(before, after, (key.0, swap.proposer_id), swap.trade)
       and has_traded(before, after, (key.0, swap.partner_id), swap.trade.reversed())
   })
@@ -59,12 +60,27 @@ fn has_traded(before: State, after: State, key: (Text, Text), trade: Trade) -> B
 
 // Whether this change accepts a swap that the collector proposed.
 pub fn accepts_offer_from(before: State, after: State, album_id: Str, collector_id: Str) -> Bool {
-  not after.swaps.all_changes(before.swaps, (key, _, new_row) => {
-    key.0 != album_id or accepted(new_row)?.proposer_id != collector_id
-  })
+  // The proof about `accept` needs to know that the index misses no such swap.
+  claim every id: Text {
+    if is_offer_from(before, (album_id, id), collector_id) and is_accepted(after, (album_id, id)) {
+      result
+    }
+  }
+
+  open_keys = before.swaps.all_with_key(it => it.open, (album_id, collector_id)).keys()
+  prove every id: Text {
+    if is_offer_from(before, (album_id, id), collector_id) { open_keys.has((album_id, id)) }
+  }
+
+  open_keys.any(key => is_offer_from(before, key, collector_id) and is_accepted(after, key))
 }
 
-fn accepted(row: Private<Swap>?) -> Swap? {
-  swap = inside(try row)
-  if swap.status == :accepted { swap } else { none }
+fn is_offer_from(db: State, key: (Text, Text), collector_id: Str) -> Bool {
+  db.swaps.get(key) is some(row)
+    and inside(row).status == :open
+    and inside(row).proposer_id == collector_id
+}
+
+fn is_accepted(db: State, key: (Text, Text)) -> Bool {
+  db.swaps.get(key) is some(row) and inside(row).status == :accepted
 }

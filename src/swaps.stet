@@ -1,0 +1,103 @@
+// Proposing a swap, and answering one. What a swap lists never changes, so an answer needs only its
+// id.
+import calls { Seen }
+import server/backend { Tx, User }
+import ../share/stickers { Sticker }
+import ./access { Viewer }
+import ./account
+import ./matching { best_trade }
+import ./obstacles
+import ./state { Note, State, Status, Swap }
+import ./trade { Trade }
+
+// The stickers that a collector was looking at when they proposed a swap.
+pub data Terms { gives: List<Sticker>, gets: List<Sticker> }
+
+pub fn terms_of(trade: Trade) -> Terms {
+  Terms { gives: trade.gives.keys().sorted(), gets: trade.gets.keys().sorted() }
+}
+
+// The server builds the swap itself, and only compares it with `seen`. Returns the swap's id.
+export mutation propose(
+  user: User,
+  edit db: State,
+  edit tx: Tx,
+  album_id: Text,
+  partner_id: Text,
+  seen: Seen<Terms>,
+  message: Note,
+) -> Text {
+  viewer = access.viewer(db, user, album_id)
+  trade = trade_as_seen(db, viewer, partner_id, seen)
+  if viewer.open_swap_id_with(db, partner_id) is some(earlier_id) {
+    make_way(edit db, viewer, earlier_id, tx.now)
+  }
+
+  id = tx.new_id()
+  db.add_swap(album_id, id, Swap {
+    proposer_id: user.id,
+    partner_id,
+    trade,
+    message,
+    status: :open,
+    changed_at: tx.now,
+  })
+
+  id
+}
+
+fn trade_as_seen(db: State, viewer: Viewer, partner_id: Str, seen: Seen<Terms>) -> Trade {
+  theirs = viewer.partners_collection(db, partner_id)
+  best = best_trade(viewer.own_collection(db), theirs, viewer.supply(db))
+  if best.gives.is_empty() {
+    fail calls.invalid("You two have nothing to swap right now.")
+  }
+
+  seen.check_unchanged(
+    terms_of(best),
+    message: "The best swap has changed since you saw it. Look it over, and propose it again.",
+  )
+  best
+}
+
+// A new proposal only replaces one that can no longer be made.
+fn make_way(edit db: State, viewer: Viewer, earlier_id: Str, now: Moment) {
+  earlier = viewer.open_swap(db, earlier_id)
+  if viewer.can_go_ahead(db, earlier) {
+    fail calls.invalid("You two already have a swap that's waiting for an answer.")
+  }
+
+  end(edit db, viewer, earlier_id, earlier, :lapsed, now)
+}
+
+// A mutation is one transaction, so both albums are saved or neither is.
+export mutation accept(user: User, edit db: State, edit tx: Tx, album_id: Text, id: Text) {
+  viewer = access.viewer(db, user, album_id)
+  swap = viewer.swap_to_answer(db, id)
+  (mine, theirs) = (viewer.own_collection(db), viewer.collection_of(db, swap.proposer_id))
+  my_side = swap.trade.reversed()
+  if not my_side.is_possible(mine, theirs) {
+    reasons = obstacles.explain(my_side, mine, theirs, account.name_of(db, swap.proposer_id))
+    fail calls.invalid("Nothing was swapped. {reasons.join(" ")}")
+  }
+
+  db.put_collection(album_id, user.id, my_side.applied_to(mine))
+  db.put_collection(album_id, swap.proposer_id, swap.trade.applied_to(theirs))
+  end(edit db, viewer, id, swap, :accepted, tx.now)
+}
+
+export mutation decline(user: User, edit db: State, edit tx: Tx, album_id: Text, id: Text) {
+  viewer = access.viewer(db, user, album_id)
+  swap = viewer.swap_to_answer(db, id)
+  end(edit db, viewer, id, swap, :declined, tx.now)
+}
+
+export mutation withdraw(user: User, edit db: State, edit tx: Tx, album_id: Text, id: Text) {
+  viewer = access.viewer(db, user, album_id)
+  swap = viewer.swap_to_withdraw(db, id)
+  end(edit db, viewer, id, swap, :withdrawn, tx.now)
+}
+
+fn end(edit db: State, viewer: Viewer, id: Str, swap: Swap, status: Status, now: Moment) {
+  db.put_swap(viewer.album_id, id, Swap { ..swap, status, changed_at: now })
+}

@@ -1,0 +1,157 @@
+import tasks
+import server/scenarios { TestClient, kill, start }
+import ./account { joined }
+import ./albums { TestAlbum }
+import ./collecting { stickers_of, type_in }
+import ./main { play }
+import ./partners { Club, club, partner_id }
+
+// Proposes the best swap to the collector called `name`, and returns its id.
+pub fn offer(client: TestClient, album: TestAlbum, name: Str, message: Note = "") -> Text {
+  client.send(proposal(client, album, name, message))
+}
+
+pub fn proposal(
+  client: TestClient,
+  album: TestAlbum,
+  name: Str,
+  message: Note = "",
+) -> calls.ExportCall<Text> {
+  partner = partner_id(client, album, name)
+  best = client.send(Server.partners.best_swap(album.id, partner))
+  Server.swaps.propose(album.id, partner, Seen.of(best.terms), message)
+}
+
+test "a swap moves nothing until it's accepted, and then updates both albums, once" with scenarios {
+  play(() => {
+    Club { album, ann, bo, .. } = club()
+    accepting = Server.swaps.accept(album.id, offer(ann, album, "bo"))
+    expect stickers_of(ann, album) == "1x2, 2x3, 3x2"
+    kill()
+    start([])
+    bo.send(accepting)
+    expect bo.send(accepting) fails e and e.message == "This swap has already been accepted."
+    expect stickers_of(ann, album) == "1x2, 2x2, 3-5"
+    expect stickers_of(bo, album) == "2, 3, 4x2, 5, 6"
+  })
+}
+
+test "if a listed sticker is no longer spare or needed, nothing moves" with scenarios {
+  play(() => {
+    Club { album, ann, bo, .. } = club()
+    accepting = Server.swaps.accept(album.id, offer(ann, album, "bo"))
+    (is_anns, recount, reason) = each(
+      (true, "3", "ann no longer has a spare of sticker 3."),
+      (true, "4, 5", "ann no longer needs stickers 4, 5."),
+      (false, "5", "You no longer have a spare of sticker 5."),
+      (false, "2", "You no longer need sticker 2."),
+    )
+    type_in(if is_anns { ann } else { bo }, album, :set, recount)
+    held = (stickers_of(ann, album), stickers_of(bo, album))
+    expect bo.send(accepting) fails e and e.message == "Nothing was swapped. {reason}"
+    expect (stickers_of(ann, album), stickers_of(bo, album)) == held
+  })
+}
+
+test "other changes to the albums don't stop a swap, and aren't lost by it" with scenarios {
+  play(() => {
+    Club { album, ann, bo, .. } = club()
+    id = offer(ann, album, "bo")
+    type_in(ann, album, :set, "2x2, 3x9, 8")
+    bo.send(Server.swaps.accept(album.id, id))
+    expect stickers_of(ann, album) == "1x2, 2, 3x8, 4, 5, 8"
+  })
+}
+
+test "only the collector who was asked can answer, and only the proposer can withdraw"
+    with scenarios {
+  play(() => {
+    Club { album, ann, bo, cy } = club()
+    (id, stranger) = (offer(ann, album, "bo"), joined("mal"))
+    (call, wrong_side) = each(
+      (Server.swaps.accept(album.id, id), ann),
+      (Server.swaps.decline(album.id, id), ann),
+      (Server.swaps.withdraw(album.id, id), bo),
+    )
+    expect wrong_side.send(call) fails e and e.kind is :forbidden
+    expect cy.send(call) fails e and e.kind is :not_found
+    expect stranger.send(call) fails e and e.kind is :not_found
+  })
+}
+
+test "nobody can propose terms of their own, an empty swap or one with themselves" with scenarios {
+  play(() => {
+    Club { album, ann, bo, .. } = club()
+    (anns_id, bos_id) = (partner_id(bo, album, "ann"), partner_id(ann, album, "bo"))
+    terms = Seen.of(
+      each(
+        Terms { gives: [1], gets: [4, 5] },
+        Terms { gives: [1, 2], gets: [4, 5] },
+        Terms { gives: [], gets: [] },
+      )
+    )
+    expect ann.send(Server.swaps.propose(album.id, bos_id, terms, "")) fails e
+      and e.message.starts_with("The best swap has changed")
+    expect ann.send(Server.swaps.propose(album.id, anns_id, terms, "")) fails e
+      and e.message == "You can't swap with yourself."
+    type_in(bo, album, :add, "1-3")
+    expect ann.send(Server.swaps.propose(album.id, bos_id, terms, "")) fails e
+      and e.message.contains("nothing to swap")
+  })
+}
+
+test "a new proposal replaces an open one only if that has become impossible" with scenarios {
+  play(() => {
+    Club { album, ann, bo, .. } = club()
+    first = offer(ann, album, "bo")
+    (proposer, partner) = each((ann, "bo"), (bo, "ann"))
+    expect offer(proposer, album, partner) fails e and e.message.contains("already have a swap")
+    type_in(bo, album, :set, "5")
+    _ = offer(proposer, album, partner)
+    type_in(bo, album, :set, "5x2")
+    expect bo.send(Server.swaps.accept(album.id, first)) fails e
+      and e.message.contains("has lapsed")
+  })
+}
+
+// ## At the same moment
+
+test "of two who accept the same last spare at once, one gets it" with scenarios {
+  play(() => {
+    Club { album, ann, bo, cy } = club()
+    answers = [
+      bo.new_call(Server.swaps.accept(album.id, offer(ann, album, "bo"))),
+      cy.new_call(Server.swaps.accept(album.id, offer(ann, album, "cy"))),
+    ]
+    worked = simulate(only: [], () => tasks.map_index(2, i => answers[i].send().status() == 200))
+    expect worked[0] != worked[1]
+    expect stickers_of(ann, album) == if worked[0] { "1x2, 2x2, 3-5" } else { "1x2, 2x3, 3, 6" }
+  })
+}
+
+test "of an acceptance and a withdrawal at once, one counts" with scenarios {
+  play(() => {
+    Club { album, ann, bo, .. } = club()
+    id = offer(ann, album, "bo")
+    answers = [
+      bo.new_call(Server.swaps.accept(album.id, id)),
+      ann.new_call(Server.swaps.withdraw(album.id, id)),
+    ]
+    worked = simulate(only: [], () => tasks.map_index(2, i => answers[i].send().status() == 200))
+    expect worked[0] != worked[1]
+    expect stickers_of(ann, album) == if worked[0] { "1x2, 2x2, 3-5" } else { "1x2, 2x3, 3x2" }
+  })
+}
+
+test "a crash or a failing disk never leaves one album updated without the other" with scenarios {
+  play(() => {
+    Club { album, ann, bo, .. } = club()
+    accepting = Server.swaps.accept(album.id, offer(ann, album, "bo"))
+    same_call = bo.with_header("idempotency-key", "accepting")
+    _ = simulate(() => same_call.post_call(accepting))
+    expect (stickers_of(ann, album) == "1x2, 2x3, 3x2") == (stickers_of(bo, album) == "4x3, 5x2, 6")
+    same_call.send(accepting)
+    expect stickers_of(ann, album) == "1x2, 2x2, 3-5"
+    expect stickers_of(bo, album) == "2, 3, 4x2, 5, 6"
+  })
+}
