@@ -26,6 +26,8 @@ h1, h2 { font-weight: 800 }
 .got-it, .need-it { padding: 0.25em 0.5em; border-radius: 0.45em }
 .got-it { rotate: -4deg; border: 0.14em solid var(--sticker-edge); background: var(--got); color: white; box-shadow: var(--sticker-shadow) }
 .need-it { rotate: 3deg; border: 0.14em dashed var(--slot) }
+nav .count { position: absolute; top: -0.2rem; inset-inline-end: 0; min-width: 1.6em; padding: 0 0.4em; border-radius: 1em; background: #d02f2f; color: white; font-size: 0.75rem; font-weight: 700; line-height: 1.6; text-align: center }
+nav a:has(.count) { position: relative }
 .account-buttons { margin-inline-start: auto; flex-wrap: nowrap }
 .account-buttons a { display: flex; align-items: center; gap: 0.5rem; color: inherit; text-decoration: none }
 .account-buttons .wide-only { max-width: 10rem; overflow: hidden; text-overflow: ellipsis; white-space: nowrap }
@@ -100,14 +102,14 @@ progress::-moz-progress-bar { height: 100%; background: var(--got) }
 }
 .sticker b { font: 800 1.1em var(--font-heading) }
 .sticker.spare { background-color: var(--spare); color: var(--on-spare) }
-.sticker.needed { border: 2px dashed var(--slot); background: none; color: var(--muted-foreground); box-shadow: none }
-.sticker.on-offer { border-color: var(--primary-text); background: color-mix(in oklab, var(--primary) 12%, transparent); color: var(--primary-text) }
+.sticker.needed, .left-out .sticker:not(.spare) { border: 2px dashed var(--slot); background: none; color: var(--muted-foreground); box-shadow: none }
+.sticker.on-offer, .left-out .sticker:not(.spare) { border-color: var(--primary-text); background: color-mix(in oklab, var(--primary) 12%, transparent); color: var(--primary-text) }
 .sticker .copies { position: absolute; top: -0.7em; right: -0.6em; padding: 0 0.4em; border-radius: 1em; background: var(--on-spare); color: white; font-size: 0.75em; font-weight: 700 }
 .sticker.rare, .badge.rare { background: linear-gradient(125deg, #ffc2e2, #ffe9a3 25%, #b6f5d8 50%, #b3dcff 75%, #dcc2ff); color: #2b2140 }
 
 /* Swaps */
 .who { display: flex; align-items: center; gap: 0.65rem }
-.who h2 { flex: 1 }
+.who > h2, .who > hgroup { flex: 1 }
 .swap-size { font: 800 1.35rem var(--font-heading); white-space: nowrap }
 .sides { display: grid; grid-template-columns: 1fr auto 1fr; gap: 0.6rem }
 .sides > svg { place-self: center; color: var(--muted-foreground) }
@@ -119,6 +121,15 @@ progress::-moz-progress-bar { height: 100%; background: var(--got) }
 .sticker-row li { display: grid; justify-items: center; gap: 0.2em }
 .sticker-row small { color: var(--muted-foreground); font-size: 0.72em; white-space: nowrap }
 .sticker-row .more { height: 3.8em; align-items: center; font-weight: 700 }
+.proposal { display: flex; flex-flow: row wrap; align-items: end; justify-content: end; max-width: none }
+.proposal > div { flex: 1 1 18rem }
+.proposal > button { align-self: end }
+.card .alert { max-width: none }
+.offer blockquote { align-self: start; padding: 0.6rem 1rem; border: 0; border-radius: 0.2rem 1rem 1rem; background: var(--muted); color: inherit }
+.actions { justify-content: end }
+.impossible .sides { filter: grayscale(1); opacity: 0.7 }
+.history small { display: block; color: var(--muted-foreground) }
+.unmoved { color: var(--muted-foreground); text-decoration: line-through }
 .partner { display: grid; grid-template-columns: 11rem 1fr auto; align-items: center; gap: 1rem }
 .partner .stack { --gap: 0.5rem }
 @media (width <= 64rem) { .partner { grid-template-columns: 1fr } }

@@ -91,6 +91,14 @@ pub fn Viewer.open_swap_ids(self, db: State) -> List<Text> {
   db.swaps.all_with_key(it => it.open, (@album_id, @id)).reversed().keys().map(key => key.1)
 }
 
+pub fn Viewer.ended_swap_ids(self, db: State) -> List<Text> {
+  db.swaps.all_with_key(it => it.ended, (@album_id, @id)).keys().map(key => key.1)
+}
+
+pub fn Viewer.open_swaps(self, db: State) -> List<Swap> {
+  @open_swap_ids(db).map(id => @swap(db, id))
+}
+
 // Two collectors have at most one open swap.
 pub fn Viewer.open_swap_id_with(self, db: State, partner_id: Str) -> Text? {
   @open_swap_ids(db).first_where(id => @swap(db, id).other_than(@id) == partner_id)

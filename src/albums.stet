@@ -21,6 +21,7 @@ pub data Summary {
   invite_code: Text?,
   collector_count: Int,
   progress: Progress,
+  swaps_to_answer: Int,
 }
 
 fn summarize(db: State, viewer: Viewer) -> Summary {
@@ -32,6 +33,7 @@ fn summarize(db: State, viewer: Viewer) -> Summary {
     invite_code: viewer.invite_code(),
     collector_count: db.collections.count_under(viewer.album_id),
     progress: viewer.own_collection(db).progress(viewer.album.size),
+    swaps_to_answer: viewer.open_swaps(db).count(swap => swap.partner_id == viewer.id),
   }
 }
 

@@ -4,6 +4,7 @@ import ../share/stickers { Collection, Sticker }
 import ./access
 import ./account
 import ./matching { Supply, best_trade }
+import ./offers { Offer }
 import ./state { State }
 import ./swaps { Terms, terms_of }
 import ./trade { Trade }
@@ -24,6 +25,9 @@ fn rate(numbers: [Sticker], supply: Supply) -> List<RatedSticker> {
 
 // ## Every partner
 
+// Whose turn it is to answer the open swap between two collectors.
+pub type Turn = yours | theirs
+
 pub data Partner {
   key id: Text,
   name: Text,
@@ -32,6 +36,7 @@ pub data Partner {
   could_give: Int,
   could_get: Int,
   preview: Sides,
+  turn: Turn? = none,
 }
 
 const preview_size = 5
@@ -41,12 +46,18 @@ export query list(user: User, db: State, album_id: Text) -> List<Partner> {
   viewer = access.viewer(db, user, album_id)
   (mine, group) = (viewer.own_collection(db), viewer.group(db))
   supply = Supply(group.values())
+  turns = Map.of(viewer.open_swaps(db), swap => {
+    (
+      swap.other_than(viewer.id),
+      if swap.partner_id == viewer.id { Turn.yours } else { Turn.theirs },
+    )
+  })
 
   var found = List<Partner>()
   for id, theirs in group {
-    if id != viewer.id {
-      found.push(compare(id, account.name_of(db, id), mine, theirs, supply))
-    }
+    if id == viewer.id { continue }
+    partner = compare(id, account.name_of(db, id), mine, theirs, supply)
+    found.push(Partner { ..partner, turn: turns.get(id) })
   }
 
   found.sorted_by(partner => (-partner.size, -partner.rare_count, partner.name[..]))
@@ -64,7 +75,14 @@ fn compare(id: Str, name: Str, mine: Collection, theirs: Collection, supply: Sup
 // ## One partner
 
 // `left_out` has what one side could also give, if the other had more to give in return.
-pub data Match { partner: Text, terms: Terms, sides: Sides, left_out: Sides }
+pub data Match {
+  partner: Text,
+  terms: Terms,
+  sides: Sides,
+  left_out: Sides,
+  rivals: List<Text>,
+  open_offer: Offer?,
+}
 
 export query best_swap(user: User, db: State, album_id: Text, partner_id: Text) -> Match {
   viewer = access.viewer(db, user, album_id)
@@ -75,6 +93,9 @@ export query best_swap(user: User, db: State, album_id: Text, partner_id: Text) 
     partner: account.name_of(db, partner_id),
     terms: terms_of(best),
     sides: sides_of(best, supply),
+    rivals: offers.rivals_of(db, viewer, partner_id, best),
+    open_offer: viewer.open_swap_id_with(db, partner_id)
+      .map(id => offers.describe(db, viewer, id, supply)),
     left_out: Sides {
       gives: rate(mine.spares_for(theirs).filter(sticker => not best.gives.has(sticker)), supply),
       gets: rate(theirs.spares_for(mine).filter(sticker => not best.gets.has(sticker)), supply),

@@ -35,7 +35,7 @@ test "partners are listed by the size of their swap, and the rest with a reason"
     tab = ann.open_tab("/albums/{album.id}/partners")
     expect tab.texts(css(".partner h2")) == ["bo", "cy"]
     expect tab.texts(css(".swap-size")) == ["2 for 2", "1 for 1"]
-    expect tab.texts(css(".partner .badge")) == ["1 shiny for you", "1 shiny for you"]
+    expect tab.texts(css(".partner .badge")) == ["1 rare for you", "1 rare for you"]
     expect tab.texts(css(".gives b")) == ["3", "2", "3"]
     expect tab.texts(css(".gets b")) == ["5", "4", "6"]
     expect tab.texts(css(".unmatched small")) == [
@@ -52,7 +52,7 @@ test "a swap follows the spares of a collector who isn't in it" with scenarios, 
     tab = ann.open_tab("/albums/{album.id}/partners")
     tab.click("See swap with bo")
     expect tab.texts(css(".gives b")) == ["3", "2"] and tab.texts(css(".left-out b")) == ["1"]
-    expect tab.texts(css(".gives small")) == ["only one", "2 spares"]
+    expect tab.texts(css(".gives small")) == ["1 spare", "2 spares"]
     expect tab.texts(css(".rare b")) == ["3", "5"]
 
     type_in(cy, album, :add, "3x9")
@@ -75,7 +75,7 @@ test "a long swap is cut short in the list, and whole on its own screen" with sc
     album = set_up_album(joined("ann"))
     _ = collector("cy", album, "11-19x2")
     tab = collector("bo", album, "1-7x3").open_tab("/albums/{album.id}/partners")
-    expect tab.texts(css(".more")) == ["+2", "+2"] and tab.is_visible("7 shiny for you")
+    expect tab.texts(css(".more")) == ["+2", "+2"] and tab.is_visible("7 rare for you")
     tab.click("See swap with cy")
     expect tab.is_visible("7 for 7") and tab.count(css(".gets b")) == 7
     expect tab.texts(css(".left-out b")) == ["18", "19"]

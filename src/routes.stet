@@ -5,6 +5,8 @@ import ./account
 import ./account_mail
 import ./albums
 import ./collecting
+import ./history
+import ./offers
 import ./partners
 import ./people
 import ./reset
@@ -23,6 +25,8 @@ pub fn add(edit router: backend.Router) {
   account.add_routes(edit router)
   albums.add_routes(edit router)
   collecting.add_routes(edit router)
+  history.add_routes(edit router)
+  offers.add_routes(edit router)
   partners.add_routes(edit router)
   people.add_routes(edit router)
   reset.add_routes(edit router)

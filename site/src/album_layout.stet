@@ -32,6 +32,10 @@ view AlbumNav(album: Summary) {
     <a href="/albums/{album.id}/partners" aria-current={if @section == "partners" { "page" }}>
       <Icon name={icons.search}/>"Find a swap"
     </a>
+    <a href="/albums/{album.id}/swaps" aria-current={if @section == "swaps" { "page" }}>
+      <Icon name={icons.arrow_left_right}/>"My swaps"
+      if album.swaps_to_answer > 0 { <span class="count">"{album.swaps_to_answer}"</span> }
+    </a>
   </nav>
 }
 

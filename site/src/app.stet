@@ -7,6 +7,7 @@ import ./account_screen
 import ./home_screen
 import ./join_screen
 import ./match_screen
+import ./offers_screen
 import ./partners_screen
 import ./people_screen
 import ./reset_screens

@@ -46,6 +46,11 @@ view AlbumCard(album: Summary) {
       <p>
         "{album.progress.got} of {@details.size} · {album.progress.spares.with_noun("spare", "spares")}"
       </p>
+      if album.swaps_to_answer > 0 {
+        <span class="status warning">
+          "{album.swaps_to_answer.with_noun("swap", "swaps")} to answer"
+        </span>
+      }
     </div>
   </a>
 }

@@ -1,30 +1,66 @@
-// The whole of the best swap with one collector.
+// The whole of the best swap with one collector, and the form that proposes it.
 import avatar { Avatar }
+import calls
+import icons { Icon }
 import ../../src/partners { Match }
+import ../../src/swaps
 import ./album_layout { AlbumLayout }
-import ./swap_parts { StickerRow, SwapSides, SwapSize, why_no_swap }
+import ./layout { Field }
+import ./offer_card { OfferCard }
+import ./swap_parts { RivalsWarning, StickerRow, SwapSides, SwapSize, why_no_swap }
 
 view MatchScreen(
   album_id: Text,
   partner_id: Text,
 ) at "/albums/{album_id}/partners/{partner_id}" in AlbumLayout {
   live best = await Server.partners.best_swap(album_id, partner_id)
-  live size = @best.sides.gets.size
 
   <title>"Swap with {@best.partner}"</title>
-  <article class="card stack">
-    <div class="who">
-      <Avatar name={@best.partner}/>
-      <h2>"Your best swap with {@best.partner}"</h2>
-      if @size > 0 { <SwapSize size={@size}/> }
+  if @best.open_offer is some(offer) and offer.obstacles.is_empty() {
+    <OfferCard key={offer.id} album_id={album_id} offer={offer}/>
+  } else if @best.sides.gets.is_empty() {
+    <div class="card empty">
+      <Icon name={icons.handshake}/>
+      <h2>"Nothing to swap with {@best.partner} right now"</h2>
+      <p>{why_no_swap(@best.left_out.gives.size, @best.left_out.gets.size)}</p>
+      <a class="button" href="/albums/{album_id}/partners">"See who you can swap with"</a>
     </div>
-    if @size == 0 {
-      <p class="empty">{why_no_swap(@best.left_out.gives.size, @best.left_out.gets.size)}</p>
-    } else {
-      <SwapSides sides={@best.sides} size={@size}/>
+  } else {
+    <Proposal album_id={album_id} partner_id={partner_id} best={@best}/>
+    <LeftOut best={@best}/>
+  }
+}
+
+view Proposal(album_id: Text, partner_id: Text, best: Match) {
+  live size = best.sides.gets.size
+  live decision = calls.deciding_on(best.terms)
+
+  <div class="card stack">
+    <div class="who">
+      <Avatar name={best.partner}/>
+      <h2>"Your best swap with {best.partner}"</h2>
+      <SwapSize size={@size}/>
+    </div>
+    <SwapSides sides={best.sides} size={@size}/>
+    if best.open_offer is not none {
+      <p class="alert">
+        "This will replace your earlier swap with {best.partner}, which no longer works."
+      </p>
     }
-  </article>
-  if @size > 0 { <LeftOut best={@best}/> }
+    <RivalsWarning rivals={best.rivals}/>
+    <form
+      class="proposal"
+      on.submit={_ = await Server.swaps.propose(album_id, partner_id, @decision.seen, form)}
+    >
+      <Field
+        label="Message (optional)"
+        name="message"
+        placeholder="Where and when to hand them over"
+        autocomplete="off"
+      />
+      <button class="primary"><Icon name={icons.send}/>"Propose this swap"</button>
+    </form>
+  </div>
 }
 
 // At most one side has anything left over.

@@ -27,7 +27,7 @@ view PartnersScreen(album_id: Text) at "/albums/{album_id}/partners" in AlbumLay
     <hgroup>
       <h2>"Your best swap with each collector"</h2>
       <p>
-        "Under each sticker is how many spares the whole group has. A shiny one is the only spare there is."
+        "Under each sticker is how many spares the whole group has. A rare one shines, since the group has just one spare of it."
       </p>
     </hgroup>
   }
@@ -48,15 +48,17 @@ view PartnersScreen(album_id: Text) at "/albums/{album_id}/partners" in AlbumLay
 }
 
 view PartnerCard(album_id: Text, partner: Partner) {
-  <article class="card partner">
+  <div class="card partner">
     <div class="stack">
       <div class="who"><Avatar name={partner.name}/><h2>{partner.name}</h2></div>
       <div class="row">
         <SwapSize size={partner.size}/>
         if partner.rare_count > 0 {
-          <span class="badge rare">"{partner.rare_count} shiny for you"</span>
+          <span class="badge rare">"{partner.rare_count} rare for you"</span>
         }
       </div>
+      if partner.turn == :yours { <span class="status warning">"Waiting for you"</span> }
+      if partner.turn == :theirs { <span class="status primary">"You've proposed"</span> }
     </div>
     <SwapSides sides={partner.preview} size={partner.size}/>
     <a
@@ -66,5 +68,5 @@ view PartnerCard(album_id: Text, partner: Partner) {
     >
       "See swap"<Icon name={icons.chevron_right}/>
     </a>
-  </article>
+  </div>
 }

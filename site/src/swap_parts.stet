@@ -25,9 +25,7 @@ pub view StickerRow(stickers: List<RatedSticker>, are_mine: Bool, more: Int = 0)
         <span class="sticker" class.spare={are_mine} class.rare={is_rare}>
           <b>"{sticker.number}"</b>
         </span>
-        <small>
-          if is_rare { "only one" } else { {sticker.group_spares.with_noun("spare", "spares")} }
-        </small>
+        <small>{sticker.group_spares.with_noun("spare", "spares")}</small>
       </li>
     }
     if more > 0 { <li class="more">"+{more}"</li> }
@@ -35,6 +33,16 @@ pub view StickerRow(stickers: List<RatedSticker>, are_mine: Bool, more: Int = 0)
 }
 
 pub view SwapSize(size: Int) { <strong class="swap-size">"{size} for {size}"</strong> }
+
+pub view RivalsWarning(rivals: List<Text>) {
+  if rivals.is_empty() { return }
+
+  noun = if rivals.size == 1 { "swap" } else { "swaps" }
+
+  <p class="alert warning">
+    "This clashes with your open {noun} with {rivals.join(" and ")}. Whichever is accepted first goes through."
+  </p>
+}
 
 pub fn why_no_swap(could_give: Int, could_get: Int) -> Text {
   if could_give > 0 {

@@ -1,0 +1,90 @@
+// A swap that's waiting for an answer, with the buttons that end it.
+import avatar { Avatar }
+import icons { Icon }
+import router
+import widgets/dialog
+import widgets/relative_time { RelativeTime }
+import widgets/toasts
+import ../../src/offers { Offer }
+import ../../src/swaps
+import ./swap_parts { RivalsWarning, SwapSides, SwapSize }
+
+pub view OfferCard(album_id: Text, offer: Offer) {
+  live size = offer.sides.gets.size
+  live is_possible = offer.obstacles.is_empty()
+
+  <div class="card stack offer" class.impossible={not @is_possible}>
+    <div class="who">
+      <Avatar name={offer.partner}/>
+      <hgroup>
+        <h2>
+          if offer.is_incoming {
+            "{offer.partner} offers you a swap"
+          } else {
+            "Waiting for {offer.partner}"
+          }
+        </h2>
+        <small class="muted">
+          "Proposed " <RelativeTime at={offer.proposed_at} is_past={true}/>
+        </small>
+      </hgroup>
+      <SwapSize size={@size}/>
+    </div>
+    if not offer.message.is_blank() { <blockquote>{offer.message}</blockquote> }
+    if not @is_possible {
+      <p class="alert danger">"This swap no longer works. {offer.obstacles.join(" ")}"</p>
+    }
+    <SwapSides sides={offer.sides} size={@size}/>
+    if @is_possible { <RivalsWarning rivals={offer.rivals}/> }
+    <div class="row actions">
+      if offer.is_incoming {
+        <button
+          aria-label="Decline {offer.partner}'s swap"
+          on.click={await decline(album_id, offer)}
+        >
+          "Decline"
+        </button>
+      } else {
+        <button
+          aria-label="Withdraw your offer to {offer.partner}"
+          on.click={await withdraw(album_id, offer)}
+        >
+          "Withdraw"
+        </button>
+      }
+      if not @is_possible {
+        <a class="button primary" href="/albums/{album_id}/partners/{offer.partner_id}">
+          "Look for a new swap"
+        </a>
+      } else if offer.is_incoming {
+        <button
+          class="primary"
+          aria-label="Accept {offer.partner}'s swap"
+          on.click={await accept(album_id, offer)}
+        >
+          <Icon name={icons.check}/>"Accept"
+        </button>
+      }
+    </div>
+  </div>
+}
+
+fn accept(album_id: Text, offer: Offer) {
+  size = offer.sides.gets.size
+  question = "Swap {size} for {size} with {offer.partner}?"
+  detail = "Both albums are updated at once, and this can't be undone."
+  if not await dialog.confirm(question, detail: detail, accept: "Swap") { return }
+  await Server.swaps.accept(album_id, offer.id)
+  toasts.show("Swapped! You have {size.with_noun("new sticker", "new stickers")}.", kind: :success)
+  router.push("/albums/{album_id}/swaps")  // That screen lists what to hand over.
+}
+
+fn decline(album_id: Text, offer: Offer) {
+  await Server.swaps.decline(album_id, offer.id)
+  toasts.show("You declined {offer.partner}'s swap.")
+}
+
+fn withdraw(album_id: Text, offer: Offer) {
+  await Server.swaps.withdraw(album_id, offer.id)
+  toasts.show("You withdrew your offer to {offer.partner}.")
+}

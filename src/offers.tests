@@ -1,0 +1,110 @@
+import test_tabs { css }
+import server/scenarios { becomes_true, wait }
+import ./collecting { stickers_of, type_in }
+import ./main { play }
+import ./partners { Club, club }
+import ./swaps { offer }
+
+test "Ann proposes, Bo is told and accepts, and both screens follow" with scenarios, test_tabs {
+  play(() => {
+    Club { album, ann, bo, .. } = club()
+    (anns, bos) = (ann.open_tab("/albums/{album.id}/partners"), bo.open_tab("/"))
+    anns.click("See swap with bo")
+    anns.type("Message (optional)", "Friday?")
+    anns.click("Propose this swap")
+    expect anns.is_visible("Waiting for bo") and anns.count(css("nav .count")) == 0
+    expect anns.texts(css(".offer button")) == ["Withdraw"]
+    anns.click("Find a swap")
+    expect anns.texts(css(".partner .status")) == ["You've proposed"]
+    anns.click("My stickers")
+
+    expect becomes_true(2s, () => bos.is_visible("1 swap to answer"))
+    bos.visit("/albums/{album.id}/partners")
+    expect bos.texts(css("nav .count")) == ["1"] and bos.is_visible("Waiting for you")
+    bos.click("See swap with ann")
+    expect bos.texts(css(".gives b")) == ["5", "4"] and bos.texts(css(".gets b")) == ["3", "2"]
+    expect bos.is_visible("Friday?")
+    bos.click("Accept ann's swap")
+    bos.click("Swap")
+    expect bos.is_visible("Swapped! You have 2 new stickers.") and bos.count(css("nav .count")) == 0
+    expect becomes_true(2s, () => anns.texts(css(".scoreboard dd")) == ["5", "3", "2"])
+  })
+}
+
+test "a declined or withdrawn swap moves nothing, and can't be accepted" with scenarios, test_tabs {
+  play(() => {
+    Club { album, ann, bo, .. } = club()
+    id = offer(ann, album, "bo")
+    (who, button, outcome) =
+      each((bo, "Decline ann's swap", "declined"), (ann, "Withdraw your offer to bo", "withdrawn"))
+    tab = who.open_tab("/albums/{album.id}/swaps")
+    tab.click(button)
+    expect tab.is_visible("No swaps are waiting for an answer")
+    expect bo.send(Server.swaps.accept(album.id, id)) fails e
+      and e.message == "This swap has already been {outcome}."
+    expect stickers_of(ann, album) == "1x2, 2x3, 3x2"
+  })
+}
+
+test "a spare that's offered twice gets a warning, and the loser is told why"
+    with scenarios, test_tabs {
+  play(() => {
+    Club { album, ann, bo, cy } = club()
+    to_cy = offer(ann, album, "cy")
+    anns = ann.open_tab("/albums/{album.id}/partners")
+    anns.click("See swap with bo")
+    expect anns.texts(css(".alert"))
+      == ["This clashes with your open swap with cy. Whichever is accepted first goes through."]
+    anns.click("Propose this swap")
+    cy.send(Server.swaps.accept(album.id, to_cy))
+
+    bos = bo.open_tab("/albums/{album.id}/swaps")
+    expect bos.is_visible("This swap no longer works. ann no longer has a spare of sticker 3.")
+    expect not bos.is_visible("Accept ann's swap")
+    bos.click("Look for a new swap")
+    bos.click("Propose this swap")
+    expect bos.is_visible("Waiting for ann") and bos.texts(css(".offer .gets b")) == ["2", "1"]
+  })
+}
+
+test "there's no warning if there are enough spares for both" with scenarios {
+  play(() => {
+    Club { album, ann, .. } = club()
+    _ = (offer(ann, album, "bo"), offer(ann, album, "cy"))
+    expect ann.send(Server.offers.open(album.id)).flat_map(it => it.rivals) == ["bo", "cy"]
+    type_in(ann, album, :add, "3")
+    expect ann.send(Server.offers.open(album.id)).all(it => it.rivals.is_empty())
+  })
+}
+
+test "an acceptance that's overtaken by a change is refused in words" with scenarios, test_tabs {
+  play(() => {
+    Club { album, ann, bo, .. } = club()
+    _ = offer(ann, album, "bo")
+    tab = bo.open_tab("/albums/{album.id}/swaps")
+    tab.click("Accept ann's swap")
+    tab.set_network(:late_request(1s))
+    tab.click("Swap")
+    type_in(ann, album, :add, "4")
+    expect becomes_true(
+      5s,
+      () => tab.is_visible("Nothing was swapped. ann no longer needs sticker 4."),
+    )
+    expect stickers_of(bo, album) == "4x3, 5x2, 6"
+  })
+}
+
+test "a week-old swap is carried out once, whatever the network does" with scenarios, test_tabs {
+  play(() => {
+    Club { album, ann, bo, .. } = club()
+    _ = offer(ann, album, "bo")
+    wait(168h)
+    tab = bo.open_tab("/albums/{album.id}/swaps")
+    tab.click("Accept ann's swap")
+    tab.set_network(each(:lost_request(1), :lost_reply(1), :repeat(5s)))
+    tab.click("Swap")
+    expect becomes_true(30s, () => tab.is_visible("Swapped! You have 2 new stickers."))
+    wait(10s)
+    expect stickers_of(bo, album) == "2, 3, 4x2, 5, 6"
+  })
+}
