@@ -1,4 +1,5 @@
 // Stickers, and one collector's collection of them. The server and the page both work with these.
+import fields
 
 // The largest printed albums have about a thousand stickers.
 pub const max_sticker = 2_000
@@ -42,6 +43,8 @@ pub fn Collection.highest(self) -> Int {
 
 // `got` and `needed` count different stickers, and `spares` counts copies.
 pub data Progress { got: Int, needed: Int, spares: Int }
+
+pub Progress is fields.Fields
 
 pub fn Collection.progress(self, album_size: Int) -> Progress {
   got = @copies.count((_, copies) => copies > 0)

@@ -4,6 +4,7 @@ import server/http
 import ./account
 import ./account_mail
 import ./albums
+import ./board
 import ./collecting
 import ./history
 import ./offers
@@ -24,6 +25,7 @@ pub fn config() -> http.Config {
 pub fn add(edit router: backend.Router) {
   account.add_routes(edit router)
   albums.add_routes(edit router)
+  board.add_routes(edit router)
   collecting.add_routes(edit router)
   history.add_routes(edit router)
   offers.add_routes(edit router)

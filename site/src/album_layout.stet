@@ -36,6 +36,9 @@ view AlbumNav(album: Summary) {
       <Icon name={icons.arrow_left_right}/>"My swaps"
       if album.swaps_to_answer > 0 { <span class="count">"{album.swaps_to_answer}"</span> }
     </a>
+    <a href="/albums/{album.id}/group" aria-current={if @section == "group" { "page" }}>
+      <Icon name={icons.users}/>"Group"
+    </a>
   </nav>
 }
 

@@ -1,0 +1,31 @@
+import test_tabs { css }
+import server/scenarios
+import ./collecting { collector, type_in }
+import ./main { play }
+import ./partners { Club, club }
+
+test "the board ranks the collectors, and the stickers that someone needs"
+    with scenarios, test_tabs {
+  play(() => {
+    Club { album, ann, bo, cy } = club()
+    type_in(bo, album, :add, "1, 3")
+    tab = cy.open_tab("/albums/{album.id}/group")
+    expect tab.texts(css(".standings b, .standings .badge"))
+      == ["bo", "ann", "Organizer", "cy", "You"]
+    expect tab.texts(css(".standings .figure")).join(" ") == "5 3 3 3 5 4 2 6 3"
+
+    expect tab.texts(css(".wanted td b")).join(" ") == "7 8 5 3 6 2 4"
+    expect tab.texts(css(".wanted .holders")).join(" ") == "Nobody Nobody bo ann cy ann bo"
+    expect tab.texts(css(".wanted .figure")).join(" ") == "0 3 0 3 1 2 1 1 1 1 2 2 2 2"
+    expect tab.texts(css(".wanted td .badge"))[3..5] == ["Need it", "Got spares"]
+  })
+}
+
+test "only the first three who have a spare are named" with scenarios {
+  play(() => {
+    Club { album, bo, .. } = club()
+    _ = (collector("di", album, "1x2"), collector("ed", album, "1x2"))
+    first = bo.send(Server.board.wanted(album.id)).first_where(row => row.sticker == 1)
+    expect first?.holders == "ann, cy, di and 1 more"
+  })
+}
