@@ -35,3 +35,7 @@
 - An album has 1 to 2,000 stickers, numbered from 1. A collector can record up to 99 copies of each.
 - Two collectors have at most one open swap. While it's possible, neither can propose another. Once it isn't, a new proposal replaces it, and it's shown as lapsed.
 - An open swap never expires. One that has become impossible can be accepted after all if the albums change back.
+- An album can always be made larger, and smaller as far as the highest sticker that anyone has.
+- Leaving an album, or being removed, erases your stickers from it and has your open swaps lapse. Past swaps stay in your partners' lists. A removal also replaces the invitation link.
+- An organizer has to hand the album over before leaving it, to a collector whose account isn't disabled.
+- A disabled account stays in its albums, with its spares and open swaps, until the organizer removes it. If it's the organizer's, the others can go on swapping, and its link still works.

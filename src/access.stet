@@ -6,6 +6,7 @@ import server/private_rows { Reader }
 import ../share/stickers { Collection }
 import ./matching { Supply }
 import ./state { Album, State, Swap }
+import ./swap_rules
 
 // One of an album's collectors, with the right to read that album's private rows. Only this module
 // can make one.
@@ -30,6 +31,12 @@ pub fn viewer(db: State, user: User, album_id: Str) -> Viewer {
 
 pub fn Viewer.is_organizer(self) -> Bool { @album.organizer_id == @id }
 
+pub fn organizer(db: State, user: User, album_id: Str) -> Viewer {
+  found = viewer(db, user, album_id)
+  if not found.is_organizer() { fail calls.forbidden("Only the organizer can do that.") }
+  found
+}
+
 // ## Albums
 
 // The newest album comes first.
@@ -49,9 +56,14 @@ pub fn Viewer.invite_code(self) -> Text? {
 
 // ## Collections
 
+const has_left = "That collector is no longer in this album."
+
+pub fn Viewer.check_in_album(self, db: State, collector_id: Str) {
+  if not db.collections.has((@album_id, collector_id)) { fail calls.not_found(has_left) }
+}
+
 pub fn Viewer.collection_of(self, db: State, collector_id: Str) -> Collection {
-  stored = db.collections.get((@album_id, collector_id))
-    else fail calls.not_found("That collector is no longer in this album.")
+  stored = db.collections.get((@album_id, collector_id)) else fail calls.not_found(has_left)
 
   stored.read(@reader) else panic("a collection is saved under the album that owns it")
 }
@@ -77,13 +89,13 @@ pub fn Viewer.supply(self, db: State) -> Supply { Supply(@group(db).values()) }
 pub fn Viewer.swap(self, db: State, id: Str) -> Swap {
   claim if succeeds { result.proposer_id == @id or result.partner_id == @id }
 
-  if db.swaps.get((@album_id, id)) is some(stored)
-      and stored.read(@reader) is some(swap)
-      and swap.involves(@id) {
-    return swap
-  }
-
+  if @anyones_swap(db, id) is some(swap) and swap.involves(@id) { return swap }
   fail calls.not_found("That isn't one of your swaps.")
+}
+
+fn Viewer.anyones_swap(self, db: State, id: Str) -> Swap? {
+  stored = try db.swaps.get((@album_id, id))
+  stored.read(@reader)
 }
 
 // The newest comes first.
@@ -133,4 +145,27 @@ pub fn Viewer.open_swap(self, db: State, id: Str) -> Swap {
 
 pub fn Viewer.can_go_ahead(self, db: State, swap: Swap) -> Bool {
   swap.trade.is_possible(@collection_of(db, swap.proposer_id), @collection_of(db, swap.partner_id))
+}
+
+// ## Leaving
+
+// Erases a collector's stickers, and has their open swaps lapse. It's here because it reads swaps
+// that the viewer may not see.
+pub fn Viewer.take_out(self, edit db: State, collector_id: Str, now: Moment) {
+  @check_in_album(db, collector_id)
+  if collector_id == @album.organizer_id {
+    fail calls.invalid("Make someone else the organizer before you leave.")
+  }
+
+  db.collections.remove((@album_id, collector_id))
+  spec start = db
+  for (_, id) in db.swaps.all_with_key(it => it.open, (@album_id, collector_id)).keys() {
+    invariant swap_rules.only_lapses_swaps_of(start, db, @album_id, collector_id)
+
+    if @anyones_swap(db, id) is some(swap)
+        and swap.status == :open
+        and swap.involves(collector_id) {
+      db.put_swap(@album_id, id, Swap { ..swap, status: :lapsed, changed_at: now })
+    }
+  }
 }

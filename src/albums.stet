@@ -80,3 +80,8 @@ export mutation join(user: User, edit db: State, code: Text) -> Text {
   if not db.collections.has((id, user.id)) { db.put_collection(id, user.id, Collection {}) }
   id
 }
+
+export mutation leave(user: User, edit db: State, edit tx: Tx, album_id: Text) {
+  viewer = access.viewer(db, user, album_id)
+  viewer.take_out(edit db, user.id, tx.now)
+}

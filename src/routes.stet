@@ -8,6 +8,7 @@ import ./board
 import ./collecting
 import ./history
 import ./offers
+import ./organizing
 import ./partners
 import ./people
 import ./reset
@@ -29,6 +30,7 @@ pub fn add(edit router: backend.Router) {
   collecting.add_routes(edit router)
   history.add_routes(edit router)
   offers.add_routes(edit router)
+  organizing.add_routes(edit router)
   partners.add_routes(edit router)
   people.add_routes(edit router)
   reset.add_routes(edit router)

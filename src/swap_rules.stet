@@ -84,3 +84,27 @@ fn is_offer_from(db: State, key: (Text, Text), collector_id: Str) -> Bool {
 fn is_accepted(db: State, key: (Text, Text)) -> Bool {
   db.swaps.get(key) is some(row) and inside(row).status == :accepted
 }
+
+// Nothing differs between the two, except that some of this collector's open swaps have lapsed.
+pub spec fn only_lapses_swaps_of(
+  before: State,
+  after: State,
+  album_id: Str,
+  collector_id: Str,
+) -> Bool {
+  identical(after.albums, before.albums)
+    and identical(after.collections, before.collections)
+    and every key: (Text, Text) {
+      identical(after.swaps.row(key), before.swaps.row(key))
+        or (before.swaps.row(key) is some(was)
+          and after.swaps.row(key) is some(row)
+          and key.0 == album_id
+          and row.owner == album_id
+          and inside(was).involves(collector_id)
+          and has_lapsed(inside(was), inside(row)))
+    }
+}
+
+spec fn has_lapsed(earlier: Swap, later: Swap) -> Bool {
+  earlier.status == :open and later.status == :lapsed and has_same_terms(earlier, later)
+}

@@ -1,0 +1,87 @@
+import server/scenarios { TestClient, stored_rows }
+import ./account { signed_in }
+import ./albums { TestAlbum, set_up_album }
+import ./collecting { stickers_of, type_in }
+import ./main { play }
+import ./partners { Club, club, partner_id }
+import ./state { AlbumSize }
+import ./swaps { offer }
+import ./offers
+import ./people
+
+pub fn resizing(album: TestAlbum, was: AlbumSize, size: AlbumSize) -> calls.ExportCall<Details> {
+  change = Edit.of(Details { title: "World Cup", size: was }, Details { title: "World Cup", size })
+  Server.organizing.update(album.id, change)
+}
+
+test "a collector who isn't the organizer can do none of this" with scenarios {
+  play(() => {
+    Club { album, ann, bo, .. } = club()
+    (bos_id, cys_id) = (partner_id(ann, album, "bo"), partner_id(ann, album, "cy"))
+    replies = [
+      bo.post_call(resizing(album, 8, 9)),
+      bo.post_call(Server.organizing.replace_link(album.id)),
+      bo.post_call(Server.organizing.remove_collector(album.id, cys_id)),
+      bo.post_call(Server.organizing.hand_over(album.id, bos_id)),
+      bo.post_call(Server.organizing.delete(album.id, Seen.of(3))),
+    ]
+    expect replies.all(reply => reply.contains("Only the organizer can do that."))
+  })
+}
+
+test "an album can shrink as far as the highest sticker that anyone has" with scenarios {
+  play(() => {
+    Club { album, ann, .. } = club()
+    expect ann.send(resizing(album, 8, 5)) fails e
+      and e.message.starts_with("Someone has sticker 6")
+    expect ann.send(resizing(album, 8, 6)).size == 6
+  })
+}
+
+test "a removed collector's swaps lapse, their spares go, and their link is dead" with scenarios {
+  play(() => {
+    Club { album, ann, bo, cy } = club()
+    type_in(cy, album, :add, "7x2")
+    _ = (offer(ann, album, "bo"), offer(ann, album, "cy"))
+    from_cy = offer(cy, album, "bo")
+    ann.send(Server.organizing.remove_collector(album.id, partner_id(ann, album, "cy")))
+
+    expect bo.send(Server.swaps.accept(album.id, from_cy)) fails e
+      and e.message.contains("has lapsed")
+    expect ann.send(Server.offers.open(album.id)).map(it => it.partner) == ["bo"]
+    expect ann.send(Server.collecting.slots(album.id))[0].group_spares == 1
+    expect cy.send(Server.albums.mine()).is_empty()
+    expect cy.send(Server.albums.join(album.code)) fails e and e.kind is :not_found
+  })
+}
+
+test "an organizer can only leave after handing over to an active collector" with scenarios {
+  play(() => {
+    Club { album, ann, bo, .. } = club()
+    (bos_id, cys_id) = (partner_id(ann, album, "bo"), partner_id(ann, album, "cy"))
+    signed_in("admin").send(Server.people.set_disabled(cys_id, true))
+    expect ann.send(Server.albums.leave(album.id)) fails e
+      and e.message.starts_with("Make someone else")
+    expect ann.send(Server.organizing.hand_over(album.id, "nobody")) fails e
+      and e.kind is :not_found
+    expect ann.send(Server.organizing.hand_over(album.id, cys_id)) fails e
+      and e.message.contains("disabled")
+    ann.send(Server.organizing.hand_over(album.id, bos_id))
+    ann.send(Server.albums.leave(album.id))
+    summary = bo.send(Server.albums.summary(album.id))
+    expect summary.is_organizer and summary.collector_count == 2
+  })
+}
+
+test "deleting an album erases its collections and swaps, and no others" with scenarios {
+  play(() => {
+    Club { album, ann, bo, .. } = club()
+    (other, _) = (set_up_album(bo), offer(ann, album, "bo"))
+    type_in(bo, other, :add, "9")
+    expect ann.send(Server.organizing.delete(album.id, Seen.of(2))) fails e
+      and e.message.contains("just joined")
+    ann.send(Server.organizing.delete(album.id, Seen.of(3)))
+    expect stored_rows("swaps").is_empty() and stored_rows("collections").size == 1
+    expect stickers_of(bo, other) == "9"
+  })
+}
