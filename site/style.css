@@ -55,6 +55,7 @@ nav a:has(.count) { position: relative }
 .album-heading { align-items: center; gap: 1rem }
 .album-heading .cover { font-size: 0.85rem }
 .album-heading hgroup { flex: 1 1 12rem }
+.settings { align-items: start; --gap: 1rem }
 .invitation { max-width: 28rem; margin-inline: auto; padding: 2.5rem; align-items: center; text-align: center }
 .invitation .cover { font-size: 1.6rem }
 

@@ -1,4 +1,5 @@
-import server/scenarios { TestClient, stored_rows }
+import test_tabs
+import server/scenarios { becomes_true, stored_rows }
 import ./account { signed_in }
 import ./albums { TestAlbum, set_up_album }
 import ./collecting { stickers_of, type_in }
@@ -83,5 +84,51 @@ test "deleting an album erases its collections and swaps, and no others" with sc
     ann.send(Server.organizing.delete(album.id, Seen.of(3)))
     expect stored_rows("swaps").is_empty() and stored_rows("collections").size == 1
     expect stickers_of(bo, other) == "9"
+  })
+}
+
+// ## Through the page
+
+test "the organizer edits the album, replaces its link, and deletes it" with scenarios, test_tabs {
+  play(() => {
+    Club { album, ann, bo, .. } = club()
+    tab = ann.open_tab("/albums/{album.id}/settings")
+    tab.type("Title", "Euros")
+    tab.type("Number of stickers", "30")
+    tab.type("Note to the group", "Fridays")
+    tab.click("Save")
+    expect bo.send(Server.albums.summary(album.id)).details
+      == Details { title: "Euros", size: 30, note: "Fridays" }
+
+    tab.click("Replace the link")
+    expect bo.send(Server.albums.invitation(album.code)) fails e and e.kind is :not_found
+
+    tab.click("Delete this album")
+    tab.click("Delete")
+    expect tab.is_visible("You aren't collecting anything yet")
+  })
+}
+
+test "the organizer removes one collector, hands over to another, and leaves"
+    with scenarios, test_tabs {
+  play(() => {
+    Club { album, ann, cy, .. } = club()
+    (tab, cys) = (ann.open_tab("/albums/{album.id}/settings"), cy.open_tab("/albums/{album.id}"))
+    tab.click("Options for cy")
+    tab.click("Remove from album")
+    tab.click("Remove")
+    expect becomes_true(
+      2s,
+      () => cys.is_visible("You aren't in this album, or it has been deleted."),
+    )
+
+    tab.click("Options for bo")
+    tab.click("Make organizer")
+    tab.click("Hand over")
+    expect tab.is_visible("2 collectors · organized by bo") and not tab.is_visible("Save")
+
+    tab.click("Leave this album")
+    tab.click("Leave")
+    expect tab.is_visible("You aren't collecting anything yet")
   })
 }

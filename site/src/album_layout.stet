@@ -39,6 +39,9 @@ view AlbumNav(album: Summary) {
     <a href="/albums/{album.id}/group" aria-current={if @section == "group" { "page" }}>
       <Icon name={icons.users}/>"Group"
     </a>
+    <a href="/albums/{album.id}/settings" aria-current={if @section == "settings" { "page" }}>
+      <Icon name={icons.settings}/>"Settings"
+    </a>
   </nav>
 }
 

@@ -12,6 +12,7 @@ import ./offers_screen
 import ./partners_screen
 import ./people_screen
 import ./reset_screens
+import ./settings_screen
 import ./sign_in { SignInForm }
 import ./stickers_screen
 
