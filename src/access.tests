@@ -1,9 +1,16 @@
+import calls { Seen }
 import server/access_test { Customer }
-import server/scenarios { anonymous }
+import server/request_search
+import server/scenarios { TestClient, anonymous }
 import server/two_worlds
 import ./account { joined, signed_in }
+import ./albums { TestAlbum, set_up_album }
+import ./collecting { Change, collector, type_in }
 import ./main { play }
+import ./organizing
+import ./partners { Club, club, partner_id }
 import ./people { invited }
+import ./swaps { offer, proposal }
 
 // This fails if a user can see or change what's another's, or use what's only for staff. It finds
 // each export by itself.
@@ -33,6 +40,39 @@ test "only staff can tell what a member's email address is" with scenarios {
   })
 }
 
+test "nobody else can read a swap's message, not even the organizer or an admin" with scenarios {
+  set_time_limit(5m)
+  two_worlds.run(play, worlds => {
+    Club { album, ann, bo, cy } = club()
+    _ = worlds.secretly_either(
+      owner: cy,
+      outsiders: [ann, signed_in("admin")],
+      () => bo.post_call(proposal(bo, album, "cy", "At my house")),
+      () => bo.post_call(proposal(bo, album, "cy", "At the park")),
+    )
+  })
+}
+
+test "nobody outside an album can tell which stickers a collector has" with scenarios {
+  set_time_limit(5m)
+  two_worlds.run(play, worlds => {
+    (ann, stranger) = (joined("ann"), joined("mal"))
+    (album, _) = (set_up_album(ann), set_up_album(stranger))
+    _ = worlds.secretly_either(
+      owner: ann,
+      outsiders: [stranger, anonymous()],
+      () => ann.post_call(Server.collecting.enter(album.id, :add, "1x3")),
+      () => ann.post_call(Server.collecting.enter(album.id, :add, "2-9")),
+    )
+  })
+}
+
+// Each seed takes about half a minute, so this names two in place of drawing 128.
+test "no request breaks a rule or panics" with scenarios {
+  set_time_limit(10m)
+  request_search.run(play, each(1, 2), set_up_users)
+}
+
 // List what a lower role may use after `except`, so that a route that's added later is refused too.
 const only_for_admins = """
   /_calls/people/* except /_calls/people/list /_calls/people/invite /_calls/people/withdraw
@@ -46,11 +86,49 @@ fn set_up_users(name: Str) -> Customer {
   expect signed_out.post("/_calls/sign_out", "").status() == 204
   ((clerk, _), (leaver, leaver_id)) =
     (invited("clerk-{name}", :staff), invited("left-{name}", :staff))
+  album = album_after_departures(user, name)
+  (friend, removed) =
+    (collector("friend-{name}", album, "1x2"), collector("removed-{name}", album, "9"))
+  swap_in_each_way(album, user, friend, name)
+  user.send(Server.organizing.hand_over(album.id, partner_id(user, album, "friend-{name}")))
+  friend.send(Server.organizing.hand_over(album.id, partner_id(friend, album, name)))
+  removal = Server.organizing.remove_collector(album.id, partner_id(user, album, "removed-{name}"))
   Customer {
-    people: [user],
+    people: [copy user, friend],
     staff: [copy admin, copy clerk],  // They may see every user's data.
     staff_only: ["/_calls/people/*"],
     refused: [(signed_out, "/_calls/account/my_name"), (clerk, only_for_admins)],
-    leavers: [(leaver, admin.new_call(Server.people.set_disabled(leaver_id, true)))],
+    leavers: [
+      (leaver, admin.new_call(Server.people.set_disabled(leaver_id, true))),
+      (removed, user.new_call(removal)),
+    ],
+  }
+}
+
+// This shows the test a working request for each route that it can't make one up for.
+fn swap_in_each_way(album: TestAlbum, user: TestClient, friend: TestClient, name: Str) {
+  user.send(Server.collecting.adjust(album.id, [
+    Change { sticker: 2, was: 0, now: 3 },
+    Change { sticker: 3, was: 0, now: 2 },
+  ]))
+  type_in(user, album, :remove, "2")
+  user.send(Server.swaps.withdraw(album.id, offer(user, album, "friend-{name}", name)))
+  user.send(Server.swaps.decline(album.id, offer(friend, album, name, name)))
+  user.send(Server.swaps.accept(album.id, offer(friend, album, name, name)))
+  type_in(friend, album, :add, "4x2")
+  _ = offer(friend, album, name, name)
+}
+
+// A removal replaces the link, so this returns the album with its new one.
+fn album_after_departures(organizer: TestClient, name: Str) -> TestAlbum {
+  album = set_up_album(organizer)
+  collector("quit-{name}", album, "1").send(Server.albums.leave(album.id))
+  _ = collector("gone-{name}", album, "1")
+  organizer.send(
+    Server.organizing.remove_collector(album.id, partner_id(organizer, album, "gone-{name}"))
+  )
+  TestAlbum {
+    id: album.id,
+    code: organizer.send(Server.albums.summary(album.id)).invite_code else never,
   }
 }

@@ -52,6 +52,7 @@ test "a removed collector's swaps lapse, their spares go, and their link is dead
     expect ann.send(Server.offers.open(album.id)).map(it => it.partner) == ["bo"]
     expect ann.send(Server.collecting.slots(album.id))[0].group_spares == 1
     expect cy.send(Server.albums.mine()).is_empty()
+    expect cy.send(Server.albums.leave(album.id)) fails e and e.kind is :not_found
     expect cy.send(Server.albums.join(album.code)) fails e and e.kind is :not_found
   })
 }
