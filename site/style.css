@@ -140,6 +140,10 @@ progress::-moz-progress-bar { height: 100%; background: var(--got) }
 }
 
 /* Signing in */
+.welcome { display: grid; grid-template-columns: repeat(auto-fit, minmax(min(100%, 24rem), 1fr)); align-items: center; gap: 2rem 3rem; max-width: 68rem; min-height: 100dvh; margin-inline: auto; padding: 2rem 1.25rem }
+.welcome .brand { display: flex; margin-bottom: 0.75rem; color: inherit; font-size: clamp(1.5rem, 4vw, 2.2rem); text-decoration: none }
+.welcome h1 { font-size: clamp(1.8rem, 4.5vw, 3rem); line-height: 1.08 }
+.welcome h1 + p { color: var(--muted-foreground); font-size: 1.1rem }
 .sign-in { width: 100%; max-width: 24rem; margin-inline: auto }
 .signed-out { visibility: hidden }
 .sign-in-again { width: 26rem; border: 0; background: none; box-shadow: none }

@@ -49,6 +49,7 @@ test "a friend with no account joins by the organizer's link" with scenarios, te
       and link.ends_with("/join/{album.code}")
 
     tab = open_tab("/join/{album.code}", browser: "phone")
+    expect tab.has_text(css(".alert"), "You've been invited")
     join_by_form(tab, "bo")
     expect tab.is_visible("20 stickers · 1 collector")
     tab.click("Join this album")
