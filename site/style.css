@@ -26,8 +26,11 @@ h1, h2 { font-weight: 800 }
 .got-it, .need-it { padding: 0.25em 0.5em; border-radius: 0.45em }
 .got-it { rotate: -4deg; border: 0.14em solid var(--sticker-edge); background: var(--got); color: white; box-shadow: var(--sticker-shadow) }
 .need-it { rotate: 3deg; border: 0.14em dashed var(--slot) }
-nav .count { position: absolute; top: -0.2rem; inset-inline-end: 0; min-width: 1.6em; padding: 0 0.4em; border-radius: 1em; background: #d02f2f; color: white; font-size: 0.75rem; font-weight: 700; line-height: 1.6; text-align: center }
-nav a:has(.count) { position: relative }
+nav .count { min-width: 1.6em; padding: 0 0.4em; border-radius: 1em; background: #d02f2f; color: white; font-size: 0.75rem; font-weight: 700; line-height: 1.6; text-align: center }
+@media (width <= 56rem) {
+  nav a:has(.count) { position: relative }
+  nav .count { position: absolute; top: -0.2rem; inset-inline-end: 0.2rem }
+}
 .account-buttons { margin-inline-start: auto; flex-wrap: nowrap }
 .account-buttons a { display: flex; align-items: center; gap: 0.5rem; color: inherit; text-decoration: none }
 .account-buttons .wide-only { max-width: 10rem; overflow: hidden; text-overflow: ellipsis; white-space: nowrap }
@@ -47,7 +50,7 @@ nav a:has(.count) { position: relative }
   box-shadow: var(--sticker-shadow);
 }
 .cover span { rotate: -7deg; padding: 0.45em 0.35em; border-radius: 0.3em; background: white; color: #222; font: 900 1em var(--font-heading); white-space: nowrap; box-shadow: var(--sticker-shadow) }
-.shelf { display: grid; grid-template-columns: repeat(auto-fill, minmax(min(100%, 23rem), 1fr)); gap: 1rem }
+.shelf { display: grid; grid-template-columns: repeat(auto-fill, minmax(min(100%, 28rem), 1fr)); gap: 1rem }
 .album-card { display: flex; align-items: center; gap: 1.25rem; color: inherit; text-decoration: none }
 .album-card:hover { border-color: var(--primary) }
 .album-card .cover { font-size: 1.3rem }
@@ -57,11 +60,12 @@ nav a:has(.count) { position: relative }
 .album-heading hgroup { flex: 1 1 12rem }
 .settings { align-items: start; --gap: 1rem }
 .invitation { max-width: 28rem; margin-inline: auto; padding: 2.5rem; align-items: center; text-align: center }
+.invitation button { align-self: center }
 .invitation .cover { font-size: 1.6rem }
 
 progress { width: 100%; height: 0.6rem; border-radius: 1rem; overflow: hidden }
-progress::-webkit-progress-value { height: 100%; background: var(--got) }
-progress::-moz-progress-bar { height: 100%; background: var(--got) }
+progress::-webkit-progress-value { height: 0.6rem; background: var(--got) }
+progress::-moz-progress-bar { height: 0.6rem; background: var(--got) }
 
 /* My stickers */
 .desk { display: flex; flex-wrap: wrap; gap: 1rem }
@@ -110,7 +114,7 @@ progress::-moz-progress-bar { height: 100%; background: var(--got) }
 
 /* Swaps */
 .who { display: flex; align-items: center; gap: 0.65rem }
-.who > h2, .who > hgroup { flex: 1 }
+.who > h2, .who > hgroup { flex: 1; margin: 0 }
 .swap-size { font: 800 1.35rem var(--font-heading); white-space: nowrap }
 .sides { display: grid; grid-template-columns: 1fr auto 1fr; gap: 0.6rem }
 .sides > svg { place-self: center; color: var(--muted-foreground) }
@@ -130,6 +134,7 @@ progress::-moz-progress-bar { height: 100%; background: var(--got) }
 .actions { justify-content: end }
 .impossible .sides { filter: grayscale(1); opacity: 0.7 }
 .history small { display: block; color: var(--muted-foreground) }
+.unobtainable { max-width: none; max-height: 9rem; overflow: auto }
 .unmoved { color: var(--muted-foreground); text-decoration: line-through }
 .partner { display: grid; grid-template-columns: 11rem 1fr auto; align-items: center; gap: 1rem }
 .partner .stack { --gap: 0.5rem }
@@ -145,6 +150,7 @@ progress::-moz-progress-bar { height: 100%; background: var(--got) }
 .welcome h1 { font-size: clamp(1.8rem, 4.5vw, 3rem); line-height: 1.08 }
 .welcome h1 + p { color: var(--muted-foreground); font-size: 1.1rem }
 .sign-in { width: 100%; max-width: 24rem; margin-inline: auto }
+.sign-in button { width: 100% }
 .signed-out { visibility: hidden }
 .sign-in-again { width: 26rem; border: 0; background: none; box-shadow: none }
 .sign-in-again[open] { display: grid; gap: 1rem }

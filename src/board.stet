@@ -27,7 +27,7 @@ export query standings(user: User, db: State, album_id: Text) -> List<Standing> 
 
 pub type Holding = need | got | spare
 
-pub data Wanted { sticker: Int, spares: Int, needed_by: Int, yours: Holding, holders: Text }
+pub data Wanted { sticker: Sticker, spares: Int, needed_by: Int, yours: Holding, holders: Text }
 
 pub Wanted is fields.Fields
 

@@ -14,10 +14,11 @@ test "the board ranks the collectors, and the stickers that someone needs"
       == ["bo", "ann", "Organizer", "cy", "You"]
     expect tab.texts(css(".standings .figure")).join(" ") == "5 3 3 3 5 4 2 6 3"
 
-    expect tab.texts(css(".wanted td b")).join(" ") == "7 8 5 3 6 2 4"
-    expect tab.texts(css(".wanted .holders")).join(" ") == "Nobody Nobody bo ann cy ann bo"
-    expect tab.texts(css(".wanted .figure")).join(" ") == "0 3 0 3 1 2 1 1 1 1 2 2 2 2"
-    expect tab.texts(css(".wanted td .badge"))[3..5] == ["Need it", "Got spares"]
+    expect tab.texts(css(".unobtainable")) == ["Nobody has a spare of these: 7, 8"]
+    expect tab.texts(css(".wanted td b")).join(" ") == "5 3 6 2 4"
+    expect tab.texts(css(".wanted .holders")).join(" ") == "bo ann cy ann bo"
+    expect tab.texts(css(".wanted .figure")).join(" ") == "1 2 1 1 1 1 2 2 2 2"
+    expect tab.texts(css(".wanted td .badge"))[1..3] == ["Need it", "Got spares"]
   })
 }
 

@@ -1,6 +1,7 @@
 // The group's board.
 import avatar { Avatar }
 import extra/data_table { DataTable, FilterOption, column }
+import ../../share/sticker_list { write_numbers }
 import ../../src/board { Standing, Wanted }
 import ./album_layout { AlbumLayout }
 import ./album_parts { ProgressBar }
@@ -8,6 +9,7 @@ import ./album_parts { ProgressBar }
 view BoardScreen(album_id: Text) at "/albums/{album_id}/group" in AlbumLayout {
   live standings = await Server.board.standings(album_id)
   live wanted = await Server.board.wanted(album_id)
+  live unobtainable = @wanted.filter(row => row.spares == 0).map(row => row.sticker)
 
   <title>"The group"</title>
   <div class="card stack standings">
@@ -21,7 +23,12 @@ view BoardScreen(album_id: Text) at "/albums/{album_id}/group" in AlbumLayout {
         "Every sticker that someone still needs, starting with those that have the fewest spares."
       </p>
     </hgroup>
-    <WantedTable wanted={@wanted}/>
+    if not @unobtainable.is_empty() {
+      <p class="unobtainable">
+        <strong>"Nobody has a spare of these: "</strong> {write_numbers(@unobtainable)}
+      </p>
+    }
+    <WantedTable wanted={@wanted.filter(row => row.spares > 0)}/>
   </div>
 }
 
@@ -78,7 +85,11 @@ const wanted_columns = [
 view WantedTable(wanted: List<Wanted>) {
   live table = data_table.table(wanted, row => "{row.sticker}", wanted_columns)
 
-  <DataTable table={@table} label="Hardest to find" empty="Everyone's album is complete!">
+  <DataTable
+    table={@table}
+    label="Hardest to find"
+    empty="Nobody has a spare that someone else needs."
+  >
     view cell(row, field) {
       text = @table.cell_text(row, field)
       match field {
@@ -90,9 +101,7 @@ view WantedTable(wanted: List<Wanted>) {
         >
           {text}
         </span>
-        "holders" => <span class="holders" class.muted={row.spares == 0}>
-          if row.spares == 0 { "Nobody" } else { {text} }
-        </span>
+        "holders" => <span class="holders">{text}</span>
         else => <span class="figure">{text}</span>
       }
     }

@@ -6,7 +6,9 @@ import ./layout { Brand }
 import ./sign_in { SignInForm }
 import ./swap_parts { SwapSides }
 
-fn rated(number: Sticker, group_spares: Int) -> RatedSticker { RatedSticker { number, group_spares } }
+fn rated(number: Sticker, group_spares: Int) -> RatedSticker {
+  RatedSticker { number, group_spares }
+}
 
 const example = Sides {
   gives: [rated(7, 1), rated(58, 2), rated(112, 4)],
@@ -25,7 +27,9 @@ pub view Welcome() {
     </div>
     <div class="stack">
       if router.segments().first() == "join" {
-        <p class="alert primary sign-in">"You've been invited to an album. Sign in or create an account to see it."</p>
+        <p class="alert primary sign-in">
+          "You've been invited to an album. Sign in or create an account to see it."
+        </p>
       }
       <SignInForm/>
     </div>
