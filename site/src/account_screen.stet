@@ -1,8 +1,11 @@
 // A user's own account.
-import ../../src/account
+import editing { Draft }
+import widgets/toasts
+import ../../src/account { UserName }
 import ./layout { Field, MemberLayout }
 
 view AccountScreen() at "/account" in MemberLayout {
+  live name = await Server.account.my_name()
   live is_staff = await Server.account.is_staff()
   var is_changed = false
 
@@ -12,6 +15,7 @@ view AccountScreen() at "/account" in MemberLayout {
     if @is_staff { <a href="/people">"People"</a> }
   </nav>
   <h1>"Your account"</h1>
+  <NameForm name={@name}/>
   <form
     class="card"
     on.submit={
@@ -39,5 +43,27 @@ view AccountScreen() at "/account" in MemberLayout {
     <p role="status">
       if @is_changed { "Your password has been changed." }
     </p>
+  </form>
+}
+
+view NameForm(name: UserName) {
+  var draft = Draft.of(name)
+
+  <form
+    class="card"
+    edits={edit @draft}
+    key={1}
+    on.submit={
+      await Server.account.rename(form)
+      toasts.show("Your name has been changed.", kind: :success)
+    }
+  >
+    <Field
+      label="The name that other collectors see"
+      value={edit @draft}
+      required
+      autocomplete="nickname"
+    />
+    <button>"Change name"</button>
   </form>
 }
