@@ -1,0 +1,132 @@
+#!/usr/bin/env python3
+"""Has a class swap the largest album on the built server, which starts with no data.
+
+Every swap is compared with one that's worked out here, and every album is read back after a crash.
+"""
+import http.cookiejar
+import json
+import os
+import pathlib
+import random
+import re
+import subprocess
+import time
+import urllib.request
+import uuid
+
+STICKERS = range(1, 2001)
+COLLECTORS = 30
+URL = os.environ["URL"]
+LOG = pathlib.Path("server.log")
+slowest = {}
+
+
+def wait_for(find):
+    for _ in range(1500):
+        if found := find():
+            return found
+        time.sleep(0.02)
+    raise TimeoutError(LOG.read_text()[-2000:])
+
+
+def is_healthy():
+    try:
+        return urllib.request.urlopen(f"{URL}/healthz").status == 200
+    except OSError:
+        return False
+
+
+def with_server(work):
+    settings = dict(os.environ, SMTP="log")
+    with LOG.open("a") as log:
+        server = subprocess.Popen([os.environ["PROGRAM"]], stdout=log, stderr=log, env=settings)
+    try:
+        wait_for(is_healthy)
+        return work()
+    finally:
+        server.kill()
+        server.wait()
+
+
+def mailed_codes():
+    return re.findall(r"mail: +(\w+-\w+-\w+)\n", LOG.read_text())
+
+
+class Collector:
+    def __init__(self, name):
+        self.name = name
+        self.copies = {n: random.choice([0, 0, 1, 1, 2, 3, 99]) for n in STICKERS}
+        cookies = urllib.request.HTTPCookieProcessor(http.cookiejar.CookieJar())
+        self.browser = urllib.request.build_opener(cookies)
+        account = dict(name=name, email=f"{name}@example.com", password="a long enough password")
+        earlier = len(mailed_codes())
+        self.call("account/join", code=None, **account)
+        self.call("account/join", code=wait_for(lambda: mailed_codes()[earlier:])[0], **account)
+
+    def call(self, export, **arguments):
+        headers = {"Content-Type": "application/json", "Origin": URL, "Idempotency-Key": str(uuid.uuid4())}
+        request = urllib.request.Request(f"{URL}/_calls/{export}", json.dumps(arguments).encode(), headers)
+        started = time.monotonic()
+        reply = json.load(self.browser.open(request, timeout=60))
+        slowest[export] = max(slowest.get(export, 0), time.monotonic() - started)
+        return reply
+
+
+def swap(album_id, proposer, partner, group):
+    spares = {n: sum(max(0, someone.copies[n] - 1) for someone in group) for n in STICKERS}
+    rarest_first = sorted(STICKERS, key=spares.get)
+    pairs = list(zip(
+        (n for n in rarest_first if proposer.copies[n] > 1 and partner.copies[n] == 0),
+        (n for n in rarest_first if partner.copies[n] > 1 and proposer.copies[n] == 0),
+    ))
+    terms = {"gives": sorted(given for given, _ in pairs), "gets": sorted(got for _, got in pairs)}
+
+    [listed] = [p for p in proposer.call("partners/list", album_id=album_id) if p["name"] == partner.name]
+    assert listed["size"] == len(pairs) > 0
+    between = dict(album_id=album_id, partner_id=listed["id"])
+    assert proposer.call("partners/best_swap", **between)["terms"] == terms
+    swap_id = proposer.call("swaps/propose", seen=terms, message="", **between)
+    partner.call("swaps/accept", album_id=album_id, id=swap_id)
+
+    for given, got in pairs:
+        proposer.copies[given] -= 1
+        partner.copies[got] -= 1
+        proposer.copies[got] = partner.copies[given] = 1
+
+
+def all_propose_to_the_first(album_id, group):
+    standings = group[0].call("board/standings", album_id=album_id)
+    between = dict(album_id=album_id, partner_id=next(row["id"] for row in standings if row["is_you"]))
+    for proposer in group[2:]:  # The second has already swapped all that they can with the first.
+        terms = proposer.call("partners/best_swap", **between)["terms"]
+        proposer.call("swaps/propose", seen=terms, message="", **between)
+
+
+def collect_and_swap():
+    group = [Collector(f"collector{i}") for i in range(COLLECTORS)]
+    album_id = group[0].call("albums/create", details={"title": "Everything", "size": len(STICKERS)})
+    code = group[0].call("albums/summary", album_id=album_id)["invite_code"]
+    for collector in group:
+        collector.call("albums/join", code=code)
+        typed = ", ".join(f"{n}x{copies}" for n, copies in collector.copies.items())
+        collector.call("collecting/enter", album_id=album_id, entry="add", list=typed)
+    for proposer, partner in zip(group, group[1:]):
+        swap(album_id, proposer, partner, group)
+    all_propose_to_the_first(album_id, group)
+    return album_id, group
+
+
+def read_back(album_id, group):
+    for collector in group:
+        slots = collector.call("collecting/slots", album_id=album_id)
+        assert {slot["sticker"]: slot["copies"] for slot in slots} == collector.copies
+    assert len(group[0].call("offers/open", album_id=album_id)) == COLLECTORS - 2
+    wanted = {row["sticker"] for row in group[0].call("board/wanted", album_id=album_id)}
+    assert wanted == {n for n in STICKERS if any(someone.copies[n] == 0 for someone in group)}
+
+
+random.seed(1)
+album_id, group = with_server(collect_and_swap)
+with_server(lambda: read_back(album_id, group))
+for export, seconds in slowest.items():
+    print(f"{export}: at most {seconds * 1000:.0f} ms")
