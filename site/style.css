@@ -27,13 +27,15 @@ h1, h2 { font-weight: 800 }
 .got-it { rotate: -4deg; border: 0.14em solid var(--sticker-edge); background: var(--got); color: white; box-shadow: var(--sticker-shadow) }
 .need-it { rotate: 3deg; border: 0.14em dashed var(--slot) }
 nav .count { min-width: 1.6em; padding: 0 0.4em; border-radius: 1em; background: #d02f2f; color: white; font-size: 0.75rem; font-weight: 700; line-height: 1.6; text-align: center }
-@media (width <= 56rem) {
+@media (width <= 48rem) {
   nav a:has(.count) { position: relative }
-  nav .count { position: absolute; top: -0.2rem; inset-inline-end: 0.2rem }
+  nav .count { position: absolute; top: -0.2rem; inset-inline-start: 58% }
 }
 .account-buttons { margin-inline-start: auto; flex-wrap: nowrap }
 .account-buttons a { display: flex; align-items: center; gap: 0.5rem; color: inherit; text-decoration: none }
 .account-buttons .wide-only { max-width: 10rem; overflow: hidden; text-overflow: ellipsis; white-space: nowrap }
+@media (width <= 70rem) { .account-buttons .wide-only { display: none } }
+@media (48rem < width <= 60rem) { .shell nav svg { display: none } }
 
 /* Albums */
 .cover {
@@ -63,9 +65,9 @@ nav .count { min-width: 1.6em; padding: 0 0.4em; border-radius: 1em; background:
 .invitation button { align-self: center }
 .invitation .cover { font-size: 1.6rem }
 
-progress { width: 100%; height: 0.6rem; border-radius: 1rem; overflow: hidden }
-progress::-webkit-progress-value { height: 0.6rem; background: var(--got) }
-progress::-moz-progress-bar { height: 0.6rem; background: var(--got) }
+progress { width: 100% }
+progress::-webkit-progress-value { background: var(--got) }
+progress::-moz-progress-bar { background: var(--got) }
 
 /* My stickers */
 .desk { display: flex; flex-wrap: wrap; gap: 1rem }
@@ -115,6 +117,7 @@ progress::-moz-progress-bar { height: 0.6rem; background: var(--got) }
 /* Swaps */
 .who { display: flex; align-items: center; gap: 0.65rem }
 .who > h2, .who > hgroup { flex: 1; margin: 0 }
+.standings .who { flex-wrap: wrap; row-gap: 0.2rem }
 .swap-size { font: 800 1.35rem var(--font-heading); white-space: nowrap }
 .sides { display: grid; grid-template-columns: 1fr auto 1fr; gap: 0.6rem }
 .sides > svg { place-self: center; color: var(--muted-foreground) }

@@ -34,7 +34,7 @@ view BoardScreen(album_id: Text) at "/albums/{album_id}/group" in AlbumLayout {
 
 const standings_columns = [
   column("name", "Collector", cell_class: "wrap"),
-  column("bar", "Progress", width: 320, cell_class: "wide-only", has_data: false),
+  column("bar", "Progress", width: 220, cell_class: "wide-only", has_data: false),
   column("progress.got", "Got"),
   column("progress.needed", "Need"),
   column("progress.spares", "Spares"),
