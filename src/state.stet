@@ -29,10 +29,15 @@ pub AlbumIndexes is store.Indexes<Text, Album> {
   fn add_keys(edit self, _id: Text, album: Album) { @invite_code.add_unique(album.invite_code) }
 }
 
+// An album's id, and then the id of a collector or a swap in it.
+pub type AlbumKey = (Text, Text)
+
+pub type Collections = store.Table<AlbumKey, Private<Collection>, store.InMemory, CollectionIndexes>
+
 pub data CollectionIndexes { collector: store.Index<Text> }
 
-pub CollectionIndexes is store.Indexes<(Text, Text), Private<Collection>> {
-  fn add_keys(edit self, key: (Text, Text), _stored: Private<Collection>) { @collector.add(key.1) }
+pub CollectionIndexes is store.Indexes<AlbumKey, Private<Collection>> {
+  fn add_keys(edit self, key: AlbumKey, _stored: Private<Collection>) { @collector.add(key.1) }
 }
 
 // A swap lapses if it has become impossible, and then a new one replaces it or one of the two
@@ -61,10 +66,10 @@ pub fn Swap.trade_for(self, collector_id: Str) -> Trade {
 }
 
 // Both are by album and collector, and list a swap under each of its two.
-pub data SwapIndexes { open: store.Index<(Text, Text)>, ended: store.Index<(Text, Text)> }
+pub data SwapIndexes { open: store.Index<AlbumKey>, ended: store.Index<AlbumKey> }
 
-pub SwapIndexes is store.Indexes<(Text, Text), Private<Swap>> {
-  fn add_keys(edit self, key: (Text, Text), stored: Private<Swap>) {
+pub SwapIndexes is store.Indexes<AlbumKey, Private<Swap>> {
+  fn add_keys(edit self, key: AlbumKey, stored: Private<Swap>) {
     swap = stored.read_for_index(@open)
     edit index = if swap.status == :open { @open } else { @ended }
     index.add((key.0, swap.proposer_id))
@@ -78,13 +83,10 @@ pub type State {
   pub albums: store.Table<Text, Album, store.InMemory, AlbumIndexes> = store.Table(),  // by id
 
   // By album and collector. Someone is in an album for as long as they have a row here.
-  pub collections: store.Table<(
-    Text,
-    Text,
-  ), Private<Collection>, store.InMemory, CollectionIndexes> = store.Table(),
+  pub collections: Collections = store.Table(),
 
   // By album and id.
-  pub swaps: store.Table<(Text, Text), Private<Swap>, store.InMemory, SwapIndexes> = store.Table(),
+  pub swaps: store.Table<AlbumKey, Private<Swap>, store.InMemory, SwapIndexes> = store.Table(),
 }
 
 pub State is store.Tables

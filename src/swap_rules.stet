@@ -1,6 +1,6 @@
 // The rules about swaps, which `State.rules` applies to every change.
 import ./rules { inside }
-import ./state { State, Swap }
+import ./state { AlbumKey, State, Swap }
 import ./trade { Trade }
 
 // A swap is proposed, and then ends once, at the hands of the right person. What it lists is fixed.
@@ -51,7 +51,7 @@ pub fn acceptance_updates_both(before: State, after: State) -> Bool {
   })
 }
 
-fn has_traded(before: State, after: State, key: (Text, Text), trade: Trade) -> Bool {
+fn has_traded(before: State, after: State, key: AlbumKey, trade: Trade) -> Bool {
   before.collections.get(key) is some(old_row)
     and after.collections.get(key) is some(new_row)
     and trade.suits(inside(old_row))
@@ -75,13 +75,13 @@ pub fn accepts_offer_from(before: State, after: State, album_id: Str, collector_
   open_keys.any(key => is_offer_from(before, key, collector_id) and is_accepted(after, key))
 }
 
-fn is_offer_from(db: State, key: (Text, Text), collector_id: Str) -> Bool {
+fn is_offer_from(db: State, key: AlbumKey, collector_id: Str) -> Bool {
   db.swaps.get(key) is some(row)
     and inside(row).status == :open
     and inside(row).proposer_id == collector_id
 }
 
-fn is_accepted(db: State, key: (Text, Text)) -> Bool {
+fn is_accepted(db: State, key: AlbumKey) -> Bool {
   db.swaps.get(key) is some(row) and inside(row).status == :accepted
 }
 
@@ -94,7 +94,7 @@ pub spec fn only_lapses_swaps_of(
 ) -> Bool {
   identical(after.albums, before.albums)
     and identical(after.collections, before.collections)
-    and every key: (Text, Text) {
+    and every key: AlbumKey {
       identical(after.swaps.row(key), before.swaps.row(key))
         or (before.swaps.row(key) is some(was)
           and after.swaps.row(key) is some(row)

@@ -1,5 +1,4 @@
-// Proposing a swap, and answering one. What a swap lists never changes, so an answer needs only its
-// id.
+// Proposing a swap, and answering one. What a swap lists never changes, so answers go by its id.
 import calls { Seen }
 import server/backend { Tx, User }
 import ../share/stickers { Sticker }

@@ -5,7 +5,11 @@ import ../share/stickers { Collection, Sticker }
 pub data Trade { gives: Set<Sticker>, gets: Set<Sticker> } where gives.size == gets.size
 
 // The same trade, as the other collector sees it.
-pub fn Trade.reversed(self) -> Trade { Trade { gives: @gets, gets: @gives } }
+pub fn Trade.reversed(self) -> Trade {
+  claim identical(result.gives, @gets) and identical(result.gets, @gives)
+
+  Trade { gives: @gets, gets: @gives }
+}
 
 // Whether this collector can spare all that they'd give, and needs all that they'd get.
 pub fn Trade.suits(self, mine: Collection) -> Bool {
@@ -17,6 +21,10 @@ pub fn Trade.suits(self, mine: Collection) -> Bool {
 }
 
 pub fn Trade.is_possible(self, mine: Collection, theirs: Collection) -> Bool {
+  claim result
+    == (every sticker in @gives { mine.count(sticker) > 1 and theirs.count(sticker) == 0 }
+      and every sticker in @gets { theirs.count(sticker) > 1 and mine.count(sticker) == 0 })
+
   @suits(mine) and @reversed().suits(theirs)
 }
 
