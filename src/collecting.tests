@@ -87,6 +87,15 @@ test "opening the invitation again keeps a collector's stickers" with scenarios,
   })
 }
 
+test "an album's card shows the collector's progress" with scenarios, test_tabs {
+  play(() => {
+    tab = collector("bo", set_up_album(joined("ann")), "1-3, 9x7").open_tab("/")
+    expect tab.is_visible("4 of 20 · 6 spares")
+    expect tab.attribute(css("progress"), "value") == "4"
+      and tab.attribute(css("progress"), "max") == "20"
+  })
+}
+
 test "a direct call can't add a sticker outside the album, or let a stranger in" with scenarios {
   play(() => {
     ann = joined("ann")

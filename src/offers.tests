@@ -108,3 +108,16 @@ test "a week-old swap is carried out once, whatever the network does" with scena
     expect stickers_of(bo, album) == "2, 3, 4x2, 5, 6"
   })
 }
+
+test "a swap to answer comes first, and one that no longer works is no rival"
+    with scenarios, test_tabs {
+  play(() => {
+    Club { album, ann, bo, cy } = club()
+    _ = (offer(bo, album, "ann"), offer(ann, album, "cy"))
+    type_in(cy, album, :set, "6")
+    tab = ann.open_tab("/albums/{album.id}/swaps")
+    expect tab.texts(css(".offer h2")) == ["bo offers you a swap", "Waiting for cy"]
+    expect tab.texts(css(".alert"))
+      == ["This swap no longer works. cy no longer has a spare of sticker 6."]
+  })
+}

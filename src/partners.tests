@@ -82,3 +82,15 @@ test "a long swap is cut short in the list, and whole on its own screen" with sc
     expect tab.has_text(css(".left-out"), "You need these too")
   })
 }
+
+test "a larger swap comes before a rarer one, and that before a name" with scenarios {
+  play(() => {
+    album = set_up_album(joined("ann"))
+    for (name, held) in [("al", "11x3"), ("bo", "12x2"), ("cy", "13-14x3")] {
+      _ = collector(name, album, held)
+    }
+
+    listed = collector("di", album, "1-3x2").send(Server.partners.list(album.id))
+    expect listed.map(partner => partner.name) == ["cy", "bo", "al", "ann"]
+  })
+}

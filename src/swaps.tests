@@ -143,6 +143,15 @@ test "of an acceptance and a withdrawal at once, one counts" with scenarios {
   })
 }
 
+test "if two propose to each other at once, there's one swap" with scenarios {
+  play(() => {
+    Club { album, ann, bo, .. } = club()
+    proposals = [ann.new_call(proposal(ann, album, "bo")), bo.new_call(proposal(bo, album, "ann"))]
+    worked = simulate(only: [], () => tasks.map_index(2, i => proposals[i].send().status() == 200))
+    expect worked[0] != worked[1]
+  })
+}
+
 test "a crash or a failing disk never leaves one album updated without the other" with scenarios {
   play(() => {
     Club { album, ann, bo, .. } = club()
