@@ -2,7 +2,7 @@
 
 @palette { color: #2f49d1; gray: warm }
 
-/* Green always means a sticker that's in the album, and yellow a spare. */
+/* Green is for a sticker that goes in the album, and yellow for a spare. */
 :root {
   --radius: 12px;
   --font-size: 15px;
@@ -22,18 +22,50 @@ h1, h2 { font-weight: 800 }
 .card { background: var(--card) }
 
 /* The frame */
-.brand { gap: 0.3rem; font: 900 0.9rem var(--font-heading); text-transform: uppercase; white-space: nowrap }
+.brand {
+  gap: 0.3rem;
+  font: 900 0.9rem var(--font-heading);
+  text-transform: uppercase;
+  white-space: nowrap;
+}
 .got-it, .need-it { padding: 0.25em 0.5em; border-radius: 0.45em }
-.got-it { rotate: -4deg; border: 0.14em solid var(--sticker-edge); background: var(--got); color: white; box-shadow: var(--sticker-shadow) }
+.got-it {
+  rotate: -4deg;
+  border: 0.14em solid var(--sticker-edge);
+  background: var(--got);
+  color: white;
+  box-shadow: var(--sticker-shadow);
+}
 .need-it { rotate: 3deg; border: 0.14em dashed var(--slot) }
-nav .count { min-width: 1.6em; padding: 0 0.4em; border-radius: 1em; background: #d02f2f; color: white; font-size: 0.75rem; font-weight: 700; line-height: 1.6; text-align: center }
+nav .count {
+  min-width: 1.6em;
+  padding: 0 0.4em;
+  border-radius: 1em;
+  background: #d02f2f;
+  color: white;
+  font-size: 0.75rem;
+  font-weight: 700;
+  line-height: 1.6;
+  text-align: center;
+}
 @media (width <= 48rem) {
   nav a:has(.count) { position: relative }
   nav .count { position: absolute; top: -0.2rem; inset-inline-start: 58% }
 }
 .account-buttons { margin-inline-start: auto; flex-wrap: nowrap }
-.account-buttons a { display: flex; align-items: center; gap: 0.5rem; color: inherit; text-decoration: none }
-.account-buttons .wide-only { max-width: 10rem; overflow: hidden; text-overflow: ellipsis; white-space: nowrap }
+.account-buttons a {
+  display: flex;
+  align-items: center;
+  gap: 0.5rem;
+  color: inherit;
+  text-decoration: none;
+}
+.account-buttons .wide-only {
+  max-width: 10rem;
+  overflow: hidden;
+  text-overflow: ellipsis;
+  white-space: nowrap;
+}
 @media (width <= 70rem) { .account-buttons .wide-only { display: none } }
 @media (48rem < width <= 60rem) { .shell nav svg { display: none } }
 
@@ -51,9 +83,28 @@ nav .count { min-width: 1.6em; padding: 0 0.4em; border-radius: 1em; background:
     repeating-conic-gradient(at 55% 50%, rgb(255 255 255 / 0.16) 0 12deg, transparent 0 24deg);
   box-shadow: var(--sticker-shadow);
 }
-.cover span { rotate: -7deg; padding: 0.45em 0.35em; border-radius: 0.3em; background: white; color: #222; font: 900 1em var(--font-heading); white-space: nowrap; box-shadow: var(--sticker-shadow) }
-.shelf { display: grid; grid-template-columns: repeat(auto-fill, minmax(min(100%, 28rem), 1fr)); gap: 1rem }
-.album-card { display: flex; align-items: center; gap: 1.25rem; color: inherit; text-decoration: none }
+.cover span {
+  rotate: -7deg;
+  padding: 0.45em 0.35em;
+  border-radius: 0.3em;
+  background: white;
+  color: #222;
+  font: 900 1em var(--font-heading);
+  white-space: nowrap;
+  box-shadow: var(--sticker-shadow);
+}
+.shelf {
+  display: grid;
+  grid-template-columns: repeat(auto-fill, minmax(min(100%, 28rem), 1fr));
+  gap: 1rem;
+}
+.album-card {
+  display: flex;
+  align-items: center;
+  gap: 1.25rem;
+  color: inherit;
+  text-decoration: none;
+}
 .album-card:hover { border-color: var(--primary) }
 .album-card .cover { font-size: 1.3rem }
 .album-card .stack { flex: 1; --gap: 0.4rem }
@@ -61,7 +112,13 @@ nav .count { min-width: 1.6em; padding: 0 0.4em; border-radius: 1em; background:
 .album-heading .cover { font-size: 0.85rem }
 .album-heading hgroup { flex: 1 1 12rem }
 .settings { align-items: start; --gap: 1rem }
-.invitation { max-width: 28rem; margin-inline: auto; padding: 2.5rem; align-items: center; text-align: center }
+.invitation {
+  max-width: 28rem;
+  margin-inline: auto;
+  padding: 2.5rem;
+  align-items: center;
+  text-align: center;
+}
 .invitation button { align-self: center }
 .invitation .cover { font-size: 1.6rem }
 
@@ -78,14 +135,21 @@ progress::-moz-progress-bar { background: var(--got) }
 .scoreboard dd { font: 800 2rem var(--font-heading) }
 
 .sheet { display: grid; grid-template-columns: repeat(5, 1fr); gap: 0.65rem }
-.sheet .sticker { width: auto; touch-action: manipulation; user-select: none; transition: scale 0.1s }
+.sheet .sticker {
+  width: auto;
+  touch-action: manipulation;
+  user-select: none;
+  transition: scale 0.1s;
+}
 .sheet .sticker:hover { scale: 1.06 }
 @media (width <= 34rem) {
   .segmented, .entry .primary { width: 100% }
   .segmented button { flex: 1 }
 }
 @media (width > 34rem) { .sheet { grid-template-columns: repeat(10, 1fr) } }
-@media (width > 72rem) { .sheet { grid-template-columns: repeat(20, 1fr); gap: 0.6rem 0.45rem; font-size: 0.9rem } }
+@media (width > 72rem) {
+  .sheet { grid-template-columns: repeat(20, 1fr); gap: 0.6rem 0.45rem; font-size: 0.9rem }
+}
 .legend { padding: 0; gap: 0.4rem 1.25rem; color: var(--muted-foreground); font-size: 0.85rem }
 .legend li { display: flex; align-items: center; gap: 0.45rem }
 .legend .sticker { width: 1em; height: 1.2em; border-width: 1.5px; border-radius: 3px }
@@ -109,10 +173,32 @@ progress::-moz-progress-bar { background: var(--got) }
 }
 .sticker b { font: 800 1.1em var(--font-heading) }
 .sticker.spare { background-color: var(--spare); color: var(--on-spare) }
-.sticker.needed, .left-out .sticker:not(.spare) { border: 2px dashed var(--slot); background: none; color: var(--muted-foreground); box-shadow: none }
-.sticker.on-offer, .left-out .sticker:not(.spare) { border-color: var(--primary-text); background: color-mix(in oklab, var(--primary) 12%, transparent); color: var(--primary-text) }
-.sticker .copies { position: absolute; top: -0.7em; right: -0.6em; padding: 0 0.4em; border-radius: 1em; background: var(--on-spare); color: white; font-size: 0.75em; font-weight: 700 }
-.sticker.rare, .badge.rare { background: linear-gradient(125deg, #ffc2e2, #ffe9a3 25%, #b6f5d8 50%, #b3dcff 75%, #dcc2ff); color: #2b2140 }
+.sticker.needed, .left-out .sticker:not(.spare) {
+  border: 2px dashed var(--slot);
+  background: none;
+  color: var(--muted-foreground);
+  box-shadow: none;
+}
+.sticker.on-offer, .left-out .sticker:not(.spare) {
+  border-color: var(--primary-text);
+  background: color-mix(in oklab, var(--primary) 12%, transparent);
+  color: var(--primary-text);
+}
+.sticker .copies {
+  position: absolute;
+  top: -0.7em;
+  right: -0.6em;
+  padding: 0 0.4em;
+  border-radius: 1em;
+  background: var(--on-spare);
+  color: white;
+  font-size: 0.75em;
+  font-weight: 700;
+}
+.sticker.rare, .badge.rare {
+  background: linear-gradient(125deg, #ffc2e2, #ffe9a3 25%, #b6f5d8 50%, #b3dcff 75%, #dcc2ff);
+  color: #2b2140;
+}
 
 /* Swaps */
 .who { display: flex; align-items: center; gap: 0.65rem }
@@ -121,7 +207,12 @@ progress::-moz-progress-bar { background: var(--got) }
 .swap-size { font: 800 1.35rem var(--font-heading); white-space: nowrap }
 .sides { display: grid; grid-template-columns: 1fr auto 1fr; gap: 0.6rem }
 .sides > svg { place-self: center; color: var(--muted-foreground) }
-.sides h3 { margin-bottom: 0.5rem; font-size: 0.75rem; letter-spacing: 0.06em; text-transform: uppercase }
+.sides h3 {
+  margin-bottom: 0.5rem;
+  font-size: 0.75rem;
+  letter-spacing: 0.06em;
+  text-transform: uppercase;
+}
 .gives, .gets { padding: 0.7rem 0.8rem; border-radius: var(--radius) }
 .gives { background: color-mix(in oklab, var(--spare) 14%, transparent) }
 .gets { background: color-mix(in oklab, var(--got) 11%, transparent) }
@@ -129,11 +220,24 @@ progress::-moz-progress-bar { background: var(--got) }
 .sticker-row li { display: grid; justify-items: center; gap: 0.2em }
 .sticker-row small { color: var(--muted-foreground); font-size: 0.72em; white-space: nowrap }
 .sticker-row .more { height: 3.8em; align-items: center; font-weight: 700 }
-.proposal { display: flex; flex-flow: row wrap; align-items: end; justify-content: end; max-width: none }
+.proposal {
+  display: flex;
+  flex-flow: row wrap;
+  align-items: end;
+  justify-content: end;
+  max-width: none;
+}
 .proposal > div { flex: 1 1 18rem }
 .proposal > button { align-self: end }
 .card .alert { max-width: none }
-.offer blockquote { align-self: start; padding: 0.6rem 1rem; border: 0; border-radius: 0.2rem 1rem 1rem; background: var(--muted); color: inherit }
+.offer blockquote {
+  align-self: start;
+  padding: 0.6rem 1rem;
+  border: 0;
+  border-radius: 0.2rem 1rem 1rem;
+  background: var(--muted);
+  color: inherit;
+}
 .actions { justify-content: end }
 .impossible .sides { filter: grayscale(1); opacity: 0.7 }
 .history small { display: block; color: var(--muted-foreground) }
@@ -148,8 +252,23 @@ progress::-moz-progress-bar { background: var(--got) }
 }
 
 /* Signing in */
-.welcome { display: grid; grid-template-columns: repeat(auto-fit, minmax(min(100%, 24rem), 1fr)); align-items: center; gap: 2rem 3rem; max-width: 68rem; min-height: 100dvh; margin-inline: auto; padding: 2rem 1.25rem }
-.welcome .brand { display: flex; margin-bottom: 0.75rem; color: inherit; font-size: clamp(1.5rem, 4vw, 2.2rem); text-decoration: none }
+.welcome {
+  display: grid;
+  grid-template-columns: repeat(auto-fit, minmax(min(100%, 24rem), 1fr));
+  align-items: center;
+  gap: 2rem 3rem;
+  max-width: 68rem;
+  min-height: 100dvh;
+  margin-inline: auto;
+  padding: 2rem 1.25rem;
+}
+.welcome .brand {
+  display: flex;
+  margin-bottom: 0.75rem;
+  color: inherit;
+  font-size: clamp(1.5rem, 4vw, 2.2rem);
+  text-decoration: none;
+}
 .welcome h1 { font-size: clamp(1.8rem, 4.5vw, 3rem); line-height: 1.08 }
 .welcome h1 + p { color: var(--muted-foreground); font-size: 1.1rem }
 .sign-in { width: 100%; max-width: 24rem; margin-inline: auto }
