@@ -18,7 +18,7 @@
 8. If a listed sticker is no longer spare or no longer needed, acceptance is refused and nothing moves.
 
 ### Albums
-9. Your counts change only when you change them, or by a swap that you proposed or accepted.
+9. Your counts change only when you change them, or by a swap that you proposed or accepted. The organizer can erase them, by removing you or deleting the album, but can't edit them.
 10. Nobody holds a sticker whose number isn't in the album.
 11. Only an album's organizer can change it, delete it, or remove someone else from it.
 
@@ -33,6 +33,10 @@
 
 ## Other rules that a user would notice
 - An album has 1 to 2,000 stickers, numbered from 1. A collector can record up to 99 copies of each.
+- A typed list is saved whole or not at all, and a number that comes twice counts twice. A tap or an Undo is refused if that sticker's count has changed since it was shown.
+- Partners are listed by the size of their swap, and then by how many rare stickers it brings you. A sticker is called rare when the group has exactly one spare of it.
+- A collector can't edit the swap that's built. Proposing is refused if the best swap has changed since they saw it.
+- Offers show up in the app, and aren't mailed.
 - Two collectors have at most one open swap. While it's possible, neither can propose another. Once it isn't, a new proposal replaces it, and it's shown as lapsed.
 - An open swap never expires. One that has become impossible can be accepted after all if the albums change back.
 - An album can always be made larger, and smaller as far as the highest sticker that anyone has.
