@@ -42,7 +42,7 @@ fn Supply.rarest(self, stickers: [Sticker], count: Size) -> Set<Sticker> {
   proved require count <= stickers.size and stickers.all_distinct(sticker => sticker)
   claim result.size == count and every chosen in result { stickers.has(chosen) }
   claim every left_out in stickers {
-    result.has(left_out) or every chosen in result { @spares_of(chosen) <= @spares_of(left_out) }
+    result.has(left_out) or every chosen in result { @puts_first(chosen, left_out) }
   }
 
   Set.of(@rarest_first(stickers)[..count])
@@ -73,9 +73,20 @@ spec fn has_the_rarest(
 ) -> Bool {
   every left_out: Sticker {
     if could_pass(left_out, giver, taker) and not side.has(left_out) {
-      every chosen in side { supply.spares_of(chosen) <= supply.spares_of(left_out) }
+      every chosen in side { supply.puts_first(chosen, left_out) }
     }
   }
+}
+
+// The one with fewer spares goes first, and of two that are equally rare, the lower number.
+spec fn Supply.puts_first(self, first: Sticker, second: Sticker) -> Bool {
+  @spares_of(first) < @spares_of(second)
+    or (@spares_of(first) == @spares_of(second) and first < second)
+}
+
+// It makes no difference which of the two asks.
+pub proof fn both_get_the_same_trade(mine: Collection, theirs: Collection, supply: Supply) {
+  claim best_trade(theirs, mine, supply) == best_trade(mine, theirs, supply).reversed()
 }
 
 pub proof fn no_trade_is_larger(
