@@ -6,14 +6,16 @@ import ./roles { Role }
 import ./state { Album, AlbumSize, Swap }
 import ./trade { trade_of }
 
-// Ann organizes the album "cup", and Bo and Cy have joined it.
+// Ann organizes the album "cup", and Bo, Cy and Ed have joined it.
 fn sample_state() -> State {
   var db = State {}
   db.albums.insert("cup", album_of("ann"))
   db.put_collection("cup", "ann", holding([1, 1, 1]))
   db.put_collection("cup", "bo", holding([2, 0, 1]))
   db.put_collection("cup", "cy", holding([0, 3]))
+  db.put_collection("cup", "ed", holding([2]))
   db.put_swap("cup", "open", bos_offer())
+  db.put_swap("cup", "from ed", Swap { ..bos_offer(), proposer_id: "ed" })
   db.put_swap("cup", "withdrawn", Swap { ..bos_offer(), status: :withdrawn })
   db.put_swap("cup", "last copy", Swap { ..bos_offer(), trade: trade_of([3], [2]) })
   db

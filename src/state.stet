@@ -110,6 +110,22 @@ pub fn State.put_swap(edit self, album_id: Str, id: Str, swap: Swap) {
   @swaps.put((album_id, id), owned_by(album_id, swap))
 }
 
+// The oldest comes first.
+pub fn State.open_swap_keys(self, album_id: Str, collector_id: Str) -> List<AlbumKey> {
+  // The index has all of this collector's open swaps, and nothing else.
+  claim every key: AlbumKey {
+    result.has(key)
+      == (key.0 == album_id and @open_swap_at(key) is some(swap) and swap.involves(collector_id))
+  }
+
+  @swaps.all_with_key(it => it.open, (album_id, collector_id)).keys()
+}
+
+pub spec fn State.open_swap_at(self, key: AlbumKey) -> Swap? {
+  row = try @swaps.row(key)
+  if rules.inside(row).status == :open { some(rules.inside(row)) } else { none }
+}
+
 pub const database = saved_state.Database<State>.new()
 
 // Users sign in with an email address that they've shown is theirs. Their session is in a cookie.
@@ -157,11 +173,22 @@ pub State is saved_state.Stored {
     )
     proved require kept_moves
 
+    kept_single = tx.keeps_rule(
+      "a change accepts at most one of a collector's swaps",
+      swap_rules.acceptances_come_singly(before, after),
+    )
+    proved require kept_single
+
     kept_collections = tx.keeps_rule(
       "a collection only changes with its owner's consent",
       rules.only_owners_change_collections(before, after, tx.user_id),
     )
     proved require kept_collections
+
+    // This is only proved, since it would have to read every collection.
+    if not tx.skips_proof {
+      proved require swap_rules.acceptance_keeps_totals(before, after)
+    }
   }
 
   // These are tested after every change too, and on all the rows when a new release starts.

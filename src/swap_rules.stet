@@ -1,4 +1,5 @@
 // The rules about swaps, which `State.rules` applies to every change.
+import ../share/stickers { Sticker }
 import ./rules { inside }
 import ./state { AlbumKey, State, Swap }
 import ./trade { Trade }
@@ -58,6 +59,35 @@ fn has_traded(before: State, after: State, key: AlbumKey, trade: Trade) -> Bool 
     and inside(new_row) == trade.applied_to(inside(old_row))
 }
 
+// The rule above takes each swap alone, so one update of an album could pass for two like swaps.
+pub fn acceptances_come_singly(before: State, after: State) -> Bool {
+  after.swaps.all_changes(before.swaps, (key, _, new_row) => {
+    row = new_row else return true
+    swap = inside(row)
+    if swap.status != :accepted { return true }
+    accepts_no_other(before, after, key, swap.proposer_id)
+      and accepts_no_other(before, after, key, swap.partner_id)
+  })
+}
+
+fn accepts_no_other(before: State, after: State, key: AlbumKey, collector_id: Str) -> Bool {
+  before.open_swap_keys(key.0, collector_id)
+    .all(other => other == key or not is_accepted(after, other))
+}
+
+// A change that accepts a swap leaves as many copies of each sticker as there were before it.
+pub spec fn acceptance_keeps_totals(before: State, after: State) -> Bool {
+  every key: AlbumKey {
+    if is_accepted(after, key) and not is_accepted(before, key) {
+      every sticker: Sticker { copies_in(after, sticker) == copies_in(before, sticker) }
+    }
+  }
+}
+
+spec fn copies_in(db: State, sticker: Sticker) -> Int {
+  db.collections.sum(row => inside(row).count(sticker))
+}
+
 // Whether this change accepts a swap that the collector proposed.
 pub fn accepts_offer_from(before: State, after: State, album_id: Str, collector_id: Str) -> Bool {
   // The proof about `accept` needs to know that the index misses no such swap.
@@ -67,11 +97,7 @@ pub fn accepts_offer_from(before: State, after: State, album_id: Str, collector_
     }
   }
 
-  open_keys = before.swaps.all_with_key(it => it.open, (album_id, collector_id)).keys()
-  prove every id: Text {
-    if is_offer_from(before, (album_id, id), collector_id) { open_keys.has((album_id, id)) }
-  }
-
+  open_keys = before.open_swap_keys(album_id, collector_id)
   open_keys.any(key => is_offer_from(before, key, collector_id) and is_accepted(after, key))
 }
 

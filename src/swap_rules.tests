@@ -60,3 +60,11 @@ test "accepting is no cover for changing a third collection" {
     db.put_collection("cup", "ann", holding([]))
   }) == "a collection only changes with its owner's consent"
 }
+
+test "one spare can't pay for two swaps that list the same stickers" {
+  expect verdict("cy", db => {
+    force_accept(edit db, "open")
+    set_status(edit db, "from ed", :accepted)
+    db.put_collection("cup", "ed", holding([1, 1]))
+  }) == "a change accepts at most one of a collector's swaps"
+}
