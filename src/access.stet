@@ -5,7 +5,7 @@ import server/backend { User }
 import server/private_rows { Reader }
 import ../share/stickers { Collection }
 import ./matching { Supply }
-import ./state { Album, State, Swap }
+import ./state { Album, AlbumKey, State, Swap }
 import ./swap_rules
 
 // One of an album's collectors, with the right to read that album's private rows. Only this module
@@ -15,7 +15,7 @@ pub check Viewer {
   pub readonly id: Text,
   pub readonly album_id: Text,
   pub readonly album: Album,
-}
+} where reader.owner == album_id
 
 const not_in_album = "You aren't in this album, or it has been deleted."
 
@@ -100,7 +100,11 @@ fn Viewer.anyones_swap(self, db: State, id: Str) -> Swap? {
 
 // The newest comes first.
 pub fn Viewer.open_swap_ids(self, db: State) -> List<Text> {
-  db.swaps.all_with_key(it => it.open, (@album_id, @id)).reversed().keys().map(key => key.1)
+  claim every id: Text {
+    result.has(id) == (db.open_swap_at((@album_id, id)) is some(swap) and swap.involves(@id))
+  }
+
+  db.open_swap_keys(@album_id, @id).reversed().map(key => key.1)
 }
 
 pub fn Viewer.ended_swap_ids(self, db: State) -> List<Text> {
@@ -113,6 +117,14 @@ pub fn Viewer.open_swaps(self, db: State) -> List<Swap> {
 
 // Two collectors have at most one open swap.
 pub fn Viewer.open_swap_id_with(self, db: State, partner_id: Str) -> Text? {
+  claim if succeeds and result is none and partner_id != @id {
+    every key: AlbumKey {
+      if key.0 == @album_id and db.open_swap_at(key) is some(swap) {
+        not (swap.involves(@id) and swap.involves(partner_id))
+      }
+    }
+  }
+
   @open_swap_ids(db).first_where(id => @swap(db, id).other_than(@id) == partner_id)
 }
 
@@ -159,8 +171,12 @@ pub fn Viewer.take_out(self, edit db: State, collector_id: Str, now: Moment) {
 
   db.collections.remove((@album_id, collector_id))
   spec start = db
-  for (_, id) in db.swaps.all_with_key(it => it.open, (@album_id, collector_id)).keys() {
+  open_keys = db.open_swap_keys(@album_id, collector_id)
+  for done, (_, id) in open_keys {
     invariant swap_rules.only_lapses_swaps_of(start, db, @album_id, collector_id)
+    invariant every key in open_keys[..done] {
+      db.swaps.row(key)?.owner != @album_id or db.open_swap_at(key) is none
+    }
 
     if @anyones_swap(db, id) is some(swap)
         and swap.status == :open

@@ -3,10 +3,10 @@
 import server/saved_state
 import ../share/stickers { holding }
 import ./roles { Role }
-import ./state { Album, AlbumSize, Swap }
+import ./state { Album, AlbumSize, Status, Swap }
 import ./trade { trade_of }
 
-// Ann organizes the album "cup", and Bo, Cy and Ed have joined it.
+// Ann organizes the album "cup", and Bo, Cy, Ed and Flo have joined it.
 fn sample_state() -> State {
   var db = State {}
   db.albums.insert("cup", album_of("ann"))
@@ -14,10 +14,16 @@ fn sample_state() -> State {
   db.put_collection("cup", "bo", holding([2, 0, 1]))
   db.put_collection("cup", "cy", holding([0, 3]))
   db.put_collection("cup", "ed", holding([2]))
+  db.put_collection("cup", "flo", holding([0, 3]))
   db.put_swap("cup", "open", bos_offer())
   db.put_swap("cup", "from ed", Swap { ..bos_offer(), proposer_id: "ed" })
   db.put_swap("cup", "withdrawn", Swap { ..bos_offer(), status: :withdrawn })
-  db.put_swap("cup", "last copy", Swap { ..bos_offer(), trade: trade_of([3], [2]) })
+  db.put_swap("cup", "last copy", Swap {
+    ..bos_offer(),
+    partner_id: "flo",
+    trade: trade_of([3], [2]),
+  })
+
   db
 }
 
@@ -34,6 +40,16 @@ pub fn bos_offer() -> Swap {
 
 fn album_of(organizer_id: Str, size: AlbumSize = 4, invite_code: Str = "code") -> Album {
   Album { title: "Cup", size, note: "", organizer_id, invite_code }
+}
+
+pub fn set_status(edit db: State, id: Str, status: Status) {
+  swap = inside(db.swaps.get(("cup", id)) else panic("it's in the sample"))
+  db.put_swap("cup", id, Swap { ..swap, status })
+}
+
+fn take_out_ed(edit db: State) {
+  db.collections.remove(("cup", "ed"))
+  set_status(edit db, "from ed", :lapsed)
 }
 
 // Returns the name of the rule that `user_id` would break by this edit, or else "allowed".
@@ -65,8 +81,8 @@ test "nobody changes another's collection, though the organizer may remove it" {
   expect verdict("bo", db => db.put_collection("cup", "bo", holding([9]))) == "allowed"
   expect verdict(each("ann", "cy"), db => db.put_collection("cup", each("bo", "di"), holding([9])))
     == broken
-  expect verdict(each("ann", "bo"), db => db.collections.remove(("cup", "bo"))) == "allowed"
-  expect verdict("cy", db => db.collections.remove(("cup", "bo"))) == broken
+  expect verdict(each("ann", "ed"), db => take_out_ed(edit db)) == "allowed"
+  expect verdict("cy", db => take_out_ed(edit db)) == broken
 }
 
 test "a collection is in an album" {

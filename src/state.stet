@@ -7,8 +7,10 @@ import server/store
 import ../share/stickers { Collection, max_sticker }
 import ./roles { Role }
 import ./rules
+import ./swap_invariants
 import ./swap_rules
 import ./trade { Trade }
+import ./valid_state { is_valid }
 
 // A form shows the message that follows each `where`.
 pub type UserName = Text
@@ -185,9 +187,10 @@ pub State is saved_state.Stored {
     )
     proved require kept_collections
 
-    // This is only proved, since it would have to read every collection.
+    // These are only proved, since they would have to read every row.
     if not tx.skips_proof {
       proved require swap_rules.acceptance_keeps_totals(before, after)
+      proved require if is_valid(before) { is_valid(after) }
     }
   }
 
@@ -199,5 +202,22 @@ pub State is saved_state.Stored {
       "an organizer is one of the album's collectors",
       rules.organizers_are_collectors(before, after),
     )
+    checks.guard_rule("a swap is in an album", swap_invariants.swaps_have_albums(before, after))
+    checks.guard_rule(
+      "both collectors of an open swap are in its album",
+      swap_invariants.open_swaps_have_collectors(before, after),
+    )
+    checks.guard_rule(
+      "two collectors have at most one open swap",
+      swap_invariants.open_swaps_have_no_twins(before, after),
+    )
+
+    // At a start the guards above have seen every row, but a proof only knows that of a plain walk.
+    is_start = before.albums.size() == 0
+    checks.guard_rule(
+      "a store starts out valid",
+      not is_start or swap_invariants.all_rows_pass(after),
+    )
+    proved require if is_valid(before) and checks.have_passed() { is_valid(after) }
   }
 }

@@ -1,15 +1,9 @@
 import ../share/stickers { Copies, holding }
-import ./rules { bos_offer, verdict }
-import ./state { Status }
+import ./rules { bos_offer, set_status, verdict }
 import ./trade { trade_of }
 
 const wrong_step = "a swap is proposed and ended by the right people, and never altered"
 const wrong_move = "accepting a swap moves its spares to both albums, and nothing else"
-
-fn set_status(edit db: State, id: Str, status: Status) {
-  swap = inside(db.swaps.get(("cup", id)) else panic("it's in the sample"))
-  db.put_swap("cup", id, Swap { ..swap, status })
-}
 
 // Marks a swap as accepted, and gives Bo and Cy these collections.
 fn force_accept(edit db: State, id: Str, bos: [Copies] = [1, 1, 1], cys: [Copies] = [1, 2]) {
@@ -22,9 +16,10 @@ fn allowed_for(allowed: Str, who: Str) -> Text {
   if who == allowed { "allowed" } else { wrong_step }
 }
 
-test "only Bo can make or withdraw his offer, and only Cy can answer it" {
-  who = each("ann", "bo", "cy")
-  expect verdict(who, db => db.put_swap("cup", "new", bos_offer())) == allowed_for("bo", who)
+test "only its proposer can make or withdraw an offer, and only the other can answer it" {
+  who = each("ann", "bo", "cy", "ed", "flo")
+  eds_offer = Swap { ..bos_offer(), proposer_id: "ed", partner_id: "flo" }
+  expect verdict(who, db => db.put_swap("cup", "new", eds_offer)) == allowed_for("ed", who)
   expect verdict(who, db => set_status(edit db, "open", :withdrawn)) == allowed_for("bo", who)
   expect verdict(who, db => set_status(edit db, "open", :declined)) == allowed_for("cy", who)
   expect verdict(who, db => force_accept(edit db, "open")) == allowed_for("cy", who)
@@ -50,8 +45,11 @@ test "accepting moves exactly what's listed, in both albums" {
 }
 
 test "accepting never takes a last copy" {
-  expect verdict("cy", db => force_accept(edit db, "last copy", bos: [2, 1], cys: [0, 2, 1]))
-    == wrong_move
+  expect verdict("flo", db => {
+    set_status(edit db, "last copy", :accepted)
+    db.put_collection("cup", "bo", holding([2, 1]))
+    db.put_collection("cup", "flo", holding([0, 2, 1]))
+  }) == wrong_move
 }
 
 test "accepting is no cover for changing a third collection" {
@@ -67,4 +65,28 @@ test "one spare can't pay for two swaps that list the same stickers" {
     set_status(edit db, "from ed", :accepted)
     db.put_collection("cup", "ed", holding([1, 1]))
   }) == "a change accepts at most one of a collector's swaps"
+}
+
+test "two collectors have at most one open swap, whichever of them proposes" {
+  crossed = Swap { ..bos_offer(), proposer_id: "cy", partner_id: "bo", trade: trade_of([2], [1]) }
+  second = each(bos_offer(), crossed)
+  expect verdict(second.proposer_id, db => db.put_swap("cup", "new", second))
+    == "two collectors have at most one open swap"
+}
+
+test "neither collector can leave an open swap behind" {
+  who = each("ed", "flo")
+  expect verdict(who, db => db.collections.remove(("cup", who)))
+    == "both collectors of an open swap are in its album"
+}
+
+test "a deleted album leaves no swap behind, not even one that has ended" {
+  (left, expected) = each(("", "allowed"), ("withdrawn", "a swap is in an album"))
+  expect verdict("ann", db => {
+    db.albums.remove("cup")
+    _ = db.collections.remove_range(:under("cup"))
+    for key in db.swaps.all().keys() {
+      if key.1 != left { db.swaps.remove(key) }
+    }
+  }) == expected
 }
