@@ -38,6 +38,9 @@ pub fn Collection.spares_for(self, other: Collection) -> List<Sticker> {
 
 // The highest number that this collector has a copy of, or 0.
 pub fn Collection.highest(self) -> Int {
+  claim every sticker: Sticker { sticker <= result or @count(sticker) == 0 }
+  claim result == 0 or any sticker: Sticker { sticker == result and @count(sticker) > 0 }
+
   @copies.keys().filter(sticker => not @needs(sticker)).map(sticker => Int(sticker)).max() else 0
 }
 

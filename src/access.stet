@@ -77,8 +77,28 @@ pub fn Viewer.partners_collection(self, db: State, partner_id: Str) -> Collectio
 
 // Everyone's collection, by their id.
 pub fn Viewer.group(self, db: State) -> Map<Text, Collection> {
+  claim if succeeds {
+    every id: Text { identical(result.get(id), db.collection_at((@album_id, id))) }
+  }
+
   keys = db.collections.all().under(@album_id).keys()
-  Map.of(keys, key => (key.1, @collection_of(db, key.1)))
+  prove every key in keys { key.0 == @album_id }
+  prove every id: Text {
+    db.collections.row((@album_id, id)) is none or keys.has((@album_id, id))
+  }
+
+  var found = Map<Text, Collection>()
+  for done, key in keys {
+    invariant every id: Text {
+      found.get(id) is none or identical(found.get(id), db.collection_at((@album_id, id)))
+    }
+
+    invariant every earlier in keys[..done] { found.has(earlier.1) }
+
+    found[key.1] = @collection_of(db, key.1)
+  }
+
+  found
 }
 
 pub fn Viewer.supply(self, db: State) -> Supply { Supply(@group(db).values()) }

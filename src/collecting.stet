@@ -2,7 +2,7 @@
 import calls
 import server/backend { User }
 import ../share/sticker_list
-import ../share/stickers { Copies, Sticker }
+import ../share/stickers { Collection, Copies, Sticker }
 import ./access { Viewer }
 import ./state { State }
 
@@ -71,13 +71,24 @@ export mutation adjust(user: User, edit db: State, album_id: Text, changes: List
   save(edit db, viewer, changes)
 }
 
-// Each change says what it starts from, so that a screen that's out of date can't undo a swap.
 fn save(edit db: State, viewer: Viewer, changes: [Change]) {
-  var mine = viewer.own_collection(db)
+  changed = with_changes(viewer.own_collection(db), changes, viewer.album.size)
+  db.put_collection(viewer.album_id, viewer.id, changed)
+}
+
+// Each change says what it starts from, so that a screen that's out of date can't undo a swap.
+fn with_changes(held: Collection, changes: [Change], album_size: Sticker) -> Collection {
+  claim if succeeds {
+    every sticker: Sticker {
+      sticker <= album_size or result.count(sticker) == held.count(sticker)
+    }
+  }
+
+  var mine = copy held
   for change in changes {
     sticker = change.sticker
-    if sticker > viewer.album.size {
-      fail calls.invalid(sticker_list.not_in_album(sticker, viewer.album.size).message)
+    if sticker > album_size {
+      fail calls.invalid(sticker_list.not_in_album(sticker, album_size).message)
     }
 
     if mine.count(sticker) != change.was {
@@ -93,5 +104,5 @@ fn save(edit db: State, viewer: Viewer, changes: [Change]) {
     }
   }
 
-  db.put_collection(viewer.album_id, viewer.id, mine)
+  mine
 }

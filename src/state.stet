@@ -5,9 +5,9 @@ import server/private_rows { Private }
 import server/saved_state
 import server/store
 import ../share/stickers { Collection, max_sticker }
+import ./invariants
 import ./roles { Role }
 import ./rules
-import ./swap_invariants
 import ./swap_rules
 import ./trade { Trade }
 import ./valid_state { is_valid }
@@ -123,6 +123,10 @@ pub fn State.open_swap_keys(self, album_id: Str, collector_id: Str) -> List<Albu
   @swaps.all_with_key(it => it.open, (album_id, collector_id)).keys()
 }
 
+pub spec fn State.collection_at(self, key: AlbumKey) -> Collection? {
+  rules.inside(try @collections.row(key))
+}
+
 pub spec fn State.open_swap_at(self, key: AlbumKey) -> Swap? {
   row = try @swaps.row(key)
   if rules.inside(row).status == :open { some(rules.inside(row)) } else { none }
@@ -196,28 +200,31 @@ pub State is saved_state.Stored {
 
   // These are tested after every change too, and on all the rows when a new release starts.
   fn invariants(before: State, after: State, edit checks: saved_state.Checks) {
-    checks.guard_rule("every sticker is in its album", rules.stickers_are_in_albums(before, after))
-    checks.guard_rule("a collection is in an album", rules.collections_have_albums(before, after))
+    checks.guard_rule(
+      "every sticker is in its album",
+      invariants.stickers_are_in_albums(before, after),
+    )
+    checks.guard_rule(
+      "a collection is in an album",
+      invariants.collections_have_albums(before, after),
+    )
     checks.guard_rule(
       "an organizer is one of the album's collectors",
-      rules.organizers_are_collectors(before, after),
+      invariants.organizers_are_collectors(before, after),
     )
-    checks.guard_rule("a swap is in an album", swap_invariants.swaps_have_albums(before, after))
+    checks.guard_rule("a swap is in an album", invariants.swaps_have_albums(before, after))
     checks.guard_rule(
       "both collectors of an open swap are in its album",
-      swap_invariants.open_swaps_have_collectors(before, after),
+      invariants.open_swaps_have_collectors(before, after),
     )
     checks.guard_rule(
       "two collectors have at most one open swap",
-      swap_invariants.open_swaps_have_no_twins(before, after),
+      invariants.open_swaps_have_no_twins(before, after),
     )
 
     // At a start the guards above have seen every row, but a proof only knows that of a plain walk.
     is_start = before.albums.size() == 0
-    checks.guard_rule(
-      "a store starts out valid",
-      not is_start or swap_invariants.all_rows_pass(after),
-    )
+    checks.guard_rule("a store starts out valid", not is_start or invariants.all_rows_pass(after))
     proved require if is_valid(before) and checks.have_passed() { is_valid(after) }
   }
 }
