@@ -4,7 +4,7 @@ import server/backend { User }
 import ../share/sticker_list
 import ../share/stickers { Collection, Copies, Sticker }
 import ./access { Viewer }
-import ./state { State }
+import ./state { AlbumKey, State }
 
 // A sticker's place in a collector's album, and how easy it is to find.
 pub data Slot { key sticker: Sticker, copies: Copies, group_spares: Int }
@@ -37,11 +37,39 @@ export mutation enter(
   entry: Entry,
   list: ListText,
 ) -> List<Change> {
+  spec key = (album_id, user.id)
+  claim if succeeds { changes_only(old db, db, key) }
+
+  // Each sticker that the list names changes by the amount that it names, and no other does.
+  claim if succeeds
+      and db.albums.row(album_id) is some(album)
+      and sticker_list.parse(list, album.size) returns listed {
+    every sticker: Sticker {
+      db.copies_at(key, sticker)
+        == count_asked_for(entry, listed, sticker, (old db).copies_at(key, sticker))
+    }
+  }
+
+  // The reply, which Undo is made from, accounts for every difference.
+  claim if succeeds { differs_by(old db, db, key, result) }
+
   viewer = access.viewer(db, user, album_id)
   listed = sticker_list.parse(list, viewer.album.size) catch error { fail bad_list(error.message) }
   if listed.copies.is_empty() { fail bad_list("Type at least one sticker's number.") }
 
-  mine = viewer.own_collection(db)
+  changes = changes_for(entry, listed, viewer.own_collection(db))
+  save(edit db, viewer, changes)
+  changes
+}
+
+fn changes_for(entry: Entry, listed: Collection, mine: Collection) -> List<Change> {
+  claim if succeeds {
+    every sticker: Sticker {
+      mine.count(sticker) + net_change(result, sticker)
+        == count_asked_for(entry, listed, sticker, mine.count(sticker))
+    }
+  }
+
   var changes = List<Change>()
   for sticker, copies in listed.copies {
     was = mine.count(sticker)
@@ -49,7 +77,6 @@ export mutation enter(
     if now != was { changes.push(Change { sticker, was, now }) }
   }
 
-  save(edit db, viewer, changes)
   changes
 }
 
@@ -67,6 +94,18 @@ fn bad_list(message: Str) -> calls.CallError { calls.invalid(message, field: "li
 
 // This is for a tap on one sticker, and for undoing a list.
 export mutation adjust(user: User, edit db: State, album_id: Text, changes: List<Change>) {
+  spec key = (album_id, user.id)
+  claim if succeeds { changes_only(old db, db, key) }
+  claim if succeeds { differs_by(old db, db, key, changes) }
+
+  // Each change started from the count that it says, so no newer count was overwritten.
+  claim if succeeds {
+    every at, change in changes {
+      change.was
+        == (old db).copies_at(key, change.sticker) + net_change(changes[..at], change.sticker)
+    }
+  }
+
   viewer = access.viewer(db, user, album_id)
   save(edit db, viewer, changes)
 }
@@ -81,6 +120,18 @@ fn with_changes(held: Collection, changes: [Change], album_size: Sticker) -> Col
   claim if succeeds {
     every sticker: Sticker {
       sticker <= album_size or result.count(sticker) == held.count(sticker)
+    }
+  }
+
+  claim if succeeds {
+    every sticker: Sticker {
+      result.count(sticker) == held.count(sticker) + net_change(changes, sticker)
+    }
+  }
+
+  claim if succeeds {
+    every at, change in changes {
+      change.was == held.count(change.sticker) + net_change(changes[..at], change.sticker)
     }
   }
 
@@ -105,4 +156,30 @@ fn with_changes(held: Collection, changes: [Change], album_size: Sticker) -> Col
   }
 
   mine
+}
+
+// ## What the claims mean
+
+spec fn count_asked_for(entry: Entry, listed: Collection, sticker: Sticker, held: Int) -> Int {
+  copies = listed.copies.get(sticker) else return held
+  match entry {
+    :add => held + copies
+    :remove => held - copies
+    :set => copies
+  }
+}
+
+spec fn differs_by(before: State, after: State, key: AlbumKey, changes: [Change]) -> Bool {
+  every sticker: Sticker {
+    after.copies_at(key, sticker) == before.copies_at(key, sticker) + net_change(changes, sticker)
+  }
+}
+
+spec fn net_change(changes: [Change], sticker: Sticker) -> Int {
+  changes.sum(change => if change.sticker == sticker { change.now - change.was } else { 0 })
+}
+
+spec fn changes_only(before: State, after: State, key: AlbumKey) -> Bool {
+  after.collections.differs_only_at(before.collections, key)
+    and identical(after, State { ..before, collections: after.collections })
 }

@@ -4,7 +4,7 @@ import server/members
 import server/private_rows { Private }
 import server/saved_state
 import server/store
-import ../share/stickers { Collection, max_sticker }
+import ../share/stickers { Collection, Sticker, max_sticker }
 import ./invariants
 import ./roles { Role }
 import ./rules
@@ -125,6 +125,10 @@ pub fn State.open_swap_keys(self, album_id: Str, collector_id: Str) -> List<Albu
 
 pub spec fn State.collection_at(self, key: AlbumKey) -> Collection? {
   rules.inside(try @collections.row(key))
+}
+
+pub spec fn State.copies_at(self, key: AlbumKey, sticker: Sticker) -> Int {
+  @collection_at(key)?.count(sticker) else 0
 }
 
 pub spec fn State.open_swap_at(self, key: AlbumKey) -> Swap? {
