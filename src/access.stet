@@ -81,18 +81,17 @@ pub fn Viewer.group(self, db: State) -> Map<Text, Collection> {
     every id: Text { identical(result.get(id), db.collection_at((@album_id, id))) }
   }
 
-  keys = db.collections.all().under(@album_id).keys()
-  prove every key in keys { key.0 == @album_id }
-  prove every id: Text {
-    db.collections.row((@album_id, id)) is none or keys.has((@album_id, id))
-  }
+  claim if succeeds { identical(result.values(), db.group_in(@album_id)) }
 
+  keys = db.collection_keys(@album_id)
   var found = Map<Text, Collection>()
   for done, key in keys {
     invariant every id: Text {
       found.get(id) is none or identical(found.get(id), db.collection_at((@album_id, id)))
     }
 
+    invariant identical(found.keys(), keys[..done].map(it => it.1))
+    invariant identical(found.values(), db.group_in(@album_id)[..done])
     invariant every earlier in keys[..done] { found.has(earlier.1) }
 
     found[key.1] = @collection_of(db, key.1)

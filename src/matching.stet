@@ -55,6 +55,39 @@ pub fn Supply.rarest_first(self, stickers: [Sticker]) -> List<Sticker> {
 
 // ## What the claims mean
 
+// Whether a trade is the one to build, going only by the collections themselves.
+pub spec fn is_best(
+  trade: Trade,
+  mine: Collection,
+  theirs: Collection,
+  group: [Collection],
+) -> Bool {
+  trade.is_possible(mine, theirs)
+    and (is_everything(trade.gives, mine, theirs) or is_everything(trade.gets, theirs, mine))
+    and is_rarest_in(group, trade.gives, mine, theirs)
+    and is_rarest_in(group, trade.gets, theirs, mine)
+}
+
+spec fn is_rarest_in(
+  group: [Collection],
+  side: Set<Sticker>,
+  giver: Collection,
+  taker: Collection,
+) -> Bool {
+  every left_out: Sticker {
+    if could_pass(left_out, giver, taker) and not side.has(left_out) {
+      every chosen in side {
+        spares_in(group, chosen) < spares_in(group, left_out)
+          or (spares_in(group, chosen) == spares_in(group, left_out) and chosen < left_out)
+      }
+    }
+  }
+}
+
+spec fn spares_in(group: [Collection], sticker: Sticker) -> Int {
+  group.sum(collection => max(0, collection.count(sticker) - 1))
+}
+
 spec fn could_pass(sticker: Sticker, giver: Collection, taker: Collection) -> Bool {
   giver.count(sticker) > 1 and taker.count(sticker) == 0
 }
@@ -87,6 +120,43 @@ spec fn Supply.puts_first(self, first: Sticker, second: Sticker) -> Bool {
 // It makes no difference which of the two asks.
 pub proof fn both_get_the_same_trade(mine: Collection, theirs: Collection, supply: Supply) {
   claim best_trade(theirs, mine, supply) == best_trade(mine, theirs, supply).reversed()
+}
+
+// Only one trade is the best, whichever of the two it's worked out for.
+pub proof fn the_best_is_mutual(
+  for_me: Trade,
+  for_them: Trade,
+  mine: Collection,
+  theirs: Collection,
+  group: [Collection],
+) {
+  require is_best(for_me, mine, theirs, group) and is_best(for_them, theirs, mine, group)
+  claim for_them == for_me.reversed()
+
+  sides_agree(for_me.gives, for_them.gets, mine, theirs, group)
+  sides_agree(for_them.gets, for_me.gives, mine, theirs, group)
+  sides_agree(for_me.gets, for_them.gives, theirs, mine, group)
+  sides_agree(for_them.gives, for_me.gets, theirs, mine, group)
+}
+
+proof fn sides_agree(
+  side: Set<Sticker>,
+  other: Set<Sticker>,
+  giver: Collection,
+  taker: Collection,
+  group: [Collection],
+) {
+  require every sticker in side { could_pass(sticker, giver, taker) }
+  require every sticker in other { could_pass(sticker, giver, taker) }
+  require is_rarest_in(group, side, giver, taker) and is_rarest_in(group, other, giver, taker)
+  claim other.size < side.size or every sticker in side { other.has(sticker) }
+  claim if is_everything(side, giver, taker) { other.size <= side.size }
+
+  if side.keys().first_where(sticker => not other.has(sticker)) is some(extra) {
+    pigeonhole(other.keys() + [extra], sticker => sticker, side.keys())
+  } else if is_everything(side, giver, taker) {
+    pigeonhole(other.keys(), sticker => sticker, side.keys())
+  }
 }
 
 pub proof fn no_trade_is_larger(

@@ -6,6 +6,7 @@ import ./account
 import ./matching { Supply, best_trade }
 import ./offers { Offer }
 import ./state { State }
+import ./swap_rules
 import ./swaps { Terms, terms_of }
 import ./trade { Trade }
 
@@ -85,10 +86,17 @@ pub data Match {
 }
 
 export query best_swap(user: User, db: State, album_id: Text, partner_id: Text) -> Match {
+  claim if succeeds {
+    any trade: Trade {
+      result.terms.lists(trade) and swap_rules.is_best_in(db, album_id, user.id, partner_id, trade)
+    }
+  }
+
   viewer = access.viewer(db, user, album_id)
   (mine, theirs) = (viewer.own_collection(db), viewer.partners_collection(db, partner_id))
   supply = viewer.supply(db)
   best = best_trade(mine, theirs, supply)
+  prove swap_rules.is_best_in(db, album_id, user.id, partner_id, best)
   Match {
     partner: account.name_of(db, partner_id),
     terms: terms_of(best),

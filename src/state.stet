@@ -112,6 +112,31 @@ pub fn State.put_swap(edit self, album_id: Str, id: Str, swap: Swap) {
   @swaps.put((album_id, id), owned_by(album_id, swap))
 }
 
+pub fn State.collection_keys(self, album_id: Str) -> List<AlbumKey> {
+  spec expected =
+    @collections.entries().filter(entry => entry.0.0 == album_id).map(entry => entry.0)
+  claim every key: AlbumKey {
+    result.has(key) == (key.0 == album_id and @collections.row(key) is not none)
+  }
+
+  claim result.all_distinct(key => key)
+  claim identical(result, expected)
+
+  keys = @collections.keys_in(:under(album_id))
+  prove keys.strictly_sorted((a, b) => a < b)
+  prove @collections.entries().strictly_sorted((a, b) => a.0 < b.0)
+  prove expected.strictly_sorted((a, b) => a < b)
+  prove every key in keys { key.0 == album_id }
+  prove every key in keys {
+    any entry in @collections.entries() { entry.0 == key }
+  }
+
+  prove every key in keys { expected.has(key) }
+  prove every key in expected { keys.has(key) }
+  proof same_members_sorted(keys, expected, (a, b) => a < b)
+  keys
+}
+
 // The oldest comes first.
 pub fn State.open_swap_keys(self, album_id: Str, collector_id: Str) -> List<AlbumKey> {
   // The index has all of this collector's open swaps, and nothing else.
@@ -125,6 +150,11 @@ pub fn State.open_swap_keys(self, album_id: Str, collector_id: Str) -> List<Albu
 
 pub spec fn State.collection_at(self, key: AlbumKey) -> Collection? {
   rules.inside(try @collections.row(key))
+}
+
+// The collections of everyone in the album.
+pub spec fn State.group_in(self, album_id: Str) -> [Collection] {
+  @collections.entries().filter(entry => entry.0.0 == album_id).map(entry => rules.inside(entry.1))
 }
 
 pub spec fn State.copies_at(self, key: AlbumKey, sticker: Sticker) -> Int {
@@ -177,6 +207,12 @@ pub State is saved_state.Stored {
     )
     proved require kept_steps
 
+    kept_proposals = tx.keeps_rule(
+      "a new swap only lists spares that the other collector needs",
+      swap_rules.proposals_are_possible(before, after),
+    )
+    proved require kept_proposals
+
     kept_moves = tx.keeps_rule(
       "accepting a swap moves its spares to both albums, and nothing else",
       swap_rules.acceptance_updates_both(before, after),
@@ -197,6 +233,7 @@ pub State is saved_state.Stored {
 
     // These are only proved, since they would have to read every row.
     if not tx.skips_proof {
+      proved require swap_rules.proposals_are_best(before, after)
       proved require swap_rules.acceptance_keeps_totals(before, after)
       proved require if is_valid(before) { is_valid(after) }
     }

@@ -1,5 +1,6 @@
 // The rules about swaps, which `State.rules` applies to every change.
 import ../share/stickers { Sticker }
+import ./matching
 import ./rules { inside }
 import ./state { AlbumKey, State, Swap }
 import ./trade { Trade }
@@ -39,6 +40,34 @@ fn is_possible(db: State, album_id: Str, swap: Swap) -> Bool {
   db.collections.get((album_id, swap.proposer_id)) is some(proposers)
     and db.collections.get((album_id, swap.partner_id)) is some(partners)
     and swap.trade.is_possible(inside(proposers), inside(partners))
+}
+
+pub fn proposals_are_possible(before: State, after: State) -> Bool {
+  after.swaps.all_changes(before.swaps, (key, old_row, new_row) => {
+    (none, some(row)) = (old_row, new_row) else return true
+    is_possible(after, key.0, inside(row))
+  })
+}
+
+// A new swap is the best one for its two collectors, given the spares of their whole album.
+pub spec fn proposals_are_best(before: State, after: State) -> Bool {
+  every key: AlbumKey {
+    if before.swaps.row(key) is none and after.swaps.row(key) is some(row) {
+      is_best_in(after, key.0, inside(row).proposer_id, inside(row).partner_id, inside(row).trade)
+    }
+  }
+}
+
+pub spec fn is_best_in(
+  db: State,
+  album_id: Str,
+  proposer_id: Str,
+  partner_id: Str,
+  trade: Trade,
+) -> Bool {
+  db.collection_at((album_id, proposer_id)) is some(proposers)
+    and db.collection_at((album_id, partner_id)) is some(partners)
+    and matching.is_best(trade, proposers, partners, db.group_in(album_id))
 }
 
 // A swap is only accepted while it suits both collectors, and the same change updates them both.

@@ -25,6 +25,17 @@ test "only its proposer can make or withdraw an offer, and only the other can an
   expect verdict(who, db => force_accept(edit db, "open")) == allowed_for("cy", who)
 }
 
+test "a new swap lists no last copy, nothing that's already held, and nobody outside the album" {
+  proposed = each(
+    Swap { ..bos_offer(), proposer_id: "flo", partner_id: "ed", trade: trade_of([2], [3]) },
+    Swap { ..bos_offer(), trade: trade_of([3], [2]) },
+    Swap { ..bos_offer(), partner_id: "ed", trade: trade_of([1], [1]) },
+    Swap { ..bos_offer(), partner_id: "di" },
+  )
+  expect verdict(proposed.proposer_id, db => db.put_swap("cup", "new", proposed))
+    == "a new swap only lists spares that the other collector needs"
+}
+
 test "a swap isn't altered, erased or ended twice" {
   altered = Swap { ..bos_offer(), trade: trade_of([1], [4]), status: each(:open, :withdrawn) }
   expect verdict("bo", db => db.put_swap("cup", "open", altered)) == wrong_step

@@ -7,13 +7,23 @@ import ./account
 import ./matching { best_trade }
 import ./obstacles
 import ./state { Note, State, Status, Swap }
+import ./swap_rules
 import ./trade { Trade }
 
 // The stickers that a collector was looking at when they proposed a swap.
 pub data Terms { gives: List<Sticker>, gets: List<Sticker> }
 
 pub fn terms_of(trade: Trade) -> Terms {
+  claim result.lists(trade)
+
   Terms { gives: trade.gives.keys().sorted(), gets: trade.gets.keys().sorted() }
+}
+
+pub spec fn Terms.lists(self, trade: Trade) -> Bool {
+  every sticker: Sticker {
+    @gives.has(sticker) == trade.gives.has(sticker)
+      and @gets.has(sticker) == trade.gets.has(sticker)
+  }
 }
 
 // The server builds the swap itself, and only compares it with `seen`. Returns the swap's id.
@@ -26,6 +36,17 @@ export mutation propose(
   seen: Seen<Terms>,
   message: Note,
 ) -> Text {
+  // What's saved is an offer to that partner, of just the stickers that the proposer saw.
+  claim if succeeds {
+    db.open_swap_at((album_id, result)) is some(swap)
+      and swap.proposer_id == user.id
+      and swap.partner_id == partner_id
+      and swap.message == message
+      and seen.value.lists(swap.trade)
+  }
+
+  claim identical(db.collections, (old db).collections)
+
   viewer = access.viewer(db, user, album_id)
   trade = trade_as_seen(db, viewer, partner_id, seen)
   if viewer.open_swap_id_with(db, partner_id) is some(earlier_id) {
@@ -46,6 +67,12 @@ export mutation propose(
 }
 
 fn trade_as_seen(db: State, viewer: Viewer, partner_id: Str, seen: Seen<Terms>) -> Trade {
+  claim if succeeds {
+    swap_rules.is_best_in(db, viewer.album_id, viewer.id, partner_id, result)
+  }
+
+  claim if succeeds { seen.value.lists(result) }
+
   theirs = viewer.partners_collection(db, partner_id)
   best = best_trade(viewer.own_collection(db), theirs, viewer.supply(db))
   if best.gives.is_empty() {
