@@ -5,6 +5,9 @@ import ./trade { Trade }
 
 // Returns a sentence for each thing that's in the way, addressed to the owner of `mine`.
 pub fn explain(trade: Trade, mine: Collection, theirs: Collection, partner: Str) -> List<Text> {
+  // The page offers to accept a swap just when there's nothing to say.
+  claim result.is_empty() == trade.is_possible(mine, theirs)
+
   (gives, gets) = (trade.gives.keys(), trade.gets.keys())
   sentence("You no longer have a spare of", gives.filter(sticker => not mine.can_spare(sticker)))
     + sentence("You no longer need", gets.filter(sticker => not mine.needs(sticker)))

@@ -6,9 +6,11 @@ import ./access { Viewer }
 import ./account
 import ./matching { best_trade }
 import ./obstacles
-import ./state { Note, State, Status, Swap }
+import ./rules
+import ./state { AlbumKey, Note, State, Status, Swap }
 import ./swap_rules
 import ./trade { Trade }
+import ./valid_state { is_valid }
 
 // The stickers that a collector was looking at when they proposed a swap.
 pub data Terms { gives: List<Sticker>, gets: List<Sticker> }
@@ -98,6 +100,16 @@ fn make_way(edit db: State, viewer: Viewer, earlier_id: Str, now: Moment) {
 
 // A mutation is one transaction, so both albums are saved or neither is.
 export mutation accept(user: User, edit db: State, edit tx: Tx, album_id: Text, id: Text) {
+  // `State.rules` would pass a server that refused everything, so each answer says when it works.
+  claim if is_valid(old db) {
+    succeeds
+      == ((old db).open_swap_at((album_id, id)) is some(swap)
+        and swap.partner_id == user.id
+        and can_be_made(old db, album_id, swap))
+  }
+
+  claim if succeeds { has_status(db, (album_id, id), :accepted) } else { identical(db, old db) }
+
   viewer = access.viewer(db, user, album_id)
   swap = viewer.swap_to_answer(db, id)
   (mine, theirs) = (viewer.own_collection(db), viewer.collection_of(db, swap.proposer_id))
@@ -113,12 +125,26 @@ export mutation accept(user: User, edit db: State, edit tx: Tx, album_id: Text, 
 }
 
 export mutation decline(user: User, edit db: State, edit tx: Tx, album_id: Text, id: Text) {
+  claim if is_valid(old db) {
+    succeeds == ((old db).open_swap_at((album_id, id))?.partner_id == user.id)
+  }
+
+  claim if succeeds { has_status(db, (album_id, id), :declined) }
+  claim identical(db.collections, (old db).collections)
+
   viewer = access.viewer(db, user, album_id)
   swap = viewer.swap_to_answer(db, id)
   end(edit db, viewer, id, swap, :declined, tx.now)
 }
 
 export mutation withdraw(user: User, edit db: State, edit tx: Tx, album_id: Text, id: Text) {
+  claim if is_valid(old db) {
+    succeeds == ((old db).open_swap_at((album_id, id))?.proposer_id == user.id)
+  }
+
+  claim if succeeds { has_status(db, (album_id, id), :withdrawn) }
+  claim identical(db.collections, (old db).collections)
+
   viewer = access.viewer(db, user, album_id)
   swap = viewer.swap_to_withdraw(db, id)
   end(edit db, viewer, id, swap, :withdrawn, tx.now)
@@ -126,4 +152,20 @@ export mutation withdraw(user: User, edit db: State, edit tx: Tx, album_id: Text
 
 fn end(edit db: State, viewer: Viewer, id: Str, swap: Swap, status: Status, now: Moment) {
   db.put_swap(viewer.album_id, id, Swap { ..swap, status, changed_at: now })
+}
+
+// ## What the claims mean
+
+spec fn can_be_made(db: State, album_id: Str, swap: Swap) -> Bool {
+  (proposer, partner) = ((album_id, swap.proposer_id), (album_id, swap.partner_id))
+  every sticker in swap.trade.gives {
+    db.copies_at(proposer, sticker) > 1 and db.copies_at(partner, sticker) == 0
+  }
+    and every sticker in swap.trade.gets {
+      db.copies_at(partner, sticker) > 1 and db.copies_at(proposer, sticker) == 0
+    }
+}
+
+spec fn has_status(db: State, key: AlbumKey, status: Status) -> Bool {
+  db.swaps.row(key) is some(row) and rules.inside(row).status == status
 }
