@@ -23,6 +23,7 @@ const not_in_album = "You aren't in this album, or it has been deleted."
 pub fn viewer(db: State, user: User, album_id: Str) -> Viewer {
   claim succeeds == (db.albums.has(album_id) and db.collections.has((album_id, user.id)))
   claim if succeeds { result.reader.owner == album_id and result.id == user.id }
+  claim if succeeds { db.albums.row(album_id) == result.album }
 
   album = db.albums.get(album_id) else fail calls.not_found(not_in_album)
   if not db.collections.has((album_id, user.id)) { fail calls.not_found(not_in_album) }

@@ -1,6 +1,6 @@
 // Setting up an album, joining one by its link, and the albums that someone is in.
 import server/backend { Tx, User }
-import ../share/stickers { Collection, Progress }
+import ../share/stickers { Collection, Progress, Sticker }
 import ./access { Viewer }
 import ./account
 import ./state { Album, AlbumSize, Note, State, Title }
@@ -25,6 +25,8 @@ pub data Summary {
 }
 
 fn summarize(db: State, viewer: Viewer) -> Summary {
+  claim if succeeds and result.invite_code is not none { viewer.album.organizer_id == viewer.id }
+
   Summary {
     id: viewer.album_id,
     details: details_of(viewer.album),
@@ -76,6 +78,13 @@ export query invitation(user: User, db: State, code: Text) -> Invitation {
 
 // Returns the album's id. Someone who has already joined keeps their stickers.
 export mutation join(user: User, edit db: State, code: Text) -> Text {
+  claim if succeeds { (old db).albums.row(result)?.invite_code == code }
+  claim if succeeds {
+    db.collection_at((result, user.id)) is not none and every sticker: Sticker {
+      db.copies_at((result, user.id), sticker) == (old db).copies_at((result, user.id), sticker)
+    }
+  }
+
   (id, _) = access.invited_to(db, code)
   if not db.collections.has((id, user.id)) { db.put_collection(id, user.id, Collection {}) }
   id

@@ -56,6 +56,9 @@ pub data Swap {
 } where proposer_id != partner_id and trade.gives.size > 0
 
 pub fn Swap.involves(self, collector_id: Str) -> Bool {
+  // The rules and the code both call this, so only this claim would notice a mistake in it.
+  claim result == (@proposer_id == collector_id or @partner_id == collector_id)
+
   collector_id == @proposer_id or collector_id == @partner_id
 }
 

@@ -32,8 +32,14 @@ fn may_end(db: State, album_id: Str, ended: Swap, user_id: Str) -> Bool {
     :open => false
     :accepted | :declined => user_id == ended.partner_id
     :withdrawn => user_id == ended.proposer_id
-    :lapsed => not is_possible(db, album_id, ended)
+    :lapsed => has_lost_a_collector(db, album_id, ended)
+      or (ended.involves(user_id) and not is_possible(db, album_id, ended))
   }
+}
+
+fn has_lost_a_collector(db: State, album_id: Str, swap: Swap) -> Bool {
+  not db.collections.has((album_id, swap.proposer_id))
+    or not db.collections.has((album_id, swap.partner_id))
 }
 
 fn is_possible(db: State, album_id: Str, swap: Swap) -> Bool {

@@ -44,9 +44,10 @@ test "a swap isn't altered, erased or ended twice" {
   expect verdict("cy", db => force_accept(edit db, "withdrawn")) == wrong_step
 }
 
-test "only a swap that has become impossible can lapse" {
-  expect verdict("ann", db => set_status(edit db, "last copy", :lapsed)) == "allowed"
-  expect verdict("ann", db => set_status(edit db, "open", :lapsed)) == wrong_step
+test "while both are in the album, only they can have a swap lapse, and only if it's impossible" {
+  expect verdict(each("bo", "flo"), db => set_status(edit db, "last copy", :lapsed)) == "allowed"
+  expect verdict("ann", db => set_status(edit db, "last copy", :lapsed)) == wrong_step
+  expect verdict(each("ann", "bo"), db => set_status(edit db, "open", :lapsed)) == wrong_step
 }
 
 test "accepting moves exactly what's listed, in both albums" {
