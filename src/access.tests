@@ -53,6 +53,46 @@ test "nobody else can read a swap's message, not even the organizer or an admin"
   })
 }
 
+test "nobody else can tell whether two collectors have a swap" with scenarios {
+  set_time_limit(5m)
+  two_worlds.run(play, worlds => {
+    Club { album, ann, bo, cy } = club()
+    (proposing, admin) = (proposal(bo, album, "cy"), signed_in("admin"))
+    _ = worlds.secretly(owner: cy, outsiders: [copy ann, admin], () => bo.post_call(proposing))
+
+    // These clash with the secret swap, which mustn't show in Ann's warnings or stop her own.
+    _ = offer(ann, album, "cy")
+    ann.send(Server.swaps.accept(album.id, offer(bo, album, "ann")))
+  })
+}
+
+test "nobody else can tell whether a swap is open, declined or withdrawn" with scenarios {
+  set_time_limit(5m)
+  is_left_open = each(false, true)
+  two_worlds.run(play, worlds => {
+    Club { album, ann, bo, cy } = club()
+    (id, outsiders) = (offer(bo, album, "cy"), [copy ann, signed_in("admin")])
+    _ = offer(bo, album, "ann")
+    (declining, withdrawing) =
+      (Server.swaps.decline(album.id, id), Server.swaps.withdraw(album.id, id))
+    if is_left_open {
+      _ = worlds.secretly(owner: cy, outsiders: outsiders, () => cy.post_call(declining))
+    } else {
+      _ = worlds.secretly_either(
+        owner: cy,
+        outsiders: outsiders,
+        () => cy.post_call(declining),
+        () => bo.post_call(withdrawing),
+      )
+    }
+
+    // Even with its id, a refusal mustn't say how it stands.
+    for call in [Server.swaps.accept(album.id, id), declining, withdrawing] {
+      _ = ann.post_call(call)
+    }
+  })
+}
+
 test "nobody outside an album can tell which stickers a collector has" with scenarios {
   set_time_limit(5m)
   two_worlds.run(play, worlds => {
