@@ -1,0 +1,243 @@
+// Takes generated steps on the server and on a plain model, and compares what everyone then sees.
+// The model is written from SPEC.md and NOTES.md, and calls none of the server's code.
+import calls { ExportCall, Seen }
+import extra/data_table { Query }
+import server/scenarios { TestClient, kill, start }
+import ../share/stickers { Copies, Sticker }
+import ./collecting { Change, Entry }
+import ./main { play }
+import ./partners { Club, Sides, club, partner_id }
+import ./state { Status }
+import ./swaps { Terms }
+
+type Who = ann | bo | cy
+type Number = Int where 1 <= it <= 6
+type Few = Int where 0 <= it <= 3
+type Answer = accept | decline | withdraw
+
+type Step =
+  | enter(Who, Entry, Number, Few)
+  | tap(Who, Number, was: Few, now: Few)
+  | propose(Who, Who)
+  | answer(Who, Answer, swaps_ago: Few)
+  | leave_or_join(Who)
+  | remove(Who)
+  | restart
+
+type Steps = List<Step> where it.size <= 20
+
+// ## The model
+
+data ModelSwap { proposer: Who, partner: Who, terms: Terms, status: Status = :open }
+
+// Someone is in the album for as long as they have `counts`. Those are by sticker number.
+data Model { counts: Map<Who, List<Int>>, swaps: List<ModelSwap> = [] }
+
+fn ModelSwap.has(self, who: Who) -> Bool { who == @proposer or who == @partner }
+
+fn Model.spares(self, sticker: Int) -> Int {
+  @counts.values().sum(counts => max(0, counts[sticker] - 1))
+}
+
+fn Model.could_pass(self, giver: Who, taker: Who) -> List<Sticker> {
+  numbers: List<Sticker> = [1, 2, 3, 4, 5, 6]
+  numbers
+    .filter(it => @counts[giver][it] > 1 and @counts[taker][it] == 0)
+    .sorted_by(it => @spares(it))
+}
+
+fn Model.best(self, who: Who, other: Who) -> Terms {
+  if not @counts.has(who) or not @counts.has(other) { return Terms { gives: [], gets: [] } }
+  (gives, gets) = (@could_pass(who, other), @could_pass(other, who))
+  size = min(gives.size, gets.size)
+  Terms { gives: gives[..size].sorted(), gets: gets[..size].sorted() }
+}
+
+fn Model.still_works(self, swap: ModelSwap) -> Bool {
+  swap.terms.gives.all(it => @could_pass(swap.proposer, swap.partner).has(it))
+    and swap.terms.gets.all(it => @could_pass(swap.partner, swap.proposer).has(it))
+}
+
+// This and those below return false if the step is refused.
+fn Model.take_step(edit self, step: Step) -> Bool {
+  match step {
+    :enter(who, entry, sticker, copies) => {
+      if not @counts.has(who) { return false }
+      held = @counts[who][sticker]
+      wanted = match entry {
+        :add => held + copies
+        :remove => held - copies
+        :set => Int(copies)
+      }
+
+      if wanted < 0 { return false }
+      @counts[who][sticker] = wanted
+    }
+    :tap(who, sticker, was, now) => {
+      if not @counts.has(who) or @counts[who][sticker] != was { return false }
+      @counts[who][sticker] = now
+    }
+    :propose(who, other) => return @propose(who, other)
+    :answer(who, answer, swaps_ago) =>
+      return @answer(who, answer, max(0, @swaps.size - 1 - swaps_ago))
+    :leave_or_join(who) if not @counts.has(who) => @counts[who] = List.filled(9, 0)
+    :leave_or_join(who) | :remove(who) => {
+      if who == :ann or @counts.swap_remove(who) is none { return false }
+      for edit swap in @swaps {
+        if swap.status == :open and swap.has(who) { swap.status = :lapsed }
+      }
+    }
+    :restart => {}
+  }
+
+  true
+}
+
+fn Model.propose(edit self, proposer: Who, partner: Who) -> Bool {
+  terms = @best(proposer, partner)
+  if terms.gives.is_empty() { return false }
+  if @swaps.find_where(it => it.status == :open and it.has(proposer) and it.has(partner))
+      is some(at) {
+    if @still_works(@swaps[at]) { return false }
+    @swaps[at].status = :lapsed
+  }
+
+  @swaps.push(ModelSwap { proposer, partner, terms })
+  true
+}
+
+fn Model.answer(edit self, who: Who, answer: Answer, at: Int) -> Bool {
+  swap = copy @swaps[at]
+  rightful = if answer == :withdraw { swap.proposer } else { swap.partner }
+  if swap.status != :open or who != rightful { return false }
+  if answer == :accept {
+    if not @still_works(swap) { return false }
+    @pass(swap.terms.gives, swap.proposer, swap.partner)
+    @pass(swap.terms.gets, swap.partner, swap.proposer)
+  }
+
+  @swaps[at].status = match answer {
+    :accept => :accepted
+    :decline => :declined
+    :withdraw => :withdrawn
+  }
+
+  true
+}
+
+fn Model.pass(edit self, numbers: [Sticker], giver: Who, taker: Who) {
+  for sticker in numbers {
+    @counts[giver][sticker] -= 1
+    @counts[taker][sticker] += 1
+  }
+}
+
+// ## The server
+
+// `clients` and `ids` are in the order of Who, and `swap_ids` in that of the model's swaps.
+data Scene { album_id: Text, clients: List<TestClient>, ids: List<Text>, swap_ids: List<Text> = [] }
+
+// Fails if the step is refused. A proposal is of the terms that the model has worked out.
+fn Scene.take_step(edit self, step: Step, model: Model) {
+  organizer = @clients[Int(Who.ann)]
+  match step {
+    :enter(who, entry, sticker, copies) => {
+      _ = @clients[Int(who)].send(Server.collecting.enter(@album_id, entry, "{sticker}x{copies}"))
+    }
+    :tap(who, sticker, was, now) => {
+      @clients[Int(who)].send(Server.collecting.adjust(@album_id, [Change { sticker, was, now }]))
+    }
+    :propose(who, other) => {
+      proposing =
+        Server.swaps.propose(@album_id, @ids[Int(other)], Seen.of(model.best(who, other)), "")
+      @swap_ids.push(@clients[Int(who)].send(proposing))
+    }
+    :answer(who, answer, swaps_ago) => {
+      id = @swap_ids[max(0, @swap_ids.size - 1 - swaps_ago)]
+      @clients[Int(who)].send(match answer {
+        :accept => Server.swaps.accept(@album_id, id)
+        :decline => Server.swaps.decline(@album_id, id)
+        :withdraw => Server.swaps.withdraw(@album_id, id)
+      })
+    }
+    :leave_or_join(who) if model.counts.has(who) =>
+      @clients[Int(who)].send(Server.albums.leave(@album_id))
+    :leave_or_join(who) => {
+      code = organizer.send(Server.albums.summary(@album_id)).invite_code else never
+      _ = @clients[Int(who)].send(Server.albums.join(code))
+    }
+    :remove(who) => organizer.send(Server.organizing.remove_collector(@album_id, @ids[Int(who)]))
+    :restart => {
+      kill()
+      start([])
+    }
+  }
+}
+
+fn Scene.allows(edit self, step: Step, model: Model) -> Bool {
+  @take_step(step, model) catch refusal {
+    expect refusal.kind is :invalid | :forbidden | :not_found
+    return false
+  }
+
+  true
+}
+
+fn numbers_in(sides: Sides) -> Terms {
+  Terms {
+    gives: sides.gives.map(it => it.number).sorted(),
+    gets: sides.gets.map(it => it.number).sorted(),
+  }
+}
+
+fn Scene.compare(self, who: Who, model: Model) {
+  client = @clients[Int(who)]
+  for slot in client.send(Server.collecting.slots(@album_id)) {
+    expect slot.copies == model.counts[who][slot.sticker]
+    expect slot.group_spares == model.spares(slot.sticker)
+  }
+
+  listed = client.send(Server.partners.list(@album_id))
+  others = model.counts.keys().filter(other => other != who)
+  expect Map.of(listed, partner => (copy partner.id, numbers_in(partner.preview)))
+    == Map.of(others, other => (copy @ids[Int(other)], model.best(who, other)))
+
+  var open = Map<Text, (Terms, Bool)>(), ended = Map<Text, Status>()
+  for at, swap in model.swaps {
+    if not swap.has(who) { continue }
+    Terms { gives, gets } = swap.terms
+    my_side = if who == swap.proposer { swap.terms } else { Terms { gives: gets, gets: gives } }
+    if swap.status == :open {
+      open[@swap_ids[at]] = (my_side, model.still_works(swap))
+    } else {
+      ended[@swap_ids[at]] = swap.status
+    }
+  }
+
+  waiting = client.send(Server.offers.open(@album_id))
+  expect Map.of(waiting, it => (copy it.id, (numbers_in(it.sides), it.obstacles.is_empty())))
+    == open
+  past = client.send(Server.history.page(@album_id, Query { page_size: 25 }))
+  expect Map.of(past.rows, it => (copy it.id, it.outcome)) == ended
+}
+
+test "the server allows and shows just what a plain model does" (steps: Steps) with scenarios {
+  set_time_limit(5m)
+  play(() => {
+    Club { album, ann, bo, cy } = club()
+    ids = [partner_id(bo, album, "ann"), partner_id(ann, album, "bo"), partner_id(ann, album, "cy")]
+    var scene = Scene { album_id: album.id, clients: [ann, bo, cy], ids }
+    var model = Model { counts: Map() }
+    model.counts[:ann] = [0, 2, 3, 2, 0, 0, 0, 0, 0]
+    model.counts[:bo] = [0, 0, 0, 0, 3, 2, 1, 0, 0]
+    model.counts[:cy] = [0, 3, 0, 0, 0, 0, 2, 0, 0]
+
+    // Each pair starts with an open swap, so that a few steps can reach a clash.
+    opening: List<Step> = [:propose(:ann, :bo), :propose(:bo, :cy), :propose(:cy, :ann)]
+    for step in opening + steps {
+      is_allowed = scene.allows(step, model)
+      expect is_allowed == model.take_step(step)
+      for who, _ in model.counts { scene.compare(who, model) }
+    }
+  })
+}
