@@ -36,4 +36,24 @@ test "a list that's written reads back the same" (counts: List<Copies>) {
   expect parse(write(listed), stickers.max_sticker) == listed
 }
 
+type Small = Int where 1 <= it <= 6
+
+// Each item is a run's two ends and its copies. With so few numbers, runs often overlap.
+test "overlapping runs add up, and are refused just when that's over 99 copies" (
+  items: List<(Small, Small, Copies)>,
+) {
+  runs = items.map(((a, b, copies)) => (min(a, b), max(a, b), copies))
+  text = runs.map(((first, last, copies)) => "{first}-{last}x{copies}").join(each(", ", " ", "\n"))
+  totals = List.filled_by(6, index => {
+    runs.sum(((first, last, copies)) => if first <= index + 1 <= last { Int(copies) } else { 0 })
+  })
+
+  if totals.any(total => total > 99) {
+    expect problem_with(text).starts_with("That would be more than 99 copies")
+  } else {
+    listed = parse(text, 6)
+    expect List.filled_by(6, index => Int(listed.count(index + 1))) == totals
+  }
+}
+
 test "no text makes the parser panic" (text: Text) { _ = problem_with(text) }

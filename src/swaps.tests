@@ -2,9 +2,10 @@ import tasks
 import server/scenarios { TestClient, kill, start }
 import ./account { joined }
 import ./albums { TestAlbum }
-import ./collecting { stickers_of, type_in }
+import ./collecting { Change, stickers_of, type_in }
 import ./main { play }
 import ./partners { Club, club, partner_id }
+import ./offers
 
 // Proposes the best swap to the collector called `name`, and returns its id.
 pub fn offer(client: TestClient, album: TestAlbum, name: Str, message: Note = "") -> Text {
@@ -149,6 +150,28 @@ test "if two propose to each other at once, there's one swap" with scenarios {
     proposals = [ann.new_call(proposal(ann, album, "bo")), bo.new_call(proposal(bo, album, "ann"))]
     worked = simulate(only: [], () => tasks.map_index(2, i => proposals[i].send().status() == 200))
     expect worked[0] != worked[1]
+  })
+}
+
+test "of an acceptance and a tap that removes its spare at once, one counts" with scenarios {
+  play(() => {
+    Club { album, ann, bo, .. } = club()
+    both = [
+      bo.new_call(Server.swaps.accept(album.id, offer(ann, album, "bo"))),
+      ann.new_call(Server.collecting.adjust(album.id, [Change { sticker: 3, was: 2, now: 1 }])),
+    ]
+    worked = simulate(only: [], () => tasks.map_index(2, i => both[i].send().status() == 200))
+    expect worked[0] != worked[1]
+    expect stickers_of(ann, album) == if worked[0] { "1x2, 2x2, 3-5" } else { "1x2, 2x3, 3" }
+  })
+}
+
+test "a proposal to someone who is just leaving doesn't stay open" with scenarios {
+  play(() => {
+    Club { album, ann, bo, .. } = club()
+    both = [ann.new_call(proposal(ann, album, "bo")), bo.new_call(Server.albums.leave(album.id))]
+    worked = simulate(only: [], () => tasks.map_index(2, i => both[i].send().status() == 200))
+    expect worked[1] and ann.send(Server.offers.open(album.id)).is_empty()
   })
 }
 
