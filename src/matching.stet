@@ -139,6 +139,7 @@ pub proof fn the_best_is_mutual(
   sides_agree(for_them.gives, for_me.gets, theirs, mine, group)
 }
 
+// Of two sides that each have the rarest, the smaller is part of the larger.
 proof fn sides_agree(
   side: Set<Sticker>,
   other: Set<Sticker>,
@@ -153,8 +154,10 @@ proof fn sides_agree(
   claim if is_everything(side, giver, taker) { other.size <= side.size }
 
   if side.keys().first_where(sticker => not other.has(sticker)) is some(extra) {
+    // All of `other` comes before `extra`, so `side` has all of it too, and is larger.
     pigeonhole(other.keys() + [extra], sticker => sticker, side.keys())
   } else if is_everything(side, giver, taker) {
+    // A side that has everything has all of `other`.
     pigeonhole(other.keys(), sticker => sticker, side.keys())
   }
 }

@@ -115,6 +115,7 @@ pub fn State.put_swap(edit self, album_id: Str, id: Str, swap: Swap) {
   @swaps.put((album_id, id), owned_by(album_id, swap))
 }
 
+// These are in the order of `group_in`, so that a sum over one is a sum over the other.
 pub fn State.collection_keys(self, album_id: Str) -> List<AlbumKey> {
   spec expected =
     @collections.entries().filter(entry => entry.0.0 == album_id).map(entry => entry.0)
@@ -128,13 +129,11 @@ pub fn State.collection_keys(self, album_id: Str) -> List<AlbumKey> {
   keys = @collections.keys_in(:under(album_id))
   prove keys.strictly_sorted((a, b) => a < b)
   prove @collections.entries().strictly_sorted((a, b) => a.0 < b.0)
-  prove expected.strictly_sorted((a, b) => a < b)
   prove every key in keys { key.0 == album_id }
   prove every key in keys {
     any entry in @collections.entries() { entry.0 == key }
   }
 
-  prove every key in keys { expected.has(key) }
   prove every key in expected { keys.has(key) }
   proof same_members_sorted(keys, expected, (a, b) => a < b)
   keys
@@ -151,6 +150,7 @@ pub fn State.open_swap_keys(self, album_id: Str, collector_id: Str) -> List<Albu
   @swaps.all_with_key(it => it.open, (album_id, collector_id)).keys()
 }
 
+// Claims read the rows through this and the next three, which no running code can call.
 pub spec fn State.collection_at(self, key: AlbumKey) -> Collection? {
   rules.inside(try @collections.row(key))
 }
@@ -187,7 +187,7 @@ pub State is saved_state.Stored {
   staff_role = Role.staff.rank()  // The lowest rank for an export that takes `Staff`.
 
   // This runs after every change, whichever mutation, job or sign-up made it. If a rule is broken,
-  // nothing is saved. rules.tests breaks each one on purpose.
+  // nothing is saved. rules.tests and swap_rules.tests break each one on purpose.
   fn rules(before: State, after: State, edit tx: saved_state.Tx) {
     // A new table won't compile until it's listed here. The functions below read the others.
     State { names, albums: _, collections: _, swaps: _ } = after
@@ -234,7 +234,7 @@ pub State is saved_state.Stored {
     )
     proved require kept_collections
 
-    // These are only proved, since they would have to read every row.
+    // These are only proved, since checking them would read far more than the changed rows.
     if not tx.skips_proof {
       proved require swap_rules.proposals_are_best(before, after)
       proved require swap_rules.acceptance_keeps_totals(before, after)
