@@ -11,16 +11,19 @@
 1. A swap has the same number of stickers on each side, and at least one.
 2. A swap never takes anyone's last copy, and never brings them a sticker that they already have.
 3. The swap that's built for two collectors is the largest that they could make.
-4. No sticker is left out of it while one with more spares in the group goes in on the same side.
+4. No sticker is left out of it while one with more spares in the group goes in on the same side. Of equally rare ones the lowest number goes in, so both collectors are shown the same swap.
 5. Only the collector who was asked can accept or decline a swap, and only the one who asked can withdraw it. Nobody proposes in someone else's name.
 6. What a swap lists never changes once it's proposed, and a swap that has ended stays ended. So none is carried out twice.
-7. Accepting updates both albums together, by exactly the stickers that are listed.
+7. Accepting updates both albums together, by exactly the stickers that are listed. No sticker is made or lost.
 8. If a listed sticker is no longer spare or no longer needed, acceptance is refused and nothing moves.
+9. Two collectors have at most one open swap in an album, and both are still in that album.
 
 ### Albums
-9. Your counts change only when you change them, or by a swap that you proposed or accepted. The organizer can erase them, by removing you or deleting the album, but can't edit them.
-10. Nobody holds a sticker whose number isn't in the album.
-11. Only an album's organizer can change it, delete it, or remove someone else from it.
+10. Your counts change only when you change them, or by a swap that you proposed or accepted. The organizer can erase them, by removing you or deleting the album, but can't edit them.
+11. A typed list or a tap changes exactly the stickers that it names, by the amounts that it names.
+12. Nobody holds a sticker whose number isn't in the album.
+13. Only an album's organizer can change it, delete it, or remove someone else from it. They're always one of its collectors.
+14. Deleting an album leaves none of its collections or swaps behind.
 
 ### Who sees what
 | Who | May see | May do |
@@ -37,7 +40,7 @@
 - Partners are listed by the size of their swap, and then by how many rare stickers it brings you. A sticker is called rare when the group has exactly one spare of it.
 - A collector can't edit the swap that's built. Proposing is refused if the best swap has changed since they saw it.
 - Offers show up in the app, and aren't mailed.
-- Two collectors have at most one open swap. While it's possible, neither can propose another. Once it isn't, a new proposal replaces it, and it's shown as lapsed.
+- While two collectors have an open swap that's possible, neither can propose another. Once it isn't, a new proposal replaces it, and it's shown as lapsed.
 - An open swap never expires. One that has become impossible can be accepted after all if the albums change back.
 - An album can always be made larger, and smaller as far as the highest sticker that anyone has.
 - Leaving an album, or being removed, erases your stickers from it and has your open swaps lapse. Past swaps stay in your partners' lists. A removal also replaces the invitation link.

@@ -11,24 +11,39 @@ Create an account, with the code that `stet run` prints in place of mailing it, 
 NOTES.md has the rules and who may see what. In the code, start with src/trade.stet and src/matching.stet, and then read src/state.stet, src/access.stet and src/swaps.stet. The page is in site/, and share/ has what both sides use.
 
 ## What's proved
-These hold for any collections:
-- The swap that's built is even, has only spares that the other collector needs, and is as large as any such swap could be.
-- It never leaves out a sticker for one that has more spares in the group. Counting the spares is proved too. That the server passes in the right collections, and breaks ties by number, is only tested.
-- Carrying out a swap moves one copy of each listed sticker and nothing else. Nobody loses their last copy, and no sticker is made or lost.
+The proofs take it that Stet's store works as it says, and that signing in finds the right user. They stop at what a query or a mutation returns, so they don't cover the page, and they say nothing of a call that panics.
 
-These hold for every mutation, given that Stet's store works as it says, and are also checked on every change:
-- A swap is only accepted while every listed sticker is still spare and needed, and the same change updates both albums by just those stickers.
-- Nobody proposes in another's name. Only the collector who was asked accepts or declines, and only the proposer withdraws. A swap's stickers never change, and it ends only once.
+**For any collections** (src/matching.stet and src/trade.stet):
+- The *best* swap is even, has only spares that the other collector needs, and is as large as any such swap could be. It never leaves out a sticker for one that has more spares in the group, or for an equally rare one with a higher number.
+- There's only one best swap, and it's the same whichever of the two asks.
+- Carrying out a swap moves one copy of each listed sticker and nothing else, and nobody loses their last copy.
+
+**For every mutation,** including any that's added later (`State.rules`):
+- A new swap is the best one for its two collectors, going by the spares of everyone in that album.
+- A swap is only accepted while every listed sticker is still spare and needed, and the same change updates both albums by just those stickers. It accepts no other swap of theirs in that album, and no sticker is made or lost.
+- Nobody proposes in another's name. Only the collector who was asked accepts or declines, and only the proposer withdraws. A swap only lapses if one of its two is no longer in the album, or if it's impossible and one of them ends it. Its stickers never change, and it ends only once.
 - Nobody else changes your stickers, except by accepting your swap, or as the organizer who removes you or deletes the album.
 - Only its organizer changes an album.
 
-Those four say what can't happen. That a valid proposal or acceptance does go through is only tested.
+**Of the saved rows,** from a server's start and after every change (src/valid_state.stet):
+- Two collectors have at most one open swap in an album, and both are still in that album.
+- Every sticker is within its album, and every album has its organizer among its collectors.
+- No collection or swap outlives its album.
 
-Only an album's collectors can get the right to read its stickers and swaps, and the function that hands a swap to a query only does so for its two collectors.
+**Of single calls:**
+- Accepting goes through exactly when the swap is open, you were the one asked, and every listed sticker is still spare and needed. A refusal changes nothing. Declining and withdrawing go through exactly when the swap is open and you're the right person, and move no sticker.
+- The terms that `best_swap` returns are the best swap. Proposing saves those that were seen, for that partner, and moves no sticker.
+- A typed list or a tap that's saved changes just your own counts of the stickers named, by the amounts named. A tap never overwrites a count other than the one that it started from. For a list, "named" means as the parser reads it.
+- `join` only lets you into the album whose link you give, and keeps any stickers that you have in it. An album's summary has its link only for the organizer.
+- Only an album's collectors can get the right to read its stickers and swaps, and the function that hands a swap to a query only does so for its two collectors.
+
+## What's checked at run time
+The rules for every mutation and for the saved rows are also checked on each change, and a change that breaks one saves nothing. Two parts of them are only proved: that a new swap is the largest and rarest, and that an acceptance keeps each sticker's total. A new release checks all the saved rows before it starts on them. That only staff set another person's name is checked, and not proved.
 
 ## What's only tested
-- That no reply gives away stickers, messages or email addresses, and that joining takes the link.
-- That every sticker is within its album, and that an album always has its organizer. Both are checked on every change too.
+- That a valid proposal, list, tap, join or departure goes through, and that the lists of partners, offers and past swaps show the right ones. src/routes.tests compares those with a plain model, over generated steps. The organizer's other commands are tested by example.
+- That no reply gives an outsider someone's stickers, message or email address, or tells them whether two others have a swap that's open, declined or withdrawn. An accepted swap can be guessed from the counts that it changes. How long a reply takes isn't tested.
+- That no other call lets someone into an album without its link.
 - Reading typed lists, the wording of refusals, and everything that the page shows.
 - People acting at once, lost replies, crashes and failing disks, all in simulation. test/largest_album.py runs the built server with 2,000 stickers and 30 collectors.
 
