@@ -25,6 +25,11 @@ test "a mistake is explained" {
   expect problem_with("1, {item}").starts_with("“{item}” isn't a sticker number.")
 }
 
+test "a bracket that isn't round one count is refused" {
+  text = each("1, 2 (3, 4)", "1 2 (3 4)", "7 (8", "1) 12\n2) 15")
+  expect parse(text, 20) fails ListError { .. }
+}
+
 test "a list is written in order, with ranges" {
   expect write(holding([1, 1, 1, 2, 1, 1, 0, 1])) == "1-3, 4x2, 5, 6, 8"
   expect write_numbers([9, 2, 8, 7]) == "2, 7-9"
