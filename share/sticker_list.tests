@@ -62,3 +62,82 @@ test "overlapping runs add up, and are refused just when that's over 99 copies" 
 }
 
 test "no text makes the parser panic" (text: Text) { _ = problem_with(text) }
+
+// ## A plain reader, which goes a symbol at a time
+
+type Symbol = number(Small) | dash | times | open | close | comma
+
+// Returns the copies of stickers 1 to 6, or none if the symbols aren't a list.
+fn read_plainly(symbols: [Symbol]) -> List<Int>? {
+  var totals = List.filled(6, 0), at = 0
+  while at < symbols.size {
+    if symbols[at] is :comma {
+      at += 1
+      continue
+    }
+
+    (first, last, run_size) = match symbols[at..] {
+      [:number(from), :dash, :number(to), ..] => (from, to, 3)
+      [:number(only), ..] => (only, only, 1)
+      else => return none
+    }
+
+    (copies, count_size) = match symbols[at + run_size..] {
+      [:times, :number(count), ..] => (Int(count), 2)
+      [:open, :number(count), :close, ..] => (Int(count), 3)
+      [:open, :times, :number(count), :close, ..] => (Int(count), 4)
+      else => (1, 0)
+    }
+
+    if last < first { return none }
+    for sticker in first..=last { totals[sticker - 1] += copies }
+    at += run_size + count_size
+  }
+
+  if totals.any(total => total > 99) { none } else { totals }
+}
+
+// Symbols that are drawn one by one rarely make a list, so most come in groups.
+type Phrase =
+  | one(Small)
+  | run(Small, Small)
+  | counted(Small, Small)
+  | bracketed(Small, Small, has_times: Bool)
+  | stray(Symbol)
+
+fn Phrase.symbols(self) -> List<Symbol> {
+  match self {
+    :one(sticker) => [:number(sticker)]
+    :run(a, b) => [:number(min(a, b)), :dash, :number(max(a, b))]
+    :counted(sticker, copies) => [:number(sticker), :times, :number(copies)]
+    :bracketed(sticker, copies, false) => [:number(sticker), :open, :number(copies), :close]
+    :bracketed(sticker, copies, true) => [:number(sticker), :open, :times, :number(copies), :close]
+    :stray(symbol) => [symbol]
+  }
+}
+
+fn Symbol.spelling(self) -> Text {
+  match self {
+    :number(number) => " {number}"
+    :dash => "-"
+    :times => "x"
+    :open => "("
+    :close => ")"
+    :comma => ","
+  }
+}
+
+test "a list with a symbol missing or astray is read as it's written, or else refused" (
+  phrases: List<Phrase>,
+  missing: u8,
+) {
+  var symbols = phrases.flat_map(phrase => phrase.symbols())
+  if missing < symbols.size { _ = symbols.remove(missing) }
+
+  text = symbols.map(symbol => symbol.spelling()).join(each("", " "))
+  if read_plainly(symbols) is some(totals) {
+    expect parse(text, 6) == holding(totals.map(total => Copies(total)))
+  } else {
+    expect parse(text, 6) fails ListError { .. }
+  }
+}
