@@ -29,10 +29,10 @@ pub fn too_many(sticker: Int) -> ListError {
 // Lists are pasted from chats and other sites, which each have their own punctuation.
 const other_spellings: [(Str, Str)] = [
   ("\n", ","), (";", ","), ("#", " "), ("\u{a0}", " "), ("–", "-"), ("—", "-"),
-  ("×", "x"), ("X", "x"), ("*", "x"), ("(x", "x"), ("(", "x"), (")", ","),
+  ("×", "x"), ("X", "x"), ("*", "x"), (")", "),"),
 ]
 
-// A space separates two items, unless it's beside a dash or an x.
+// A space separates two items, unless it's beside a dash, an x or a bracket.
 fn items_in(text: Str) -> List<Text> {
   var plain = Text(text)
   for (spelling, usual) in other_spellings { plain = plain.replace(spelling, usual) }
@@ -40,7 +40,7 @@ fn items_in(text: Str) -> List<Text> {
   var items = List<Text>()
   for part in plain.split(',') {
     var joined = part.words().list().join(" ")
-    for sign in ["-", "x"] {
+    for sign in ["-", "x", "(", ")"] {
       joined = joined.replace(" {sign}", sign).replace("{sign} ", sign)
     }
 
@@ -54,7 +54,7 @@ fn items_in(text: Str) -> List<Text> {
 data Run { first: Sticker, last: Sticker, copies: Copies }
 
 fn parse_run(item: Str, album_size: Sticker) -> Run fails ListError {
-  (numbers, times) = item.cut('x')
+  (numbers, times) = cut_count(item)
   (start, end) = numbers.cut('-')
   first = parse_sticker(start, item, album_size)
   last = parse_sticker(end else start, item, album_size)
@@ -64,6 +64,13 @@ fn parse_run(item: Str, album_size: Sticker) -> Run fails ListError {
 
   copies = Copies.of(parse_number(times else "1", item)) else fail too_many(first)
   Run { first, last, copies }
+}
+
+// A count is written as in 7x2, 7(2) or 7(x2). Any other bracket is left in, and so is refused.
+fn cut_count(item: Str) -> (Str, Str?) {
+  (numbers, bracketed) = item.cut('(')
+  count = bracketed?.strip_suffix(")") else return item.cut('x')
+  (numbers, count.strip_prefix("x") else count)
 }
 
 fn parse_sticker(digits: Str, item: Str, album_size: Sticker) -> Sticker fails ListError {
