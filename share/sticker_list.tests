@@ -61,6 +61,14 @@ test "overlapping runs add up, and are refused just when that's over 99 copies" 
   }
 }
 
+test "a list can't go over the album again and again for no copies" {
+  expect parse("1-2000x0 ".repeat(3_333), 2_000) fails error and error.message.contains("too long")
+}
+
+test "the most that a collector can have may be listed a copy at a time" {
+  expect parse("1-2000x0 " + "1-2000 ".repeat(99), 2_000) == holding(List.filled(2_000, 99))
+}
+
 test "no text makes the parser panic" (text: Text) { _ = problem_with(text) }
 
 // ## A plain reader, which goes a symbol at a time
