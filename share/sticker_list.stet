@@ -1,4 +1,5 @@
 // Lists of stickers as collectors write them, such as "1-12, 20, 31x3".
+import cost
 import ./stickers { Collection, Copies, Sticker, max_copies }
 
 // `message` is for the person who typed the list.
@@ -10,9 +11,28 @@ pub fn parse(text: Str, album_size: Sticker) -> Collection fails ListError {
     every sticker, _ in result.copies { sticker <= album_size }
   }
 
-  var listed = Collection {}
+  var runs = List<Run>()
   for item in items_in(text) {
-    run = parse_run(item, album_size)
+    invariant every run in runs { run.last <= album_size }
+
+    runs.push(parse_run(item, album_size))
+  }
+
+  add_up(runs)
+}
+
+fn add_up(runs: [Run]) -> Collection fails ListError {
+  claim if succeeds {
+    every sticker, _ in result.copies {
+      any run in runs { run.first <= sticker <= run.last }
+    }
+  }
+
+  // Every other save waits for this, so no list may take long, however many runs it has.
+  claim cost.steps() <= 500_000
+
+  var listed = Collection {}
+  for run in runs {
     for sticker in run.first..=run.last {
       listed.copies[sticker] =
         Copies.of(listed.count(sticker) + run.copies) else fail too_many(sticker)
@@ -23,6 +43,8 @@ pub fn parse(text: Str, album_size: Sticker) -> Collection fails ListError {
 }
 
 pub fn too_many(sticker: Int) -> ListError {
+  claim cost.steps() <= 100
+
   ListError { message: "That would be more than {max_copies} copies of sticker {sticker}." }
 }
 
@@ -51,9 +73,11 @@ fn items_in(text: Str) -> List<Text> {
 }
 
 // "3-7x2" is two copies each of stickers 3 to 7.
-data Run { first: Sticker, last: Sticker, copies: Copies }
+data Run { first: Sticker, last: Sticker, copies: Copies } where first <= last
 
 fn parse_run(item: Str, album_size: Sticker) -> Run fails ListError {
+  claim if succeeds { result.last <= album_size }
+
   (numbers, times) = cut_count(item)
   (start, end) = numbers.cut('-')
   first = parse_sticker(start, item, album_size)
