@@ -1,6 +1,6 @@
 // Lists of stickers as collectors write them, such as "1-12, 20, 31x3".
 import cost
-import ./stickers { Collection, Copies, Sticker, max_copies }
+import ./stickers { Collection, Copies, Sticker, max_copies, max_sticker }
 
 // `message` is for the person who typed the list.
 pub data ListError { message: Text }
@@ -31,15 +31,27 @@ fn add_up(runs: [Run]) -> Collection fails ListError {
   // Every other save waits for this, so no list may take long, however many runs it has.
   claim cost.steps() <= 500_000
 
-  var listed = Collection {}
+  var listed = Collection {}, mentions = 0
   for run in runs {
+    invariant cost.steps() <= 2 * mentions + 10 and 0 <= mentions <= max_mentions
+
     for sticker in run.first..=run.last {
       listed.copies[sticker] =
         Copies.of(listed.count(sticker) + run.copies) else fail too_many(sticker)
     }
+
+    mentions += run.last - run.first + 1
+    if mentions > max_mentions { fail too_long() }
   }
 
   listed
+}
+
+// Only a list that keeps repeating counts of 0 can get past this without having too many copies.
+const max_mentions = max_sticker * (max_copies + 1)
+
+fn too_long() -> ListError {
+  ListError { message: "That list is too long. Enter it in parts." }
 }
 
 pub fn too_many(sticker: Int) -> ListError {
