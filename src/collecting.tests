@@ -66,6 +66,17 @@ test "a list with a mistake saves nothing, and stays to be corrected" with scena
   })
 }
 
+test "a list that's too long to send is refused in words, and stays" with scenarios, test_tabs {
+  play(() => {
+    ann = joined("ann")
+    (tab, list) = (ann.open_tab("/albums/{set_up_album(ann).id}"), "1".pad_end(30_001))
+    tab.paste("Sticker numbers", list)
+    tab.click(css(".entry .primary"))
+    expect tab.is_visible("That list is too long. Enter it in parts.")
+    expect tab.value("Sticker numbers") == list and score(tab) == ["0", "20", "0"]
+  })
+}
+
 test "a list is added once, whatever the network does" with scenarios, test_tabs {
   play(() => {
     ann = joined("ann")
