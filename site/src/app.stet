@@ -16,6 +16,9 @@ import ./settings_screen
 import ./stickers_screen
 import ./welcome { Welcome }
 
+// Every guard in the page has to be proved, so that nothing that a person types can make one fail.
+must only panic explicitly
+
 // The page's settings, which an ordinary app leaves as they are.
 const config = site.Config {}
 
