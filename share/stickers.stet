@@ -45,15 +45,15 @@ pub fn Collection.highest(self) -> Int {
 }
 
 // `got` and `needed` count different stickers, and `spares` counts copies.
-pub data Progress { got: Int, needed: Int, spares: Int }
+pub data Progress { got: Size, needed: Size, spares: Int } where got + needed > 0
 
 pub Progress is fields.Fields
 
-pub fn Collection.progress(self, album_size: Int) -> Progress {
+pub fn Collection.progress(self, album_size: Sticker) -> Progress {
   got = @copies.count((_, copies) => copies > 0)
   Progress {
     got,
-    needed: album_size - got,
+    needed: Size.of(album_size - got) else panic("every sticker is in its album"),
     spares: @copies.values().sum(copies => Int(copies)) - got,
   }
 }

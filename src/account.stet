@@ -10,10 +10,14 @@ pub type UserName = state.UserName
 
 pub fn name_of(db: State, user_id: Str) -> Text { db.names.get(user_id) else "" }
 
-export query my_name(user: User, db: State) -> Text { name_of(db, user.id) }
+fn own_name(db: State, user: User) -> UserName {
+  db.names.get(user.id) else panic("every account is given a name")
+}
+
+export query my_name(user: User, db: State) -> UserName { own_name(db, user) }
 
 export mutation rename(user: User, edit db: State, name: Edit<UserName>) -> UserName {
-  new_name = name.over(db.names.get(user.id) else panic("every account is given a name"))
+  new_name = name.over(own_name(db, user))
   db.names.put(user.id, new_name)
   new_name
 }

@@ -32,7 +32,7 @@ pub type Turn = yours | theirs
 pub data Partner {
   key id: Text,
   name: Text,
-  size: Int,
+  size: Size,
   rare_count: Int,  // how many of the viewer's new stickers would be the group's only spare
   could_give: Int,
   could_get: Int,

@@ -23,7 +23,7 @@ pub view EntryForm(album_id: Text, album_size: Sticker) {
   <form
     class="card entry"
     on.submit={
-      changes = await Server.collecting.enter(album_id, @entry, @list)
+      changes = await Server.collecting.enter(album_id, @entry, form)
       @list = ""
       offer_undo(album_id, changes)
     }

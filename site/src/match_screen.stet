@@ -32,7 +32,7 @@ view MatchScreen(
 }
 
 view Proposal(album_id: Text, partner_id: Text, best: Match) {
-  live size = best.sides.gets.size
+  live size: Size = best.sides.gets.size
   live decision = calls.deciding_on(best.terms)
 
   <div class="card stack">

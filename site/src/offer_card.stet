@@ -10,7 +10,7 @@ import ../../src/swaps
 import ./swap_parts { RivalsWarning, SwapSides, SwapSize }
 
 pub view OfferCard(album_id: Text, offer: Offer) {
-  live size = offer.sides.gets.size
+  live size: Size = offer.sides.gets.size
   live is_possible = offer.obstacles.is_empty()
 
   <div class="card stack offer" class.impossible={not @is_possible}>

@@ -22,9 +22,12 @@ fn Filter.shows(self, copies: Copies) -> Bool {
   }
 }
 
+// What a tap does to a count.
+type Step = Int where -1 <= it <= 1
+
 pub view StickerGrid(album_id: Text, slots: List<Slot>) {
   var filter = Filter.every
-  var step = 1
+  var step: Step = 1
 
   // A tapped sticker stays until the filter changes, or the next would slide under the finger.
   var tapped = Set<Sticker>()

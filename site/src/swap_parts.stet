@@ -3,7 +3,7 @@ import icons { Icon }
 import ../../src/partners { RatedSticker, Sides }
 
 // `size` is how many the whole swap has on each side, since `sides` may have only the first few.
-pub view SwapSides(sides: Sides, size: Int) {
+pub view SwapSides(sides: Sides, size: Size) {
   <div class="sides">
     <div class="gives">
       <h3>"You give"</h3>
