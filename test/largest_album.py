@@ -3,73 +3,11 @@
 
 Every swap is compared with one that's worked out here, and every album is read back after a crash.
 """
-import http.cookiejar
-import json
-import os
-import pathlib
 import random
-import re
-import subprocess
-import time
-import urllib.request
-import uuid
 
-STICKERS = range(1, 2001)
+from built_server import STICKERS, Collector, set_up_album, slowest, with_server
+
 COLLECTORS = 30
-URL = os.environ["URL"]
-LOG = pathlib.Path("server.log")
-slowest = {}
-
-
-def wait_for(find):
-    for _ in range(1500):
-        if found := find():
-            return found
-        time.sleep(0.02)
-    raise TimeoutError(LOG.read_text()[-2000:])
-
-
-def is_healthy():
-    try:
-        return urllib.request.urlopen(f"{URL}/healthz").status == 200
-    except OSError:
-        return False
-
-
-def with_server(work):
-    settings = dict(os.environ, SMTP="log")
-    with LOG.open("a") as log:
-        server = subprocess.Popen([os.environ["PROGRAM"]], stdout=log, stderr=log, env=settings)
-    try:
-        wait_for(is_healthy)
-        return work()
-    finally:
-        server.kill()
-        server.wait()
-
-
-def mailed_codes():
-    return re.findall(r"mail: +(\w+-\w+-\w+)\n", LOG.read_text())
-
-
-class Collector:
-    def __init__(self, name):
-        self.name = name
-        self.copies = {n: random.choice([0, 0, 1, 1, 2, 3, 99]) for n in STICKERS}
-        cookies = urllib.request.HTTPCookieProcessor(http.cookiejar.CookieJar())
-        self.browser = urllib.request.build_opener(cookies)
-        account = dict(name=name, email=f"{name}@example.com", password="a long enough password")
-        earlier = len(mailed_codes())
-        self.call("account/join", code=None, **account)
-        self.call("account/join", code=wait_for(lambda: mailed_codes()[earlier:])[0], **account)
-
-    def call(self, export, **arguments):
-        headers = {"Content-Type": "application/json", "Origin": URL, "Idempotency-Key": str(uuid.uuid4())}
-        request = urllib.request.Request(f"{URL}/_calls/{export}", json.dumps(arguments).encode(), headers)
-        started = time.monotonic()
-        reply = json.load(self.browser.open(request, timeout=60))
-        slowest[export] = max(slowest.get(export, 0), time.monotonic() - started)
-        return reply
 
 
 def swap(album_id, proposer, partner, group):
@@ -103,13 +41,11 @@ def all_propose_to_the_first(album_id, group):
 
 
 def collect_and_swap():
-    group = [Collector(f"collector{i}") for i in range(COLLECTORS)]
-    album_id = group[0].call("albums/create", details={"title": "Everything", "size": len(STICKERS)})
-    code = group[0].call("albums/summary", album_id=album_id)["invite_code"]
-    for collector in group:
-        collector.call("albums/join", code=code)
-        typed = ", ".join(f"{n}x{copies}" for n, copies in collector.copies.items())
-        collector.call("collecting/enter", album_id=album_id, entry="add", list=typed)
+    group = [
+        Collector(f"collector{i}", {n: random.choice([0, 0, 1, 1, 2, 3, 99]) for n in STICKERS})
+        for i in range(COLLECTORS)
+    ]
+    album_id = set_up_album(group)
     for proposer, partner in zip(group, group[1:]):
         swap(album_id, proposer, partner, group)
     all_propose_to_the_first(album_id, group)

@@ -1,0 +1,77 @@
+"""What the scripts share: starting the built server, and calling it as a collector."""
+import http.cookiejar
+import json
+import os
+import pathlib
+import re
+import subprocess
+import time
+import urllib.request
+import uuid
+
+STICKERS = range(1, 2001)
+URL = os.environ["URL"]
+LOG = pathlib.Path("server.log")
+slowest = {}
+
+
+def wait_for(find):
+    for _ in range(1500):
+        if found := find():
+            return found
+        time.sleep(0.02)
+    raise TimeoutError(LOG.read_text()[-2000:])
+
+
+def is_healthy():
+    try:
+        return urllib.request.urlopen(f"{URL}/healthz").status == 200
+    except OSError:
+        return False
+
+
+def with_server(work):
+    settings = dict(os.environ, SMTP="log")
+    with LOG.open("a") as log:
+        server = subprocess.Popen([os.environ["PROGRAM"]], stdout=log, stderr=log, env=settings)
+    try:
+        wait_for(is_healthy)
+        return work()
+    finally:
+        server.kill()
+        server.wait()
+
+
+def mailed_codes():
+    return re.findall(r"mail: +(\w+-\w+-\w+)\n", LOG.read_text())
+
+
+class Collector:
+    def __init__(self, name, copies):
+        self.name = name
+        self.copies = copies
+        cookies = urllib.request.HTTPCookieProcessor(http.cookiejar.CookieJar())
+        self.browser = urllib.request.build_opener(cookies)
+        account = dict(name=name, email=f"{name}@example.com", password="a long enough password")
+        earlier = len(mailed_codes())
+        self.call("account/join", code=None, **account)
+        self.call("account/join", code=wait_for(lambda: mailed_codes()[earlier:])[0], **account)
+
+    def call(self, export, **arguments):
+        headers = {"Content-Type": "application/json", "Origin": URL, "Idempotency-Key": str(uuid.uuid4())}
+        request = urllib.request.Request(f"{URL}/_calls/{export}", json.dumps(arguments).encode(), headers)
+        started = time.monotonic()
+        reply = json.load(self.browser.open(request, timeout=60))
+        slowest[export] = max(slowest.get(export, 0), time.monotonic() - started)
+        return reply
+
+
+def set_up_album(group):
+    """Has them all join an album of the first one's, and type in their copies. Returns its id."""
+    album_id = group[0].call("albums/create", details={"title": "Everything", "size": len(STICKERS)})
+    code = group[0].call("albums/summary", album_id=album_id)["invite_code"]
+    for collector in group:
+        collector.call("albums/join", code=code)
+        typed = ", ".join(f"{n}x{copies}" for n, copies in collector.copies.items())
+        collector.call("collecting/enter", album_id=album_id, entry="add", list=typed)
+    return album_id
