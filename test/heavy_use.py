@@ -1,0 +1,65 @@
+#!/usr/bin/env python3
+"""Builds up as much as valid calls can on the built server, and sees what that costs the others.
+
+Each time is compared with that of the same call on a smaller album, so the machine's speed drops out.
+"""
+import time
+
+from built_server import STICKERS, Collector, set_up_album, with_server
+
+# Two collectors who have these can make the largest swap that there is.
+ODD_ONES = {n: 2 for n in STICKERS if n % 2 == 1}
+EVEN_ONES = {n: 2 for n in STICKERS if n % 2 == 0}
+
+
+def id_of(collector, album_id):
+    return next(row["id"] for row in collector.call("board/standings", album_id=album_id) if row["is_you"])
+
+
+def proposal(proposer, album_id, partner_id):
+    between = dict(album_id=album_id, partner_id=partner_id)
+    return dict(between, seen=proposer.call("partners/best_swap", **between)["terms"], message="")
+
+
+def propose_and_withdraw(proposer, album_id, partner, times):
+    proposing = proposal(proposer, album_id, id_of(partner, album_id))
+    for _ in range(times):
+        proposer.call("swaps/withdraw", album_id=album_id, id=proposer.call("swaps/propose", **proposing))
+
+
+def queries(viewer, album_id):
+    return {"history/page": dict(album_id=album_id, query={"page_size": 10})}
+
+
+def seconds_for(viewer, export, arguments):
+    started = time.monotonic()
+    viewer.call(export, **arguments)
+    return time.monotonic() - started
+
+
+def compare_times(viewer, small_album, large_album, most_times_slower):
+    on_small, on_large = queries(viewer, small_album), queries(viewer, large_album)
+    for export in on_small:
+        # They take turns, and the best try counts, in case the machine is busy.
+        tries = [[seconds_for(viewer, export, on[export]) for on in (on_small, on_large)] for _ in range(5)]
+        small, large = map(min, zip(*tries))
+        report = f"{export}: {small * 1000:.0f} ms, and then {large * 1000:.0f} ms"
+        assert large <= small * most_times_slower + 0.02, report
+        print(report)
+
+
+def past_swaps_slow_nothing(viewer, others):
+    short, long = (set_up_album([viewer] + others) for _ in range(2))
+    for proposer in others:
+        propose_and_withdraw(proposer, short, viewer, times=1)
+        propose_and_withdraw(proposer, long, viewer, times=100)
+    compare_times(viewer, short, long, most_times_slower=3)
+
+
+def run():
+    viewer = Collector("viewer", ODD_ONES)
+    others = [Collector(f"collector{i}", EVEN_ONES) for i in range(10)]
+    past_swaps_slow_nothing(viewer, others)
+
+
+with_server(run)
