@@ -28,7 +28,19 @@ def propose_and_withdraw(proposer, album_id, partner, times):
 
 
 def queries(viewer, album_id):
-    return {"history/page": dict(album_id=album_id, query={"page_size": 10})}
+    """Every query about an album, with its arguments."""
+    album = dict(album_id=album_id)
+    partner_id = viewer.call("partners/list", **album)[0]["id"]
+    return {
+        "albums/summary": album,
+        "board/standings": album,
+        "board/wanted": album,
+        "collecting/slots": album,
+        "history/page": dict(album, query={"page_size": 10}),
+        "offers/open": album,
+        "partners/best_swap": dict(album, partner_id=partner_id),
+        "partners/list": album,
+    }
 
 
 def seconds_for(viewer, export, arguments):
