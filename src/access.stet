@@ -127,8 +127,14 @@ pub fn Viewer.open_swap_ids(self, db: State) -> List<Text> {
   db.open_swap_keys(@album_id, @id).reversed().map(key => key.1)
 }
 
-pub fn Viewer.ended_swap_ids(self, db: State) -> List<Text> {
-  db.swaps.all_with_key(it => it.ended, (@album_id, @id)).keys().map(key => key.1)
+// The one that ended last comes first.
+pub fn Viewer.ended_swap_ids(self, db: State, limit: Int) -> List<Text> {
+  ended = db.swaps.all_by(it => it.ended).under((@album_id, @id))
+  ended.reversed().limit(limit).keys().map(key => key.1)
+}
+
+pub fn Viewer.ended_swap_count(self, db: State) -> Size {
+  db.swaps.all_by(it => it.ended).under((@album_id, @id)).count()
 }
 
 pub fn Viewer.open_swaps(self, db: State) -> List<Swap> {

@@ -22,9 +22,12 @@ pub PastSwap is fields.Fields
 // The one that ended last comes first.
 export query page(user: User, db: State, album_id: Text, query: Query) -> ServerPage<PastSwap> {
   viewer = access.viewer(db, user, album_id)
-  var ended = viewer.ended_swap_ids(db).map(id => describe(db, viewer, id))
-  ended.sort_by(swap => swap.ended_at)
-  query.page_of(ended.reversed())
+  ids = query.page_of(viewer.ended_swap_ids(db, query.offset() + query.limit()))
+  ServerPage {
+    rows: ids.rows.map(id => describe(db, viewer, id)),
+    total: viewer.ended_swap_count(db),
+    query: ids.query,
+  }
 }
 
 fn describe(db: State, viewer: Viewer, id: Str) -> PastSwap {

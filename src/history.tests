@@ -38,3 +38,28 @@ test "a long history is in pages, and leaves out a swap that's open" with scenar
     expect tab.count(css(".history .badge")) == 2
   })
 }
+
+test "the pages go back in time, and one that's past the end is the last" with scenarios {
+  play(() => {
+    Club { album, ann, .. } = club()
+    var ids = List<Text>()
+    for _ in 0..5 {
+      ids.insert(0, offer(ann, album, "bo"))
+      ann.send(Server.swaps.withdraw(album.id, ids[0]))
+    }
+
+    // A number that no page could have means the first.
+    for (number, from, to) in [
+      (1, 0, 2),
+      (2, 2, 4),
+      (3, 4, 5),
+      (4, 4, 5),
+      (1_000_000, 4, 5),
+      (1 << 50, 0, 2),
+      (-1, 0, 2),
+    ] {
+      shown = ann.send(Server.history.page(album.id, Query { page: number, page_size: 2 }))
+      expect shown.rows.map(row => row.id) == ids[from..to] and shown.total == 5
+    }
+  })
+}

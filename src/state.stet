@@ -70,15 +70,22 @@ pub fn Swap.trade_for(self, collector_id: Str) -> Trade {
   if collector_id == @proposer_id { @trade } else { @trade.reversed() }
 }
 
-// Both are by album and collector, and list a swap under each of its two.
-pub data SwapIndexes { open: store.Index<AlbumKey>, ended: store.Index<AlbumKey> }
+pub data SwapIndexes {
+  // These list a swap under its album and each of its two collectors.
+  open: store.Index<AlbumKey>,
+  ended: store.Index<(Text, Text, Moment)>,
+}
 
 pub SwapIndexes is store.Indexes<AlbumKey, Private<Swap>> {
   fn add_keys(edit self, key: AlbumKey, stored: Private<Swap>) {
     swap = stored.read_for_index(@open)
-    edit index = if swap.status == :open { @open } else { @ended }
-    index.add((key.0, swap.proposer_id))
-    index.add((key.0, swap.partner_id))
+    if swap.status == :open {
+      @open.add((key.0, swap.proposer_id))
+      @open.add((key.0, swap.partner_id))
+    } else {
+      @ended.add((key.0, swap.proposer_id, swap.changed_at))
+      @ended.add((key.0, swap.partner_id, swap.changed_at))
+    }
   }
 }
 
