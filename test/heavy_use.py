@@ -68,10 +68,25 @@ def past_swaps_slow_nothing(viewer, others):
     compare_times(viewer, short, long, most_times_slower=3)
 
 
+def album_with_offers(viewer, others):
+    album_id = set_up_album([viewer] + others)
+    viewers_id = id_of(viewer, album_id)
+    for proposer in others:
+        proposer.call("swaps/propose", **proposal(proposer, album_id, viewers_id))
+    return album_id
+
+
+def work_keeps_in_step_with_the_group(viewer, others):
+    few, many = album_with_offers(viewer, others[:20]), album_with_offers(viewer, others)
+    small, large = (seconds_for(viewer, "offers/open", dict(album_id=album)) for album in (few, many))
+    assert large <= small * 25, f"offers/open: {small * 1000:.0f} ms, and then {large * 1000:.0f} ms"
+
+
 def run():
     viewer = Collector("viewer", ODD_ONES)
-    others = [Collector(f"collector{i}", EVEN_ONES) for i in range(10)]
-    past_swaps_slow_nothing(viewer, others)
+    others = [Collector(f"collector{i}", EVEN_ONES) for i in range(200)]
+    past_swaps_slow_nothing(viewer, others[:10])
+    work_keeps_in_step_with_the_group(viewer, others)
 
 
 with_server(run)
