@@ -78,8 +78,7 @@ def album_with_offers(viewer, others):
 
 def work_keeps_in_step_with_the_group(viewer, others):
     few, many = album_with_offers(viewer, others[:20]), album_with_offers(viewer, others)
-    small, large = (seconds_for(viewer, "offers/open", dict(album_id=album)) for album in (few, many))
-    assert large <= small * 25, f"offers/open: {small * 1000:.0f} ms, and then {large * 1000:.0f} ms"
+    compare_times(viewer, few, many, most_times_slower=2.5 * len(others) / 20)
 
 
 def run():
