@@ -1,5 +1,6 @@
 // The swaps that a collector has proposed or been asked for, as they're shown to that collector.
 import server/backend { User }
+import ../share/stickers { Collection }
 import ./access { Viewer }
 import ./account
 import ./matching { Supply }
@@ -23,11 +24,17 @@ pub data Offer {
 
 export query open(user: User, db: State, album_id: Text) -> List<Offer> {
   viewer = access.viewer(db, user, album_id)
-  supply = viewer.supply(db)
-  viewer.open_swap_ids(db).map(id => describe(db, viewer, id, supply))
+  (supply, prospects) = (viewer.supply(db), prospects_of(db, viewer))
+  viewer.open_swap_ids(db).map(id => describe(db, viewer, id, supply, prospects))
 }
 
-pub fn describe(db: State, viewer: Viewer, id: Str, supply: Supply) -> Offer {
+pub fn describe(
+  db: State,
+  viewer: Viewer,
+  id: Str,
+  supply: Supply,
+  prospects: [Prospect],
+) -> Offer {
   swap = viewer.swap(db, id)
   (partner_id, my_side) = (swap.other_than(viewer.id), swap.trade_for(viewer.id))
   (mine, theirs) = (viewer.own_collection(db), viewer.collection_of(db, partner_id))
@@ -41,22 +48,41 @@ pub fn describe(db: State, viewer: Viewer, id: Str, supply: Supply) -> Offer {
     message: swap.message,
     proposed_at: swap.changed_at,
     obstacles: obstacles.explain(my_side, mine, theirs, partner),
-    rivals: rivals_of(db, viewer, partner_id, my_side),
+    rivals: rivals_of(prospects, mine, partner_id, my_side),
   }
+}
+
+// ## Swaps that clash
+
+// An open swap of the viewer's that could still be made.
+pub type Prospect { partner_id: Text, partner: Text, my_side: Trade }
+
+pub fn prospects_of(db: State, viewer: Viewer) -> List<Prospect> {
+  viewer.open_swaps(db).filter(swap => viewer.can_go_ahead(db, swap)).map(swap => {
+    partner_id = swap.other_than(viewer.id)
+    Prospect {
+      partner_id,
+      partner: account.name_of(db, partner_id),
+      my_side: swap.trade_for(viewer.id),
+    }
+  })
 }
 
 // Nothing is reserved, so one swap can spoil another. This names the people whose open swap with
 // the viewer would be spoiled by this trade with `partner_id`.
-pub fn rivals_of(db: State, viewer: Viewer, partner_id: Str, my_side: Trade) -> List<Text> {
-  mine = viewer.own_collection(db)
+pub fn rivals_of(
+  prospects: [Prospect],
+  mine: Collection,
+  partner_id: Str,
+  my_side: Trade,
+) -> List<Text> {
   if not my_side.suits(mine) { return [] }
   afterward = my_side.applied_to(mine)
 
   var names = List<Text>()
-  for swap in viewer.open_swaps(db) {
-    other_id = swap.other_than(viewer.id)
-    if other_id == partner_id or not viewer.can_go_ahead(db, swap) { continue }
-    if not swap.trade_for(viewer.id).suits(afterward) { names.push(account.name_of(db, other_id)) }
+  for other in prospects {
+    if other.partner_id == partner_id { continue }
+    if not other.my_side.suits(afterward) { names.push(other.partner) }
   }
 
   names

@@ -94,16 +94,16 @@ export query best_swap(user: User, db: State, album_id: Text, partner_id: Text) 
 
   viewer = access.viewer(db, user, album_id)
   (mine, theirs) = (viewer.own_collection(db), viewer.partners_collection(db, partner_id))
-  supply = viewer.supply(db)
+  (supply, prospects) = (viewer.supply(db), offers.prospects_of(db, viewer))
   best = best_trade(mine, theirs, supply)
   prove swap_rules.is_best_in(db, album_id, user.id, partner_id, best)
   Match {
     partner: account.name_of(db, partner_id),
     terms: terms_of(best),
     sides: sides_of(best, supply),
-    rivals: offers.rivals_of(db, viewer, partner_id, best),
+    rivals: offers.rivals_of(prospects, mine, partner_id, best),
     open_offer: viewer.open_swap_id_with(db, partner_id)
-      .map(id => offers.describe(db, viewer, id, supply)),
+      .map(id => offers.describe(db, viewer, id, supply, prospects)),
     left_out: Sides {
       gives: rate(mine.spares_for(theirs).filter(sticker => not best.gives.has(sticker)), supply),
       gets: rate(theirs.spares_for(mine).filter(sticker => not best.gets.has(sticker)), supply),
