@@ -14,6 +14,10 @@ URL = os.environ["URL"]
 LOG = pathlib.Path("server.log")
 slowest = {}
 
+# Two collectors who have these can make the largest swap that there is.
+ODD_ONES = {n: 2 for n in STICKERS if n % 2 == 1}
+EVEN_ONES = {n: 2 for n in STICKERS if n % 2 == 0}
+
 
 def wait_for(find):
     for _ in range(1500):
@@ -30,8 +34,8 @@ def is_healthy():
         return False
 
 
-def with_server(work):
-    settings = dict(os.environ, SMTP="log")
+def with_server(work, **more_settings):
+    settings = dict(os.environ, SMTP="log", **more_settings)
     with LOG.open("a") as log:
         server = subprocess.Popen([os.environ["PROGRAM"]], stdout=log, stderr=log, env=settings)
     try:
@@ -47,9 +51,10 @@ def mailed_codes():
 
 
 class Collector:
-    def __init__(self, name, copies):
+    def __init__(self, name, copies, sends_keys=True):
         self.name = name
         self.copies = copies
+        self.sends_keys = sends_keys
         cookies = urllib.request.HTTPCookieProcessor(http.cookiejar.CookieJar())
         self.browser = urllib.request.build_opener(cookies)
         account = dict(name=name, email=f"{name}@example.com", password="a long enough password")
@@ -58,7 +63,9 @@ class Collector:
         self.call("account/join", code=wait_for(lambda: mailed_codes()[earlier:])[0], **account)
 
     def call(self, export, **arguments):
-        headers = {"Content-Type": "application/json", "Origin": URL, "Idempotency-Key": str(uuid.uuid4())}
+        headers = {"Content-Type": "application/json", "Origin": URL}
+        if self.sends_keys:
+            headers["Idempotency-Key"] = str(uuid.uuid4())
         request = urllib.request.Request(f"{URL}/_calls/{export}", json.dumps(arguments).encode(), headers)
         started = time.monotonic()
         reply = json.load(self.browser.open(request, timeout=60))
@@ -75,3 +82,18 @@ def set_up_album(group):
         typed = ", ".join(f"{n}x{copies}" for n, copies in collector.copies.items())
         collector.call("collecting/enter", album_id=album_id, entry="add", list=typed)
     return album_id
+
+
+def id_of(collector, album_id):
+    return next(row["id"] for row in collector.call("board/standings", album_id=album_id) if row["is_you"])
+
+
+def proposal(proposer, album_id, partner_id):
+    between = dict(album_id=album_id, partner_id=partner_id)
+    return dict(between, seen=proposer.call("partners/best_swap", **between)["terms"], message="")
+
+
+def propose_and_withdraw(proposer, album_id, partner, times):
+    proposing = proposal(proposer, album_id, id_of(partner, album_id))
+    for _ in range(times):
+        proposer.call("swaps/withdraw", album_id=album_id, id=proposer.call("swaps/propose", **proposing))

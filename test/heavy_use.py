@@ -1,30 +1,13 @@
 #!/usr/bin/env python3
-"""Builds up as much as valid calls can on the built server, and sees what that costs the others.
+"""Times every query on the built server, with a long history and with a large group.
 
 Each time is compared with that of the same call on a smaller album, so the machine's speed drops out.
 """
 import time
 
-from built_server import STICKERS, Collector, set_up_album, with_server
-
-# Two collectors who have these can make the largest swap that there is.
-ODD_ONES = {n: 2 for n in STICKERS if n % 2 == 1}
-EVEN_ONES = {n: 2 for n in STICKERS if n % 2 == 0}
-
-
-def id_of(collector, album_id):
-    return next(row["id"] for row in collector.call("board/standings", album_id=album_id) if row["is_you"])
-
-
-def proposal(proposer, album_id, partner_id):
-    between = dict(album_id=album_id, partner_id=partner_id)
-    return dict(between, seen=proposer.call("partners/best_swap", **between)["terms"], message="")
-
-
-def propose_and_withdraw(proposer, album_id, partner, times):
-    proposing = proposal(proposer, album_id, id_of(partner, album_id))
-    for _ in range(times):
-        proposer.call("swaps/withdraw", album_id=album_id, id=proposer.call("swaps/propose", **proposing))
+from built_server import (
+    EVEN_ONES, ODD_ONES, Collector, id_of, proposal, propose_and_withdraw, set_up_album, with_server,
+)
 
 
 def queries(viewer, album_id):
