@@ -7,7 +7,7 @@ import ./state { Album, AlbumSize, Status, Swap }
 import ./trade { trade_of }
 
 // Ann organizes the album "cup", and Bo, Cy, Ed and Flo have joined it.
-fn sample_state() -> State {
+pub fn sample_state() -> State {
   var db = State {}
   db.albums.insert("cup", album_of("ann"))
   db.put_collection("cup", "ann", holding([1, 1, 1]))
@@ -38,7 +38,7 @@ pub fn bos_offer() -> Swap {
   }
 }
 
-fn album_of(organizer_id: Str, size: AlbumSize = 4, invite_code: Str = "code") -> Album {
+pub fn album_of(organizer_id: Str, size: AlbumSize = 4, invite_code: Str = "code") -> Album {
   Album { title: "Cup", size, note: "", organizer_id, invite_code }
 }
 
@@ -54,7 +54,10 @@ fn take_out_ed(edit db: State) {
 
 // Returns the name of the rule that `user_id` would break by this edit, or else "allowed".
 pub fn verdict(user_id: Str, role: Int = 0, make_edit: fn(edit State)) -> Text {
-  before = sample_state()
+  verdict_from(sample_state(), user_id, role, make_edit)
+}
+
+pub fn verdict_from(before: State, user_id: Str, role: Int = 0, make_edit: fn(edit State)) -> Text {
   var after = copy before, tx = saved_state.fake_tx(user_id, Moment.epoch(), role)
   make_edit(edit after)
   saved_state.run_rules(before, after, edit tx)

@@ -6,6 +6,7 @@ import server/saved_state
 import server/store
 import ../share/stickers { Collection, Sticker, max_sticker }
 import ./invariants
+import ./quotas
 import ./roles { Role }
 import ./rules
 import ./swap_rules
@@ -74,11 +75,15 @@ pub data SwapIndexes {
   // These list a swap under its album and each of its two collectors.
   open: store.Index<AlbumKey>,
   ended: store.Index<(Text, Text, Moment)>,
+
+  // This adds up the room that each account's proposals take.
+  proposer: store.Index<Text>,
 }
 
 pub SwapIndexes is store.Indexes<AlbumKey, Private<Swap>> {
   fn add_keys(edit self, key: AlbumKey, stored: Private<Swap>) {
     swap = stored.read_for_index(@open)
+    @proposer.add_amount(swap.proposer_id, quotas.room_taken_by(swap))
     if swap.status == :open {
       @open.add((key.0, swap.proposer_id))
       @open.add((key.0, swap.partner_id))
@@ -194,7 +199,7 @@ pub State is saved_state.Stored {
   staff_role = Role.staff.rank()  // The lowest rank for an export that takes `Staff`.
 
   // This runs after every change, whichever mutation, job or sign-up made it. If a rule is broken,
-  // nothing is saved. rules.tests and swap_rules.tests break each one on purpose.
+  // nothing is saved. The tests beside the functions below break each one on purpose.
   fn rules(before: State, after: State, edit tx: saved_state.Tx) {
     // A new table won't compile until it's listed here. The functions below read the others.
     State { names, albums: _, collections: _, swaps: _ } = after
@@ -240,6 +245,9 @@ pub State is saved_state.Stored {
       rules.only_owners_change_collections(before, after, tx.user_id),
     )
     proved require kept_collections
+
+    kept_quotas = tx.keeps_rule("nobody stores more than their quota", quotas.new_rows_fit(before, after))
+    proved require kept_quotas
 
     // These are only proved, since checking them would read far more than the changed rows.
     if not tx.skips_proof {
