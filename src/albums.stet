@@ -3,6 +3,7 @@ import server/backend { Tx, User }
 import ../share/stickers { Collection, Progress, Sticker }
 import ./access { Viewer }
 import ./account
+import ./quotas
 import ./state { Album, AlbumSize, Note, State, Title }
 
 // The part of an album that its organizer types in.
@@ -53,6 +54,7 @@ export mutation create(user: User, edit db: State, edit tx: Tx, details: Details
   Details { title, size, note } = details
   db.albums.insert(id, Album { title, size, note, organizer_id: user.id, invite_code })
   db.put_collection(id, user.id, Collection {})
+  quotas.check_albums(db, user.id)
   id
 }
 
@@ -86,7 +88,11 @@ export mutation join(user: User, edit db: State, code: Text) -> Text {
   }
 
   (id, _) = access.invited_to(db, code)
-  if not db.collections.has((id, user.id)) { db.put_collection(id, user.id, Collection {}) }
+  if not db.collections.has((id, user.id)) {
+    db.put_collection(id, user.id, Collection {})
+    quotas.check_albums(db, user.id)
+  }
+
   id
 }
 

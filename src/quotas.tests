@@ -1,5 +1,9 @@
-import server/saved_state
+import test_tabs
+import server/scenarios
 import ../share/stickers { holding }
+import ./account { joined }
+import ./albums { set_up_album }
+import ./main { play }
 import ./rules { album_of, bos_offer, verdict }
 import ./trade { trade_of }
 
@@ -43,4 +47,25 @@ test "a change can add someone's 10,000th small swap or 200th largest one, but n
 
   expect rules.verdict_from(before, "flo", db => rules.set_status(edit db, "last copy", :declined))
     == "allowed"
+}
+
+test "someone who is in a hundred albums has to leave one to get into another"
+    with scenarios, test_tabs {
+  set_time_limit(120s)
+  play(() => {
+    (ann, bo) = (joined("ann"), joined("bo"))
+    (first, second) = (set_up_album(ann), set_up_album(ann))
+    for _ in 0..99 { _ = set_up_album(bo) }
+    for _ in 0..2 { _ = bo.send(Server.albums.join(first.code)) }
+
+    refusal = "You can be in up to 100 albums. Leave or delete one first."
+    expect set_up_album(bo) fails e and e.message == refusal
+    tab = bo.open_tab("/join/{second.code}")
+    tab.click("Join this album")
+    expect tab.is_visible(refusal) and bo.send(Server.albums.mine()).size == 100
+
+    bo.send(Server.albums.leave(first.id))
+    tab.click("Join this album")
+    expect tab.is_visible("2 collectors · organized by ann")
+  })
 }

@@ -6,6 +6,7 @@ import ./access { Viewer }
 import ./account
 import ./matching { best_trade }
 import ./obstacles
+import ./quotas
 import ./rules
 import ./state { AlbumKey, Note, State, Status, Swap }
 import ./swap_rules
@@ -65,6 +66,7 @@ export mutation propose(
     changed_at: tx.now,
   })
 
+  quotas.check_proposals(db, user.id)
   id
 }
 
