@@ -97,6 +97,8 @@ export mutation join(user: User, edit db: State, code: Text) -> Text {
 }
 
 export mutation leave(user: User, edit db: State, edit tx: Tx, album_id: Text) {
+  claim if succeeds { db.has_lost_only(old db, (album_id, user.id)) }
+
   viewer = access.viewer(db, user, album_id)
   viewer.take_out(edit db, user.id, tx.now)
 }

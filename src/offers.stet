@@ -35,6 +35,13 @@ pub fn describe(
   supply: Supply,
   prospects: [Prospect],
 ) -> Offer {
+  // A swap is accepted by its id, so what's shown with that id has to be what it would move.
+  claim if succeeds and db.open_swap_at((viewer.album_id, result.id)) is some(saved) {
+    result.sides.shows(
+      if viewer.id == saved.proposer_id { saved.trade } else { saved.trade.reversed() }
+    )
+  }
+
   swap = viewer.swap(db, id)
   (partner_id, my_side) = (swap.other_than(viewer.id), swap.trade_for(viewer.id))
   (mine, theirs) = (viewer.own_collection(db), viewer.collection_of(db, partner_id))

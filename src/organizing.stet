@@ -1,9 +1,10 @@
-// What only an album's organizer can do.
+// What only an album's organizer can do. `State.rules` lets them erase anyone's stickers, so each
+// mutation says whose it erases.
 import calls { Edit, Seen }
 import server/backend { Tx, User }
 import ./access
 import ./albums { Details, details_of }
-import ./state { Album, State }
+import ./state { Album, AlbumKey, State }
 
 export mutation update(
   user: User,
@@ -11,6 +12,8 @@ export mutation update(
   album_id: Text,
   change: Edit<Details>,
 ) -> Details {
+  claim identical(db.collections, (old db).collections)
+
   viewer = access.organizer(db, user, album_id)
   details = change.over(details_of(viewer.album))
   highest = viewer.group(db).values().map(collection => collection.highest()).max() else 0
@@ -32,6 +35,8 @@ export mutation update(
 }
 
 export mutation replace_link(user: User, edit db: State, edit tx: Tx, album_id: Text) {
+  claim identical(db.collections, (old db).collections)
+
   viewer = access.organizer(db, user, album_id)
   db.albums.put(album_id, Album { ..viewer.album, invite_code: tx.new_id() })
 }
@@ -44,6 +49,8 @@ export mutation remove_collector(
   album_id: Text,
   collector_id: Text,
 ) {
+  claim if succeeds { db.has_lost_only(old db, (album_id, collector_id)) }
+
   viewer = access.organizer(db, user, album_id)
   viewer.take_out(edit db, collector_id, tx.now)
   db.albums.put(album_id, Album { ..viewer.album, invite_code: tx.new_id() })
@@ -56,6 +63,8 @@ export mutation hand_over(
   album_id: Text,
   collector_id: Text,
 ) {
+  claim identical(db.collections, (old db).collections)
+
   viewer = access.organizer(db, user, album_id)
   viewer.check_in_album(db, collector_id)
   if tx.members.get(collector_id)?.disabled != false {
@@ -67,6 +76,11 @@ export mutation hand_over(
 
 // The organizer is told how many collectors this affects, so it's refused if that has changed.
 export mutation delete(user: User, edit db: State, album_id: Text, collector_count: Seen<Int>) {
+  claim if succeeds { db.albums.row(album_id) is none }
+  claim every key: AlbumKey {
+    key.0 == album_id or identical(db.collections.row(key), (old db).collections.row(key))
+  }
+
   _ = access.organizer(db, user, album_id)
   collector_count.check_unchanged(
     db.collections.count_under(album_id),

@@ -15,7 +15,16 @@ pub data RatedSticker { key number: Sticker, group_spares: Int }
 // A trade as it's shown, with the hardest stickers to find first.
 pub data Sides { gives: List<RatedSticker>, gets: List<RatedSticker> }
 
+pub spec fn Sides.shows(self, trade: Trade) -> Bool {
+  every sticker: Sticker {
+    @gives.any(it => it.number == sticker) == trade.gives.has(sticker)
+      and @gets.any(it => it.number == sticker) == trade.gets.has(sticker)
+  }
+}
+
 pub fn sides_of(trade: Trade, supply: Supply) -> Sides {
+  claim result.shows(trade)
+
   Sides { gives: rate(trade.gives.keys(), supply), gets: rate(trade.gets.keys(), supply) }
 }
 
@@ -86,9 +95,12 @@ pub data Match {
 }
 
 export query best_swap(user: User, db: State, album_id: Text, partner_id: Text) -> Match {
+  // The page draws `sides`, and proposes `terms`.
   claim if succeeds {
     any trade: Trade {
-      result.terms.lists(trade) and swap_rules.is_best_in(db, album_id, user.id, partner_id, trade)
+      result.terms.lists(trade)
+        and result.sides.shows(trade)
+        and swap_rules.is_best_in(db, album_id, user.id, partner_id, trade)
     }
   }
 

@@ -181,6 +181,11 @@ pub spec fn State.open_swap_at(self, key: AlbumKey) -> Swap? {
   if rules.inside(row).status == :open { some(rules.inside(row)) } else { none }
 }
 
+// Whether one collection has been removed since `before`, and every other is as it was.
+pub spec fn State.has_lost_only(self, before: State, key: AlbumKey) -> Bool {
+  @collections.row(key) is none and @collections.differs_only_at(before.collections, key)
+}
+
 pub const database = saved_state.Database<State>.new()
 
 // Users sign in with an email address that they've shown is theirs. Their session is in a cookie.
@@ -246,7 +251,8 @@ pub State is saved_state.Stored {
     )
     proved require kept_collections
 
-    kept_quotas = tx.keeps_rule("nobody stores more than their quota", quotas.new_rows_fit(before, after))
+    kept_quotas =
+      tx.keeps_rule("nobody stores more than their quota", quotas.new_rows_fit(before, after))
     proved require kept_quotas
 
     // These are only proved, since checking them would read far more than the changed rows.
