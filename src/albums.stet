@@ -82,6 +82,10 @@ export query invitation(user: User, db: State, code: Text) -> Invitation {
 export mutation join(user: User, edit db: State, code: Text) -> Text {
   claim if succeeds { (old db).albums.row(result)?.invite_code == code }
   claim if succeeds {
+    db.collections.differs_only_at((old db).collections, (result, user.id))
+  }
+
+  claim if succeeds {
     db.collection_at((result, user.id)) is not none and every sticker: Sticker {
       db.copies_at((result, user.id), sticker) == (old db).copies_at((result, user.id), sticker)
     }

@@ -63,6 +63,7 @@ export mutation hand_over(
   album_id: Text,
   collector_id: Text,
 ) {
+  claim if succeeds { db.albums.row(album_id)?.organizer_id == collector_id }
   claim identical(db.collections, (old db).collections)
 
   viewer = access.organizer(db, user, album_id)
