@@ -60,8 +60,9 @@ def album_with_offers(viewer, others):
 
 
 def work_keeps_in_step_with_the_group(viewer, others):
-    few, many = album_with_offers(viewer, others[:20]), album_with_offers(viewer, others)
-    compare_times(viewer, few, many, most_times_slower=2.5 * len(others) / 20)
+    a_tenth = others[:len(others) // 10]
+    few, many = album_with_offers(viewer, a_tenth), album_with_offers(viewer, others)
+    compare_times(viewer, few, many, most_times_slower=25)
 
 
 def run():
