@@ -11,7 +11,7 @@ Create an account, with the code that `stet run` prints in place of mailing it, 
 NOTES.md has the rules and who may see what. In the code, start with src/trade.stet and src/matching.stet, and then read src/state.stet, src/access.stet and src/swaps.stet. The page is in site/, and share/ has what both sides use.
 
 ## What's proved
-The proofs take it that Stet's store works as it says, and that signing in finds the right user. They stop at what a query or a mutation returns, so they don't cover the page, and they say nothing of a call that panics.
+The proofs take it that Stet's store works as it says, and that signing in finds the right user. They stop at what a query or a mutation returns, so they don't cover what the page draws, and they say nothing of a call that panics. Of the page, it's only proved that no index, sum or type's limit in its code can cause a panic.
 
 **For any collections** (src/matching.stet and src/trade.stet):
 - The *best* swap is even, has only spares that the other collector needs, and is as large as any such swap could be. It never leaves out a sticker for one that has more spares in the group, or for an equally rare one with a higher number.
@@ -21,20 +21,22 @@ The proofs take it that Stet's store works as it says, and that signing in finds
 **For every mutation,** including any that's added later (`State.rules`):
 - A new swap is the best one for its two collectors, going by the spares of everyone in that album.
 - A swap is only accepted while every listed sticker is still spare and needed, and the same change updates both albums by just those stickers. It accepts no other swap of theirs in that album, and no sticker is made or lost.
-- Nobody proposes in another's name. Only the collector who was asked accepts or declines, and only the proposer withdraws. A swap only lapses if one of its two is no longer in the album, or if it's impossible and one of them ends it. Its stickers never change, and it ends only once.
+- Nobody proposes from another's account, though two accounts can show the same name. Only the collector who was asked accepts or declines, and only the proposer withdraws. A swap only lapses if one of its two is no longer in the album, or if it's impossible and one of them ends it. Its stickers never change, and it ends only once.
 - Nobody else changes your stickers, except by accepting your swap, or as the organizer who removes you or deletes the album.
 - Only its organizer changes an album.
+- No account is put in an album, or given a proposal, that takes it over its quota (src/quotas.stet).
 
 **Of the saved rows,** from a server's start and after every change (src/valid_state.stet):
 - Two collectors have at most one open swap in an album, and both are still in that album.
-- Every sticker is within its album, and every album has its organizer among its collectors.
+- Every sticker that anyone holds is within its album, and every album has its organizer among its collectors.
 - No collection or swap outlives its album.
 
 **Of single calls:**
 - Accepting goes through exactly when the swap is open, you were the one asked, and every listed sticker is still spare and needed. A refusal changes nothing. Declining and withdrawing go through exactly when the swap is open and you're the right person, and move no sticker.
-- The terms that `best_swap` returns are the best swap. Proposing saves those that were seen, for that partner, and moves no sticker.
-- A typed list or a tap that's saved changes just your own counts of the stickers named, by the amounts named. A tap never overwrites a count other than the one that it started from. For a list, "named" means as the parser reads it.
+- The stickers that `best_swap` sends to be shown, and the terms that it sends to be proposed, are both the best swap. Proposing saves the terms that were seen, for that partner, and moves no sticker. The function that describes an open offer lists just its stickers, on the right sides.
+- A typed list or a tap that's saved changes just your own counts of the stickers named, by the amounts named. A tap never overwrites a count other than the one that it started from. For a list, "named" means as the parser reads it. Adding up a list's runs takes a limited number of steps, however many there are.
 - `join` only lets you into the album whose link you give, and keeps any stickers that you have in it. An album's summary has its link only for the organizer.
+- Leaving or a removal erases just that collector's stickers in that album, and deleting an album erases none outside it. The organizer's other commands change nobody's stickers, and handing over goes to the collector who was named.
 - Only an album's collectors can get the right to read its stickers and swaps, and the function that hands a swap to a query only does so for its two collectors.
 
 ## What's checked at run time
@@ -43,7 +45,9 @@ The rules for every mutation and for the saved rows are also checked on each cha
 ## What's only tested
 - That a valid proposal, list, tap, join or departure goes through, and that the lists of partners, offers and past swaps show the right ones. src/routes.tests compares those with a plain model, over generated steps. The organizer's other commands are tested by example.
 - That no reply gives an outsider someone's stickers, message or email address, or tells them whether two others have a swap that's open, declined or withdrawn. An accepted swap can be guessed from the counts that it changes. How long a reply takes isn't tested.
-- That no other call lets someone into an album without its link.
+- That no other call lets someone into an album without its link, and that a link stops working when it's replaced or someone is removed.
+- How much of a quota each proposal takes, and that an account can use all of it. test/greedy_account.py sees that others can then still save.
+- That past swaps slow no query about an album, and that none slows much faster than its group grows, up to 200 collectors (test/heavy_use.py).
 - Reading typed lists, the wording of refusals, and everything that the page shows.
 - People acting at once, lost replies, crashes and failing disks, all in simulation. test/largest_album.py runs the built server with 2,000 stickers and 30 collectors.
 
@@ -59,3 +63,5 @@ For a hosting service, run `stet release --verify --target x86_64-linux-gnu` and
 - DATA is the folder that it saves in, which has to be on a disk that lasts. After the first start, set DATA_THERE=1, so that it won't start empty if that disk is missing. Back it up with `out/backup --from FOLDER --to NEW_FOLDER`, and never with cp.
 - ADMIN_EMAIL and ADMIN_PASSWORD add an admin, who can disable accounts, give out roles, and demote or disable any other admin. Albums don't need one. Use an address that's yours, since its mail can reset the password. If no admin can sign in, a new address adds another.
 - SMTP is the mail relay's HOST:PORT, and SMTP_LOGIN is user:password@HOST if it needs a login. MAIL_FROM is the sender's address, and SITE_URL is where a mail's links lead. Nobody can create an account until mail works, so to try the built server on your own machine, set SMTP=log.
+
+Each account's quota comes to about 25 MB of memory, but anyone with an email address can make an account. To have staff invite everyone instead, set `anyone_may_join` to false in share/joining.stet.
