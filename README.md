@@ -34,7 +34,7 @@ The proofs take it that Stet's store works as it says, and that signing in finds
 **Of single calls:**
 - Accepting goes through exactly when the swap is open, you were the one asked, and every listed sticker is still spare and needed. A refusal changes nothing. Declining and withdrawing go through exactly when the swap is open and you're the right person, and move no sticker.
 - The stickers that `best_swap` sends to be shown, and the terms that it sends to be proposed, are both the best swap. Proposing saves the terms that were seen, for that partner, and moves no sticker. The function that describes an open offer lists just its stickers, on the right sides.
-- A typed list or a tap that's saved changes just your own counts of the stickers named, by the amounts named. A tap never overwrites a count other than the one that it started from. For a list, "named" means as the parser reads it. Adding up a list's runs takes a limited number of steps, however many there are.
+- A typed list or a tap that's saved changes just your own counts of the stickers named, by the amounts named. A tap never overwrites a count other than the one that it started from. For a list, "named" means as the parser reads it. Adding up a list looks up at most 202,000 counts, however many runs it has.
 - `join` only lets you into the album whose link you give, and keeps any stickers that you have in it. An album's summary has its link only for the organizer.
 - Leaving or a removal erases just that collector's stickers in that album, and deleting an album erases none outside it. The organizer's other commands change nobody's stickers, and handing over goes to the collector who was named.
 - Only an album's collectors can get the right to read its stickers and swaps, and the function that hands a swap to a query only does so for its two collectors.

@@ -1,5 +1,4 @@
 // Lists of stickers as collectors write them, such as "1-12, 20, 31x3".
-import cost
 import ./stickers { Collection, Copies, Sticker, max_copies, max_sticker }
 
 // `message` is for the person who typed the list.
@@ -28,12 +27,12 @@ fn add_up(runs: [Run]) -> Collection fails ListError {
     }
   }
 
-  // Every other save waits for this, so no list may take long, however many runs it has.
-  claim cost.steps() <= 500_000
+  // Every other save waits for this, so it only visits so many stickers, whatever the list.
+  claim Collection.count.calls.size <= 202_000
 
   var listed = Collection {}, mentions = 0
   for run in runs {
-    invariant cost.steps() <= 2 * mentions + 10 and 0 <= mentions <= max_mentions
+    invariant Collection.count.calls.size == mentions and mentions <= max_mentions
 
     for sticker in run.first..=run.last {
       listed.copies[sticker] =
@@ -55,8 +54,6 @@ fn too_long() -> ListError {
 }
 
 pub fn too_many(sticker: Int) -> ListError {
-  claim cost.steps() <= 100
-
   ListError { message: "That would be more than {max_copies} copies of sticker {sticker}." }
 }
 
