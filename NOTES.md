@@ -1,22 +1,17 @@
 # Notes
 
 ## Open questions about the spec
-- **Who is an organizer?** Whoever sets up an album organizes that album, and anyone who is signed in may set one up. One server can then hold a class, an office and a family.
-- **What is "the whole group"?** It's taken to be everyone who has joined that album, including the two who are swapping.
-- **Does the preference for rare stickers apply to what you give, too?** Yes. Whichever side has a choice hands over its hardest-to-find spares, so both collectors are shown the same swap. Among equally rare stickers, the lowest number goes first.
-- **Does proposing a swap reserve its stickers?** No, since the spec refuses an acceptance after an album has changed. One spare can be offered to several people, and the first to accept gets it.
 - **May two collectors in an album have the same name?** They may, and anyone can change theirs. Only names are shown, so someone can pose as another to get a swap accepted, and an organizer can remove the wrong one. The alternative is to refuse a name that's taken in the album, or to mark the later one.
 - **Who runs an album whose organizer is disabled?** Nobody does. Its link still lets people in, and nobody can replace it or remove them until staff enable that account. The alternative is to let staff hand the album over, or to stop its link meanwhile.
 - **Is a disabled collector still in the group?** Yes, until the organizer removes them. They're offered as a partner though they can't answer, their spares count toward what's rare, and their open offers can be accepted. The alternative is to leave them out while they're disabled.
 - **What does a recount of `1-20, 5x3` mean?** A number that comes twice counts twice, so that's four copies of sticker 5, and `1-20, 5x0` leaves one. That suits typing in a pile. The alternative is that the later count replaces the earlier.
-- **How much may one account store?** The spec sets no limit, but without one an account can fill the server. Rule 15's numbers are a guess at far more than anyone needs. Many accounts together can still fill it, and staff can't delete their albums.
 
 ## Rules that must always hold
 ### Swaps
 1. A swap has the same number of stickers on each side, and at least one.
 2. A swap never takes anyone's last copy, and never brings them a sticker that they already have.
 3. The swap that's built for two collectors is the largest that they could make.
-4. No sticker is left out of it while one with more spares in the group goes in on the same side. Of equally rare ones the lowest number goes in, so both collectors are shown the same swap.
+4. No sticker is left out of it while one with more spares in the group goes in on the same side, whether that's what you give or what you get. The group is everyone in that album, including the two who are swapping. Of equally rare ones the lowest number goes in, so both collectors are shown the same swap.
 5. Only the collector who was asked can accept or decline a swap, and only the one who asked can withdraw it. Nobody proposes from someone else's account.
 6. What a swap lists never changes once it's proposed, and a swap that has ended stays ended. So none is carried out twice.
 7. Accepting updates both albums together, by exactly the stickers that are listed. No sticker is made or lost.
@@ -43,14 +38,17 @@
 | Site staff and admins | Every account's name and email address, but no album that they haven't joined | Invite and disable accounts. Admins give out those two roles |
 
 ## Other rules that a user would notice
+- Anyone who is signed in may set up an album, and is then its organizer.
 - An album has 1 to 2,000 stickers, numbered from 1. A collector can record up to 99 copies of each.
 - A count can be typed as `7x3`, `7*3`, `7 (3)` or `7 (x3)`, and any other bracket is refused. A list can have up to 30,000 bytes, and name up to 200,000 stickers, counting repeats.
 - A typed list is saved whole or not at all. A tap or an Undo is refused if that sticker's count has changed since it was shown.
 - Partners are listed by the size of their swap, and then by how many rare stickers it brings you. A sticker is called rare when the group has exactly one spare of it.
 - A collector can't edit the swap that's built. Proposing is refused if the best swap has changed since they saw it.
+- Proposing reserves nothing. One spare can be offered to several people, and the first to accept gets it.
 - Offers show up in the app, and aren't mailed.
 - While two collectors have an open swap that's possible, neither can propose another. Once it isn't, a new proposal replaces it, and it's shown as lapsed.
 - An open swap never expires. One that has become impossible can be accepted after all if the albums change back.
 - An album can always be made larger, and smaller as far as the highest sticker that anyone has.
 - Leaving an album, or being removed, erases your stickers from it and has your open swaps lapse. Past swaps stay in your partners' lists. A removal also replaces the invitation link.
 - An organizer has to hand the album over before leaving it, to a collector whose account isn't disabled.
+- The quota is for each account. Many accounts together can still fill the server, and staff can't delete their albums.
