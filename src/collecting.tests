@@ -117,6 +117,67 @@ test "a direct call can't add a sticker outside the album, or let a stranger in"
   })
 }
 
+// ## A sticker that's listed more than once
+
+test "a recount gives a sticker the count that's written for it, even inside a run"
+    with scenarios, test_tabs {
+  play(() => {
+    ann = joined("ann")
+    album = set_up_album(ann, size: 30)
+    tab = ann.open_tab("/albums/{album.id}")
+    tab.click("Recount")
+    for (list, total, saved, notice) in [
+      ("1-20, 5x3", 22, "1-4, 5x3, 6-20", "Added 22 stickers: 20 new."),
+      ("5x3, 1-20", 22, "1-4, 5x3, 6-20", "Those counts were already right."),
+      ("1-20, 5x1", 20, "1-20", "Removed 2 stickers."),
+      ("1-20, 5x0", 19, "1-4, 6-20", "Removed 1 sticker."),
+    ] {
+      tab.type("Sticker numbers", list)
+      label = tab.texts(css(".entry .primary"))
+      tab.click(css(".entry .primary"))
+      expect stickers_of(ann, album) == saved
+      expect label == ["Recount {total} stickers"] and tab.is_visible(notice)
+    }
+  })
+}
+
+test "in a recount the last count wins, and a sticker with none gets a copy for each mention"
+    with scenarios {
+  play(() => {
+    ann = joined("ann")
+    album = set_up_album(ann, size: 30)
+    for (list, saved) in [
+      ("1-3x2, 2x5", "1x2, 2x5, 3x2"),
+      ("2x5, 1-3x2", "1x2, 2x2, 3x2"),
+      ("7 7 7", "1x2, 2x2, 3x2, 7x3"),
+      ("7 (2), 7*4, 7", "1x2, 2x2, 3x2, 7x4"),
+      ("7x60, 7x60", "1x2, 2x2, 3x2, 7x60"),
+    ] {
+      type_in(ann, album, :set, list)
+      expect stickers_of(ann, album) == saved
+    }
+
+    expect type_in(ann, album, :set, "7x100, 7x1") fails e
+      and e.message == "That would be more than 99 copies of sticker 7."
+    expect stickers_of(ann, album) == "1x2, 2x2, 3x2, 7x60"
+  })
+}
+
+test "adding and removing add up every mention" with scenarios, test_tabs {
+  play(() => {
+    ann = joined("ann")
+    album = set_up_album(ann, size: 30)
+    tab = ann.open_tab("/albums/{album.id}")
+    tab.type("Sticker numbers", "1-20, 5x3")
+    tab.click("Add 23 stickers")
+    expect stickers_of(ann, album) == "1-4, 5x4, 6-20"
+    tab.click("Remove")
+    tab.type("Sticker numbers", "5, 5x2")
+    tab.click("Remove 3 stickers")
+    expect stickers_of(ann, album) == "1-20"
+  })
+}
+
 // ## The grid
 
 test "the grid shows what's got, spare, needed and to be had" with scenarios, test_tabs {
