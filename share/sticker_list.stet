@@ -10,6 +10,10 @@ pub fn parse(text: Str, album_size: Sticker) -> Collection fails ListError {
     every sticker, _ in result.copies { sticker <= album_size }
   }
 
+  add_up(runs_in(text, album_size))
+}
+
+pub fn runs_in(text: Str, album_size: Sticker) -> List<Run> fails ListError {
   var runs = List<Run>()
   for item in items_in(text) {
     invariant every run in runs { run.last <= album_size }
@@ -17,7 +21,7 @@ pub fn parse(text: Str, album_size: Sticker) -> Collection fails ListError {
     runs.push(parse_run(item, album_size))
   }
 
-  add_up(runs)
+  runs
 }
 
 fn add_up(runs: [Run]) -> Collection fails ListError {
@@ -36,7 +40,7 @@ fn add_up(runs: [Run]) -> Collection fails ListError {
 
     for sticker in run.first..=run.last {
       listed.copies[sticker] =
-        Copies.of(listed.count(sticker) + run.copies) else fail too_many(sticker)
+        Copies.of(listed.count(sticker) + (run.count else 1)) else fail too_many(sticker)
     }
 
     mentions += run.last - run.first + 1
@@ -81,8 +85,8 @@ fn items_in(text: Str) -> List<Text> {
   items
 }
 
-// "3-7x2" is two copies each of stickers 3 to 7.
-data Run { first: Sticker, last: Sticker, copies: Copies } where first <= last
+// "3-7x2" is two copies each of stickers 3 to 7. A plain "3-7" has no `count`.
+pub data Run { first: Sticker, last: Sticker, count: Copies? } where first <= last
 
 fn parse_run(item: Str, album_size: Sticker) -> Run fails ListError {
   claim if succeeds { result.last <= album_size }
@@ -95,8 +99,9 @@ fn parse_run(item: Str, album_size: Sticker) -> Run fails ListError {
     fail ListError { message: "“{item}” runs backward. Write it as {last}-{first}." }
   }
 
-  copies = Copies.of(parse_number(times else "1", item)) else fail too_many(first)
-  Run { first, last, copies }
+  digits = times else return Run { first, last, count: none }
+  count = Copies.of(parse_number(digits, item)) else fail too_many(first)
+  Run { first, last, count }
 }
 
 // A count is written as in 7x2, 7(2) or 7(x2). Any other bracket is left in, and so is refused.
@@ -127,10 +132,14 @@ pub fn write(listed: Collection) -> Text {
   var runs = List<Run>()
   for sticker in listed.copies.keys().sorted() {
     copies = listed.count(sticker)
-    if copies == 1 and runs.last() is some(run) and run.copies == 1 and run.last + 1 == sticker {
+    if copies == 1 and runs.last() is some(run) and run.count is none and run.last + 1 == sticker {
       runs[runs.size - 1].last = sticker
     } else if copies > 0 {
-      runs.push(Run { first: sticker, last: sticker, copies })
+      runs.push(Run {
+        first: sticker,
+        last: sticker,
+        count: if copies > 1 { some(copies) } else { none },
+      })
     }
   }
 
@@ -142,10 +151,30 @@ pub fn write_numbers(numbers: [Sticker]) -> Text {
 }
 
 fn write_run(run: Run) -> Text {
-  if run.copies > 1 { return "{run.first}x{run.copies}" }
+  if run.count is some(count) { return "{run.first}x{count}" }
   match run.last - run.first {
     0 => "{run.first}"
     1 => "{run.first}, {run.last}"
     else => "{run.first}-{run.last}"
   }
+}
+
+// ## What a list says of one sticker
+
+pub spec fn mentions_of(runs: [Run], sticker: Sticker) -> Int {
+  runs.count(run => run.first <= sticker <= run.last)
+}
+
+pub spec fn total_of(runs: [Run], sticker: Sticker) -> Int {
+  runs.sum(run => if run.first <= sticker <= run.last { Int(run.count else 1) } else { 0 })
+}
+
+pub spec fn recount_of(runs: [Run], sticker: Sticker) -> Int {
+  if last_count_of(runs, sticker) is some(count) { Int(count) } else { mentions_of(runs, sticker) }
+}
+
+spec fn last_count_of(runs: [Run], sticker: Sticker) -> Copies? {
+  run = try runs.last()
+  if run.first <= sticker <= run.last and run.count is not none { return run.count }
+  last_count_of(runs[..runs.size - 1], sticker)
 }

@@ -1,7 +1,7 @@
 // A collector's record of their own stickers.
 import calls
 import server/backend { User }
-import ../share/sticker_list
+import ../share/sticker_list { Run }
 import ../share/stickers { Collection, Copies, Sticker }
 import ./access { Viewer }
 import ./state { AlbumKey, State }
@@ -43,10 +43,10 @@ export mutation enter(
   // Each sticker that the list names changes by the amount that it names, and no other does.
   claim if succeeds
       and db.albums.row(album_id) is some(album)
-      and sticker_list.parse(list, album.size) returns listed {
+      and sticker_list.runs_in(list, album.size) returns runs {
     every sticker: Sticker {
       db.copies_at(key, sticker)
-        == count_asked_for(entry, listed, sticker, (old db).copies_at(key, sticker))
+        == count_asked_for(entry, runs, sticker, (old db).copies_at(key, sticker))
     }
   }
 
@@ -66,7 +66,7 @@ fn changes_for(entry: Entry, listed: Collection, mine: Collection) -> List<Chang
   claim if succeeds {
     every sticker: Sticker {
       mine.count(sticker) + net_change(result, sticker)
-        == count_asked_for(entry, listed, sticker, mine.count(sticker))
+        == count_entered(entry, listed, sticker, mine.count(sticker))
     }
   }
 
@@ -160,7 +160,16 @@ fn with_changes(held: Collection, changes: [Change], album_size: Sticker) -> Col
 
 // ## What the claims mean
 
-spec fn count_asked_for(entry: Entry, listed: Collection, sticker: Sticker, held: Int) -> Int {
+spec fn count_asked_for(entry: Entry, runs: [Run], sticker: Sticker, held: Int) -> Int {
+  if sticker_list.mentions_of(runs, sticker) == 0 { return held }
+  match entry {
+    :add => held + sticker_list.total_of(runs, sticker)
+    :remove => held - sticker_list.total_of(runs, sticker)
+    :set => sticker_list.recount_of(runs, sticker)
+  }
+}
+
+spec fn count_entered(entry: Entry, listed: Collection, sticker: Sticker, held: Int) -> Int {
   copies = listed.copies.get(sticker) else return held
   match entry {
     :add => held + copies

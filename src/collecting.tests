@@ -178,6 +178,46 @@ test "adding and removing add up every mention" with scenarios, test_tabs {
   })
 }
 
+type Small = Int where 1 <= it <= 6
+
+// Each item is a run's two ends, and any count. With so few numbers, runs often overlap.
+type Items = List<(Small, Small, Copies?)> where 1 <= it.size <= 8
+
+test "any recount saves the last count that's written, and its button has the total" (items: Items)
+    with scenarios, test_tabs {
+  set_time_limit(5m)
+  var parts = List<Text>(), written = Map<Int, Int>(), pile = Map<Int, Int>()
+  for (a, b, count) in items {
+    (first, last) = (min(a, b), max(a, b))
+    if count is some(copies) {
+      parts.push("{first}-{last}x{copies}")
+      for sticker in first..=last { written[sticker] = copies }
+    } else {
+      parts.push("{first}-{last}")
+      for sticker in first..=last { pile.get_or_insert(sticker, 0) += 1 }
+    }
+  }
+
+  for sticker, copies in written { pile[sticker] = copies }
+
+  play(() => {
+    ann = joined("ann")
+    album = set_up_album(ann, size: 6)
+    type_in(ann, album, :add, "1-6x9")
+    tab = ann.open_tab("/albums/{album.id}")
+    tab.click("Recount")
+    tab.paste("Sticker numbers", parts.join(", "))
+    tab.click(match pile.values().sum() {
+      0 => "Recount stickers"
+      total => "Recount {total.with_noun("sticker", "stickers")}"
+    })
+
+    for slot in ann.send(Server.collecting.slots(album.id)) {
+      expect slot.copies == (pile.get(slot.sticker) else 9)
+    }
+  })
+}
+
 // ## The grid
 
 test "the grid shows what's got, spare, needed and to be had" with scenarios, test_tabs {
