@@ -4,7 +4,6 @@
 - **May two collectors in an album have the same name?** They may, and anyone can change theirs. Only names are shown, so someone can pose as another to get a swap accepted, and an organizer can remove the wrong one. The alternative is to refuse a name that's taken in the album, or to mark the later one.
 - **Who runs an album whose organizer is disabled?** Nobody does. Its link still lets people in, and nobody can replace it or remove them until staff enable that account. The alternative is to let staff hand the album over, or to stop its link meanwhile.
 - **Is a disabled collector still in the group?** Yes, until the organizer removes them. They're offered as a partner though they can't answer, their spares count toward what's rare, and their open offers can be accepted. The alternative is to leave them out while they're disabled.
-- **What does a recount of `1-20, 5x3` mean?** A number that comes twice counts twice, so that's four copies of sticker 5, and `1-20, 5x0` leaves one. That suits typing in a pile. The alternative is that the later count replaces the earlier.
 
 ## Rules that must always hold
 ### Swaps
@@ -20,7 +19,7 @@
 
 ### Albums
 10. Your counts change only when you change them, or by a swap that you proposed or accepted. The organizer can erase them, by removing you or deleting the album, but can't edit them.
-11. A typed list or a tap changes exactly the stickers that it names, by the amounts that it names.
+11. A typed list or a tap changes exactly the stickers that it names, by the amounts that it names. A recount gives a sticker exactly the last count that's written for it.
 12. Nobody holds a sticker whose number isn't in the album.
 13. Only an album's organizer can change it, delete it, or remove someone else from it. They're always one of its collectors.
 14. Deleting an album leaves none of its collections or swaps behind.
@@ -41,7 +40,7 @@
 - Anyone who is signed in may set up an album, and is then its organizer.
 - An album has 1 to 2,000 stickers, numbered from 1. A collector can record up to 99 copies of each.
 - A count can be typed as `7x3`, `7*3`, `7 (3)` or `7 (x3)`, and any other bracket is refused. A list can have up to 30,000 bytes, and name up to 200,000 stickers, counting repeats.
-- A typed list is saved whole or not at all. A tap or an Undo is refused if that sticker's count has changed since it was shown.
+- A typed list is saved whole or not at all, and a count over 99 is refused even if a later one replaces it. A tap or an Undo is refused if that sticker's count has changed since it was shown.
 - Partners are listed by the size of their swap, and then by how many rare stickers it brings you. A sticker is called rare when the group has exactly one spare of it.
 - A collector can't edit the swap that's built. Proposing is refused if the best swap has changed since they saw it.
 - Proposing reserves nothing. One spare can be offered to several people, and the first to accept gets it.

@@ -10,6 +10,9 @@ Create an account, with the code that `stet run` prints in place of mailing it, 
 
 NOTES.md has the rules and who may see what. In the code, start with src/trade.stet and src/matching.stet, and then read src/state.stet, src/access.stet and src/swaps.stet. The page is in site/, and share/ has what both sides use.
 
+## Lists
+Add and Remove add up every mention of a sticker, so adding `1-20, 5x3` adds four copies of sticker 5. In a Recount, a count that's written for a sticker is its count, however often it's also named without one, so the same list leaves three. If several counts are written for it, the last wins. A sticker with no written count gets one copy for each mention, so `7 7 7` leaves three.
+
 ## What's proved
 The proofs take it that Stet's store works as it says, and that signing in finds the right user. They stop at what a query or a mutation returns, so they don't cover what the page draws, and they say nothing of a call that panics. Of the page, it's only proved that no index, sum or type's limit in its code can cause a panic.
 
@@ -34,7 +37,7 @@ The proofs take it that Stet's store works as it says, and that signing in finds
 **Of single calls:**
 - Accepting goes through exactly when the swap is open, you were the one asked, and every listed sticker is still spare and needed. A refusal changes nothing. Declining and withdrawing go through exactly when the swap is open and you're the right person, and move no sticker.
 - The stickers that `best_swap` sends to be shown, and the terms that it sends to be proposed, are both the best swap. Proposing saves the terms that were seen, for that partner, and moves no sticker. The function that describes an open offer lists just its stickers, on the right sides.
-- A typed list or a tap that's saved changes just your own counts of the stickers named, by the amounts named. A tap never overwrites a count other than the one that it started from. For a list, "named" means as the parser reads it. Adding up a list looks up at most 202,000 counts, however many runs it has.
+- A typed list or a tap that's saved changes just your own counts of the stickers named, by the amounts named. A tap never overwrites a count other than the one that it started from. A recount saves the last count that's written for a sticker, or else one copy for each mention, and Add and Remove go by the sum. Reading the text into runs and counts is only tested. Working out a list looks up at most 202,000 counts, however many runs it has.
 - `join` only lets you into the album whose link you give, and keeps any stickers that you have in it. An album's summary has its link only for the organizer.
 - Leaving or a removal erases just that collector's stickers in that album, and deleting an album erases none outside it. The organizer's other commands change nobody's stickers, and handing over goes to the collector who was named.
 - Only an album's collectors can get the right to read its stickers and swaps, and the function that hands a swap to a query only does so for its two collectors.

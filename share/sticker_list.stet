@@ -4,13 +4,20 @@ import ./stickers { Collection, Copies, Sticker, max_copies, max_sticker }
 // `message` is for the person who typed the list.
 pub data ListError { message: Text }
 
-// Counts the copies that a list names. A number that comes twice counts twice.
-pub fn parse(text: Str, album_size: Sticker) -> Collection fails ListError {
+// What a typed list does to the counts of the stickers that it names.
+pub type Entry = add | remove | set
+
+// Returns how many copies of each listed sticker to add, to remove or to end up with.
+pub fn parse(entry: Entry, text: Str, album_size: Sticker) -> Collection fails ListError {
   claim if succeeds {
     every sticker, _ in result.copies { sticker <= album_size }
   }
 
-  add_up(runs_in(text, album_size))
+  runs = runs_in(text, album_size)
+  match entry {
+    :add | :remove => add_up(runs)
+    :set => recount(runs)
+  }
 }
 
 pub fn runs_in(text: Str, album_size: Sticker) -> List<Run> fails ListError {
@@ -31,14 +38,23 @@ fn add_up(runs: [Run]) -> Collection fails ListError {
     }
   }
 
+  claim if succeeds {
+    every sticker: Sticker { has_added(result, runs, sticker) }
+  }
+
   // Every other save waits for this, so it only visits so many stickers, whatever the list.
   claim Collection.count.calls.size <= 202_000
 
   var listed = Collection {}, mentions = 0
-  for run in runs {
+  for done, run in runs {
     invariant Collection.count.calls.size == mentions and mentions <= max_mentions
+    invariant every sticker: Sticker { has_added(listed, runs[..done], sticker) }
 
     for sticker in run.first..=run.last {
+      invariant every other: Sticker {
+        has_added(listed, runs[..if run.first <= other < sticker { done + 1 } else { done }], other)
+      }
+
       listed.copies[sticker] =
         Copies.of(listed.count(sticker) + (run.count else 1)) else fail too_many(sticker)
     }
@@ -50,7 +66,67 @@ fn add_up(runs: [Run]) -> Collection fails ListError {
   listed
 }
 
-// Only a list that keeps repeating counts of 0 can get past this without having too many copies.
+spec fn has_added(listed: Collection, runs: [Run], sticker: Sticker) -> Bool {
+  listed.copies.has(sticker) == (mentions_of(runs, sticker) > 0)
+    and listed.count(sticker) == total_of(runs, sticker)
+}
+
+fn recount(runs: [Run]) -> Collection fails ListError {
+  claim if succeeds {
+    every sticker: Sticker {
+      result.copies.has(sticker) == (mentions_of(runs, sticker) > 0)
+        and result.count(sticker) == recount_of(runs, sticker)
+    }
+  }
+
+  claim Tally.after.calls.size <= 202_000
+
+  var tallies = Map<Sticker, Tally>(), mentions = 0
+  for done, run in runs {
+    invariant Tally.after.calls.size == mentions and mentions <= max_mentions
+    invariant every sticker: Sticker { has_tallied(tallies, runs[..done], sticker) }
+
+    for sticker in run.first..=run.last {
+      invariant every other: Sticker {
+        has_tallied(
+          tallies,
+          runs[..if run.first <= other < sticker { done + 1 } else { done }],
+          other,
+        )
+      }
+
+      tallies[sticker] = (tallies.get(sticker) else Tally {}).after(run)
+    }
+
+    mentions += run.last - run.first + 1
+    if mentions > max_mentions { fail too_long() }
+  }
+
+  // Only now can a sticker have too many mentions, since a later count would have replaced them.
+  var listed = Collection {}
+  for sticker, tally in tallies {
+    listed.copies[sticker] =
+      tally.last_count else Copies.of(tally.mentions) else fail too_many(sticker)
+  }
+
+  listed
+}
+
+// What a recount has said of one sticker so far.
+data Tally { mentions: Int = 0, last_count: Copies? = none }
+
+fn Tally.after(self, run: Run) -> Tally {
+  Tally { mentions: @mentions + 1, last_count: run.count else @last_count }
+}
+
+spec fn has_tallied(tallies: Map<Sticker, Tally>, runs: [Run], sticker: Sticker) -> Bool {
+  tally = tallies.get(sticker) else Tally {}
+  tallies.has(sticker) == (tally.mentions > 0)
+    and tally.mentions == mentions_of(runs, sticker)
+    and tally.last_count == last_count_of(runs, sticker)
+}
+
+// Only a list that keeps repeating itself can get past this without having too many copies.
 const max_mentions = max_sticker * (max_copies + 1)
 
 fn too_long() -> ListError {

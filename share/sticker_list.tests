@@ -1,19 +1,19 @@
 import ./stickers { holding }
 
 fn problem_with(text: Str) -> Text {
-  _ = parse(text, 20) catch error { return error.message }
+  _ = parse(:add, text, 20) catch error { return error.message }
   "none"
 }
 
 test "numbers, ranges and copies add up" {
-  expect parse("1-3, 5x3 2 2", 5) == holding([1, 3, 1, 0, 3])
-  expect parse("2-3x2", 5) == holding([0, 2, 2])
-  expect parse(" , ", 5) == holding([])
+  expect parse(:add, "1-3, 5x3 2 2", 5) == holding([1, 3, 1, 0, 3])
+  expect parse(:add, "2-3x2", 5) == holding([0, 2, 2])
+  expect parse(:add, " , ", 5) == holding([])
 }
 
 test "a pasted list may be spaced and punctuated in other ways" {
   text = each("1 - 2, 4 x 3", "#1–#2; #4×3", "01\r\n02\r\n4X3", "1\t2\u{a0}4 (3)", "4 (x3) 1 2")
-  expect parse(text, 5) == holding([1, 1, 0, 3])
+  expect parse(:add, text, 5) == holding([1, 1, 0, 3])
 }
 
 test "a mistake is explained" {
@@ -27,7 +27,7 @@ test "a mistake is explained" {
 
 test "a bracket that isn't round one count is refused" {
   text = each("1, 2 (3, 4)", "1 2 (3 4)", "7 (8", "1) 12\n2) 15")
-  expect parse(text, 20) fails ListError { .. }
+  expect parse(:add, text, 20) fails ListError { .. }
 }
 
 test "a list is written in order, with ranges" {
@@ -38,7 +38,7 @@ test "a list is written in order, with ranges" {
 test "a list that's written reads back the same" (counts: List<Copies>) {
   // The second has long rows of single copies.
   listed = holding(each(counts, counts.map(copies => Copies(min(copies % 4, 1)))))
-  expect parse(write(listed), stickers.max_sticker) == listed
+  expect parse(each(:add, :set), write(listed), stickers.max_sticker) == listed
 }
 
 type Small = Int where 1 <= it <= 6
@@ -56,17 +56,25 @@ test "overlapping runs add up, and are refused just when that's over 99 copies" 
   if totals.any(total => total > 99) {
     expect problem_with(text).starts_with("That would be more than 99 copies")
   } else {
-    listed = parse(text, 6)
+    listed = parse(:add, text, 6)
     expect List.filled_by(6, index => Int(listed.count(index + 1))) == totals
   }
 }
 
 test "a list can't go over the album again and again for no copies" {
-  expect parse("1-2000x0 ".repeat(3_333), 2_000) fails error and error.message.contains("too long")
+  expect parse(each(:add, :set), "1-2000x0 ".repeat(3_333), 2_000) fails error
+    and error.message.contains("too long")
 }
 
 test "the most that a collector can have may be listed a copy at a time" {
-  expect parse("1-2000x0 " + "1-2000 ".repeat(99), 2_000) == holding(List.filled(2_000, 99))
+  expect parse(:add, "1-2000x0 " + "1-2000 ".repeat(99), 2_000) == holding(List.filled(2_000, 99))
+}
+
+test "a recount can only name a sticker over 99 times if it also has a count for it" {
+  pile = "2 ".repeat(100)
+  expect parse(:set, each("{pile} 2x3", "2x3 {pile}"), 5) == holding([0, 3])
+  expect parse(:set, "2 ".repeat(99), 5) == holding([0, 99])
+  expect parse(:set, "{pile} 1x3", 5) fails error and error == too_many(2)
 }
 
 test "no text makes the parser panic" (text: Text) { _ = problem_with(text) }
@@ -144,8 +152,8 @@ test "a list with a symbol missing or astray is read as it's written, or else re
 
   text = symbols.map(symbol => symbol.spelling()).join(each("", " "))
   if read_plainly(symbols) is some(totals) {
-    expect parse(text, 6) == holding(totals.map(total => Copies(total)))
+    expect parse(:add, text, 6) == holding(totals.map(total => Copies(total)))
   } else {
-    expect parse(text, 6) fails ListError { .. }
+    expect parse(:add, text, 6) fails ListError { .. }
   }
 }

@@ -1,7 +1,7 @@
 // A collector's record of their own stickers.
 import calls
 import server/backend { User }
-import ../share/sticker_list { Run }
+import ../share/sticker_list { Entry, Run }
 import ../share/stickers { Collection, Copies, Sticker }
 import ./access { Viewer }
 import ./state { AlbumKey, State }
@@ -19,9 +19,6 @@ export query slots(user: User, db: State, album_id: Text) -> List<Slot> {
     group_spares: supply.spares_of(sticker),
   })
 }
-
-// What a typed list does to the counts of the stickers that it names.
-pub type Entry = add | remove | set
 
 // There's room to list every sticker of the largest album, each with its count.
 pub type ListText = Text where it.size <= 30_000, "That list is too long. Enter it in parts."
@@ -54,7 +51,10 @@ export mutation enter(
   claim if succeeds { differs_by(old db, db, key, result) }
 
   viewer = access.viewer(db, user, album_id)
-  listed = sticker_list.parse(list, viewer.album.size) catch error { fail bad_list(error.message) }
+  listed = sticker_list.parse(entry, list, viewer.album.size) catch error {
+    fail bad_list(error.message)
+  }
+
   if listed.copies.is_empty() { fail bad_list("Type at least one sticker's number.") }
 
   changes = changes_for(entry, listed, viewer.own_collection(db))

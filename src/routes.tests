@@ -3,8 +3,9 @@
 import calls { ExportCall, Seen }
 import extra/data_table { Query }
 import server/scenarios { TestClient, kill, start }
+import ../share/sticker_list { Entry }
 import ../share/stickers { Copies, Sticker }
-import ./collecting { Change, Entry }
+import ./collecting { Change }
 import ./main { play }
 import ./partners { Club, Sides, club, partner_id }
 import ./state { Status }
@@ -13,10 +14,11 @@ import ./swaps { Terms }
 type Who = ann | bo | cy
 type Number = Int where 1 <= it <= 6
 type Few = Int where 0 <= it <= 3
+type Items = List<(Number, Few?)> where 1 <= it.size <= 3
 type Answer = accept | decline | withdraw
 
 type Step =
-  | enter(Who, Entry, Number, Few)
+  | enter(Who, Entry, Items)
   | tap(Who, Number, was: Few, now: Few)
   | propose(Who, Who)
   | answer(Who, Answer, swaps_ago: Few)
@@ -61,18 +63,7 @@ fn Model.still_works(self, swap: ModelSwap) -> Bool {
 // This and those below return false if the step is refused.
 fn Model.take_step(edit self, step: Step) -> Bool {
   match step {
-    :enter(who, entry, sticker, copies) => {
-      if not @counts.has(who) { return false }
-      held = @counts[who][sticker]
-      wanted = match entry {
-        :add => held + copies
-        :remove => held - copies
-        :set => Int(copies)
-      }
-
-      if wanted < 0 { return false }
-      @counts[who][sticker] = wanted
-    }
+    :enter(who, entry, items) => return @enter(who, entry, items)
     :tap(who, sticker, was, now) => {
       if not @counts.has(who) or @counts[who][sticker] != was { return false }
       @counts[who][sticker] = now
@@ -90,6 +81,26 @@ fn Model.take_step(edit self, step: Step) -> Bool {
     :restart => {}
   }
 
+  true
+}
+
+fn Model.enter(edit self, who: Who, entry: Entry, items: Items) -> Bool {
+  if not @counts.has(who) { return false }
+  var wanted = copy @counts[who]
+  for (sticker, count) in items {
+    match entry {
+      :add => wanted[sticker] += count else 1
+      :remove => wanted[sticker] -= count else 1
+      :set => wanted[sticker] = items.count(item => item.0 == sticker)
+    }
+  }
+
+  for (sticker, count) in items {
+    if entry == :set and count is some(written) { wanted[sticker] = written }
+  }
+
+  if wanted.any(copies => copies < 0 or copies > 99) { return false }
+  @counts[who] = wanted
   true
 }
 
@@ -141,8 +152,9 @@ data Scene { album_id: Text, clients: List<TestClient>, ids: List<Text>, swap_id
 fn Scene.take_step(edit self, step: Step, model: Model) {
   organizer = @clients[Int(Who.ann)]
   match step {
-    :enter(who, entry, sticker, copies) => {
-      _ = @clients[Int(who)].send(Server.collecting.enter(@album_id, entry, "{sticker}x{copies}"))
+    :enter(who, entry, items) => {
+      parts = items.map(((sticker, count)) => count.map(it => "{sticker}x{it}") else "{sticker}")
+      _ = @clients[Int(who)].send(Server.collecting.enter(@album_id, entry, parts.join(" ")))
     }
     :tap(who, sticker, was, now) => {
       @clients[Int(who)].send(Server.collecting.adjust(@album_id, [Change { sticker, was, now }]))

@@ -1,8 +1,8 @@
 // Where a collector types in their stickers.
 import widgets/toasts
-import ../../share/sticker_list
+import ../../share/sticker_list { Entry }
 import ../../share/stickers { Sticker }
-import ../../src/collecting { Change, Entry }
+import ../../src/collecting { Change }
 
 table verb(entry: Entry) -> Str {
   :add    => "Add"
@@ -51,14 +51,14 @@ pub view EntryForm(album_id: Text, album_size: Sticker) {
       <small class="muted">
         "12-15 is a run, and 20x3 is three copies." <br/> {explanation(@entry)}
       </small>
-      <button class="primary end">"{verb(@entry)} {describe(@list, album_size)}"</button>
+      <button class="primary end">"{verb(@entry)} {describe(@entry, @list, album_size)}"</button>
     </div>
   </form>
 }
 
 // The button counts along, so that the collector can compare it with the pile in their hand.
-fn describe(list: Str, album_size: Sticker) -> Text {
-  listed = sticker_list.parse(list, album_size) catch _ { return "stickers" }
+fn describe(entry: Entry, list: Str, album_size: Sticker) -> Text {
+  listed = sticker_list.parse(entry, list, album_size) catch _ { return "stickers" }
   total = listed.copies.values().sum(copies => Int(copies))
   if total == 0 { "stickers" } else { total.with_noun("sticker", "stickers") }
 }
