@@ -1,6 +1,6 @@
 import test_tabs { css, open_tab }
 import server/scenarios { TestClient, anonymous }
-import ./account { join_by_form, joined }
+import ./account { join_by_form, joined, joined_as, renaming }
 import ./main { play }
 
 // An album in a scene.
@@ -66,5 +66,22 @@ test "an album's id lets nobody in, and only the organizer is sent its link" wit
     expect bo.send(Server.albums.mine()).is_empty()
     _ = bo.send(Server.albums.join(album.code))
     expect not bo.post_call(Server.albums.summary(album.id)).contains(album.code)
+  })
+}
+
+test "nobody joins an album in which their name is taken" with scenarios {
+  play(() => {
+    (ann, newcomer) = (joined("Ann"), joined_as("third", " BO "))
+    album = set_up_album(ann, size: 30)
+    joining = Server.albums.join(album.code)
+    _ = joined("Bo").send(joining)
+    expect newcomer.send(joining) fails e
+      and e.message == "The name “BO” is taken in World Cup. Try adding an initial."
+    expect ann.send(Server.albums.summary(album.id)).collector_count == 2
+
+    _ = newcomer.send(renaming(" BO ", "Bo K"))
+    expect newcomer.send(joining) == album.id
+    expect joined_as("fourth", "bo  k").send(joining) fails e
+      and e.message == "The name “bo k” is taken in World Cup. Try adding an initial."
   })
 }
