@@ -9,6 +9,7 @@ import ./trade { trade_of }
 // Ann organizes the album "cup", and Bo, Cy, Ed and Flo have joined it.
 pub fn sample_state() -> State {
   var db = State {}
+  for id in ["ann", "bo", "cy", "ed", "flo"] { db.names.put(id, id) }
   db.albums.insert("cup", album_of("ann"))
   db.put_collection("cup", "ann", holding([1, 1, 1]))
   db.put_collection("cup", "bo", holding([2, 0, 1]))

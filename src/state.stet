@@ -6,6 +6,7 @@ import server/saved_state
 import server/store
 import ../share/stickers { Collection, Sticker, max_sticker }
 import ./invariants
+import ./names { adds_no_clash }
 import ./quotas
 import ./roles { Role }
 import ./rules
@@ -22,6 +23,12 @@ pub type Title = Text
 
 pub type Note = Text where it.char_count() <= 300, "Keep it to 300 characters."
 pub type AlbumSize = Int where 1 <= it <= max_sticker, "An album can have 1 to 2,000 stickers."
+
+pub data NameIndexes { key: store.Index<Text> }
+
+pub NameIndexes is store.Indexes<Text, UserName> {
+  fn add_keys(edit self, _id: Text, name: UserName) { @key.add(names.key_of(name)) }
+}
 
 // `note` is the organizer's word to the group, such as where they meet.
 pub data Album { title: Title, size: AlbumSize, note: Note, organizer_id: Text, invite_code: Text }
@@ -96,7 +103,7 @@ pub SwapIndexes is store.Indexes<AlbumKey, Private<Swap>> {
 
 pub type State {
   // By user id. Show these to others, and not email addresses.
-  pub names: store.Table<Text, UserName> = store.Table(),
+  pub names: store.Table<Text, UserName, store.InMemory, NameIndexes> = store.Table(),
   pub albums: store.Table<Text, Album, store.InMemory, AlbumIndexes> = store.Table(),  // by id
 
   // By album and collector. Someone is in an album for as long as they have a row here.
@@ -254,6 +261,12 @@ pub State is saved_state.Stored {
     kept_quotas =
       tx.keeps_rule("nobody stores more than their quota", quotas.new_rows_fit(before, after))
     proved require kept_quotas
+
+    kept_names = tx.keeps_rule(
+      "no two collectors in an album come to share a name",
+      adds_no_clash(before, after),
+    )
+    proved require kept_names
 
     // These are only proved, since checking them would read far more than the changed rows.
     if not tx.skips_proof {

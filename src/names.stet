@@ -1,0 +1,49 @@
+// Collectors only see each other's names, so no two in an album may share one.
+import unicode
+import ./state { State }
+
+// Two names are the same if they have the same key.
+pub fn key_of(name: Str) -> Text { unicode.name_key(single_spaced(name)) }
+
+fn single_spaced(name: Str) -> Text { unicode.words(name).join(" ") }
+
+// Whether these are two collectors in the album who have the same name.
+fn clash(db: State, album_id: Str, id: Str, other_id: Str) -> Bool {
+  (some(name), some(other_name)) = (db.names.get(id), db.names.get(other_id)) else return false
+  id != other_id
+    and db.collections.has((album_id, id))
+    and db.collections.has((album_id, other_id))
+    and key_of(name) == key_of(other_name)
+}
+
+fn namesakes_in(db: State, album_id: Str, id: Str) -> List<Text> {
+  claim every other_id: Text { result.has(other_id) == clash(db, album_id, id, other_id) }
+
+  name = db.names.get(id) else return []
+  everywhere = db.names.all_with_key(it => it.key, key_of(name)).keys()
+  everywhere.filter(other_id => clash(db, album_id, id, other_id))
+}
+
+fn album_ids_of(db: State, id: Str) -> List<Text> {
+  claim every album_id: Text { result.has(album_id) == db.collections.has((album_id, id)) }
+
+  db.collections.all_with_key(it => it.collector, id).keys().map(key => key.0)
+}
+
+// `State.rules` applies this to every change. It isn't an invariant, since older rows may clash.
+pub fn adds_no_clash(before: State, after: State) -> Bool {
+  after.collections.all_changes(before.collections, (key, old_row, _) => {
+    old_row is not none or has_no_new_namesake(before, after, key.0, key.1)
+  })
+    and after.names.all_changes(before.names, (id, _, _) => {
+      album_ids_of(after, id).all(album_id => has_no_new_namesake(before, after, album_id, id))
+    })
+}
+
+fn has_no_new_namesake(before: State, after: State, album_id: Str, id: Str) -> Bool {
+  claim result == every other_id: Text {
+    if clash(after, album_id, id, other_id) { clash(before, album_id, id, other_id) }
+  }
+
+  namesakes_in(after, album_id, id).all(other_id => clash(before, album_id, id, other_id))
+}

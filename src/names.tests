@@ -1,0 +1,33 @@
+import ../share/stickers { holding }
+import ./roles { Role }
+import ./rules { sample_state, verdict, verdict_from }
+
+const new_clash = "no two collectors in an album come to share a name"
+
+test "capitals and extra spaces don't tell two names apart" {
+  name = each("ZOË K", "  zoë   k ", "Zoë\tK\n", "Zoë\u{a0}K", "Zoe\u{308} K")
+  expect key_of(name) == key_of("Zoë K")
+}
+
+test "a missing space, an accent or a letter that only looks alike does" {
+  expect key_of(each("ZoëK", "Zoe K", "Z\u{43e}ë K", "Z0ë K")) != key_of("Zoë K")
+}
+
+test "no change gives two collectors in an album one name, not even one by staff" {
+  expect verdict("cy", db => db.names.put("cy", " BO")) == new_clash
+  expect verdict("clerk", Role.staff.rank(), db => db.names.put("cy", "bo")) == new_clash
+  expect verdict("di", db => db.names.put("di", "bo")) == "allowed"
+
+  var before = sample_state()
+  before.names.put("di", "bo")
+  expect verdict_from(before, "di", db => db.put_collection("cup", "di", holding([]))) == new_clash
+}
+
+test "a clash that's already saved may stay, but takes in nobody else" {
+  var before = sample_state()
+  before.names.put("cy", "bo")
+  expect verdict_from(before, "cy", db => db.names.put("cy", each("BO", "Cy"))) == "allowed"
+  expect verdict_from(before, "cy", db => db.put_collection("cup", "cy", holding([9]))) == "allowed"
+  expect verdict_from(before, "cy", db => db.names.put("cy", "ann")) == new_clash
+  expect verdict_from(before, "ed", db => db.names.put("ed", "bo")) == new_clash
+}
