@@ -13,6 +13,9 @@ NOTES.md has the rules and who may see what. In the code, start with src/trade.s
 ## Lists
 Add and Remove add up every mention of a sticker, so adding `1-20, 5x3` adds four copies of sticker 5. In a Recount, a count that's written for a sticker is its count, however often it's also named without one, so the same list leaves three. If several counts are written for it, the last wins. A sticker with no written count gets one copy for each mention, so `7 7 7` leaves three.
 
+## Names
+You can't join an album in which another collector has your name, or change yours to that of someone in any of your albums. People who share no album may share a name. Names are compared ignoring capitals, spaces at the ends and repeated spaces. Letters that only look alike count as different, such as a Latin and a Cyrillic o, so someone who sets out to imitate a name still can. So do a letter with an accent and one without, and a name with an invisible character added.
+
 ## What's proved
 The proofs take it that Stet's store works as it says, and that signing in finds the right user. They stop at what a query or a mutation returns, so they don't cover what the page draws, and they say nothing of a call that panics. Of the page, it's only proved that no index, sum or type's limit in its code can cause a panic.
 
@@ -24,9 +27,10 @@ The proofs take it that Stet's store works as it says, and that signing in finds
 **For every mutation,** including any that's added later (`State.rules`):
 - A new swap is the best one for its two collectors, going by the spares of everyone in that album.
 - A swap is only accepted while every listed sticker is still spare and needed, and the same change updates both albums by just those stickers. It accepts no other swap of theirs in that album, and no sticker is made or lost.
-- Nobody proposes from another's account, though two accounts can show the same name. Only the collector who was asked accepts or declines, and only the proposer withdraws. A swap only lapses if one of its two is no longer in the album, or if it's impossible and one of them ends it. Its stickers never change, and it ends only once.
+- Nobody proposes from another's account. Only the collector who was asked accepts or declines, and only the proposer withdraws. A swap only lapses if one of its two is no longer in the album, or if it's impossible and one of them ends it. Its stickers never change, and it ends only once.
 - Nobody else changes your stickers, except by accepting your swap, or as the organizer who removes you or deletes the album.
 - Only its organizer changes an album.
+- No two collectors in an album come to share a name, though two who did in older data still may. Which spellings count as the same name is only tested.
 - No account is put in an album, or given a proposal, that takes it over its quota (src/quotas.stet).
 
 **Of the saved rows,** from a server's start and after every change (src/valid_state.stet):
@@ -46,7 +50,7 @@ The proofs take it that Stet's store works as it says, and that signing in finds
 The rules for every mutation and for the saved rows are also checked on each change, and a change that breaks one saves nothing. Two parts of them are only proved: that a new swap is the largest and rarest, and that an acceptance keeps each sticker's total. A new release checks all the saved rows before it starts on them. That only staff set another person's name is checked, and not proved.
 
 ## What's only tested
-- That a valid proposal, list, tap, join or departure goes through, and that the lists of partners, offers and past swaps show the right ones. src/routes.tests compares those with a plain model, over generated steps. The organizer's other commands are tested by example.
+- That a valid proposal, list, tap, join, rename or departure goes through, and that the lists of partners, offers and past swaps show the right ones. src/routes.tests compares those with a plain model, over generated steps. The organizer's other commands are tested by example.
 - That no reply gives an outsider someone's stickers, message or email address, or tells them whether two others have a swap that's open, declined or withdrawn. An accepted swap can be guessed from the counts that it changes. How long a reply takes isn't tested.
 - That no other call lets someone into an album without its link, and that a link stops working when it's replaced or someone is removed.
 - How much of a quota each proposal takes, and that an account can use all of it. test/greedy_account.py sees that others can then still save.

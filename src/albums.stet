@@ -3,6 +3,7 @@ import server/backend { Tx, User }
 import ../share/stickers { Collection, Progress, Sticker }
 import ./access { Viewer }
 import ./account
+import ./names
 import ./quotas
 import ./state { Album, AlbumSize, Note, State, Title }
 
@@ -53,9 +54,14 @@ export mutation create(user: User, edit db: State, edit tx: Tx, details: Details
   (id, invite_code) = (tx.new_id(), tx.new_id())
   Details { title, size, note } = details
   db.albums.insert(id, Album { title, size, note, organizer_id: user.id, invite_code })
-  db.put_collection(id, user.id, Collection {})
-  quotas.check_albums(db, user.id)
+  add_collector(edit db, id, user.id)
   id
+}
+
+fn add_collector(edit db: State, album_id: Str, collector_id: Str) {
+  db.put_collection(album_id, collector_id, Collection {})
+  quotas.check_albums(db, collector_id)
+  names.check_not_taken(db, album_id, collector_id)
 }
 
 // What someone with an album's link is shown before they join.
@@ -92,10 +98,7 @@ export mutation join(user: User, edit db: State, code: Text) -> Text {
   }
 
   (id, _) = access.invited_to(db, code)
-  if not db.collections.has((id, user.id)) {
-    db.put_collection(id, user.id, Collection {})
-    quotas.check_albums(db, user.id)
-  }
+  if not db.collections.has((id, user.id)) { add_collector(edit db, id, user.id) }
 
   id
 }

@@ -1,11 +1,38 @@
 // Collectors only see each other's names, so no two in an album may share one.
+import calls
 import unicode
-import ./state { State }
+import ../share/joining { name_taken }
+import ./state { State, UserName }
 
 // Two names are the same if they have the same key.
 pub fn key_of(name: Str) -> Text { unicode.name_key(single_spaced(name)) }
 
 fn single_spaced(name: Str) -> Text { unicode.words(name).join(" ") }
+
+pub fn set_first(edit db: State, id: Str, name: UserName) {
+  db.names.insert(id, name)
+  if not album_ids_of(db, id).is_empty() { panic("a new account is in no album") }
+}
+
+// Someone who only changes their capitals or spaces is never refused, even if they already clash.
+pub fn set(edit db: State, id: Str, name: UserName) {
+  is_same = db.names.get(id) is some(earlier) and key_of(earlier) == key_of(name)
+  db.names.put(id, name)
+  if is_same { return }
+  for album_id in album_ids_of(db, id) { check_not_taken(db, album_id, id) }
+}
+
+// Call this after saving the collector's name or collection. A mutation that fails saves nothing.
+pub fn check_not_taken(db: State, album_id: Str, id: Str) {
+  claim succeeds == every other_id: Text { not clash(db, album_id, id, other_id) }
+
+  if namesakes_in(db, album_id, id).is_empty() { return }
+  name = db.names.get(id) else panic("a namesake has a name")
+  album = db.albums.get(album_id) else panic("a collection is in an album")
+  fail calls.invalid(
+    "The name “{single_spaced(name)}” is taken in {album.title}. Try adding an initial."
+  ).with_code(name_taken)
+}
 
 // Whether these are two collectors in the album who have the same name.
 fn clash(db: State, album_id: Str, id: Str, other_id: Str) -> Bool {

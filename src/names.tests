@@ -1,4 +1,10 @@
+import tasks
+import server/scenarios
 import ../share/stickers { holding }
+import ./account { joined, joined_as, renaming }
+import ./albums { Details, set_up_album }
+import ./main { play }
+import ./partners { Club, club }
 import ./roles { Role }
 import ./rules { sample_state, verdict, verdict_from }
 
@@ -30,4 +36,37 @@ test "a clash that's already saved may stay, but takes in nobody else" {
   expect verdict_from(before, "cy", db => db.put_collection("cup", "cy", holding([9]))) == "allowed"
   expect verdict_from(before, "cy", db => db.names.put("cy", "ann")) == new_clash
   expect verdict_from(before, "ed", db => db.names.put("ed", "bo")) == new_clash
+}
+
+test "someone who already clashes can still change their capitals" {
+  var db = sample_state()
+  db.names.put("cy", "bo")
+  set(edit db, "cy", "BO")
+  expect db.names.get("cy") == "BO"
+}
+
+test "a rename goes by every album that you're in, and says which is in the way" with scenarios {
+  play(() => {
+    Club { bo, .. } = club()
+    id = bo.send(Server.albums.create(Details { title: "Euros", size: 9 }))
+    code = bo.send(Server.albums.summary(id)).invite_code else never
+    _ = (joined("di").send(Server.albums.join(code)), set_up_album(bo))
+    for (name, title) in [("Cy", "World Cup"), ("Di", "Euros")] {
+      expect bo.send(renaming("bo", name)) fails e
+        and e.message == "The name “{name}” is taken in {title}. Try adding an initial."
+    }
+  })
+}
+
+test "of two who bring one name into an album at once, one gets it" with scenarios {
+  play(() => {
+    Club { album, bo, .. } = club()
+    joining = Server.albums.join(album.code)
+    both = [
+      joined("di").new_call(joining),
+      each(bo.new_call(renaming("bo", "Di")), joined_as("other", "DI").new_call(joining)),
+    ]
+    statuses = simulate(only: [], () => tasks.map_index(2, i => both[i].send().status()))
+    expect statuses.sorted() == [200, 400]
+  })
 }

@@ -5,6 +5,7 @@ import extra/data_table { Query }
 import server/scenarios { TestClient, kill, start }
 import ../share/sticker_list { Entry }
 import ../share/stickers { Copies, Sticker }
+import ./account { renaming }
 import ./collecting { Change }
 import ./main { play }
 import ./partners { Club, Sides, club, partner_id }
@@ -15,6 +16,7 @@ type Who = ann | bo | cy
 type Number = Int where 1 <= it <= 6
 type Few = Int where 0 <= it <= 3
 type Items = List<(Number, Few?)> where 1 <= it.size <= 3
+type Name = ann | bo | cy | di
 type Answer = accept | decline | withdraw
 
 type Step =
@@ -24,6 +26,7 @@ type Step =
   | answer(Who, Answer, swaps_ago: Few)
   | leave_or_join(Who)
   | remove(Who)
+  | rename(Who, Name, is_shouted: Bool)
   | restart
 
 type Steps = List<Step> where it.size <= 20
@@ -33,9 +36,17 @@ type Steps = List<Step> where it.size <= 20
 data ModelSwap { proposer: Who, partner: Who, terms: Terms, status: Status = :open }
 
 // Someone is in the album for as long as they have `counts`. Those are by sticker number.
-data Model { counts: Map<Who, List<Int>>, swaps: List<ModelSwap> = [] }
+data Model {
+  counts: Map<Who, List<Int>>,
+  swaps: List<ModelSwap> = [],
+  names: List<Name> = [:ann, :bo, :cy],
+}
 
 fn ModelSwap.has(self, who: Who) -> Bool { who == @proposer or who == @partner }
+
+fn Model.is_taken(self, name: Name, asker: Who) -> Bool {
+  @counts.keys().any(who => who != asker and @names[Int(who)] == name)
+}
 
 fn Model.spares(self, sticker: Int) -> Int {
   @counts.values().sum(counts => max(0, counts[sticker] - 1))
@@ -71,12 +82,19 @@ fn Model.take_step(edit self, step: Step) -> Bool {
     :propose(who, other) => return @propose(who, other)
     :answer(who, answer, swaps_ago) =>
       return @answer(who, answer, max(0, @swaps.size - 1 - swaps_ago))
-    :leave_or_join(who) if not @counts.has(who) => @counts[who] = List.filled(9, 0)
+    :leave_or_join(who) if not @counts.has(who) => {
+      if @is_taken(@names[Int(who)], who) { return false }
+      @counts[who] = List.filled(9, 0)
+    }
     :leave_or_join(who) | :remove(who) => {
       if who == :ann or @counts.swap_remove(who) is none { return false }
       for edit swap in @swaps {
         if swap.status == :open and swap.has(who) { swap.status = :lapsed }
       }
+    }
+    :rename(who, name, _) => {
+      if @counts.has(who) and @is_taken(name, who) { return false }
+      @names[Int(who)] = name
     }
     :restart => {}
   }
@@ -179,6 +197,11 @@ fn Scene.take_step(edit self, step: Step, model: Model) {
       _ = @clients[Int(who)].send(Server.albums.join(code))
     }
     :remove(who) => organizer.send(Server.organizing.remove_collector(@album_id, @ids[Int(who)]))
+    :rename(who, name, is_shouted) => {
+      was = @clients[Int(who)].send(Server.account.my_name())
+      typed = if is_shouted { " {name.name.upper_ascii()} " } else { "{name.name}" }
+      _ = @clients[Int(who)].send(renaming(was, typed))
+    }
     :restart => {
       kill()
       start([])
