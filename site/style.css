@@ -119,6 +119,7 @@ nav .count {
   align-items: center;
   text-align: center;
 }
+.invitation form { width: 100% }
 .invitation button { align-self: center }
 .invitation .cover { font-size: 1.6rem }
 

@@ -85,3 +85,23 @@ test "nobody joins an album in which their name is taken" with scenarios {
       and e.message == "The name “bo k” is taken in World Cup. Try adding an initial."
   })
 }
+
+test "a newcomer whose name is taken changes it on the invitation, and joins"
+    with scenarios, test_tabs {
+  play(() => {
+    album = set_up_album(joined("Ann"))
+    _ = joined("Bo").send(Server.albums.join(album.code))
+    tab = joined_as("third", " BO ").open_tab("/join/{album.code}")
+    for (taken, next) in [("BO", "ann"), ("ann", "Bo K")] {
+      tab.click("Join this album")
+      expect tab.texts(css(".alert"))
+        == ["The name “{taken}” is taken in World Cup. Try adding an initial."]
+      tab.type("The name that other collectors see", next)
+      tab.click("Change name")
+      expect tab.count(css(".alert")) == 0
+    }
+
+    tab.click("Join this album")
+    expect tab.is_visible("3 collectors · organized by Ann")
+  })
+}

@@ -46,7 +46,7 @@ view AccountScreen() at "/account" in MemberLayout {
   </form>
 }
 
-view NameForm(name: UserName) {
+pub view NameForm(name: UserName, on.rename) {
   var draft = Draft.of(name)
 
   <form
@@ -56,6 +56,7 @@ view NameForm(name: UserName) {
     on.submit={
       await Server.account.rename(form)
       toasts.show("Your name has been changed.", kind: :success)
+      await on.rename()
     }
   >
     <Field
