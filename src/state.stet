@@ -5,6 +5,7 @@ import server/private_rows { Private }
 import server/saved_state
 import server/store
 import ../share/stickers { Collection, Sticker, max_sticker }
+import ./disabled
 import ./invariants
 import ./names { adds_no_clash }
 import ./quotas
@@ -267,6 +268,18 @@ pub State is saved_state.Stored {
       adds_no_clash(before, after),
     )
     proved require kept_names
+
+    kept_partners = tx.keeps_rule(
+      "no swap is proposed or accepted while a collector is disabled",
+      disabled.swaps_with_nobody(before, after, tx.members),
+    )
+    proved require kept_partners
+
+    kept_links = tx.keeps_rule(
+      "nobody joins an album while its organizer is disabled",
+      disabled.lets_nobody_in(before, after, tx.members),
+    )
+    proved require kept_links
 
     // These are only proved, since checking them would read far more than the changed rows.
     if not tx.skips_proof {
