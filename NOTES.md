@@ -1,8 +1,7 @@
 # Notes
 
 ## Open questions about the spec
-- **Who runs an album whose organizer is disabled?** Nobody does. Its link still lets people in, and nobody can replace it or remove them until staff enable that account. The alternative is to let staff hand the album over, or to stop its link meanwhile.
-- **Is a disabled collector still in the group?** Yes, until the organizer removes them. They're offered as a partner though they can't answer, their spares count toward what's rare, and their open offers can be accepted. The alternative is to leave them out while they're disabled.
+There are none.
 
 ## Rules that must always hold
 ### Swaps
@@ -26,12 +25,13 @@
 ### Accounts
 15. Nobody can set up or join more than 100 albums at a time, or propose a swap that takes their proposals past 200,000 stickers. Each counts as its size or 20, whichever is more, until its album is deleted. Someone who is at or over a limit keeps what they have, and can still answer swaps.
 16. Nothing makes two collectors in an album share a name, if they didn't already.
+17. No swap is proposed or moves stickers while either collector is disabled, and nobody joins an album while its organizer is.
 
 ### Who sees what
 | Who | May see | May do |
 |-|-|-|
 | A visitor | The sign-in page | Create an account |
-| Anyone signed in | The title, size and organizer of an album whose invitation link they have, how many have joined, and whether their name is taken in it | Set up an album, or join one by its link |
+| Anyone signed in | The title, size and organizer of an album whose invitation link they have, how many have joined, whether their name is taken in it, and whether its organizer is disabled | Set up an album, or join one by its link |
 | A collector | The names and stickers of everyone in their album, and their own swaps. Never other people's swaps, messages or email addresses | Enter their own stickers, propose and answer swaps, and leave |
 | The organizer | The same, and the invitation link | The same, except leave. They also edit the album, replace its link, remove a collector, hand the album over and delete it |
 | Site staff and admins | Every account's name and email address, but no album that they haven't joined | Invite and disable accounts. Admins give out those two roles |
@@ -51,4 +51,7 @@
 - Leaving an album, or being removed, erases your stickers from it and has your open swaps lapse. Past swaps stay in your partners' lists. A removal also replaces the invitation link.
 - Two collectors who already share a name in an album can carry on, and change its capitals or spaces. They can't join another album together under it, and one who leaves or takes another name can't come back to it.
 - An organizer has to hand the album over before leaving it, to a collector whose account isn't disabled.
+- A disabled collector stays in the group until they're removed: they're listed as a partner, their spares count toward rarity, and their name stays taken. Their open swaps stay open, and the other collector can decline or withdraw them.
+- A disabled organizer's link still shows the invitation, and opens the album for those who are in it. Only joining is refused.
+- A refusal over a disabled account says so, and changes nothing. Once it's enabled, the same link and the same offers work again.
 - The quota is for each account. Many accounts together can still fill the server, and staff can't delete their albums.

@@ -31,6 +31,7 @@ The proofs take it that Stet's store works as it says, and that signing in finds
 - Nobody else changes your stickers, except by accepting your swap, or as the organizer who removes you or deletes the album.
 - Only its organizer changes an album.
 - No two collectors in an album come to share a name, though two who did in older data still may. Which spellings count as the same name is only tested.
+- No swap is proposed or accepted while either of its collectors is disabled, and nobody is put in an album while its organizer is.
 - No account is put in an album, or given a proposal, that takes it over its quota (src/quotas.stet).
 
 **Of the saved rows,** from a server's start and after every change (src/valid_state.stet):
@@ -39,7 +40,7 @@ The proofs take it that Stet's store works as it says, and that signing in finds
 - No collection or swap outlives its album.
 
 **Of single calls:**
-- Accepting goes through exactly when the swap is open, you were the one asked, and every listed sticker is still spare and needed. A refusal changes nothing. Declining and withdrawing go through exactly when the swap is open and you're the right person, and move no sticker.
+- Accepting goes through exactly when the swap is open, you were the one asked, neither of you is disabled, and every listed sticker is still spare and needed. A refusal changes nothing. Declining and withdrawing go through exactly when the swap is open and you're the right person, and move no sticker.
 - The stickers that `best_swap` sends to be shown, and the terms that it sends to be proposed, are both the best swap. Proposing saves the terms that were seen, for that partner, and moves no sticker. The function that describes an open offer lists just its stickers, on the right sides.
 - A typed list or a tap that's saved changes just your own counts of the stickers named, by the amounts named. A tap never overwrites a count other than the one that it started from. A recount saves the last count that's written for a sticker, or else one copy for each mention, and Add and Remove go by the sum. Reading the text into runs and counts is only tested. Working out a list looks up at most 202,000 counts, however many runs it has.
 - `join` only lets you into the album whose link you give, and keeps any stickers that you have in it. An album's summary has its link only for the organizer.

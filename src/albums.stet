@@ -3,6 +3,7 @@ import server/backend { Tx, User }
 import ../share/stickers { Collection, Progress, Sticker }
 import ./access { Viewer }
 import ./account
+import ./disabled
 import ./names
 import ./quotas
 import ./state { Album, AlbumSize, Note, State, Title }
@@ -85,7 +86,7 @@ export query invitation(user: User, db: State, code: Text) -> Invitation {
 }
 
 // Returns the album's id. Someone who has already joined keeps their stickers.
-export mutation join(user: User, edit db: State, code: Text) -> Text {
+export mutation join(user: User, edit db: State, edit tx: Tx, code: Text) -> Text {
   claim if succeeds { (old db).albums.row(result)?.invite_code == code }
   claim if succeeds {
     db.collections.differs_only_at((old db).collections, (result, user.id))
@@ -97,8 +98,11 @@ export mutation join(user: User, edit db: State, code: Text) -> Text {
     }
   }
 
-  (id, _) = access.invited_to(db, code)
-  if not db.collections.has((id, user.id)) { add_collector(edit db, id, user.id) }
+  (id, album) = access.invited_to(db, code)
+  if not db.collections.has((id, user.id)) {
+    disabled.check_enabled(db, tx.members, album.organizer_id, "nobody can join their album")
+    add_collector(edit db, id, user.id)
+  }
 
   id
 }

@@ -1,9 +1,17 @@
 // A disabled account can't sign in, but its offers and links are still in other people's hands.
+import calls
 import server/members { Members }
+import ./account
 import ./rules { inside }
 import ./state { State }
 
 pub fn is_disabled(accounts: Members, id: Str) -> Bool { accounts.get(id)?.disabled == true }
+
+pub fn check_enabled(db: State, accounts: Members, id: Str, consequence: Str) {
+  if is_disabled(accounts, id) {
+    fail calls.invalid("{account.name_of(db, id)}'s account is disabled, so {consequence}.")
+  }
+}
 
 // `State.rules` applies this and the next to every change. A swap may still end in any other way.
 pub fn swaps_with_nobody(before: State, after: State, accounts: Members) -> Bool {

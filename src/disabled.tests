@@ -1,7 +1,16 @@
+import calls { Seen }
+import tasks
 import server/saved_state
+import server/scenarios
 import ../share/stickers { holding }
+import ./account { joined, signed_in }
+import ./collecting { stickers_of }
+import ./main { play }
+import ./partners { Club, club, partner_id }
+import ./people { disable, invited }
 import ./rules { album_of, bos_offer, set_status }
 import ./state { Swap, database }
+import ./swaps { Terms, offer }
 import ./trade { trade_of }
 
 // Gus organizes the album "cup", which Cy and Flo have joined, and he has made Cy an offer. This
@@ -48,4 +57,33 @@ test "no change puts someone in a disabled organizer's album, though those in it
     each((false, "allowed"), (true, "nobody joins an album while its organizer is disabled"))
   expect verdict("di", is_off, (db, _) => db.put_collection("cup", "di", holding([]))) == expected
   expect verdict("cy", is_off, (db, _) => db.put_collection("cup", "cy", holding([]))) == "allowed"
+}
+
+test "proposing to an outsider doesn't tell whether they're disabled" with scenarios {
+  play(() => {
+    Club { album, ann, .. } = club()
+    (_, outsider_id) = invited("di")
+    disable("di")
+    terms = Seen.of(Terms { gives: [3], gets: [5] })
+    expect ann.send(Server.swaps.propose(album.id, outsider_id, terms, "")) fails e
+      and e.message == "That collector is no longer in this album."
+  })
+}
+
+test "a swap that's accepted just as either collector is disabled is made whole, or refused"
+    with scenarios {
+  play(() => {
+    Club { album, ann, bo, cy } = club()
+    (name, other, refused, swapped) = each(
+      ("ann", bo, "4x3, 5x2, 6", "2, 3, 4x2, 5, 6"),
+      ("bo", ann, "1x2, 2x3, 3x2", "1x2, 2x2, 3-5"),
+    )
+    both = [
+      bo.new_call(Server.swaps.accept(album.id, offer(ann, album, "bo"))),
+      signed_in("admin").new_call(Server.people.set_disabled(partner_id(cy, album, name), true)),
+    ]
+    statuses = simulate(only: [], () => tasks.map_index(2, i => both[i].send().status()))
+    expect statuses[0] < 500 and statuses[1] == 200
+    expect stickers_of(other, album) == if statuses[0] == 200 { swapped } else { refused }
+  })
 }

@@ -5,10 +5,11 @@ import extra/data_table { Query }
 import server/scenarios { TestClient, kill, start }
 import ../share/sticker_list { Entry }
 import ../share/stickers { Copies, Sticker }
-import ./account { renaming }
+import ./account { renaming, signed_in }
 import ./collecting { Change }
 import ./main { play }
 import ./partners { Club, Sides, club, partner_id }
+import ./people { disable, enable }
 import ./state { Status }
 import ./swaps { Terms }
 
@@ -27,9 +28,20 @@ type Step =
   | leave_or_join(Who)
   | remove(Who)
   | rename(Who, Name, is_shouted: Bool)
+  | disable_or_enable(Who)
   | restart
 
 type Steps = List<Step> where it.size <= 20
+
+// This is none if the step isn't a collector's.
+fn Step.caller(self) -> Who? {
+  match self {
+    :enter(who, _, _) | :tap(who, _, _, _) | :propose(who, _) | :answer(who, _, _) => who
+    :leave_or_join(who) | :rename(who, _, _) => who
+    :remove(_) => :ann
+    :disable_or_enable(_) | :restart => none
+  }
+}
 
 // ## The model
 
@@ -40,6 +52,7 @@ data Model {
   counts: Map<Who, List<Int>>,
   swaps: List<ModelSwap> = [],
   names: List<Name> = [:ann, :bo, :cy],
+  disabled: Set<Who> = Set(),
 }
 
 fn ModelSwap.has(self, who: Who) -> Bool { who == @proposer or who == @partner }
@@ -73,6 +86,7 @@ fn Model.still_works(self, swap: ModelSwap) -> Bool {
 
 // This and those below return false if the step is refused.
 fn Model.take_step(edit self, step: Step) -> Bool {
+  if step.caller() is some(caller) and @disabled.has(caller) { return false }
   match step {
     :enter(who, entry, items) => return @enter(who, entry, items)
     :tap(who, sticker, was, now) => {
@@ -83,7 +97,7 @@ fn Model.take_step(edit self, step: Step) -> Bool {
     :answer(who, answer, swaps_ago) =>
       return @answer(who, answer, max(0, @swaps.size - 1 - swaps_ago))
     :leave_or_join(who) if not @counts.has(who) => {
-      if @is_taken(@names[Int(who)], who) { return false }
+      if @disabled.has(:ann) or @is_taken(@names[Int(who)], who) { return false }
       @counts[who] = List.filled(9, 0)
     }
     :leave_or_join(who) | :remove(who) => {
@@ -96,6 +110,8 @@ fn Model.take_step(edit self, step: Step) -> Bool {
       if @counts.has(who) and @is_taken(name, who) { return false }
       @names[Int(who)] = name
     }
+    :disable_or_enable(who) if @disabled.has(who) => _ = @disabled.swap_remove(who)
+    :disable_or_enable(who) => _ = @disabled.add(who)
     :restart => {}
   }
 
@@ -124,7 +140,7 @@ fn Model.enter(edit self, who: Who, entry: Entry, items: Items) -> Bool {
 
 fn Model.propose(edit self, proposer: Who, partner: Who) -> Bool {
   terms = @best(proposer, partner)
-  if terms.gives.is_empty() { return false }
+  if terms.gives.is_empty() or @disabled.has(partner) { return false }
   if @swaps.find_where(it => it.status == :open and it.has(proposer) and it.has(partner))
       is some(at) {
     if @still_works(@swaps[at]) { return false }
@@ -140,7 +156,7 @@ fn Model.answer(edit self, who: Who, answer: Answer, at: Int) -> Bool {
   rightful = if answer == :withdraw { swap.proposer } else { swap.partner }
   if swap.status != :open or who != rightful { return false }
   if answer == :accept {
-    if not @still_works(swap) { return false }
+    if not @still_works(swap) or @disabled.has(swap.proposer) { return false }
     @pass(swap.terms.gives, swap.proposer, swap.partner)
     @pass(swap.terms.gets, swap.partner, swap.proposer)
   }
@@ -164,7 +180,13 @@ fn Model.pass(edit self, numbers: [Sticker], giver: Who, taker: Who) {
 // ## The server
 
 // `clients` and `ids` are in the order of Who, and `swap_ids` in that of the model's swaps.
-data Scene { album_id: Text, clients: List<TestClient>, ids: List<Text>, swap_ids: List<Text> = [] }
+data Scene {
+  album_id: Text,
+  code: Text,
+  clients: List<TestClient>,
+  ids: List<Text>,
+  swap_ids: List<Text> = [],
+}
 
 // Fails if the step is refused. A proposal is of the terms that the model has worked out.
 fn Scene.take_step(edit self, step: Step, model: Model) {
@@ -192,16 +214,21 @@ fn Scene.take_step(edit self, step: Step, model: Model) {
     }
     :leave_or_join(who) if model.counts.has(who) =>
       @clients[Int(who)].send(Server.albums.leave(@album_id))
-    :leave_or_join(who) => {
-      code = organizer.send(Server.albums.summary(@album_id)).invite_code else never
-      _ = @clients[Int(who)].send(Server.albums.join(code))
+    :leave_or_join(who) => _ = @clients[Int(who)].send(Server.albums.join(@code))
+    :remove(who) => {
+      organizer.send(Server.organizing.remove_collector(@album_id, @ids[Int(who)]))
+      @code = organizer.send(Server.albums.summary(@album_id)).invite_code else never
     }
-    :remove(who) => organizer.send(Server.organizing.remove_collector(@album_id, @ids[Int(who)]))
     :rename(who, name, is_shouted) => {
       was = @clients[Int(who)].send(Server.account.my_name())
       typed = if is_shouted { " {name.name.upper_ascii()} " } else { "{name.name}" }
       _ = @clients[Int(who)].send(renaming(was, typed))
     }
+    :disable_or_enable(who) if model.disabled.has(who) => {
+      enable(who.name)
+      @clients[Int(who)] = signed_in(who.name)
+    }
+    :disable_or_enable(who) => disable(who.name)
     :restart => {
       kill()
       start([])
@@ -211,7 +238,12 @@ fn Scene.take_step(edit self, step: Step, model: Model) {
 
 fn Scene.allows(edit self, step: Step, model: Model) -> Bool {
   @take_step(step, model) catch refusal {
-    expect refusal.kind is :invalid | :forbidden | :not_found
+    if step.caller() is some(caller) and model.disabled.has(caller) {
+      expect refusal.kind is :signed_out
+    } else {
+      expect refusal.kind is :invalid | :forbidden | :not_found
+    }
+
     return false
   }
 
@@ -261,7 +293,7 @@ test "the server allows and shows just what a plain model does" (steps: Steps) w
   play(() => {
     Club { album, ann, bo, cy } = club()
     ids = [partner_id(bo, album, "ann"), partner_id(ann, album, "bo"), partner_id(ann, album, "cy")]
-    var scene = Scene { album_id: album.id, clients: [ann, bo, cy], ids }
+    var scene = Scene { album_id: album.id, code: album.code, clients: [ann, bo, cy], ids }
     var model = Model { counts: Map() }
     model.counts[:ann] = [0, 2, 3, 2, 0, 0, 0, 0, 0]
     model.counts[:bo] = [0, 0, 0, 0, 3, 2, 1, 0, 0]
@@ -272,7 +304,9 @@ test "the server allows and shows just what a plain model does" (steps: Steps) w
     for step in opening + steps {
       is_allowed = scene.allows(step, model)
       expect is_allowed == model.take_step(step)
-      for who, _ in model.counts { scene.compare(who, model) }
+      for who, _ in model.counts {
+        if not model.disabled.has(who) { scene.compare(who, model) }
+      }
     }
   })
 }

@@ -4,6 +4,7 @@ import server/backend { Tx, User }
 import ../share/stickers { Sticker }
 import ./access { Viewer }
 import ./account
+import ./disabled { is_disabled }
 import ./matching { best_trade }
 import ./obstacles
 import ./quotas
@@ -51,6 +52,7 @@ export mutation propose(
   claim identical(db.collections, (old db).collections)
 
   viewer = access.viewer(db, user, album_id)
+  check_both_enabled(db, tx, viewer, partner_id, "this swap can't be proposed")
   trade = trade_as_seen(db, viewer, partner_id, seen)
   if viewer.open_swap_id_with(db, partner_id) is some(earlier_id) {
     make_way(edit db, viewer, earlier_id, tx.now)
@@ -68,6 +70,14 @@ export mutation propose(
 
   quotas.check_proposals(db, user.id)
   id
+}
+
+fn check_both_enabled(db: State, tx: Tx, viewer: Viewer, other_id: Str, consequence: Str) {
+  viewer.check_in_album(db, other_id)  // A refusal mustn't tell anything about an outsider.
+  disabled.check_enabled(db, tx.members, other_id, consequence)
+
+  // Staff may have disabled the caller while this call was waiting its turn.
+  disabled.check_enabled(db, tx.members, viewer.id, consequence)
 }
 
 fn trade_as_seen(db: State, viewer: Viewer, partner_id: Str, seen: Seen<Terms>) -> Trade {
@@ -107,6 +117,8 @@ export mutation accept(user: User, edit db: State, edit tx: Tx, album_id: Text, 
     succeeds
       == ((old db).open_swap_at((album_id, id)) is some(swap)
         and swap.partner_id == user.id
+        and not is_disabled((old tx).members, swap.proposer_id)
+        and not is_disabled((old tx).members, swap.partner_id)
         and can_be_made(old db, album_id, swap))
   }
 
@@ -114,6 +126,7 @@ export mutation accept(user: User, edit db: State, edit tx: Tx, album_id: Text, 
 
   viewer = access.viewer(db, user, album_id)
   swap = viewer.swap_to_answer(db, id)
+  check_both_enabled(db, tx, viewer, swap.proposer_id, "nothing was swapped")
   (mine, theirs) = (viewer.own_collection(db), viewer.collection_of(db, swap.proposer_id))
   my_side = swap.trade.reversed()
   if not my_side.is_possible(mine, theirs) {
