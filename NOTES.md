@@ -44,6 +44,7 @@ There are none.
 - Partners are listed by the size of their swap, and then by how many rare stickers it brings you. A sticker is called rare when the group has exactly one spare of it.
 - A collector can't edit the swap that's built. Proposing is refused if the best swap has changed since they saw it.
 - Proposing reserves nothing. One spare can be offered to several people, and the first to accept gets it.
+- A swap's stickers are shown rarest first until it's proposed, and then in order of number.
 - Offers show up in the app, and aren't mailed.
 - While two collectors have an open swap that's possible, neither can propose another. Once it isn't, a new proposal replaces it, and it's shown as lapsed.
 - An open swap never expires. One that has become impossible can be accepted after all if the albums change back.

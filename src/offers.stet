@@ -51,7 +51,7 @@ pub fn describe(
     partner_id,
     partner,
     is_incoming: swap.partner_id == viewer.id,
-    sides: sides_of(my_side, supply),
+    sides: sides_of(my_side, supply).by_number(),  // as people pull them from a pile
     message: swap.message,
     proposed_at: swap.changed_at,
     obstacles: obstacles.explain(my_side, mine, theirs, partner),

@@ -1,6 +1,8 @@
 import test_tabs { css }
 import server/scenarios { becomes_true, wait }
-import ./collecting { stickers_of, type_in }
+import ./account { joined }
+import ./albums { set_up_album }
+import ./collecting { collector, stickers_of, type_in }
 import ./main { play }
 import ./partners { Club, club }
 import ./swaps { offer }
@@ -22,12 +24,33 @@ test "Ann proposes, Bo is told and accepts, and both screens follow" with scenar
     bos.visit("/albums/{album.id}/partners")
     expect bos.texts(css("nav .count")) == ["1"] and bos.is_visible("Waiting for you")
     bos.click("See swap with ann")
-    expect bos.texts(css(".gives b")) == ["5", "4"] and bos.texts(css(".gets b")) == ["3", "2"]
+    expect bos.texts(css(".gives b")) == ["4", "5"] and bos.texts(css(".gets b")) == ["2", "3"]
     expect bos.is_visible("Friday?")
     bos.click("Accept ann's swap")
     bos.click("Swap")
     expect bos.is_visible("Swapped! You have 2 new stickers.") and bos.count(css("nav .count")) == 0
     expect becomes_true(2s, () => anns.texts(css(".scoreboard dd")) == ["5", "3", "2"])
+  })
+}
+
+test "a proposed swap is in order of number, and keeps its marks of rarity"
+    with scenarios, test_tabs {
+  play(() => {
+    ann = joined("ann")
+    album = set_up_album(ann, size: 30)
+    type_in(ann, album, :add, "1x4, 2x2, 3x3")
+    bo = collector("bo", album, "4-6x2")
+    _ = offer(ann, album, "bo")
+
+    anns = ann.open_tab("/albums/{album.id}/swaps")
+    expect anns.texts(css(".gives b")) == ["1", "2", "3"]
+    expect anns.texts(css(".gives small")) == ["3 spares", "1 spare", "2 spares"]
+    expect anns.texts(css(".gives .rare")) == ["2"]
+
+    bos = bo.open_tab("/albums/{album.id}/swaps")
+    expect bos.texts(css(".gets b")) == ["1", "2", "3"]
+    expect bos.texts(css(".gets small")) == ["3 spares", "1 spare", "2 spares"]
+    expect bos.texts(css(".gets .rare")) == ["2"]
   })
 }
 
@@ -63,7 +86,7 @@ test "a spare that's offered twice gets a warning, and the loser is told why"
     expect not bos.is_visible("Accept ann's swap")
     bos.click("Look for a new swap")
     bos.click("Propose this swap")
-    expect bos.is_visible("Waiting for ann") and bos.texts(css(".offer .gets b")) == ["2", "1"]
+    expect bos.is_visible("Waiting for ann") and bos.texts(css(".offer .gets b")) == ["1", "2"]
   })
 }
 

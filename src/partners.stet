@@ -12,7 +12,7 @@ import ./trade { Trade }
 
 pub data RatedSticker { key number: Sticker, group_spares: Int }
 
-// A trade as it's shown, with the hardest stickers to find first.
+// A trade as it's shown.
 pub data Sides { gives: List<RatedSticker>, gets: List<RatedSticker> }
 
 pub spec fn Sides.shows(self, trade: Trade) -> Bool {
@@ -22,10 +22,15 @@ pub spec fn Sides.shows(self, trade: Trade) -> Bool {
   }
 }
 
+// The hardest stickers to find come first.
 pub fn sides_of(trade: Trade, supply: Supply) -> Sides {
   claim result.shows(trade)
 
   Sides { gives: rate(trade.gives.keys(), supply), gets: rate(trade.gets.keys(), supply) }
+}
+
+pub fn Sides.by_number(self) -> Sides {
+  Sides { gives: @gives.sorted_by(it => it.number), gets: @gets.sorted_by(it => it.number) }
 }
 
 fn rate(numbers: [Sticker], supply: Supply) -> List<RatedSticker> {
