@@ -30,3 +30,12 @@ test "only the first three who have a spare are named" with scenarios {
     expect first?.holders == "ann, cy, di and 1 more"
   })
 }
+
+test "a keyboard reaches the stickers that nobody has a spare of" with scenarios, test_tabs {
+  play(() => {
+    Club { album, ann, .. } = club()
+    (tab, box) = (ann.open_tab("/albums/{album.id}/group"), css(".unobtainable"))
+    tab.press_in(css(".wanted input"), "shift+tab")
+    expect tab.is_focused(box) and tab.name_of(box) == "Nobody has a spare"
+  })
+}

@@ -24,7 +24,7 @@ view BoardScreen(album_id: Text) at "/albums/{album_id}/group" in AlbumLayout {
       </p>
     </hgroup>
     if not @unobtainable.is_empty() {
-      <p class="unobtainable">
+      <p class="unobtainable" tabindex="0" role="region" aria-label="Nobody has a spare">
         <strong>"Nobody has a spare of these: "</strong> {write_numbers(@unobtainable)}
       </p>
     }
