@@ -3,7 +3,7 @@
 A sticker swapping board. An organizer sets up an album and sends its link to the group. Collectors type in what they have, as in `7, 12-15, 20x3`, or tap it into a grid. For each possible partner the app builds the largest one-for-one swap, with the stickers that are hardest to find going in first. One proposes it, the other accepts, and both albums change together.
 
     stet run --watch    # serves it at http://127.0.0.1:8081, and needs Node 22.15 or later
-    stet test           # add --scripts to try the built server too, which needs Python 3
+    stet test           # needs Chromium. Add --scripts to try the built server too, which needs Python 3
     stet prove
 
 Create an account, with the code that `stet run` prints in place of mailing it, and press "New album". To try a swap, open the invitation link in a private window, as a second person.

@@ -51,6 +51,11 @@ nav .count {
 @media (width <= 48rem) {
   nav a:has(.count) { position: relative }
   nav .count { position: absolute; top: -0.2rem; inset-inline-start: 58% }
+
+  /* An album's navigation is now along the bottom, where the toasts would cover it. */
+  :root:has(.shell > header nav) .toasts {
+    --toasts-inset: auto 1rem calc(5rem + env(safe-area-inset-bottom)) auto;
+  }
 }
 .account-buttons { margin-inline-start: auto; flex-wrap: nowrap }
 .account-buttons a {

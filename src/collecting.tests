@@ -89,6 +89,19 @@ test "a list is added once, whatever the network does" with scenarios, test_tabs
   })
 }
 
+test "on a phone, a toast is above the navigation" with scenarios, test_tabs {
+  set_time_limit(120s)
+  play(() => {
+    ann = joined("ann")
+    tab = ann.open_tab("/albums/{set_up_album(ann).id}")
+    tab.resize(each(320, 390, 768), 800)
+    tab.type("Sticker numbers", "1")
+    tab.click("Add 1 sticker")
+    toast = tab.bounding_box(css(".toast"))
+    expect 0.0 < toast.y and toast.y + toast.height < tab.bounding_box(css("nav")).y
+  })
+}
+
 test "opening the invitation again keeps a collector's stickers" with scenarios, test_tabs {
   play(() => {
     album = set_up_album(joined("ann"))
