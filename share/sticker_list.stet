@@ -116,6 +116,8 @@ fn recount(runs: [Run]) -> Collection fails ListError {
 data Tally { mentions: Int = 0, last_count: Copies? = none }
 
 fn Tally.after(self, run: Run) -> Tally {
+  proved require @mentions < Int.max_value()
+
   Tally { mentions: @mentions + 1, last_count: run.count else @last_count }
 }
 
