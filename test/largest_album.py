@@ -61,8 +61,16 @@ def read_back(album_id, group):
     assert wanted == {n for n in STICKERS if any(someone.copies[n] == 0 for someone in group)}
 
 
+def longest_recounts(album_id, collector):
+    each_with_its_count = ", ".join(f"{n} (x99)" for n in STICKERS).ljust(30_000)
+    for typed, copies in [(each_with_its_count, 99), ("1-2000x7 1-2000 " * 50, 7), ("1-2000 " * 99, 99)]:
+        collector.call("collecting/enter", album_id=album_id, entry="set", list=typed)
+        assert {slot["copies"] for slot in collector.call("collecting/slots", album_id=album_id)} == {copies}
+
+
 random.seed(1)
 album_id, group = with_server(collect_and_swap)
 with_server(lambda: read_back(album_id, group))
+with_server(lambda: longest_recounts(album_id, group[0]))
 for export, seconds in slowest.items():
     print(f"{export}: at most {seconds * 1000:.0f} ms")
