@@ -52,10 +52,8 @@ nav .count {
   nav a:has(.count) { position: relative }
   nav .count { position: absolute; top: -0.2rem; inset-inline-start: 58% }
 
-  /* An album's navigation is now along the bottom, where the toasts would cover it. */
-  :root:has(.shell > header nav) .toasts {
-    --toasts-inset: auto 1rem calc(5rem + env(safe-area-inset-bottom)) auto;
-  }
+  /* At this width an album's navigation is along the bottom, where the toasts would cover it. */
+  .toasts.in-album { --toasts-inset: auto 1rem calc(5rem + env(safe-area-inset-bottom)) auto }
 }
 .account-buttons { margin-inline-start: auto; flex-wrap: nowrap }
 .account-buttons a {

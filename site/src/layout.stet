@@ -1,6 +1,7 @@
 // What the screens share.
 import avatar { Avatar }
 import icons { Icon }
+import router
 import widgets/dialog
 import widgets/toasts
 import widgets/tooltips
@@ -15,7 +16,7 @@ pub view Layout(children: view()) {
   // An invisible screen keeps its typing and its scroll position.
   <div class.signed-out={Server.session_ended}>children()</div>
   <dialog.ConfirmDialog/>
-  <toasts.ToastList/>
+  <toasts.ToastList class.in-album={router.segments().first() == "albums"}/>
   <tooltips.Tooltips/>
 
   // The last title wins, and the screen's may be private.
