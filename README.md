@@ -48,12 +48,13 @@ The proofs take it that Stet's store works as it says, and that signing in finds
 - Only an album's collectors can get the right to read its stickers and swaps, and the function that hands a swap to a query only does so for its two collectors.
 
 ## What's checked at run time
-The rules for every mutation and for the saved rows are also checked on each change, and a change that breaks one saves nothing. Two parts of them are only proved: that a new swap is the largest and rarest, and that an acceptance keeps each sticker's total. A new release checks all the saved rows before it starts on them. That only staff set another person's name is checked, and not proved.
+The rules for every mutation and for the saved rows are also checked on each change, and a change that breaks one saves nothing. Two parts of them are only proved: that a new swap is the largest and rarest, and that an acceptance keeps each sticker's total. A new release checks all the saved rows before it starts on them. That only staff set another person's name, and that a new account is in no album yet, are checked and not proved.
 
 ## What's only tested
 - That a valid proposal, list, tap, join, rename or departure goes through, and that the lists of partners, offers and past swaps show the right ones. src/routes.tests compares those with a plain model, over generated steps. The organizer's other commands are tested by example.
 - That no reply gives an outsider someone's stickers, message or email address, or tells them whether two others have a swap that's open, declined or withdrawn. An accepted swap can be guessed from the counts that it changes. How long a reply takes isn't tested.
 - That no other call lets someone into an album without its link, and that a link stops working when it's replaced or someone is removed.
+- That a link works again once its organizer is enabled, and that two collectors who already share a name can carry on.
 - How much of a quota each proposal takes, and that an account can use all of it. test/greedy_account.py sees that others can then still save.
 - That past swaps slow no query about an album, and that none slows much faster than its group grows, up to 200 collectors (test/heavy_use.py).
 - Reading typed lists, the wording of refusals, and everything that the page shows.

@@ -16,7 +16,7 @@ test "capitals and extra spaces don't tell two names apart" {
 }
 
 test "a missing space, an accent or a letter that only looks alike does" {
-  expect key_of(each("ZoëK", "Zoe K", "Z\u{43e}ë K", "Z0ë K")) != key_of("Zoë K")
+  expect key_of(each("ZoëK", "Zoe K", "Z\u{43e}ë K", "Z0ë K", "Zo\u{200b}ë K")) != key_of("Zoë K")
 }
 
 test "no change gives two collectors in an album one name, not even one by staff" {
