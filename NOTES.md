@@ -7,8 +7,8 @@ There are none.
 ### Swaps
 1. A swap has the same number of stickers on each side, and at least one.
 2. A swap never takes anyone's last copy, and never brings them a sticker that they already have.
-3. The swap that's built for two collectors is the largest that they could make.
-4. No sticker is left out of it while one with more spares in the group goes in on the same side, whether that's what you give or what you get. The group is everyone in that album, including the two who are swapping. Of equally rare ones the lowest number goes in, so both collectors are shown the same swap.
+3. The swap that's built for two collectors is the largest that their free spares and free gaps allow.
+4. No free sticker is left out of it while one with more spares in the group goes in on the same side, whether that's what you give or what you get. The group is everyone in that album, including the two who are swapping, and held spares count too. Of equally rare ones the lowest number goes in, so both collectors are shown the same swap.
 5. Only the collector who was asked can accept or decline a swap, and only the one who asked can withdraw it. Nobody proposes from someone else's account.
 6. What a swap lists never changes once it's proposed, and a swap that has ended stays ended. So none is carried out twice.
 7. Accepting updates both albums together, by exactly the stickers that are listed. No sticker is made or lost.
@@ -27,12 +27,17 @@ There are none.
 16. Nothing makes two collectors in an album share a name, if they didn't already.
 17. No swap is proposed or moves stickers while either collector is disabled, and nobody joins an album while its organizer is.
 
+### Holds and expiry
+18. For each sticker that it lists, an open swap holds one of the giver's spares and the taker's gap until it ends, even while it no longer works or a collector is disabled. Holding changes no count, and never stops anyone changing their own.
+19. No proposal takes a spare or a gap that another open swap holds. A spare is free if its owner has more spares of it than are held, and a gap is free if no open swap holds it. Two collectors' own open swap isn't counted against them. So a new swap spoils no other, unless someone changes their own counts.
+20. A swap expires 168 hours after it was proposed. None is accepted from that moment, and none expires sooner.
+
 ### Who sees what
 | Who | May see | May do |
 |-|-|-|
 | A visitor | The sign-in page | Create an account |
 | Anyone signed in | The title, size and organizer of an album whose invitation link they have, how many have joined, whether their name is taken in it, and whether its organizer is disabled | Set up an album, or join one by its link |
-| A collector | The names and stickers of everyone in their album, and their own swaps. Never other people's swaps, messages or email addresses | Enter their own stickers, propose and answer swaps, and leave |
+| A collector | The names and stickers of everyone in their album, their own swaps, and which of someone else's stickers are held. Never the partner, message, dates or outcome of other people's swaps, or their email addresses | Enter their own stickers, propose and answer swaps, and leave |
 | The organizer | The same, and the invitation link | The same, except leave. They also edit the album, replace its link, remove a collector, hand the album over and delete it |
 | Site staff and admins | Every account's name and email address, but no album that they haven't joined | Invite and disable accounts. Admins give out those two roles |
 
@@ -42,17 +47,24 @@ There are none.
 - A count can be typed as `7x3`, `7*3`, `7 (3)` or `7 (x3)`, and any other bracket is refused. A list can have up to 30,000 bytes, and name up to 200,000 stickers, counting repeats.
 - A typed list is saved whole or not at all, and a count over 99 is refused even if a later one replaces it. A tap or an Undo is refused if that sticker's count has changed since it was shown.
 - Partners are listed by the size of their swap, and then by how many rare stickers it brings you. A sticker is called rare when the group has exactly one spare of it.
-- A collector can't edit the swap that's built. Proposing is refused if the best swap has changed since they saw it.
-- Proposing reserves nothing. One spare can be offered to several people, and the first to accept gets it.
+- A collector can't edit the swap that's built. Proposing is refused as out of date if the best swap has changed since they saw it, as when another proposal has just taken its last free spare or gap.
+- Open swaps can still clash, if a collector lowers a count or they were saved before there were holds. Each then has a warning, and the first to be accepted goes through.
+- A list, a tap or an Undo is saved whatever is held. If it fills a held gap, or changes a sticker's count to one with fewer spares than are held, the collector is told at once, with the names of all whose swaps hold that sticker.
+- "My stickers" marks held spares and the gaps that are on their way, and lists them by partner. "Copy my list" leaves both out, but keeps a sticker's other spares.
+- The list of partners and "Left for another time" go by free stickers. Rarity and the Group screen count every spare.
+- A partner's screen lists the stickers that could pass between you but for a hold, apart from any that are in a working open swap with them. It names a partner only where your own swap with them is in the way.
 - A swap's stickers are shown rarest first until it's proposed, and then in order of number.
+- On a phone, a swap's buttons come before its stickers. If "My swaps" has several, a long one shows only its first stickers until it's unfolded.
 - Offers show up in the app, and aren't mailed.
 - While two collectors have an open swap that's possible, neither can propose another. Once it isn't, a new proposal replaces it, and it's shown as lapsed.
-- An open swap never expires. One that has become impossible can be accepted after all if the albums change back.
+- Within a minute of expiring, or of the server's start if it was off, a swap gives up its holds and is listed as expired, dated at the end of its week. If it's declined, withdrawn or lapses in that minute, it's listed that way.
+- An open swap shows when it expires, and a replacement gets its own week. A swap that was saved before there were holds expires by the time of its proposal too.
+- An open swap that has become impossible can be accepted after all if the albums change back within its week.
 - An album can always be made larger, and smaller as far as the highest sticker that anyone has.
 - Leaving an album, or being removed, erases your stickers from it and has your open swaps lapse. Past swaps stay in your partners' lists. A removal also replaces the invitation link.
 - Two collectors who already share a name in an album can carry on, and change its capitals or spaces. They can't join another album together under it, and one who leaves or takes another name can't come back to it.
 - An organizer has to hand the album over before leaving it, to a collector whose account isn't disabled.
-- A disabled collector stays in the group until they're removed: they're listed as a partner, their spares count toward rarity, and their name stays taken. Their open swaps stay open, and the other collector can decline or withdraw them.
+- A disabled collector stays in the group until they're removed: they're listed as a partner, their spares count toward rarity, and their name stays taken. Their open swaps stay open until they expire, and the other collector can decline or withdraw them.
 - A disabled organizer's link still shows the invitation, and opens the album for those who are in it. Only joining is refused.
-- A refusal over a disabled account says so, and changes nothing. Once it's enabled, the same link and the same offers work again.
+- A refusal over a disabled account says so, and changes nothing. Once it's enabled, the same link works again, and so do any offers that haven't expired.
 - The quota is for each account. Many accounts together can still fill the server, and staff can't delete their albums.
