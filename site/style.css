@@ -234,6 +234,7 @@ progress::-moz-progress-bar { background: var(--got) }
 .proposal > div { flex: 1 1 18rem }
 .proposal > button { align-self: end }
 .card .alert { max-width: none }
+.expiry { display: block }
 .offer blockquote {
   align-self: start;
   padding: 0.6rem 1rem;

@@ -172,11 +172,14 @@ pub fn Viewer.swap_to_withdraw(self, db: State, id: Str) -> Swap {
   swap
 }
 
+pub const has_expired = "This swap has expired, since it wasn't answered within a week."
+
 pub fn Viewer.open_swap(self, db: State, id: Str) -> Swap {
   swap = @swap(db, id)
   match swap.status {
     :open => swap
     :lapsed => fail calls.invalid("This swap has lapsed, since it could no longer be made.")
+    :expired => fail calls.invalid(has_expired)
     else => fail calls.invalid("This swap has already been {swap.status.name}.")
   }
 }

@@ -13,14 +13,16 @@ import server/http
 import server/private_rows
 import server/saved_state
 import ./access
+import ./expiry
 import ./people
 import ./routes
 import ./state { database }
 
-// Only an album's collectors, and the rules, can look inside its private rows. This doesn't cover a
-// copy of one.
+// Only an album's collectors can look inside its private rows, apart from the rules and the step
+// that expires a swap, which return nothing. This doesn't cover a copy of one.
 claim never uses private_rows.read_as except [
   access.viewer,
+  expiry.expire,
   state.State.rules,
   state.State.invariants,
 ]

@@ -18,6 +18,7 @@ pub data Offer {
   sides: Sides,
   message: Text,
   proposed_at: Moment,
+  expires_at: Moment,
   obstacles: List<Text>,
   rivals: List<Text>,
 }
@@ -54,6 +55,7 @@ pub fn describe(
     sides: sides_of(my_side, supply).by_number(),  // as people pull them from a pile
     message: swap.message,
     proposed_at: swap.changed_at,
+    expires_at: swap.expires_at(),
     obstacles: obstacles.explain(my_side, mine, theirs, partner),
     rivals: rivals_of(prospects, mine, partner_id, my_side),
   }

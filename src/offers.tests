@@ -117,11 +117,11 @@ test "an acceptance that's overtaken by a change is refused in words" with scena
   })
 }
 
-test "a week-old swap is carried out once, whatever the network does" with scenarios, test_tabs {
+test "a six-day-old swap is carried out once, whatever the network does" with scenarios, test_tabs {
   play(() => {
     Club { album, ann, bo, .. } = club()
     _ = offer(ann, album, "bo")
-    wait(168h)
+    wait(167h)
     tab = bo.open_tab("/albums/{album.id}/swaps")
     tab.click("Accept ann's swap")
     tab.set_network(each(:lost_request(1), :lost_reply(1), :repeat(5s)))

@@ -19,6 +19,21 @@ pub fn club() -> Club {
   Club { album, ann, bo, cy }
 }
 
+pub data Four { album: TestAlbum, ann: TestClient, bo: TestClient, cy: TestClient, di: TestClient }
+
+// Ann organizes an album of 30 stickers, and each has just those that are listed.
+pub fn four(anns: Str, bos: Str, cys: Str = "", dis: Str = "") -> Four {
+  ann = joined("ann")
+  album = set_up_album(ann, size: 30)
+  (bo, cy, di) = (joined("bo"), joined("cy"), joined("di"))
+  for (client, list) in [(ann, anns), (bo, bos), (cy, cys), (di, dis)] {
+    _ = client.send(Server.albums.join(album.code))
+    if not list.is_empty() { type_in(client, album, :add, list) }
+  }
+
+  Four { album, ann, bo, cy, di }
+}
+
 pub fn partner_id(client: TestClient, album: TestAlbum, name: Str) -> Text {
   others = client.send(Server.partners.list(album.id))
   others.first_where(partner => partner.name == name)?.id else panic("not in the album")

@@ -6,6 +6,7 @@ import ./account_mail
 import ./albums
 import ./board
 import ./collecting
+import ./expiry
 import ./history
 import ./offers
 import ./organizing
@@ -38,6 +39,7 @@ pub fn add(edit router: backend.Router) {
   backend.add_sign_out(edit router, database)
   router.background(() => account_mail.send_codes(database))
   router.background(() => account_mail.send_links(database))
+  router.background(() => expiry.expire_when_due())
 }
 
 // Says who sent each request.

@@ -2,7 +2,7 @@
 // The model is written from SPEC.md and NOTES.md, and calls none of the server's code.
 import calls { ExportCall, Seen }
 import extra/data_table { Query }
-import server/scenarios { TestClient, kill, start }
+import server/scenarios { TestClient, kill, start, wait }
 import ../share/sticker_list { Entry }
 import ../share/stickers { Copies, Sticker }
 import ./account { renaming, signed_in }
@@ -17,6 +17,7 @@ type Who = ann | bo | cy
 type Number = Int where 1 <= it <= 6
 type Few = Int where 0 <= it <= 3
 type Items = List<(Number, Few?)> where 1 <= it.size <= 3
+type Days = Int where 1 <= it <= 7
 type Name = ann | bo | cy | di
 type Answer = accept | decline | withdraw
 
@@ -30,6 +31,7 @@ type Step =
   | rename(Who, Name, is_shouted: Bool)
   | disable_or_enable(Who)
   | restart
+  | wait_days(Days)
 
 type Steps = List<Step> where it.size <= 20
 
@@ -39,13 +41,19 @@ fn Step.caller(self) -> Who? {
     :enter(who, _, _) | :tap(who, _, _, _) | :propose(who, _) | :answer(who, _, _) => who
     :leave_or_join(who) | :rename(who, _, _) => who
     :remove(_) => :ann
-    :disable_or_enable(_) | :restart => none
+    :disable_or_enable(_) | :restart | :wait_days(_) => none
   }
 }
 
 // ## The model
 
-data ModelSwap { proposer: Who, partner: Who, terms: Terms, status: Status = :open }
+data ModelSwap {
+  proposer: Who,
+  partner: Who,
+  terms: Terms,
+  status: Status = :open,
+  days_old: Int = 0,
+}
 
 // Someone is in the album for as long as they have `counts`. Those are by sticker number.
 data Model {
@@ -113,6 +121,12 @@ fn Model.take_step(edit self, step: Step) -> Bool {
     :disable_or_enable(who) if @disabled.has(who) => _ = @disabled.swap_remove(who)
     :disable_or_enable(who) => _ = @disabled.add(who)
     :restart => {}
+    :wait_days(days) => {
+      for edit swap in @swaps {
+        swap.days_old += days
+        if swap.status == :open and swap.days_old >= 7 { swap.status = :expired }
+      }
+    }
   }
 
   true
@@ -233,6 +247,7 @@ fn Scene.take_step(edit self, step: Step, model: Model) {
       kill()
       start([])
     }
+    :wait_days(days) => wait(days * 24h + 1m)
   }
 }
 

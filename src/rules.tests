@@ -55,11 +55,17 @@ fn take_out_ed(edit db: State) {
 
 // Returns the name of the rule that `user_id` would break by this edit, or else "allowed".
 pub fn verdict(user_id: Str, role: Int = 0, make_edit: fn(edit State)) -> Text {
-  verdict_from(sample_state(), user_id, role, make_edit)
+  verdict_from(sample_state(), user_id, role, Moment.epoch(), make_edit)
 }
 
-pub fn verdict_from(before: State, user_id: Str, role: Int = 0, make_edit: fn(edit State)) -> Text {
-  var after = copy before, tx = saved_state.fake_tx(user_id, Moment.epoch(), role)
+pub fn verdict_from(
+  before: State,
+  user_id: Str,
+  role: Int = 0,
+  now: Moment = Moment.epoch(),
+  make_edit: fn(edit State),
+) -> Text {
+  var after = copy before, tx = saved_state.fake_tx(user_id, now, role)
   make_edit(edit after)
   saved_state.run_rules(before, after, edit tx)
   if tx.broken_rule is some(rule) { "{rule.text()}" } else { "allowed" }

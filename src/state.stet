@@ -52,8 +52,8 @@ pub CollectionIndexes is store.Indexes<AlbumKey, Private<Collection>> {
 }
 
 // A swap lapses if it has become impossible, and then a new one replaces it or one of the two
-// leaves.
-pub type Status = open | accepted | declined | withdrawn | lapsed
+// leaves. It expires if it's still open after a week.
+pub type Status = open | accepted | declined | withdrawn | lapsed | expired
 
 pub data Swap {
   proposer_id: Text,
@@ -61,7 +61,7 @@ pub data Swap {
   trade: Trade,  // as the proposer sees it
   message: Note,
   status: Status,
-  changed_at: Moment,
+  changed_at: Moment,  // when it was proposed, or once it has ended, when that was
 } where proposer_id != partner_id and trade.gives.size > 0
 
 pub fn Swap.involves(self, collector_id: Str) -> Bool {
@@ -79,6 +79,9 @@ pub fn Swap.trade_for(self, collector_id: Str) -> Trade {
   if collector_id == @proposer_id { @trade } else { @trade.reversed() }
 }
 
+// This only means anything while the swap is open.
+pub fn Swap.expires_at(self) -> Moment { @changed_at + 168h }
+
 pub data SwapIndexes {
   // These list a swap under its album and each of its two collectors.
   open: store.Index<AlbumKey>,
@@ -86,6 +89,7 @@ pub data SwapIndexes {
 
   // This adds up the room that each account's proposals take.
   proposer: store.Index<Text>,
+  expires: store.Due,
 }
 
 pub SwapIndexes is store.Indexes<AlbumKey, Private<Swap>> {
@@ -95,6 +99,7 @@ pub SwapIndexes is store.Indexes<AlbumKey, Private<Swap>> {
     if swap.status == :open {
       @open.add((key.0, swap.proposer_id))
       @open.add((key.0, swap.partner_id))
+      @expires.add(swap.expires_at())
     } else {
       @ended.add((key.0, swap.proposer_id, swap.changed_at))
       @ended.add((key.0, swap.partner_id, swap.changed_at))
@@ -234,6 +239,12 @@ pub State is saved_state.Stored {
       swap_rules.steps_are_allowed(before, after, tx.user_id),
     )
     proved require kept_steps
+
+    kept_weeks = tx.keeps_rule(
+      "a swap can be accepted for a week, and expires no sooner",
+      swap_rules.weeks_are_kept(before, after, tx.now),
+    )
+    proved require kept_weeks
 
     kept_proposals = tx.keeps_rule(
       "a new swap only lists spares that the other collector needs",

@@ -34,6 +34,7 @@ fn may_end(db: State, album_id: Str, ended: Swap, user_id: Str) -> Bool {
     :withdrawn => user_id == ended.proposer_id
     :lapsed => has_lost_a_collector(db, album_id, ended)
       or (ended.involves(user_id) and not is_possible(db, album_id, ended))
+    :expired => true  // `weeks_are_kept` says when.
   }
 }
 
@@ -46,6 +47,21 @@ fn is_possible(db: State, album_id: Str, swap: Swap) -> Bool {
   db.collections.get((album_id, swap.proposer_id)) is some(proposers)
     and db.collections.get((album_id, swap.partner_id)) is some(partners)
     and swap.trade.is_possible(inside(proposers), inside(partners))
+}
+
+// A swap's week runs from the change that proposes it. This doesn't call `Swap.expires_at`, so that
+// a mistake in that would break the rule.
+pub fn weeks_are_kept(before: State, after: State, now: Moment) -> Bool {
+  after.swaps.all_changes(before.swaps, (_, old_row, new_row) => {
+    row = new_row else return true
+    earlier_row = old_row else return inside(row).changed_at == now
+    is_week_up = now >= inside(earlier_row).changed_at + 168h
+    match inside(row).status {
+      :accepted => not is_week_up
+      :expired => is_week_up
+      else => true
+    }
+  })
 }
 
 pub fn proposals_are_possible(before: State, after: State) -> Bool {

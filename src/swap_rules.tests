@@ -1,5 +1,5 @@
 import ../share/stickers { Copies, holding }
-import ./rules { bos_offer, set_status, verdict }
+import ./rules { bos_offer, sample_state, set_status, verdict, verdict_from }
 import ./trade { trade_of }
 
 const wrong_step = "a swap is proposed and ended by the right people, and never altered"
@@ -48,6 +48,25 @@ test "while both are in the album, only they can have a swap lapse, and only if 
   expect verdict(each("bo", "flo"), db => set_status(edit db, "last copy", :lapsed)) == "allowed"
   expect verdict("ann", db => set_status(edit db, "last copy", :lapsed)) == wrong_step
   expect verdict(each("ann", "bo"), db => set_status(edit db, "open", :lapsed)) == wrong_step
+}
+
+const wrong_time = "a swap can be accepted for a week, and expires no sooner"
+
+test "a swap can be accepted until its week is up, and can expire from that moment" {
+  (age, acceptance, expiry) =
+    each((168h - 1ms, "allowed", wrong_time), (168h, wrong_time, "allowed"))
+  (before, now) = (sample_state(), Moment.epoch() + age)
+  expect verdict_from(before, "cy", now: now, db => force_accept(edit db, "open")) == acceptance
+  expect verdict_from(before, "", now: now, db => set_status(edit db, "open", :expired)) == expiry
+  expect verdict_from(before, "", now: now, db => set_status(edit db, "withdrawn", :expired))
+    == wrong_step
+}
+
+test "a swap's week can't be moved by giving it another date" {
+  dated = Swap { ..bos_offer(), changed_at: Moment.epoch() + 1h }
+  eds_offer = Swap { ..dated, proposer_id: "ed", partner_id: "flo" }
+  expect verdict("ed", db => db.put_swap("cup", "new", eds_offer)) == wrong_time
+  expect verdict("bo", db => db.put_swap("cup", "open", dated)) == wrong_step
 }
 
 test "accepting moves exactly what's listed, in both albums" {

@@ -117,6 +117,7 @@ export mutation accept(user: User, edit db: State, edit tx: Tx, album_id: Text, 
     succeeds
       == ((old db).open_swap_at((album_id, id)) is some(swap)
         and swap.partner_id == user.id
+        and (old tx).now < swap.changed_at + 168h
         and not is_disabled((old tx).members, swap.proposer_id)
         and not is_disabled((old tx).members, swap.partner_id)
         and can_be_made(old db, album_id, swap))
@@ -126,6 +127,7 @@ export mutation accept(user: User, edit db: State, edit tx: Tx, album_id: Text, 
 
   viewer = access.viewer(db, user, album_id)
   swap = viewer.swap_to_answer(db, id)
+  if tx.now >= swap.expires_at() { fail calls.invalid(access.has_expired) }
   check_both_enabled(db, tx, viewer, swap.proposer_id, "nothing was swapped")
   (mine, theirs) = (viewer.own_collection(db), viewer.collection_of(db, swap.proposer_id))
   my_side = swap.trade.reversed()

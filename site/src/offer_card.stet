@@ -1,6 +1,7 @@
 // A swap that's waiting for an answer, with the buttons that end it.
 import avatar { Avatar }
 import icons { Icon }
+import locale
 import router
 import widgets/dialog
 import widgets/relative_time { RelativeTime }
@@ -27,6 +28,7 @@ pub view OfferCard(album_id: Text, offer: Offer) {
         <small class="muted">
           "Proposed " <RelativeTime at={offer.proposed_at} is_past={true}/>
         </small>
+        <small class="muted expiry">"Expires {locale.date_time(offer.expires_at)}"</small>
       </hgroup>
       <SwapSize size={@size}/>
     </div>
