@@ -1,0 +1,55 @@
+// What a collector's open swaps hold, and what that leaves free for a new one.
+import ../share/stickers { Collection, Sticker }
+import ./trade { Trade }
+
+// How many swaps hold a spare of each sticker, and how many hold the gap for it.
+pub type Holds { spares: Map<Sticker, Int>, gaps: Map<Sticker, Int> }
+
+// `sides` has the collector's own side of each swap.
+pub fn Holds.new(sides: [Trade]) -> Holds {
+  claim every sticker: Sticker {
+    result.on_spares(sticker) == sides.count(side => side.gives.has(sticker))
+      and result.on_gap(sticker) == sides.count(side => side.gets.has(sticker))
+  }
+
+  var holds = Holds { spares: Map(), gaps: Map() }
+  for side in sides { holds.count_in(side, 1) }
+  holds
+}
+
+pub fn Holds.on_spares(self, sticker: Sticker) -> Int { @spares.get(sticker) else 0 }
+
+pub fn Holds.on_gap(self, sticker: Sticker) -> Int { @gaps.get(sticker) else 0 }
+
+// Leaves out one of the sides that these were made from, without counting the rest again.
+pub fn Holds.without(take self, side: Trade) -> Holds {
+  @count_in(side, -1)
+  self
+}
+
+fn Holds.count_in(edit self, side: Trade, times: Int) {
+  for sticker in side.gives { @spares[sticker] = @on_spares(sticker) + times }
+  for sticker in side.gets { @gaps[sticker] = @on_gap(sticker) + times }
+}
+
+// Returns the collection as a new swap sees it, with its held spares gone and its held gaps filled.
+pub fn Holds.free_part(self, mine: Collection) -> Collection {
+  claim every sticker: Sticker {
+    (result.count(sticker) > 1) == (mine.count(sticker) - 1 > max(0, @on_spares(sticker)))
+      and (result.count(sticker) == 0) == (mine.count(sticker) == 0 and @on_gap(sticker) <= 0)
+  }
+
+  var free = copy mine
+  for sticker, held in @spares {
+    // Its owner may have lowered the count, so that more are held than they have.
+    if held > 0 and mine.can_spare(sticker) {
+      free.copies[sticker] = max(1, mine.count(sticker) - held)
+    }
+  }
+
+  for sticker, held in @gaps {
+    if held > 0 and mine.needs(sticker) { free.copies[sticker] = 1 }
+  }
+
+  free
+}
