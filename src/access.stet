@@ -4,6 +4,7 @@ import calls
 import server/backend { User }
 import server/private_rows { Reader }
 import ../share/stickers { Collection }
+import ./holds { Holds }
 import ./matching { Supply }
 import ./state { Album, AlbumKey, State, Swap }
 import ./swap_rules
@@ -70,11 +71,6 @@ pub fn Viewer.collection_of(self, db: State, collector_id: Str) -> Collection {
 }
 
 pub fn Viewer.own_collection(self, db: State) -> Collection { @collection_of(db, @id) }
-
-pub fn Viewer.partners_collection(self, db: State, partner_id: Str) -> Collection {
-  if partner_id == @id { fail calls.invalid("You can't swap with yourself.") }
-  @collection_of(db, partner_id)
-}
 
 // Everyone's collection, by their id.
 pub fn Viewer.group(self, db: State) -> Map<Text, Collection> {
@@ -186,6 +182,29 @@ pub fn Viewer.open_swap(self, db: State, id: Str) -> Swap {
 
 pub fn Viewer.can_go_ahead(self, db: State, swap: Swap) -> Bool {
   swap.trade.is_possible(@collection_of(db, swap.proposer_id), @collection_of(db, swap.partner_id))
+}
+
+// ## Holds
+
+// The viewer's free stickers and the partner's, for a swap between the two.
+pub fn Viewer.free_pair(self, db: State, partner_id: Str) -> (Collection, Collection) {
+  if partner_id == @id { fail calls.invalid("You can't swap with yourself.") }
+  (@free_stickers(db, @id, partner_id), @free_stickers(db, partner_id, @id))
+}
+
+// This reads swaps that the viewer may not see, and only gives out what they leave free. The two
+// collectors' own swap isn't counted against them.
+pub fn Viewer.free_stickers(self, db: State, collector_id: Str, partner_id: Str) -> Collection {
+  claim if succeeds {
+    db.stock_of(@album_id, collector_id, partner_id) is some(stock) and stock.leaves_free(result)
+  }
+
+  sides = db.open_swap_keys(@album_id, collector_id)
+    .map(key => @anyones_swap(db, key.1) else panic("a swap is saved under the album that owns it"))
+    .filter(swap => not swap.involves(partner_id))
+    .map(swap => swap.trade_for(collector_id))
+
+  Holds(sides).free_part(@collection_of(db, collector_id))
 }
 
 // ## Leaving

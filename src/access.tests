@@ -1,14 +1,14 @@
 import calls { Seen }
 import server/access_test { Customer }
 import server/request_search
-import server/scenarios { TestClient, anonymous }
+import server/scenarios { TestClient, anonymous, wait }
 import server/two_worlds
 import ./account { joined, signed_in }
 import ./albums { TestAlbum, set_up_album }
 import ./collecting { Change, collector, type_in }
 import ./main { play }
 import ./organizing
-import ./partners { Club, club, partner_id }
+import ./partners { Club, Four, club, four, partner_id }
 import ./people { invited }
 import ./swaps { offer, proposal }
 
@@ -53,30 +53,54 @@ test "nobody else can read a swap's message, not even the organizer or an admin"
   })
 }
 
-test "nobody else can tell whether two collectors have a swap" with scenarios {
+// Ann needs Bo's spare 1, so she sees that it's held. To her, Cy and Di are alike.
+fn onlooker_and_three() -> Four { four("10, 20x2", "1x2, 30x2", "10x2", "10x2") }
+
+test "nobody else can tell whom a sticker is held for" with scenarios {
   set_time_limit(5m)
   two_worlds.run(play, worlds => {
-    Club { album, ann, bo, cy } = club()
-    (proposing, admin) = (proposal(bo, album, "cy"), signed_in("admin"))
-    _ = worlds.secretly(owner: cy, outsiders: [copy ann, admin], () => bo.post_call(proposing))
+    Four { album, ann, bo, .. } = onlooker_and_three()
+    (to_cy, to_di) = (proposal(bo, album, "cy"), proposal(bo, album, "di"))
+    _ = worlds.secretly_either(
+      owner: bo,
+      outsiders: [copy ann, signed_in("admin")],
+      () => bo.post_call(to_cy),
+      () => bo.post_call(to_di),
+    )
 
-    // These clash with the secret swap, which mustn't show in Ann's warnings or stop her own.
-    _ = offer(ann, album, "cy")
     ann.send(Server.swaps.accept(album.id, offer(bo, album, "ann")))
   })
 }
 
-test "nobody else can tell whether a swap is open, declined or withdrawn" with scenarios {
+test "nobody else can tell who proposed an open swap, or when" with scenarios {
+  set_time_limit(5m)
+  two_worlds.run(play, worlds => {
+    Four { album, ann, bo, cy, .. } = onlooker_and_three()
+    (from_bo, from_cy) = (proposal(bo, album, "cy"), proposal(cy, album, "bo"))
+    _ = worlds.secretly_either(
+      owner: cy,
+      outsiders: [ann, signed_in("admin")],
+      () => {
+        wait(1m)
+        bo.post_call(from_bo)
+      },
+      () => cy.post_call(from_cy),
+    )
+  })
+}
+
+test "nobody else can tell whether a swap was declined, withdrawn or left to expire"
+    with scenarios {
   set_time_limit(5m)
   is_left_open = each(false, true)
   two_worlds.run(play, worlds => {
     Club { album, ann, bo, cy } = club()
     (id, outsiders) = (offer(bo, album, "cy"), [copy ann, signed_in("admin")])
-    _ = offer(bo, album, "ann")
     (declining, withdrawing) =
       (Server.swaps.decline(album.id, id), Server.swaps.withdraw(album.id, id))
     if is_left_open {
       _ = worlds.secretly(owner: cy, outsiders: outsiders, () => cy.post_call(declining))
+      wait(169h, jumps: 2)
     } else {
       _ = worlds.secretly_either(
         owner: cy,
@@ -85,6 +109,8 @@ test "nobody else can tell whether a swap is open, declined or withdrawn" with s
         () => bo.post_call(withdrawing),
       )
     }
+
+    _ = offer(bo, album, "ann")
 
     // Even with its id, a refusal mustn't say how it stands.
     for call in [Server.swaps.accept(album.id, id), declining, withdrawing] {

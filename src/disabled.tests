@@ -24,8 +24,9 @@ fn verdict(user_id: Str, is_gus_disabled: Bool, make_edit: fn(edit State, Str)) 
 
   var before = State {}
   before.albums.insert("cup", album_of(gus))
-  before.put_collection("cup", gus, holding([2]))
-  for id in ["cy", "flo"] { before.put_collection("cup", id, holding([0, 2])) }
+  before.put_collection("cup", gus, holding([3]))
+  before.put_collection("cup", "cy", holding([0, 2]))
+  before.put_collection("cup", "flo", holding([0, 0, 2]))
   before.put_swap("cup", "open", Swap { ..bos_offer(), proposer_id: gus })
 
   var after = copy before
@@ -41,10 +42,11 @@ test "no change proposes or accepts a swap with a disabled collector, though one
   )
   expect verdict("cy", is_off, (db, gus) => {
     set_status(edit db, "open", :accepted)
-    for id in [gus, "cy"] { db.put_collection("cup", id, holding([1, 1])) }
+    db.put_collection("cup", gus, holding([2, 1]))
+    db.put_collection("cup", "cy", holding([1, 1]))
   }) == expected
 
-  from_flo = Swap { ..bos_offer(), proposer_id: "flo", trade: trade_of([2], [1]) }
+  from_flo = Swap { ..bos_offer(), proposer_id: "flo", trade: trade_of([3], [1]) }
   expect verdict("flo", is_off, (db, gus) => {
     db.put_swap("cup", "new", Swap { ..from_flo, partner_id: gus })
   }) == expected

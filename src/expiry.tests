@@ -10,7 +10,7 @@ import ./partners { Four, four }
 import ./state { Status }
 import ./swaps { offer }
 
-fn outcomes(client: TestClient, album: TestAlbum) -> List<Status> {
+pub fn outcomes(client: TestClient, album: TestAlbum) -> List<Status> {
   client.send(Server.history.page(album.id, Query { page_size: 25 })).rows.map(row => row.outcome)
 }
 

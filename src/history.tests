@@ -16,8 +16,8 @@ test "each collector sees their own side of their past swaps, the last to end fi
     anns = ann.open_tab("/albums/{album.id}/swaps")
     expect anns.texts(css(".history b")) == ["bo", "cy"]
     expect anns.texts(css(".history .badge")) == ["accepted", "declined"]
-    expect anns.texts(css(".history .numbers")) == ["2, 3", "4, 5", "3", "6"]
-    expect anns.texts(css(".history .unmoved")) == ["3", "6"]
+    expect anns.texts(css(".history .numbers")) == ["2, 3", "4, 5", "2", "6"]
+    expect anns.texts(css(".history .unmoved")) == ["2", "6"]
 
     bos = bo.open_tab("/albums/{album.id}/swaps")
     expect bos.texts(css(".history .numbers")) == ["4, 5", "2, 3"] and bos.is_visible("Friday?")

@@ -53,3 +53,24 @@ pub fn Holds.free_part(self, mine: Collection) -> Collection {
 
   free
 }
+
+// ## What the claims mean
+
+// A collector's stickers, and their own side of each open swap that counts against them.
+pub spec data Stock { collection: Collection, sides: [Trade] }
+
+pub spec fn Stock.has_free_spare(self, sticker: Sticker) -> Bool {
+  @collection.count(sticker) - 1 > @sides.count(side => side.gives.has(sticker))
+}
+
+pub spec fn Stock.has_free_gap(self, sticker: Sticker) -> Bool {
+  @collection.count(sticker) == 0 and @sides.count(side => side.gets.has(sticker)) == 0
+}
+
+// Whether the spares and gaps of `free` are just the free ones.
+pub spec fn Stock.leaves_free(self, free: Collection) -> Bool {
+  every sticker: Sticker {
+    (free.count(sticker) > 1) == @has_free_spare(sticker)
+      and (free.count(sticker) == 0) == @has_free_gap(sticker)
+  }
+}

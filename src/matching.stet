@@ -1,5 +1,6 @@
 // Building the largest even trade between two collectors, from the hardest stickers to find.
 import ../share/stickers { Collection, Sticker }
+import ./holds { Stock }
 import ./trade { Trade }
 
 // How many spares a whole group has of each sticker.
@@ -55,27 +56,33 @@ pub fn Supply.rarest_first(self, stickers: [Sticker]) -> List<Sticker> {
 
 // ## What the claims mean
 
-// Whether a trade is the one to build, going only by the collections themselves.
-pub spec fn is_best(
-  trade: Trade,
-  mine: Collection,
-  theirs: Collection,
-  group: [Collection],
-) -> Bool {
-  trade.is_possible(mine, theirs)
-    and (is_everything(trade.gives, mine, theirs) or is_everything(trade.gets, theirs, mine))
+// Whether a trade is the one to build, going only by the collections and open swaps themselves.
+pub spec fn is_best(trade: Trade, mine: Stock, theirs: Stock, group: [Collection]) -> Bool {
+  is_all_free(trade.gives, mine, theirs)
+    and is_all_free(trade.gets, theirs, mine)
+    and (has_all_that_is_free(trade.gives, mine, theirs)
+      or has_all_that_is_free(trade.gets, theirs, mine))
     and is_rarest_in(group, trade.gives, mine, theirs)
     and is_rarest_in(group, trade.gets, theirs, mine)
 }
 
-spec fn is_rarest_in(
-  group: [Collection],
-  side: Set<Sticker>,
-  giver: Collection,
-  taker: Collection,
-) -> Bool {
+spec fn is_free_to_pass(sticker: Sticker, giver: Stock, taker: Stock) -> Bool {
+  giver.has_free_spare(sticker) and taker.has_free_gap(sticker)
+}
+
+spec fn is_all_free(side: Set<Sticker>, giver: Stock, taker: Stock) -> Bool {
+  every sticker in side { is_free_to_pass(sticker, giver, taker) }
+}
+
+spec fn has_all_that_is_free(side: Set<Sticker>, giver: Stock, taker: Stock) -> Bool {
+  every sticker: Sticker {
+    if is_free_to_pass(sticker, giver, taker) { side.has(sticker) }
+  }
+}
+
+spec fn is_rarest_in(group: [Collection], side: Set<Sticker>, giver: Stock, taker: Stock) -> Bool {
   every left_out: Sticker {
-    if could_pass(left_out, giver, taker) and not side.has(left_out) {
+    if is_free_to_pass(left_out, giver, taker) and not side.has(left_out) {
       every chosen in side {
         spares_in(group, chosen) < spares_in(group, left_out)
           or (spares_in(group, chosen) == spares_in(group, left_out) and chosen < left_out)
@@ -126,8 +133,8 @@ pub proof fn both_get_the_same_trade(mine: Collection, theirs: Collection, suppl
 pub proof fn the_best_is_mutual(
   for_me: Trade,
   for_them: Trade,
-  mine: Collection,
-  theirs: Collection,
+  mine: Stock,
+  theirs: Stock,
   group: [Collection],
 ) {
   require is_best(for_me, mine, theirs, group) and is_best(for_them, theirs, mine, group)
@@ -143,20 +150,19 @@ pub proof fn the_best_is_mutual(
 proof fn sides_agree(
   side: Set<Sticker>,
   other: Set<Sticker>,
-  giver: Collection,
-  taker: Collection,
+  giver: Stock,
+  taker: Stock,
   group: [Collection],
 ) {
-  require every sticker in side { could_pass(sticker, giver, taker) }
-  require every sticker in other { could_pass(sticker, giver, taker) }
+  require is_all_free(side, giver, taker) and is_all_free(other, giver, taker)
   require is_rarest_in(group, side, giver, taker) and is_rarest_in(group, other, giver, taker)
   claim other.size < side.size or every sticker in side { other.has(sticker) }
-  claim if is_everything(side, giver, taker) { other.size <= side.size }
+  claim if has_all_that_is_free(side, giver, taker) { other.size <= side.size }
 
   if side.keys().first_where(sticker => not other.has(sticker)) is some(extra) {
     // All of `other` comes before `extra`, so `side` has all of it too, and is larger.
     pigeonhole(other.keys() + [extra], sticker => sticker, side.keys())
-  } else if is_everything(side, giver, taker) {
+  } else if has_all_that_is_free(side, giver, taker) {
     // A side that has everything has all of `other`.
     pigeonhole(other.keys(), sticker => sticker, side.keys())
   }

@@ -77,9 +77,9 @@ pub fn prospects_of(db: State, viewer: Viewer) -> List<Prospect> {
   })
 }
 
-// Nothing is reserved, so one swap can spoil another. This names the people whose open swap with
-// the viewer would be spoiled by this trade with `partner_id`.
-pub fn rivals_of(
+// One swap can spoil another if a count has been lowered, or they're from before there were holds.
+// This names the people whose open swap with the viewer would be spoiled by this trade.
+fn rivals_of(
   prospects: [Prospect],
   mine: Collection,
   partner_id: Str,

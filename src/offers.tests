@@ -5,7 +5,7 @@ import ./albums { set_up_album }
 import ./collecting { collector, stickers_of, type_in }
 import ./main { play }
 import ./partners { Club, club }
-import ./swaps { offer }
+import ./swaps { clashing_offers, offer }
 
 test "Ann proposes, Bo is told and accepts, and both screens follow" with scenarios, test_tabs {
   play(() => {
@@ -73,12 +73,11 @@ test "a spare that's offered twice gets a warning, and the loser is told why"
     with scenarios, test_tabs {
   play(() => {
     Club { album, ann, bo, cy } = club()
-    to_cy = offer(ann, album, "cy")
+    (_, to_cy) = clashing_offers(ann, album)
     anns = ann.open_tab("/albums/{album.id}/partners")
     anns.click("See swap with bo")
     expect anns.texts(css(".alert"))
       == ["This clashes with your open swap with cy. Whichever is accepted first goes through."]
-    anns.click("Propose this swap")
     cy.send(Server.swaps.accept(album.id, to_cy))
 
     bos = bo.open_tab("/albums/{album.id}/swaps")
@@ -93,8 +92,8 @@ test "a spare that's offered twice gets a warning, and the loser is told why"
 test "there's no warning if there are enough spares for both" with scenarios {
   play(() => {
     Club { album, ann, .. } = club()
-    _ = (offer(ann, album, "bo"), offer(ann, album, "cy"))
-    expect ann.send(Server.offers.open(album.id)).flat_map(it => it.rivals) == ["bo", "cy"]
+    _ = clashing_offers(ann, album)
+    expect ann.send(Server.offers.open(album.id)).flat_map(it => it.rivals) == ["cy", "bo"]
     type_in(ann, album, :add, "3")
     expect ann.send(Server.offers.open(album.id)).all(it => it.rivals.is_empty())
   })

@@ -3,6 +3,7 @@ import server/backend { User }
 import ../share/stickers { Collection, Sticker }
 import ./access
 import ./account
+import ./holds { Holds }
 import ./matching { Supply, best_trade }
 import ./offers { Offer }
 import ./state { State }
@@ -61,18 +62,24 @@ export query list(user: User, db: State, album_id: Text) -> List<Partner> {
   viewer = access.viewer(db, user, album_id)
   (mine, group) = (viewer.own_collection(db), viewer.group(db))
   supply = Supply(group.values())
-  turns = Map.of(viewer.open_swaps(db), swap => {
-    (
-      swap.other_than(viewer.id),
-      if swap.partner_id == viewer.id { Turn.yours } else { Turn.theirs },
-    )
-  })
+  open_swaps = Map.of(viewer.open_swaps(db), swap => (swap.other_than(viewer.id), copy swap))
+
+  // These are counted once, since a collector may have a swap with each of the others.
+  my_holds = Holds(open_swaps.map((_, swap) => swap.trade_for(viewer.id)))
 
   var found = List<Partner>()
-  for id, theirs in group {
+  for id, _ in group {
     if id == viewer.id { continue }
-    partner = compare(id, account.name_of(db, id), mine, theirs, supply)
-    found.push(Partner { ..partner, turn: turns.get(id) })
+    ours = open_swaps.get(id)
+    my_free = match ours {
+      some(swap) => my_holds.without(swap.trade_for(viewer.id)).free_part(mine)
+      none => my_holds.free_part(mine)
+    }
+
+    their_free = viewer.free_stickers(db, id, viewer.id)
+    partner = compare(id, account.name_of(db, id), my_free, their_free, supply)
+    turn = ours.map(swap => if swap.partner_id == viewer.id { Turn.yours } else { Turn.theirs })
+    found.push(Partner { ..partner, turn })
   }
 
   found.sorted_by(partner => (-partner.size, -partner.rare_count, partner.name[..]))
@@ -90,14 +97,7 @@ fn compare(id: Str, name: Str, mine: Collection, theirs: Collection, supply: Sup
 // ## One partner
 
 // `left_out` has what one side could also give, if the other had more to give in return.
-pub data Match {
-  partner: Text,
-  terms: Terms,
-  sides: Sides,
-  left_out: Sides,
-  rivals: List<Text>,
-  open_offer: Offer?,
-}
+pub data Match { partner: Text, terms: Terms, sides: Sides, left_out: Sides, open_offer: Offer? }
 
 export query best_swap(user: User, db: State, album_id: Text, partner_id: Text) -> Match {
   // The page draws `sides`, and proposes `terms`.
@@ -110,7 +110,7 @@ export query best_swap(user: User, db: State, album_id: Text, partner_id: Text) 
   }
 
   viewer = access.viewer(db, user, album_id)
-  (mine, theirs) = (viewer.own_collection(db), viewer.partners_collection(db, partner_id))
+  (mine, theirs) = viewer.free_pair(db, partner_id)
   (supply, prospects) = (viewer.supply(db), offers.prospects_of(db, viewer))
   best = best_trade(mine, theirs, supply)
   prove swap_rules.is_best_in(db, album_id, user.id, partner_id, best)
@@ -118,7 +118,6 @@ export query best_swap(user: User, db: State, album_id: Text, partner_id: Text) 
     partner: account.name_of(db, partner_id),
     terms: terms_of(best),
     sides: sides_of(best, supply),
-    rivals: offers.rivals_of(prospects, mine, partner_id, best),
     open_offer: viewer.open_swap_id_with(db, partner_id)
       .map(id => offers.describe(db, viewer, id, supply, prospects)),
     left_out: Sides {

@@ -32,7 +32,7 @@ test "a change can add someone's 10,000th small swap or 200th largest one, but n
     status: :declined,
   }
 
-  var before = rules.sample_state()
+  var before = rules.sample_with_open(["last copy"])
   for number in 0..earlier { before.put_swap("cup", "{number}", ended) }
 
   proposed = Swap { ..bos_offer(), proposer_id: "flo", partner_id: "ed", trade: trade_of([2], [1]) }
@@ -40,11 +40,7 @@ test "a change can add someone's 10,000th small swap or 200th largest one, but n
 
   // Being asked takes none of Cy's room, and Flo can still answer.
   from_cy = Swap { ..proposed, proposer_id: "cy" }
-  expect rules.verdict_from(before, "cy", db => {
-    rules.set_status(edit db, "from ed", :declined)
-    db.put_swap("cup", "new", from_cy)
-  }) == "allowed"
-
+  expect rules.verdict_from(before, "cy", db => db.put_swap("cup", "new", from_cy)) == "allowed"
   expect rules.verdict_from(before, "flo", db => rules.set_status(edit db, "last copy", :declined))
     == "allowed"
 }

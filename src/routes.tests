@@ -80,9 +80,23 @@ fn Model.could_pass(self, giver: Who, taker: Who) -> List<Sticker> {
     .sorted_by(it => @spares(it))
 }
 
+// How many open swaps have `who` giving the sticker, or getting it, apart from one with `other`.
+fn Model.holds(self, who: Who, other: Who, sticker: Sticker, is_giver: Bool) -> Int {
+  @swaps.count(swap => {
+    side = if (who == swap.proposer) == is_giver { swap.terms.gives } else { swap.terms.gets }
+    swap.status == :open and swap.has(who) and not swap.has(other) and side.has(sticker)
+  })
+}
+
+fn Model.free_to_pass(self, giver: Who, taker: Who) -> List<Sticker> {
+  @could_pass(giver, taker).filter(it => {
+    @counts[giver][it] - 1 > @holds(giver, taker, it, true) and @holds(taker, giver, it, false) == 0
+  })
+}
+
 fn Model.best(self, who: Who, other: Who) -> Terms {
   if not @counts.has(who) or not @counts.has(other) { return Terms { gives: [], gets: [] } }
-  (gives, gets) = (@could_pass(who, other), @could_pass(other, who))
+  (gives, gets) = (@free_to_pass(who, other), @free_to_pass(other, who))
   size = min(gives.size, gets.size)
   Terms { gives: gives[..size].sorted(), gets: gets[..size].sorted() }
 }

@@ -28,6 +28,16 @@ pub fn sample_state() -> State {
   db
 }
 
+// The sample with its open swaps withdrawn, apart from those that are listed.
+pub fn sample_with_open(kept_ids: [Str]) -> State {
+  var db = sample_state()
+  for id in ["open", "from ed", "last copy"] {
+    if not kept_ids.has(id) { set_status(edit db, id, :withdrawn) }
+  }
+
+  db
+}
+
 pub fn bos_offer() -> Swap {
   Swap {
     proposer_id: "bo",

@@ -6,6 +6,7 @@ import server/saved_state
 import server/store
 import ../share/stickers { Collection, Sticker, max_sticker }
 import ./disabled
+import ./holds { Stock }
 import ./invariants
 import ./names { adds_no_clash }
 import ./quotas
@@ -175,7 +176,7 @@ pub fn State.open_swap_keys(self, album_id: Str, collector_id: Str) -> List<Albu
   @swaps.all_with_key(it => it.open, (album_id, collector_id)).keys()
 }
 
-// Claims read the rows through this and the next three, which no running code can call.
+// Claims read the rows through this and the next five, which no running code can call.
 pub spec fn State.collection_at(self, key: AlbumKey) -> Collection? {
   rules.inside(try @collections.row(key))
 }
@@ -192,6 +193,22 @@ pub spec fn State.copies_at(self, key: AlbumKey, sticker: Sticker) -> Int {
 pub spec fn State.open_swap_at(self, key: AlbumKey) -> Swap? {
   row = try @swaps.row(key)
   if rules.inside(row).status == :open { some(rules.inside(row)) } else { none }
+}
+
+// The collector's own side of each of their open swaps, apart from one with `partner_id`.
+pub spec fn State.other_sides(self, album_id: Str, collector_id: Str, partner_id: Str) -> [Trade] {
+  @swaps.entries()
+    .filter(entry => entry.0.0 == album_id)
+    .map(entry => rules.inside(entry.1))
+    .filter(swap => swap.status == :open and swap.involves(collector_id))
+    .filter(swap => not swap.involves(partner_id))
+    .map(swap => swap.trade_for(collector_id))
+}
+
+// What a collector has to go on for a swap with `partner_id`.
+pub spec fn State.stock_of(self, album_id: Str, collector_id: Str, partner_id: Str) -> Stock? {
+  collection = try @collection_at((album_id, collector_id))
+  Stock { collection, sides: @other_sides(album_id, collector_id, partner_id) }
 }
 
 // Whether one collection has been removed since `before`, and every other is as it was.
@@ -251,6 +268,12 @@ pub State is saved_state.Stored {
       swap_rules.proposals_are_possible(before, after),
     )
     proved require kept_proposals
+
+    kept_holds = tx.keeps_rule(
+      "a new swap takes no spare or gap that another holds",
+      swap_rules.proposals_respect_holds(before, after),
+    )
+    proved require kept_holds
 
     kept_moves = tx.keeps_rule(
       "accepting a swap moves its spares to both albums, and nothing else",

@@ -71,7 +71,40 @@ pub fn proposals_are_possible(before: State, after: State) -> Bool {
   })
 }
 
-// A new swap is the best one for its two collectors, given the spares of their whole album.
+pub fn proposals_respect_holds(before: State, after: State) -> Bool {
+  after.swaps.all_changes(before.swaps, (key, old_row, new_row) => {
+    (none, some(row)) = (old_row, new_row) else return true
+    Swap { proposer_id, partner_id, trade, .. } = inside(row)
+    takes_nothing_held(after, key.0, proposer_id, partner_id, trade)
+      and takes_nothing_held(after, key.0, partner_id, proposer_id, trade.reversed())
+  })
+}
+
+// This doesn't use holds.stet, so that a mistake in that would break the rule.
+fn takes_nothing_held(
+  db: State,
+  album_id: Str,
+  collector_id: Str,
+  partner_id: Str,
+  side: Trade,
+) -> Bool {
+  row = db.collections.get((album_id, collector_id)) else return false
+  others = db.open_swap_keys(album_id, collector_id)
+    .map(key => swap_at(db, key))
+    .filter(swap => not swap.involves(partner_id))
+    .map(swap => swap.trade_for(collector_id))
+
+  side.gives.all(it => inside(row).count(it) - 1 > others.count(other => other.gives.has(it)))
+    and side.gets.all(it => others.count(other => other.gets.has(it)) == 0)
+}
+
+fn swap_at(db: State, key: AlbumKey) -> Swap {
+  row = db.swaps.get(key) else panic("the index only lists swaps that are saved")
+  inside(row)
+}
+
+// A new swap is the best that its two collectors' free stickers allow, given the spares of their
+// whole album.
 pub spec fn proposals_are_best(before: State, after: State) -> Bool {
   every key: AlbumKey {
     if before.swaps.row(key) is none and after.swaps.row(key) is some(row) {
@@ -87,8 +120,8 @@ pub spec fn is_best_in(
   partner_id: Str,
   trade: Trade,
 ) -> Bool {
-  db.collection_at((album_id, proposer_id)) is some(proposers)
-    and db.collection_at((album_id, partner_id)) is some(partners)
+  db.stock_of(album_id, proposer_id, partner_id) is some(proposers)
+    and db.stock_of(album_id, partner_id, proposer_id) is some(partners)
     and matching.is_best(trade, proposers, partners, db.group_in(album_id))
 }
 

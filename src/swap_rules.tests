@@ -1,5 +1,5 @@
 import ../share/stickers { Copies, holding }
-import ./rules { bos_offer, sample_state, set_status, verdict, verdict_from }
+import ./rules { bos_offer, sample_state, sample_with_open, set_status, verdict, verdict_from }
 import ./trade { trade_of }
 
 const wrong_step = "a swap is proposed and ended by the right people, and never altered"
@@ -19,7 +19,8 @@ fn allowed_for(allowed: Str, who: Str) -> Text {
 test "only its proposer can make or withdraw an offer, and only the other can answer it" {
   who = each("ann", "bo", "cy", "ed", "flo")
   eds_offer = Swap { ..bos_offer(), proposer_id: "ed", partner_id: "flo" }
-  expect verdict(who, db => db.put_swap("cup", "new", eds_offer)) == allowed_for("ed", who)
+  expect verdict_from(sample_with_open([]), who, db => db.put_swap("cup", "new", eds_offer))
+    == allowed_for("ed", who)
   expect verdict(who, db => set_status(edit db, "open", :withdrawn)) == allowed_for("bo", who)
   expect verdict(who, db => set_status(edit db, "open", :declined)) == allowed_for("cy", who)
   expect verdict(who, db => force_accept(edit db, "open")) == allowed_for("cy", who)
@@ -34,6 +35,26 @@ test "a new swap lists no last copy, nothing that's already held, and nobody out
   )
   expect verdict(proposed.proposer_id, db => db.put_swap("cup", "new", proposed))
     == "a new swap only lists spares that the other collector needs"
+}
+
+test "a new swap takes no spare or gap that's held, whichever of the two proposes" {
+  // Bo's open swap gives Cy 1 for 2. Each case has Bo's stickers, and his side of a swap with Ed.
+  held = "a new swap takes no spare or gap that another holds"
+  (bos, side, expected) = each<(List<Copies>, Trade, Text)>(
+    ([2], trade_of([1], [4]), held),
+    ([3], trade_of([1], [4]), "allowed"),
+    ([2, 0, 2], trade_of([3], [2]), held),
+    ([2, 0, 2], trade_of([3], [4]), "allowed"),
+  )
+  var before = sample_with_open(["open"])
+  before.put_collection("cup", "bo", holding(bos))
+  before.put_collection("cup", "ed", holding([0, 2, 0, 2]))
+  proposed = each(
+    Swap { ..bos_offer(), partner_id: "ed", trade: side },
+    Swap { ..bos_offer(), proposer_id: "ed", partner_id: "bo", trade: side.reversed() },
+  )
+  expect verdict_from(before, proposed.proposer_id, db => db.put_swap("cup", "new", proposed))
+    == expected
 }
 
 test "a swap isn't altered, erased or ended twice" {
@@ -101,8 +122,11 @@ test "one spare can't pay for two swaps that list the same stickers" {
 test "two collectors have at most one open swap, whichever of them proposes" {
   crossed = Swap { ..bos_offer(), proposer_id: "cy", partner_id: "bo", trade: trade_of([2], [1]) }
   second = each(bos_offer(), crossed)
-  expect verdict(second.proposer_id, db => db.put_swap("cup", "new", second))
-    == "two collectors have at most one open swap"
+  expect verdict_from(
+    sample_with_open(["open"]),
+    second.proposer_id,
+    db => db.put_swap("cup", "new", second),
+  ) == "two collectors have at most one open swap"
 }
 
 test "neither collector can leave an open swap behind" {

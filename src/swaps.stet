@@ -87,9 +87,13 @@ fn trade_as_seen(db: State, viewer: Viewer, partner_id: Str, seen: Seen<Terms>) 
 
   claim if succeeds { seen.value.lists(result) }
 
-  theirs = viewer.partners_collection(db, partner_id)
-  best = best_trade(viewer.own_collection(db), theirs, viewer.supply(db))
+  (mine, theirs) = viewer.free_pair(db, partner_id)
+  best = best_trade(mine, theirs, viewer.supply(db))
   if best.gives.is_empty() {
+    seen.check_unchanged(
+      terms_of(best),
+      message: "The best swap has changed since you saw it. You two have nothing to swap right now.",
+    )
     fail calls.invalid("You two have nothing to swap right now.")
   }
 

@@ -4,7 +4,7 @@ import ./account { joined }
 import ./albums { TestAlbum }
 import ./collecting { Change, stickers_of, type_in }
 import ./main { play }
-import ./partners { Club, club, partner_id }
+import ./partners { Club, Four, club, four, partner_id }
 import ./offers
 
 // Proposes the best swap to the collector called `name`, and returns its id.
@@ -21,6 +21,15 @@ pub fn proposal(
   partner = partner_id(client, album, name)
   best = client.send(Server.partners.best_swap(album.id, partner))
   Server.swaps.propose(album.id, partner, Seen.of(best.terms), message)
+}
+
+// In `club()`, has Ann offer her one spare of 3 to both Bo and Cy, and returns those swaps' ids.
+pub fn clashing_offers(ann: TestClient, album: TestAlbum) -> (Text, Text) {
+  to_cy = offer(ann, album, "cy")
+  type_in(ann, album, :add, "3")
+  to_bo = offer(ann, album, "bo")
+  type_in(ann, album, :remove, "3")
+  (to_bo, to_cy)
 }
 
 test "a swap moves nothing until it's accepted, and then updates both albums, once" with scenarios {
@@ -120,13 +129,28 @@ test "a new proposal replaces an open one only if that has become impossible" wi
 test "of two who accept the same last spare at once, one gets it" with scenarios {
   play(() => {
     Club { album, ann, bo, cy } = club()
+    (to_bo, to_cy) = clashing_offers(ann, album)
     answers = [
-      bo.new_call(Server.swaps.accept(album.id, offer(ann, album, "bo"))),
-      cy.new_call(Server.swaps.accept(album.id, offer(ann, album, "cy"))),
+      bo.new_call(Server.swaps.accept(album.id, to_bo)),
+      cy.new_call(Server.swaps.accept(album.id, to_cy)),
     ]
     worked = simulate(only: [], () => tasks.map_index(2, i => answers[i].send().status() == 200))
     expect worked[0] != worked[1]
     expect stickers_of(ann, album) == if worked[0] { "1x2, 2x2, 3-5" } else { "1x2, 2x3, 3, 6" }
+  })
+}
+
+test "of two proposals that want the same last free spare or gap at once, one is out of date"
+    with scenarios {
+  play(() => {
+    (anns, bos, cys) = each(("1x2", "10x2", "11x2"), ("1-2x2", "2, 10x2", "1, 10x2"))
+    Four { album, ann, bo, cy, .. } = four(anns, bos, cys)
+    both = [bo.new_call(proposal(bo, album, "ann")), cy.new_call(proposal(cy, album, "ann"))]
+    replies = simulate(only: [], () => tasks.map_index(2, i => both[i].send()))
+    expect replies.count(reply => reply.status() == 200) == 1
+    expect replies.count(reply => reply.contains("The best swap has changed since you saw it."))
+      == 1
+    expect ann.send(Server.offers.open(album.id)).size == 1
   })
 }
 

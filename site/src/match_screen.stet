@@ -7,7 +7,7 @@ import ../../src/swaps
 import ./album_layout { AlbumLayout }
 import ./layout { Field }
 import ./offer_card { OfferCard }
-import ./swap_parts { RivalsWarning, StickerRow, SwapSides, SwapSize, why_no_swap }
+import ./swap_parts { StickerRow, SwapSides, SwapSize, why_no_swap }
 
 view MatchScreen(
   album_id: Text,
@@ -47,7 +47,6 @@ view Proposal(album_id: Text, partner_id: Text, best: Match) {
         "This will replace your earlier swap with {best.partner}, which no longer works."
       </p>
     }
-    <RivalsWarning rivals={best.rivals}/>
     <form
       class="proposal"
       on.submit={_ = await Server.swaps.propose(album_id, partner_id, @decision.seen, form)}
