@@ -177,13 +177,13 @@ progress::-moz-progress-bar { background: var(--got) }
 }
 .sticker b { font: 800 1.1em var(--font-heading) }
 .sticker.spare { background-color: var(--spare); color: var(--on-spare) }
-.sticker.needed, .left-out .sticker:not(.spare) {
+.sticker.needed, :is(.left-out, .held-back) .sticker:not(.spare) {
   border: 2px dashed var(--slot);
   background: none;
   color: var(--muted-foreground);
   box-shadow: none;
 }
-.sticker.on-offer, .left-out .sticker:not(.spare) {
+.sticker.on-offer, :is(.left-out, .held-back) .sticker:not(.spare) {
   border-color: var(--primary-text);
   background: color-mix(in oklab, var(--primary) 12%, transparent);
   color: var(--primary-text);
@@ -243,6 +243,7 @@ progress::-moz-progress-bar { background: var(--got) }
   background: var(--muted);
   color: inherit;
 }
+.held-back h3 { font-size: 0.9rem }
 .actions { justify-content: end }
 .impossible .sides { filter: grayscale(1); opacity: 0.7 }
 .history small { display: block; color: var(--muted-foreground) }

@@ -1,7 +1,7 @@
 // The best swap that a collector could make with each of the others.
 import server/backend { User }
 import ../share/stickers { Collection, Sticker }
-import ./access
+import ./access { Viewer }
 import ./account
 import ./holds { Holds }
 import ./matching { Supply, best_trade }
@@ -51,6 +51,7 @@ pub data Partner {
   rare_count: Int,  // how many of the viewer's new stickers would be the group's only spare
   could_give: Int,
   could_get: Int,
+  held_count: Int = 0,  // how many more could pass between the two, but for a hold
   preview: Sides,
   turn: Turn? = none,
 }
@@ -68,18 +69,20 @@ export query list(user: User, db: State, album_id: Text) -> List<Partner> {
   my_holds = Holds(open_swaps.map((_, swap) => swap.trade_for(viewer.id)))
 
   var found = List<Partner>()
-  for id, _ in group {
+  for id, theirs in group {
     if id == viewer.id { continue }
     ours = open_swaps.get(id)
     my_free = match ours {
-      some(swap) => my_holds.without(swap.trade_for(viewer.id)).free_part(mine)
+      some(swap) => (copy my_holds).without(swap.trade_for(viewer.id)).free_part(mine)
       none => my_holds.free_part(mine)
     }
 
     their_free = viewer.free_stickers(db, id, viewer.id)
     partner = compare(id, account.name_of(db, id), my_free, their_free, supply)
     turn = ours.map(swap => if swap.partner_id == viewer.id { Turn.yours } else { Turn.theirs })
-    found.push(Partner { ..partner, turn })
+    could_pass = mine.spares_for(theirs).size + theirs.spares_for(mine).size
+    held_count = could_pass - partner.could_give - partner.could_get
+    found.push(Partner { ..partner, held_count, turn })
   }
 
   found.sorted_by(partner => (-partner.size, -partner.rare_count, partner.name[..]))
@@ -97,7 +100,14 @@ fn compare(id: Str, name: Str, mine: Collection, theirs: Collection, supply: Sup
 // ## One partner
 
 // `left_out` has what one side could also give, if the other had more to give in return.
-pub data Match { partner: Text, terms: Terms, sides: Sides, left_out: Sides, open_offer: Offer? }
+pub data Match {
+  partner: Text,
+  terms: Terms,
+  sides: Sides,
+  left_out: Sides,
+  held: List<Held>,
+  open_offer: Offer?,
+}
 
 export query best_swap(user: User, db: State, album_id: Text, partner_id: Text) -> Match {
   // The page draws `sides`, and proposes `terms`.
@@ -120,9 +130,60 @@ export query best_swap(user: User, db: State, album_id: Text, partner_id: Text) 
     sides: sides_of(best, supply),
     open_offer: viewer.open_swap_id_with(db, partner_id)
       .map(id => offers.describe(db, viewer, id, supply, prospects)),
+    held: held_between(db, viewer, partner_id, mine, theirs, supply),
     left_out: Sides {
       gives: rate(mine.spares_for(theirs).filter(sticker => not best.gives.has(sticker)), supply),
       gets: rate(theirs.spares_for(mine).filter(sticker => not best.gets.has(sticker)), supply),
     },
   }
+}
+
+// Stickers that could pass between two collectors, but for a hold. `partner` is whom the viewer's
+// own swap holds them for. It's none for those that only someone else's swaps hold.
+pub data Held { partner: Text?, sides: Sides }
+
+fn held_between(
+  db: State,
+  viewer: Viewer,
+  partner_id: Str,
+  my_free: Collection,
+  their_free: Collection,
+  supply: Supply,
+) -> List<Held> {
+  (mine, theirs) = (viewer.own_collection(db), viewer.collection_of(db, partner_id))
+  var gives = mine.spares_for(theirs), gets = theirs.spares_for(mine)
+
+  // No hold stops what's in a working swap of their own.
+  open_swaps = viewer.open_swaps(db)
+  if open_swaps.first_where(swap => swap.involves(partner_id)) is some(ours)
+      and viewer.can_go_ahead(db, ours) {
+    my_side = ours.trade_for(viewer.id)
+    gives.retain(it => not my_side.gives.has(it))
+    gets.retain(it => not my_side.gets.has(it))
+  }
+
+  my_held_spares = gives.filter(it => not my_free.can_spare(it))
+  my_held_gaps = gets.filter(it => not my_free.needs(it))
+  var found = List<Held>()
+  for swap in open_swaps {
+    if swap.involves(partner_id) { continue }
+    my_side = swap.trade_for(viewer.id)
+    found.push(Held {
+      partner: account.name_of(db, swap.other_than(viewer.id)),
+      sides: Sides {
+        gives: rate(my_held_spares.filter(it => my_side.gives.has(it)), supply),
+        gets: rate(my_held_gaps.filter(it => my_side.gets.has(it)), supply),
+      },
+    })
+  }
+
+  found.push(Held {
+    partner: none,
+    sides: Sides {
+      gives: rate(gives.filter(it => my_free.can_spare(it) and not their_free.needs(it)), supply),
+      gets: rate(gets.filter(it => my_free.needs(it) and not their_free.can_spare(it)), supply),
+    },
+  })
+
+  found.filter(held => not held.sides.gives.is_empty() or not held.sides.gets.is_empty())
 }

@@ -1,9 +1,11 @@
-import test_tabs { css }
+import test_tabs { BrowserTab, css }
 import server/scenarios { TestClient, becomes_true }
 import ./account { joined }
 import ./albums { TestAlbum, set_up_album }
 import ./collecting { collector, type_in }
 import ./main { play }
+import ./offers
+import ./swaps { offer }
 
 pub data Club { album: TestAlbum, ann: TestClient, bo: TestClient, cy: TestClient }
 
@@ -107,5 +109,85 @@ test "a larger swap comes before a rarer one, and that before a name" with scena
 
     listed = collector("di", album, "1-3x2").send(Server.partners.list(album.id))
     expect listed.map(partner => partner.name) == ["cy", "bo", "al", "ann"]
+  })
+}
+
+// ## Held stickers
+
+fn screen_for(client: TestClient, album: TestAlbum, name: Str) -> BrowserTab {
+  client.open_tab("/albums/{album.id}/partners/{partner_id(client, album, name)}")
+}
+
+// Each heading, followed by its stickers.
+fn held_back(tab: BrowserTab) -> List<Text> { tab.texts(css(".held-back h3, .held-back b")) }
+
+test "a partner's screen lists what's held, and only names my own partners"
+    with scenarios, test_tabs {
+  play(() => {
+    Four { album, ann, cy, .. } = four("1x2, 2x3", "10-11x2", "12-13x2")
+    _ = offer(ann, album, "bo")
+    (anns, cys) = (screen_for(ann, album, "cy"), screen_for(cy, album, "ann"))
+    expect anns.texts(css(".gives b, .gets b")) == ["2", "12"]
+    expect cys.texts(css(".gives b, .gets b")) == ["12", "2"]
+    expect anns.texts(css(".left-out b")) == ["13"] and cys.texts(css(".left-out b")) == ["13"]
+    anns.click("Propose this swap")
+    expect anns.is_visible("Waiting for cy") and anns.count(css(".alert")) == 0
+    expect held_back(anns) == ["From you, held for your swap with bo", "1"]
+    expect held_back(cys) == ["To you, held for another swap", "1"]
+  })
+}
+
+test "what's held is listed even with nothing to swap" with scenarios, test_tabs {
+  play(() => {
+    Four { album, bo, cy, .. } = four("1-2x2", "10x2", "1x2", "20x2")
+    _ = offer(cy, album, "di")
+    tab = bo.open_tab("/albums/{album.id}/partners")
+    reason = "They need 1 of your spares, but have none that you need. That's not counting what's held for other swaps."
+    expect tab.texts(css(".unmatched small")) == [reason, reason]  // Cy and Di
+    tab.click("See stickers with cy")
+    expect tab.is_visible("Nothing to swap with cy right now") and tab.is_visible(reason)
+    expect held_back(tab) == ["To you, held for another swap", "1"]
+  })
+}
+
+test "my swap is named for a gap that it holds, but not for a spare that I have more of"
+    with scenarios, test_tabs {
+  play(() => {
+    Four { album, ann, cy, .. } = four("1x3", "10x2", "10x2, 11x2", "1x2, 10")
+    _ = (offer(ann, album, "bo"), offer(cy, album, "di"))
+    expect held_back(screen_for(ann, album, "cy")) == [
+      "To you, held for your swap with bo",
+      "10",
+      "From you, held for another swap",
+      "1",
+      "To you, held for another swap",
+      "11",
+    ]
+  })
+}
+
+test "a swap that clashes can still be reached, and its stickers aren't listed as held"
+    with scenarios, test_tabs {
+  play(() => {
+    Four { album, ann, bo, .. } = four("1x3", "10x2", "11x2")
+    _ = (offer(ann, album, "bo"), offer(ann, album, "cy"))
+    type_in(ann, album, :remove, "1")
+    tab = bo.open_tab("/albums/{album.id}/partners")
+    expect tab.texts(css(".unmatched .status")) == ["Waiting for you"]
+    tab.click("See stickers with ann")
+    expect tab.is_visible("Accept ann's swap") and held_back(tab).is_empty()
+  })
+}
+
+test "someone whose swap is taken as they propose it is told so" with scenarios, test_tabs {
+  play(() => {
+    Four { album, bo, cy, .. } = four(each("1x2", "1-2x2"), "10x2", "10-11x2")
+    tab = screen_for(cy, album, "ann")
+    tab.set_network(:offline)
+    tab.click("Propose this swap")
+    _ = offer(bo, album, "ann")
+    tab.set_network(:ok)
+    expect becomes_true(10s, () => tab.screen().contains("The best swap has changed"))
+    expect cy.send(Server.offers.open(album.id)).is_empty()
   })
 }

@@ -106,6 +106,13 @@ fn Model.still_works(self, swap: ModelSwap) -> Bool {
     and swap.terms.gets.all(it => @could_pass(swap.partner, swap.proposer).has(it))
 }
 
+fn Model.held_back(self, giver: Who, taker: Who) -> Set<Sticker> {
+  working =
+    @swaps.filter(it => it.status == :open and it.has(giver) and it.has(taker) and @still_works(it))
+  passing = @free_to_pass(giver, taker) + working.flat_map(it => it.terms.gives + it.terms.gets)
+  Set.of(@could_pass(giver, taker).filter(it => not passing.has(it)))
+}
+
 // This and those below return false if the step is refused.
 fn Model.take_step(edit self, step: Step) -> Bool {
   if step.caller() is some(caller) and @disabled.has(caller) { return false }
@@ -297,6 +304,15 @@ fn Scene.compare(self, who: Who, model: Model) {
   others = model.counts.keys().filter(other => other != who)
   expect Map.of(listed, partner => (copy partner.id, numbers_in(partner.preview)))
     == Map.of(others, other => (copy @ids[Int(other)], model.best(who, other)))
+
+  for other in others {
+    shown = client.send(Server.partners.best_swap(@album_id, @ids[Int(other)]))
+    expect shown.terms == model.best(who, other)
+    expect Set.of(shown.held.flat_map(it => it.sides.gives.map(sticker => sticker.number)))
+      == model.held_back(who, other)
+    expect Set.of(shown.held.flat_map(it => it.sides.gets.map(sticker => sticker.number)))
+      == model.held_back(other, who)
+  }
 
   var open = Map<Text, (Terms, Bool)>(), ended = Map<Text, Status>()
   for at, swap in model.swaps {

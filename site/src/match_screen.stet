@@ -2,7 +2,7 @@
 import avatar { Avatar }
 import calls
 import icons { Icon }
-import ../../src/partners { Match }
+import ../../src/partners { Held, Match }
 import ../../src/swaps
 import ./album_layout { AlbumLayout }
 import ./layout { Field }
@@ -22,13 +22,20 @@ view MatchScreen(
     <div class="card empty">
       <Icon name={icons.handshake}/>
       <h2>"Nothing to swap with {@best.partner} right now"</h2>
-      <p>{why_no_swap(@best.left_out.gives.size, @best.left_out.gets.size)}</p>
+      <p>
+        {why_no_swap(
+          @best.left_out.gives.size,
+          @best.left_out.gets.size,
+          not @best.held.is_empty(),
+        )}
+      </p>
       <a class="button" href="/albums/{album_id}/partners">"See who you can swap with"</a>
     </div>
   } else {
     <Proposal album_id={album_id} partner_id={partner_id} best={@best}/>
     <LeftOut best={@best}/>
   }
+  if not @best.held.is_empty() { <HeldBack partner={@best.partner} held={@best.held}/> }
 }
 
 view Proposal(album_id: Text, partner_id: Text, best: Match) {
@@ -82,5 +89,26 @@ view LeftOut(best: Match) {
       </p>
     </hgroup>
     <StickerRow stickers={rest} are_mine={are_mine}/>
+  </div>
+}
+
+view HeldBack(partner: Text, held: List<Held>) {
+  <div class="stack held-back">
+    <hgroup>
+      <h2>"Held for now"</h2>
+      <p>"These could pass between you and {partner}, if no open swap held them."</p>
+    </hgroup>
+    for at, group in held key at {
+      reason = group.partner.map(name => "your swap with {name}") else "another swap"
+
+      if not group.sides.gives.is_empty() {
+        <h3>"From you, held for {reason}"</h3>
+        <StickerRow stickers={group.sides.gives} are_mine={true}/>
+      }
+      if not group.sides.gets.is_empty() {
+        <h3>"To you, held for {reason}"</h3>
+        <StickerRow stickers={group.sides.gets} are_mine={false}/>
+      }
+    }
   </div>
 }

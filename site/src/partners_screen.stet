@@ -1,7 +1,7 @@
 // Everyone that a collector could swap with, best first.
 import avatar { Avatar }
 import icons { Icon }
-import ../../src/partners { Partner }
+import ../../src/partners { Partner, Turn }
 import ./album_layout { AlbumLayout }
 import ./swap_parts { SwapSides, SwapSize, why_no_swap }
 
@@ -19,7 +19,7 @@ view PartnersScreen(album_id: Text) at "/albums/{album_id}/partners" in AlbumLay
         if @everyone.is_empty() {
           "You're the only collector here. Send your friends the invitation link."
         } else {
-          "A swap shows up here as soon as you and someone else each have a spare that the other needs."
+          "A swap shows up here as soon as you and someone else each have a spare that the other needs, and no other swap holds them."
         }
       </p>
     </div>
@@ -35,14 +35,7 @@ view PartnersScreen(album_id: Text) at "/albums/{album_id}/partners" in AlbumLay
   if not @unmatched.is_empty() {
     <h2>"Nothing to swap with these yet"</h2>
     <ul class="list unmatched">
-      for partner in @unmatched {
-        <li>
-          <Avatar name={partner.name}/>
-          <div>
-            {partner.name} <small>{why_no_swap(partner.could_give, partner.could_get)}</small>
-          </div>
-        </li>
-      }
+      for partner in @unmatched { <UnmatchedRow album_id={album_id} partner={partner}/> }
     </ul>
   }
 }
@@ -57,8 +50,7 @@ view PartnerCard(album_id: Text, partner: Partner) {
           <span class="badge rare">"{partner.rare_count} rare for you"</span>
         }
       </div>
-      if partner.turn == :yours { <span class="status warning">"Waiting for you"</span> }
-      if partner.turn == :theirs { <span class="status primary">"You've proposed"</span> }
+      <WhoseTurn turn={partner.turn}/>
     </div>
     <SwapSides sides={partner.preview} size={partner.size}/>
     <a
@@ -69,4 +61,32 @@ view PartnerCard(album_id: Text, partner: Partner) {
       "See swap"<Icon name={icons.chevron_right}/>
     </a>
   </div>
+}
+
+// Two collectors can have an open swap and nothing free, if that swap clashes with another.
+view UnmatchedRow(album_id: Text, partner: Partner) {
+  has_held = partner.held_count > 0
+
+  <li>
+    <Avatar name={partner.name}/>
+    <div>
+      {partner.name}
+      <small>{why_no_swap(partner.could_give, partner.could_get, has_held)}</small>
+      <WhoseTurn turn={partner.turn}/>
+    </div>
+    if has_held {
+      <a
+        class="button small"
+        href="/albums/{album_id}/partners/{partner.id}"
+        aria-label="See stickers with {partner.name}"
+      >
+        "See stickers"
+      </a>
+    }
+  </li>
+}
+
+view WhoseTurn(turn: Turn?) {
+  if turn == :yours { <span class="status warning">"Waiting for you"</span> }
+  if turn == :theirs { <span class="status primary">"You've proposed"</span> }
 }

@@ -44,12 +44,14 @@ pub view RivalsWarning(rivals: List<Text>) {
   </p>
 }
 
-pub fn why_no_swap(could_give: Int, could_get: Int) -> Text {
-  if could_give > 0 {
+pub fn why_no_swap(could_give: Int, could_get: Int, has_held: Bool) -> Text {
+  reason = if could_give > 0 {
     "They need {could_give} of your spares, but have none that you need."
   } else if could_get > 0 {
     "You need {could_get} of their spares, but have none that they need."
   } else {
     "Neither of you has a spare that the other needs."
   }
+
+  if has_held { "{reason} That's not counting what's held for other swaps." } else { reason }
 }
