@@ -157,6 +157,7 @@ progress::-moz-progress-bar { background: var(--got) }
 .legend { padding: 0; gap: 0.4rem 1.25rem; color: var(--muted-foreground); font-size: 0.85rem }
 .legend li { display: flex; align-items: center; gap: 0.45rem }
 .legend .sticker { width: 1em; height: 1.2em; border-width: 1.5px; border-radius: 3px }
+.hold-list small { display: block }
 
 /* One sticker */
 .sticker {
@@ -199,6 +200,18 @@ progress::-moz-progress-bar { background: var(--got) }
   font-size: 0.75em;
   font-weight: 700;
 }
+.mark {
+  display: grid;
+  place-items: center;
+  width: 1.5em;
+  height: 1.5em;
+  border-radius: 50%;
+  background: var(--on-spare);
+  color: white;
+}
+.mark.on-its-way { background: var(--got) }
+.mark svg { width: 0.95em; height: 0.95em }
+.sticker .mark { position: absolute; bottom: -0.45em; left: -0.45em; font-size: 0.9em }
 .sticker.rare, .badge.rare {
   background: linear-gradient(125deg, #ffc2e2, #ffe9a3 25%, #b6f5d8 50%, #b3dcff 75%, #dcc2ff);
   color: #2b2140;

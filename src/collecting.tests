@@ -3,6 +3,8 @@ import server/scenarios { TestClient, wait }
 import ./account { joined }
 import ./albums { TestAlbum, set_up_album }
 import ./main { play }
+import ./partners { Four, four }
+import ./swaps { offer }
 
 // Has someone join the album, with these stickers.
 pub fn collector(name: Str, album: TestAlbum, list: Str) -> TestClient {
@@ -279,5 +281,42 @@ test "a tap on a screen that's out of date doesn't overwrite a newer count" with
     expect bo.send(Server.collecting.adjust(album.id, changes)) fails e
       and e.message.contains("has changed to 2")
     expect stickers_of(bo, album) == "1x2"
+  })
+}
+
+// ## Holds
+
+test "the grid marks held spares and gaps, says for whom, and leaves them out of the list"
+    with scenarios, test_tabs {
+  play(() => {
+    Four { album, ann, .. } = four("1-2x2", "10-11x2", "12x2")
+    tab = ann.open_tab("/albums/{album.id}")
+    id = offer(ann, album, "bo")
+    wait(2s)
+    expect tab.texts(css(".sheet .sticker:has(.held) b")) == ["1", "2"]
+    expect tab.texts(css(".sheet .sticker:has(.on-its-way) b")) == ["10", "11"]
+    expect tab.is_visible("Sticker 1, 2 copies, 1 held for bo")
+    expect tab.is_visible("Sticker 10, needed, on its way from bo")
+    tab.click("What's held, and for whom")
+    expect tab.texts(css(".hold-list a, .hold-list small"))
+      == ["Your swap with bo", "Held: 1, 2", "On the way: 10, 11"]
+    tab.click("Copy my list")
+    expect tab.copied() == "Need: 3-9, 12-30\nSpares: none"
+
+    ann.send(Server.swaps.withdraw(album.id, id))
+    wait(2s)
+    expect tab.count(css(".sheet .mark")) == 0 and tab.count(css(".hold-list")) == 0
+  })
+}
+
+test "swaps that I was asked for hold my spares too, and my list keeps the rest"
+    with scenarios, test_tabs {
+  play(() => {
+    Four { album, ann, bo, cy, .. } = four("1x5, 2x2", "2, 10x2", "2, 11x2")
+    _ = (offer(bo, album, "ann"), offer(cy, album, "ann"))
+    tab = ann.open_tab("/albums/{album.id}")
+    expect tab.is_visible("Sticker 1, 5 copies, 2 held for cy and bo")
+    tab.click("Copy my list")
+    expect tab.copied() == "Need: 3-9, 12-30\nSpares: 1x2, 2"
   })
 }

@@ -7,6 +7,7 @@ import ./matching { Supply }
 import ./obstacles
 import ./partners { Sides, sides_of }
 import ./state { State }
+import ./swaps { Terms, terms_of }
 import ./trade { Trade }
 
 // A swap that's waiting for an answer. It can be accepted if it has no `obstacles`.
@@ -59,6 +60,23 @@ pub fn describe(
     obstacles: obstacles.explain(my_side, mine, theirs, partner),
     rivals: rivals_of(prospects, mine, partner_id, my_side),
   }
+}
+
+// ## What they hold
+
+// An open swap holds a spare of each sticker that it gives, and the gap for each that it gets.
+pub data Hold { key partner_id: Text, partner: Text, terms: Terms }
+
+export query holds(user: User, db: State, album_id: Text) -> List<Hold> {
+  viewer = access.viewer(db, user, album_id)
+  viewer.open_swaps(db).map(swap => {
+    partner_id = swap.other_than(viewer.id)
+    Hold {
+      partner_id,
+      partner: account.name_of(db, partner_id),
+      terms: terms_of(swap.trade_for(viewer.id)),
+    }
+  })
 }
 
 // ## Swaps that clash

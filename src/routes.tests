@@ -329,6 +329,8 @@ fn Scene.compare(self, who: Who, model: Model) {
   waiting = client.send(Server.offers.open(@album_id))
   expect Map.of(waiting, it => (copy it.id, (numbers_in(it.sides), it.obstacles.is_empty())))
     == open
+  expect client.send(Server.offers.holds(@album_id)).map(it => it.terms)
+    == waiting.map(it => numbers_in(it.sides))
   past = client.send(Server.history.page(@album_id, Query { page_size: 25 }))
   expect Map.of(past.rows, it => (copy it.id, it.outcome)) == ended
 }

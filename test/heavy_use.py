@@ -20,6 +20,7 @@ def queries(viewer, album_id):
         "board/wanted": album,
         "collecting/slots": album,
         "history/page": dict(album, query={"page_size": 10}),
+        "offers/holds": album,
         "offers/open": album,
         "partners/best_swap": dict(album, partner_id=partner_id),
         "partners/list": album,

@@ -2,6 +2,7 @@
 import ../../share/stickers { Progress }
 import ../../src/albums
 import ../../src/collecting
+import ../../src/offers
 import ./album_layout { AlbumLayout }
 import ./album_parts { ProgressBar }
 import ./entry_form { EntryForm }
@@ -10,13 +11,14 @@ import ./sticker_grid { StickerGrid }
 view StickersScreen(album_id: Text) at "/albums/{album_id}" in AlbumLayout {
   live album = await Server.albums.summary(album_id)
   live slots = await Server.collecting.slots(album_id)
+  live holds = await Server.offers.holds(album_id)
 
   <title>"My stickers"</title>
   <div class="desk">
     <Scoreboard progress={@album.progress}/>
     <EntryForm album_id={album_id} album_size={@album.details.size}/>
   </div>
-  <StickerGrid album_id={album_id} slots={@slots}/>
+  <StickerGrid album_id={album_id} slots={@slots} holds={@holds}/>
 }
 
 view Scoreboard(progress: Progress) {
