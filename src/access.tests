@@ -173,7 +173,7 @@ fn set_up_users(name: Str) -> Customer {
 
 // This shows the test a working request for each route that it can't make one up for.
 fn swap_in_each_way(album: TestAlbum, user: TestClient, friend: TestClient, name: Str) {
-  user.send(Server.collecting.adjust(album.id, [
+  _ = user.send(Server.collecting.adjust(album.id, [
     Change { sticker: 2, was: 0, now: 3 },
     Change { sticker: 3, was: 0, now: 2 },
   ]))

@@ -4,6 +4,8 @@ import server/backend { User }
 import ../share/sticker_list { Entry, Run }
 import ../share/stickers { Collection, Copies, Sticker }
 import ./access { Viewer }
+import ./account
+import ./holds { Holds }
 import ./state { AlbumKey, State }
 
 // A sticker's place in a collector's album, and how easy it is to find.
@@ -26,14 +28,17 @@ pub type ListText = Text where it.size <= 30_000, "That list is too long. Enter 
 // One sticker's count, as the collector saw it and as they want it.
 pub data Change { sticker: Sticker, was: Copies, now: Copies }
 
-// Returns what changed, so that the page can offer to undo it.
+// The page offers to undo `changes`. `affected` names the partners whose swaps they get in the way
+// of.
+pub data Entered { changes: List<Change>, affected: List<Text> }
+
 export mutation enter(
   user: User,
   edit db: State,
   album_id: Text,
   entry: Entry,
   list: ListText,
-) -> List<Change> {
+) -> Entered {
   spec key = (album_id, user.id)
   claim if succeeds { changes_only(old db, db, key) }
 
@@ -48,7 +53,7 @@ export mutation enter(
   }
 
   // The reply, which Undo is made from, accounts for every difference.
-  claim if succeeds { differs_by(old db, db, key, result) }
+  claim if succeeds { differs_by(old db, db, key, result.changes) }
 
   viewer = access.viewer(db, user, album_id)
   listed = sticker_list.parse(entry, list, viewer.album.size) catch error {
@@ -58,8 +63,8 @@ export mutation enter(
   if listed.copies.is_empty() { fail bad_list("Type at least one sticker's number.") }
 
   changes = changes_for(entry, listed, viewer.own_collection(db))
-  save(edit db, viewer, changes)
-  changes
+  affected = save(edit db, viewer, changes)
+  Entered { changes, affected }
 }
 
 fn changes_for(entry: Entry, listed: Collection, mine: Collection) -> List<Change> {
@@ -92,8 +97,13 @@ fn count_after(entry: Entry, sticker: Sticker, held: Copies, listed: Copies) -> 
 
 fn bad_list(message: Str) -> calls.CallError { calls.invalid(message, field: "list") }
 
-// This is for a tap on one sticker, and for undoing a list.
-export mutation adjust(user: User, edit db: State, album_id: Text, changes: List<Change>) {
+// This is for a tap on one sticker, and for undoing a list. Returns the partners that it affects.
+export mutation adjust(
+  user: User,
+  edit db: State,
+  album_id: Text,
+  changes: List<Change>,
+) -> List<Text> {
   spec key = (album_id, user.id)
   claim if succeeds { changes_only(old db, db, key) }
   claim if succeeds { differs_by(old db, db, key, changes) }
@@ -110,9 +120,22 @@ export mutation adjust(user: User, edit db: State, album_id: Text, changes: List
   save(edit db, viewer, changes)
 }
 
-fn save(edit db: State, viewer: Viewer, changes: [Change]) {
-  changed = with_changes(viewer.own_collection(db), changes, viewer.album.size)
+// A hold never stops a change. This returns the partners whose holds it upsets.
+fn save(edit db: State, viewer: Viewer, changes: [Change]) -> List<Text> {
+  mine = viewer.own_collection(db)
+  changed = with_changes(mine, changes, viewer.album.size)
+  affected = partners_affected(db, viewer, mine, changed)
   db.put_collection(viewer.album_id, viewer.id, changed)
+  affected
+}
+
+fn partners_affected(db: State, viewer: Viewer, was: Collection, now: Collection) -> List<Text> {
+  open_swaps = viewer.open_swaps(db)
+  all_holds = Holds(open_swaps.map(swap => swap.trade_for(viewer.id)))
+  open_swaps
+    .filter(swap => all_holds.are_upset_for(swap.trade_for(viewer.id), was, now))
+    .map(swap => account.name_of(db, swap.other_than(viewer.id)))
+    .sorted()
 }
 
 // Each change says what it starts from, so that a screen that's out of date can't undo a swap.

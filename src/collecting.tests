@@ -1,5 +1,5 @@
 import test_tabs { BrowserTab, css }
-import server/scenarios { TestClient, wait }
+import server/scenarios { TestClient, becomes_true, wait }
 import ./account { joined }
 import ./albums { TestAlbum, set_up_album }
 import ./main { play }
@@ -318,5 +318,88 @@ test "swaps that I was asked for hold my spares too, and my list keeps the rest"
     expect tab.is_visible("Sticker 1, 5 copies, 2 held for cy and bo")
     tab.click("Copy my list")
     expect tab.copied() == "Need: 3-9, 12-30\nSpares: 1x2, 2"
+  })
+}
+
+fn warnings(tab: BrowserTab) -> List<Text> {
+  tab.texts(css(".toast[data-kind=warning]")).map(text => text.replace("×", "").trim())
+}
+
+test "a list that fills a held gap is saved, and names the partner" with scenarios, test_tabs {
+  play(() => {
+    Four { album, ann, .. } = four("1-2x2", "10-11x2", "12x2")
+    _ = offer(ann, album, "bo")
+    tab = ann.open_tab("/albums/{album.id}")
+    tab.type("Sticker numbers", "1, 12")
+    tab.click("Add 2 stickers")
+    expect warnings(tab).is_empty()
+    tab.type("Sticker numbers", "10")
+    tab.click("Add 1 sticker")
+    expect warnings(tab) == ["This affects your swap with bo."]
+    expect stickers_of(ann, album) == "1x3, 2x2, 10, 12"
+  })
+}
+
+test "a tap that leaves too few spares names each partner, and their swaps clash"
+    with scenarios, test_tabs {
+  play(() => {
+    Four { album, ann, bo, cy, .. } = four("1x3", "10x2", "11x2")
+    (to_bo, to_cy) = (offer(ann, album, "bo"), offer(ann, album, "cy"))
+    tab = ann.open_tab("/albums/{album.id}/swaps")
+    expect tab.count(css(".offer")) == 2 and tab.count(css(".alert")) == 0
+    tab.click("My stickers")
+    tab.click("Tap removes")
+    tab.click("Sticker 1, 3 copies, 2 held for cy and bo")
+    expect warnings(tab) == ["This affects your swaps with bo and cy."]
+    tab.click("My swaps")
+    expect tab.texts(css(".offer .alert")) == [
+      "This clashes with your open swap with bo. Whichever is accepted first goes through.",
+      "This clashes with your open swap with cy. Whichever is accepted first goes through.",
+    ]
+
+    bo.send(Server.swaps.accept(album.id, to_bo))
+    expect cy.send(Server.swaps.accept(album.id, to_cy)) fails e
+      and e.message == "Nothing was swapped. ann no longer has a spare of sticker 1."
+    expect stickers_of(ann, album) == "1, 10"
+  })
+}
+
+test "an Undo that takes back a held spare names the partner, even on another screen"
+    with scenarios, test_tabs {
+  play(() => {
+    Four { album, ann, bo, .. } = four("1", "10x2")
+    tab = ann.open_tab("/albums/{album.id}")
+    tab.type("Sticker numbers", "1")
+    tab.click("Add 1 sticker")
+    tab.click("Group")
+    _ = offer(bo, album, "ann")
+    tab.click("Undo")
+    expect warnings(tab) == ["This affects your swap with bo."] and stickers_of(ann, album) == "1"
+  })
+}
+
+test "only a change to a sticker that's held and short names its partners" with scenarios {
+  play(() => {
+    Four { album, ann, .. } = four("1x4, 2x2", "2, 10x2", "1, 11x2")
+    _ = (offer(ann, album, "bo"), offer(ann, album, "cy"))
+    for (recount, expected) in [
+      ("1x2", ""), ("2", "cy"), ("5, 2", ""), ("10", "bo"), ("10x2", ""),
+    ] {
+      entered = ann.send(Server.collecting.enter(album.id, :set, recount))
+      expect entered.affected.join(", ") == expected
+    }
+  })
+}
+
+test "a tap that's refused goes back, and says why" with scenarios, test_tabs {
+  play(() => {
+    Four { album, ann, .. } = four("1", "")
+    tab = ann.open_tab("/albums/{album.id}")
+    tab.set_network(:offline)
+    tab.click("Sticker 1, 1 copy")
+    type_in(ann, album, :set, "1x5")
+    tab.set_network(:ok)
+    expect becomes_true(10s, () => tab.screen().contains("has changed to 5 in the meantime"))
+    expect becomes_true(10s, () => tab.is_visible("Sticker 1, 5 copies"))
   })
 }

@@ -54,6 +54,13 @@ pub fn Holds.free_part(self, mine: Collection) -> Collection {
   free
 }
 
+// Whether a change of counts fills a gap that `side` holds, or leaves a sticker that it gives with
+// fewer spares than all the swaps hold.
+pub fn Holds.are_upset_for(self, side: Trade, was: Collection, now: Collection) -> Bool {
+  side.gets.any(it => was.needs(it) and not now.needs(it))
+    or side.gives.any(it => now.count(it) != was.count(it) and now.count(it) <= @on_spares(it))
+}
+
 // ## What the claims mean
 
 // A collector's stickers, and their own side of each open swap that counts against them.

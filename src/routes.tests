@@ -113,6 +113,29 @@ fn Model.held_back(self, giver: Who, taker: Who) -> Set<Sticker> {
   Set.of(@could_pass(giver, taker).filter(it => not passing.has(it)))
 }
 
+// The names of those whose swaps are affected by what `who` has just done to the counts `earlier`.
+fn Model.affected(self, who: Who, earlier: [Int]) -> Set<Text> {
+  open = @swaps.filter(it => it.status == :open and it.has(who))
+  sides = open.map(it => if it.proposer == who {
+    (it.partner, it.terms.gives, it.terms.gets)
+  } else {
+    (it.proposer, it.terms.gets, it.terms.gives)
+  })
+
+  var names = Set<Text>()
+  for (other, gives, gets) in sides {
+    for sticker in stickers.up_to(6) {
+      (was, now) = (earlier[sticker], @counts[who][sticker])
+      is_short = max(0, now - 1) < sides.count(side => side.1.has(sticker))
+      if now != was and ((gets.has(sticker) and was == 0) or (gives.has(sticker) and is_short)) {
+        names.add(@names[Int(other)].name)
+      }
+    }
+  }
+
+  names
+}
+
 // This and those below return false if the step is refused.
 fn Model.take_step(edit self, step: Step) -> Bool {
   if step.caller() is some(caller) and @disabled.has(caller) { return false }
@@ -221,6 +244,7 @@ data Scene {
   clients: List<TestClient>,
   ids: List<Text>,
   swap_ids: List<Text> = [],
+  warned_of: List<Text> = [],  // the partners that the last list or tap was said to affect
 }
 
 // Fails if the step is refused. A proposal is of the terms that the model has worked out.
@@ -229,10 +253,12 @@ fn Scene.take_step(edit self, step: Step, model: Model) {
   match step {
     :enter(who, entry, items) => {
       parts = items.map(((sticker, count)) => count.map(it => "{sticker}x{it}") else "{sticker}")
-      _ = @clients[Int(who)].send(Server.collecting.enter(@album_id, entry, parts.join(" ")))
+      entering = Server.collecting.enter(@album_id, entry, parts.join(" "))
+      @warned_of = @clients[Int(who)].send(entering).affected
     }
     :tap(who, sticker, was, now) => {
-      @clients[Int(who)].send(Server.collecting.adjust(@album_id, [Change { sticker, was, now }]))
+      tapping = Server.collecting.adjust(@album_id, [Change { sticker, was, now }])
+      @warned_of = @clients[Int(who)].send(tapping)
     }
     :propose(who, other) => {
       proposing =
@@ -350,7 +376,13 @@ test "the server allows and shows just what a plain model does" (steps: Steps) w
     opening: List<Step> = [:propose(:ann, :bo), :propose(:bo, :cy), :propose(:cy, :ann)]
     for step in opening + steps {
       is_allowed = scene.allows(step, model)
+      earlier = copy model.counts
       expect is_allowed == model.take_step(step)
+      if is_allowed and step is :enter(who, _, _) | :tap(who, _, _, _) {
+        expect Set.of(scene.warned_of.map(name => name.trim().lower_ascii()))
+          == model.affected(who, earlier[who])
+      }
+
       for who, _ in model.counts {
         if not model.disabled.has(who) { scene.compare(who, model) }
       }

@@ -3,6 +3,7 @@ import widgets/toasts
 import ../../share/sticker_list { Entry }
 import ../../share/stickers { Sticker }
 import ../../src/collecting { Change }
+import ./adjusting
 
 table verb(entry: Entry) -> Str {
   :add    => "Add"
@@ -23,9 +24,10 @@ pub view EntryForm(album_id: Text, album_size: Sticker) {
   <form
     class="card entry"
     on.submit={
-      changes = await Server.collecting.enter(album_id, @entry, form)
+      entered = await Server.collecting.enter(album_id, @entry, form)
       @list = ""
-      offer_undo(album_id, changes)
+      offer_undo(album_id, entered.changes)
+      adjusting.warn_of(entered.affected)
     }
   >
     <div class="row">
@@ -69,7 +71,7 @@ action offer_undo(album_id: Text, changes: List<Change>) {
   if changes.is_empty() { return toasts.show("Those counts were already right.") }
   if await toasts.show_with_button(summarize(changes), "Undo", kind: :success) {
     undoing = changes.map(change => Change { ..change, was: change.now, now: change.was })
-    await Server.collecting.adjust(album_id, undoing)
+    adjusting.adjust(album_id, undoing)
   }
 }
 

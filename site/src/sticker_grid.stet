@@ -6,6 +6,7 @@ import ../../share/sticker_list
 import ../../share/stickers { Collection, Copies, Sticker }
 import ../../src/collecting { Change, Slot }
 import ../../src/offers { Hold }
+import ./adjusting
 import ./layout { copy_to_share }
 
 table Filter | label: Str | when_empty: Str {
@@ -66,7 +67,7 @@ pub view StickerGrid(album_id: Text, slots: List<Slot>, holds: List<Hold>) {
   fn tap(slot: Slot) {
     now = Copies.of(slot.copies + @step) else return
     @tapped.add(slot.sticker)
-    Server.collecting.adjust(album_id, [Change { sticker: slot.sticker, was: slot.copies, now }])
+    adjusting.adjust(album_id, [Change { sticker: slot.sticker, was: slot.copies, now }])
   }
 
   <div class="card stack">
