@@ -157,7 +157,7 @@ progress::-moz-progress-bar { background: var(--got) }
 .legend { padding: 0; gap: 0.4rem 1.25rem; color: var(--muted-foreground); font-size: 0.85rem }
 .legend li { display: flex; align-items: center; gap: 0.45rem }
 .legend .sticker { width: 1em; height: 1.2em; border-width: 1.5px; border-radius: 3px }
-.hold-list small { display: block }
+.hold-list small, .unmatched small { display: block; white-space: normal }
 
 /* One sticker */
 .sticker {
@@ -248,6 +248,7 @@ progress::-moz-progress-bar { background: var(--got) }
 .proposal > button { align-self: end }
 .card .alert { max-width: none }
 .expiry { display: block }
+.expiry span { display: inline-block }
 .offer blockquote {
   align-self: start;
   padding: 0.6rem 1rem;
@@ -260,6 +261,7 @@ progress::-moz-progress-bar { background: var(--got) }
 .actions { justify-content: end }
 .impossible .sides { filter: grayscale(1); opacity: 0.7 }
 .history small { display: block; color: var(--muted-foreground) }
+.history tr { padding-inline: 0.75rem } /* This only affects a row that's drawn as a card. */
 .unobtainable { max-width: none; max-height: 9rem; overflow: auto }
 .unmoved { color: var(--muted-foreground); text-decoration: line-through }
 .partner { display: grid; grid-template-columns: 11rem 1fr auto; align-items: center; gap: 1rem }
@@ -269,6 +271,13 @@ progress::-moz-progress-bar { background: var(--got) }
   .sides { grid-template-columns: 1fr; font-size: 0.9rem }
   .sides > svg { display: none }
 }
+
+/* On a phone, held either way, a long swap would push its buttons several screens down. */
+@media (width <= 44rem) or (height <= 30rem) {
+  .stack > .sides, .unfold { order: 1 }
+  .folded .sticker-row li:nth-child(n + 11) { display: none }
+}
+@media (width > 44rem) and (height > 30rem) { .unfold { display: none } }
 
 /* Signing in */
 .welcome {

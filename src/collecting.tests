@@ -305,7 +305,7 @@ test "the grid marks held spares and gaps, says for whom, and leaves them out of
 
     ann.send(Server.swaps.withdraw(album.id, id))
     wait(2s)
-    expect tab.count(css(".sheet .mark")) == 0 and tab.count(css(".hold-list")) == 0
+    expect tab.count(css(".sheet .mark")) == 0 and tab.count(css(".hold-list li")) == 0
   })
 }
 

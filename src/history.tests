@@ -63,3 +63,17 @@ test "the pages go back in time, and one that's past the end is the last" with s
     }
   })
 }
+
+test "on a phone, a past swap's row has padding at its sides" with scenarios, test_tabs {
+  set_time_limit(120s)
+  play(() => {
+    Club { album, ann, .. } = club()
+    ann.send(Server.swaps.withdraw(album.id, offer(ann, album, "bo")))
+    tab = ann.open_tab("/albums/{album.id}/swaps")
+    tab.resize(390, 800)
+    row = tab.bounding_box(css(".history tbody tr"))
+    for box in tab.bounding_boxes(css(".history :is(b, .badge, .numbers)")) {
+      expect row.x + 8.0 < box.x and box.x + box.width < row.x + row.width - 8.0
+    }
+  })
+}

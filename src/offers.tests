@@ -1,4 +1,4 @@
-import test_tabs { css }
+import test_tabs { BrowserTab, css }
 import server/scenarios { becomes_true, wait }
 import ./account { joined }
 import ./albums { set_up_album }
@@ -141,5 +141,37 @@ test "a swap to answer comes first, and one that no longer works is no rival"
     expect tab.texts(css(".offer h2")) == ["bo offers you a swap", "Waiting for cy"]
     expect tab.texts(css(".alert"))
       == ["This swap no longer works. cy no longer has a spare of sticker 6."]
+  })
+}
+
+fn is_above_the_navigation(tab: BrowserTab, button: Str) -> Bool {
+  box = tab.bounding_box(button)
+  0.0 < box.y and box.y + box.height < tab.bounding_box(css("nav")).y
+}
+
+test "on a phone, no swap of 45 for 45 is in the way of a button" with scenarios, test_tabs {
+  set_time_limit(120s)
+  play(() => {
+    ann = joined("ann")
+    album = set_up_album(ann, size: 135)
+    type_in(ann, album, :add, "1-45x3")
+    (bo, _) = (collector("bo", album, "46-90x2"), collector("cy", album, "91-135x2"))
+    tab = ann.open_tab("/albums/{album.id}/partners")
+    tab.resize(each(320, 390), 700)
+    tab.click("See swap with cy")
+    expect is_above_the_navigation(tab, "Propose this swap")
+    tab.click("Propose this swap")
+    expect is_above_the_navigation(tab, "Withdraw your offer to cy")
+
+    _ = offer(bo, album, "ann")
+    tab.click("My swaps")
+    expect is_above_the_navigation(tab, "Accept bo's swap")
+    expect is_above_the_navigation(tab, "Decline bo's swap")
+
+    // The second swap's button is less than two screens down, until the first is unfolded.
+    expect tab.bounding_box("Withdraw your offer to cy").y < 1_400.0
+    expect tab.texts(css(".offer .gives b")).size == 20
+    tab.click(css(".offer:has(.primary) .unfold"))
+    expect tab.texts(css(".offer .gives b")).size == 55
   })
 }

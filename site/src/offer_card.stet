@@ -10,11 +10,22 @@ import ../../src/offers { Offer }
 import ../../src/swaps
 import ./swap_parts { RivalsWarning, SwapSides, SwapSize }
 
-pub view OfferCard(album_id: Text, offer: Offer) {
+// style.css hides the stickers after these in a card that's folded, on a phone.
+const shown_when_folded = 10
+
+// A card that `can_fold` is kept short on a phone, so that the next one's buttons are within reach.
+pub view OfferCard(album_id: Text, offer: Offer, can_fold: Bool = false) {
+  var is_unfolded = false
+
   live size: Size = offer.sides.gets.size
   live is_possible = offer.obstacles.is_empty()
+  live is_long = can_fold and @size > shown_when_folded
 
-  <div class="card stack offer" class.impossible={not @is_possible}>
+  <div
+    class="card stack offer"
+    class.impossible={not @is_possible}
+    class.folded={@is_long and not @is_unfolded}
+  >
     <div class="who">
       <Avatar name={offer.partner}/>
       <hgroup>
@@ -28,7 +39,9 @@ pub view OfferCard(album_id: Text, offer: Offer) {
         <small class="muted">
           "Proposed " <RelativeTime at={offer.proposed_at} is_past={true}/>
         </small>
-        <small class="muted expiry">"Expires {locale.date_time(offer.expires_at)}"</small>
+        <small class="muted expiry">
+          "Expires " <span>{locale.date_time(offer.expires_at)}</span>
+        </small>
       </hgroup>
       <SwapSize size={@size}/>
     </div>
@@ -68,6 +81,15 @@ pub view OfferCard(album_id: Text, offer: Offer) {
         </button>
       }
     </div>
+    if @is_long {
+      <button
+        class="unfold"
+        aria-expanded={@is_unfolded}
+        on.click={@is_unfolded = not @is_unfolded}
+      >
+        if @is_unfolded { "Show fewer" } else { "Show all {@size} for {@size}" }
+      </button>
+    }
   </div>
 }
 

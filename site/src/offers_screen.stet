@@ -26,7 +26,7 @@ view OffersScreen(
 
   // Those that this collector has to answer come first.
   for offer in @waiting.sorted_by(it => not it.is_incoming) {
-    <OfferCard album_id={album_id} offer={offer}/>
+    <OfferCard album_id={album_id} offer={offer} can_fold={@waiting.size > 1}/>
   }
   if @past.total > 0 {
     <HistoryTable past={@past} on.query={(@page, @page_size) = (value.page, value.page_size)}/>

@@ -97,7 +97,7 @@ pub view StickerGrid(album_id: Text, slots: List<Slot>, holds: List<Hold>) {
       </button>
     </div>
     <Legend/>
-    if not holds.is_empty() { <HoldList album_id={album_id} holds={holds}/> }
+    <HoldList album_id={album_id} holds={holds}/>
     <tabs.Panel id="stickers">
       if @shown.is_empty() { <p class="empty">{@filter.when_empty}</p> }
       <div class="sheet">
@@ -152,10 +152,14 @@ view Legend() {
   </ul>
 }
 
-// A finger can't rest on a sticker for its tooltip, since a tap changes the count.
+// A finger can't rest on a sticker for its tooltip, since a tap changes the count. This is drawn
+// even with no holds, or the first would move the grid under that finger.
 view HoldList(album_id: Text, holds: List<Hold>) {
   <details class="hold-list">
     <summary>"What's held, and for whom"</summary>
+    if holds.is_empty() {
+      <p class="muted">"Nothing is held, since you have no open swaps."</p>
+    }
     <ul class="list">
       for hold in holds {
         <li>
