@@ -55,8 +55,13 @@ def past_swaps_slow_nothing(viewer, others):
 def album_with_offers(viewer, others):
     album_id = set_up_album([viewer] + others)
     viewers_id = id_of(viewer, album_id)
-    for proposer in others:
+    for at, proposer in enumerate(others):
+        # Each offers five of their spares, so that 200 of them hold all of the viewer's stickers.
+        five = ", ".join(f"{n}x2" for n in list(EVEN_ONES)[5 * at:5 * at + 5])
+        every_spare = ", ".join(f"{n}x2" for n in EVEN_ONES)
+        proposer.call("collecting/enter", album_id=album_id, entry="set", list=f"1-2000x0, {five}")
         proposer.call("swaps/propose", **proposal(proposer, album_id, viewers_id))
+        proposer.call("collecting/enter", album_id=album_id, entry="set", list=every_spare)
     return album_id
 
 
