@@ -6,8 +6,10 @@ import server/private_rows { Reader }
 import ../share/stickers { Collection }
 import ./holds { Holds }
 import ./matching { Supply }
+import ./other_swaps
 import ./state { Album, AlbumKey, State, Swap }
 import ./swap_rules
+import ./trade { Trade }
 
 // One of an album's collectors, with the right to read that album's private rows. Only this module
 // can make one.
@@ -196,13 +198,18 @@ pub fn Viewer.free_pair(self, db: State, partner_id: Str) -> (Collection, Collec
 // collectors' own swap isn't counted against them.
 pub fn Viewer.free_stickers(self, db: State, collector_id: Str, partner_id: Str) -> Collection {
   claim if succeeds {
-    db.stock_of(@album_id, collector_id, partner_id) is some(stock) and stock.leaves_free(result)
+    other_swaps.stock_of(db, @album_id, collector_id, partner_id) is some(stock)
+      and stock.leaves_free(result)
   }
 
-  sides = db.open_swap_keys(@album_id, collector_id)
-    .map(key => @anyones_swap(db, key.1) else panic("a swap is saved under the album that owns it"))
-    .filter(swap => not swap.involves(partner_id))
-    .map(swap => swap.trade_for(collector_id))
+  keys = db.open_swap_keys(@album_id, collector_id)
+  var sides = List<Trade>()
+  for done, key in keys {
+    invariant identical(sides, other_swaps.sides_at(db, keys[..done], collector_id, partner_id))
+
+    swap = @anyones_swap(db, key.1) else panic("a swap is saved under the album that owns it")
+    if not swap.involves(partner_id) { sides.push(swap.trade_for(collector_id)) }
+  }
 
   Holds(sides).free_part(@collection_of(db, collector_id))
 }

@@ -6,7 +6,6 @@ import server/saved_state
 import server/store
 import ../share/stickers { Collection, Sticker, max_sticker }
 import ./disabled
-import ./holds { Stock }
 import ./invariants
 import ./names { adds_no_clash }
 import ./quotas
@@ -173,10 +172,21 @@ pub fn State.open_swap_keys(self, album_id: Str, collector_id: Str) -> List<Albu
       == (key.0 == album_id and @open_swap_at(key) is some(swap) and swap.involves(collector_id))
   }
 
-  @swaps.all_with_key(it => it.open, (album_id, collector_id)).keys()
+  claim identical(result, @open_keys_of(album_id, collector_id))
+
+  keys = @swaps.all_with_key(it => it.open, (album_id, collector_id)).keys()
+  prove every key: AlbumKey {
+    keys.has(key)
+      == (key.0 == album_id and @open_swap_at(key) is some(swap) and swap.involves(collector_id))
+  }
+
+  prove every key in keys { @open_keys_of(album_id, collector_id).has(key) }
+  prove every key in @open_keys_of(album_id, collector_id) { keys.has(key) }
+  proof same_members_sorted(keys, @open_keys_of(album_id, collector_id), (a, b) => a < b)
+  keys
 }
 
-// Claims read the rows through this and the next five, which no running code can call.
+// Claims read the rows through this and the next four, which no running code can call.
 pub spec fn State.collection_at(self, key: AlbumKey) -> Collection? {
   rules.inside(try @collections.row(key))
 }
@@ -195,20 +205,19 @@ pub spec fn State.open_swap_at(self, key: AlbumKey) -> Swap? {
   if rules.inside(row).status == :open { some(rules.inside(row)) } else { none }
 }
 
-// The collector's own side of each of their open swaps, apart from one with `partner_id`.
-pub spec fn State.other_sides(self, album_id: Str, collector_id: Str, partner_id: Str) -> [Trade] {
-  @swaps.entries()
-    .filter(entry => entry.0.0 == album_id)
-    .map(entry => rules.inside(entry.1))
-    .filter(swap => swap.status == :open and swap.involves(collector_id))
-    .filter(swap => not swap.involves(partner_id))
-    .map(swap => swap.trade_for(collector_id))
-}
+pub spec fn State.open_keys_of(self, album_id: Str, collector_id: Str) -> [AlbumKey] {
+  claim every key: AlbumKey {
+    result.has(key)
+      == (key.0 == album_id and @open_swap_at(key) is some(swap) and swap.involves(collector_id))
+  }
 
-// What a collector has to go on for a swap with `partner_id`.
-pub spec fn State.stock_of(self, album_id: Str, collector_id: Str, partner_id: Str) -> Stock? {
-  collection = try @collection_at((album_id, collector_id))
-  Stock { collection, sides: @other_sides(album_id, collector_id, partner_id) }
+  claim result.strictly_sorted((a, b) => a < b)
+
+  @swaps.entries()
+    .map(entry => entry.0)
+    .filter(
+      key => key.0 == album_id and @open_swap_at(key) is some(swap) and swap.involves(collector_id)
+    )
 }
 
 // Whether one collection has been removed since `before`, and every other is as it was.

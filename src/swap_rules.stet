@@ -1,6 +1,8 @@
 // The rules about swaps, which `State.rules` applies to every change.
-import ../share/stickers { Sticker }
+import ../share/stickers { Collection, Sticker }
+import ./holds { Stock }
 import ./matching
+import ./other_swaps { stock_of }
 import ./rules { inside }
 import ./state { AlbumKey, State, Swap }
 import ./trade { Trade }
@@ -80,7 +82,7 @@ pub fn proposals_respect_holds(before: State, after: State) -> Bool {
   })
 }
 
-// This doesn't use holds.stet, so that a mistake in that would break the rule.
+// This doesn't use `Holds`, so that a mistake in that would break the rule.
 fn takes_nothing_held(
   db: State,
   album_id: Str,
@@ -88,19 +90,30 @@ fn takes_nothing_held(
   partner_id: Str,
   side: Trade,
 ) -> Bool {
-  row = db.collections.get((album_id, collector_id)) else return false
-  others = db.open_swap_keys(album_id, collector_id)
-    .map(key => swap_at(db, key))
-    .filter(swap => not swap.involves(partner_id))
-    .map(swap => swap.trade_for(collector_id))
+  claim result
+    == (stock_of(db, album_id, collector_id, partner_id) is some(stock)
+      and stock.leaves_room_for(side))
 
-  side.gives.all(it => inside(row).count(it) - 1 > others.count(other => other.gives.has(it)))
-    and side.gets.all(it => others.count(other => other.gets.has(it)) == 0)
+  row = db.collections.get((album_id, collector_id)) else return false
+  keys = db.open_swap_keys(album_id, collector_id)
+  var others = List<Trade>()
+  for done, key in keys {
+    invariant identical(others, other_swaps.sides_at(db, keys[..done], collector_id, partner_id))
+
+    stored = db.swaps.get(key) else panic("the index only lists swaps that are saved")
+    swap = inside(stored)
+    if not swap.involves(partner_id) { others.push(swap.trade_for(collector_id)) }
+  }
+
+  prove identical(others, other_swaps.sides_at(db, keys, collector_id, partner_id))
+  leaves_room(inside(row), others, side)
 }
 
-fn swap_at(db: State, key: AlbumKey) -> Swap {
-  row = db.swaps.get(key) else panic("the index only lists swaps that are saved")
-  inside(row)
+fn leaves_room(mine: Collection, others: [Trade], side: Trade) -> Bool {
+  claim result == Stock { collection: mine, sides: others }.leaves_room_for(side)
+
+  side.gives.all(it => mine.count(it) - 1 > others.count(other => other.gives.has(it)))
+    and side.gets.all(it => others.count(other => other.gets.has(it)) == 0)
 }
 
 // A new swap is the best that its two collectors' free stickers allow, given the spares of their
@@ -120,8 +133,8 @@ pub spec fn is_best_in(
   partner_id: Str,
   trade: Trade,
 ) -> Bool {
-  db.stock_of(album_id, proposer_id, partner_id) is some(proposers)
-    and db.stock_of(album_id, partner_id, proposer_id) is some(partners)
+  stock_of(db, album_id, proposer_id, partner_id) is some(proposers)
+    and stock_of(db, album_id, partner_id, proposer_id) is some(partners)
     and matching.is_best(trade, proposers, partners, db.group_in(album_id))
 }
 

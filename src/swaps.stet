@@ -7,6 +7,7 @@ import ./account
 import ./disabled { is_disabled }
 import ./matching { best_trade }
 import ./obstacles
+import ./other_swaps
 import ./quotas
 import ./rules
 import ./state { AlbumKey, Note, State, Status, Swap }
@@ -54,6 +55,7 @@ export mutation propose(
   viewer = access.viewer(db, user, album_id)
   check_both_enabled(db, tx, viewer, partner_id, "this swap can't be proposed")
   trade = trade_as_seen(db, viewer, partner_id, seen)
+  spec offered = trade
   if viewer.open_swap_id_with(db, partner_id) is some(earlier_id) {
     make_way(edit db, viewer, earlier_id, tx.now)
   }
@@ -68,6 +70,9 @@ export mutation propose(
     changed_at: tx.now,
   })
 
+  proof other_swaps.own_swap_is_not_counted(old db, db, album_id, user.id, partner_id)
+  proof other_swaps.own_swap_is_not_counted(old db, db, album_id, partner_id, user.id)
+  prove swap_rules.is_best_in(db, album_id, user.id, partner_id, offered)
   quotas.check_proposals(db, user.id)
   id
 }
