@@ -1,6 +1,6 @@
 # Got It, Need It
 
-A sticker swapping board. An organizer sets up an album and sends its link to the group. Collectors type in what they have, as in `7, 12-15, 20x3`, or tap it into a grid. For each possible partner the app builds the largest one-for-one swap, with the stickers that are hardest to find going in first. One proposes it, the other accepts, and both albums change together.
+A sticker swapping board. An organizer sets up an album and sends its link to the group. Collectors type in what they have, as in `7, 12-15, 20x3`, or tap it into a grid. For each possible partner the app builds the largest one-for-one swap, with the stickers that are hardest to find going in first. One proposes it, the other accepts, and both albums change together. Until then the swap holds its stickers, so that no new swap takes them, and after a week it expires.
 
     stet run --watch    # serves it at http://127.0.0.1:8081, and needs Node 22.15 or later
     stet test           # needs Chromium. Add --scripts to try the built server too, which needs Python 3
@@ -8,7 +8,7 @@ A sticker swapping board. An organizer sets up an album and sends its link to th
 
 Create an account, with the code that `stet run` prints in place of mailing it, and press "New album". To try a swap, open the invitation link in a private window, as a second person.
 
-NOTES.md has the rules and who may see what. In the code, start with src/trade.stet and src/matching.stet, and then read src/state.stet, src/access.stet and src/swaps.stet. The page is in site/, and share/ has what both sides use.
+NOTES.md has the rules and who may see what. In the code, start with src/trade.stet, src/matching.stet and src/holds.stet, and then read src/state.stet, src/access.stet and src/swaps.stet. The page is in site/, and share/ has what both sides use.
 
 ## Lists
 Add and Remove add up every mention of a sticker, so adding `1-20, 5x3` adds four copies of sticker 5. In a Recount, a count that's written for a sticker is its count, however often it's also named without one, so the same list leaves three. If several counts are written for it, the last wins. A sticker with no written count gets one copy for each mention, so `7 7 7` leaves three.
@@ -19,13 +19,15 @@ You can't join an album in which another collector has your name, or change your
 ## What's proved
 The proofs take it that Stet's store works as it says, and that signing in finds the right user. They stop at what a query or a mutation returns, so they don't cover what the page draws, and they say nothing of a call that panics. Of the page, it's only proved that no index, sum or type's limit in its code can cause a panic.
 
-**For any collections** (src/matching.stet and src/trade.stet):
-- The *best* swap is even, has only spares that the other collector needs, and is as large as any such swap could be. It never leaves out a sticker for one that has more spares in the group, or for an equally rare one with a higher number.
+**For any collections** (src/matching.stet, src/trade.stet and src/holds.stet):
+- The *best* swap is even, has only free spares that fill the other collector's free gaps, and is as large as any such swap could be. It never leaves out a free sticker for one that has more spares in the group, or for an equally rare one with a higher number.
 - There's only one best swap, and it's the same whichever of the two asks.
 - Carrying out a swap moves one copy of each listed sticker and nothing else, and nobody loses their last copy.
+- Take a new swap that uses nothing held, and one of the collector's open swaps that still works. Whichever is carried out first, the collector can still make the other. That a whole group's swaps all go through, in any order, is only tested.
 
 **For every mutation,** including any that's added later (`State.rules`):
-- A new swap is the best one for its two collectors, going by the spares of everyone in that album.
+- A new swap takes no spare or gap that either collector's open swap with someone else holds. It's the best one for the two, going by all the spares of everyone in that album, held or not.
+- No swap is accepted from 168 hours after the change that proposed it, and none expires sooner, by the server's clock.
 - A swap is only accepted while every listed sticker is still spare and needed, and the same change updates both albums by just those stickers. It accepts no other swap of theirs in that album, and no sticker is made or lost.
 - Nobody proposes from another's account. Only the collector who was asked accepts or declines, and only the proposer withdraws. A swap only lapses if one of its two is no longer in the album, or if it's impossible and one of them ends it. Its stickers never change, and it ends only once.
 - Nobody else changes your stickers, except by accepting your swap, or as the organizer who removes you or deletes the album.
@@ -40,25 +42,27 @@ The proofs take it that Stet's store works as it says, and that signing in finds
 - No collection or swap outlives its album.
 
 **Of single calls:**
-- Accepting goes through exactly when the swap is open, you were the one asked, neither of you is disabled, and every listed sticker is still spare and needed. A refusal changes nothing. Declining and withdrawing go through exactly when the swap is open and you're the right person, and move no sticker.
+- Accepting goes through exactly when the swap is open, you were the one asked, its week isn't up, neither of you is disabled, and every listed sticker is still spare and needed. A refusal changes nothing. Declining and withdrawing go through exactly when the swap is open and you're the right person, and move no sticker.
+- The step that expires a swap does so if it's open and its week is up. That the step is run within a minute is only tested.
 - The stickers that `best_swap` sends to be shown, and the terms that it sends to be proposed, are both the best swap. Proposing saves the terms that were seen, for that partner, and moves no sticker. The function that describes an open offer lists just its stickers, on the right sides.
 - A typed list or a tap that's saved changes just your own counts of the stickers named, by the amounts named. A tap never overwrites a count other than the one that it started from. A recount saves the last count that's written for a sticker, or else one copy for each mention, and Add and Remove go by the sum. Reading the text into runs and counts is only tested. Working out a list looks up at most 202,000 counts, however many runs it has.
 - `join` only lets you into the album whose link you give, and keeps any stickers that you have in it. An album's summary has its link only for the organizer.
 - Leaving or a removal erases just that collector's stickers in that album, and deleting an album erases none outside it. The organizer's other commands change nobody's stickers, and handing over goes to the collector who was named.
-- Only an album's collectors can get the right to read its stickers and swaps, and the function that hands a swap to a query only does so for its two collectors.
+- Only an album's collectors can get the right to read its stickers and swaps, and the function that hands a swap to a query only does so for its two collectors. The rules and the step that expires a swap read them too, and send no reply.
 
 ## What's checked at run time
 The rules for every mutation and for the saved rows are also checked on each change, and a change that breaks one saves nothing. Two parts of them are only proved: that a new swap is the largest and rarest, and that an acceptance keeps each sticker's total. A new release checks all the saved rows before it starts on them. That only staff set another person's name, and that a new account is in no album yet, are checked and not proved.
 
 ## What's only tested
-- That a valid proposal, list, tap, join, rename or departure goes through, and that the lists of partners, offers and past swaps show the right ones. src/routes.tests compares those with a plain model, over generated steps. The organizer's other commands are tested by example.
-- That no reply gives an outsider someone's stickers, message or email address, or tells them whether two others have a swap that's open, declined or withdrawn. An accepted swap can be guessed from the counts that it changes. How long a reply takes isn't tested.
+- That a valid proposal, list, tap, join, rename or departure goes through, and that the lists of partners, offers, held stickers and past swaps show the right ones. So is which partners a list or a tap is said to affect. src/routes.tests compares those with a plain model, over generated steps. The organizer's other commands are tested by example.
+- That no reply gives an outsider someone's stickers, message or email address, or tells them whom a sticker is held for, who proposed that swap or when, or whether it was declined, withdrawn or expired. Others can work out which stickers are held, and may guess the rest from whose holds come and go, and when. An accepted swap can be guessed from the counts that it changes. How long a reply takes isn't tested.
 - That no other call lets someone into an album without its link, and that a link stops working when it's replaced or someone is removed.
 - That a link works again once its organizer is enabled, and that two collectors who already share a name can carry on.
+- That swaps which overlap, as those saved before there were holds may, all hold their stickers, warn of the clash and expire by their own dates.
 - How much of a quota each proposal takes, and that an account can use all of it. test/greedy_account.py sees that others can then still save.
 - That past swaps slow no query about an album, and that none slows much faster than its group grows, up to 200 collectors (test/heavy_use.py).
 - Reading typed lists, the wording of refusals, and everything that the page shows.
-- People acting at once, lost replies, crashes and failing disks, all in simulation. test/largest_album.py runs the built server with 2,000 stickers and 30 collectors.
+- People acting at once, lost replies, crashes and failing disks, all in simulation. test/largest_album.py runs the built server with 2,000 stickers and 30 collectors, who all propose to one another.
 
 ## The page's parts
 It uses Stet's look, data tables, dialogs, toasts, tabs, menus, tooltips, avatars and icons. The combobox's MultiSelect was left out, because a list of hundreds of numbers with ranges and counts is quicker as plain text than as chips. So were shortcuts, since each screen has only one or two commands.
@@ -72,5 +76,7 @@ For a hosting service, run `stet release --verify --target x86_64-linux-gnu` and
 - DATA is the folder that it saves in, which has to be on a disk that lasts. After the first start, set DATA_THERE=1, so that it won't start empty if that disk is missing. Back it up with `out/backup --from FOLDER --to NEW_FOLDER`, and never with cp.
 - ADMIN_EMAIL and ADMIN_PASSWORD add an admin, who can disable accounts, give out roles, and demote or disable any other admin. Albums don't need one. Use an address that's yours, since its mail can reset the password. If no admin can sign in, a new address adds another.
 - SMTP is the mail relay's HOST:PORT, and SMTP_LOGIN is user:password@HOST if it needs a login. MAIL_FROM is the sender's address, and SITE_URL is where a mail's links lead. Nobody can create an account until mail works, so to try the built server on your own machine, set SMTP=log.
+
+Once a swap has expired, a release from before there were holds won't start on the data, so back it up before you upgrade. Each expiry is saved by itself, so if thousands are overdue at a start, a slow disk could take more than a minute over them.
 
 Each account's quota comes to about 25 MB of memory, but anyone with an email address can make an account. To have staff invite everyone instead, set `anyone_may_join` to false in share/joining.stet.
