@@ -294,7 +294,14 @@ fn Scene.take_step(edit self, step: Step, model: Model) {
       kill()
       start([])
     }
-    :wait_days(days) => wait(days * 24h + 1m)
+    :wait_days(days) => {
+      wait(days * 24h + 1m)
+
+      // A session only lasts 30 days.
+      for who in Who.all {
+        if not model.disabled.has(who) { @clients[Int(who)] = signed_in(who.name) }
+      }
+    }
   }
 }
 
