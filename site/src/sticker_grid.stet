@@ -164,9 +164,7 @@ view HoldList(album_id: Text, holds: List<Hold>) {
       for hold in holds {
         <li>
           <div>
-            <a href="/albums/{album_id}/partners/{hold.partner_id}">
-              "Your swap with {hold.partner}"
-            </a>
+            <a href="/albums/{album_id}/swaps">"Your swap with {hold.partner}"</a>
             <small>"Held: {sticker_list.write_numbers(hold.terms.gives)}"</small>
             <small>"On the way: {sticker_list.write_numbers(hold.terms.gets)}"</small>
           </div>
