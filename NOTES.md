@@ -32,6 +32,10 @@ There are none.
 19. No proposal takes a spare or a gap that another open swap holds. A spare is free if its owner has more spares of it than are held, and a gap is free if no open swap holds it. Two collectors' own open swap isn't counted against them. So a new swap spoils no other, unless someone changes their own counts.
 20. A swap expires 168 hours after it was proposed. None is accepted from that moment, and none expires sooner.
 
+### Accept all
+21. "Accept all" accepts no offer that its confirmation didn't list. Rules 1 to 20 hold of each offer that it accepts, so one spare never pays for two, and no gap is filled twice.
+22. A listed offer that's refused is left as it is, and doesn't stop the others. Nobody is told that an offer was accepted when it wasn't.
+
 ### Who sees what
 | Who | May see | May do |
 |-|-|-|
@@ -55,6 +59,9 @@ There are none.
 - A partner's screen lists the stickers that could pass between you but for a hold, apart from any that are in a working open swap with them. It names a partner only where your own swap with them is in the way.
 - A swap's stickers are shown rarest first until it's proposed, and then in order of number.
 - On a phone, a swap's buttons come before its stickers. If "My swaps" has several, a long one shows only its first stickers until it's unfolded.
+- "Accept all" covers the album's offers that are waiting for your answer and aren't shown as no longer working, and is there when it covers two or more. Its confirmation lists them oldest first, and stays as it was when it opened.
+- The listed offers are accepted oldest first, so of two that clash the older goes through. They're saved together, so a lost connection or a closed tab never leaves the job half done.
+- Afterward you're told whose offers were accepted, how many new stickers they brought, and why any other wasn't. One that you had accepted meanwhile, as in another tab, is among those others. Each such report stays until you dismiss it or leave "My swaps", even if you accept more.
 - Offers show up in the app, and aren't mailed.
 - While two collectors have an open swap that's possible, neither can propose another. Once it isn't, a new proposal replaces it, and it's shown as lapsed.
 - Within a minute of expiring, or of the server's start if it was off, a swap gives up its holds and is listed as expired, dated at the end of its week. If it's declined, withdrawn or lapses in that minute, it's listed that way.
