@@ -285,16 +285,16 @@ pub State is saved_state.Stored {
     proved require kept_holds
 
     kept_moves = tx.keeps_rule(
-      "accepting a swap moves its spares to both albums, and nothing else",
+      "accepting a swap fills both collectors' gaps from their spares",
       swap_rules.acceptance_updates_both(before, after),
     )
     proved require kept_moves
 
-    kept_single = tx.keeps_rule(
-      "a change accepts at most one of a collector's swaps",
-      swap_rules.acceptances_come_singly(before, after),
+    kept_sums = tx.keeps_rule(
+      "accepting moves just what's listed, with no last copy and nothing twice",
+      swap_rules.acceptances_add_up(before, after),
     )
-    proved require kept_single
+    proved require kept_sums
 
     kept_collections = tx.keeps_rule(
       "a collection only changes with its owner's consent",

@@ -1,5 +1,5 @@
 // The rules about swaps, which `State.rules` applies to every change.
-import ../share/stickers { Collection, Sticker }
+import ../share/stickers { Collection, Sticker, max_sticker }
 import ./holds { Stock }
 import ./matching
 import ./other_swaps { stock_of }
@@ -144,32 +144,54 @@ pub fn acceptance_updates_both(before: State, after: State) -> Bool {
     row = new_row else return true
     swap = inside(row)
     if swap.status != :accepted { return true }
-    has_traded(before, after, (key.0, swap.proposer_id), swap.trade)
-      and has_traded(before, after, (key.0, swap.partner_id), swap.trade.reversed())
+    has_received(before, after, (key.0, swap.proposer_id), swap.trade)
+      and has_received(before, after, (key.0, swap.partner_id), swap.trade.reversed())
   })
 }
 
-fn has_traded(before: State, after: State, key: AlbumKey, trade: Trade) -> Bool {
+fn has_received(before: State, after: State, key: AlbumKey, side: Trade) -> Bool {
   before.collections.get(key) is some(old_row)
     and after.collections.get(key) is some(new_row)
-    and trade.suits(inside(old_row))
-    and inside(new_row) == trade.applied_to(inside(old_row))
+    and side.suits(inside(old_row))
+    and side.gets.all(sticker => not inside(new_row).needs(sticker))
 }
 
-// The rule above takes each swap alone, so one update of an album could pass for two like swaps.
-pub fn acceptances_come_singly(before: State, after: State) -> Bool {
-  after.swaps.all_changes(before.swaps, (key, _, new_row) => {
-    row = new_row else return true
-    swap = inside(row)
-    if swap.status != :accepted { return true }
-    accepts_no_other(before, after, key, swap.proposer_id)
-      and accepts_no_other(before, after, key, swap.partner_id)
+// The rule above takes each swap alone, and a change may accept several of a collector's. This says
+// what they come to together, so that one update of an album can't pass for two like swaps.
+pub fn acceptances_add_up(before: State, after: State) -> Bool {
+  if accepts_nothing(before, after) { return true }  // so that a tap reads no swaps for this
+  after.collections.all_changes(before.collections, (key, old_row, new_row) => {
+    (some(was), some(now)) = (old_row, new_row) else return true
+    sides = accepted_sides(before, after, key)
+    sides.is_empty() or has_traded(inside(was), inside(now), sides)
   })
 }
 
-fn accepts_no_other(before: State, after: State, key: AlbumKey, collector_id: Str) -> Bool {
-  before.open_swap_keys(key.0, collector_id)
-    .all(other => other == key or not is_accepted(after, other))
+fn accepts_nothing(before: State, after: State) -> Bool {
+  after.swaps.all_changes(before.swaps, (key, _, _) => not is_accepted(after, key))
+}
+
+// The collector's own side of each swap of theirs that this change accepts.
+fn accepted_sides(before: State, after: State, collector: AlbumKey) -> List<Trade> {
+  var sides = List<Trade>()
+  for key in before.open_swap_keys(collector.0, collector.1) {
+    if after.swaps.get(key) is some(row) and inside(row).status == :accepted {
+      sides.push(inside(row).trade_for(collector.1))
+    }
+  }
+
+  sides
+}
+
+// This doesn't use `Trade.applied_to`, so that a mistake in that would break the rule.
+fn has_traded(was: Collection, now: Collection, sides: [Trade]) -> Bool {
+  stickers.up_to(max_sticker).all(sticker => {
+    given = sides.count(side => side.gives.has(sticker))
+    got = sides.count(side => side.gets.has(sticker))
+    now.count(sticker) == was.count(sticker) - given + got
+      and (given == 0 or was.count(sticker) > given)
+      and got <= 1
+  })
 }
 
 // A change that accepts a swap leaves as many copies of each sticker as there were before it.
