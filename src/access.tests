@@ -116,6 +116,8 @@ test "nobody else can tell whether a swap was declined, withdrawn or left to exp
     for call in [Server.swaps.accept(album.id, id), declining, withdrawing] {
       _ = ann.post_call(call)
     }
+
+    _ = ann.post_call(Server.swaps.accept_all(album.id, Set.of([id])))
   })
 }
 
@@ -181,6 +183,9 @@ fn swap_in_each_way(album: TestAlbum, user: TestClient, friend: TestClient, name
   user.send(Server.swaps.withdraw(album.id, offer(user, album, "friend-{name}", name)))
   user.send(Server.swaps.decline(album.id, offer(friend, album, name, name)))
   user.send(Server.swaps.accept(album.id, offer(friend, album, name, name)))
+  type_in(user, album, :add, "5x2")
+  type_in(friend, album, :add, "6x2")
+  _ = user.send(Server.swaps.accept_all(album.id, Set.of([offer(friend, album, name, name)])))
   type_in(friend, album, :add, "4x2")
   _ = offer(friend, album, name, name)
 }

@@ -11,7 +11,7 @@ import ./main { play }
 import ./partners { Club, Sides, club, partner_id }
 import ./people { disable, enable }
 import ./state { Status }
-import ./swaps { Terms }
+import ./swaps { Outcome, Terms }
 
 type Who = ann | bo | cy
 type Number = Int where 1 <= it <= 6
@@ -26,6 +26,7 @@ type Step =
   | tap(Who, Number, was: Few, now: Few)
   | propose(Who, Who)
   | answer(Who, Answer, swaps_ago: Few)
+  | accept_all(Who, left_out: Few)
   | leave_or_join(Who)
   | remove(Who)
   | rename(Who, Name, is_shouted: Bool)
@@ -39,7 +40,7 @@ type Steps = List<Step> where it.size <= 20
 fn Step.caller(self) -> Who? {
   match self {
     :enter(who, _, _) | :tap(who, _, _, _) | :propose(who, _) | :answer(who, _, _) => who
-    :leave_or_join(who) | :rename(who, _, _) => who
+    :accept_all(who, _) | :leave_or_join(who) | :rename(who, _, _) => who
     :remove(_) => :ann
     :disable_or_enable(_) | :restart | :wait_days(_) => none
   }
@@ -61,6 +62,7 @@ data Model {
   swaps: List<ModelSwap> = [],
   names: List<Name> = [:ann, :bo, :cy],
   disabled: Set<Who> = Set(),
+  went_through: List<(Int, Bool)> = [],  // whether the last `accept_all` accepted each of its swaps
 }
 
 fn ModelSwap.has(self, who: Who) -> Bool { who == @proposer or who == @partner }
@@ -148,6 +150,14 @@ fn Model.take_step(edit self, step: Step) -> Bool {
     :propose(who, other) => return @propose(who, other)
     :answer(who, answer, swaps_ago) =>
       return @answer(who, answer, max(0, @swaps.size - 1 - swaps_ago))
+    :accept_all(who, left_out) => {
+      if not @counts.has(who) { return false }
+      @went_through.clear()
+      for at in @listed(who, left_out) {
+        is_accepted = @answer(who, :accept, at)
+        @went_through.push((at, is_accepted))
+      }
+    }
     :leave_or_join(who) if not @counts.has(who) => {
       if @disabled.has(:ann) or @is_taken(@names[Int(who)], who) { return false }
       @counts[who] = List.filled(9, 0)
@@ -228,6 +238,11 @@ fn Model.answer(edit self, who: Who, answer: Answer, at: Int) -> Bool {
   true
 }
 
+// Every swap that `who` has been in, whether or not they can accept it, apart from the newest few.
+fn Model.listed(self, who: Who, left_out: Few) -> List<Int> {
+  List.filled_by(max(0, @swaps.size - left_out), at => at).filter(at => @swaps[at].has(who))
+}
+
 fn Model.pass(edit self, numbers: [Sticker], giver: Who, taker: Who) {
   for sticker in numbers {
     @counts[giver][sticker] -= 1
@@ -244,7 +259,8 @@ data Scene {
   clients: List<TestClient>,
   ids: List<Text>,
   swap_ids: List<Text> = [],
-  warned_of: List<Text> = [],  // the partners that the last list or tap was said to affect
+  warned_of: List<Text> = [],   // the partners that the last list or tap was said to affect
+  told_of: List<Outcome> = [],  // the reply to the last `accept_all`
 }
 
 // Fails if the step is refused. A proposal is of the terms that the model has worked out.
@@ -272,6 +288,10 @@ fn Scene.take_step(edit self, step: Step, model: Model) {
         :decline => Server.swaps.decline(@album_id, id)
         :withdraw => Server.swaps.withdraw(@album_id, id)
       })
+    }
+    :accept_all(who, left_out) => {
+      ids = Set.of(model.listed(who, left_out).reversed().map(at => @swap_ids[at]))
+      @told_of = @clients[Int(who)].send(Server.swaps.accept_all(@album_id, ids))
     }
     :leave_or_join(who) if model.counts.has(who) =>
       @clients[Int(who)].send(Server.albums.leave(@album_id))
@@ -368,7 +388,10 @@ fn Scene.compare(self, who: Who, model: Model) {
   expect Map.of(past.rows, it => (copy it.id, it.outcome)) == ended
 }
 
-test "the server allows and shows just what a plain model does" (steps: Steps) with scenarios {
+test "the server allows and shows just what a plain model does" (
+  steps: Steps,
+  is_ann_asked_twice: Bool,
+) with scenarios {
   set_time_limit(5m)
   play(() => {
     Club { album, ann, bo, cy } = club()
@@ -380,7 +403,8 @@ test "the server allows and shows just what a plain model does" (steps: Steps) w
     model.counts[:cy] = [0, 3, 0, 0, 0, 0, 2, 0, 0]
 
     // Each pair starts with an open swap, so that a few steps can reach a clash.
-    opening: List<Step> = [:propose(:ann, :bo), :propose(:bo, :cy), :propose(:cy, :ann)]
+    first: Step = if is_ann_asked_twice { :propose(:bo, :ann) } else { :propose(:ann, :bo) }
+    opening: List<Step> = [first, :propose(:bo, :cy), :propose(:cy, :ann)]
     for step in opening + steps {
       is_allowed = scene.allows(step, model)
       earlier = copy model.counts
@@ -389,6 +413,9 @@ test "the server allows and shows just what a plain model does" (steps: Steps) w
         expect Set.of(scene.warned_of.map(name => name.trim().lower_ascii()))
           == model.affected(who, earlier[who])
       }
+
+      expect scene.told_of.map(it => (copy it.id, it.refusal is none))
+        == model.went_through.map(((at, is_accepted)) => (copy scene.swap_ids[at], is_accepted))
 
       for who, _ in model.counts {
         if not model.disabled.has(who) { scene.compare(who, model) }

@@ -1,5 +1,5 @@
 // Proposing a swap, and answering one. What a swap lists never changes, so answers go by its id.
-import calls { Seen }
+import calls { CallError, Seen }
 import server/backend { Tx, User }
 import ../share/stickers { Sticker }
 import ./access { Viewer }
@@ -148,6 +148,31 @@ export mutation accept(user: User, edit db: State, edit tx: Tx, album_id: Text, 
   db.put_collection(album_id, user.id, my_side.applied_to(mine))
   db.put_collection(album_id, swap.proposer_id, swap.trade.applied_to(theirs))
   end(edit db, viewer, id, swap, :accepted, tx.now)
+}
+
+// What became of one offer. It was accepted if it has no `refusal`.
+pub data Outcome { key id: Text, partner: Text, size: Size, refusal: Text? }
+
+// Accepts each of these swaps that `accept` would, oldest first, and says what became of them all.
+export mutation accept_all(
+  user: User,
+  edit db: State,
+  edit tx: Tx,
+  album_id: Text,
+  ids: Set<Text>,
+) -> List<Outcome> {
+  viewer = access.viewer(db, user, album_id)
+  var outcomes = List<Outcome>()
+  for id in ids.keys().sorted() {
+    // No confirmation lists someone else's swap, so that refuses the whole call.
+    swap = viewer.swap(db, id)
+    partner = account.name_of(db, swap.other_than(user.id))
+    var refusal: Text? = none
+    accept(user, edit db, edit tx, album_id, id) catch CallError(why) { refusal = why.message }
+    outcomes.push(Outcome { id, partner, size: swap.trade.gets.size, refusal })
+  }
+
+  outcomes
 }
 
 export mutation decline(user: User, edit db: State, edit tx: Tx, album_id: Text, id: Text) {

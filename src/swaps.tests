@@ -1,3 +1,4 @@
+import json { Json }
 import tasks
 import server/scenarios { TestClient, kill, start }
 import ./account { joined }
@@ -124,6 +125,75 @@ test "a new proposal replaces an open one only if that has become impossible" wi
   })
 }
 
+// ## Several at once
+
+// Ann has three spares to give, and each of the others has one.
+pub fn three_for_ann() -> Four { four("1-3x2", "10x2", "11x2", "12x2") }
+
+// In `three_for_ann()`, has Bo offer her 10 for 1, Cy 11 for 2 and Di 12 for 3, and returns the
+// ids.
+pub fn all_three_propose(group: Four) -> List<Text> {
+  [group.bo, group.cy, group.di].map(client => offer(client, group.album, "ann"))
+}
+
+pub fn everyones_stickers(group: Four) -> List<Text> {
+  [group.ann, group.bo, group.cy, group.di].map(client => stickers_of(client, group.album))
+}
+
+pub const before_any: List<Text> = ["1x2, 2x2, 3x2", "10x2", "11x2", "12x2"]
+pub const after_all_three: List<Text> = ["1-3, 10-12", "1, 10", "2, 11", "3, 12"]
+
+fn accepting_all(album: TestAlbum, ids: [Text]) -> calls.ExportCall<List<Outcome>> {
+  Server.swaps.accept_all(album.id, Set.of(ids))
+}
+
+test "accepting several leaves out those that aren't named, and goes on past a refusal"
+    with scenarios {
+  play(() => {
+    group = three_for_ann()
+    Four { album, ann, bo, .. } = group
+    [bos, _, dis] = all_three_propose(group) else never
+    type_in(bo, album, :add, "1")
+    expect ann.send(accepting_all(album, [])).is_empty()
+    expect ann.send(accepting_all(album, [dis, bos])) == [
+      Outcome {
+        id: bos,
+        partner: "bo",
+        size: 1,
+        refusal: "Nothing was swapped. bo no longer needs sticker 1.",
+      },
+      Outcome { id: dis, partner: "di", size: 1, refusal: none },
+    ]
+    expect everyones_stickers(group) == ["1x2, 2x2, 3, 12", "1, 10x2", "11x2", "3, 12"]
+    expect ann.send(Server.offers.open(album.id)).map(it => it.partner) == ["cy", "bo"]
+  })
+}
+
+test "of two offers that want the same last spare, the older is accepted" with scenarios {
+  play(() => {
+    group = four("1x3", "10x2", "11x2")
+    Four { album, ann, bo, cy, .. } = group
+    (cys, bos) = (offer(cy, album, "ann"), offer(bo, album, "ann"))
+    type_in(ann, album, :remove, "1")
+    expect ann.send(accepting_all(album, [bos, cys])).map(it => (copy it.partner, copy it.refusal))
+      == [("cy", none), ("bo", "Nothing was swapped. You no longer have a spare of sticker 1.")]
+    expect everyones_stickers(group) == ["1, 11", "10x2", "1, 11", ""]
+  })
+}
+
+test "accepting several is no way to accept your own offer, or someone else's" with scenarios {
+  play(() => {
+    group = three_for_ann()
+    Four { album, bo, .. } = group
+    ids = all_three_propose(group)
+    expect bo.send(accepting_all(album, ids[..1])).map(it => it.refusal)
+      == ["Only the collector you asked can answer this swap."]
+    expect bo.send(accepting_all(album, ids)) fails e and e.kind is :not_found
+    expect joined("mal").send(accepting_all(album, ids)) fails e and e.kind is :not_found
+    expect everyones_stickers(group) == before_any
+  })
+}
+
 // ## At the same moment
 
 test "of two who accept the same last spare at once, one gets it" with scenarios {
@@ -209,5 +279,41 @@ test "a crash or a failing disk never leaves one album updated without the other
     same_call.send(accepting)
     expect stickers_of(ann, album) == "1x2, 2x2, 3-5"
     expect stickers_of(bo, album) == "2, 3, 4x2, 5, 6"
+  })
+}
+
+data Told { refusal: Text? }
+
+Told is Json
+
+test "an offer is only said to be accepted if it was, whoever else ends it at that moment"
+    with scenarios {
+  play(() => {
+    group = three_for_ann()
+    Four { album, ann, bo, .. } = group
+    ids = all_three_propose(group)
+    all_at_once = [
+      ann.new_call(accepting_all(album, ids)),
+      bo.new_call(Server.swaps.withdraw(album.id, ids[0])),
+      ann.new_call(Server.swaps.accept(album.id, ids[1])),
+    ]
+    replies = simulate(only: [], () => tasks.map_index(3, i => all_at_once[i].send()))
+    worked = replies.map(reply => reply.status() == 200)
+    expect json.decode<List<Told>>(replies[0].body).map(it => it.refusal is none)
+      == [not worked[1], not worked[2], true]
+    expect everyones_stickers(group)
+      == if worked[1] { ["1x2, 2, 3, 11, 12", "10x2", "2, 11", "3, 12"] } else { after_all_three }
+  })
+}
+
+test "a crash or a failing disk never leaves several offers half accepted" with scenarios {
+  play(() => {
+    group = three_for_ann()
+    accepting = accepting_all(group.album, all_three_propose(group))
+    same_call = group.ann.with_header("idempotency-key", "accepting")
+    _ = simulate(() => same_call.post_call(accepting))
+    expect [before_any, after_all_three].has(everyones_stickers(group))
+    expect same_call.send(accepting).map(it => it.refusal is none) == [true, true, true]
+    expect everyones_stickers(group) == after_all_three
   })
 }
