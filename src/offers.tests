@@ -1,11 +1,16 @@
 import test_tabs { BrowserTab, css }
 import server/scenarios { becomes_true, wait }
-import ./account { joined }
+import ./account { joined, signed_in }
 import ./albums { set_up_album }
-import ./collecting { collector, stickers_of, type_in }
+import ./collecting { Change, collector, stickers_of, type_in }
+import ./expiry { outcomes }
 import ./main { play }
-import ./partners { Club, club }
-import ./swaps { clashing_offers, offer }
+import ./partners { Club, Four, club, four }
+import ./people { disable, enable }
+import ./swaps {
+  after_all_three, all_three_propose, before_any, clashing_offers, everyones_stickers, offer,
+  three_for_ann,
+}
 
 test "Ann proposes, Bo is told and accepts, and both screens follow" with scenarios, test_tabs {
   play(() => {
@@ -173,5 +178,243 @@ test "on a phone, no swap of 45 for 45 is in the way of a button" with scenarios
     expect tab.texts(css(".offer .gives b")).size == 20
     tab.click(css(".offer:has(.primary) .unfold"))
     expect tab.texts(css(".offer .gives b")).size == 55
+  })
+}
+
+// ## Accept all
+
+fn anns_swaps(group: Four) -> BrowserTab { group.ann.open_tab("/albums/{group.album.id}/swaps") }
+
+// Each partner in the confirmation, followed by the size of their offer.
+fn listed(tab: BrowserTab) -> List<Text> { tab.texts(css(".accept-all li > *")) }
+
+fn told(tab: BrowserTab) -> List<Text> { tab.texts(css(".report :is(h2, h3, b, strong, p)")) }
+
+// What `told` gives if these partners' offers were accepted, and each was 1 for 1.
+fn swapped_with(partners: [Text]) -> List<Text> {
+  heading: List<Text> = ["Swapped! You have {partners.size} new stickers.", "Accepted"]
+  heading + partners.flat_map(partner => [partner, "1 for 1"])
+}
+
+const not_accepted = "Not accepted this time"
+
+test "Ann cancels Accept all, and then accepts three offers with it" with scenarios, test_tabs {
+  play(() => {
+    group = three_for_ann()
+    Four { album, ann, bo, cy, di } = group
+    _ = (offer(bo, album, "ann", "Friday?"), offer(cy, album, "ann"), offer(di, album, "ann"))
+    tab = anns_swaps(group)
+    tab.click("Accept all")
+    expect listed(tab) == ["bo", "1 for 1", "cy", "1 for 1", "di", "1 for 1"]
+    expect tab.is_visible("That's 3 for 3 in all.")
+    if each(false, true) { tab.press("escape") } else { tab.click("Cancel") }
+    expect listed(tab).is_empty() and told(tab).is_empty()
+    expect everyones_stickers(group) == before_any and tab.count(css(".offer")) == 3
+
+    tab.click("Accept all")
+    tab.click("Swap")
+    expect told(tab) == swapped_with(["bo", "cy", "di"]) and tab.is_focused(css(".report"))
+    expect everyones_stickers(group) == after_all_three
+    expect outcomes(ann, album) == [:accepted, :accepted, :accepted]
+    expect listed(tab).is_empty() and not tab.is_visible("Accept all")
+
+    bos = bo.open_tab("/albums/{album.id}/swaps")
+    expect bos.texts(css(".history :is(b, small, .badge)")) == ["ann", "Friday?", "accepted"]
+    expect tab.has_text(css(".history"), "Friday?")
+  })
+}
+
+test "Accept all needs two offers to answer, and leaves my own proposal alone"
+    with scenarios, test_tabs {
+  play(() => {
+    group = three_for_ann()
+    Four { album, ann, bo, di, .. } = group
+    _ = (offer(bo, album, "ann"), offer(ann, album, "cy"))
+    tab = anns_swaps(group)
+    expect not tab.is_visible("Accept all")
+    _ = offer(di, album, "ann")
+    wait(2s)
+    tab.click("Accept all")
+    expect listed(tab) == ["bo", "1 for 1", "di", "1 for 1"]
+    tab.click("Swap")
+    expect stickers_of(ann, album) == "1, 2x2, 3, 10, 12"
+    expect tab.texts(css(".offer h2")) == ["Waiting for cy"]
+  })
+}
+
+test "Accept all leaves out an offer that no longer works" with scenarios, test_tabs {
+  play(() => {
+    group = three_for_ann()
+    Four { album, ann, cy, .. } = group
+    _ = all_three_propose(group)
+    _ = cy.send(Server.collecting.adjust(album.id, [Change { sticker: 11, was: 2, now: 1 }]))
+    tab = anns_swaps(group)
+    tab.click("Accept all")
+    expect listed(tab) == ["bo", "1 for 1", "di", "1 for 1"]
+    tab.click("Swap")
+    expect stickers_of(ann, album) == "1, 2x2, 3, 10, 12"
+      and told(tab) == swapped_with(["bo", "di"])
+    expect tab.texts(css(".offer .alert"))
+      == ["This swap no longer works. cy no longer has a spare of sticker 11."]
+  })
+}
+
+test "an offer that arrives while the confirmation is open isn't accepted"
+    with scenarios, test_tabs {
+  play(() => {
+    group = three_for_ann()
+    Four { album, ann, bo, cy, di } = group
+    _ = (offer(bo, album, "ann"), offer(cy, album, "ann"))
+    tab = anns_swaps(group)
+    tab.click("Accept all")
+    _ = offer(di, album, "ann")
+    wait(2s)
+    expect listed(tab) == ["bo", "1 for 1", "cy", "1 for 1"]
+    tab.click("Swap")
+    expect stickers_of(ann, album) == "1, 2, 3x2, 10, 11"
+    expect tab.texts(css(".offer h2")) == ["di offers you a swap"]
+  })
+}
+
+test "a withdrawn offer doesn't stop the others, and I'm told so until I dismiss it or leave"
+    with scenarios, test_tabs {
+  play(() => {
+    group = three_for_ann()
+    Four { album, ann, bo, .. } = group
+    ids = all_three_propose(group)
+    tab = anns_swaps(group)
+    tab.click("Accept all")
+    bo.send(Server.swaps.withdraw(album.id, ids[0]))
+    wait(2s)
+    expect listed(tab) == ["bo", "1 for 1", "cy", "1 for 1", "di", "1 for 1"]
+    tab.click("Swap")
+    expect stickers_of(ann, album) == "1x2, 2, 3, 11, 12"
+    wait(1m)
+    expect told(tab)
+      == swapped_with(["cy", "di"]) + [not_accepted, "bo", "This swap has already been withdrawn."]
+
+    for button in each<List<Text>>(["Dismiss"], ["Group", "My swaps"]) { tab.click(button) }
+    expect told(tab).is_empty()
+  })
+}
+
+test "a disabled collector's offer is left open, and the others are accepted"
+    with scenarios, test_tabs {
+  play(() => {
+    group = three_for_ann()
+    Four { album, ann, .. } = group
+    _ = all_three_propose(group)
+    disable("cy")
+    tab = anns_swaps(group)
+    tab.click("Accept all")
+    tab.click("Swap")
+    expect stickers_of(ann, album) == "1, 2x2, 3, 10, 12"
+    expect told(tab)
+      == swapped_with(["bo", "di"])
+        + [not_accepted, "cy", "cy's account is disabled, so nothing was swapped."]
+    expect tab.texts(css(".offer h2")) == ["cy offers you a swap"]
+    enable("cy")
+    expect stickers_of(signed_in("cy"), album) == "11x2"
+  })
+}
+
+test "an offer that expires while the confirmation is open isn't accepted"
+    with scenarios, test_tabs {
+  play(() => {
+    group = three_for_ann()
+    Four { album, ann, bo, cy, di } = group
+    _ = offer(bo, album, "ann")
+    wait(24h)
+    _ = (offer(cy, album, "ann"), offer(di, album, "ann"))
+    wait(143h + 59m)
+    tab = anns_swaps(group)
+    tab.click("Accept all")
+    wait(2m)
+    tab.click("Swap")
+    expect stickers_of(ann, album) == "1x2, 2, 3, 11, 12"
+    expect told(tab)
+      == swapped_with(["cy", "di"])
+        + [not_accepted, "bo", "This swap has expired, since it wasn't answered within a week."]
+  })
+}
+
+test "offers are listed by age, and their sizes are added up" with scenarios, test_tabs {
+  play(() => {
+    group = four("1-6x2", "10-11x2", "12x2", "13-15x2")
+    for client in [group.di, group.bo, group.cy] { _ = offer(client, group.album, "ann") }
+    tab = anns_swaps(group)
+    tab.click("Accept all")
+    expect listed(tab) == ["di", "3 for 3", "bo", "2 for 2", "cy", "1 for 1"]
+    expect tab.is_visible("That's 6 for 6 in all.")
+    type_in(group.cy, group.album, :remove, "12")
+    tab.click("Swap")
+    expect told(tab) == [
+      "Swapped! You have 5 new stickers.",
+      "Accepted",
+      "di",
+      "3 for 3",
+      "bo",
+      "2 for 2",
+      not_accepted,
+      "cy",
+      "Nothing was swapped. cy no longer has a spare of sticker 12.",
+    ]
+  })
+}
+
+test "a report outlasts another Accept all, and accepting one offer" with scenarios, test_tabs {
+  play(() => {
+    group = three_for_ann()
+    _ = all_three_propose(group)
+    for name in ["bo", "cy", "di"] { disable(name) }
+    tab = anns_swaps(group)
+    tab.click("Accept all")
+    tab.click("Swap")
+    first = told(tab)
+    expect first[..3] == ["You have no new stickers.", not_accepted, "bo"]
+
+    for name in ["bo", "cy", "di"] { enable(name) }
+    wait(2s)
+    tab.click("Accept bo's swap")
+    tab.click("Swap")
+    wait(2s)
+    tab.click("Accept all")
+    tab.click("Swap")
+    expect told(tab) == swapped_with(["cy", "di"]) + first
+    tab.click(css(".report:has(.accepted) button"))
+    expect told(tab) == first
+  })
+}
+
+test "I'm told just what was accepted, whatever the network does" with scenarios, test_tabs {
+  play(() => {
+    group = three_for_ann()
+    _ = all_three_propose(group)
+    tab = anns_swaps(group)
+    tab.click("Accept all")
+    tab.set_network(each(:lost_request(1), :lost_reply(1), :late_reply(5s), :repeat(5s)))
+    tab.double_click("Swap")
+    wait(30s)
+    expect told(tab) == swapped_with(["bo", "cy", "di"])
+    expect everyones_stickers(group) == after_all_three
+  })
+}
+
+test "in an outage nothing is said to be accepted, and the confirmation can be tried again"
+    with scenarios, test_tabs {
+  play(() => {
+    group = three_for_ann()
+    _ = all_three_propose(group)
+    tab = anns_swaps(group)
+    tab.click("Accept all")
+    tab.set_network(:offline)
+    tab.click("Swap")
+    wait(1m)
+    tab.set_network(:ok)
+    wait(10s)
+    expect told(tab).is_empty() and everyones_stickers(group) == before_any
+    expect tab.count(css(".accept-all [role=alert]")) == 1
+    tab.click("Swap")
+    expect told(tab) == swapped_with(["bo", "cy", "di"])
   })
 }

@@ -3,6 +3,7 @@ import icons { Icon }
 import extra/data_table { Query }
 import ../../src/history
 import ../../src/offers
+import ./accept_all { AcceptAll }
 import ./album_layout { AlbumLayout }
 import ./history_table { HistoryTable, usual_page_size }
 import ./offer_card { OfferCard }
@@ -16,6 +17,7 @@ view OffersScreen(
   live past = await Server.history.page(album_id, Query { page: @page, page_size: @page_size })
 
   <title>"My swaps"</title>
+  <AcceptAll album_id={album_id} waiting={@waiting}/>
   if @waiting.is_empty() {
     <div class="card empty">
       <Icon name={icons.handshake}/>
