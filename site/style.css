@@ -257,6 +257,11 @@ progress::-moz-progress-bar { background: var(--got) }
   background: var(--muted);
   color: inherit;
 }
+:is(.accept-all, .report) h2 { outline: none } /* It takes the focus to be read, and is no control. */
+:is(.accept-all, .report) li { align-items: baseline; justify-content: space-between }
+:is(.accept-all, .report) .swap-size { font-size: 1rem }
+.report { --gap: 0.75rem; scroll-margin-block: 4.5rem } /* That clears the header and navigation. */
+.report h3 { color: var(--muted-foreground); font-size: 0.9rem }
 .held-back h3 { font-size: 0.9rem }
 .actions { justify-content: end }
 .impossible .sides { filter: grayscale(1); opacity: 0.7 }

@@ -1,6 +1,6 @@
 import test_tabs { BrowserTab, css }
 import server/scenarios { becomes_true, wait }
-import ./account { joined, signed_in }
+import ./account { joined, renaming, signed_in }
 import ./albums { set_up_album }
 import ./collecting { Change, collector, stickers_of, type_in }
 import ./expiry { outcomes }
@@ -190,13 +190,15 @@ fn listed(tab: BrowserTab) -> List<Text> { tab.texts(css(".accept-all li > *")) 
 
 fn told(tab: BrowserTab) -> List<Text> { tab.texts(css(".report :is(h2, h3, b, strong, p)")) }
 
-// What `told` gives if these partners' offers were accepted, and each was 1 for 1.
-fn swapped_with(partners: [Text]) -> List<Text> {
-  heading: List<Text> = ["Swapped! You have {partners.size} new stickers.", "Accepted"]
-  heading + partners.flat_map(partner => [partner, "1 for 1"])
-}
-
 const not_accepted = "Not accepted this time"
+
+// What `told` gives if these partners' offers were accepted, and each was 1 for 1.
+fn swapped_with(partners: [Text], refused: (Text, Text)? = none) -> List<Text> {
+  var lines: List<Text> = ["Swapped! You have {partners.size} new stickers."]
+  if refused is some((partner, reason)) { lines += [not_accepted, partner, reason] }
+  lines.push("Accepted")
+  lines + partners.flat_map(partner => [partner, "1 for 1"])
+}
 
 test "Ann cancels Accept all, and then accepts three offers with it" with scenarios, test_tabs {
   play(() => {
@@ -213,7 +215,7 @@ test "Ann cancels Accept all, and then accepts three offers with it" with scenar
 
     tab.click("Accept all")
     tab.click("Swap")
-    expect told(tab) == swapped_with(["bo", "cy", "di"]) and tab.is_focused(css(".report"))
+    expect told(tab) == swapped_with(["bo", "cy", "di"]) and tab.is_focused(css(".report h2"))
     expect everyones_stickers(group) == after_all_three
     expect outcomes(ann, album) == [:accepted, :accepted, :accepted]
     expect listed(tab).is_empty() and not tab.is_visible("Accept all")
@@ -291,7 +293,7 @@ test "a withdrawn offer doesn't stop the others, and I'm told so until I dismiss
     expect stickers_of(ann, album) == "1x2, 2, 3, 11, 12"
     wait(1m)
     expect told(tab)
-      == swapped_with(["cy", "di"]) + [not_accepted, "bo", "This swap has already been withdrawn."]
+      == swapped_with(["cy", "di"], refused: ("bo", "This swap has already been withdrawn."))
 
     for button in each<List<Text>>(["Dismiss"], ["Group", "My swaps"]) { tab.click(button) }
     expect told(tab).is_empty()
@@ -309,9 +311,10 @@ test "a disabled collector's offer is left open, and the others are accepted"
     tab.click("Accept all")
     tab.click("Swap")
     expect stickers_of(ann, album) == "1, 2x2, 3, 10, 12"
-    expect told(tab)
-      == swapped_with(["bo", "di"])
-        + [not_accepted, "cy", "cy's account is disabled, so nothing was swapped."]
+    expect told(tab) == swapped_with(
+      ["bo", "di"],
+      refused: ("cy", "cy's account is disabled, so nothing was swapped."),
+    )
     expect tab.texts(css(".offer h2")) == ["cy offers you a swap"]
     enable("cy")
     expect stickers_of(signed_in("cy"), album) == "11x2"
@@ -332,9 +335,10 @@ test "an offer that expires while the confirmation is open isn't accepted"
     wait(2m)
     tab.click("Swap")
     expect stickers_of(ann, album) == "1x2, 2, 3, 11, 12"
-    expect told(tab)
-      == swapped_with(["cy", "di"])
-        + [not_accepted, "bo", "This swap has expired, since it wasn't answered within a week."]
+    expect told(tab) == swapped_with(
+      ["cy", "di"],
+      refused: ("bo", "This swap has expired, since it wasn't answered within a week."),
+    )
   })
 }
 
@@ -350,14 +354,14 @@ test "offers are listed by age, and their sizes are added up" with scenarios, te
     tab.click("Swap")
     expect told(tab) == [
       "Swapped! You have 5 new stickers.",
+      not_accepted,
+      "cy",
+      "Nothing was swapped. cy no longer has a spare of sticker 12.",
       "Accepted",
       "di",
       "3 for 3",
       "bo",
       "2 for 2",
-      not_accepted,
-      "cy",
-      "Nothing was swapped. cy no longer has a spare of sticker 12.",
     ]
   })
 }
@@ -416,5 +420,47 @@ test "in an outage nothing is said to be accepted, and the confirmation can be t
     expect tab.count(css(".accept-all [role=alert]")) == 1
     tab.click("Swap")
     expect told(tab) == swapped_with(["bo", "cy", "di"])
+  })
+}
+
+test "once it's confirmed, Accept all can't seem to be canceled" with scenarios, test_tabs {
+  play(() => {
+    group = three_for_ann()
+    _ = all_three_propose(group)
+    tab = anns_swaps(group)
+    tab.click("Accept all")
+    tab.set_network(:offline)
+    tab.click("Swap")
+    wait(1s)
+    if each(false, true) { tab.press("escape") } else { tab.click("Cancel") }
+    expect listed(tab).size == 6
+    tab.set_network(:ok)
+    expect becomes_true(30s, () => told(tab) == swapped_with(["bo", "cy", "di"]))
+  })
+}
+
+test "on a phone, Accept all, its confirmation and its report are all in sight"
+    with scenarios, test_tabs {
+  set_time_limit(120s)
+  play(() => {
+    group = three_for_ann()
+    ids = all_three_propose(group)
+    (width, height, dis_name) = each((320, 600, "di"), (390, 700, "Di".repeat(50)))
+    _ = group.di.send(renaming("di", dis_name))
+    tab = anns_swaps(group)
+    tab.resize(width, height)
+    expect is_above_the_navigation(tab, "Accept all")
+
+    tab.click("Accept all")
+    for box in tab.bounding_boxes(css(".accept-all :is(h2, li, p, button)")) {
+      expect 0.0 < box.y and box.y + box.height < F64(height)
+    }
+
+    expect not tab.overflows_horizontally(css(".accept-all"))
+    group.bo.send(Server.swaps.withdraw(group.album.id, ids[0]))
+    tab.click("Swap")
+    expect is_above_the_navigation(tab, css(".report"))
+    expect not tab.bounding_box(css(".report")).overlaps(tab.bounding_box(css(".shell > header")))
+    expect not tab.overflows_horizontally(css(".report"))
   })
 }

@@ -1,5 +1,6 @@
 // Accepting every offer at once: the button, its confirmation, and what came of it.
 import icons { Icon }
+import page
 import widgets/dialog
 import ../../src/offers { Offer }
 import ../../src/swaps { Outcome }
@@ -21,7 +22,7 @@ pub view AcceptAll(album_id: Text, waiting: List<Offer>) {
 
   if @covered.size >= 2 {
     <div class="row">
-      <p>"{@covered.size} offers are ready to accept."</p>
+      <p>"{@covered.size} offers to accept"</p>
       <button class="primary end" on.click={@listed = @covered}>
         <Icon name={icons.check_check}/>"Accept all"
       </button>
@@ -40,7 +41,8 @@ view Confirmation(listed: List<Offer>, on.confirm, on.cancel) {
 
   <dialog.AlertDialog class="accept-all" aria-labelledby="accept-all" on.close={on.cancel()}>
     <form on.submit={await on.confirm()}>
-      <h2 id="accept-all">"Accept these {listed.size} offers?"</h2>
+      // The focus starts here, or a long list would open scrolled down to its buttons.
+      <h2 id="accept-all" tabindex="-1" autofocus>"Accept these {listed.size} offers?"</h2>
       <ul class="list">
         for offer in listed {
           <li><b>{offer.partner}</b><SwapSize size={offer.sides.gets.size}/></li>
@@ -59,12 +61,17 @@ view Confirmation(listed: List<Offer>, on.confirm, on.cancel) {
 }
 
 view Report(outcomes: List<Outcome>, on.dismiss) {
+  var id = page.uuid()
+
   live accepted = outcomes.filter(it => it.refusal is none)
   live new_stickers = @accepted.sum(it => it.size)
 
-  <div class="card stack report" role="status" tabindex="-1" autofocus>
+  // On a phone, the album's heading would leave too little room to read it.
+  task show { Window.scroll_into_view("report-{@id}") }
+
+  <div id="report-{@id}" class="card stack report" role="status">
     <div class="who">
-      <h2>
+      <h2 tabindex="-1" autofocus>
         if @accepted.is_empty() {
           "You have no new stickers."
         } else {
@@ -73,24 +80,20 @@ view Report(outcomes: List<Outcome>, on.dismiss) {
       </h2>
       <button on.click={on.dismiss()}>"Dismiss"</button>
     </div>
+
+    // These come first, so that a long list of accepted ones can't hide them.
+    if @accepted.size < outcomes.size { <h3>"Not accepted this time"</h3> }
+    for outcome in outcomes {
+      refusal = outcome.refusal else continue
+
+      <div class="alert warning"><div><b>{outcome.partner}</b><p>{refusal}</p></div></div>
+    }
     if not @accepted.is_empty() {
       <div class="accepted">
         <h3>"Accepted"</h3>
         <ul class="list">
           for outcome in @accepted {
             <li><b>{outcome.partner}</b><SwapSize size={outcome.size}/></li>
-          }
-        </ul>
-      </div>
-    }
-    if @accepted.size < outcomes.size {
-      <div class="refused alert warning">
-        <h3>"Not accepted this time"</h3>
-        <ul class="list">
-          for outcome in outcomes {
-            refusal = outcome.refusal else continue
-
-            <li><div><b>{outcome.partner}</b><p>{refusal}</p></div></li>
           }
         </ul>
       </div>
