@@ -2,11 +2,12 @@
 """Times every query on the built server, with a long history and with a large group.
 
 Each time is compared with that of the same call on a smaller album, so the machine's speed drops out.
+At the end, one call accepts the offers of the whole group, which fills the largest album.
 """
 import time
 
 from built_server import (
-    EVEN_ONES, ODD_ONES, Collector, id_of, proposal, propose_and_withdraw, set_up_album, with_server,
+    EVEN_ONES, ODD_ONES, Collector, id_of, proposal, propose_and_withdraw, set_up_album, slowest, with_server,
 )
 
 
@@ -69,6 +70,16 @@ def work_keeps_in_step_with_the_group(viewer, others):
     a_tenth = others[:len(others) // 10]
     few, many = album_with_offers(viewer, a_tenth), album_with_offers(viewer, others)
     compare_times(viewer, few, many, most_times_slower=25)
+    accept_every_offer(viewer, others, many)
+
+
+def accept_every_offer(viewer, others, album_id):
+    ids = [offer["id"] for offer in viewer.call("offers/open", album_id=album_id)]
+    outcomes = viewer.call("swaps/accept_all", album_id=album_id, ids=ids)
+    told = [(outcome["partner"], outcome["size"], outcome.get("refusal")) for outcome in outcomes]
+    assert told == [(proposer.name, 5, None) for proposer in others]
+    assert {slot["copies"] for slot in viewer.call("collecting/slots", album_id=album_id)} == {1}
+    print(f"swaps/accept_all: {slowest['swaps/accept_all'] * 1000:.0f} ms for {len(ids)} offers")
 
 
 def run():
