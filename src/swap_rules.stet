@@ -149,7 +149,7 @@ pub fn acceptance_updates_both(before: State, after: State) -> Bool {
   })
 }
 
-fn has_received(before: State, after: State, key: AlbumKey, side: Trade) -> Bool {
+pub fn has_received(before: State, after: State, key: AlbumKey, side: Trade) -> Bool {
   before.collections.get(key) is some(old_row)
     and after.collections.get(key) is some(new_row)
     and side.suits(inside(old_row))
@@ -159,22 +159,59 @@ fn has_received(before: State, after: State, key: AlbumKey, side: Trade) -> Bool
 // The rule above takes each swap alone, and a change may accept several of a collector's. This says
 // what they come to together, so that one update of an album can't pass for two like swaps.
 pub fn acceptances_add_up(before: State, after: State) -> Bool {
+  claim if adds_up(before, after) { result }
+
   if accepts_nothing(before, after) { return true }  // so that a tap reads no swaps for this
-  after.collections.all_changes(before.collections, (key, old_row, new_row) => {
-    (some(was), some(now)) = (old_row, new_row) else return true
-    sides = accepted_sides(before, after, key)
-    sides.is_empty() or has_traded(inside(was), inside(now), sides)
-  })
+  after.collections.all_changes(before.collections, (key, _, _) => has_traded(before, after, key))
 }
 
 fn accepts_nothing(before: State, after: State) -> Bool {
   after.swaps.all_changes(before.swaps, (key, _, _) => not is_accepted(after, key))
 }
 
+// This doesn't use `Trade.applied_to`, so that a mistake in that would break the rule.
+fn has_traded(before: State, after: State, collector: AlbumKey) -> Bool {
+  claim if every sticker: Sticker { adds_up_at(before, after, collector, sticker) } { result }
+
+  sides = accepted_sides(before, after, collector)
+  if sides.is_empty() { return true }
+  old_row = before.collections.get(collector) else return true
+  new_row = after.collections.get(collector) else return true
+  (was, now) = (inside(old_row), inside(new_row))
+  prove every sticker: Sticker {
+    if adds_up_at(before, after, collector, sticker) { count_is_right(was, now, sides, sticker) }
+  }
+
+  stickers.up_to(max_sticker).all(sticker => count_is_right(was, now, sides, sticker))
+}
+
+fn count_is_right(was: Collection, now: Collection, sides: [Trade], sticker: Sticker) -> Bool {
+  given = sides.count(side => side.gives.has(sticker))
+  got = sides.count(side => side.gets.has(sticker))
+  now.count(sticker) == was.count(sticker) - given + got
+    and (given == 0 or given < was.count(sticker))
+    and got <= 1
+}
+
 // The collector's own side of each swap of theirs that this change accepts.
 fn accepted_sides(before: State, after: State, collector: AlbumKey) -> List<Trade> {
+  claim every sticker: Sticker {
+    result.count(it => it.gives.has(sticker))
+        == times_moved(before, after, collector, sticker, true)
+      and result.count(it => it.gets.has(sticker))
+        == times_moved(before, after, collector, sticker, false)
+  }
+
+  keys = before.open_swap_keys(collector.0, collector.1)
   var sides = List<Trade>()
-  for key in before.open_swap_keys(collector.0, collector.1) {
+  for done, key in keys {
+    invariant every sticker: Sticker {
+      sides.count(it => it.gives.has(sticker))
+          == keys[..done].count(it => moves(after, it, collector.1, sticker, true))
+        and sides.count(it => it.gets.has(sticker))
+          == keys[..done].count(it => moves(after, it, collector.1, sticker, false))
+    }
+
     if after.swaps.get(key) is some(row) and inside(row).status == :accepted {
       sides.push(inside(row).trade_for(collector.1))
     }
@@ -183,15 +220,44 @@ fn accepted_sides(before: State, after: State, collector: AlbumKey) -> List<Trad
   sides
 }
 
-// This doesn't use `Trade.applied_to`, so that a mistake in that would break the rule.
-fn has_traded(was: Collection, now: Collection, sides: [Trade]) -> Bool {
-  stickers.up_to(max_sticker).all(sticker => {
-    given = sides.count(side => side.gives.has(sticker))
-    got = sides.count(side => side.gets.has(sticker))
-    now.count(sticker) == was.count(sticker) - given + got
-      and (given == 0 or was.count(sticker) > given)
-      and got <= 1
-  })
+// Every count differs by just the swaps that were accepted, and not by anything else.
+pub spec fn adds_up(before: State, after: State) -> Bool {
+  every collector: AlbumKey {
+    every sticker: Sticker { adds_up_at(before, after, collector, sticker) }
+  }
+}
+
+pub spec fn adds_up_at(before: State, after: State, collector: AlbumKey, sticker: Sticker) -> Bool {
+  (was, now) = (before.copies_at(collector, sticker), after.copies_at(collector, sticker))
+  given = times_moved(before, after, collector, sticker, true)
+  got = times_moved(before, after, collector, sticker, false)
+  now == was - given + got
+    and if was == 0 { given == 0 and got <= 1 } else { given < was and got == 0 }
+}
+
+// How many of the swaps that were accepted have the collector giving this sticker, or getting it.
+pub spec fn times_moved(
+  before: State,
+  after: State,
+  collector: AlbumKey,
+  sticker: Sticker,
+  is_giver: Bool,
+) -> Int {
+  before.open_keys_of(collector.0, collector.1)
+    .count(key => moves(after, key, collector.1, sticker, is_giver))
+}
+
+pub spec fn moves(
+  db: State,
+  key: AlbumKey,
+  collector_id: Str,
+  sticker: Sticker,
+  is_giver: Bool,
+) -> Bool {
+  row = db.swaps.row(key) else return false
+  side = inside(row).trade_for(collector_id)
+  inside(row).status == :accepted
+    and if is_giver { side.gives.has(sticker) } else { side.gets.has(sticker) }
 }
 
 // A change that accepts a swap leaves as many copies of each sticker as there were before it.
@@ -203,7 +269,7 @@ pub spec fn acceptance_keeps_totals(before: State, after: State) -> Bool {
   }
 }
 
-spec fn copies_in(db: State, sticker: Sticker) -> Int {
+pub spec fn copies_in(db: State, sticker: Sticker) -> Int {
   db.collections.sum(row => inside(row).count(sticker))
 }
 
@@ -226,7 +292,7 @@ fn is_offer_from(db: State, key: AlbumKey, collector_id: Str) -> Bool {
     and inside(row).proposer_id == collector_id
 }
 
-fn is_accepted(db: State, key: AlbumKey) -> Bool {
+pub fn is_accepted(db: State, key: AlbumKey) -> Bool {
   db.swaps.get(key) is some(row) and inside(row).status == :accepted
 }
 

@@ -1,7 +1,8 @@
 // Proposing a swap, and answering one. What a swap lists never changes, so answers go by its id.
 import calls { CallError, Seen }
 import server/backend { Tx, User }
-import ../share/stickers { Sticker }
+import ../share/stickers { Sticker, max_sticker }
+import ./accepting { accepts_one, accepts_some }
 import ./access { Viewer }
 import ./account
 import ./disabled { is_disabled }
@@ -123,17 +124,16 @@ fn make_way(edit db: State, viewer: Viewer, earlier_id: Str, now: Moment) {
 export mutation accept(user: User, edit db: State, edit tx: Tx, album_id: Text, id: Text) {
   // `State.rules` would pass a server that refused everything, so each answer says when it works.
   claim if is_valid(old db) {
-    succeeds
-      == ((old db).open_swap_at((album_id, id)) is some(swap)
-        and swap.partner_id == user.id
-        and (old tx).now < swap.changed_at + 168h
-        and not is_disabled((old tx).members, swap.proposer_id)
-        and not is_disabled((old tx).members, swap.partner_id)
-        and can_be_made(old db, album_id, swap))
+    succeeds == can_accept(old db, old tx, user.id, (album_id, id))
   }
 
   claim if succeeds { has_status(db, (album_id, id), :accepted) } else { identical(db, old db) }
 
+  // The proofs of `State.rules` and of `accept_all` go by these.
+  claim if succeeds { accepts_one(old db, db, tx, user.id, (album_id, id)) }
+  claim accepts_some(old db, db, tx, user.id) and identical(tx, old tx)
+
+  proof accepting.none_at_first(db, tx, user.id)
   viewer = access.viewer(db, user, album_id)
   swap = viewer.swap_to_answer(db, id)
   if tx.now >= swap.expires_at() { fail calls.invalid(access.has_expired) }
@@ -148,10 +148,19 @@ export mutation accept(user: User, edit db: State, edit tx: Tx, album_id: Text, 
   db.put_collection(album_id, user.id, my_side.applied_to(mine))
   db.put_collection(album_id, swap.proposer_id, swap.trade.applied_to(theirs))
   end(edit db, viewer, id, swap, :accepted, tx.now)
+
+  prove accepting.keeps_the_rest(old db, db)
+  prove accepting.is_rightly_accepted(old db, db, tx, user.id, (album_id, id))
+  prove accepting.has_made(old db, db, (album_id, user.id), my_side)
+  prove accepting.has_made(old db, db, (album_id, swap.proposer_id), swap.trade)
+  proof accepting.one_more(old db, old db, db, tx, user.id, (album_id, id))
 }
 
 // What became of one offer. It was accepted if it has no `refusal`.
-pub data Outcome { key id: Text, partner: Text, size: Size, refusal: Text? }
+pub data Outcome { key id: Text, partner: Text, size: SideSize, refusal: Text? }
+
+// A side lists each sticker at most once.
+pub type SideSize = Int where 1 <= it <= max_sticker
 
 // Accepts each of these swaps that `accept` would, oldest first, and says what became of them all.
 export mutation accept_all(
@@ -161,15 +170,64 @@ export mutation accept_all(
   album_id: Text,
   ids: Set<Text>,
 ) -> List<Outcome> {
+  // No swap is touched unless it's listed.
+  claim every key: AlbumKey {
+    (key.0 == album_id and ids.has(key.1)) or identical(db.swaps.row(key), (old db).swaps.row(key))
+  }
+
+  // The caller is told the truth about each one.
+  claim if succeeds { result.map(outcome => outcome.id) == ids.keys().sorted() }
+  claim if succeeds {
+    every outcome in result { outcome.is_true_of(old db, db, album_id) }
+  }
+
+  // A refusal stops nothing else, since no swap that could be accepted is left behind.
+  claim if is_valid(old db) {
+    succeeds
+      == ((old db).collections.row((album_id, user.id)) is not none
+        and every id in ids { is_swap_of(old db, (album_id, id), user.id) })
+  }
+
+  claim if succeeds and is_valid(old db) {
+    every id in ids { not can_accept(db, old tx, user.id, (album_id, id)) }
+  }
+
+  // The proof of `State.rules` goes by this.
+  claim accepts_some(old db, db, tx, user.id) and identical(tx, old tx)
+
+  proof accepting.none_at_first(db, tx, user.id)
   viewer = access.viewer(db, user, album_id)
+  oldest_first = ids.keys().sorted()
   var outcomes = List<Outcome>()
-  for id in ids.keys().sorted() {
+  for done, id in oldest_first {
+    invariant accepts_some(old db, db, tx, user.id) and identical(tx, old tx)
+    invariant every key: AlbumKey {
+      (key.0 == album_id and oldest_first[..done].has(key.1))
+        or identical(db.swaps.row(key), (old db).swaps.row(key))
+    }
+
+    invariant outcomes.map(outcome => outcome.id) == oldest_first[..done]
+    invariant every outcome in outcomes { outcome.is_true_of(old db, db, album_id) }
+    invariant every earlier in oldest_first[..done] {
+      is_swap_of(old db, (album_id, earlier), user.id)
+    }
+
+    invariant if is_valid(old db) {
+      every earlier in oldest_first[..done] { not can_accept(db, tx, user.id, (album_id, earlier)) }
+    }
+
+    spec so_far = db
+
     // No confirmation lists someone else's swap, so that refuses the whole call.
     swap = viewer.swap(db, id)
     partner = account.name_of(db, swap.other_than(user.id))
     var refusal: Text? = none
     accept(user, edit db, edit tx, album_id, id) catch CallError(why) { refusal = why.message }
-    outcomes.push(Outcome { id, partner, size: swap.trade.gets.size, refusal })
+    if refusal is none {
+      proof accepting.one_more(old db, so_far, db, tx, user.id, (album_id, id))
+    }
+
+    outcomes.push(Outcome { id, partner, size: SideSize(swap.trade.gets.size), refusal })
   }
 
   outcomes
@@ -207,6 +265,15 @@ fn end(edit db: State, viewer: Viewer, id: Str, swap: Swap, status: Status, now:
 
 // ## What the claims mean
 
+spec fn can_accept(db: State, tx: Tx, user_id: Str, key: AlbumKey) -> Bool {
+  db.open_swap_at(key) is some(swap)
+    and swap.partner_id == user_id
+    and tx.now < swap.changed_at + 168h
+    and not is_disabled(tx.members, swap.proposer_id)
+    and not is_disabled(tx.members, swap.partner_id)
+    and can_be_made(db, key.0, swap)
+}
+
 spec fn can_be_made(db: State, album_id: Str, swap: Swap) -> Bool {
   (proposer, partner) = ((album_id, swap.proposer_id), (album_id, swap.partner_id))
   every sticker in swap.trade.gives {
@@ -219,4 +286,20 @@ spec fn can_be_made(db: State, album_id: Str, swap: Swap) -> Bool {
 
 spec fn has_status(db: State, key: AlbumKey, status: Status) -> Bool {
   db.swaps.row(key) is some(row) and rules.inside(row).status == status
+}
+
+spec fn is_swap_of(db: State, key: AlbumKey, user_id: Str) -> Bool {
+  db.swaps.row(key) is some(row) and rules.inside(row).involves(user_id)
+}
+
+spec fn Outcome.is_true_of(self, before: State, after: State, album_id: Str) -> Bool {
+  key = (album_id, @id)
+  if @refusal is not none {
+    return identical(after.swaps.row(key), before.swaps.row(key))
+  }
+
+  before.open_swap_at(key) is some(swap)
+    and has_status(after, key, :accepted)
+    and @partner == (before.names.row(swap.proposer_id) else "")
+    and @size == swap.trade.gets.size
 }

@@ -6,18 +6,20 @@ import ../../src/offers { Offer }
 import ../../src/swaps { Outcome }
 import ./swap_parts { SwapSize }
 
+data Receipt { key id: Text, outcomes: List<Outcome> }
+
 // `waiting` has the newest first. Draw this even if that's empty, so that its reports stay.
 pub view AcceptAll(album_id: Text, waiting: List<Offer>) {
   // The offers in the open confirmation. They're a copy, so that no later change adds or drops one.
   var listed: List<Offer>? = none
-  var reports: List<List<Outcome>> = []
+  var receipts: List<Receipt> = []
 
   live covered = waiting.filter(it => it.is_incoming and it.obstacles.is_empty()).reversed()
 
   fn accept(confirmed: [Offer]) {
     outcomes = await Server.swaps.accept_all(album_id, Set.of(confirmed.map(it => it.id)))
     @listed = none
-    @reports.push(outcomes)
+    @receipts.push(Receipt { id: page.uuid(), outcomes })
   }
 
   if @covered.size >= 2 {
@@ -31,8 +33,8 @@ pub view AcceptAll(album_id: Text, waiting: List<Offer>) {
   if @listed is some(listed) {
     <Confirmation listed={listed} on.confirm={await accept(listed)} on.cancel={@listed = none}/>
   }
-  for at, outcomes in reverse @reports key at {
-    <Report outcomes={outcomes} on.dismiss={_ = @reports.remove(at)}/>
+  for receipt in reverse @receipts {
+    <Report outcomes={receipt.outcomes} on.dismiss={@receipts.retain(it => it.id != receipt.id)}/>
   }
 }
 
