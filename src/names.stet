@@ -16,6 +16,16 @@ pub fn set_first(edit db: State, id: Str, name: UserName) {
 
 // Someone who only changes their capitals or spaces is never refused, even if they already clash.
 pub fn set(edit db: State, id: Str, name: UserName) {
+  claim if succeeds {
+    every album_id: Text {
+      every one: Text {
+        every other: Text {
+          if clash(db, album_id, one, other) { clash(old db, album_id, one, other) }
+        }
+      }
+    }
+  }
+
   is_same = db.names.get(id) is some(earlier) and key_of(earlier) == key_of(name)
   db.names.put(id, name)
   if is_same { return }
