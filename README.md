@@ -1,6 +1,6 @@
 # Got It, Need It
 
-A sticker swapping board. An organizer sets up an album and sends its link to the group. Collectors type in what they have, as in `7, 12-15, 20x3`, or tap it into a grid. For each possible partner the app builds the largest one-for-one swap, with the stickers that are hardest to find going in first. One proposes it, the other accepts, and both albums change together. Until then the swap holds its stickers, so that no new swap takes them, and after a week it expires.
+A sticker swapping board. An organizer sets up an album and sends its link to the group. Collectors type in what they have, as in `7, 12-15, 20x3`, or tap it into a grid. For each possible partner the app builds the largest one-for-one swap, with the stickers that are hardest to find going in first. One proposes it, the other accepts, and both albums change together. Until then the swap holds its stickers, so that no new swap takes them, and after a week it expires. Someone with several offers to answer can press "Accept all".
 
     stet run --watch    # serves it at http://127.0.0.1:8081, and needs Node 22.15 or later
     stet test           # needs Chromium. Add --scripts to try the built server too, which needs Python 3
@@ -28,7 +28,7 @@ The proofs take it that Stet's store works as it says, and that signing in finds
 **For every mutation,** including any that's added later (`State.rules`):
 - A new swap takes no spare or gap that either collector's open swap with someone else holds. It's the best one for the two, going by all the spares of everyone in that album, held or not.
 - No swap is accepted from 168 hours after the change that proposed it, and none expires sooner, by the server's clock.
-- A swap is only accepted while every listed sticker is still spare and needed, and the same change updates both albums by just those stickers. It accepts no other swap of theirs in that album, and no sticker is made or lost.
+- A swap is only accepted while every listed sticker is still spare and needed, and the same change updates both albums by just those stickers. If a change accepts several of a collector's swaps, their album changes by the sum, and still gives no last copy and gets no sticker twice. No sticker is made or lost.
 - Nobody proposes from another's account. Only the collector who was asked accepts or declines, and only the proposer withdraws. A swap only lapses if one of its two is no longer in the album, or if it's impossible and one of them ends it. Its stickers never change, and it ends only once.
 - Nobody else changes your stickers, except by accepting your swap, or as the organizer who removes you or deletes the album.
 - Only its organizer changes an album.
@@ -43,6 +43,7 @@ The proofs take it that Stet's store works as it says, and that signing in finds
 
 **Of single calls:**
 - Accepting goes through exactly when the swap is open, you were the one asked, its week isn't up, neither of you is disabled, and every listed sticker is still spare and needed. A refusal changes nothing. Declining and withdrawing go through exactly when the swap is open and you're the right person, and move no sticker.
+- `accept_all` touches no swap but those that it's given, and answers for each of them. It says that one was accepted only if this call accepted it, with that swap's partner and size, and leaves any other as it was. Afterward, none of those others could be accepted by itself, so a refusal stops nothing. The whole call is only refused if you aren't in the album, or name a swap that isn't yours.
 - The step that expires a swap does so if it's open and its week is up. That the step is run within a minute is only tested.
 - The stickers that `best_swap` sends to be shown, and the terms that it sends to be proposed, are both the best swap. Proposing saves the terms that were seen, for that partner, and moves no sticker. The function that describes an open offer lists just its stickers, on the right sides.
 - A typed list or a tap that's saved changes just your own counts of the stickers named, by the amounts named. A tap never overwrites a count other than the one that it started from. A recount saves the last count that's written for a sticker, or else one copy for each mention, and Add and Remove go by the sum. Reading the text into runs and counts is only tested. Working out a list looks up at most 202,000 counts, however many runs it has.
@@ -55,6 +56,7 @@ The rules for every mutation and for the saved rows are also checked on each cha
 
 ## What's only tested
 - That a valid proposal, list, tap, join, rename or departure goes through, and that the lists of partners, offers, held stickers and past swaps show the right ones. So is which partners a list or a tap is said to affect. src/routes.tests compares those with a plain model, over generated steps. The organizer's other commands are tested by example.
+- Which offers "Accept all" lists, that the page sends just those and shows the answer, the totals and the reasons, and that the older of two that clash goes through. test/heavy_use.py accepts 200 at once.
 - That no reply gives an outsider someone's stickers, message or email address, or tells them whom a sticker is held for, who proposed that swap or when, or whether it was declined, withdrawn or expired. Others can work out which stickers are held, and may guess the rest from whose holds come and go, and when. An accepted swap can be guessed from the counts that it changes. How long a reply takes isn't tested.
 - That no other call lets someone into an album without its link, and that a link stops working when it's replaced or someone is removed.
 - That a link works again once its organizer is enabled, and that two collectors who already share a name can carry on.
@@ -65,7 +67,7 @@ The rules for every mutation and for the saved rows are also checked on each cha
 - People acting at once, lost replies, crashes and failing disks, all in simulation. test/largest_album.py runs the built server with 2,000 stickers and 30 collectors, who all propose to one another.
 
 ## The page's parts
-It uses Stet's look, data tables, dialogs, toasts, tabs, menus, tooltips, avatars and icons. The combobox's MultiSelect was left out, because a list of hundreds of numbers with ranges and counts is quicker as plain text than as chips. So were shortcuts, since each screen has only one or two commands.
+It uses Stet's look, data tables, dialogs, toasts, tabs, menus, tooltips, avatars and icons. The combobox's MultiSelect was left out, because a list of hundreds of numbers with ranges and counts is quicker as plain text than as chips. So were shortcuts, since each screen has only one or two commands. "Accept all" lists its offers in plain lists, since a name and a size need no columns or sorting, and a data table would make each a card on a phone. Its report isn't a toast, since it's long and stays while stickers are handed over.
 
 ## Putting it online
 Stet's pages are experimental, and `stet doc KNOWN.pages` lists their known bugs.
