@@ -19,49 +19,51 @@ You can't join an album in which another collector has your name, or change your
 ## What's proved
 The proofs take it that Stet's store works as it says, and that signing in finds the right user. They stop at what a query or a mutation returns, so they don't cover what the page draws, and they say nothing of a call that panics. Of the page, it's only proved that no index, sum or type's limit in its code can cause a panic.
 
+The proofs also take three things on trust, which are only tested: telling whether an account is disabled, telling whether two names are the same, and telling whether a quota is used up.
+
 **For any collections** (src/matching.stet, src/trade.stet and src/holds.stet):
 - The *best* swap is even, has only free spares that fill the other collector's free gaps, and is as large as any such swap could be. It never leaves out a free sticker for one that has more spares in the group, or for an equally rare one with a higher number.
 - There's only one best swap, and it's the same whichever of the two asks.
 - Carrying out a swap moves one copy of each listed sticker and nothing else, and nobody loses their last copy.
-- Take a new swap that uses nothing held, and one of the collector's open swaps that still works. Whichever is carried out first, the collector can still make the other. That a whole group's swaps all go through, in any order, is only tested.
+- A new swap that uses nothing held doesn't spoil any one of your open swaps: whichever of the two goes first, you can still make the other. That three or more all go through, in any order, is only tested.
 
-**For every mutation,** including any that's added later (`State.rules`):
+**For every kind of change,** including any that's added later (`State.rules`):
 - A new swap takes no spare or gap that either collector's open swap with someone else holds. It's the best one for the two, going by all the spares of everyone in that album, held or not.
-- No swap is accepted from 168 hours after the change that proposed it, and none expires sooner, by the server's clock.
+- A swap can't be accepted once it's 168 hours old by the server's clock, and never expires sooner.
 - A swap is only accepted while every listed sticker is still spare and needed, and the same change updates both albums by just those stickers. If a change accepts several of a collector's swaps, their album changes by the sum, and still gives no last copy and gets no sticker twice. No sticker is made or lost.
-- Nobody proposes from another's account. Only the collector who was asked accepts or declines, and only the proposer withdraws. A swap only lapses if one of its two is no longer in the album, or if it's impossible and one of them ends it. Its stickers never change, and it ends only once.
+- Nobody proposes from another's account. Only the collector who was asked accepts or declines, and only the proposer withdraws. A swap only lapses if one of its two collectors is no longer in the album, or if it no longer works and one of them ends it. Its stickers never change, and it ends only once.
 - Nobody else changes your stickers, except by accepting your swap, or as the organizer who removes you or deletes the album.
-- Only its organizer changes an album.
-- No two collectors in an album come to share a name, though two who did in older data still may. Which spellings count as the same name is only tested.
+- Only its organizer edits, hands over or deletes an album, or replaces its link.
+- No two collectors in an album come to share a name, though two who did in older data still may.
 - No swap is proposed or accepted while either of its collectors is disabled, and nobody is put in an album while its organizer is.
-- No account is put in an album, or given a proposal, that takes it over its quota (src/quotas.stet).
+- Nobody goes over their quota by setting up or joining an album, or by proposing a swap (src/quotas.stet).
 
 **Of the saved rows,** from a server's start and after every change (src/valid_state.stet):
 - Two collectors have at most one open swap in an album, and both are still in that album.
-- Every sticker that anyone holds is within its album, and every album has its organizer among its collectors.
+- Nobody has a sticker whose number isn't in the album, and every album has its organizer among its collectors.
 - No collection or swap outlives its album.
 
 **Of single calls:**
 - Accepting goes through exactly when the swap is open, you were the one asked, its week isn't up, neither of you is disabled, and every listed sticker is still spare and needed. A refusal changes nothing. Declining and withdrawing go through exactly when the swap is open and you're the right person, and move no sticker.
-- `accept_all` touches no swap but those that it's given, and answers for each of them. It says that one was accepted only if this call accepted it, with that swap's partner and size, and leaves any other as it was. Afterward, none of those others could be accepted by itself, so a refusal stops nothing. The whole call is only refused if you aren't in the album, or name a swap that isn't yours.
+- "Accept all" touches only the offers that the page sends, and answers for each. If it says that one was accepted, this call accepted it, and the name and size are right. It leaves the rest as they were, and none of them could still be accepted, so one refusal doesn't stop the others. The whole call is only refused if you aren't in the album, or send a swap that isn't yours.
 - The step that expires a swap does so if it's open and its week is up. That the step is run within a minute is only tested.
-- The stickers that `best_swap` sends to be shown, and the terms that it sends to be proposed, are both the best swap. Proposing saves the terms that were seen, for that partner, and moves no sticker. The function that describes an open offer lists just its stickers, on the right sides.
-- A typed list or a tap that's saved changes just your own counts of the stickers named, by the amounts named. A tap never overwrites a count other than the one that it started from. A recount saves the last count that's written for a sticker, or else one copy for each mention, and Add and Remove go by the sum. Reading the text into runs and counts is only tested. Working out a list looks up at most 202,000 counts, however many runs it has.
-- `join` only lets you into the album whose link you give, and keeps any stickers that you have in it. An album's summary has its link only for the organizer.
-- Leaving or a removal erases just that collector's stickers in that album, and deleting an album erases none outside it. The organizer's other commands change nobody's stickers, and handing over goes to the collector who was named.
-- Only an album's collectors can get the right to read its stickers and swaps, and the function that hands a swap to a query only does so for its two collectors. The rules and the step that expires a swap read them too, and send no reply.
+- The swap that's worked out for a partner's screen is the best one. Proposing saves just the stickers that you saw, for that partner, and moves none. An open offer lists just its own stickers, on the right sides. The name on it, and its warning of a clash, are only tested.
+- A typed list or a tap that's saved changes just your own counts of the stickers named, by the amounts named. A tap is only saved if the count is still the one that you saw. Add, Remove and Recount follow the rules under "Lists", and look up at most 202,000 counts to work out any list. Reading the numbers, ranges and counts from the text is only tested.
+- Joining only lets you into the album whose link you give, and keeps any stickers that you have in it. An album's summary has its link only for the organizer.
+- Leaving or a removal erases just that collector's stickers in that album, and deleting an album erases no stickers outside it. The organizer's other commands change nobody's stickers, and handing over goes to the collector who was named.
+- Only an album's collectors get the right to read its stickers and swaps, and asking for a swap by its id only works for the two who are in it. The server also reads other people's swaps, to check its rules, expire them and work out what's held. That no reply gives those away is only tested.
 
 ## What's checked at run time
-The rules for every mutation and for the saved rows are also checked on each change, and a change that breaks one saves nothing. Two parts of them are only proved: that a new swap is the largest and rarest, and that an acceptance keeps each sticker's total. A new release checks all the saved rows before it starts on them. That only staff set another person's name, and that a new account is in no album yet, are checked and not proved.
+The rules for every change and for the saved rows are also checked on each change, and a change that breaks one saves nothing. Two parts of them are only proved: that a new swap is the largest and rarest, and that an acceptance keeps each sticker's total. A new release checks all the saved rows before it starts on them. That only staff set another person's name, and that a new account is in no album yet, are checked and not proved.
 
 ## What's only tested
 - That a valid proposal, list, tap, join, rename or departure goes through, and that the lists of partners, offers, held stickers and past swaps show the right ones. So is which partners a list or a tap is said to affect. src/routes.tests compares those with a plain model, over generated steps. The organizer's other commands are tested by example.
-- Which offers "Accept all" lists, that the page sends just those and shows the answer, the totals and the reasons, and that the older of two that clash goes through. test/heavy_use.py accepts 200 at once.
-- That no reply gives an outsider someone's stickers, message or email address, or tells them whom a sticker is held for, who proposed that swap or when, or whether it was declined, withdrawn or expired. Others can work out which stickers are held, and may guess the rest from whose holds come and go, and when. An accepted swap can be guessed from the counts that it changes. How long a reply takes isn't tested.
+- Which offers "Accept all" lists, that the page sends just those and shows the answer, the totals, whose a refused offer was and why, and that the older of two that clash goes through. test/heavy_use.py accepts 200 at once.
+- That no reply shows your stickers outside your album, or your email address to another collector. Nor does one tell anyone outside a swap its message, whom a sticker is held for, who proposed that swap or when, or whether it was declined, withdrawn or expired. Others can work out which stickers are held, and may guess the rest from whose holds come and go, and when. An accepted swap can be guessed from the counts that it changes. How long a reply takes isn't tested.
 - That no other call lets someone into an album without its link, and that a link stops working when it's replaced or someone is removed.
 - That a link works again once its organizer is enabled, and that two collectors who already share a name can carry on.
-- That swaps which overlap, as those saved before there were holds may, all hold their stickers, warn of the clash and expire by their own dates.
-- How much of a quota each proposal takes, and that an account can use all of it. test/greedy_account.py sees that others can then still save.
+- That swaps which overlap, as those saved before there were holds may, all hold their stickers, expire by their own dates, and warn of a clash between two of them.
+- That an account can use all of its quota. test/greedy_account.py sees that others can then still save.
 - That past swaps slow no query about an album, and that none slows much faster than its group grows, up to 200 collectors (test/heavy_use.py).
 - Reading typed lists, the wording of refusals, and everything that the page shows.
 - People acting at once, lost replies, crashes and failing disks, all in simulation. test/largest_album.py runs the built server with 2,000 stickers and 30 collectors, who all propose to one another.
