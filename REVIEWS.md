@@ -28,3 +28,29 @@ Each of these was seen, and may be as you want it.
 5. **Who runs an album whose organizer is disabled?** Nobody can join it, and not even an admin can hand it over.
 6. **Should anyone be able to make an account?** With 256 MB of memory, 21 accounts that each filled 100 albums took half a minute, and the next sign-up got a 503. Those who were signed in could still save. Staff can't delete those albums.
 7. **Should the report outlast a reload?** It doesn't, and a phone may reload a tab before the stickers are handed over. Past swaps still has the accepted offers, but not why another was refused.
+
+## 2027-01-08, of 5a3cd8a (where the last review didn't look)
+One new bug: the app can't be released. No sticker was lost or wrongly swapped. The code is as it was for the last review, so its two bugs are still there.
+
+### What was tried
+- **Running it:** the steps under "Putting it online". Upgrading data from ef73fb7 and ca27376, with overlapping offers and a shared name, and going back. A data file that's cut short, damaged, missing or reached by a link, and a second server on the same data.
+- **Size:** 1,000 collectors with 500 open swaps in the largest album, where the slowest query that was timed took 0.24 s. 12,000 taps from one account. 12 browsers following a group of 200 while it changed.
+- **Accounts:** staff inviting or deleting members and admins, signing up with an invited address, being disabled on an open screen, and changing a password.
+- **On the page:** people joining or leaving during a Delete or a Remove, editing an album in two tabs, and a swap that changes while it's being proposed or accepted. Lost replies to those, typing during a save, pasted lists, markup and control characters in names and messages, and the Group screen on a small phone.
+- **Not tried:** Safari, a real mail relay, and the Dockerfile and out/backup. `stet deploy docker` lacks a helper on the machine that was used, even for a commit that releases.
+
+### Bugs
+**1. The app can't be released, so it can't be put online or backed up as README.md says.**
+- Input: in a clean checkout, run `stet release --verify --target x86_64-linux-gnu`, which is the first step under "Putting it online".
+- Right answer: it builds out/main, as `stet release` does at 071d707.
+- What it did: it exits with 1 and leaves out/ empty, saying "share/sticker_list.stet:121:21: error: unproved: `@mentions + 1` may overflow" and "Nothing was built". A plain `stet release` fails in the same way, here and at ca27376. `stet deploy docker` and `stet deploy backup` then refuse, since there's no release.
+- The gate doesn't notice, and `stet prove --thorough` and `stet build` both pass. README.md also calls it proved that no sum in the page can cause a panic, which the release disputes for this one. No list that was tried made it overflow.
+
+### For the owner to decide
+Each of these was seen, and may be as you want it.
+1. **Should a list that's added to during its save be counted twice?** On a slow connection, Ann adds `5, 6`, and types `, 7` before the reply comes. She's told that two were added, but the box still has `5, 6, 7`. Pressing Add again leaves her with `5x2, 6x2, 7`, so she's listed with two spares that she doesn't have.
+2. **Should lists that could mean two things be refused?** In an album of 1,200, `1,050` adds stickers 1 and 50, though the album's size can be typed as `1,000`. `2x 15`, meant as two of sticker 15, adds 15 of sticker 2. A spreadsheet's row of 7, a tab and 3 adds stickers 7 and 3. Only the totals give it away, and Undo goes after about ten seconds.
+3. **Should both sides be warned of a clash?** Bo has `10x3`, offers a 10 to Ann and another to Cy, and removes a copy. His two cards warn, but Ann's and Cy's don't, so neither knows that only the first to accept gets it. NOTES.md says of such swaps that "Each then has a warning", and also that other people's swaps are private.
+4. **Should someone who is removed keep their past swaps?** Ann accepts Bo's offer and then removes him, before the stickers have changed hands. She can still see what to hand over, but he only gets "You aren't in this album".
+5. **Should a former collector's new name be shown?** Bo swaps with Ann, leaves, and later changes his name. Her Past swaps shows the new one, though they no longer share an album.
+6. **Is the largest album quick enough to tap on a slow phone?** With 2,000 stickers and Chromium slowed four times, the grid took about three taps a second. None was lost.
