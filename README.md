@@ -5,6 +5,7 @@ A sticker swapping board. An organizer sets up an album and sends its link to th
     stet run --watch    # serves it at http://127.0.0.1:8081, and needs Node 22.15 or later
     stet test           # needs Chromium. Add --scripts to try the built server too, which needs Python 3
     stet prove
+    slow/release.py     # releases the last commit and starts it, which takes about ten minutes
 
 Create an account, with the code that `stet run` prints in place of mailing it, and press "New album". To try a swap, open the invitation link in a private window, as a second person.
 
@@ -17,7 +18,7 @@ Add and Remove add up every mention of a sticker, so adding `1-20, 5x3` adds fou
 You can't join an album in which another collector has your name, or change yours to that of someone in any of your albums. A newcomer who's refused can change their name on the invitation's own screen. People who share no album may share a name. Names are compared ignoring capitals, spaces at the ends and repeated spaces. Letters that only look alike count as different, such as a Latin and a Cyrillic o, so someone who sets out to imitate a name still can. So do a letter with an accent and one without, and a name with an invisible character added.
 
 ## What's proved
-The proofs take it that Stet's store works as it says, and that signing in finds the right user. They stop at what a query or a mutation returns, so they don't cover what the page draws, and they say nothing of a call that panics. Of the page, it's only proved that no index, sum or type's limit in its code can cause a panic.
+The proofs take it that Stet's store works as it says, and that signing in finds the right user. They stop at what a query or a mutation returns, so they don't cover what the page draws, and they say nothing of a call that panics. Of the page, it's only proved that no index, sum or type's limit in its own code can cause a panic, which leaves out Stet's libraries and widgets. `stet prove` alone doesn't show that, so test/page_guards.py asks for it.
 
 The proofs also take three things on trust, which are only tested: telling whether an account is disabled, telling whether two names are the same, and telling whether a quota is used up.
 

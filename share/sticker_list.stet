@@ -113,12 +113,11 @@ fn recount(runs: [Run]) -> Collection fails ListError {
 }
 
 // What a recount has said of one sticker so far.
-data Tally { mentions: Int = 0, last_count: Copies? = none }
+data Tally { mentions: Mentions = 0, last_count: Copies? = none }
 
-fn Tally.after(self, run: Run) -> Tally {
-  proved require @mentions < Int.max_value()
-
-  Tally { mentions: @mentions + 1, last_count: run.count else @last_count }
+fn Tally.after(self, run: Run) -> Tally fails ListError {
+  mentions = Mentions.of(@mentions + 1) else fail too_long()
+  Tally { mentions, last_count: run.count else @last_count }
 }
 
 spec fn has_tallied(tallies: Map<Sticker, Tally>, runs: [Run], sticker: Sticker) -> Bool {
@@ -130,6 +129,8 @@ spec fn has_tallied(tallies: Map<Sticker, Tally>, runs: [Run], sticker: Sticker)
 
 // Only a list that keeps repeating itself can get past this without having too many copies.
 const max_mentions = max_sticker * (max_copies + 1)
+
+type Mentions = Int where 0 <= it <= max_mentions
 
 fn too_long() -> ListError {
   ListError { message: "That list is too long. Enter it in parts." }
