@@ -132,6 +132,58 @@ test "a direct call can't add a sticker outside the album, or let a stranger in"
   })
 }
 
+// ## Typing during a save
+
+// A phone's keyboard may set the box's whole text, where a real one sends a key at a time.
+fn type_at_end(tab: BrowserTab, more: Str, is_by_keys: Bool = false) {
+  if not is_by_keys {
+    return tab.type("Sticker numbers", tab.value("Sticker numbers") + more)
+  }
+
+  tab.press_in("Sticker numbers", "ctrl+end")
+  for key in more.chars {
+    tab.press(if key == ' ' { "space" } else { "{key}" })
+  }
+}
+
+// The stickers in the box, whatever separates them.
+fn in_the_box(tab: BrowserTab) -> Text {
+  sticker_list.write(sticker_list.parse(:add, tab.value("Sticker numbers"), 99))
+}
+
+fn send_slowly(tab: BrowserTab, list: Str) {
+  tab.type("Sticker numbers", list)
+  tab.set_network(:late_reply(3s))
+  tab.click(css(".entry .primary"))
+}
+
+test "what's saved leaves the box, and what I type meanwhile stays" with scenarios, test_tabs {
+  play(() => {
+    Four { album, ann, bo, .. } = four("", "5-7x3")
+    (client, verb, saved) = each((ann, "Add", "5-7"), (bo, "Remove", "5x2, 6x2, 7x2"))
+    tab = client.open_tab("/albums/{album.id}")
+    tab.click(verb)
+    send_slowly(tab, "5, 6")
+    type_at_end(tab, ", 7", is_by_keys: each(false, true))
+    wait(4s)
+    expect in_the_box(tab) == "7"
+    tab.click("{verb} 1 sticker")
+    expect stickers_of(client, album) == saved and tab.value("Sticker numbers") == ""
+  })
+}
+
+test "a refused list is still there, with what I typed meanwhile" with scenarios, test_tabs {
+  play(() => {
+    Four { album, ann, .. } = four("5-7", "")
+    tab = ann.open_tab("/albums/{album.id}")
+    send_slowly(tab, "8, 31")
+    type_at_end(tab, ", 9", is_by_keys: each(false, true))
+    wait(4s)
+    expect tab.is_visible("There's no sticker 31. This album runs from 1 to 30.")
+    expect tab.value("Sticker numbers") == "8, 31, 9" and stickers_of(ann, album) == "5-7"
+  })
+}
+
 // ## A sticker that's listed more than once
 
 test "a recount gives a sticker the count that's written for it, even inside a run"
