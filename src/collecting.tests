@@ -1,3 +1,4 @@
+import test_server { NetworkMode }
 import test_tabs { BrowserTab, css }
 import server/scenarios { TestClient, becomes_true, wait }
 import ./account { joined }
@@ -181,6 +182,62 @@ test "a refused list is still there, with what I typed meanwhile" with scenarios
     wait(4s)
     expect tab.is_visible("There's no sticker 31. This album runs from 1 to 30.")
     expect tab.value("Sticker numbers") == "8, 31, 9" and stickers_of(ann, album) == "5-7"
+  })
+}
+
+type Fault = none_at_all | late_reply | late_request | lost_reply | repeat | outage
+
+// The album has five stickers, so a list with a 6 is refused.
+data Pile { sticker: Small, is_sent: Bool, fault: Fault, pause: Pause }
+
+table Pause    | length: Duration {
+  no_time      | 0s
+  a_moment     | 1s
+  past_a_reply | 4s
+  past_a_retry | 45s
+}
+
+type Piles = List<Pile> where 1 <= it.size <= 6
+
+test "each number that I type is either saved once or still in the box" (
+  piles: Piles,
+  is_adding: Bool,
+) with scenarios, test_tabs {
+  set_time_limit(5m)
+  play(() => {
+    ann = joined("ann")
+    album = set_up_album(ann, size: 5)
+    type_in(ann, album, :add, "1-5x9")
+    tab = ann.open_tab("/albums/{album.id}")
+    (verb, direction) = if is_adding { ("Add", 1) } else { ("Remove", -1) }
+    tab.click(verb)
+    for pile in piles {
+      type_at_end(tab, " {pile.sticker}")
+      if pile.is_sent {
+        mode: NetworkMode = match pile.fault {
+          :none_at_all => :ok
+          :late_reply => :late_reply(3s)
+          :late_request => :late_request(3s)
+          :lost_reply => :lost_reply(1)
+          :repeat => :repeat(3s)
+          :outage => :offline
+        }
+
+        tab.set_network(mode, optional: true)
+        tab.click(css(".entry .primary"))
+      }
+
+      wait(pile.pause.length)
+    }
+
+    tab.set_network(:ok)
+    wait(1m)
+    unsaved = sticker_list.parse(:add, tab.value("Sticker numbers"), 6)
+    counts = ann.send(Server.collecting.slots(album.id)).map(slot => Int(slot.copies)) + [9]
+    for sticker in stickers.up_to(6) {
+      saved = (counts[sticker - 1] - 9) * direction
+      expect saved + unsaved.count(sticker) == piles.count(pile => pile.sticker == sticker)
+    }
   })
 }
 
