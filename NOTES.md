@@ -17,7 +17,7 @@ There are none.
 
 ### Albums
 10. Your counts change only when you change them, or by a swap that you proposed or accepted. The organizer can erase them, by removing you or deleting the album, but can't edit them.
-11. A typed list or a tap changes exactly the stickers that it names, by the amounts that it names. A recount gives a sticker exactly the last count that's written for it.
+11. A typed list or a tap changes exactly the stickers that it names, by the amounts that it names. A recount gives a sticker exactly the last count that's written for it. Numbers that were typed once are never saved twice.
 12. Nobody holds a sticker whose number isn't in the album.
 13. Only an album's organizer can change it, delete it, or remove someone else from it. They're always one of its collectors.
 14. Deleting an album leaves none of its collections or swaps behind.
@@ -50,6 +50,7 @@ There are none.
 - An album has 1 to 2,000 stickers, numbered from 1. A collector can record up to 99 copies of each.
 - A count can be typed as `7x3`, `7*3`, `7 (3)` or `7 (x3)`, and any other bracket is refused. A list can have up to 30,000 bytes, and name up to 200,000 stickers, counting repeats.
 - A typed list is saved whole or not at all, and a count over 99 is refused even if a later one replaces it. A tap or an Undo is refused if that sticker's count has changed since it was shown.
+- A list leaves the box as it's sent, and you can type the next one meanwhile, but not send it. One that's refused comes back in front of what you've typed since. One that may or may not have been saved is quoted under the box instead.
 - Partners are listed by the size of their swap, and then by how many rare stickers it brings you. A sticker is called rare when the group has exactly one spare of it.
 - A collector can't edit the swap that's built. Proposing is refused as out of date if the best swap has changed since they saw it, as when another proposal has just taken its last free spare or gap.
 - Open swaps can still clash, if a collector lowers a count or they were saved before there were holds. Each then has a warning, and the first to be accepted goes through.

@@ -185,6 +185,44 @@ test "a refused list is still there, with what I typed meanwhile" with scenarios
   })
 }
 
+test "a refused list doesn't run into what I typed meanwhile, and is quoted if I leave"
+    with scenarios, test_tabs {
+  play(() => {
+    Four { album, ann, .. } = four("", "")
+    tab = ann.open_tab("/albums/{album.id}")
+    send_slowly(tab, "31, 1")
+    type_at_end(tab, "2")
+    expect tab.is_visible("Saving…") and tab.is_disabled("Remove")
+    wait(4s)
+    expect tab.value("Sticker numbers") == "31, 1, 2" and tab.count(css("#notices")) == 0
+    tab.click("Group")
+    tab.click("My stickers")
+    expect tab.has_text(css("#notices"), "31, 1, 2")
+  })
+}
+
+test "a list that may have been saved doesn't come back to the box" with scenarios, test_tabs {
+  play(() => {
+    Four { album, ann, .. } = four("", "")
+    tab = ann.open_tab("/albums/{album.id}")
+    tab.type("Sticker numbers", "5, 6")
+    tab.set_network(:lost_reply(test_server.every_time))
+    tab.click("Add 2 stickers")
+    type_at_end(tab, ", 7")
+    if each(false, true) {
+      tab.reload()
+    } else {
+      wait(90s)
+      expect tab.is_visible(
+        "This list may have been saved, so check your counts before you enter it again: 5, 6"
+      )
+      expect in_the_box(tab) == "7"
+    }
+
+    expect stickers_of(ann, album) == "5, 6" and not in_the_box(tab).contains("5")
+  })
+}
+
 type Fault = none_at_all | late_reply | late_request | lost_reply | repeat | outage
 
 // The album has five stickers, so a list with a 6 is refused.

@@ -1,8 +1,9 @@
 // Where a collector types in their stickers.
+import form_state
 import widgets/toasts
 import ../../share/sticker_list { Entry }
 import ../../share/stickers { Sticker }
-import ../../src/collecting { Change }
+import ../../src/collecting { Change, ListText }
 import ./adjusting
 
 table verb(entry: Entry) -> Str {
@@ -20,21 +21,47 @@ table explanation(entry: Entry) -> Str {
 pub view EntryForm(album_id: Text, album_size: Sticker) {
   var entry = Entry.add
   var list = ""
+  var problem: Text? = none
 
-  <form
-    class="card entry"
-    on.submit={
-      entered = await Server.collecting.enter(album_id, @entry, form)
-      @list = ""
-      offer_undo(album_id, entered.changes)
-      adjusting.warn_of(entered.affected)
+  // A list leaves the box as it's sent, so that nothing that's typed meanwhile can send it again.
+  fn send(list: ListText) {
+    if save.running { return }
+    (@list, @problem) = ("", none)
+    save(list)
+  }
+
+  // The form mustn't wait for this, or it would hold back that typing, and drop it at a refusal.
+  action save(sent: ListText) {
+    skip if running
+
+    entered = await Server.collecting.enter(album_id, @entry, sent) catch error {
+      if error.kind is :uncertain {
+        @problem = "This list may have been saved, so check your counts before you enter it again: {sent}"
+      } else {
+        @problem = error.message
+
+        // Unlike an assignment, this counts as typing, which the page quotes if the screen is left.
+        await form_state.enter("entry", "list", joined(sent, @list))
+      }
+
+      return
     }
-  >
+
+    offer_undo(album_id, entered.changes)
+    adjusting.warn_of(entered.affected)
+  }
+
+  <form id="entry" class="card entry" on.submit={send(form)}>
     <div class="row">
       <h2>"Type in stickers"</h2>
       <div class="segmented end" role="group" aria-label="What to do with them">
         for choice in Entry.all {
-          <button type="button" aria-pressed={choice == @entry} on.click={@entry = choice}>
+          <button
+            type="button"
+            aria-pressed={choice == @entry}
+            disabled={save.running}
+            on.click={@entry = choice}
+          >
             {verb(choice)}
           </button>
         }
@@ -44,18 +71,34 @@ pub view EntryForm(album_id: Text, album_size: Sticker) {
       <textarea
         name="list"
         aria-label="Sticker numbers"
+        aria-invalid={@problem is not none}
+        aria-describedby={if @problem is not none { "list-problem" }}
         placeholder="7, 12-15, 20x3"
         spellcheck="false"
         value={edit @list}
       ></textarea>
+      if @problem is some(problem) {
+        <small id="list-problem" class="field-error" role="alert">{problem}</small>
+      }
     </div>
     <div class="row">
       <small class="muted">
         "12-15 is a run, and 20x3 is three copies." <br/> {explanation(@entry)}
       </small>
-      <button class="primary end">"{verb(@entry)} {describe(@entry, @list, album_size)}"</button>
+      <button class="primary end" aria-busy={save.running}>
+        if save.running {
+          "Saving…"
+        } else {
+          "{verb(@entry)} {describe(@entry, @list, album_size)}"
+        }
+      </button>
     </div>
   </form>
+}
+
+// The comma keeps the last number of one from running into the first of the other.
+fn joined(list: Str, more: Str) -> Text {
+  if more.is_blank() or more.trim().starts_with(",") { "{list}{more}" } else { "{list}, {more}" }
 }
 
 // The button counts along, so that the collector can compare it with the pile in their hand.
