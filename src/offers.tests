@@ -464,3 +464,97 @@ test "on a phone, Accept all, its confirmation and its report are all in sight"
     expect not tab.overflows_horizontally(css(".report"))
   })
 }
+
+// ## Clashes
+
+// Each card's heading, followed by its warning if it has one.
+fn cards(tab: BrowserTab) -> List<Text> { tab.texts(css(".offer :is(h2, .alert)")) }
+
+fn clash_with(partners: Str) -> Text {
+  noun = if partners.contains(" and ") { "swaps" } else { "swap" }
+  "This clashes with your open {noun} with {partners}, so they can't all go through."
+}
+
+fn forecast(tab: BrowserTab) -> List<Text> { tab.texts(css(".accept-all .alert")) }
+
+test "three offers for two spares each warn me, and Accept all says whom it would leave out"
+    with scenarios, test_tabs {
+  play(() => {
+    group = four("1x4", "10x2", "11x2", "12x2")
+    Four { album, ann, bo, cy, di } = group
+    _ = all_three_propose(group)
+    tab = anns_swaps(group)
+    expect tab.count(css(".offer")) == 3 and tab.count(css(".alert")) == 0
+
+    type_in(ann, album, :remove, "1")
+    wait(2s)
+    expect cards(tab) == [
+      "di offers you a swap",
+      clash_with("cy and bo"),
+      "cy offers you a swap",
+      clash_with("di and bo"),
+      "bo offers you a swap",
+      clash_with("di and cy"),
+    ]
+    for other in [bo, cy, di] {
+      expect cards(other.open_tab("/albums/{album.id}/swaps")) == ["Waiting for ann"]
+    }
+
+    tab.click("Accept all")
+    expect listed(tab) == ["bo", "1 for 1", "cy", "1 for 1", "di", "1 for 1"]
+    expect forecast(tab) == ["di's offer would be left out, since it clashes with an older one."]
+    expect tab.is_visible("That's 2 for 2 in all.")
+    tab.click("Swap")
+    expect stickers_of(ann, album) == "1, 10, 11"
+    expect told(tab) == swapped_with(
+      ["bo", "cy"],
+      refused: ("di", "Nothing was swapped. You no longer have a spare of sticker 1."),
+    )
+  })
+}
+
+test "my own three offers warn me until I withdraw one" with scenarios, test_tabs {
+  play(() => {
+    group = four("1x4", "10x2", "11x2", "12x2")
+    Four { album, ann, cy, di, .. } = group
+    ids = ["bo", "cy", "di"].map(name => offer(ann, album, name))
+    type_in(ann, album, :remove, "1")
+    tab = anns_swaps(group)
+    expect tab.texts(css(".alert"))
+      == ["cy and bo", "di and bo", "di and cy"].map(it => clash_with(it))
+
+    tab.click("Withdraw your offer to bo")
+    expect cards(tab) == ["Waiting for di", "Waiting for cy"]
+    cy.send(Server.swaps.accept(album.id, ids[1]))
+    di.send(Server.swaps.accept(album.id, ids[2]))
+    expect stickers_of(ann, album) == "1, 11, 12"
+  })
+}
+
+test "Accept all names my own offer that it would spoil, as things were when it opened"
+    with scenarios, test_tabs {
+  play(() => {
+    group = four("1x3, 2x2", "2, 10x2", "1, 11x2", "2, 12x2")
+    Four { album, ann, bo, cy, .. } = group
+    _ = (offer(bo, album, "ann"), offer(cy, album, "ann"), offer(ann, album, "di"))
+    type_in(ann, album, :remove, "1")
+    tab = anns_swaps(group)
+    expect cards(tab) == [
+      "cy offers you a swap",
+      "bo offers you a swap",
+      clash_with("di"),
+      "Waiting for di",
+      clash_with("bo"),
+    ]
+
+    tab.click("Accept all")
+    is_put_back = each(false, true)
+    if is_put_back { type_in(ann, album, :add, "1") }
+    wait(2s)
+    expect listed(tab) == ["bo", "1 for 1", "cy", "1 for 1"]
+    expect forecast(tab) == ["This would spoil your own offer to di."]
+    expect tab.is_visible("That's 2 for 2 in all.")
+    tab.click("Swap")
+    expect stickers_of(ann, album) == if is_put_back { "1x2, 2, 10, 11" } else { "1, 2, 10, 11" }
+  })
+}
