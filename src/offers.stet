@@ -1,6 +1,6 @@
 // The swaps that a collector has proposed or been asked for, as they're shown to that collector.
 import server/backend { User }
-import ../share/stickers { Collection }
+import ../share/stickers { Collection, Sticker }
 import ./access { Viewer }
 import ./account
 import ./matching { Supply }
@@ -103,6 +103,14 @@ fn rivals_of(
   partner_id: Str,
   my_side: Trade,
 ) -> List<Text> {
+  claim if prospects.all(it => it.my_side.suits(mine))
+      and prospects.any(it => it.partner_id == partner_id and it.my_side == my_side) {
+    result
+      == prospects
+        .filter(it => it.partner_id != partner_id and compete(prospects, mine, my_side, it.my_side))
+        .map(it => it.partner)
+  }
+
   if not my_side.suits(mine) { return [] }
   afterward = my_side.applied_to(mine)
 
@@ -113,4 +121,15 @@ fn rivals_of(
   }
 
   names
+}
+
+// Whether both give a sticker that all the swaps together give more of than is spare, or both bring
+// the same one.
+spec fn compete(prospects: [Prospect], mine: Collection, side: Trade, other: Trade) -> Bool {
+  any sticker: Sticker {
+    (side.gets.has(sticker) and other.gets.has(sticker))
+      or (side.gives.has(sticker)
+        and other.gives.has(sticker)
+        and prospects.count(it => it.my_side.gives.has(sticker)) > mine.count(sticker) - 1)
+  }
 }

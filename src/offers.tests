@@ -1,4 +1,5 @@
 import test_tabs { BrowserTab, css }
+import unicode
 import server/scenarios { becomes_true, wait }
 import ./account { joined, renaming, signed_in }
 import ./albums { set_up_album }
@@ -556,5 +557,74 @@ test "Accept all names my own offer that it would spoil, as things were when it 
     expect tab.is_visible("That's 2 for 2 in all.")
     tab.click("Swap")
     expect stickers_of(ann, album) == if is_put_back { "1x2, 2, 10, 11" } else { "1, 2, 10, 11" }
+  })
+}
+
+type Wanted = Int where 1 <= it <= 3
+type Left = Int where 2 <= it <= 4
+
+// One partner's swap with Ann, which takes one or two of her stickers 1 to 3.
+data Deal { takes: (Wanted, Wanted), is_anns_offer: Bool, is_broken: Bool }
+
+fn Deal.has(self, sticker: Int) -> Bool { sticker == @takes.0 or sticker == @takes.1 }
+
+const partner_names: List<Text> = ["bo", "cy", "di", "ed", "flo"]
+
+// Bo and Cy always make working offers, so that there's an Accept all to press.
+test "whatever clashes, each card names the others, and Accept all does what it said" (
+  drawn: [Deal; 5],
+  left: [Left; 3],
+) with scenarios, test_tabs {
+  set_time_limit(5m)
+  var deals = drawn.map(deal => deal)
+  for at in 0..2 {
+    deals[at] = Deal { ..deals[at], is_anns_offer: false, is_broken: false }
+  }
+
+  play(() => {
+    ann = joined("ann")
+    album = set_up_album(ann, size: 30)
+    type_in(ann, album, :add, "1-3x9")
+    for at, deal in deals {
+      (name, spares) = (partner_names[at], "{10 + 2 * at}-{11 + 2 * at}x2")
+      partner = collector(name, album, "1-3, {spares}")
+      type_in(partner, album, :set, "{deal.takes.0}x0, {deal.takes.1}x0")
+      _ = if deal.is_anns_offer { offer(ann, album, name) } else { offer(partner, album, "ann") }
+      if deal.is_broken { type_in(partner, album, :remove, spares) }
+    }
+
+    type_in(ann, album, :set, "1x{left[0]}, 2x{left[1]}, 3x{left[2]}")
+    short = [1, 2, 3].filter(sticker => {
+      deals.count(deal => not deal.is_broken and deal.has(sticker)) > left[sticker - 1] - 1
+    })
+
+    before = ann.send(Server.offers.open(album.id)).reversed()
+    for at, deal in deals {
+      if deal.is_broken { continue }
+      rivals = [4, 3, 2, 1, 0].filter(other => {
+        other != at
+          and not deals[other].is_broken
+          and short.any(sticker => deal.has(sticker) and deals[other].has(sticker))
+      })
+
+      expect before[at].rivals == rivals.map(other => partner_names[other])
+    }
+
+    tab = ann.open_tab("/albums/{album.id}/swaps")
+    tab.click("Accept all")
+    (warnings, total) = (forecast(tab), tab.texts(css(".accept-all p > b")))
+    tab.click("Swap")
+    gained = ann.send(Server.albums.summary(album.id)).progress.got - 3
+    expect total == ["That's {gained} for {gained} in all."]
+
+    after = ann.send(Server.offers.open(album.id))
+    for at, deal in deals {
+      name = partner_names[at]
+      is_lost =
+        not deal.is_broken and after.any(it => it.partner == name and not it.obstacles.is_empty())
+      is_named =
+        warnings.any(text => unicode.split_where(text, c => not unicode.is_letter(c)).has(name))
+      expect is_named == is_lost
+    }
   })
 }

@@ -36,7 +36,8 @@ pub view EntryForm(album_id: Text, album_size: Sticker) {
 
     entered = await Server.collecting.enter(album_id, @entry, sent) catch error {
       if error.kind is :uncertain {
-        @problem = "This list may have been saved, so check your counts before you enter it again: {sent}"
+        @problem =
+          "This list may have been saved, so check your counts before you enter it again: {sent}"
       } else {
         @problem = error.message
 
