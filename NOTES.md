@@ -36,6 +36,9 @@ There are none.
 21. "Accept all" accepts no offer that its confirmation didn't list. Rules 1 to 20 hold of each offer that it accepts, so one spare never pays for two, and no gap is filled twice.
 22. A listed offer that's refused is left as it is, and doesn't stop the others. Nobody is told that an offer was accepted when it wasn't.
 
+### What's shown
+23. If a collector's own album can't pay for all their working swaps, or those would bring a sticker twice, each one involved says so.
+
 ### Who sees what
 | Who | May see | May do |
 |-|-|-|
@@ -53,7 +56,7 @@ There are none.
 - A list leaves the box as it's sent, and you can type the next one meanwhile, but not send it. One that's refused comes back in front of what you've typed since. One that may or may not have been saved is quoted under the box instead.
 - Partners are listed by the size of their swap, and then by how many rare stickers it brings you. A sticker is called rare when the group has exactly one spare of it.
 - A collector can't edit the swap that's built. Proposing is refused as out of date if the best swap has changed since they saw it, as when another proposal has just taken its last free spare or gap.
-- Open swaps can still clash, if a collector lowers a count or they were saved before there were holds. Each then has a warning, and the first to be accepted goes through.
+- Open swaps can still clash, if a collector lowers a count or they were saved before there were holds. A collector's working swaps clash if together they give more copies of a sticker than are spare, or bring the same one twice. Each card then names the others that give or bring that sticker. Only the collector whose album is the cause is warned, and the first to be accepted go through.
 - A list, a tap or an Undo is saved whatever is held. If it fills a held gap, or changes a sticker's count to one with fewer spares than are held, the collector is told at once, with the names of all whose swaps hold that sticker.
 - "My stickers" marks held spares and the gaps that are on their way, and lists them by partner. "Copy my list" leaves both out, but keeps a sticker's other spares.
 - The list of partners and "Left for another time" go by free stickers. Rarity and the Group screen count every spare.
@@ -61,6 +64,7 @@ There are none.
 - A swap's stickers are shown rarest first until it's proposed, and then in order of number.
 - On a phone, a swap's buttons come before its stickers. If "My swaps" has several, a long one shows only its first stickers until it's unfolded.
 - "Accept all" covers the album's offers that are waiting for your answer and aren't shown as no longer working, and is there when it covers two or more. Its confirmation lists them oldest first, and stays as it was when it opened.
+- Going by your album then, the confirmation says which of them a clash would leave out, and doesn't count those in its total. It also names each working offer of your own that couldn't be made afterward. It doesn't foresee other refusals, as over a disabled account, and confirming still tries every listed offer.
 - The listed offers are accepted oldest first, so of two that clash the older goes through. They're saved together, so a lost connection or a closed tab never leaves the job half done.
 - Afterward you're told whose offers were accepted, how many new stickers they brought, and why any other wasn't. One that you had accepted meanwhile, as in another tab, is among those others. Each such report stays until you dismiss it or leave "My swaps", even if you accept more.
 - Offers show up in the app, and aren't mailed.

@@ -260,6 +260,7 @@ progress::-moz-progress-bar { background: var(--got) }
 :is(.accept-all, .report) h2 { outline: none } /* It takes the focus to be read, and is no control. */
 :is(.accept-all, .report) li { align-items: baseline; justify-content: space-between }
 :is(.accept-all, .report) .swap-size { font-size: 1rem }
+.accept-all .alert { margin-block: 0 }
 .report { --gap: 0.75rem; scroll-margin-block: 4.5rem } /* That clears the header and navigation. */
 .report h3 { color: var(--muted-foreground); font-size: 0.9rem }
 .held-back h3 { font-size: 0.9rem }
@@ -268,7 +269,7 @@ progress::-moz-progress-bar { background: var(--got) }
 .history small { display: block; color: var(--muted-foreground) }
 .history tr { padding-inline: 0.75rem } /* This only affects a row that's drawn as a card. */
 .unobtainable { max-width: none; max-height: 9rem; overflow: auto }
-.unmoved { color: var(--muted-foreground); text-decoration: line-through }
+.unmoved, .crowded-out .swap-size { color: var(--muted-foreground); text-decoration: line-through }
 .partner { display: grid; grid-template-columns: 11rem 1fr auto; align-items: center; gap: 1rem }
 .partner .stack { --gap: 0.5rem }
 @media (width <= 64rem) { .partner { grid-template-columns: 1fr } }

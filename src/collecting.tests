@@ -500,8 +500,8 @@ test "a tap that leaves too few spares names each partner, and their swaps clash
     expect warnings(tab) == ["This affects your swaps with bo and cy."]
     tab.click("My swaps")
     expect tab.texts(css(".offer .alert")) == [
-      "This clashes with your open swap with bo. Whichever is accepted first goes through.",
-      "This clashes with your open swap with cy. Whichever is accepted first goes through.",
+      "This clashes with your open swap with bo, so they can't all go through.",
+      "This clashes with your open swap with cy, so they can't all go through.",
     ]
 
     bo.send(Server.swaps.accept(album.id, to_bo))

@@ -1,14 +1,13 @@
 // The swaps that a collector has proposed or been asked for, as they're shown to that collector.
 import server/backend { User }
-import ../share/stickers { Collection, Sticker }
 import ./access { Viewer }
 import ./account
+import ./clashes { Prospect, Prospects }
 import ./matching { Supply }
 import ./obstacles
 import ./partners { Sides, sides_of }
 import ./state { State }
 import ./swaps { Terms, terms_of }
-import ./trade { Trade }
 
 // A swap that's waiting for an answer. It can be accepted if it has no `obstacles`.
 pub data Offer {
@@ -22,6 +21,7 @@ pub data Offer {
   expires_at: Moment,
   obstacles: List<Text>,
   rivals: List<Text>,
+  is_crowded_out: Bool,  // whether "Accept all" would leave it out, or spoil it
 }
 
 export query open(user: User, db: State, album_id: Text) -> List<Offer> {
@@ -30,13 +30,7 @@ export query open(user: User, db: State, album_id: Text) -> List<Offer> {
   viewer.open_swap_ids(db).map(id => describe(db, viewer, id, supply, prospects))
 }
 
-pub fn describe(
-  db: State,
-  viewer: Viewer,
-  id: Str,
-  supply: Supply,
-  prospects: [Prospect],
-) -> Offer {
+pub fn describe(db: State, viewer: Viewer, id: Str, supply: Supply, prospects: Prospects) -> Offer {
   // A swap is accepted by its id, so what's shown with that id has to be what it would move.
   claim if succeeds and db.open_swap_at((viewer.album_id, result.id)) is some(saved) {
     result.sides.shows(
@@ -58,7 +52,8 @@ pub fn describe(
     proposed_at: swap.changed_at,
     expires_at: swap.expires_at(),
     obstacles: obstacles.explain(my_side, mine, theirs, partner),
-    rivals: rivals_of(prospects, mine, partner_id, my_side),
+    rivals: prospects.rivals_of(id),
+    is_crowded_out: prospects.is_crowded_out(id),
   }
 }
 
@@ -81,55 +76,18 @@ export query holds(user: User, db: State, album_id: Text) -> List<Hold> {
 
 // ## Swaps that clash
 
-// An open swap of the viewer's that could still be made.
-pub type Prospect { partner_id: Text, partner: Text, my_side: Trade }
-
-pub fn prospects_of(db: State, viewer: Viewer) -> List<Prospect> {
-  viewer.open_swaps(db).filter(swap => viewer.can_go_ahead(db, swap)).map(swap => {
-    partner_id = swap.other_than(viewer.id)
-    Prospect {
-      partner_id,
-      partner: account.name_of(db, partner_id),
+pub fn prospects_of(db: State, viewer: Viewer) -> Prospects {
+  var working = List<Prospect>()
+  for id in viewer.open_swap_ids(db) {
+    swap = viewer.swap(db, id)
+    if not viewer.can_go_ahead(db, swap) { continue }
+    working.push(Prospect {
+      id,
+      partner: account.name_of(db, swap.other_than(viewer.id)),
+      is_incoming: swap.partner_id == viewer.id,
       my_side: swap.trade_for(viewer.id),
-    }
-  })
-}
-
-// One swap can spoil another if a count has been lowered, or they're from before there were holds.
-// This names the people whose open swap with the viewer would be spoiled by this trade.
-fn rivals_of(
-  prospects: [Prospect],
-  mine: Collection,
-  partner_id: Str,
-  my_side: Trade,
-) -> List<Text> {
-  claim if prospects.all(it => it.my_side.suits(mine))
-      and prospects.any(it => it.partner_id == partner_id and it.my_side == my_side) {
-    result
-      == prospects
-        .filter(it => it.partner_id != partner_id and compete(prospects, mine, my_side, it.my_side))
-        .map(it => it.partner)
+    })
   }
 
-  if not my_side.suits(mine) { return [] }
-  afterward = my_side.applied_to(mine)
-
-  var names = List<Text>()
-  for other in prospects {
-    if other.partner_id == partner_id { continue }
-    if not other.my_side.suits(afterward) { names.push(other.partner) }
-  }
-
-  names
-}
-
-// Whether both give a sticker that all the swaps together give more of than is spare, or both bring
-// the same one.
-spec fn compete(prospects: [Prospect], mine: Collection, side: Trade, other: Trade) -> Bool {
-  any sticker: Sticker {
-    (side.gets.has(sticker) and other.gets.has(sticker))
-      or (side.gives.has(sticker)
-        and other.gives.has(sticker)
-        and prospects.count(it => it.my_side.gives.has(sticker)) > mine.count(sticker) - 1)
-  }
+  Prospects(working, viewer.own_collection(db))
 }

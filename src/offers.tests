@@ -83,7 +83,7 @@ test "a spare that's offered twice gets a warning, and the loser is told why"
     anns = ann.open_tab("/albums/{album.id}/partners")
     anns.click("See swap with bo")
     expect anns.texts(css(".alert"))
-      == ["This clashes with your open swap with cy. Whichever is accepted first goes through."]
+      == ["This clashes with your open swap with cy, so they can't all go through."]
     cy.send(Server.swaps.accept(album.id, to_cy))
 
     bos = bo.open_tab("/albums/{album.id}/swaps")
@@ -503,7 +503,7 @@ test "three offers for two spares each warn me, and Accept all says whom it woul
 
     tab.click("Accept all")
     expect listed(tab) == ["bo", "1 for 1", "cy", "1 for 1", "di", "1 for 1"]
-    expect forecast(tab) == ["di's offer would be left out, since it clashes with an older one."]
+    expect forecast(tab) == ["The offer from di would be left out, because of a clash."]
     expect tab.is_visible("That's 2 for 2 in all.")
     tab.click("Swap")
     expect stickers_of(ann, album) == "1, 10, 11"

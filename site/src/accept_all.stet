@@ -1,55 +1,70 @@
 // Accepting every offer at once: the button, its confirmation, and what came of it.
 import icons { Icon }
+import locale
 import page
 import widgets/dialog
 import ../../src/offers { Offer }
 import ../../src/swaps { Outcome }
 import ./swap_parts { SwapSize }
 
+// `spoiled` has the collector's own offers that accepting the `listed` ones would spoil.
+data Plan { listed: List<Offer>, spoiled: List<Offer> }
 data Receipt { key id: Text, outcomes: List<Outcome> }
 
 // `waiting` has the newest first. Draw this even if that's empty, so that its reports stay.
 pub view AcceptAll(album_id: Text, waiting: List<Offer>) {
-  // The offers in the open confirmation. They're a copy, so that no later change adds or drops one.
-  var listed: List<Offer>? = none
+  // What the open confirmation shows. It's a copy, so that no later change adds or drops an offer.
+  var plan: Plan? = none
   var receipts: List<Receipt> = []
 
   live covered = waiting.filter(it => it.is_incoming and it.obstacles.is_empty()).reversed()
+  live spoiled = waiting.filter(it => not it.is_incoming and it.is_crowded_out).reversed()
 
   fn accept(confirmed: [Offer]) {
     outcomes = await Server.swaps.accept_all(album_id, Set.of(confirmed.map(it => it.id)))
-    @listed = none
+    @plan = none
     @receipts.push(Receipt { id: page.uuid(), outcomes })
   }
 
   if @covered.size >= 2 {
     <div class="row">
       <p>"{@covered.size} offers to accept"</p>
-      <button class="primary end" on.click={@listed = @covered}>
+      <button class="primary end" on.click={@plan = Plan { listed: @covered, spoiled: @spoiled }}>
         <Icon name={icons.check_check}/>"Accept all"
       </button>
     </div>
   }
-  if @listed is some(listed) {
-    <Confirmation listed={listed} on.confirm={await accept(listed)} on.cancel={@listed = none}/>
+  if @plan is some(plan) {
+    <Confirmation plan={plan} on.confirm={await accept(plan.listed)} on.cancel={@plan = none}/>
   }
   for receipt in reverse @receipts {
     <Report outcomes={receipt.outcomes} on.dismiss={@receipts.retain(it => it.id != receipt.id)}/>
   }
 }
 
-view Confirmation(listed: List<Offer>, on.confirm, on.cancel) {
-  live total = listed.flat_map(it => it.sides.gets).size
+view Confirmation(plan: Plan, on.confirm, on.cancel) {
+  live left_out = plan.listed.filter(it => it.is_crowded_out)
+  live total = plan.listed.filter(it => not it.is_crowded_out).flat_map(it => it.sides.gets).size
 
   <dialog.AlertDialog class="accept-all" aria-labelledby="accept-all" on.close={on.cancel()}>
     <form on.submit={await on.confirm()}>
       // The focus starts here, or a long list would open scrolled down to its buttons.
-      <h2 id="accept-all" tabindex="-1" autofocus>"Accept these {listed.size} offers?"</h2>
+      <h2 id="accept-all" tabindex="-1" autofocus>"Accept these {plan.listed.size} offers?"</h2>
       <ul class="list">
-        for offer in listed {
-          <li><b>{offer.partner}</b><SwapSize size={offer.sides.gets.size}/></li>
+        for offer in plan.listed {
+          <li class.crowded-out={offer.is_crowded_out}>
+            <b>{offer.partner}</b><SwapSize size={offer.sides.gets.size}/>
+          </li>
         }
       </ul>
+      if not @left_out.is_empty() {
+        <p class="alert warning">
+          "The {name_offers("from", @left_out)} would be left out, because of a clash."
+        </p>
+      }
+      if not plan.spoiled.is_empty() {
+        <p class="alert warning">"This would spoil your own {name_offers("to", plan.spoiled)}."</p>
+      }
       <p>
         <b>"That's {@total} for {@total} in all."</b>
         " Your album and theirs are updated at once, and this can't be undone."
@@ -60,6 +75,12 @@ view Confirmation(listed: List<Offer>, on.confirm, on.cancel) {
       </footer>
     </form>
   </dialog.AlertDialog>
+}
+
+// As in "offer from Bo", or "offers to Cy and Di".
+fn name_offers(preposition: Str, named: [Offer]) -> Text {
+  noun = if named.size == 1 { "offer" } else { "offers" }
+  "{noun} {preposition} {locale.list(named.map(it => it.partner))}"
 }
 
 view Report(outcomes: List<Outcome>, on.dismiss) {

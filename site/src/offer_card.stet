@@ -50,7 +50,7 @@ pub view OfferCard(album_id: Text, offer: Offer, can_fold: Bool = false) {
       <p class="alert danger">"This swap no longer works. {offer.obstacles.join(" ")}"</p>
     }
     <SwapSides sides={offer.sides} size={@size}/>
-    if @is_possible { <RivalsWarning rivals={offer.rivals}/> }
+    <RivalsWarning rivals={offer.rivals}/>
     <div class="row actions">
       if offer.is_incoming {
         <button

@@ -1,5 +1,6 @@
 // How a swap's stickers are drawn.
 import icons { Icon }
+import locale
 import ../../src/partners { RatedSticker, Sides }
 
 // `size` is how many the whole swap has on each side, since `sides` may have only the first few.
@@ -40,7 +41,7 @@ pub view RivalsWarning(rivals: List<Text>) {
   noun = if rivals.size == 1 { "swap" } else { "swaps" }
 
   <p class="alert warning">
-    "This clashes with your open {noun} with {rivals.join(" and ")}. Whichever is accepted first goes through."
+    "This clashes with your open {noun} with {locale.list(rivals)}, so they can't all go through."
   </p>
 }
 
