@@ -1,5 +1,5 @@
 import test_tabs { BrowserTab, css }
-import server/scenarios { TestClient, becomes_true }
+import server/scenarios { TestClient, becomes_true, wait }
 import ./account { joined }
 import ./albums { TestAlbum, set_up_album }
 import ./collecting { collector, type_in }
@@ -189,5 +189,68 @@ test "someone whose swap is taken as they propose it is told so" with scenarios,
     tab.set_network(:ok)
     expect becomes_true(10s, () => tab.screen().contains("The best swap has changed"))
     expect cy.send(Server.offers.open(album.id)).is_empty()
+  })
+}
+
+// ## A partner with whom a swap is open
+
+fn list_for(client: TestClient, album: TestAlbum) -> BrowserTab {
+  client.open_tab("/albums/{album.id}/partners")
+}
+
+// Each card's name, size, rare ones and status, and then the stickers to give and to get.
+fn cards(tab: BrowserTab) -> List<Text> {
+  tab.texts(css(".partner :is(h2, .swap-size, .badge, .status, b, .more)"))
+}
+
+const no_longer_works = "Your earlier swap no longer works"
+
+test "a card shows the swap that's waiting, until it's declined" with scenarios, test_tabs {
+  play(() => {
+    Four { album, ann, bo, .. } = four("1-3x2", "10x2")
+    id = offer(bo, album, "ann")
+    type_in(bo, album, :add, "11-12x2")
+    (anns, bos) = (list_for(ann, album), list_for(bo, album))
+    expect cards(anns) == ["bo", "1 for 1", "1 rare for you", "Waiting for you", "1", "10"]
+    expect cards(bos) == ["ann", "1 for 1", "1 rare for you", "You've proposed", "10", "1"]
+
+    ann.send(Server.swaps.decline(album.id, id))
+    wait(2s)
+    expect cards(anns) == ["bo", "3 for 3", "3 rare for you", "1", "2", "3", "10", "11", "12"]
+    expect cards(bos) == ["ann", "3 for 3", "3 rare for you", "10", "11", "12", "1", "2", "3"]
+  })
+}
+
+test "a card says that our swap no longer works, and shows the new one" with scenarios, test_tabs {
+  play(() => {
+    Four { album, ann, bo, .. } = four("1-2x2", "10x2")
+    _ = offer(bo, album, "ann")
+    type_in(ann, album, :remove, "1")
+    (anns, bos) = (list_for(ann, album), list_for(bo, album))
+    expect cards(anns) == ["bo", "1 for 1", "1 rare for you", no_longer_works, "2", "10"]
+    expect cards(bos) == ["ann", "1 for 1", "1 rare for you", no_longer_works, "10", "2"]
+    anns.click("See swap with bo")
+    expect anns.texts(css(".gives b, .gets b")) == ["2", "10"]
+    expect anns.is_visible("Propose this swap")
+
+    type_in(ann, album, :remove, "2")
+    wait(2s)
+    expect cards(bos).is_empty() and bos.texts(css(".unmatched .status")) == [no_longer_works]
+  })
+}
+
+test "a long open swap starts as it does on its own screen, and is ranked whole"
+    with scenarios, test_tabs {
+  play(() => {
+    Four { album, ann, bo, cy, .. } = four("1-8x9", "10-14x3, 15x2", "20-25x3, 26x2")
+    _ = offer(bo, album, "ann")
+    type_in(bo, album, :add, "16-17x2")
+    tab = list_for(ann, album)
+    expect tab.texts(css(".partner :is(h2, .swap-size)")) == ["cy", "7 for 7", "bo", "6 for 6"]
+
+    type_in(cy, album, :set, "26")
+    wait(2s)
+    expect cards(tab)[..4] == ["bo", "6 for 6", "1 rare for you", "Waiting for you"]
+    expect cards(tab)[10..16] == ["10", "11", "12", "13", "14", "+1"]
   })
 }
