@@ -8,7 +8,7 @@ import ../share/stickers { Copies, Sticker }
 import ./account { renaming, signed_in }
 import ./collecting { Change }
 import ./main { play }
-import ./partners { Club, Sides, club, partner_id }
+import ./partners { Club, Match, Partner, Sides, club, partner_id }
 import ./people { disable, enable }
 import ./state { Status }
 import ./swaps { Outcome, Terms }
@@ -106,6 +106,18 @@ fn Model.best(self, who: Who, other: Who) -> Terms {
 fn Model.still_works(self, swap: ModelSwap) -> Bool {
   swap.terms.gives.all(it => @could_pass(swap.proposer, swap.partner).has(it))
     and swap.terms.gets.all(it => @could_pass(swap.partner, swap.proposer).has(it))
+}
+
+// What `who` is shown for `other`: their open swap while it works, and otherwise the best new one.
+fn Model.shown(self, who: Who, other: Who) -> Terms {
+  swap = @swaps.first_where(
+    it => it.status == :open and it.has(who) and it.has(other) and @still_works(it)
+  ) else return @best(who, other)
+  if who == swap.proposer {
+    swap.terms
+  } else {
+    Terms { gives: swap.terms.gets, gets: swap.terms.gives }
+  }
 }
 
 fn Model.held_back(self, giver: Who, taker: Who) -> Set<Sticker> {
@@ -346,6 +358,17 @@ fn numbers_in(sides: Sides) -> Terms {
   }
 }
 
+// No swap here is long enough to be cut short on its card.
+fn expect_to_open(card: Partner, screen: Match) {
+  working = if screen.open_offer?.obstacles.is_empty() == true { screen.open_offer } else { none }
+  sides = working?.sides else screen.sides
+  expect card.preview == sides and card.size == sides.gets.size
+  expect card.rare_count == sides.gets.count(it => it.group_spares == 1)
+  expect (card.turn == :yours) == (working?.is_incoming == true)
+  expect (card.turn == :theirs) == (working?.is_incoming == false)
+  expect (card.turn is none) == (screen.open_offer is none)
+}
+
 fn Scene.compare(self, who: Who, model: Model) {
   client = @clients[Int(who)]
   for slot in client.send(Server.collecting.slots(@album_id)) {
@@ -356,11 +379,13 @@ fn Scene.compare(self, who: Who, model: Model) {
   listed = client.send(Server.partners.list(@album_id))
   others = model.counts.keys().filter(other => other != who)
   expect Map.of(listed, partner => (copy partner.id, numbers_in(partner.preview)))
-    == Map.of(others, other => (copy @ids[Int(other)], model.best(who, other)))
+    == Map.of(others, other => (copy @ids[Int(other)], model.shown(who, other)))
+  expect listed == listed.sorted_by(it => (-it.size, -it.rare_count))
 
   for other in others {
     shown = client.send(Server.partners.best_swap(@album_id, @ids[Int(other)]))
     expect shown.terms == model.best(who, other)
+    expect_to_open(listed.first_where(it => it.id == @ids[Int(other)]) else never, shown)
     expect Set.of(shown.held.flat_map(it => it.sides.gives.map(sticker => sticker.number)))
       == model.held_back(who, other)
     expect Set.of(shown.held.flat_map(it => it.sides.gets.map(sticker => sticker.number)))
