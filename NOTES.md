@@ -38,6 +38,7 @@ There are none.
 
 ### What's shown
 23. If a collector's own album can't pay for all their working swaps, or those would bring a sticker twice, each one involved says so.
+24. A partner's card shows the same swap that it opens.
 
 ### Who sees what
 | Who | May see | May do |
@@ -54,12 +55,13 @@ There are none.
 - A count can be typed as `7x3`, `7*3`, `7 (3)` or `7 (x3)`, and any other bracket is refused. A list can have up to 30,000 bytes, and name up to 200,000 stickers, counting repeats.
 - A typed list is saved whole or not at all, and a count over 99 is refused even if a later one replaces it. A tap or an Undo is refused if that sticker's count has changed since it was shown.
 - A list leaves the box as it's sent, and you can type the next one meanwhile, but not send it. One that's refused comes back in front of what you've typed since. One that may or may not have been saved is quoted under the box instead.
-- Partners are listed by the size of their swap, and then by how many rare stickers it brings you. A sticker is called rare when the group has exactly one spare of it.
+- A partner's card has your open swap with them while that works, and otherwise the best new one. If your open swap no longer works, the list says so in place of whose turn it is.
+- Partners are listed by the size of the swap on their card, and then by how many rare stickers it brings you. A sticker is called rare when the group has exactly one spare of it.
 - A collector can't edit the swap that's built. Proposing is refused as out of date if the best swap has changed since they saw it, as when another proposal has just taken its last free spare or gap.
 - Open swaps can still clash, if a collector lowers a count or they were saved before there were holds. A collector's working swaps clash if together they give more copies of a sticker than are spare, or bring the same one twice. Each card then names the others that give or bring that sticker. Only the collector whose album is the cause is warned, and the first to be accepted go through.
 - A list, a tap or an Undo is saved whatever is held. If it fills a held gap, or changes a sticker's count to one with fewer spares than are held, the collector is told at once, with the names of all whose swaps hold that sticker.
 - "My stickers" marks held spares and the gaps that are on their way, and lists them by partner. "Copy my list" leaves both out, but keeps a sticker's other spares.
-- The list of partners and "Left for another time" go by free stickers. Rarity and the Group screen count every spare.
+- New swaps in the list of partners, and "Left for another time", go by free stickers. Rarity and the Group screen count every spare.
 - A partner's screen lists the stickers that could pass between you but for a hold, apart from any that are in a working open swap with them. It names a partner only where your own swap with them is in the way.
 - A swap's stickers are shown rarest first until it's proposed, and then in order of number.
 - On a phone, a swap's buttons come before its stickers. If "My swaps" has several, a long one shows only its first stickers until it's unfolded.

@@ -272,6 +272,7 @@ progress::-moz-progress-bar { background: var(--got) }
 .unmoved, .crowded-out .swap-size { color: var(--muted-foreground); text-decoration: line-through }
 .partner { display: grid; grid-template-columns: 11rem 1fr auto; align-items: center; gap: 1rem }
 .partner .stack { --gap: 0.5rem }
+:is(.partner, .unmatched) .status { white-space: normal }
 @media (width <= 64rem) { .partner { grid-template-columns: 1fr } }
 @media (width <= 44rem) {
   .sides { grid-template-columns: 1fr; font-size: 0.9rem }

@@ -1,4 +1,4 @@
-// The best swap that a collector could make with each of the others.
+// The swap that a collector has open, or could best make, with each of the others.
 import server/backend { User }
 import ../share/stickers { Collection, Sticker }
 import ./access { Viewer }
@@ -6,7 +6,7 @@ import ./account
 import ./holds { Holds }
 import ./matching { Supply, best_trade }
 import ./offers { Offer }
-import ./state { State }
+import ./state { State, Swap }
 import ./swap_rules
 import ./swaps { Terms, terms_of }
 import ./trade { Trade }
@@ -41,9 +41,12 @@ fn rate(numbers: [Sticker], supply: Supply) -> List<RatedSticker> {
 
 // ## Every partner
 
-// Whose turn it is to answer the open swap between two collectors.
-pub type Turn = yours | theirs
+// Whose turn it is to answer the open swap between two collectors. It's nobody's if that swap no
+// longer works.
+pub type Turn = yours | theirs | nobodys
 
+// `size`, `rare_count` and `preview` are of the swap that this partner's screen shows. That's the
+// open one while it works, and otherwise the best new one.
 pub data Partner {
   key id: Text,
   name: Text,
@@ -78,8 +81,13 @@ export query list(user: User, db: State, album_id: Text) -> List<Partner> {
     }
 
     their_free = viewer.free_stickers(db, id, viewer.id)
-    partner = compare(id, account.name_of(db, id), my_free, their_free, supply)
-    turn = ours.map(swap => if swap.partner_id == viewer.id { Turn.yours } else { Turn.theirs })
+    turn = ours.map(swap => turn_in(swap, viewer.id, mine, theirs))
+    sides = match ours {
+      some(swap) if turn != :nobodys => sides_of(swap.trade_for(viewer.id), supply).by_number()
+      else => sides_of(best_trade(my_free, their_free, supply), supply)
+    }
+
+    partner = compare(id, account.name_of(db, id), my_free, their_free, sides)
     could_pass = mine.spares_for(theirs).size + theirs.spares_for(mine).size
     held_count = could_pass - partner.could_give - partner.could_get
     found.push(Partner { ..partner, held_count, turn })
@@ -88,8 +96,12 @@ export query list(user: User, db: State, album_id: Text) -> List<Partner> {
   found.sorted_by(partner => (-partner.size, -partner.rare_count, partner.name[..]))
 }
 
-fn compare(id: Str, name: Str, mine: Collection, theirs: Collection, supply: Supply) -> Partner {
-  var sides = sides_of(best_trade(mine, theirs, supply), supply)
+fn turn_in(swap: Swap, my_id: Str, mine: Collection, theirs: Collection) -> Turn {
+  if not swap.trade_for(my_id).is_possible(mine, theirs) { return :nobodys }
+  if swap.partner_id == my_id { :yours } else { :theirs }
+}
+
+fn compare(id: Str, name: Str, mine: Collection, theirs: Collection, take sides: Sides) -> Partner {
   (size, rare_count) = (sides.gets.size, sides.gets.count(sticker => sticker.group_spares == 1))
   sides.gives.truncate(preview_size)
   sides.gets.truncate(preview_size)

@@ -173,8 +173,8 @@ test "a swap that clashes can still be reached, and its stickers aren't listed a
     _ = (offer(ann, album, "bo"), offer(ann, album, "cy"))
     type_in(ann, album, :remove, "1")
     tab = bo.open_tab("/albums/{album.id}/partners")
-    expect tab.texts(css(".unmatched .status")) == ["Waiting for you"]
-    tab.click("See stickers with ann")
+    expect tab.texts(css(".partner .status")) == ["Waiting for you"]
+    tab.click("See swap with ann")
     expect tab.is_visible("Accept ann's swap") and held_back(tab).is_empty()
   })
 }

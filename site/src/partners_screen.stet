@@ -63,7 +63,6 @@ view PartnerCard(album_id: Text, partner: Partner) {
   </div>
 }
 
-// Two collectors can have an open swap and nothing free, if that swap clashes with another.
 view UnmatchedRow(album_id: Text, partner: Partner) {
   has_held = partner.held_count > 0
 
@@ -89,4 +88,5 @@ view UnmatchedRow(album_id: Text, partner: Partner) {
 view WhoseTurn(turn: Turn?) {
   if turn == :yours { <span class="status warning">"Waiting for you"</span> }
   if turn == :theirs { <span class="status primary">"You've proposed"</span> }
+  if turn == :nobodys { <span class="status danger">"Your earlier swap no longer works"</span> }
 }
