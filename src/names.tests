@@ -4,7 +4,7 @@ import ../share/stickers { holding }
 import ./account { joined, joined_as, renaming }
 import ./albums { Details, set_up_album }
 import ./main { play }
-import ./partners { Club, club }
+import ./partners { Club, Four, club, four }
 import ./roles { Role }
 import ./rules { sample_state, verdict, verdict_from }
 
@@ -68,5 +68,20 @@ test "of two who bring one name into an album at once, one gets it" with scenari
     ]
     statuses = simulate(only: [], () => tasks.map_index(2, i => both[i].send().status()))
     expect statuses.sorted() == [200, 400]
+  })
+}
+
+test "a Turkish name is taken in capitals, and one without its accent isn't" with scenarios {
+  play(() => {
+    Four { album, ann, bo, cy, di } = four("", "")
+    _ = ann.send(renaming("ann", "Yıldız"))
+    _ = (cy.send(renaming("cy", "İpek")), di.send(renaming("di", "José")))
+    _ = joined_as("ed", "Işık").send(Server.albums.join(album.code))
+    name = each("YILDIZ", "Yildiz", "ipek", "IŞIK")
+    refusal = "The name “{name}” is taken in World Cup. Try adding an initial."
+    expect joined_as("flo", name).send(Server.albums.join(album.code)) fails e
+      and e.message == refusal
+    expect bo.send(renaming("bo", name)) fails e and e.message == refusal
+    expect bo.send(renaming("bo", "Jose")) == "Jose"
   })
 }
