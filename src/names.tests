@@ -19,6 +19,45 @@ test "a missing space, an accent or a letter that only looks alike does" {
   expect key_of(each("ZoëK", "Zoe K", "Z\u{43e}ë K", "Z0ë K", "Zo\u{200b}ë K")) != key_of("Zoë K")
 }
 
+test "every letter is the same in either case" {
+  set_time_limit(120s)
+  for code in 0..=0x1ffff {
+    letter = Char.of(code) else continue
+    if not unicode.is_letter(letter) { continue }
+    for other in [unicode.upper_char(letter), unicode.lower_char(letter)] {
+      if other != letter {
+        expect (letter, key_of("{other}")) == (letter, key_of("{letter}"))
+      }
+    }
+  }
+}
+
+table LetterI     | spelling: Str {
+  small           | "i"
+  capital         | "I"
+  small_dotless   | "ı"
+  capital_dotted  | "İ"
+  dot_typed_apart | "I\u{307}"
+}
+
+table Follower | spelling: Str {
+  nothing      | ""
+  letter       | "z"
+  dotted       | "ż"
+  accent_above | "\u{301}"
+  accent_below | "\u{328}"
+}
+
+test "one i is as good as another, and whatever else is in a name still counts" (
+  parts: List<(LetterI, Follower, Follower)>,
+) {
+  name = parts.map(((i, after, _)) => "{i.spelling}{after.spelling}").join("")
+  plain = parts.map(((_, after, _)) => "i{after.spelling}").join("")
+  other = parts.map(((_, _, after)) => "i{after.spelling}").join("")
+  expect key_of(name) == key_of(plain)
+  expect (key_of(name) == key_of(other)) == (plain == other)
+}
+
 test "no change gives two collectors in an album one name, not even one by staff" {
   expect verdict("cy", db => db.names.put("cy", " BO")) == new_clash
   expect verdict("clerk", Role.staff.rank(), db => db.names.put("cy", "bo")) == new_clash
