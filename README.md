@@ -6,6 +6,7 @@ A sticker swapping board. An organizer sets up an album and sends its link to th
     stet test           # needs Chromium. Add --scripts to try the built server too, which needs Python 3
     stet prove
     slow/release.py     # releases the last commit and starts it, which takes about ten minutes
+    slow/upgrade.py     # starts the last commit on data that an older one saved
 
 Create an account, with the code that `stet run` prints in place of mailing it, and press "New album". To try a swap, open the invitation link in a private window, as a second person.
 
@@ -15,7 +16,7 @@ NOTES.md has the rules and who may see what. In the code, start with src/trade.s
 Add and Remove add up every mention of a sticker, so adding `1-20, 5x3` adds four copies of sticker 5. In a Recount, a count that's written for a sticker is its count, however often it's also named without one, so the same list leaves three. If several counts are written for it, the last wins. A sticker with no written count gets one copy for each mention, so `7 7 7` leaves three.
 
 ## Names
-You can't join an album in which another collector has your name, or change yours to that of someone in any of your albums. A newcomer who's refused can change their name on the invitation's own screen. People who share no album may share a name. Names are compared ignoring capitals, spaces at the ends and repeated spaces. Letters that only look alike count as different, such as a Latin and a Cyrillic o, so someone who sets out to imitate a name still can. So do a letter with an accent and one without, and a name with an invisible character added.
+You can't join an album in which another collector has your name, or change yours to that of someone in any of your albums. A newcomer who's refused can change their name on the invitation's own screen. People who share no album may share a name. Names are compared ignoring capitals, spaces at the ends and repeated spaces. In a name, i, I, ı and İ are the same letter. Other letters that only look alike count as different, such as a Latin and a Cyrillic o, so someone who sets out to imitate a name still can. So do a letter with an accent and one without, and a name with an invisible character added. Two collectors in older data whose names now count as the same can carry on.
 
 ## What's proved
 The proofs take it that Stet's store works as it says, and that signing in finds the right user. They stop at what a query or a mutation returns, so they don't cover what the page draws, and they say nothing of a call that panics. Of the page, it's only proved that no index, sum or type's limit in its own code can cause a panic, which leaves out Stet's libraries and widgets. `stet prove` alone doesn't show that, so test/page_guards.py asks for it.

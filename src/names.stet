@@ -4,8 +4,21 @@ import unicode
 import ../share/joining { name_taken }
 import ./state { State, UserName }
 
-// Two names are the same if they have the same key.
-pub fn key_of(name: Str) -> Text { unicode.name_key(single_spaced(name)) }
+const dot_above: Char = '\u{307}'
+
+// Two names are the same if they have the same key. Languages pair i, I, ı and İ in different ways,
+// so here they're all one letter.
+pub fn key_of(name: Str) -> Text {
+  var key = "", is_on_i = false
+
+  // This has an İ as an i and a dot, which another accent may come between.
+  for c in unicode.nfd(unicode.name_key(single_spaced(name))).chars {
+    if unicode.mark_category(c) is none { is_on_i = c == 'i' or c == 'ı' }
+    if c == 'ı' { key.push('i') } else if not (is_on_i and c == dot_above) { key.push_char(c) }
+  }
+
+  key
+}
 
 fn single_spaced(name: Str) -> Text { unicode.words(name).join(" ") }
 

@@ -51,13 +51,13 @@ def mailed_codes():
 
 
 class Collector:
-    def __init__(self, name, copies, sends_keys=True):
+    def __init__(self, name, copies, sends_keys=True, mailbox=None):
         self.name = name
         self.copies = copies
         self.sends_keys = sends_keys
         cookies = urllib.request.HTTPCookieProcessor(http.cookiejar.CookieJar())
         self.browser = urllib.request.build_opener(cookies)
-        account = dict(name=name, email=f"{name}@example.com", password="a long enough password")
+        account = dict(name=name, email=f"{mailbox or name}@example.com", password="a long enough password")
         earlier = len(mailed_codes())
         self.call("account/join", code=None, **account)
         self.call("account/join", code=wait_for(lambda: mailed_codes()[earlier:])[0], **account)
