@@ -5,7 +5,7 @@ A sticker swapping board. An organizer sets up an album and sends its link to th
     stet run --watch    # serves it at http://127.0.0.1:8081, and needs Node 22.15 or later
     stet test           # needs Chromium. Add --scripts to try the built server too, which needs Python 3
     stet prove
-    slow/release.py     # releases the last commit and starts it, which takes about ten minutes
+    slow/release.py     # releases the last commit and starts it, which takes some minutes
     slow/upgrade.py     # starts the last commit on data that an older one saved
 
 Create an account, with the code that `stet run` prints in place of mailing it, and press "New album". To try a swap, open the invitation link in a private window, as a second person.
@@ -15,6 +15,12 @@ NOTES.md has the rules and who may see what. In the code, start with src/trade.s
 ## Lists
 Add and Remove add up every mention of a sticker, so adding `1-20, 5x3` adds four copies of sticker 5. In a Recount, a count that's written for a sticker is its count, however often it's also named without one, so the same list leaves three. If several counts are written for it, the last wins. A sticker with no written count gets one copy for each mention, so `7 7 7` leaves three.
 
+## Limits
+- A comma or a tab between two numbers always separates stickers, so `1,050` is 1 and 50.
+- The sticker comes before its count, so `2x 15` is fifteen of sticker 2.
+- Someone who leaves an album, or is removed, loses sight of their past swaps in it.
+- A reload clears the report of "Accept all".
+
 ## Names
 You can't join an album in which another collector has your name, or change yours to that of someone in any of your albums. A newcomer who's refused can change their name on the invitation's own screen. People who share no album may share a name. Names are compared ignoring capitals, spaces at the ends and repeated spaces. In a name, i, I, ı and İ are the same letter. Other letters that only look alike count as different, such as a Latin and a Cyrillic o, so someone who sets out to imitate a name still can. So do a letter with an accent and one without, and a name with an invisible character added. Two collectors in older data whose names now count as the same can carry on.
 
@@ -23,11 +29,12 @@ The proofs take it that Stet's store works as it says, and that signing in finds
 
 The proofs also take three things on trust, which are only tested: telling whether an account is disabled, telling whether two names are the same, and telling whether a quota is used up.
 
-**For any collections** (src/matching.stet, src/trade.stet and src/holds.stet):
+**For any collections** (src/matching.stet, src/trade.stet, src/holds.stet and src/clashes.stet):
 - The *best* swap is even, has only free spares that fill the other collector's free gaps, and is as large as any such swap could be. It never leaves out a free sticker for one that has more spares in the group, or for an equally rare one with a higher number.
 - There's only one best swap, and it's the same whichever of the two asks.
 - Carrying out a swap moves one copy of each listed sticker and nothing else, and nobody loses their last copy.
 - A new swap that uses nothing held doesn't spoil any one of your open swaps: whichever of the two goes first, you can still make the other. That three or more all go through, in any order, is only tested.
+- Given your album and your working swaps, those named as clashing with one are just the others that bring a sticker that it brings, or give one that it gives and that you have too few spares of for them all. Finding your working swaps, and putting the names on the card, are only tested.
 
 **For every kind of change,** including any that's added later (`State.rules`):
 - A new swap takes no spare or gap that either collector's open swap with someone else holds. It's the best one for the two, going by all the spares of everyone in that album, held or not.
@@ -49,7 +56,7 @@ The proofs also take three things on trust, which are only tested: telling wheth
 - Accepting goes through exactly when the swap is open, you were the one asked, its week isn't up, neither of you is disabled, and every listed sticker is still spare and needed. A refusal changes nothing. Declining and withdrawing go through exactly when the swap is open and you're the right person, and move no sticker.
 - "Accept all" touches only the offers that the page sends, and answers for each. If it says that one was accepted, this call accepted it, and the name and size are right. It leaves the rest as they were, and none of them could still be accepted, so one refusal doesn't stop the others. The whole call is only refused if you aren't in the album, or send a swap that isn't yours.
 - The step that expires a swap does so if it's open and its week is up. That the step is run within a minute is only tested.
-- The swap that's worked out for a partner's screen is the best one. Proposing saves just the stickers that you saw, for that partner, and moves none. An open offer lists just its own stickers, on the right sides. The name on it, and its warning of a clash, are only tested.
+- The swap that's worked out for a partner's screen is the best one. Proposing saves just the stickers that you saw, for that partner, and moves none. An open offer lists just its own stickers, on the right sides. The name on it is only tested.
 - A typed list or a tap that's saved changes just your own counts of the stickers named, by the amounts named. A tap is only saved if the count is still the one that you saw. Add, Remove and Recount follow the rules under "Lists", and look up at most 202,000 counts to work out any list. Reading the numbers, ranges and counts from the text is only tested.
 - Joining only lets you into the album whose link you give, and keeps any stickers that you have in it. An album's summary has its link only for the organizer.
 - Leaving or a removal erases just that collector's stickers in that album, and deleting an album erases no stickers outside it. The organizer's other commands change nobody's stickers, and handing over goes to the collector who was named.
@@ -61,10 +68,13 @@ The rules for every change and for the saved rows are also checked on each chang
 ## What's only tested
 - That a valid proposal, list, tap, join, rename or departure goes through, and that the lists of partners, offers, held stickers and past swaps show the right ones. So is which partners a list or a tap is said to affect. src/routes.tests compares those with a plain model, over generated steps. The organizer's other commands are tested by example.
 - Which offers "Accept all" lists, that the page sends just those and shows the answer, the totals, whose a refused offer was and why, and that the older of two that clash goes through. test/heavy_use.py accepts 200 at once.
+- That its confirmation names the offers that a clash would leave out or spoil, and gives the right total. src/offers.tests draws five swaps, and compares that with what confirming then does.
+- That a partner's card shows the same swap that it opens, after each of the model's steps.
+- That each number that's typed is saved once or is still in the box, over generated typing, refusals and network faults.
 - That no reply shows your stickers outside your album, or your email address to another collector. Nor does one tell anyone outside a swap its message, whom a sticker is held for, who proposed that swap or when, or whether it was declined, withdrawn or expired. Others can work out which stickers are held, and may guess the rest from whose holds come and go, and when. An accepted swap can be guessed from the counts that it changes. How long a reply takes isn't tested.
 - That no other call lets someone into an album without its link, and that a link stops working when it's replaced or someone is removed.
 - That a link works again once its organizer is enabled, and that two collectors who already share a name can carry on.
-- That swaps which overlap, as those saved before there were holds may, all hold their stickers, expire by their own dates, and warn of a clash between two of them.
+- That swaps which overlap, as those saved before there were holds may, all hold their stickers, expire by their own dates, and warn of their clash.
 - That an account can use all of its quota. test/greedy_account.py sees that others can then still save.
 - That past swaps slow no query about an album, and that none slows much faster than its group grows, up to 200 collectors (test/heavy_use.py).
 - Reading typed lists, the wording of refusals, and everything that the page shows.

@@ -16,6 +16,11 @@ test "a pasted list may be spaced and punctuated in other ways" {
   expect parse(:add, text, 5) == holding([1, 1, 0, 3])
 }
 
+test "a comma or a tab separates stickers, and a sticker comes before its count" {
+  expect write(parse(:add, each("1,050", "1\t50"), 1_200)) == "1, 50"
+  expect write(parse(:add, "2x 15", 1_200)) == "2x15"
+}
+
 test "a mistake is explained" {
   expect problem_with("3, 21") == "There's no sticker 21. This album runs from 1 to 20."
   expect problem_with("0-4") == "There's no sticker 0. This album runs from 1 to 20."

@@ -1,7 +1,7 @@
 #!/usr/bin/env python3
 """Releases the last commit as README.md says to, and starts that server on an empty folder.
 
-It takes about ten minutes, so the gate doesn't run it.
+It can take ten minutes, so the gate doesn't run it.
 """
 import re
 import subprocess
