@@ -6,7 +6,7 @@ import urllib.error
 from checkouts import check_out, scratch_folder, use_program
 from built_server import Collector, id_of, proposal, set_up_album, with_server
 
-BEFORE = "b0ef3d6"
+BEFORE = "eb7adaa"
 
 
 def use_build_of(commit):

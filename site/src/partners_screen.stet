@@ -88,5 +88,7 @@ view UnmatchedRow(album_id: Text, partner: Partner) {
 view WhoseTurn(turn: Turn?) {
   if turn == :yours { <span class="status warning">"Waiting for you"</span> }
   if turn == :theirs { <span class="status primary">"You've proposed"</span> }
-  if turn == :nobodys { <span class="status danger">"Your earlier swap no longer works"</span> }
+  if turn == :nobodys {
+    <span class="status danger">"Your earlier swap no longer works"</span>
+  }
 }
