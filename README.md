@@ -12,6 +12,14 @@ Create an account, with the code that `stet run` prints in place of mailing it, 
 
 NOTES.md has the rules and who may see what. In the code, start with src/trade.stet, src/matching.stet and src/holds.stet, and then read src/state.stet, src/access.stet and src/swaps.stet. The page is in site/, and share/ has what both sides use.
 
+## The words that it uses
+- A **spare** is any copy of a sticker after your first, and a **gap** is a sticker that you don't have yet.
+- A swap is **open** from when it's proposed until it ends. An open swap is also called an **offer**.
+- An open swap **holds** the spares that it gives and the gaps that it fills, so that no new swap takes them. Any other spare or gap is **free**.
+- An open swap **works** as long as each of its stickers is still spare for the giver and needed by the taker. It can stop working when either of them changes their counts.
+- Your working swaps **clash** if together they give more copies of a sticker than you can spare, or bring you the same one twice. That can happen if you lower a count, or if they were saved before the app had holds.
+- A swap ends when it's accepted, declined or withdrawn, or in one of two other ways. It **expires** if nobody answers it for a week. It **lapses** if one of its collectors leaves the album or is removed, or if it no longer works and a new proposal replaces it.
+
 ## Lists
 Add and Remove add up every mention of a sticker, so adding `1-20, 5x3` adds four copies of sticker 5. In a Recount, a count that's written for a sticker is its count, however often it's also named without one, so the same list leaves three. If several counts are written for it, the last wins. A sticker with no written count gets one copy for each mention, so `7 7 7` leaves three.
 
@@ -95,4 +103,4 @@ For a hosting service, run `stet release --verify --target x86_64-linux-gnu` and
 
 Once a swap has expired, a release from before there were holds won't start on the data, so back it up before you upgrade. Each expiry is saved by itself, so if thousands are overdue at a start, a slow disk could take more than a minute over them.
 
-Each account's quota comes to about 25 MB of memory, but anyone with an email address can make an account. To have staff invite everyone instead, set `anyone_may_join` to false in share/joining.stet.
+Each account's quota comes to about 25 MB of memory, but anyone with an email address can make an account. Many accounts together can fill the server, and staff can't delete their albums. To have staff invite everyone instead, set `anyone_may_join` to false in share/joining.stet.
