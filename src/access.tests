@@ -4,13 +4,15 @@ import server/request_search
 import server/scenarios { TestClient, anonymous, wait }
 import server/two_worlds
 import ./account { joined, signed_in }
-import ./albums { TestAlbum, set_up_album }
-import ./collecting { Change, collector, type_in }
+import ./albums
+import ./collecting { Change }
 import ./main { play }
 import ./organizing
-import ./partners { Club, Four, club, four, partner_id }
 import ./people { invited }
-import ./swaps { offer, proposal }
+import ./scenes {
+  Club, Four, TestAlbum, club, collector, four, offer, partner_id, proposal, set_up_album, type_in,
+}
+import ./swaps
 
 // This fails if a user can see or change what's another's, or use what's only for staff. It finds
 // each export by itself.

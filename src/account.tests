@@ -1,11 +1,12 @@
-// Scenes get their users from `joined`, `signed_in` and `join_by_form`, and from people.tests.
+// Scenes get their users from `joined`, `signed_in` and `join_by_form`, or from scenes.tests.
 import test_tabs { BrowserTab, open_tab }
 import server/scenarios {
   Checkpoint, Reply, TestClient, anonymous, as_user, becomes_true, checkpoint, last_as_reply,
 }
-import ./albums { set_up_album }
+import ./albums
 import ./main { play }
 import ./people { invited }
+import ./scenes { renaming, set_up_album }
 
 // `Server.FILE.NAME(…)` makes the call that the page would. A client's `send` sends it and returns
 // the result, or fails as it would on the page. `post_call` returns the whole reply.
@@ -14,17 +15,6 @@ pub fn joined(name: Str) -> TestClient {
   since = checkpoint()
   _ = post_join(name, none)
   as_user(name).with_login(post_join(name, mailed_code(name, since)))
-}
-
-// For a name that's taken, or that can't be part of an email address.
-pub fn joined_as(mailbox: Str, name: UserName) -> TestClient {
-  client = joined(mailbox)
-  _ = client.send(renaming(mailbox, name))
-  client
-}
-
-pub fn renaming(was: UserName, name: UserName) -> calls.ExportCall<UserName> {
-  Server.account.rename(Edit.of(was, name))
 }
 
 fn post_join(name: Str, code: Text?) -> Reply {

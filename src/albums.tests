@@ -1,16 +1,8 @@
 import test_tabs { css, open_tab }
 import server/scenarios { TestClient, anonymous }
-import ./account { join_by_form, joined, joined_as, renaming }
+import ./account { join_by_form, joined }
 import ./main { play }
-
-// An album in a scene.
-pub data TestAlbum { id: Text, code: Text }
-
-pub fn set_up_album(organizer: TestClient, size: AlbumSize = 20) -> TestAlbum {
-  id = organizer.send(Server.albums.create(Details { title: "World Cup", size }))
-  code = organizer.send(Server.albums.summary(id)).invite_code else panic("organizers get the code")
-  TestAlbum { id, code }
-}
+import ./scenes { joined_as, renaming, set_up_album }
 
 test "anyone who is signed in can set up an album, of a size that exists"
     with scenarios, test_tabs {

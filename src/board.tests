@@ -1,8 +1,7 @@
 import test_tabs { css }
 import server/scenarios
-import ./collecting { collector, type_in }
 import ./main { play }
-import ./partners { Club, club }
+import ./scenes { Club, club, collector, type_in }
 
 test "the board ranks the collectors, and the stickers that someone needs"
     with scenarios, test_tabs {

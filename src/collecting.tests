@@ -2,27 +2,9 @@ import test_server { NetworkMode }
 import test_tabs { BrowserTab, css }
 import server/scenarios { TestClient, becomes_true, wait }
 import ./account { joined }
-import ./albums { TestAlbum, set_up_album }
 import ./main { play }
-import ./partners { Four, four }
-import ./swaps { offer }
-
-// Has someone join the album, with these stickers.
-pub fn collector(name: Str, album: TestAlbum, list: Str) -> TestClient {
-  client = joined(name)
-  _ = client.send(Server.albums.join(album.code))
-  type_in(client, album, :add, list)
-  client
-}
-
-pub fn type_in(client: TestClient, album: TestAlbum, entry: Entry, list: Str) {
-  _ = client.send(Server.collecting.enter(album.id, entry, list))
-}
-
-pub fn stickers_of(client: TestClient, album: TestAlbum) -> Text {
-  held = client.send(Server.collecting.slots(album.id))
-  sticker_list.write(stickers.holding(held.map(slot => slot.copies)))
-}
+import ./scenes { Four, collector, four, offer, set_up_album, stickers_of, type_in }
+import ./swaps
 
 // Returns how many they've got, how many they need, and their spares.
 fn score(tab: BrowserTab) -> List<Text> { tab.texts(css(".scoreboard dd")) }

@@ -4,13 +4,12 @@ import server/saved_state
 import server/scenarios
 import ../share/stickers { holding }
 import ./account { joined, signed_in }
-import ./collecting { stickers_of }
 import ./main { play }
-import ./partners { Club, club, partner_id }
-import ./people { disable, invited }
+import ./people { invited }
 import ./rules { album_of, bos_offer, set_status }
+import ./scenes { Club, club, disable, offer, partner_id, stickers_of }
 import ./state { Swap, database }
-import ./swaps { Terms, offer }
+import ./swaps { Terms }
 import ./trade { trade_of }
 
 // Gus organizes the album "cup", which Cy and Flo have joined, and he has made Cy an offer. This

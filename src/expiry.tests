@@ -1,18 +1,11 @@
 import test_tabs { css }
 import extra/data_table { Query }
 import server/scenarios { TestClient, becomes_true, kill, move_clock, start, wait }
-import ./albums { TestAlbum }
-import ./collecting { stickers_of, type_in }
 import ./history
 import ./main { play }
 import ./offers
-import ./partners { Four, four }
-import ./state { Status }
-import ./swaps { offer }
-
-pub fn outcomes(client: TestClient, album: TestAlbum) -> List<Status> {
-  client.send(Server.history.page(album.id, Query { page_size: 25 })).rows.map(row => row.outcome)
-}
+import ./scenes { Four, four, offer, outcomes, stickers_of, type_in }
+import ./swaps
 
 test "a swap can be accepted in its last minute, and then never expires" with scenarios {
   play(() => {

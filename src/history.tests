@@ -1,8 +1,8 @@
 import test_tabs { css }
 import server/scenarios { wait }
 import ./main { play }
-import ./partners { Club, club }
-import ./swaps { offer }
+import ./scenes { Club, club, offer }
+import ./swaps
 
 test "each collector sees their own side of their past swaps, the last to end first"
     with scenarios, test_tabs {

@@ -3,15 +3,16 @@ import server/scenarios { TestClient, kill, start, start_build, wait }
 import ../share/sticker_list
 import ../share/stickers { Copies, holding }
 import ./account { signed_in }
-import ./albums { TestAlbum }
+import ./albums
 import ./board
-import ./collecting { stickers_of, type_in }
-import ./expiry { outcomes }
 import ./main { play }
 import ./offers
-import ./partners { Four, four, partner_id }
-import ./people { disable, enable }
-import ./swaps { offer, proposal }
+import ./partners
+import ./scenes {
+  Four, TestAlbum, disable, enable, four, offer, outcomes, partner_id, proposal, stickers_of,
+  type_in,
+}
+import ./swaps
 import ./trade { trade_of }
 
 test "each swap holds one spare and one gap for each sticker that it lists" {
@@ -32,7 +33,7 @@ test "leaving one swap out frees only what no other holds" {
 // ## On the server
 
 // The best swap with the collector called `name`, as in "1, 2 for 10, 11", or "nothing".
-pub fn swap_with(client: TestClient, album: TestAlbum, name: Str) -> Text {
+fn swap_with(client: TestClient, album: TestAlbum, name: Str) -> Text {
   terms = client.send(Server.partners.best_swap(album.id, partner_id(client, album, name))).terms
   if terms.gives.is_empty() { return "nothing" }
   "{sticker_list.write_numbers(terms.gives)} for {sticker_list.write_numbers(terms.gets)}"

@@ -1,12 +1,12 @@
 import tasks
 import server/scenarios
 import ../share/stickers { holding }
-import ./account { joined, joined_as, renaming }
-import ./albums { Details, set_up_album }
+import ./account { joined }
+import ./albums { Details }
 import ./main { play }
-import ./partners { Club, Four, club, four }
 import ./roles { Role }
 import ./rules { sample_state, verdict, verdict_from }
+import ./scenes { Club, Four, club, four, joined_as, renaming, set_up_album }
 
 const new_clash = "no two collectors in an album come to share a name"
 

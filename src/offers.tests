@@ -1,16 +1,14 @@
 import test_tabs { BrowserTab, css }
 import unicode
 import server/scenarios { becomes_true, wait }
-import ./account { joined, renaming, signed_in }
-import ./albums { set_up_album }
-import ./collecting { Change, collector, stickers_of, type_in }
-import ./expiry { outcomes }
+import ./account { joined, signed_in }
+import ./albums
+import ./collecting { Change }
 import ./main { play }
-import ./partners { Club, Four, club, four }
-import ./people { disable, enable }
-import ./swaps {
-  after_all_three, all_three_propose, before_any, clashing_offers, everyones_stickers, offer,
-  three_for_ann,
+import ./scenes {
+  Club, Four, after_all_three, all_three_propose, before_any, clashing_offers, club, collector,
+  disable, enable, everyones_stickers, four, offer, outcomes, renaming, set_up_album, stickers_of,
+  three_for_ann, type_in,
 }
 
 test "Ann proposes, Bo is told and accepts, and both screens follow" with scenarios, test_tabs {

@@ -1,16 +1,15 @@
 import test_tabs
 import server/scenarios { becomes_true, stored_rows }
 import ./account { signed_in }
-import ./albums { TestAlbum, set_up_album }
-import ./collecting { stickers_of, type_in }
+import ./collecting
 import ./main { play }
-import ./partners { Club, club, partner_id }
-import ./state { AlbumSize }
-import ./swaps { offer }
 import ./offers
 import ./people
+import ./scenes { Club, TestAlbum, club, offer, partner_id, set_up_album, stickers_of, type_in }
+import ./state { AlbumSize }
+import ./swaps
 
-pub fn resizing(album: TestAlbum, was: AlbumSize, size: AlbumSize) -> calls.ExportCall<Details> {
+fn resizing(album: TestAlbum, was: AlbumSize, size: AlbumSize) -> calls.ExportCall<Details> {
   change = Edit.of(Details { title: "World Cup", size: was }, Details { title: "World Cup", size })
   Server.organizing.update(album.id, change)
 }

@@ -1,45 +1,12 @@
 import test_tabs { BrowserTab, css }
 import server/scenarios { TestClient, becomes_true, wait }
 import ./account { joined }
-import ./albums { TestAlbum, set_up_album }
-import ./collecting { collector, type_in }
 import ./main { play }
 import ./offers
-import ./swaps { offer }
-
-pub data Club { album: TestAlbum, ann: TestClient, bo: TestClient, cy: TestClient }
-
-// Ann is the organizer. The group's spares, and the swaps that follow from them, are:
-//
-//   sticker  1  2  3  4  5  6      Ann gives Bo 3 and 2, for 5 and 4.
-//   spares   3  2  1  2  1  1      Ann gives Cy 3, for 6.
-pub fn club() -> Club {
-  ann = joined("ann")
-  album = set_up_album(ann, size: 8)
-  type_in(ann, album, :add, "1x2, 2x3, 3x2")
-  (bo, cy) = (collector("bo", album, "4x3, 5x2, 6"), collector("cy", album, "1x3, 6x2"))
-  Club { album, ann, bo, cy }
+import ./scenes {
+  Club, Four, TestAlbum, club, collector, four, offer, partner_id, set_up_album, type_in,
 }
-
-pub data Four { album: TestAlbum, ann: TestClient, bo: TestClient, cy: TestClient, di: TestClient }
-
-// Ann organizes an album of 30 stickers, and each has just those that are listed.
-pub fn four(anns: Str, bos: Str, cys: Str = "", dis: Str = "") -> Four {
-  ann = joined("ann")
-  album = set_up_album(ann, size: 30)
-  (bo, cy, di) = (joined("bo"), joined("cy"), joined("di"))
-  for (client, list) in [(ann, anns), (bo, bos), (cy, cys), (di, dis)] {
-    _ = client.send(Server.albums.join(album.code))
-    if not list.is_empty() { type_in(client, album, :add, list) }
-  }
-
-  Four { album, ann, bo, cy, di }
-}
-
-pub fn partner_id(client: TestClient, album: TestAlbum, name: Str) -> Text {
-  others = client.send(Server.partners.list(album.id))
-  others.first_where(partner => partner.name == name)?.id else panic("not in the album")
-}
+import ./swaps
 
 test "partners are listed by the size of their swap, and the rest with a reason"
     with scenarios, test_tabs {

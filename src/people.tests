@@ -1,16 +1,19 @@
 import test_tabs { open_tab }
 import server/scenarios { TestClient, anonymous, checkpoint }
 import ./account { joined, mailed_code, signed_in }
-import ./albums { set_up_album }
-import ./collecting { collector, stickers_of, type_in }
+import ./albums
+import ./collecting
 import ./main { play }
 import ./offers
 import ./organizing
-import ./partners { partner_id }
+import ./partners
 import ./people
 import ./reset
 import ./roles { Role }
-import ./swaps { offer }
+import ./scenes {
+  collector, disable, enable, offer, partner_id, set_up_album, stickers_of, type_in,
+}
+import ./swaps
 
 // Returns someone whom the admin has invited, and their account's id.
 pub fn invited(name: Str, role: Role = :member) -> (TestClient, Text) {
@@ -20,7 +23,7 @@ pub fn invited(name: Str, role: Role = :member) -> (TestClient, Text) {
   (signed_in(name), id_of(admin, name))
 }
 
-fn id_of(staff: TestClient, name: Str) -> Text {
+pub fn id_of(staff: TestClient, name: Str) -> Text {
   everyone = staff.send(Server.people.list())
   copy (everyone.first_where(it => it.email == "{name}@example.com") else panic("not listed")).id
 }
@@ -66,14 +69,6 @@ test "an admin can disable another, even the first, but not themselves" with sce
 }
 
 // ## A disabled collector
-
-pub fn disable(name: Str) { switch_account(name, true) }
-pub fn enable(name: Str) { switch_account(name, false) }
-
-fn switch_account(name: Str, is_disabled: Bool) {
-  admin = signed_in("admin")
-  admin.send(Server.people.set_disabled(id_of(admin, name), is_disabled))
-}
 
 test "a disabled organizer's offer and link don't work until she's enabled"
     with scenarios, test_tabs {

@@ -2,9 +2,10 @@ import test_tabs
 import server/scenarios
 import ../share/stickers { holding }
 import ./account { joined }
-import ./albums { set_up_album }
+import ./albums
 import ./main { play }
 import ./rules { album_of, bos_offer, verdict }
+import ./scenes { set_up_album }
 import ./trade { trade_of }
 
 const over_quota = "nobody stores more than their quota"

@@ -5,11 +5,11 @@ import extra/data_table { Query }
 import server/scenarios { TestClient, kill, start, wait }
 import ../share/sticker_list { Entry }
 import ../share/stickers { Copies, Sticker }
-import ./account { renaming, signed_in }
+import ./account { signed_in }
 import ./collecting { Change }
 import ./main { play }
-import ./partners { Club, Match, Partner, Sides, club, partner_id }
-import ./people { disable, enable }
+import ./partners { Match, Partner, Sides }
+import ./scenes { Club, club, disable, enable, partner_id, renaming }
 import ./state { Status }
 import ./swaps { Outcome, Terms }
 

@@ -2,35 +2,13 @@ import json { Json }
 import tasks
 import server/scenarios { TestClient, kill, start }
 import ./account { joined }
-import ./albums { TestAlbum }
-import ./collecting { Change, stickers_of, type_in }
+import ./albums
+import ./collecting { Change }
 import ./main { play }
-import ./partners { Club, Four, club, four, partner_id }
 import ./offers
-
-// Proposes the best swap to the collector called `name`, and returns its id.
-pub fn offer(client: TestClient, album: TestAlbum, name: Str, message: Note = "") -> Text {
-  client.send(proposal(client, album, name, message))
-}
-
-pub fn proposal(
-  client: TestClient,
-  album: TestAlbum,
-  name: Str,
-  message: Note = "",
-) -> calls.ExportCall<Text> {
-  partner = partner_id(client, album, name)
-  best = client.send(Server.partners.best_swap(album.id, partner))
-  Server.swaps.propose(album.id, partner, Seen.of(best.terms), message)
-}
-
-// In `club()`, has Ann offer her one spare of 3 to both Bo and Cy, and returns those swaps' ids.
-pub fn clashing_offers(ann: TestClient, album: TestAlbum) -> (Text, Text) {
-  to_cy = offer(ann, album, "cy")
-  type_in(ann, album, :add, "3")
-  to_bo = offer(ann, album, "bo")
-  type_in(ann, album, :remove, "3")
-  (to_bo, to_cy)
+import ./scenes {
+  Club, Four, TestAlbum, after_all_three, all_three_propose, before_any, clashing_offers, club,
+  everyones_stickers, four, offer, partner_id, proposal, stickers_of, three_for_ann, type_in,
 }
 
 test "a swap moves nothing until it's accepted, and then updates both albums, once" with scenarios {
@@ -126,22 +104,6 @@ test "a new proposal replaces an open one only if that has become impossible" wi
 }
 
 // ## Several at once
-
-// Ann has three spares to give, and each of the others has one.
-pub fn three_for_ann() -> Four { four("1-3x2", "10x2", "11x2", "12x2") }
-
-// In `three_for_ann()`, has Bo offer her 10 for 1, Cy 11 for 2 and Di 12 for 3, and returns the
-// ids.
-pub fn all_three_propose(group: Four) -> List<Text> {
-  [group.bo, group.cy, group.di].map(client => offer(client, group.album, "ann"))
-}
-
-pub fn everyones_stickers(group: Four) -> List<Text> {
-  [group.ann, group.bo, group.cy, group.di].map(client => stickers_of(client, group.album))
-}
-
-pub const before_any: List<Text> = ["1x2, 2x2, 3x2", "10x2", "11x2", "12x2"]
-pub const after_all_three: List<Text> = ["1-3, 10-12", "1, 10", "2, 11", "3, 12"]
 
 fn accepting_all(album: TestAlbum, ids: [Text]) -> calls.ExportCall<List<Outcome>> {
   Server.swaps.accept_all(album.id, Set.of(ids))
