@@ -6,15 +6,15 @@ import ../share/stickers { holding }
 import ./account { joined, signed_in }
 import ./main { play }
 import ./people { invited }
-import ./rules { album_of, bos_offer, set_status }
-import ./scenes { Club, club, disable, offer, partner_id, stickers_of }
+import ./rules { album_of, bos_offer, set_status, verdict_in }
+import ./scenes { Club, club, disable, offer, partner_id, race, stickers_of }
 import ./state { Swap, database }
 import ./swaps { Terms }
 import ./trade { trade_of }
 
 // Gus organizes the album "cup", which Cy and Flo have joined, and he has made Cy an offer. This
 // returns the rule that `user_id` would break by an edit, which is given Gus's id.
-fn verdict(user_id: Str, is_gus_disabled: Bool, make_edit: fn(edit State, Str)) -> Text {
+fn verdict_with_gus(user_id: Str, is_gus_disabled: Bool, make_edit: fn(edit State, Str)) -> Text {
   var tx = saved_state.fake_tx(user_id, Moment.epoch())
   gus = members.add_account(edit tx, "gus@example.com", members.no_password(), database).id
   if is_gus_disabled {
@@ -27,11 +27,7 @@ fn verdict(user_id: Str, is_gus_disabled: Bool, make_edit: fn(edit State, Str)) 
   before.put_collection("cup", "cy", holding([0, 2]))
   before.put_collection("cup", "flo", holding([0, 0, 2]))
   before.put_swap("cup", "open", Swap { ..bos_offer(), proposer_id: gus })
-
-  var after = copy before
-  make_edit(edit after, gus)
-  saved_state.run_rules(before, after, edit tx)
-  if tx.broken_rule is some(rule) { "{rule.text()}" } else { "allowed" }
+  verdict_in(edit tx, before, db => make_edit(edit db, gus))
 }
 
 test "no change proposes or accepts a swap with a disabled collector, though one can decline it" {
@@ -39,25 +35,28 @@ test "no change proposes or accepts a swap with a disabled collector, though one
     (false, "allowed"),
     (true, "no swap is proposed or accepted while a collector is disabled"),
   )
-  expect verdict("cy", is_off, (db, gus) => {
+  expect verdict_with_gus("cy", is_off, (db, gus) => {
     set_status(edit db, "open", :accepted)
     db.put_collection("cup", gus, holding([2, 1]))
     db.put_collection("cup", "cy", holding([1, 1]))
   }) == expected
 
   from_flo = Swap { ..bos_offer(), proposer_id: "flo", trade: trade_of([3], [1]) }
-  expect verdict("flo", is_off, (db, gus) => {
+  expect verdict_with_gus("flo", is_off, (db, gus) => {
     db.put_swap("cup", "new", Swap { ..from_flo, partner_id: gus })
   }) == expected
 
-  expect verdict("cy", is_off, (db, _) => set_status(edit db, "open", :declined)) == "allowed"
+  expect verdict_with_gus("cy", is_off, (db, _) => set_status(edit db, "open", :declined))
+    == "allowed"
 }
 
 test "no change puts someone in a disabled organizer's album, though those in it carry on" {
   (is_off, expected) =
     each((false, "allowed"), (true, "nobody joins an album while its organizer is disabled"))
-  expect verdict("di", is_off, (db, _) => db.put_collection("cup", "di", holding([]))) == expected
-  expect verdict("cy", is_off, (db, _) => db.put_collection("cup", "cy", holding([]))) == "allowed"
+  expect verdict_with_gus("di", is_off, (db, _) => db.put_collection("cup", "di", holding([])))
+    == expected
+  expect verdict_with_gus("cy", is_off, (db, _) => db.put_collection("cup", "cy", holding([])))
+    == "allowed"
 }
 
 test "proposing to an outsider doesn't tell whether they're disabled" with scenarios {
@@ -83,7 +82,7 @@ test "a swap that's accepted just as either collector is disabled is made whole,
       bo.new_call(Server.swaps.accept(album.id, offer(ann, album, "bo"))),
       signed_in("admin").new_call(Server.people.set_disabled(partner_id(cy, album, name), true)),
     ]
-    statuses = simulate(only: [], () => tasks.map_index(2, i => both[i].send().status()))
+    statuses = race(both).map(reply => reply.status())
     expect statuses[0] < 500 and statuses[1] == 200
     expect stickers_of(other, album) == if statuses[0] == 200 { swapped } else { refused }
   })

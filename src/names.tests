@@ -6,7 +6,7 @@ import ./albums { Details }
 import ./main { play }
 import ./roles { Role }
 import ./rules { sample_state, verdict, verdict_from }
-import ./scenes { Club, Four, club, four, joined_as, renaming, set_up_album }
+import ./scenes { Club, Four, club, four, joined_as, race, renaming, set_up_album }
 
 const new_clash = "no two collectors in an album come to share a name"
 
@@ -105,7 +105,7 @@ test "of two who bring one name into an album at once, one gets it" with scenari
       joined("di").new_call(joining),
       each(bo.new_call(renaming("bo", "Di")), joined_as("other", "DI").new_call(joining)),
     ]
-    statuses = simulate(only: [], () => tasks.map_index(2, i => both[i].send().status()))
+    statuses = race(both).map(reply => reply.status())
     expect statuses.sorted() == [200, 400]
   })
 }

@@ -75,7 +75,13 @@ pub fn verdict_from(
   now: Moment = Moment.epoch(),
   make_edit: fn(edit State),
 ) -> Text {
-  var after = copy before, tx = saved_state.fake_tx(user_id, now, role)
+  var tx = saved_state.fake_tx(user_id, now, role)
+  verdict_in(edit tx, before, make_edit)
+}
+
+// This is for a test that has set up accounts in `tx`.
+pub fn verdict_in(edit tx: saved_state.Tx, before: State, make_edit: fn(edit State)) -> Text {
+  var after = copy before
   make_edit(edit after)
   saved_state.run_rules(before, after, edit tx)
   if tx.broken_rule is some(rule) { "{rule.text()}" } else { "allowed" }

@@ -2,8 +2,9 @@
 // Stet's guide says that they are: `play` in main.tests, and signing up in account.tests and
 // people.tests.
 import calls { Edit, ExportCall, Seen }
+import tasks
 import extra/data_table { Query }
-import server/scenarios { TestClient }
+import server/scenarios { Reply, TestClient }
 import ../share/sticker_list { Entry }
 import ../share/stickers { holding }
 import ./account { joined, signed_in }
@@ -125,6 +126,17 @@ pub fn enable(name: Str) { switch_account(name, false) }
 fn switch_account(name: Str, is_disabled: Bool) {
   admin = signed_in("admin")
   admin.send(Server.people.set_disabled(id_of(admin, name), is_disabled))
+}
+
+// Sends the calls at the same moment. The test is run again for each order in which the server
+// might take them.
+pub fn race(racers: [scenarios.Call]) -> List<Reply> {
+  simulate(only: [], () => tasks.map_index(racers.size, i => racers[i].send()))
+}
+
+// Races the calls, and returns whether each one went through.
+pub fn winners(racers: [scenarios.Call]) -> List<Bool> {
+  race(racers).map(reply => reply.status() == 200)
 }
 
 // ## Asking the server

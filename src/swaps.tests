@@ -8,7 +8,8 @@ import ./main { play }
 import ./offers
 import ./scenes {
   Club, Four, TestAlbum, after_all_three, all_three_propose, before_any, clashing_offers, club,
-  everyones_stickers, four, offer, partner_id, proposal, stickers_of, three_for_ann, type_in,
+  everyones_stickers, four, offer, partner_id, proposal, race, stickers_of, three_for_ann, type_in,
+  winners,
 }
 
 test "a swap moves nothing until it's accepted, and then updates both albums, once" with scenarios {
@@ -166,7 +167,7 @@ test "of two who accept the same last spare at once, one gets it" with scenarios
       bo.new_call(Server.swaps.accept(album.id, to_bo)),
       cy.new_call(Server.swaps.accept(album.id, to_cy)),
     ]
-    worked = simulate(only: [], () => tasks.map_index(2, i => answers[i].send().status() == 200))
+    worked = winners(answers)
     expect worked[0] != worked[1]
     expect stickers_of(ann, album) == if worked[0] { "1x2, 2x2, 3-5" } else { "1x2, 2x3, 3, 6" }
   })
@@ -178,7 +179,7 @@ test "of two proposals that want the same last free spare or gap at once, one is
     (anns, bos, cys) = each(("1x2", "10x2", "11x2"), ("1-2x2", "2, 10x2", "1, 10x2"))
     Four { album, ann, bo, cy, .. } = four(anns, bos, cys)
     both = [bo.new_call(proposal(bo, album, "ann")), cy.new_call(proposal(cy, album, "ann"))]
-    replies = simulate(only: [], () => tasks.map_index(2, i => both[i].send()))
+    replies = race(both)
     expect replies.count(reply => reply.status() == 200) == 1
     expect replies.count(reply => reply.contains("The best swap has changed since you saw it."))
       == 1
@@ -194,7 +195,7 @@ test "of an acceptance and a withdrawal at once, one counts" with scenarios {
       bo.new_call(Server.swaps.accept(album.id, id)),
       ann.new_call(Server.swaps.withdraw(album.id, id)),
     ]
-    worked = simulate(only: [], () => tasks.map_index(2, i => answers[i].send().status() == 200))
+    worked = winners(answers)
     expect worked[0] != worked[1]
     expect stickers_of(ann, album) == if worked[0] { "1x2, 2x2, 3-5" } else { "1x2, 2x3, 3x2" }
   })
@@ -204,7 +205,7 @@ test "if two propose to each other at once, there's one swap" with scenarios {
   play(() => {
     Club { album, ann, bo, .. } = club()
     proposals = [ann.new_call(proposal(ann, album, "bo")), bo.new_call(proposal(bo, album, "ann"))]
-    worked = simulate(only: [], () => tasks.map_index(2, i => proposals[i].send().status() == 200))
+    worked = winners(proposals)
     expect worked[0] != worked[1]
   })
 }
@@ -216,7 +217,7 @@ test "of an acceptance and a tap that removes its spare at once, one counts" wit
       bo.new_call(Server.swaps.accept(album.id, offer(ann, album, "bo"))),
       ann.new_call(Server.collecting.adjust(album.id, [Change { sticker: 3, was: 2, now: 1 }])),
     ]
-    worked = simulate(only: [], () => tasks.map_index(2, i => both[i].send().status() == 200))
+    worked = winners(both)
     expect worked[0] != worked[1]
     expect stickers_of(ann, album) == if worked[0] { "1x2, 2x2, 3-5" } else { "1x2, 2x3, 3" }
   })
@@ -226,7 +227,7 @@ test "a proposal to someone who is just leaving doesn't stay open" with scenario
   play(() => {
     Club { album, ann, bo, .. } = club()
     both = [ann.new_call(proposal(ann, album, "bo")), bo.new_call(Server.albums.leave(album.id))]
-    worked = simulate(only: [], () => tasks.map_index(2, i => both[i].send().status() == 200))
+    worked = winners(both)
     expect worked[1] and ann.send(Server.offers.open(album.id)).is_empty()
   })
 }
@@ -259,7 +260,7 @@ test "an offer is only said to be accepted if it was, whoever else ends it at th
       bo.new_call(Server.swaps.withdraw(album.id, ids[0])),
       ann.new_call(Server.swaps.accept(album.id, ids[1])),
     ]
-    replies = simulate(only: [], () => tasks.map_index(3, i => all_at_once[i].send()))
+    replies = race(all_at_once)
     worked = replies.map(reply => reply.status() == 200)
     expect json.decode<List<Told>>(replies[0].body).map(it => it.refusal is none)
       == [not worked[1], not worked[2], true]
