@@ -2,7 +2,7 @@ import test_tabs { css, open_tab }
 import server/scenarios { TestClient, anonymous }
 import ./account { join_by_form, joined }
 import ./main { play }
-import ./scenes { joined_as, renaming, set_up_album }
+import ./scenes { joined_as, open_screen, renaming, set_up_album }
 
 test "anyone who is signed in can set up an album, of a size that exists"
     with scenarios, test_tabs {
@@ -34,7 +34,7 @@ test "a friend with no account joins by the organizer's link" with scenarios, te
   play(() => {
     ann = joined("ann")
     album = set_up_album(ann)
-    anns_tab = ann.open_tab("/albums/{album.id}")
+    anns_tab = open_screen(ann, album, :my_stickers)
     anns_tab.click("Copy invitation link")
     expect anns_tab.copied() is some(link)
       and link.starts_with("http")
@@ -83,7 +83,7 @@ test "a newcomer whose name is taken changes it on the invitation, and joins"
   play(() => {
     album = set_up_album(joined("Ann"))
     _ = joined("Bo").send(Server.albums.join(album.code))
-    tab = joined_as("third", " BO ").open_tab("/join/{album.code}")
+    tab = open_screen(joined_as("third", " BO "), album, :invitation)
     for (taken, next) in [("BO", "ann"), ("ann", "Bo K")] {
       tab.click("Join this album")
       expect tab.texts(css(".alert"))

@@ -1,14 +1,14 @@
 import test_tabs { css }
 import server/scenarios
 import ./main { play }
-import ./scenes { Club, club, collector, type_in }
+import ./scenes { Club, club, collector, open_screen, type_in }
 
 test "the board ranks the collectors, and the stickers that someone needs"
     with scenarios, test_tabs {
   play(() => {
     Club { album, ann, bo, cy } = club()
     type_in(bo, album, :add, "1, 3")
-    tab = cy.open_tab("/albums/{album.id}/group")
+    tab = open_screen(cy, album, :group)
     expect tab.texts(css(".standings b, .standings .badge"))
       == ["bo", "ann", "Organizer", "cy", "You"]
     expect tab.texts(css(".standings .figure")).join(" ") == "5 3 3 3 5 4 2 6 3"
@@ -33,7 +33,7 @@ test "only the first three who have a spare are named" with scenarios {
 test "a keyboard reaches the stickers that nobody has a spare of" with scenarios, test_tabs {
   play(() => {
     Club { album, ann, .. } = club()
-    (tab, box) = (ann.open_tab("/albums/{album.id}/group"), css(".unobtainable"))
+    (tab, box) = (open_screen(ann, album, :group), css(".unobtainable"))
     tab.press_in(css(".wanted input"), "shift+tab")
     expect tab.is_focused(box) and tab.name_of(box) == "Nobody has a spare"
   })

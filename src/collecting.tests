@@ -3,7 +3,7 @@ import test_tabs { BrowserTab, css }
 import server/scenarios { TestClient, becomes_true, wait }
 import ./account { joined }
 import ./main { play }
-import ./scenes { Four, collector, four, offer, set_up_album, stickers_of, type_in }
+import ./scenes { Four, collector, four, offer, open_screen, set_up_album, stickers_of, type_in }
 import ./swaps
 
 // Returns how many they've got, how many they need, and their spares.
@@ -13,7 +13,7 @@ test "a collector adds, removes and recounts stickers, and undoes the last list"
     with scenarios, test_tabs {
   play(() => {
     ann = joined("ann")
-    tab = ann.open_tab("/albums/{set_up_album(ann).id}")
+    tab = open_screen(ann, set_up_album(ann), :my_stickers)
     tab.type("Sticker numbers", "1-4, 7x3, 2")
     tab.click("Add 8 stickers")
     expect score(tab) == ["5", "15", "3"] and tab.is_visible("25% complete")
@@ -36,7 +36,8 @@ test "a collector adds, removes and recounts stickers, and undoes the last list"
 test "a list with a mistake saves nothing, and stays to be corrected" with scenarios, test_tabs {
   play(() => {
     album = set_up_album(joined("ann"))
-    tab = collector("bo", album, "1x99").open_tab("/albums/{album.id}")
+    bo = collector("bo", album, "1x99")
+    tab = open_screen(bo, album, :my_stickers)
     (verb, list, message) = each(
       ("Add", "2, 21", "There's no sticker 21. This album runs from 1 to 20."),
       ("Add", "2, 1", "That would be more than 99 copies of sticker 1."),
@@ -54,7 +55,7 @@ test "a list with a mistake saves nothing, and stays to be corrected" with scena
 test "a list that's too long to send is refused in words, and stays" with scenarios, test_tabs {
   play(() => {
     ann = joined("ann")
-    (tab, list) = (ann.open_tab("/albums/{set_up_album(ann).id}"), "1".pad_end(30_001))
+    (tab, list) = (open_screen(ann, set_up_album(ann), :my_stickers), "1".pad_end(30_001))
     tab.paste("Sticker numbers", list)
     tab.click(css(".entry .primary"))
     expect tab.is_visible("That list is too long. Enter it in parts.")
@@ -65,7 +66,7 @@ test "a list that's too long to send is refused in words, and stays" with scenar
 test "a list is added once, whatever the network does" with scenarios, test_tabs {
   play(() => {
     ann = joined("ann")
-    tab = ann.open_tab("/albums/{set_up_album(ann).id}")
+    tab = open_screen(ann, set_up_album(ann), :my_stickers)
     tab.type("Sticker numbers", "1-20")
     tab.set_network(each(:lost_request(1), :lost_reply(1), :repeat(5s)))
     tab.click("Add 20 stickers")
@@ -78,7 +79,7 @@ test "on a phone, a toast is above the navigation" with scenarios, test_tabs {
   set_time_limit(120s)
   play(() => {
     ann = joined("ann")
-    tab = ann.open_tab("/albums/{set_up_album(ann).id}")
+    tab = open_screen(ann, set_up_album(ann), :my_stickers)
     tab.resize(each(320, 390, 768), 800)
     tab.type("Sticker numbers", "1")
     tab.click("Add 1 sticker")
@@ -90,7 +91,8 @@ test "on a phone, a toast is above the navigation" with scenarios, test_tabs {
 test "opening the invitation again keeps a collector's stickers" with scenarios, test_tabs {
   play(() => {
     album = set_up_album(joined("ann"))
-    tab = collector("bo", album, "1x2").open_tab("/join/{album.code}")
+    bo = collector("bo", album, "1x2")
+    tab = open_screen(bo, album, :invitation)
     tab.click("Open this album")
     expect score(tab) == ["1", "19", "1"]
   })
@@ -144,7 +146,7 @@ test "what's saved leaves the box, and what I type meanwhile stays" with scenari
   play(() => {
     Four { album, ann, bo, .. } = four("", "5-7x3")
     (client, verb, saved) = each((ann, "Add", "5-7"), (bo, "Remove", "5x2, 6x2, 7x2"))
-    tab = client.open_tab("/albums/{album.id}")
+    tab = open_screen(client, album, :my_stickers)
     tab.click(verb)
     send_slowly(tab, "5, 6")
     type_at_end(tab, ", 7", is_by_keys: each(false, true))
@@ -158,7 +160,7 @@ test "what's saved leaves the box, and what I type meanwhile stays" with scenari
 test "a refused list is still there, with what I typed meanwhile" with scenarios, test_tabs {
   play(() => {
     Four { album, ann, .. } = four("5-7", "")
-    tab = ann.open_tab("/albums/{album.id}")
+    tab = open_screen(ann, album, :my_stickers)
     send_slowly(tab, "8, 31")
     type_at_end(tab, ", 9", is_by_keys: each(false, true))
     wait(4s)
@@ -171,7 +173,7 @@ test "a refused list doesn't run into what I typed meanwhile, and is quoted if I
     with scenarios, test_tabs {
   play(() => {
     Four { album, ann, .. } = four("", "")
-    tab = ann.open_tab("/albums/{album.id}")
+    tab = open_screen(ann, album, :my_stickers)
     send_slowly(tab, "31, 1")
     type_at_end(tab, "2")
     expect tab.is_visible("Saving…") and tab.is_disabled("Remove")
@@ -186,7 +188,7 @@ test "a refused list doesn't run into what I typed meanwhile, and is quoted if I
 test "a list that may have been saved doesn't come back to the box" with scenarios, test_tabs {
   play(() => {
     Four { album, ann, .. } = four("", "")
-    tab = ann.open_tab("/albums/{album.id}")
+    tab = open_screen(ann, album, :my_stickers)
     tab.type("Sticker numbers", "5, 6")
     tab.set_network(:lost_reply(test_server.every_time))
     tab.click("Add 2 stickers")
@@ -228,7 +230,7 @@ test "each number that I type is either saved once or still in the box" (
     ann = joined("ann")
     album = set_up_album(ann, size: 5)
     type_in(ann, album, :add, "1-5x9")
-    tab = ann.open_tab("/albums/{album.id}")
+    tab = open_screen(ann, album, :my_stickers)
     (verb, direction) = if is_adding { ("Add", 1) } else { ("Remove", -1) }
     tab.click(verb)
     for pile in piles {
@@ -268,7 +270,7 @@ test "a recount gives a sticker the count that's written for it, even inside a r
   play(() => {
     ann = joined("ann")
     album = set_up_album(ann, size: 30)
-    tab = ann.open_tab("/albums/{album.id}")
+    tab = open_screen(ann, album, :my_stickers)
     tab.click("Recount")
     for (list, total, saved, notice) in [
       ("1-20, 5x3", 22, "1-4, 5x3, 6-20", "Added 22 stickers: 20 new."),
@@ -311,7 +313,7 @@ test "adding and removing add up every mention" with scenarios, test_tabs {
   play(() => {
     ann = joined("ann")
     album = set_up_album(ann, size: 30)
-    tab = ann.open_tab("/albums/{album.id}")
+    tab = open_screen(ann, album, :my_stickers)
     tab.type("Sticker numbers", "1-20, 5x3")
     tab.click("Add 23 stickers")
     expect stickers_of(ann, album) == "1-4, 5x4, 6-20"
@@ -348,7 +350,7 @@ test "any recount saves the last count that's written, and its button has the to
     ann = joined("ann")
     album = set_up_album(ann, size: 6)
     type_in(ann, album, :add, "1-6x9")
-    tab = ann.open_tab("/albums/{album.id}")
+    tab = open_screen(ann, album, :my_stickers)
     tab.click("Recount")
     tab.paste("Sticker numbers", parts.join(", "))
     tab.click(match pile.values().sum() {
@@ -368,7 +370,8 @@ test "the grid shows what's got, spare, needed and to be had" with scenarios, te
   play(() => {
     album = set_up_album(joined("ann"), size: 6)
     _ = collector("cy", album, "1x2, 3x2, 4")
-    tab = collector("bo", album, "1, 2x3, 6x2").open_tab("/albums/{album.id}")
+    bo = collector("bo", album, "1, 2x3, 6x2")
+    tab = open_screen(bo, album, :my_stickers)
     expect tab.texts(css(".sheet b")) == ["1", "2", "3", "4", "5", "6"]
     expect tab.texts(css(".sheet .spare .copies")) == ["×3", "×2"]
     expect tab.texts(css(".sheet .needed")) == ["3", "4", "5"]
@@ -387,7 +390,7 @@ test "quick taps all count and show at once, on a slow network too" with scenari
   play(() => {
     album = set_up_album(joined("ann"))
     bo = collector("bo", album, "1")
-    tab = bo.open_tab("/albums/{album.id}")
+    tab = open_screen(bo, album, :my_stickers)
     tab.click(test_tabs.role(:tab, "Need"))
     tab.set_network(:late_reply(1s))
     for held in ["needed", "1 copy", "2 copies"] { tab.click("Sticker 5, {held}") }
@@ -419,7 +422,7 @@ test "the grid marks held spares and gaps, says for whom, and leaves them out of
     with scenarios, test_tabs {
   play(() => {
     Four { album, ann, .. } = four("1-2x2", "10-11x2", "12x2")
-    tab = ann.open_tab("/albums/{album.id}")
+    tab = open_screen(ann, album, :my_stickers)
     id = offer(ann, album, "bo")
     wait(2s)
     expect tab.texts(css(".sheet .sticker:has(.held) b")) == ["1", "2"]
@@ -443,7 +446,7 @@ test "swaps that I was asked for hold my spares too, and my list keeps the rest"
   play(() => {
     Four { album, ann, bo, cy, .. } = four("1x5, 2x2", "2, 10x2", "2, 11x2")
     _ = (offer(bo, album, "ann"), offer(cy, album, "ann"))
-    tab = ann.open_tab("/albums/{album.id}")
+    tab = open_screen(ann, album, :my_stickers)
     expect tab.is_visible("Sticker 1, 5 copies, 2 held for cy and bo")
     tab.click("Copy my list")
     expect tab.copied() == "Need: 3-9, 12-30\nSpares: 1x2, 2"
@@ -458,7 +461,7 @@ test "a list that fills a held gap is saved, and names the partner" with scenari
   play(() => {
     Four { album, ann, .. } = four("1-2x2", "10-11x2", "12x2")
     _ = offer(ann, album, "bo")
-    tab = ann.open_tab("/albums/{album.id}")
+    tab = open_screen(ann, album, :my_stickers)
     tab.type("Sticker numbers", "1, 12")
     tab.click("Add 2 stickers")
     expect warnings(tab).is_empty()
@@ -474,7 +477,7 @@ test "a tap that leaves too few spares names each partner, and their swaps clash
   play(() => {
     Four { album, ann, bo, cy, .. } = four("1x3", "10x2", "11x2")
     (to_bo, to_cy) = (offer(ann, album, "bo"), offer(ann, album, "cy"))
-    tab = ann.open_tab("/albums/{album.id}/swaps")
+    tab = open_screen(ann, album, :my_swaps)
     expect tab.count(css(".offer")) == 2 and tab.count(css(".alert")) == 0
     tab.click("My stickers")
     tab.click("Tap removes")
@@ -497,7 +500,7 @@ test "an Undo that takes back a held spare names the partner, even on another sc
     with scenarios, test_tabs {
   play(() => {
     Four { album, ann, bo, .. } = four("1", "10x2")
-    tab = ann.open_tab("/albums/{album.id}")
+    tab = open_screen(ann, album, :my_stickers)
     tab.type("Sticker numbers", "1")
     tab.click("Add 1 sticker")
     tab.click("Group")
@@ -523,7 +526,7 @@ test "only a change to a sticker that's held and short names its partners" with 
 test "a tap that's refused goes back, and says why" with scenarios, test_tabs {
   play(() => {
     Four { album, ann, .. } = four("1", "")
-    tab = ann.open_tab("/albums/{album.id}")
+    tab = open_screen(ann, album, :my_stickers)
     tab.set_network(:offline)
     tab.click("Sticker 1, 1 copy")
     type_in(ann, album, :set, "1x5")

@@ -4,7 +4,7 @@ import server/scenarios { TestClient, becomes_true, kill, move_clock, start, wai
 import ./history
 import ./main { play }
 import ./offers
-import ./scenes { Four, four, offer, outcomes, stickers_of, type_in }
+import ./scenes { Four, four, offer, open_screen, outcomes, stickers_of, type_in }
 import ./swaps
 
 test "a swap can be accepted in its last minute, and then never expires" with scenarios {
@@ -38,7 +38,7 @@ test "someone whose acceptance gets through just too late is told that it has ex
     Four { album, ann, bo, .. } = four("1x2", "10x2", "11x2")
     _ = offer(ann, album, "bo")
     wait(167h + 59m)
-    tab = bo.open_tab("/albums/{album.id}/swaps")
+    tab = open_screen(bo, album, :my_swaps)
     tab.click("Accept ann's swap")
     wait(57s)
     tab.set_network(:offline)
@@ -55,7 +55,7 @@ test "both screens show when a swap expires, and then that it has" with scenario
     Four { album, ann, bo, .. } = four("1x2", "10x2", "11x2")
     _ = offer(ann, album, "bo")
     wait(167h + 59m)
-    tabs = [ann, bo].map(client => client.open_tab("/albums/{album.id}/swaps"))
+    tabs = [ann, bo].map(client => open_screen(client, album, :my_swaps))
     for tab in tabs {
       expect tab.texts(css(".expiry")) == ["Expires Mar 8, 2027, 9:00 AM"]
     }

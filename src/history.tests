@@ -1,7 +1,7 @@
 import test_tabs { css }
 import server/scenarios { wait }
 import ./main { play }
-import ./scenes { Club, club, offer }
+import ./scenes { Club, club, offer, open_screen }
 import ./swaps
 
 test "each collector sees their own side of their past swaps, the last to end first"
@@ -13,13 +13,13 @@ test "each collector sees their own side of their past swaps, the last to end fi
     wait(1m)
     bo.send(Server.swaps.accept(album.id, to_bo))
 
-    anns = ann.open_tab("/albums/{album.id}/swaps")
+    anns = open_screen(ann, album, :my_swaps)
     expect anns.texts(css(".history b")) == ["bo", "cy"]
     expect anns.texts(css(".history .badge")) == ["accepted", "declined"]
     expect anns.texts(css(".history .numbers")) == ["2, 3", "4, 5", "2", "6"]
     expect anns.texts(css(".history .unmoved")) == ["2", "6"]
 
-    bos = bo.open_tab("/albums/{album.id}/swaps")
+    bos = open_screen(bo, album, :my_swaps)
     expect bos.texts(css(".history .numbers")) == ["4, 5", "2, 3"] and bos.is_visible("Friday?")
   })
 }
@@ -32,7 +32,7 @@ test "a long history is in pages, and leaves out a swap that's open" with scenar
     }
 
     _ = offer(ann, album, "bo")
-    tab = ann.open_tab("/albums/{album.id}/swaps")
+    tab = open_screen(ann, album, :my_swaps)
     expect tab.count(css(".history .badge")) == 10
     tab.click("Next page")
     expect tab.count(css(".history .badge")) == 2
@@ -69,7 +69,7 @@ test "on a phone, a past swap's row has padding at its sides" with scenarios, te
   play(() => {
     Club { album, ann, .. } = club()
     ann.send(Server.swaps.withdraw(album.id, offer(ann, album, "bo")))
-    tab = ann.open_tab("/albums/{album.id}/swaps")
+    tab = open_screen(ann, album, :my_swaps)
     tab.resize(390, 800)
     row = tab.bounding_box(css(".history tbody tr"))
     for box in tab.bounding_boxes(css(".history :is(b, .badge, .numbers)")) {

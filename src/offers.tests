@@ -7,14 +7,14 @@ import ./collecting { Change }
 import ./main { play }
 import ./scenes {
   Club, Four, after_all_three, all_three_propose, before_any, clashing_offers, club, collector,
-  disable, enable, everyones_stickers, four, offer, outcomes, renaming, set_up_album, stickers_of,
-  three_for_ann, type_in,
+  disable, enable, everyones_stickers, four, offer, open_screen, outcomes, renaming, set_up_album,
+  stickers_of, three_for_ann, type_in,
 }
 
 test "Ann proposes, Bo is told and accepts, and both screens follow" with scenarios, test_tabs {
   play(() => {
     Club { album, ann, bo, .. } = club()
-    (anns, bos) = (ann.open_tab("/albums/{album.id}/partners"), bo.open_tab("/"))
+    (anns, bos) = (open_screen(ann, album, :find_a_swap), bo.open_tab("/"))
     anns.click("See swap with bo")
     anns.type("Message (optional)", "Friday?")
     anns.click("Propose this swap")
@@ -46,12 +46,12 @@ test "a proposed swap is in order of number, and keeps its marks of rarity"
     bo = collector("bo", album, "4-6x2")
     _ = offer(ann, album, "bo")
 
-    anns = ann.open_tab("/albums/{album.id}/swaps")
+    anns = open_screen(ann, album, :my_swaps)
     expect anns.texts(css(".gives b")) == ["1", "2", "3"]
     expect anns.texts(css(".gives small")) == ["3 spares", "1 spare", "2 spares"]
     expect anns.texts(css(".gives .rare")) == ["2"]
 
-    bos = bo.open_tab("/albums/{album.id}/swaps")
+    bos = open_screen(bo, album, :my_swaps)
     expect bos.texts(css(".gets b")) == ["1", "2", "3"]
     expect bos.texts(css(".gets small")) == ["3 spares", "1 spare", "2 spares"]
     expect bos.texts(css(".gets .rare")) == ["2"]
@@ -64,7 +64,7 @@ test "a declined or withdrawn swap moves nothing, and can't be accepted" with sc
     id = offer(ann, album, "bo")
     (who, button, outcome) =
       each((bo, "Decline ann's swap", "declined"), (ann, "Withdraw your offer to bo", "withdrawn"))
-    tab = who.open_tab("/albums/{album.id}/swaps")
+    tab = open_screen(who, album, :my_swaps)
     tab.click(button)
     expect tab.is_visible("No swaps are waiting for an answer")
     expect bo.send(Server.swaps.accept(album.id, id)) fails e
@@ -78,13 +78,13 @@ test "a spare that's offered twice gets a warning, and the loser is told why"
   play(() => {
     Club { album, ann, bo, cy } = club()
     (_, to_cy) = clashing_offers(ann, album)
-    anns = ann.open_tab("/albums/{album.id}/partners")
+    anns = open_screen(ann, album, :find_a_swap)
     anns.click("See swap with bo")
     expect anns.texts(css(".alert"))
       == ["This clashes with your open swap with cy, so they can't all go through."]
     cy.send(Server.swaps.accept(album.id, to_cy))
 
-    bos = bo.open_tab("/albums/{album.id}/swaps")
+    bos = open_screen(bo, album, :my_swaps)
     expect bos.is_visible("This swap no longer works. ann no longer has a spare of sticker 3.")
     expect not bos.is_visible("Accept ann's swap")
     bos.click("Look for a new swap")
@@ -107,7 +107,7 @@ test "an acceptance that's overtaken by a change is refused in words" with scena
   play(() => {
     Club { album, ann, bo, .. } = club()
     _ = offer(ann, album, "bo")
-    tab = bo.open_tab("/albums/{album.id}/swaps")
+    tab = open_screen(bo, album, :my_swaps)
     tab.click("Accept ann's swap")
     tab.set_network(:late_request(1s))
     tab.click("Swap")
@@ -125,7 +125,7 @@ test "a six-day-old swap is carried out once, whatever the network does" with sc
     Club { album, ann, bo, .. } = club()
     _ = offer(ann, album, "bo")
     wait(167h)
-    tab = bo.open_tab("/albums/{album.id}/swaps")
+    tab = open_screen(bo, album, :my_swaps)
     tab.click("Accept ann's swap")
     tab.set_network(each(:lost_request(1), :lost_reply(1), :repeat(5s)))
     tab.click("Swap")
@@ -141,7 +141,7 @@ test "a swap to answer comes first, and one that no longer works is no rival"
     Club { album, ann, bo, cy } = club()
     _ = (offer(bo, album, "ann"), offer(ann, album, "cy"))
     type_in(cy, album, :set, "6")
-    tab = ann.open_tab("/albums/{album.id}/swaps")
+    tab = open_screen(ann, album, :my_swaps)
     expect tab.texts(css(".offer h2")) == ["bo offers you a swap", "Waiting for cy"]
     expect tab.texts(css(".alert"))
       == ["This swap no longer works. cy no longer has a spare of sticker 6."]
@@ -160,7 +160,7 @@ test "on a phone, no swap of 45 for 45 is in the way of a button" with scenarios
     album = set_up_album(ann, size: 135)
     type_in(ann, album, :add, "1-45x3")
     (bo, _) = (collector("bo", album, "46-90x2"), collector("cy", album, "91-135x2"))
-    tab = ann.open_tab("/albums/{album.id}/partners")
+    tab = open_screen(ann, album, :find_a_swap)
     tab.resize(each(320, 390), 700)
     tab.click("See swap with cy")
     expect is_above_the_navigation(tab, "Propose this swap")
@@ -182,8 +182,6 @@ test "on a phone, no swap of 45 for 45 is in the way of a button" with scenarios
 
 // ## Accept all
 
-fn anns_swaps(group: Four) -> BrowserTab { group.ann.open_tab("/albums/{group.album.id}/swaps") }
-
 // Each partner in the confirmation, followed by the size of their offer.
 fn listed(tab: BrowserTab) -> List<Text> { tab.texts(css(".accept-all li > *")) }
 
@@ -204,7 +202,7 @@ test "Ann cancels Accept all, and then accepts three offers with it" with scenar
     group = three_for_ann()
     Four { album, ann, bo, cy, di } = group
     _ = (offer(bo, album, "ann", "Friday?"), offer(cy, album, "ann"), offer(di, album, "ann"))
-    tab = anns_swaps(group)
+    tab = open_screen(ann, album, :my_swaps)
     tab.click("Accept all")
     expect listed(tab) == ["bo", "1 for 1", "cy", "1 for 1", "di", "1 for 1"]
     expect tab.is_visible("That's 3 for 3 in all.")
@@ -219,7 +217,7 @@ test "Ann cancels Accept all, and then accepts three offers with it" with scenar
     expect outcomes(ann, album) == [:accepted, :accepted, :accepted]
     expect listed(tab).is_empty() and not tab.is_visible("Accept all")
 
-    bos = bo.open_tab("/albums/{album.id}/swaps")
+    bos = open_screen(bo, album, :my_swaps)
     expect bos.texts(css(".history :is(b, small, .badge)")) == ["ann", "Friday?", "accepted"]
     expect tab.has_text(css(".history"), "Friday?")
   })
@@ -231,7 +229,7 @@ test "Accept all needs two offers to answer, and leaves my own proposal alone"
     group = three_for_ann()
     Four { album, ann, bo, di, .. } = group
     _ = (offer(bo, album, "ann"), offer(ann, album, "cy"))
-    tab = anns_swaps(group)
+    tab = open_screen(ann, album, :my_swaps)
     expect not tab.is_visible("Accept all")
     _ = offer(di, album, "ann")
     wait(2s)
@@ -249,7 +247,7 @@ test "Accept all leaves out an offer that no longer works" with scenarios, test_
     Four { album, ann, cy, .. } = group
     _ = all_three_propose(group)
     _ = cy.send(Server.collecting.adjust(album.id, [Change { sticker: 11, was: 2, now: 1 }]))
-    tab = anns_swaps(group)
+    tab = open_screen(ann, album, :my_swaps)
     tab.click("Accept all")
     expect listed(tab) == ["bo", "1 for 1", "di", "1 for 1"]
     tab.click("Swap")
@@ -266,7 +264,7 @@ test "an offer that arrives while the confirmation is open isn't accepted"
     group = three_for_ann()
     Four { album, ann, bo, cy, di } = group
     _ = (offer(bo, album, "ann"), offer(cy, album, "ann"))
-    tab = anns_swaps(group)
+    tab = open_screen(ann, album, :my_swaps)
     tab.click("Accept all")
     _ = offer(di, album, "ann")
     wait(2s)
@@ -283,7 +281,7 @@ test "a withdrawn offer doesn't stop the others, and I'm told so until I dismiss
     group = three_for_ann()
     Four { album, ann, bo, .. } = group
     ids = all_three_propose(group)
-    tab = anns_swaps(group)
+    tab = open_screen(ann, album, :my_swaps)
     tab.click("Accept all")
     bo.send(Server.swaps.withdraw(album.id, ids[0]))
     wait(2s)
@@ -306,7 +304,7 @@ test "a disabled collector's offer is left open, and the others are accepted"
     Four { album, ann, .. } = group
     _ = all_three_propose(group)
     disable("cy")
-    tab = anns_swaps(group)
+    tab = open_screen(ann, album, :my_swaps)
     tab.click("Accept all")
     tab.click("Swap")
     expect stickers_of(ann, album) == "1, 2x2, 3, 10, 12"
@@ -329,7 +327,7 @@ test "an offer that expires while the confirmation is open isn't accepted"
     wait(24h)
     _ = (offer(cy, album, "ann"), offer(di, album, "ann"))
     wait(143h + 59m)
-    tab = anns_swaps(group)
+    tab = open_screen(ann, album, :my_swaps)
     tab.click("Accept all")
     wait(2m)
     tab.click("Swap")
@@ -345,7 +343,7 @@ test "offers are listed by age, and their sizes are added up" with scenarios, te
   play(() => {
     group = four("1-6x2", "10-11x2", "12x2", "13-15x2")
     for client in [group.di, group.bo, group.cy] { _ = offer(client, group.album, "ann") }
-    tab = anns_swaps(group)
+    tab = open_screen(group.ann, group.album, :my_swaps)
     tab.click("Accept all")
     expect listed(tab) == ["di", "3 for 3", "bo", "2 for 2", "cy", "1 for 1"]
     expect tab.is_visible("That's 6 for 6 in all.")
@@ -370,7 +368,7 @@ test "a report outlasts another Accept all, and accepting one offer" with scenar
     group = three_for_ann()
     _ = all_three_propose(group)
     for name in ["bo", "cy", "di"] { disable(name) }
-    tab = anns_swaps(group)
+    tab = open_screen(group.ann, group.album, :my_swaps)
     tab.click("Accept all")
     tab.click("Swap")
     first = told(tab)
@@ -393,7 +391,7 @@ test "I'm told just what was accepted, whatever the network does" with scenarios
   play(() => {
     group = three_for_ann()
     _ = all_three_propose(group)
-    tab = anns_swaps(group)
+    tab = open_screen(group.ann, group.album, :my_swaps)
     tab.click("Accept all")
     tab.set_network(each(:lost_request(1), :lost_reply(1), :late_reply(5s), :repeat(5s)))
     tab.double_click("Swap")
@@ -408,7 +406,7 @@ test "in an outage nothing is said to be accepted, and the confirmation can be t
   play(() => {
     group = three_for_ann()
     _ = all_three_propose(group)
-    tab = anns_swaps(group)
+    tab = open_screen(group.ann, group.album, :my_swaps)
     tab.click("Accept all")
     tab.set_network(:offline)
     tab.click("Swap")
@@ -426,7 +424,7 @@ test "once it's confirmed, Accept all can't seem to be canceled" with scenarios,
   play(() => {
     group = three_for_ann()
     _ = all_three_propose(group)
-    tab = anns_swaps(group)
+    tab = open_screen(group.ann, group.album, :my_swaps)
     tab.click("Accept all")
     tab.set_network(:offline)
     tab.click("Swap")
@@ -446,7 +444,7 @@ test "on a phone, Accept all, its confirmation and its report are all in sight"
     ids = all_three_propose(group)
     (width, height, dis_name) = each((320, 600, "di"), (390, 700, "Di".repeat(50)))
     _ = group.di.send(renaming("di", dis_name))
-    tab = anns_swaps(group)
+    tab = open_screen(group.ann, group.album, :my_swaps)
     tab.resize(width, height)
     expect is_above_the_navigation(tab, "Accept all")
 
@@ -482,7 +480,7 @@ test "three offers for two spares each warn me, and Accept all says whom it woul
     group = four("1x4", "10x2", "11x2", "12x2")
     Four { album, ann, bo, cy, di } = group
     _ = all_three_propose(group)
-    tab = anns_swaps(group)
+    tab = open_screen(ann, album, :my_swaps)
     expect tab.count(css(".offer")) == 3 and tab.count(css(".alert")) == 0
 
     type_in(ann, album, :remove, "1")
@@ -496,7 +494,7 @@ test "three offers for two spares each warn me, and Accept all says whom it woul
       clash_with("di and cy"),
     ]
     for other in [bo, cy, di] {
-      expect cards(other.open_tab("/albums/{album.id}/swaps")) == ["Waiting for ann"]
+      expect cards(open_screen(other, album, :my_swaps)) == ["Waiting for ann"]
     }
 
     tab.click("Accept all")
@@ -518,7 +516,7 @@ test "my own three offers warn me until I withdraw one" with scenarios, test_tab
     Four { album, ann, cy, di, .. } = group
     ids = ["bo", "cy", "di"].map(name => offer(ann, album, name))
     type_in(ann, album, :remove, "1")
-    tab = anns_swaps(group)
+    tab = open_screen(ann, album, :my_swaps)
     expect tab.texts(css(".alert"))
       == ["cy and bo", "di and bo", "di and cy"].map(it => clash_with(it))
 
@@ -537,7 +535,7 @@ test "Accept all names my own offer that it would spoil, as things were when it 
     Four { album, ann, bo, cy, .. } = group
     _ = (offer(bo, album, "ann"), offer(cy, album, "ann"), offer(ann, album, "di"))
     type_in(ann, album, :remove, "1")
-    tab = anns_swaps(group)
+    tab = open_screen(ann, album, :my_swaps)
     expect cards(tab) == [
       "cy offers you a swap",
       "bo offers you a swap",
@@ -608,7 +606,7 @@ test "whatever clashes, each card names the others, and Accept all does what it 
       expect before[at].rivals == rivals.map(other => partner_names[other])
     }
 
-    tab = ann.open_tab("/albums/{album.id}/swaps")
+    tab = open_screen(ann, album, :my_swaps)
     tab.click("Accept all")
     (warnings, total) = (forecast(tab), tab.texts(css(".accept-all p > b")))
     tab.click("Swap")

@@ -5,7 +5,9 @@ import ./collecting
 import ./main { play }
 import ./offers
 import ./people
-import ./scenes { Club, TestAlbum, club, offer, partner_id, set_up_album, stickers_of, type_in }
+import ./scenes {
+  Club, TestAlbum, club, offer, open_screen, partner_id, set_up_album, stickers_of, type_in,
+}
 import ./state { AlbumSize }
 import ./swaps
 
@@ -92,7 +94,7 @@ test "deleting an album erases its collections and swaps, and no others" with sc
 test "the organizer edits the album, replaces its link, and deletes it" with scenarios, test_tabs {
   play(() => {
     Club { album, ann, bo, .. } = club()
-    tab = ann.open_tab("/albums/{album.id}/settings")
+    tab = open_screen(ann, album, :settings)
     tab.type("Title", "Euros")
     tab.type("Number of stickers", "30")
     tab.type("Note to the group", "Fridays")
@@ -113,7 +115,7 @@ test "the organizer removes one collector, hands over to another, and leaves"
     with scenarios, test_tabs {
   play(() => {
     Club { album, ann, cy, .. } = club()
-    (tab, cys) = (ann.open_tab("/albums/{album.id}/settings"), cy.open_tab("/albums/{album.id}"))
+    (tab, cys) = (open_screen(ann, album, :settings), open_screen(cy, album, :my_stickers))
     tab.click("Options for cy")
     tab.click("Remove from album")
     tab.click("Remove")

@@ -4,7 +4,7 @@ import ./account { joined }
 import ./main { play }
 import ./offers
 import ./scenes {
-  Club, Four, TestAlbum, club, collector, four, offer, partner_id, set_up_album, type_in,
+  Club, Four, club, collector, four, offer, open_screen, partner_id, set_up_album, type_in,
 }
 import ./swaps
 
@@ -16,7 +16,7 @@ test "partners are listed by the size of their swap, and the rest with a reason"
       _ = collector(name, album, held)
     }
 
-    tab = ann.open_tab("/albums/{album.id}/partners")
+    tab = open_screen(ann, album, :find_a_swap)
     expect tab.texts(css(".partner h2")) == ["bo", "cy"]
     expect tab.texts(css(".swap-size")) == ["2 for 2", "1 for 1"]
     expect tab.texts(css(".partner .badge")) == ["1 rare for you", "1 rare for you"]
@@ -33,7 +33,7 @@ test "partners are listed by the size of their swap, and the rest with a reason"
 test "a swap follows the spares of a collector who isn't in it" with scenarios, test_tabs {
   play(() => {
     Club { album, ann, cy, .. } = club()
-    tab = ann.open_tab("/albums/{album.id}/partners")
+    tab = open_screen(ann, album, :find_a_swap)
     tab.click("See swap with bo")
     expect tab.texts(css(".gives b")) == ["3", "2"] and tab.texts(css(".left-out b")) == ["1"]
     expect tab.texts(css(".gives small")) == ["1 spare", "2 spares"]
@@ -58,7 +58,8 @@ test "a long swap is cut short in the list, and whole on its own screen" with sc
   play(() => {
     album = set_up_album(joined("ann"))
     _ = collector("cy", album, "11-19x2")
-    tab = collector("bo", album, "1-7x3").open_tab("/albums/{album.id}/partners")
+    bo = collector("bo", album, "1-7x3")
+    tab = open_screen(bo, album, :find_a_swap)
     expect tab.texts(css(".more")) == ["+2", "+2"] and tab.is_visible("7 rare for you")
     tab.click("See swap with cy")
     expect tab.is_visible("7 for 7") and tab.count(css(".gets b")) == 7
@@ -81,10 +82,6 @@ test "a larger swap comes before a rarer one, and that before a name" with scena
 
 // ## Held stickers
 
-fn screen_for(client: TestClient, album: TestAlbum, name: Str) -> BrowserTab {
-  client.open_tab("/albums/{album.id}/partners/{partner_id(client, album, name)}")
-}
-
 // Each heading, followed by its stickers.
 fn held_back(tab: BrowserTab) -> List<Text> { tab.texts(css(".held-back h3, .held-back b")) }
 
@@ -93,7 +90,8 @@ test "a partner's screen lists what's held, and only names my own partners"
   play(() => {
     Four { album, ann, cy, .. } = four("1x2, 2x3", "10-11x2", "12-13x2")
     _ = offer(ann, album, "bo")
-    (anns, cys) = (screen_for(ann, album, "cy"), screen_for(cy, album, "ann"))
+    (anns, cys) =
+      (open_screen(ann, album, :swap_with("cy")), open_screen(cy, album, :swap_with("ann")))
     expect anns.texts(css(".gives b, .gets b")) == ["2", "12"]
     expect cys.texts(css(".gives b, .gets b")) == ["12", "2"]
     expect anns.texts(css(".left-out b")) == ["13"] and cys.texts(css(".left-out b")) == ["13"]
@@ -108,7 +106,7 @@ test "what's held is listed even with nothing to swap" with scenarios, test_tabs
   play(() => {
     Four { album, bo, cy, .. } = four("1-2x2", "10x2", "1x2", "20x2")
     _ = offer(cy, album, "di")
-    tab = bo.open_tab("/albums/{album.id}/partners")
+    tab = open_screen(bo, album, :find_a_swap)
     reason = "They need 1 of your spares, but have none that you need. That's not counting what's held for other swaps."
     expect tab.texts(css(".unmatched small")) == [reason, reason]  // Cy and Di
     tab.click("See stickers with cy")
@@ -122,7 +120,7 @@ test "my swap is named for a gap that it holds, but not for a spare that I have 
   play(() => {
     Four { album, ann, cy, .. } = four("1x3", "10x2", "10x2, 11x2", "1x2, 10")
     _ = (offer(ann, album, "bo"), offer(cy, album, "di"))
-    expect held_back(screen_for(ann, album, "cy")) == [
+    expect held_back(open_screen(ann, album, :swap_with("cy"))) == [
       "To you, held for your swap with bo",
       "10",
       "From you, held for another swap",
@@ -139,7 +137,7 @@ test "a swap that clashes can still be reached, and its stickers aren't listed a
     Four { album, ann, bo, .. } = four("1x3", "10x2", "11x2")
     _ = (offer(ann, album, "bo"), offer(ann, album, "cy"))
     type_in(ann, album, :remove, "1")
-    tab = bo.open_tab("/albums/{album.id}/partners")
+    tab = open_screen(bo, album, :find_a_swap)
     expect tab.texts(css(".partner .status")) == ["Waiting for you"]
     tab.click("See swap with ann")
     expect tab.is_visible("Accept ann's swap") and held_back(tab).is_empty()
@@ -149,7 +147,7 @@ test "a swap that clashes can still be reached, and its stickers aren't listed a
 test "someone whose swap is taken as they propose it is told so" with scenarios, test_tabs {
   play(() => {
     Four { album, bo, cy, .. } = four(each("1x2", "1-2x2"), "10x2", "10-11x2")
-    tab = screen_for(cy, album, "ann")
+    tab = open_screen(cy, album, :swap_with("ann"))
     tab.set_network(:offline)
     tab.click("Propose this swap")
     _ = offer(bo, album, "ann")
@@ -160,10 +158,6 @@ test "someone whose swap is taken as they propose it is told so" with scenarios,
 }
 
 // ## A partner with whom a swap is open
-
-fn list_for(client: TestClient, album: TestAlbum) -> BrowserTab {
-  client.open_tab("/albums/{album.id}/partners")
-}
 
 // Each card's name, size, rare ones and status, and then the stickers to give and to get.
 fn cards(tab: BrowserTab) -> List<Text> {
@@ -177,7 +171,7 @@ test "a card shows the swap that's waiting, until it's declined" with scenarios,
     Four { album, ann, bo, .. } = four("1-3x2", "10x2")
     id = offer(bo, album, "ann")
     type_in(bo, album, :add, "11-12x2")
-    (anns, bos) = (list_for(ann, album), list_for(bo, album))
+    (anns, bos) = (open_screen(ann, album, :find_a_swap), open_screen(bo, album, :find_a_swap))
     expect cards(anns) == ["bo", "1 for 1", "1 rare for you", "Waiting for you", "1", "10"]
     expect cards(bos) == ["ann", "1 for 1", "1 rare for you", "You've proposed", "10", "1"]
 
@@ -193,7 +187,7 @@ test "a card says that our swap no longer works, and shows the new one" with sce
     Four { album, ann, bo, .. } = four("1-2x2", "10x2")
     _ = offer(bo, album, "ann")
     type_in(ann, album, :remove, "1")
-    (anns, bos) = (list_for(ann, album), list_for(bo, album))
+    (anns, bos) = (open_screen(ann, album, :find_a_swap), open_screen(bo, album, :find_a_swap))
     expect cards(anns) == ["bo", "1 for 1", "1 rare for you", no_longer_works, "2", "10"]
     expect cards(bos) == ["ann", "1 for 1", "1 rare for you", no_longer_works, "10", "2"]
     anns.click("See swap with bo")
@@ -212,7 +206,7 @@ test "a long open swap starts as it does on its own screen, and is ranked whole"
     Four { album, ann, bo, cy, .. } = four("1-8x9", "10-14x3, 15x2", "20-25x3, 26x2")
     _ = offer(bo, album, "ann")
     type_in(bo, album, :add, "16-17x2")
-    tab = list_for(ann, album)
+    tab = open_screen(ann, album, :find_a_swap)
     expect tab.texts(css(".partner :is(h2, .swap-size)")) == ["cy", "7 for 7", "bo", "6 for 6"]
 
     type_in(cy, album, :set, "26")

@@ -11,7 +11,7 @@ import ./people
 import ./reset
 import ./roles { Role }
 import ./scenes {
-  collector, disable, enable, offer, partner_id, set_up_album, stickers_of, type_in,
+  collector, disable, enable, offer, open_screen, partner_id, set_up_album, stickers_of, type_in,
 }
 import ./swaps
 
@@ -81,13 +81,13 @@ test "a disabled organizer's offer and link don't work until she's enabled"
     slots = bo.send(Server.collecting.slots(album.id))
     disable("ann")
 
-    bos = bo.open_tab("/albums/{album.id}/swaps")
+    bos = open_screen(bo, album, :my_swaps)
     bos.click("Accept ann's swap")
     bos.click("Swap")
     expect bo.send(Server.offers.open(album.id)).map(it => it.id) == [id]
     expect bo.send(Server.collecting.slots(album.id)) == slots
     expect bos.is_visible("ann's account is disabled, so nothing was swapped.")
-    cys = joined("cy").open_tab("/join/{album.code}")
+    cys = open_screen(joined("cy"), album, :invitation)
     cys.click("Join this album")
     expect cys.is_visible("ann's account is disabled, so nobody can join their album.")
 

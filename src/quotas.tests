@@ -5,7 +5,7 @@ import ./account { joined }
 import ./albums
 import ./main { play }
 import ./rules { album_of, bos_offer, verdict }
-import ./scenes { set_up_album }
+import ./scenes { open_screen, set_up_album }
 import ./trade { trade_of }
 
 const over_quota = "nobody stores more than their quota"
@@ -57,7 +57,7 @@ test "someone who is in a hundred albums has to leave one to get into another"
 
     refusal = "You can be in up to 100 albums. Leave or delete one first."
     expect set_up_album(bo) fails e and e.message == refusal
-    tab = bo.open_tab("/join/{second.code}")
+    tab = open_screen(bo, second, :invitation)
     tab.click("Join this album")
     expect tab.is_visible(refusal) and bo.send(Server.albums.mine()).size == 100
 

@@ -3,6 +3,7 @@
 // people.tests.
 import calls { Edit, ExportCall, Seen }
 import tasks
+import test_tabs { BrowserTab }
 import extra/data_table { Query }
 import server/scenarios { Reply, TestClient }
 import ../share/sticker_list { Entry }
@@ -137,6 +138,30 @@ pub fn race(racers: [scenarios.Call]) -> List<Reply> {
 // Races the calls, and returns whether each one went through.
 pub fn winners(racers: [scenarios.Call]) -> List<Bool> {
   race(racers).map(reply => reply.status() == 200)
+}
+
+// ## The page
+
+// An album's screens, by what the page calls them.
+pub type Screen =
+  | invitation
+  | my_stickers
+  | find_a_swap
+  | swap_with(name: Text)
+  | my_swaps
+  | group
+  | settings
+
+pub fn open_screen(client: TestClient, album: TestAlbum, screen: Screen) -> BrowserTab {
+  client.open_tab(match screen {
+    :invitation => "/join/{album.code}"
+    :my_stickers => "/albums/{album.id}"
+    :find_a_swap => "/albums/{album.id}/partners"
+    :swap_with(name) => "/albums/{album.id}/partners/{partner_id(client, album, name)}"
+    :my_swaps => "/albums/{album.id}/swaps"
+    :group => "/albums/{album.id}/group"
+    :settings => "/albums/{album.id}/settings"
+  })
 }
 
 // ## Asking the server
