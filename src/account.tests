@@ -3,10 +3,8 @@ import test_tabs { BrowserTab, open_tab }
 import server/scenarios {
   Checkpoint, Reply, TestClient, anonymous, as_user, becomes_true, checkpoint, last_as_reply,
 }
-import ./albums
 import ./main { play }
 import ./people { invited }
-import ./scenes { renaming, set_up_album }
 
 // `Server.FILE.NAME(…)` makes the call that the page would. A client's `send` sends it and returns
 // the result, or fails as it would on the page. `post_call` returns the whole reply.
@@ -94,25 +92,5 @@ test "someone changes their name, but not to a blank" with scenarios, test_tabs 
 
     expect tab.is_visible("Enter a name of up to 100 characters.")
     expect ann.send(Server.account.my_name()) == "Ann B"
-  })
-}
-
-test "nobody takes the name of someone in their album" with scenarios, test_tabs {
-  play(() => {
-    (album, bo, cy) = (set_up_album(joined("Ann"), size: 30), joined("Bo"), joined("Cy"))
-    for client in [bo, cy] { _ = client.send(Server.albums.join(album.code)) }
-
-    tab = cy.open_tab("/account")
-    tab.type("The name that other collectors see", "ann")
-    tab.click("Change name")
-    expect cy.send(Server.account.my_name()) == "Cy"
-    expect tab.is_visible("The name “ann” is taken in World Cup. Try adding an initial.")
-
-    expect cy.send(renaming("Cy", "CY")) == "CY"
-    expect joined("Di").send(renaming("Di", "Ann")) == "Ann"
-    bo.send(Server.albums.leave(album.id))
-    expect cy.send(renaming("CY", "Bo")) == "Bo"
-    expect bo.send(Server.albums.join(album.code)) fails e
-      and e.message == "The name “Bo” is taken in World Cup. Try adding an initial."
   })
 }

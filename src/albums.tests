@@ -1,8 +1,8 @@
 import test_tabs { css, open_tab }
-import server/scenarios { TestClient, anonymous }
+import server/scenarios { anonymous }
 import ./account { join_by_form, joined }
 import ./main { play }
-import ./scenes { joined_as, open_screen, renaming, set_up_album }
+import ./scenes { open_screen, set_up_album }
 
 test "anyone who is signed in can set up an album, of a size that exists"
     with scenarios, test_tabs {
@@ -58,42 +58,5 @@ test "an album's id lets nobody in, and only the organizer is sent its link" wit
     expect bo.send(Server.albums.mine()).is_empty()
     _ = bo.send(Server.albums.join(album.code))
     expect not bo.post_call(Server.albums.summary(album.id)).contains(album.code)
-  })
-}
-
-test "nobody joins an album in which their name is taken" with scenarios {
-  play(() => {
-    (ann, newcomer) = (joined("Ann"), joined_as("third", " BO "))
-    album = set_up_album(ann, size: 30)
-    joining = Server.albums.join(album.code)
-    _ = joined("Bo").send(joining)
-    expect newcomer.send(joining) fails e
-      and e.message == "The name “BO” is taken in World Cup. Try adding an initial."
-    expect ann.send(Server.albums.summary(album.id)).collector_count == 2
-
-    _ = newcomer.send(renaming(" BO ", "Bo K"))
-    expect newcomer.send(joining) == album.id
-    expect joined_as("fourth", "bo  k").send(joining) fails e
-      and e.message == "The name “bo k” is taken in World Cup. Try adding an initial."
-  })
-}
-
-test "a newcomer whose name is taken changes it on the invitation, and joins"
-    with scenarios, test_tabs {
-  play(() => {
-    album = set_up_album(joined("Ann"))
-    _ = joined("Bo").send(Server.albums.join(album.code))
-    tab = open_screen(joined_as("third", " BO "), album, :invitation)
-    for (taken, next) in [("BO", "ann"), ("ann", "Bo K")] {
-      tab.click("Join this album")
-      expect tab.texts(css(".alert"))
-        == ["The name “{taken}” is taken in World Cup. Try adding an initial."]
-      tab.type("The name that other collectors see", next)
-      tab.click("Change name")
-      expect tab.count(css(".alert")) == 0
-    }
-
-    tab.click("Join this album")
-    expect tab.is_visible("3 collectors · organized by Ann")
   })
 }

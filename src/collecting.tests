@@ -1,6 +1,6 @@
 import test_server { NetworkMode }
 import test_tabs { BrowserTab, css }
-import server/scenarios { TestClient, becomes_true, wait }
+import server/scenarios { becomes_true, wait }
 import ./account { joined }
 import ./main { play }
 import ./scenes { Four, collector, four, offer, open_screen, set_up_album, stickers_of, type_in }

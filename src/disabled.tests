@@ -1,13 +1,21 @@
 import calls { Seen }
-import tasks
+import test_tabs
 import server/saved_state
 import server/scenarios
 import ../share/stickers { holding }
 import ./account { joined, signed_in }
+import ./albums
+import ./collecting
 import ./main { play }
+import ./offers
+import ./organizing
+import ./partners
 import ./people { invited }
 import ./rules { album_of, bos_offer, set_status, verdict_in }
-import ./scenes { Club, club, disable, offer, partner_id, race, stickers_of }
+import ./scenes {
+  Club, club, collector, disable, enable, offer, open_screen, partner_id, race, set_up_album,
+  stickers_of, type_in,
+}
 import ./state { Swap, database }
 import ./swaps { Terms }
 import ./trade { trade_of }
@@ -57,6 +65,63 @@ test "no change puts someone in a disabled organizer's album, though those in it
     == expected
   expect verdict_with_gus("cy", is_off, (db, _) => db.put_collection("cup", "cy", holding([])))
     == "allowed"
+}
+
+// ## On the server
+
+test "a disabled organizer's offer and link don't work until she's enabled"
+    with scenarios, test_tabs {
+  play(() => {
+    ann = joined("ann")
+    album = set_up_album(ann, size: 30)
+    type_in(ann, album, :add, "1x2")
+    bo = collector("bo", album, "2x2")
+    id = offer(ann, album, "bo")
+    slots = bo.send(Server.collecting.slots(album.id))
+    disable("ann")
+
+    bos = open_screen(bo, album, :my_swaps)
+    bos.click("Accept ann's swap")
+    bos.click("Swap")
+    expect bo.send(Server.offers.open(album.id)).map(it => it.id) == [id]
+    expect bo.send(Server.collecting.slots(album.id)) == slots
+    expect bos.is_visible("ann's account is disabled, so nothing was swapped.")
+    cys = open_screen(joined("cy"), album, :invitation)
+    cys.click("Join this album")
+    expect cys.is_visible("ann's account is disabled, so nobody can join their album.")
+
+    // The link still opens the album for someone who is in it.
+    expect bo.send(Server.albums.join(album.code)) == album.id
+    expect bo.send(Server.albums.summary(album.id)).collector_count == 2
+
+    enable("ann")
+    cys.click("Join this album")
+    expect cys.is_visible("3 collectors · organized by ann")
+    bo.send(Server.swaps.accept(album.id, id))
+    expect stickers_of(bo, album) == "1, 2" and stickers_of(signed_in("ann"), album) == "1, 2"
+  })
+}
+
+test "nobody proposes to a disabled collector, who stays in the group while it carries on"
+    with scenarios {
+  play(() => {
+    ann = joined("ann")
+    album = set_up_album(ann, size: 30)
+    type_in(ann, album, :add, "1x2")
+    (_, cy) = (collector("bo", album, "2x2"), collector("cy", album, "3x2"))
+    id = offer(ann, album, "bo")
+    disable("bo")
+    ann.send(Server.swaps.withdraw(album.id, id))
+    expect offer(ann, album, "bo") fails e
+      and e.message == "bo's account is disabled, so this swap can't be proposed."
+    expect ann.send(Server.collecting.slots(album.id))[1].group_spares == 1
+
+    cy.send(Server.swaps.accept(album.id, offer(ann, album, "cy")))
+    expect stickers_of(ann, album) == "1, 3" and stickers_of(cy, album) == "1, 3"
+    _ = joined("di").send(Server.albums.join(album.code))
+    ann.send(Server.organizing.remove_collector(album.id, partner_id(ann, album, "bo")))
+    expect ann.send(Server.partners.list(album.id)).map(it => it.name) == ["cy", "di"]
+  })
 }
 
 test "proposing to an outsider doesn't tell whether they're disabled" with scenarios {

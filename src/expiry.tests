@@ -1,6 +1,6 @@
 import test_tabs { css }
 import extra/data_table { Query }
-import server/scenarios { TestClient, becomes_true, kill, move_clock, start, wait }
+import server/scenarios { becomes_true, kill, move_clock, start, wait }
 import ./history
 import ./main { play }
 import ./offers

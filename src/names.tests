@@ -1,4 +1,4 @@
-import tasks
+import test_tabs { css }
 import server/scenarios
 import ../share/stickers { holding }
 import ./account { joined }
@@ -6,7 +6,7 @@ import ./albums { Details }
 import ./main { play }
 import ./roles { Role }
 import ./rules { sample_state, verdict, verdict_from }
-import ./scenes { Club, Four, club, four, joined_as, race, renaming, set_up_album }
+import ./scenes { Club, Four, club, four, joined_as, open_screen, race, renaming, set_up_album }
 
 const new_clash = "no two collectors in an album come to share a name"
 
@@ -82,6 +82,65 @@ test "someone who already clashes can still change their capitals" {
   db.names.put("cy", "bo")
   set(edit db, "cy", "BO")
   expect db.names.get("cy") == "BO"
+}
+
+// ## On the server
+
+test "nobody joins an album in which their name is taken" with scenarios {
+  play(() => {
+    (ann, newcomer) = (joined("Ann"), joined_as("third", " BO "))
+    album = set_up_album(ann, size: 30)
+    joining = Server.albums.join(album.code)
+    _ = joined("Bo").send(joining)
+    expect newcomer.send(joining) fails e
+      and e.message == "The name “BO” is taken in World Cup. Try adding an initial."
+    expect ann.send(Server.albums.summary(album.id)).collector_count == 2
+
+    _ = newcomer.send(renaming(" BO ", "Bo K"))
+    expect newcomer.send(joining) == album.id
+    expect joined_as("fourth", "bo  k").send(joining) fails e
+      and e.message == "The name “bo k” is taken in World Cup. Try adding an initial."
+  })
+}
+
+test "a newcomer whose name is taken changes it on the invitation, and joins"
+    with scenarios, test_tabs {
+  play(() => {
+    album = set_up_album(joined("Ann"))
+    _ = joined("Bo").send(Server.albums.join(album.code))
+    tab = open_screen(joined_as("third", " BO "), album, :invitation)
+    for (taken, next) in [("BO", "ann"), ("ann", "Bo K")] {
+      tab.click("Join this album")
+      expect tab.texts(css(".alert"))
+        == ["The name “{taken}” is taken in World Cup. Try adding an initial."]
+      tab.type("The name that other collectors see", next)
+      tab.click("Change name")
+      expect tab.count(css(".alert")) == 0
+    }
+
+    tab.click("Join this album")
+    expect tab.is_visible("3 collectors · organized by Ann")
+  })
+}
+
+test "nobody takes the name of someone in their album" with scenarios, test_tabs {
+  play(() => {
+    (album, bo, cy) = (set_up_album(joined("Ann"), size: 30), joined("Bo"), joined("Cy"))
+    for client in [bo, cy] { _ = client.send(Server.albums.join(album.code)) }
+
+    tab = cy.open_tab("/account")
+    tab.type("The name that other collectors see", "ann")
+    tab.click("Change name")
+    expect cy.send(Server.account.my_name()) == "Cy"
+    expect tab.is_visible("The name “ann” is taken in World Cup. Try adding an initial.")
+
+    expect cy.send(renaming("Cy", "CY")) == "CY"
+    expect joined("Di").send(renaming("Di", "Ann")) == "Ann"
+    bo.send(Server.albums.leave(album.id))
+    expect cy.send(renaming("CY", "Bo")) == "Bo"
+    expect bo.send(Server.albums.join(album.code)) fails e
+      and e.message == "The name “Bo” is taken in World Cup. Try adding an initial."
+  })
 }
 
 test "a rename goes by every album that you're in, and says which is in the way" with scenarios {

@@ -1,10 +1,10 @@
 // Takes generated steps on the server and on a plain model, and compares what everyone then sees.
 // The model is written from SPEC.md and NOTES.md, and calls none of the server's code.
-import calls { ExportCall, Seen }
+import calls { Seen }
 import extra/data_table { Query }
 import server/scenarios { TestClient, kill, start, wait }
 import ../share/sticker_list { Entry }
-import ../share/stickers { Copies, Sticker }
+import ../share/stickers { Sticker }
 import ./account { signed_in }
 import ./collecting { Change }
 import ./main { play }

@@ -1,6 +1,5 @@
 import json { Json }
-import tasks
-import server/scenarios { TestClient, kill, start }
+import server/scenarios { kill, start }
 import ./account { joined }
 import ./albums
 import ./collecting { Change }
