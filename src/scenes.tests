@@ -3,7 +3,7 @@
 // people.tests.
 import calls { Edit, ExportCall, Seen }
 import tasks
-import test_tabs { BrowserTab }
+import test_tabs { BrowserTab, css }
 import extra/data_table { Query }
 import server/scenarios { Reply, TestClient }
 import ../share/sticker_list { Entry }
@@ -162,6 +162,29 @@ pub fn open_screen(client: TestClient, album: TestAlbum, screen: Screen) -> Brow
     :group => "/albums/{album.id}/group"
     :settings => "/albums/{album.id}/settings"
   })
+}
+
+pub fn is_above_the_navigation(tab: BrowserTab, button: Str) -> Bool {
+  box = tab.bounding_box(button)
+  0.0 < box.y and box.y + box.height < tab.bounding_box(css("nav")).y
+}
+
+// Each partner in the confirmation of "Accept all", followed by the size of their offer.
+pub fn confirmation(tab: BrowserTab) -> List<Text> { tab.texts(css(".accept-all li > *")) }
+
+// Each line of the reports of "Accept all".
+pub fn reports(tab: BrowserTab) -> List<Text> {
+  tab.texts(css(".report :is(h2, h3, b, strong, p)"))
+}
+
+pub const not_accepted = "Not accepted this time"
+
+// What `reports` gives if these partners' offers were accepted, and each was 1 for 1.
+pub fn swapped_with(partners: [Text], refused: (Text, Text)? = none) -> List<Text> {
+  var lines: List<Text> = ["Swapped! You have {partners.size} new stickers."]
+  if refused is some((partner, reason)) { lines += [not_accepted, partner, reason] }
+  lines.push("Accepted")
+  lines + partners.flat_map(partner => [partner, "1 for 1"])
 }
 
 // ## Asking the server
