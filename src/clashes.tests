@@ -7,8 +7,8 @@ import ./albums
 import ./main { play }
 import ./offers
 import ./scenes {
-  Club, Four, all_three_propose, clashing_offers, club, collector, confirmation, four, offer,
-  open_screen, reports, set_up_album, stickers_of, swapped_with, type_in,
+  Club, Four, all_three_propose, clashing_offers, club, collector, confirmation, disable, four,
+  offer, open_screen, reports, set_up_album, stickers_of, swapped_with, type_in,
 }
 import ./swaps
 import ./trade { trade_of }
@@ -163,6 +163,47 @@ test "Accept all names my own offer that it would spoil, as things were when it 
     expect tab.is_visible("That's 2 for 2 in all.")
     tab.click("Swap")
     expect stickers_of(ann, album) == if is_put_back { "1x2, 2, 10, 11" } else { "1, 2, 10, 11" }
+  })
+}
+
+test "Accept all can both leave out an offer and spoil my own, and neither works afterward"
+    with scenarios, test_tabs {
+  play(() => {
+    Four { album, ann, bo, cy, .. } = four("1x4", "10x2", "11x2", "12x2")
+    _ = (offer(bo, album, "ann"), offer(cy, album, "ann"), offer(ann, album, "di"))
+    type_in(ann, album, :set, "1x2")
+    tab = open_screen(ann, album, :my_swaps)
+    tab.click("Accept all")
+    expect forecast(tab) == [
+      "The offer from cy would be left out, because of a clash.",
+      "This would spoil your own offer to di.",
+    ]
+    expect tab.is_visible("That's 1 for 1 in all.")
+    tab.click("Swap")
+    expect stickers_of(ann, album) == "1, 10"
+
+    tab.click("Find a swap")
+    rows = tab.texts(css(".unmatched li > div"))
+    expect tab.is_visible("Nothing to swap with these yet")
+    expect rows.map(row => row.first_bytes(2)) == ["bo", "cy", "di"]
+    expect rows.map(row => row.contains("Your earlier swap no longer works")) == [false, true, true]
+  })
+}
+
+test "the forecast goes by my album, so an offer that it leaves out may still be accepted"
+    with scenarios, test_tabs {
+  play(() => {
+    Four { album, ann, bo, cy, .. } = four("1x3", "10x2", "11x2")
+    _ = (offer(bo, album, "ann"), offer(cy, album, "ann"))
+    type_in(ann, album, :remove, "1")
+    disable("bo")
+    tab = open_screen(ann, album, :my_swaps)
+    tab.click("Accept all")
+    expect forecast(tab) == ["The offer from cy would be left out, because of a clash."]
+    tab.click("Swap")
+    expect reports(tab)
+      == swapped_with(["cy"], refused: ("bo", "bo's account is disabled, so nothing was swapped."))
+    expect stickers_of(ann, album) == "1, 11"
   })
 }
 

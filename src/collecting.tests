@@ -33,6 +33,21 @@ test "a collector adds, removes and recounts stickers, and undoes the last list"
   })
 }
 
+test "an Undo is refused if a swap has changed one of its counts" with scenarios, test_tabs {
+  play(() => {
+    Four { album, ann, bo, .. } = four("1", "10x2")
+    tab = open_screen(ann, album, :my_stickers)
+    tab.type("Sticker numbers", "1, 2")
+    tab.click("Add 2 stickers")
+    bo.send(Server.swaps.accept(album.id, offer(ann, album, "bo")))
+    tab.click("Undo")
+    expect tab.is_visible(
+      "Your count of sticker 1 has changed to 1 in the meantime, so nothing was saved."
+    )
+    expect stickers_of(ann, album) == "1, 2, 10"
+  })
+}
+
 test "a list with a mistake saves nothing, and stays to be corrected" with scenarios, test_tabs {
   play(() => {
     album = set_up_album(joined("ann"))
@@ -182,6 +197,20 @@ test "a refused list doesn't run into what I typed meanwhile, and is quoted if I
     tab.click("Group")
     tab.click("My stickers")
     expect tab.has_text(css("#notices"), "31, 1, 2")
+  })
+}
+
+test "a list that's refused after I've left the screen is quoted, with the reason"
+    with scenarios, test_tabs {
+  play(() => {
+    Four { album, ann, .. } = four("", "")
+    tab = open_screen(ann, album, :my_stickers)
+    send_slowly(tab, "8, 9, 31")
+    tab.click("Group")
+    wait(10s)
+    expect tab.is_visible("Hardest to find")
+    expect tab.screen().contains("There's no sticker 31. This album runs from 1 to 30.")
+    expect tab.has_text(css("#notices"), "8, 9, 31") and stickers_of(ann, album) == ""
   })
 }
 

@@ -3,8 +3,8 @@ import server/scenarios { becomes_true, wait }
 import ./account { joined }
 import ./main { play }
 import ./scenes {
-  Club, club, collector, is_above_the_navigation, offer, open_screen, set_up_album, stickers_of,
-  type_in,
+  Club, Four, club, collector, four, is_above_the_navigation, offer, open_screen, outcomes,
+  set_up_album, stickers_of, type_in,
 }
 
 test "Ann proposes, Bo is told and accepts, and both screens follow" with scenarios, test_tabs {
@@ -111,6 +111,28 @@ test "a swap to answer comes first, and one that no longer works is no rival"
     expect tab.texts(css(".offer h2")) == ["bo offers you a swap", "Waiting for cy"]
     expect tab.texts(css(".alert"))
       == ["This swap no longer works. cy no longer has a spare of sticker 6."]
+  })
+}
+
+test "an offer that no longer works still counts, and can be accepted once it works again"
+    with scenarios, test_tabs {
+  play(() => {
+    Four { album, ann, bo, .. } = four("1x2", "10x2")
+    _ = offer(bo, album, "ann")
+    type_in(ann, album, :remove, "1")
+    tab = open_screen(ann, album, :find_a_swap)
+    expect tab.texts(css(".unmatched .status")) == ["Your earlier swap no longer works"]
+    expect tab.texts(css("nav .count")) == ["1"]
+    expect ann.open_tab("/").is_visible("1 swap to answer")
+
+    type_in(ann, album, :add, "1")
+    wait(2s)
+    expect tab.texts(css(".partner :is(h2, .status)")) == ["bo", "Waiting for you"]
+    tab.click("See swap with bo")
+    tab.click("Accept bo's swap")
+    tab.click("Swap")
+    expect stickers_of(ann, album) == "1, 10" and outcomes(ann, album) == [:accepted]
+    expect tab.count(css("nav .count")) == 0
   })
 }
 

@@ -1,4 +1,4 @@
-import test_tabs
+import test_tabs { css }
 import server/scenarios { becomes_true, stored_rows }
 import ./account { signed_in }
 import ./collecting
@@ -6,7 +6,8 @@ import ./main { play }
 import ./offers
 import ./people
 import ./scenes {
-  Club, TestAlbum, club, offer, open_screen, partner_id, set_up_album, stickers_of, type_in,
+  Club, Four, TestAlbum, club, four, offer, open_screen, outcomes, partner_id, set_up_album,
+  stickers_of, type_in,
 }
 import ./state { AlbumSize }
 import ./swaps
@@ -37,6 +38,25 @@ test "an album can shrink as far as the highest sticker that anyone has" with sc
     expect ann.send(resizing(album, 8, 5)) fails e
       and e.message.starts_with("Someone has sticker 6")
     expect ann.send(resizing(album, 8, 6)).size == 6
+  })
+}
+
+test "an album can shrink past a sticker that only an open swap lists" with scenarios, test_tabs {
+  play(() => {
+    Four { album, ann, bo, .. } = four("1x2", "30x2")
+    _ = offer(bo, album, "ann")
+    expect ann.send(resizing(album, 30, 20)) fails e
+      and e.message.starts_with("Someone has sticker 30")
+    type_in(bo, album, :set, "30x0")
+    expect ann.send(resizing(album, 30, 20)).size == 20
+
+    tab = open_screen(ann, album, :my_stickers)
+    expect tab.texts(css(".scoreboard dd")) == ["1", "19", "1"]
+    expect tab.is_visible("Sticker 1, 2 copies, 1 held for bo")
+    tab.click("My swaps 1")
+    expect tab.is_visible("This swap no longer works. bo no longer has a spare of sticker 30.")
+    tab.click("Decline bo's swap")
+    expect outcomes(ann, album) == [:declined]
   })
 }
 

@@ -181,7 +181,8 @@ pub const not_accepted = "Not accepted this time"
 
 // What `reports` gives if these partners' offers were accepted, and each was 1 for 1.
 pub fn swapped_with(partners: [Text], refused: (Text, Text)? = none) -> List<Text> {
-  var lines: List<Text> = ["Swapped! You have {partners.size} new stickers."]
+  gained = if partners.size == 1 { "1 new sticker" } else { "{partners.size} new stickers" }
+  var lines: List<Text> = ["Swapped! You have {gained}."]
   if refused is some((partner, reason)) { lines += [not_accepted, partner, reason] }
   lines.push("Accepted")
   lines + partners.flat_map(partner => [partner, "1 for 1"])
