@@ -178,13 +178,13 @@ progress::-moz-progress-bar { background: var(--got) }
 }
 .sticker b { font: 800 1.1em var(--font-heading) }
 .sticker.spare { background-color: var(--spare); color: var(--on-spare) }
-.sticker.needed, :is(.left-out, .held-back) .sticker:not(.spare) {
+.sticker.needed, :is(.left-over, .held-back) .sticker:not(.spare) {
   border: 2px dashed var(--slot);
   background: none;
   color: var(--muted-foreground);
   box-shadow: none;
 }
-.sticker.on-offer, :is(.left-out, .held-back) .sticker:not(.spare) {
+.sticker.on-offer, :is(.left-over, .held-back) .sticker:not(.spare) {
   border-color: var(--primary-text);
   background: color-mix(in oklab, var(--primary) 12%, transparent);
   color: var(--primary-text);

@@ -19,10 +19,10 @@ pub fn Prospects.new(take swaps: List<Prospect>, take mine: Collection) -> Prosp
 }
 
 // Names the partners whose swaps clash with this one. A swap that doesn't work has none.
-pub fn Prospects.rivals_of(self, id: Str) -> List<Text> {
+pub fn Prospects.clashes_of(self, id: Str) -> List<Text> {
   claim result == match @swaps.first_where(it => it.id == id) {
     some(swap) =>
-      @swaps.filter(it => it.id != id and @compete(swap.my_side, it.my_side)).map(it => it.partner)
+      @swaps.filter(it => it.id != id and @clash(swap.my_side, it.my_side)).map(it => it.partner)
     none => []
   }
 
@@ -31,7 +31,7 @@ pub fn Prospects.rivals_of(self, id: Str) -> List<Text> {
   gets = swap.my_side.gets.keys()
   prove every other in @swaps {
     if other.id != id {
-      other.shares(short, gets) == @compete(swap.my_side, other.my_side)
+      other.shares(short, gets) == @clash(swap.my_side, other.my_side)
     }
   }
 
@@ -67,7 +67,7 @@ fn crowded_out_of(swaps: [Prospect], mine: Collection) -> Set<Text> {
 
 // Whether both give a sticker that all the swaps together give more of than is spare, or both bring
 // the same one.
-spec fn Prospects.compete(self, side: Trade, other: Trade) -> Bool {
+spec fn Prospects.clash(self, side: Trade, other: Trade) -> Bool {
   any sticker: Sticker {
     (side.gets.has(sticker) and other.gets.has(sticker))
       or (side.gives.has(sticker)

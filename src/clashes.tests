@@ -27,7 +27,7 @@ test "swaps that bring the same sticker clash, and the oldest crowds out the res
     own,
   ]
   prospects = Prospects(swaps, holding([9, 9, 9]))
-  expect swaps.map(it => prospects.rivals_of(it.id).join(" ")) == ["", "bo di", "cy di", "cy bo"]
+  expect swaps.map(it => prospects.clashes_of(it.id).join(" ")) == ["", "bo di", "cy di", "cy bo"]
   expect swaps.map(it => prospects.is_crowded_out(it.id)) == [false, true, false, true]
 }
 
@@ -38,7 +38,7 @@ test "an offer that's left out takes no spare from a newer one" {
     offered("bo", [1], [4]),
   ]
   prospects = Prospects(swaps, holding([2, 2]))
-  expect swaps.map(it => prospects.rivals_of(it.id).join(" ")) == ["cy", "di bo", "cy"]
+  expect swaps.map(it => prospects.clashes_of(it.id).join(" ")) == ["cy", "di bo", "cy"]
   expect swaps.map(it => prospects.is_crowded_out(it.id)) == [false, true, false]
 }
 
@@ -78,9 +78,9 @@ test "there's no warning if there are enough spares for both" with scenarios {
   play(() => {
     Club { album, ann, .. } = club()
     _ = clashing_offers(ann, album)
-    expect ann.send(Server.offers.open(album.id)).flat_map(it => it.rivals) == ["cy", "bo"]
+    expect ann.send(Server.offers.open(album.id)).flat_map(it => it.clashes_with) == ["cy", "bo"]
     type_in(ann, album, :add, "3")
-    expect ann.send(Server.offers.open(album.id)).all(it => it.rivals.is_empty())
+    expect ann.send(Server.offers.open(album.id)).all(it => it.clashes_with.is_empty())
   })
 }
 
@@ -248,13 +248,13 @@ test "whatever clashes, each card names the others, and Accept all does what it 
     before = ann.send(Server.offers.open(album.id)).reversed()
     for at, deal in deals {
       if deal.is_broken { continue }
-      rivals = [4, 3, 2, 1, 0].filter(other => {
+      others = [4, 3, 2, 1, 0].filter(other => {
         other != at
           and not deals[other].is_broken
           and short.any(sticker => deal.has(sticker) and deals[other].has(sticker))
       })
 
-      expect before[at].rivals == rivals.map(other => partner_names[other])
+      expect before[at].clashes_with == others.map(other => partner_names[other])
     }
 
     tab = open_screen(ann, album, :my_swaps)

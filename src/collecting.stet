@@ -85,11 +85,11 @@ fn changes_for(entry: Entry, listed: Collection, mine: Collection) -> List<Chang
   changes
 }
 
-fn count_after(entry: Entry, sticker: Sticker, held: Copies, listed: Copies) -> Copies {
+fn count_after(entry: Entry, sticker: Sticker, owned: Copies, listed: Copies) -> Copies {
   match entry {
-    :add => Copies.of(held + listed) else fail bad_list(sticker_list.too_many(sticker).message)
-    :remove => Copies.of(held - listed) else fail bad_list(
-      "You have {held.with_noun("copy", "copies")} of sticker {sticker}, so you can't remove {listed}."
+    :add => Copies.of(owned + listed) else fail bad_list(sticker_list.too_many(sticker).message)
+    :remove => Copies.of(owned - listed) else fail bad_list(
+      "You have {owned.with_noun("copy", "copies")} of sticker {sticker}, so you can't remove {listed}."
     )
     :set => listed
   }
@@ -139,64 +139,64 @@ fn partners_affected(db: State, viewer: Viewer, was: Collection, now: Collection
 }
 
 // Each change says what it starts from, so that a screen that's out of date can't undo a swap.
-fn with_changes(held: Collection, changes: [Change], album_size: Sticker) -> Collection {
+fn with_changes(mine: Collection, changes: [Change], album_size: Sticker) -> Collection {
   claim if succeeds {
     every sticker: Sticker {
-      sticker <= album_size or result.count(sticker) == held.count(sticker)
+      sticker <= album_size or result.count(sticker) == mine.count(sticker)
     }
   }
 
   claim if succeeds {
     every sticker: Sticker {
-      result.count(sticker) == held.count(sticker) + net_change(changes, sticker)
+      result.count(sticker) == mine.count(sticker) + net_change(changes, sticker)
     }
   }
 
   claim if succeeds {
     every at, change in changes {
-      change.was == held.count(change.sticker) + net_change(changes[..at], change.sticker)
+      change.was == mine.count(change.sticker) + net_change(changes[..at], change.sticker)
     }
   }
 
-  var mine = copy held
+  var changed = copy mine
   for change in changes {
     sticker = change.sticker
     if sticker > album_size {
       fail calls.invalid(sticker_list.not_in_album(sticker, album_size).message)
     }
 
-    if mine.count(sticker) != change.was {
+    if changed.count(sticker) != change.was {
       fail calls.invalid(
-        "Your count of sticker {sticker} has changed to {mine.count(sticker)} in the meantime, so nothing was saved."
+        "Your count of sticker {sticker} has changed to {changed.count(sticker)} in the meantime, so nothing was saved."
       )
     }
 
     if change.now == 0 {
-      mine.copies.swap_remove(sticker)
+      changed.copies.swap_remove(sticker)
     } else {
-      mine.copies[sticker] = change.now
+      changed.copies[sticker] = change.now
     }
   }
 
-  mine
+  changed
 }
 
 // ## What the claims mean
 
-spec fn count_asked_for(entry: Entry, runs: [Run], sticker: Sticker, held: Int) -> Int {
-  if sticker_list.mentions_of(runs, sticker) == 0 { return held }
+spec fn count_asked_for(entry: Entry, runs: [Run], sticker: Sticker, owned: Int) -> Int {
+  if sticker_list.mentions_of(runs, sticker) == 0 { return owned }
   match entry {
-    :add => held + sticker_list.total_of(runs, sticker)
-    :remove => held - sticker_list.total_of(runs, sticker)
+    :add => owned + sticker_list.total_of(runs, sticker)
+    :remove => owned - sticker_list.total_of(runs, sticker)
     :set => sticker_list.recount_of(runs, sticker)
   }
 }
 
-spec fn count_entered(entry: Entry, listed: Collection, sticker: Sticker, held: Int) -> Int {
-  copies = listed.copies.get(sticker) else return held
+spec fn count_entered(entry: Entry, listed: Collection, sticker: Sticker, owned: Int) -> Int {
+  copies = listed.copies.get(sticker) else return owned
   match entry {
-    :add => held + copies
-    :remove => held - copies
+    :add => owned + copies
+    :remove => owned - copies
     :set => copies
   }
 }

@@ -422,7 +422,7 @@ test "quick taps all count and show at once, on a slow network too" with scenari
     tab = open_screen(bo, album, :my_stickers)
     tab.click(test_tabs.role(:tab, "Need"))
     tab.set_network(:late_reply(1s))
-    for held in ["needed", "1 copy", "2 copies"] { tab.click("Sticker 5, {held}") }
+    for owned in ["needed", "1 copy", "2 copies"] { tab.click("Sticker 5, {owned}") }
     tab.click("Tap removes")
     tab.click("Sticker 5, 3 copies")
     tab.click("Sticker 6, needed")

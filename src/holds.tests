@@ -148,7 +148,8 @@ test "older swaps that overlap hold their stickers, clash, and expire by their o
     wait(1m)
 
     expect outcomes(di, album) == [:expired] and swap_with(ann, album, "di") == "nothing"
-    expect ann.send(Server.offers.open(album.id)).map(it => "{it.partner}: {it.rivals.join(",")}")
+    expect ann.send(Server.offers.open(album.id))
+        .map(it => "{it.partner}: {it.clashes_with.join(",")}")
       == ["cy: bo", "bo: cy"]
     cy.send(Server.swaps.accept(album.id, to_cy))
     expect bo.send(Server.swaps.accept(album.id, to_bo)) fails e

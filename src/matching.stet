@@ -42,8 +42,8 @@ pub fn best_trade(mine: Collection, theirs: Collection, supply: Supply) -> Trade
 fn Supply.rarest(self, stickers: [Sticker], count: Size) -> Set<Sticker> {
   proved require count <= stickers.size and stickers.all_distinct(sticker => sticker)
   claim result.size == count and every chosen in result { stickers.has(chosen) }
-  claim every left_out in stickers {
-    result.has(left_out) or every chosen in result { @puts_first(chosen, left_out) }
+  claim every left_over in stickers {
+    result.has(left_over) or every chosen in result { @puts_first(chosen, left_over) }
   }
 
   Set.of(@rarest_first(stickers)[..count])
@@ -81,11 +81,11 @@ spec fn has_all_that_is_free(side: Set<Sticker>, giver: Stock, taker: Stock) -> 
 }
 
 spec fn is_rarest_in(group: [Collection], side: Set<Sticker>, giver: Stock, taker: Stock) -> Bool {
-  every left_out: Sticker {
-    if is_free_to_pass(left_out, giver, taker) and not side.has(left_out) {
+  every left_over: Sticker {
+    if is_free_to_pass(left_over, giver, taker) and not side.has(left_over) {
       every chosen in side {
-        spares_in(group, chosen) < spares_in(group, left_out)
-          or (spares_in(group, chosen) == spares_in(group, left_out) and chosen < left_out)
+        spares_in(group, chosen) < spares_in(group, left_over)
+          or (spares_in(group, chosen) == spares_in(group, left_over) and chosen < left_over)
       }
     }
   }
@@ -111,9 +111,9 @@ spec fn has_the_rarest(
   taker: Collection,
   supply: Supply,
 ) -> Bool {
-  every left_out: Sticker {
-    if could_pass(left_out, giver, taker) and not side.has(left_out) {
-      every chosen in side { supply.puts_first(chosen, left_out) }
+  every left_over: Sticker {
+    if could_pass(left_over, giver, taker) and not side.has(left_over) {
+      every chosen in side { supply.puts_first(chosen, left_over) }
     }
   }
 }

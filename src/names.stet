@@ -27,13 +27,13 @@ pub fn set_first(edit db: State, id: Str, name: UserName) {
   if not album_ids_of(db, id).is_empty() { panic("a new account is in no album") }
 }
 
-// Someone who only changes their capitals or spaces is never refused, even if they already clash.
+// Someone who only changes their capitals or spaces is never refused, even if they have a namesake.
 pub fn set(edit db: State, id: Str, name: UserName) {
   claim if succeeds {
     every album_id: Text {
       every one: Text {
         every other: Text {
-          if clash(db, album_id, one, other) { clash(old db, album_id, one, other) }
+          if are_namesakes(db, album_id, one, other) { are_namesakes(old db, album_id, one, other) }
         }
       }
     }
@@ -47,7 +47,7 @@ pub fn set(edit db: State, id: Str, name: UserName) {
 
 // Call this after saving the collector's name or collection. A mutation that fails saves nothing.
 pub fn check_not_taken(db: State, album_id: Str, id: Str) {
-  claim succeeds == every other_id: Text { not clash(db, album_id, id, other_id) }
+  claim succeeds == every other_id: Text { not are_namesakes(db, album_id, id, other_id) }
 
   if namesakes_in(db, album_id, id).is_empty() { return }
   name = db.names.get(id) else panic("a namesake has a name")
@@ -58,7 +58,7 @@ pub fn check_not_taken(db: State, album_id: Str, id: Str) {
 }
 
 // Whether these are two collectors in the album who have the same name.
-fn clash(db: State, album_id: Str, id: Str, other_id: Str) -> Bool {
+fn are_namesakes(db: State, album_id: Str, id: Str, other_id: Str) -> Bool {
   (some(name), some(other_name)) = (db.names.get(id), db.names.get(other_id)) else return false
   id != other_id
     and db.collections.has((album_id, id))
@@ -67,11 +67,13 @@ fn clash(db: State, album_id: Str, id: Str, other_id: Str) -> Bool {
 }
 
 fn namesakes_in(db: State, album_id: Str, id: Str) -> List<Text> {
-  claim every other_id: Text { result.has(other_id) == clash(db, album_id, id, other_id) }
+  claim every other_id: Text {
+    result.has(other_id) == are_namesakes(db, album_id, id, other_id)
+  }
 
   name = db.names.get(id) else return []
   everywhere = db.names.all_with_key(it => it.key, key_of(name)).keys()
-  everywhere.filter(other_id => clash(db, album_id, id, other_id))
+  everywhere.filter(other_id => are_namesakes(db, album_id, id, other_id))
 }
 
 fn album_ids_of(db: State, id: Str) -> List<Text> {
@@ -80,8 +82,9 @@ fn album_ids_of(db: State, id: Str) -> List<Text> {
   db.collections.all_with_key(it => it.collector, id).keys().map(key => key.0)
 }
 
-// `State.rules` applies this to every change. It isn't an invariant, since older rows may clash.
-pub fn adds_no_clash(before: State, after: State) -> Bool {
+// `State.rules` applies this to every change. It isn't an invariant, since older rows may already
+// have namesakes.
+pub fn adds_no_namesake(before: State, after: State) -> Bool {
   after.collections.all_changes(before.collections, (key, old_row, _) => {
     old_row is not none or has_no_new_namesake(before, after, key.0, key.1)
   })
@@ -92,8 +95,10 @@ pub fn adds_no_clash(before: State, after: State) -> Bool {
 
 fn has_no_new_namesake(before: State, after: State, album_id: Str, id: Str) -> Bool {
   claim result == every other_id: Text {
-    if clash(after, album_id, id, other_id) { clash(before, album_id, id, other_id) }
+    if are_namesakes(after, album_id, id, other_id) {
+      are_namesakes(before, album_id, id, other_id)
+    }
   }
 
-  namesakes_in(after, album_id, id).all(other_id => clash(before, album_id, id, other_id))
+  namesakes_in(after, album_id, id).all(other_id => are_namesakes(before, album_id, id, other_id))
 }

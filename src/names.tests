@@ -8,7 +8,7 @@ import ./roles { Role }
 import ./rules { sample_state, verdict, verdict_from }
 import ./scenes { Club, Four, club, four, joined_as, open_screen, race, renaming, set_up_album }
 
-const new_clash = "no two collectors in an album come to share a name"
+const new_namesake = "no two collectors in an album come to share a name"
 
 test "capitals and extra spaces don't tell two names apart" {
   name = each("ZOË K", "  zoë   k ", "Zoë\tK\n", "Zoë\u{a0}K", "Zoe\u{308} K")
@@ -59,25 +59,26 @@ test "one i is as good as another, and whatever else is in a name still counts" 
 }
 
 test "no change gives two collectors in an album one name, not even one by staff" {
-  expect verdict("cy", db => db.names.put("cy", " BO")) == new_clash
-  expect verdict("clerk", Role.staff.rank(), db => db.names.put("cy", "bo")) == new_clash
+  expect verdict("cy", db => db.names.put("cy", " BO")) == new_namesake
+  expect verdict("clerk", Role.staff.rank(), db => db.names.put("cy", "bo")) == new_namesake
   expect verdict("di", db => db.names.put("di", "bo")) == "allowed"
 
   var before = sample_state()
   before.names.put("di", "bo")
-  expect verdict_from(before, "di", db => db.put_collection("cup", "di", holding([]))) == new_clash
+  expect verdict_from(before, "di", db => db.put_collection("cup", "di", holding([])))
+    == new_namesake
 }
 
-test "a clash that's already saved may stay, but takes in nobody else" {
+test "namesakes who are already saved may stay, but nobody else joins them" {
   var before = sample_state()
   before.names.put("cy", "bo")
   expect verdict_from(before, "cy", db => db.names.put("cy", each("BO", "Cy"))) == "allowed"
   expect verdict_from(before, "cy", db => db.put_collection("cup", "cy", holding([9]))) == "allowed"
-  expect verdict_from(before, "cy", db => db.names.put("cy", "ann")) == new_clash
-  expect verdict_from(before, "ed", db => db.names.put("ed", "bo")) == new_clash
+  expect verdict_from(before, "cy", db => db.names.put("cy", "ann")) == new_namesake
+  expect verdict_from(before, "ed", db => db.names.put("ed", "bo")) == new_namesake
 }
 
-test "someone who already clashes can still change their capitals" {
+test "someone who already has a namesake can still change their capitals" {
   var db = sample_state()
   db.names.put("cy", "bo")
   set(edit db, "cy", "BO")

@@ -1,4 +1,5 @@
 // The swaps that a collector has proposed or been asked for, as they're shown to that collector.
+import json { Json }
 import server/backend { User }
 import ./access { Viewer }
 import ./account
@@ -20,9 +21,12 @@ pub data Offer {
   proposed_at: Moment,
   expires_at: Moment,
   obstacles: List<Text>,
-  rivals: List<Text>,
-  is_crowded_out: Bool,  // whether "Accept all" would leave it out, or spoil it
+  clashes_with: List<Text>,  // the partners in the viewer's other swaps that it clashes with
+  is_crowded_out: Bool,      // whether "Accept all" would leave it out, or spoil it
 }
+
+// Tabs that were opened before a release still read the reply by its older names.
+pub Offer is Json { clashes_with as "rivals" }
 
 export query open(user: User, db: State, album_id: Text) -> List<Offer> {
   viewer = access.viewer(db, user, album_id)
@@ -52,7 +56,7 @@ pub fn describe(db: State, viewer: Viewer, id: Str, supply: Supply, prospects: P
     proposed_at: swap.changed_at,
     expires_at: swap.expires_at(),
     obstacles: obstacles.explain(my_side, mine, theirs, partner),
-    rivals: prospects.rivals_of(id),
+    clashes_with: prospects.clashes_of(id),
     is_crowded_out: prospects.is_crowded_out(id),
   }
 }

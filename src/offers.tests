@@ -101,7 +101,7 @@ test "a six-day-old swap is carried out once, whatever the network does" with sc
   })
 }
 
-test "a swap to answer comes first, and one that no longer works is no rival"
+test "a swap to answer comes first, and one that no longer works clashes with none"
     with scenarios, test_tabs {
   play(() => {
     Club { album, ann, bo, cy } = club()

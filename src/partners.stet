@@ -1,4 +1,5 @@
 // The swap that a collector has open, or could best make, with each of the others.
+import json { Json }
 import server/backend { User }
 import ../share/stickers { Collection, Sticker }
 import ./access { Viewer }
@@ -111,15 +112,18 @@ fn compare(id: Str, name: Str, mine: Collection, theirs: Collection, take sides:
 
 // ## One partner
 
-// `left_out` has what one side could also give, if the other had more to give in return.
+// `left_over` has what one side could also give, if the other had more to give in return.
 pub data Match {
   partner: Text,
   terms: Terms,
   sides: Sides,
-  left_out: Sides,
+  left_over: Sides,
   held: List<Held>,
   open_offer: Offer?,
 }
+
+// Tabs that were opened before a release still read the reply by its older names.
+pub Match is Json { left_over as "left_out" }
 
 export query best_swap(user: User, db: State, album_id: Text, partner_id: Text) -> Match {
   // The page draws `sides`, and proposes `terms`.
@@ -143,7 +147,7 @@ export query best_swap(user: User, db: State, album_id: Text, partner_id: Text) 
     open_offer: viewer.open_swap_id_with(db, partner_id)
       .map(id => offers.describe(db, viewer, id, supply, prospects)),
     held: held_between(db, viewer, partner_id, mine, theirs, supply),
-    left_out: Sides {
+    left_over: Sides {
       gives: rate(mine.spares_for(theirs).filter(sticker => not best.gives.has(sticker)), supply),
       gets: rate(theirs.spares_for(mine).filter(sticker => not best.gets.has(sticker)), supply),
     },

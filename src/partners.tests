@@ -12,8 +12,8 @@ test "partners are listed by the size of their swap, and the rest with a reason"
     with scenarios, test_tabs {
   play(() => {
     Club { album, ann, .. } = club()
-    for (name, held) in [("al", "1, 8"), ("di", "1-3, 7x2"), ("ed", "1-3")] {
-      _ = collector(name, album, held)
+    for (name, list) in [("al", "1, 8"), ("di", "1-3, 7x2"), ("ed", "1-3")] {
+      _ = collector(name, album, list)
     }
 
     tab = open_screen(ann, album, :find_a_swap)
@@ -35,13 +35,13 @@ test "a swap follows the spares of a collector who isn't in it" with scenarios, 
     Club { album, ann, cy, .. } = club()
     tab = open_screen(ann, album, :find_a_swap)
     tab.click("See swap with bo")
-    expect tab.texts(css(".gives b")) == ["3", "2"] and tab.texts(css(".left-out b")) == ["1"]
+    expect tab.texts(css(".gives b")) == ["3", "2"] and tab.texts(css(".left-over b")) == ["1"]
     expect tab.texts(css(".gives small")) == ["1 spare", "2 spares"]
     expect tab.texts(css(".rare b")) == ["3", "5"]
 
     type_in(cy, album, :add, "3x9")
     expect becomes_true(2s, () => tab.texts(css(".gives b")) == ["2", "1"])
-    expect tab.texts(css(".left-out small")) == ["9 spares"]
+    expect tab.texts(css(".left-over small")) == ["9 spares"]
   })
 }
 
@@ -63,16 +63,16 @@ test "a long swap is cut short in the list, and whole on its own screen" with sc
     expect tab.texts(css(".more")) == ["+2", "+2"] and tab.is_visible("7 rare for you")
     tab.click("See swap with cy")
     expect tab.is_visible("7 for 7") and tab.count(css(".gets b")) == 7
-    expect tab.texts(css(".left-out b")) == ["18", "19"]
-    expect tab.has_text(css(".left-out"), "You need these too")
+    expect tab.texts(css(".left-over b")) == ["18", "19"]
+    expect tab.has_text(css(".left-over"), "You need these too")
   })
 }
 
 test "a larger swap comes before a rarer one, and that before a name" with scenarios {
   play(() => {
     album = set_up_album(joined("ann"))
-    for (name, held) in [("al", "11x3"), ("bo", "12x2"), ("cy", "13-14x3")] {
-      _ = collector(name, album, held)
+    for (name, list) in [("al", "11x3"), ("bo", "12x2"), ("cy", "13-14x3")] {
+      _ = collector(name, album, list)
     }
 
     listed = collector("di", album, "1-3x2").send(Server.partners.list(album.id))
@@ -94,7 +94,7 @@ test "a partner's screen lists what's held, and only names my own partners"
       (open_screen(ann, album, :swap_with("cy")), open_screen(cy, album, :swap_with("ann")))
     expect anns.texts(css(".gives b, .gets b")) == ["2", "12"]
     expect cys.texts(css(".gives b, .gets b")) == ["12", "2"]
-    expect anns.texts(css(".left-out b")) == ["13"] and cys.texts(css(".left-out b")) == ["13"]
+    expect anns.texts(css(".left-over b")) == ["13"] and cys.texts(css(".left-over b")) == ["13"]
     anns.click("Propose this swap")
     expect anns.is_visible("Waiting for cy") and anns.count(css(".alert")) == 0
     expect held_back(anns) == ["From you, held for your swap with bo", "1"]

@@ -26,7 +26,7 @@ type Step =
   | tap(Who, Number, was: Few, now: Few)
   | propose(Who, Who)
   | answer(Who, Answer, swaps_ago: Few)
-  | accept_all(Who, left_out: Few)
+  | accept_all(Who, unlisted: Few)
   | leave_or_join(Who)
   | remove(Who)
   | rename(Who, Name, is_shouted: Bool)
@@ -162,10 +162,10 @@ fn Model.take_step(edit self, step: Step) -> Bool {
     :propose(who, other) => return @propose(who, other)
     :answer(who, answer, swaps_ago) =>
       return @answer(who, answer, max(0, @swaps.size - 1 - swaps_ago))
-    :accept_all(who, left_out) => {
+    :accept_all(who, unlisted) => {
       if not @counts.has(who) { return false }
       @went_through.clear()
-      for at in @listed(who, left_out) {
+      for at in @listed(who, unlisted) {
         is_accepted = @answer(who, :accept, at)
         @went_through.push((at, is_accepted))
       }
@@ -251,8 +251,8 @@ fn Model.answer(edit self, who: Who, answer: Answer, at: Int) -> Bool {
 }
 
 // Every swap that `who` has been in, whether or not they can accept it, apart from the newest few.
-fn Model.listed(self, who: Who, left_out: Few) -> List<Int> {
-  List.filled_by(max(0, @swaps.size - left_out), at => at).filter(at => @swaps[at].has(who))
+fn Model.listed(self, who: Who, unlisted: Few) -> List<Int> {
+  List.filled_by(max(0, @swaps.size - unlisted), at => at).filter(at => @swaps[at].has(who))
 }
 
 fn Model.pass(edit self, numbers: [Sticker], giver: Who, taker: Who) {
@@ -301,8 +301,8 @@ fn Scene.take_step(edit self, step: Step, model: Model) {
         :withdraw => Server.swaps.withdraw(@album_id, id)
       })
     }
-    :accept_all(who, left_out) => {
-      ids = Set.of(model.listed(who, left_out).reversed().map(at => @swap_ids[at]))
+    :accept_all(who, unlisted) => {
+      ids = Set.of(model.listed(who, unlisted).reversed().map(at => @swap_ids[at]))
       @told_of = @clients[Int(who)].send(Server.swaps.accept_all(@album_id, ids))
     }
     :leave_or_join(who) if model.counts.has(who) =>

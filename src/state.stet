@@ -7,7 +7,7 @@ import server/store
 import ../share/stickers { Collection, Sticker, max_sticker }
 import ./disabled
 import ./invariants
-import ./names { adds_no_clash }
+import ./names { adds_no_namesake }
 import ./quotas
 import ./roles { Role }
 import ./rules
@@ -308,7 +308,7 @@ pub State is saved_state.Stored {
 
     kept_names = tx.keeps_rule(
       "no two collectors in an album come to share a name",
-      adds_no_clash(before, after),
+      adds_no_namesake(before, after),
     )
     proved require kept_names
 

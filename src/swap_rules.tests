@@ -27,7 +27,7 @@ test "only its proposer can make or withdraw an offer, and only the other can an
   expect verdict(who, db => force_accept(edit db, "open")) == allowed_for("cy", who)
 }
 
-test "a new swap lists no last copy, nothing that's already held, and nobody outside the album" {
+test "a new swap lists no last copy, nothing that's already owned, and nobody outside the album" {
   proposed = each(
     Swap { ..bos_offer(), proposer_id: "flo", partner_id: "ed", trade: trade_of([2], [3]) },
     Swap { ..bos_offer(), trade: trade_of([3], [2]) },

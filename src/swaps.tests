@@ -36,9 +36,9 @@ test "if a listed sticker is no longer spare or needed, nothing moves" with scen
       (false, "2", "You no longer need sticker 2."),
     )
     type_in(if is_anns { ann } else { bo }, album, :set, recount)
-    held = (stickers_of(ann, album), stickers_of(bo, album))
+    earlier = (stickers_of(ann, album), stickers_of(bo, album))
     expect bo.send(accepting) fails e and e.message == "Nothing was swapped. {reason}"
-    expect (stickers_of(ann, album), stickers_of(bo, album)) == held
+    expect (stickers_of(ann, album), stickers_of(bo, album)) == earlier
   })
 }
 

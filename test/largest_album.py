@@ -93,7 +93,7 @@ def read_back(album_id, group, offers):
     assert wanted == {n for n in STICKERS if any(someone.copies[n] == 0 for someone in group)}
 
 
-def accept_all(album_id, group, offers):
+def accept_one_by_one(album_id, group, offers):
     for offer in random.sample(offers, len(offers)):
         accept(album_id, *offer)
     read_back(album_id, group, [])
@@ -109,7 +109,7 @@ def longest_recounts(album_id, collector):
 random.seed(1)
 album_id, group, offers = with_server(collect_and_swap)
 with_server(lambda: read_back(album_id, group, offers))
-with_server(lambda: accept_all(album_id, group, offers))
+with_server(lambda: accept_one_by_one(album_id, group, offers))
 with_server(lambda: longest_recounts(album_id, group[0]))
 for export, seconds in slowest.items():
     print(f"{export}: at most {seconds * 1000:.0f} ms")

@@ -43,7 +43,7 @@ pub view AcceptAll(album_id: Text, waiting: List<Offer>) {
 }
 
 view Confirmation(plan: Plan, on.confirm, on.cancel) {
-  live left_out = plan.listed.filter(it => it.is_crowded_out)
+  live crowded_out = plan.listed.filter(it => it.is_crowded_out)
   live total = plan.listed.filter(it => not it.is_crowded_out).flat_map(it => it.sides.gets).size
 
   <dialog.AlertDialog class="accept-all" aria-labelledby="accept-all" on.close={on.cancel()}>
@@ -57,9 +57,9 @@ view Confirmation(plan: Plan, on.confirm, on.cancel) {
           </li>
         }
       </ul>
-      if not @left_out.is_empty() {
+      if not @crowded_out.is_empty() {
         <p class="alert warning">
-          "The {name_offers("from", @left_out)} would be left out, because of a clash."
+          "The {name_offers("from", @crowded_out)} would be left out, because of a clash."
         </p>
       }
       if not plan.spoiled.is_empty() {

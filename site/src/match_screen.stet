@@ -24,8 +24,8 @@ view MatchScreen(
       <h2>"Nothing to swap with {@best.partner} right now"</h2>
       <p>
         {why_no_swap(
-          @best.left_out.gives.size,
-          @best.left_out.gets.size,
+          @best.left_over.gives.size,
+          @best.left_over.gets.size,
           not @best.held.is_empty(),
         )}
       </p>
@@ -33,7 +33,7 @@ view MatchScreen(
     </div>
   } else {
     <Proposal album_id={album_id} partner_id={partner_id} best={@best}/>
-    <LeftOut best={@best}/>
+    <LeftOver best={@best}/>
   }
   if not @best.held.is_empty() { <HeldBack partner={@best.partner} held={@best.held}/> }
 }
@@ -70,13 +70,13 @@ view Proposal(album_id: Text, partner_id: Text, best: Match) {
 }
 
 // At most one side has anything left over.
-view LeftOut(best: Match) {
-  are_mine = not best.left_out.gives.is_empty()
-  rest = if are_mine { best.left_out.gives } else { best.left_out.gets }
+view LeftOver(best: Match) {
+  are_mine = not best.left_over.gives.is_empty()
+  rest = if are_mine { best.left_over.gives } else { best.left_over.gets }
 
   if rest.is_empty() { return }
 
-  <div class="stack left-out">
+  <div class="stack left-over">
     <hgroup>
       <h2>"Left for another time"</h2>
       <p>

@@ -8,7 +8,7 @@ import widgets/relative_time { RelativeTime }
 import widgets/toasts
 import ../../src/offers { Offer }
 import ../../src/swaps
-import ./swap_parts { RivalsWarning, SwapSides, SwapSize }
+import ./swap_parts { ClashWarning, SwapSides, SwapSize }
 
 // style.css hides the stickers after these in a card that's folded, on a phone.
 const shown_when_folded = 10
@@ -50,7 +50,7 @@ pub view OfferCard(album_id: Text, offer: Offer, can_fold: Bool = false) {
       <p class="alert danger">"This swap no longer works. {offer.obstacles.join(" ")}"</p>
     }
     <SwapSides sides={offer.sides} size={@size}/>
-    <RivalsWarning rivals={offer.rivals}/>
+    <ClashWarning partners={offer.clashes_with}/>
     <div class="row actions">
       if offer.is_incoming {
         <button

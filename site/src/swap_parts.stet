@@ -35,13 +35,13 @@ pub view StickerRow(stickers: List<RatedSticker>, are_mine: Bool, more: Int = 0)
 
 pub view SwapSize(size: Int) { <strong class="swap-size">"{size} for {size}"</strong> }
 
-pub view RivalsWarning(rivals: List<Text>) {
-  if rivals.is_empty() { return }
+pub view ClashWarning(partners: List<Text>) {
+  if partners.is_empty() { return }
 
-  noun = if rivals.size == 1 { "swap" } else { "swaps" }
+  noun = if partners.size == 1 { "swap" } else { "swaps" }
 
   <p class="alert warning">
-    "This clashes with your open {noun} with {locale.list(rivals)}, so they can't all go through."
+    "This clashes with your open {noun} with {locale.list(partners)}, so they can't all go through."
   </p>
 }
 
