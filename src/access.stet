@@ -135,10 +135,6 @@ pub fn Viewer.ended_swap_count(self, db: State) -> Size {
   db.swaps.all_by(it => it.ended).under((@album_id, @id)).count()
 }
 
-pub fn Viewer.open_swaps(self, db: State) -> List<Swap> {
-  @open_swap_ids(db).map(id => @swap(db, id))
-}
-
 // Two collectors have at most one open swap.
 pub fn Viewer.open_swap_id_with(self, db: State, partner_id: Str) -> Text? {
   claim if succeeds and result is none and partner_id != @id {
@@ -180,10 +176,6 @@ pub fn Viewer.open_swap(self, db: State, id: Str) -> Swap {
     :expired => fail calls.invalid(has_expired)
     else => fail calls.invalid("This swap has already been {swap.status.name}.")
   }
-}
-
-pub fn Viewer.can_go_ahead(self, db: State, swap: Swap) -> Bool {
-  swap.trade.is_possible(@collection_of(db, swap.proposer_id), @collection_of(db, swap.partner_id))
 }
 
 // ## Holds

@@ -5,6 +5,7 @@ import ./access { Viewer }
 import ./account
 import ./disabled
 import ./names
+import ./open_swaps
 import ./quotas
 import ./state { Album, AlbumSize, Note, State, Title }
 
@@ -24,7 +25,7 @@ pub data Summary {
   invite_code: Text?,
   collector_count: Int,
   progress: Progress,
-  swaps_to_answer: Int,
+  swaps_to_answer: Int,  // including any that no longer work
 }
 
 fn summarize(db: State, viewer: Viewer) -> Summary {
@@ -38,7 +39,7 @@ fn summarize(db: State, viewer: Viewer) -> Summary {
     invite_code: viewer.invite_code(),
     collector_count: db.collections.count_under(viewer.album_id),
     progress: viewer.own_collection(db).progress(viewer.album.size),
-    swaps_to_answer: viewer.open_swaps(db).count(swap => swap.partner_id == viewer.id),
+    swaps_to_answer: open_swaps.all(db, viewer).count(swap => swap.is_incoming),
   }
 }
 

@@ -2,24 +2,27 @@
 // count, or the swaps are from before there were holds.
 import ../share/stickers { Collection, Sticker }
 import ./holds { Holds }
+import ./open_swaps { OpenSwap }
 import ./trade { Trade }
 
-// An open swap that could still be made, if it were the only one.
-pub data Prospect { id: Text, partner: Text, is_incoming: Bool, my_side: Trade }
-
 // All of a collector's working swaps, with the newest first.
-pub type Prospects { swaps: List<Prospect>, mine: Collection, holds: Holds, crowded_out: Set<Text> }
+pub type WorkingSwaps {
+  swaps: List<OpenSwap>,
+  mine: Collection,
+  holds: Holds,
+  crowded_out: Set<Text>,
+}
   claim every sticker: Sticker {
     @holds.on_spares(sticker) == @swaps.count(it => it.my_side.gives.has(sticker))
   }
 
-pub fn Prospects.new(take swaps: List<Prospect>, take mine: Collection) -> Prospects {
+pub fn WorkingSwaps.new(take swaps: List<OpenSwap>, take mine: Collection) -> WorkingSwaps {
   (holds, crowded_out) = (Holds(swaps.map(it => it.my_side)), crowded_out_of(swaps, mine))
-  Prospects { swaps, mine, holds, crowded_out }
+  WorkingSwaps { swaps, mine, holds, crowded_out }
 }
 
 // Names the partners whose swaps clash with this one. A swap that doesn't work has none.
-pub fn Prospects.clashes_of(self, id: Str) -> List<Text> {
+pub fn WorkingSwaps.clashes_with(self, id: Str) -> List<Text> {
   claim result == match @swaps.first_where(it => it.id == id) {
     some(swap) =>
       @swaps.filter(it => it.id != id and @clash(swap.my_side, it.my_side)).map(it => it.partner)
@@ -31,21 +34,21 @@ pub fn Prospects.clashes_of(self, id: Str) -> List<Text> {
   gets = swap.my_side.gets.keys()
   prove every other in @swaps {
     if other.id != id {
-      other.shares(short, gets) == @clash(swap.my_side, other.my_side)
+      lists_any(other.my_side, short, gets) == @clash(swap.my_side, other.my_side)
     }
   }
 
-  @swaps.filter(it => it.id != id and it.shares(short, gets)).map(it => it.partner)
+  @swaps.filter(it => it.id != id and lists_any(it.my_side, short, gets)).map(it => it.partner)
 }
 
-fn Prospect.shares(self, gives: [Sticker], gets: [Sticker]) -> Bool {
-  gives.any(it => @my_side.gives.has(it)) or gets.any(it => @my_side.gets.has(it))
+fn lists_any(side: Trade, gives: [Sticker], gets: [Sticker]) -> Bool {
+  gives.any(it => side.gives.has(it)) or gets.any(it => side.gets.has(it))
 }
 
 // Whether "Accept all" would leave this offer out, or spoil it if it's the collector's own.
-pub fn Prospects.is_crowded_out(self, id: Str) -> Bool { @crowded_out.has(id) }
+pub fn WorkingSwaps.is_crowded_out(self, id: Str) -> Bool { @crowded_out.has(id) }
 
-fn crowded_out_of(swaps: [Prospect], mine: Collection) -> Set<Text> {
+fn crowded_out_of(swaps: [OpenSwap], mine: Collection) -> Set<Text> {
   var album = copy mine, ids = Set<Text>()
   for swap in reverse swaps {
     if not swap.is_incoming { continue }
@@ -67,7 +70,7 @@ fn crowded_out_of(swaps: [Prospect], mine: Collection) -> Set<Text> {
 
 // Whether both give a sticker that all the swaps together give more of than is spare, or both bring
 // the same one.
-spec fn Prospects.clash(self, side: Trade, other: Trade) -> Bool {
+spec fn WorkingSwaps.clash(self, side: Trade, other: Trade) -> Bool {
   any sticker: Sticker {
     (side.gets.has(sticker) and other.gets.has(sticker))
       or (side.gives.has(sticker)

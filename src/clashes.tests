@@ -13,33 +13,42 @@ import ./scenes {
 import ./swaps
 import ./trade { trade_of }
 
-fn offered(partner: Str, gives: [Sticker], gets: [Sticker]) -> Prospect {
-  Prospect { id: partner, partner, is_incoming: true, my_side: trade_of(gives, gets) }
+fn offered(partner: Str, gives: [Sticker], gets: [Sticker]) -> OpenSwap {
+  OpenSwap {
+    id: partner,
+    partner_id: partner,
+    partner,
+    is_incoming: true,
+    my_side: trade_of(gives, gets),
+    message: "",
+    proposed_at: Moment.epoch(),
+    expires_at: Moment.epoch() + 168h,
+  }
 }
 
 // Only swaps from before there were holds can do this, so no scene can set it up.
 test "swaps that bring the same sticker clash, and the oldest crowds out the rest" {
-  own = Prospect { ..offered("di", [1], [4]), is_incoming: false }
-  swaps: List<Prospect> = [
+  own = OpenSwap { ..offered("di", [1], [4]), is_incoming: false }
+  swaps: List<OpenSwap> = [
     offered("ed", [1], [5]),
     offered("cy", [2], [4]),
     offered("bo", [3], [4]),
     own,
   ]
-  prospects = Prospects(swaps, holding([9, 9, 9]))
-  expect swaps.map(it => prospects.clashes_of(it.id).join(" ")) == ["", "bo di", "cy di", "cy bo"]
-  expect swaps.map(it => prospects.is_crowded_out(it.id)) == [false, true, false, true]
+  working = WorkingSwaps(swaps, holding([9, 9, 9]))
+  expect swaps.map(it => working.clashes_with(it.id).join(" ")) == ["", "bo di", "cy di", "cy bo"]
+  expect swaps.map(it => working.is_crowded_out(it.id)) == [false, true, false, true]
 }
 
 test "an offer that's left out takes no spare from a newer one" {
-  swaps: List<Prospect> = [
+  swaps: List<OpenSwap> = [
     offered("di", [2], [7]),
     offered("cy", [1, 2], [5, 6]),
     offered("bo", [1], [4]),
   ]
-  prospects = Prospects(swaps, holding([2, 2]))
-  expect swaps.map(it => prospects.clashes_of(it.id).join(" ")) == ["cy", "di bo", "cy"]
-  expect swaps.map(it => prospects.is_crowded_out(it.id)) == [false, true, false]
+  working = WorkingSwaps(swaps, holding([2, 2]))
+  expect swaps.map(it => working.clashes_with(it.id).join(" ")) == ["cy", "di bo", "cy"]
+  expect swaps.map(it => working.is_crowded_out(it.id)) == [false, true, false]
 }
 
 // ## On the server
@@ -267,8 +276,7 @@ test "whatever clashes, each card names the others, and Accept all does what it 
     after = ann.send(Server.offers.open(album.id))
     for at, deal in deals {
       name = partner_names[at]
-      is_lost =
-        not deal.is_broken and after.any(it => it.partner == name and not it.obstacles.is_empty())
+      is_lost = not deal.is_broken and after.any(it => it.partner == name and not it.works)
       is_named =
         warnings.any(text => unicode.split_where(text, c => not unicode.is_letter(c)).has(name))
       expect is_named == is_lost

@@ -4,8 +4,8 @@ import server/backend { User }
 import ../share/sticker_list { Entry, Run }
 import ../share/stickers { Collection, Copies, Sticker }
 import ./access { Viewer }
-import ./account
 import ./holds { Holds }
+import ./open_swaps
 import ./state { AlbumKey, State }
 
 // A sticker's place in a collector's album, and how easy it is to find.
@@ -130,12 +130,9 @@ fn save(edit db: State, viewer: Viewer, changes: [Change]) -> List<Text> {
 }
 
 fn partners_affected(db: State, viewer: Viewer, was: Collection, now: Collection) -> List<Text> {
-  open_swaps = viewer.open_swaps(db)
-  all_holds = Holds(open_swaps.map(swap => swap.trade_for(viewer.id)))
-  open_swaps
-    .filter(swap => all_holds.are_upset_for(swap.trade_for(viewer.id), was, now))
-    .map(swap => account.name_of(db, swap.other_than(viewer.id)))
-    .sorted()
+  swaps = open_swaps.all(db, viewer)
+  all_holds = Holds(swaps.map(it => it.my_side))
+  swaps.filter(it => all_holds.are_upset_for(it.my_side, was, now)).map(it => it.partner).sorted()
 }
 
 // Each change says what it starts from, so that a screen that's out of date can't undo a swap.

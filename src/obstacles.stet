@@ -5,7 +5,7 @@ import ./trade { Trade }
 
 // Returns a sentence for each thing that's in the way, addressed to the owner of `mine`.
 pub fn explain(trade: Trade, mine: Collection, theirs: Collection, partner: Str) -> List<Text> {
-  // The page offers to accept a swap just when there's nothing to say.
+  // A swap that doesn't work always has a reason, and one that does has none.
   claim result.is_empty() == trade.is_possible(mine, theirs)
 
   (gives, gets) = (trade.gives.keys(), trade.gets.keys())

@@ -2,15 +2,15 @@
 import json { Json }
 import server/backend { User }
 import ./access { Viewer }
-import ./account
-import ./clashes { Prospect, Prospects }
+import ./clashes { WorkingSwaps }
 import ./matching { Supply }
 import ./obstacles
+import ./open_swaps
 import ./partners { Sides, sides_of }
 import ./state { State }
 import ./swaps { Terms, terms_of }
 
-// A swap that's waiting for an answer. It can be accepted if it has no `obstacles`.
+// An open swap, with all that its card shows.
 pub data Offer {
   key id: Text,
   partner_id: Text,
@@ -20,7 +20,8 @@ pub data Offer {
   message: Text,
   proposed_at: Moment,
   expires_at: Moment,
-  obstacles: List<Text>,
+  works: Bool,
+  obstacles: List<Text>,     // why it doesn't work
   clashes_with: List<Text>,  // the partners in the viewer's other swaps that it clashes with
   is_crowded_out: Bool,      // whether "Accept all" would leave it out, or spoil it
 }
@@ -30,11 +31,24 @@ pub Offer is Json { clashes_with as "rivals" }
 
 export query open(user: User, db: State, album_id: Text) -> List<Offer> {
   viewer = access.viewer(db, user, album_id)
-  (supply, prospects) = (viewer.supply(db), prospects_of(db, viewer))
-  viewer.open_swap_ids(db).map(id => describe(db, viewer, id, supply, prospects))
+  (supply, working) = (viewer.supply(db), working_swaps(db, viewer))
+  viewer.open_swap_ids(db).map(id => describe(db, viewer, id, supply, working))
 }
 
-pub fn describe(db: State, viewer: Viewer, id: Str, supply: Supply, prospects: Prospects) -> Offer {
+pub fn working_swaps(db: State, viewer: Viewer) -> WorkingSwaps {
+  mine = viewer.own_collection(db)
+  var swaps = open_swaps.all(db, viewer)
+  swaps.retain(swap => swap.works(mine, viewer.collection_of(db, swap.partner_id)))
+  WorkingSwaps(swaps, mine)
+}
+
+pub fn describe(
+  db: State,
+  viewer: Viewer,
+  id: Str,
+  supply: Supply,
+  working: WorkingSwaps,
+) -> Offer {
   // A swap is accepted by its id, so what's shown with that id has to be what it would move.
   claim if succeeds and db.open_swap_at((viewer.album_id, result.id)) is some(saved) {
     result.sides.shows(
@@ -42,22 +56,23 @@ pub fn describe(db: State, viewer: Viewer, id: Str, supply: Supply, prospects: P
     )
   }
 
-  swap = viewer.swap(db, id)
-  (partner_id, my_side) = (swap.other_than(viewer.id), swap.trade_for(viewer.id))
-  (mine, theirs) = (viewer.own_collection(db), viewer.collection_of(db, partner_id))
-  partner = account.name_of(db, partner_id)
+  claim if succeeds { result.works == result.obstacles.is_empty() }
+
+  swap = open_swaps.with_id(db, viewer, id)
+  (mine, theirs) = (viewer.own_collection(db), viewer.collection_of(db, swap.partner_id))
   Offer {
     id,
-    partner_id,
-    partner,
-    is_incoming: swap.partner_id == viewer.id,
-    sides: sides_of(my_side, supply).by_number(),  // as people pull them from a pile
+    partner_id: swap.partner_id,
+    partner: swap.partner,
+    is_incoming: swap.is_incoming,
+    sides: sides_of(swap.my_side, supply).by_number(),  // as people pull them from a pile
     message: swap.message,
-    proposed_at: swap.changed_at,
-    expires_at: swap.expires_at(),
-    obstacles: obstacles.explain(my_side, mine, theirs, partner),
-    clashes_with: prospects.clashes_of(id),
-    is_crowded_out: prospects.is_crowded_out(id),
+    proposed_at: swap.proposed_at,
+    expires_at: swap.expires_at,
+    works: swap.works(mine, theirs),
+    obstacles: obstacles.explain(swap.my_side, mine, theirs, swap.partner),
+    clashes_with: working.clashes_with(id),
+    is_crowded_out: working.is_crowded_out(id),
   }
 }
 
@@ -68,30 +83,9 @@ pub data Hold { key partner_id: Text, partner: Text, terms: Terms }
 
 export query holds(user: User, db: State, album_id: Text) -> List<Hold> {
   viewer = access.viewer(db, user, album_id)
-  viewer.open_swaps(db).map(swap => {
-    partner_id = swap.other_than(viewer.id)
-    Hold {
-      partner_id,
-      partner: account.name_of(db, partner_id),
-      terms: terms_of(swap.trade_for(viewer.id)),
-    }
+  open_swaps.all(db, viewer).map(swap => Hold {
+    partner_id: swap.partner_id,
+    partner: swap.partner,
+    terms: terms_of(swap.my_side),
   })
-}
-
-// ## Swaps that clash
-
-pub fn prospects_of(db: State, viewer: Viewer) -> Prospects {
-  var working = List<Prospect>()
-  for id in viewer.open_swap_ids(db) {
-    swap = viewer.swap(db, id)
-    if not viewer.can_go_ahead(db, swap) { continue }
-    working.push(Prospect {
-      id,
-      partner: account.name_of(db, swap.other_than(viewer.id)),
-      is_incoming: swap.partner_id == viewer.id,
-      my_side: swap.trade_for(viewer.id),
-    })
-  }
-
-  Prospects(working, viewer.own_collection(db))
 }

@@ -7,7 +7,8 @@ import ./account
 import ./holds { Holds }
 import ./matching { Supply, best_trade }
 import ./offers { Offer }
-import ./state { State, Swap }
+import ./open_swaps { OpenSwap }
+import ./state { State }
 import ./swap_rules
 import ./swaps { Terms, terms_of }
 import ./trade { Trade }
@@ -67,24 +68,24 @@ export query list(user: User, db: State, album_id: Text) -> List<Partner> {
   viewer = access.viewer(db, user, album_id)
   (mine, group) = (viewer.own_collection(db), viewer.group(db))
   supply = Supply(group.values())
-  open_swaps = Map.of(viewer.open_swaps(db), swap => (swap.other_than(viewer.id), copy swap))
+  by_partner = Map.of(open_swaps.all(db, viewer), swap => (copy swap.partner_id, copy swap))
 
   // These are counted once, since a collector may have a swap with each of the others.
-  my_holds = Holds(open_swaps.map((_, swap) => swap.trade_for(viewer.id)))
+  my_holds = Holds(by_partner.map((_, swap) => swap.my_side))
 
   var found = List<Partner>()
   for id, theirs in group {
     if id == viewer.id { continue }
-    ours = open_swaps.get(id)
+    ours = by_partner.get(id)
     my_free = match ours {
-      some(swap) => (copy my_holds).without(swap.trade_for(viewer.id)).free_part(mine)
+      some(swap) => (copy my_holds).without(swap.my_side).free_part(mine)
       none => my_holds.free_part(mine)
     }
 
     their_free = viewer.free_stickers(db, id, viewer.id)
-    turn = ours.map(swap => turn_in(swap, viewer.id, mine, theirs))
+    turn = ours.map(swap => turn_in(swap, mine, theirs))
     sides = match ours {
-      some(swap) if turn != :nobodys => sides_of(swap.trade_for(viewer.id), supply).by_number()
+      some(swap) if turn != :nobodys => sides_of(swap.my_side, supply).by_number()
       else => sides_of(best_trade(my_free, their_free, supply), supply)
     }
 
@@ -97,9 +98,9 @@ export query list(user: User, db: State, album_id: Text) -> List<Partner> {
   found.sorted_by(partner => (-partner.size, -partner.rare_count, partner.name[..]))
 }
 
-fn turn_in(swap: Swap, my_id: Str, mine: Collection, theirs: Collection) -> Turn {
-  if not swap.trade_for(my_id).is_possible(mine, theirs) { return :nobodys }
-  if swap.partner_id == my_id { :yours } else { :theirs }
+fn turn_in(swap: OpenSwap, mine: Collection, theirs: Collection) -> Turn {
+  if not swap.works(mine, theirs) { return :nobodys }
+  if swap.is_incoming { :yours } else { :theirs }
 }
 
 fn compare(id: Str, name: Str, mine: Collection, theirs: Collection, take sides: Sides) -> Partner {
@@ -137,7 +138,7 @@ export query best_swap(user: User, db: State, album_id: Text, partner_id: Text) 
 
   viewer = access.viewer(db, user, album_id)
   (mine, theirs) = viewer.free_pair(db, partner_id)
-  (supply, prospects) = (viewer.supply(db), offers.prospects_of(db, viewer))
+  (supply, working) = (viewer.supply(db), offers.working_swaps(db, viewer))
   best = best_trade(mine, theirs, supply)
   prove swap_rules.is_best_in(db, album_id, user.id, partner_id, best)
   Match {
@@ -145,7 +146,7 @@ export query best_swap(user: User, db: State, album_id: Text, partner_id: Text) 
     terms: terms_of(best),
     sides: sides_of(best, supply),
     open_offer: viewer.open_swap_id_with(db, partner_id)
-      .map(id => offers.describe(db, viewer, id, supply, prospects)),
+      .map(id => offers.describe(db, viewer, id, supply, working)),
     held: held_between(db, viewer, partner_id, mine, theirs, supply),
     left_over: Sides {
       gives: rate(mine.spares_for(theirs).filter(sticker => not best.gives.has(sticker)), supply),
@@ -170,25 +171,23 @@ fn held_between(
   var gives = mine.spares_for(theirs), gets = theirs.spares_for(mine)
 
   // No hold stops what's in a working swap of their own.
-  open_swaps = viewer.open_swaps(db)
-  if open_swaps.first_where(swap => swap.involves(partner_id)) is some(ours)
-      and viewer.can_go_ahead(db, ours) {
-    my_side = ours.trade_for(viewer.id)
-    gives.retain(it => not my_side.gives.has(it))
-    gets.retain(it => not my_side.gets.has(it))
+  my_swaps = open_swaps.all(db, viewer)
+  if my_swaps.first_where(it => it.partner_id == partner_id) is some(ours)
+      and ours.works(mine, theirs) {
+    gives.retain(it => not ours.my_side.gives.has(it))
+    gets.retain(it => not ours.my_side.gets.has(it))
   }
 
   my_held_spares = gives.filter(it => not my_free.can_spare(it))
   my_held_gaps = gets.filter(it => not my_free.needs(it))
   var found = List<Held>()
-  for swap in open_swaps {
-    if swap.involves(partner_id) { continue }
-    my_side = swap.trade_for(viewer.id)
+  for swap in my_swaps {
+    if swap.partner_id == partner_id { continue }
     found.push(Held {
-      partner: account.name_of(db, swap.other_than(viewer.id)),
+      partner: swap.partner,
       sides: Sides {
-        gives: rate(my_held_spares.filter(it => my_side.gives.has(it)), supply),
-        gets: rate(my_held_gaps.filter(it => my_side.gets.has(it)), supply),
+        gives: rate(my_held_spares.filter(it => swap.my_side.gives.has(it)), supply),
+        gets: rate(my_held_gaps.filter(it => swap.my_side.gets.has(it)), supply),
       },
     })
   }

@@ -360,7 +360,7 @@ fn numbers_in(sides: Sides) -> Terms {
 
 // No swap here is long enough to be cut short on its card.
 fn expect_to_open(card: Partner, screen: Match) {
-  working = if screen.open_offer?.obstacles.is_empty() == true { screen.open_offer } else { none }
+  working = if screen.open_offer?.works == true { screen.open_offer } else { none }
   sides = working?.sides else screen.sides
   expect card.preview == sides and card.size == sides.gets.size
   expect card.rare_count == sides.gets.count(it => it.group_spares == 1)
@@ -405,8 +405,8 @@ fn Scene.compare(self, who: Who, model: Model) {
   }
 
   waiting = client.send(Server.offers.open(@album_id))
-  expect Map.of(waiting, it => (copy it.id, (numbers_in(it.sides), it.obstacles.is_empty())))
-    == open
+  expect Map.of(waiting, it => (copy it.id, (numbers_in(it.sides), it.works))) == open
+  expect waiting.all(it => it.works == it.obstacles.is_empty())
   expect client.send(Server.offers.holds(@album_id)).map(it => it.terms)
     == waiting.map(it => numbers_in(it.sides))
   past = client.send(Server.history.page(@album_id, Query { page_size: 25 }))

@@ -8,6 +8,7 @@ import ./account
 import ./disabled { is_disabled }
 import ./matching { best_trade }
 import ./obstacles
+import ./open_swaps
 import ./other_swaps
 import ./quotas
 import ./rules
@@ -110,14 +111,14 @@ fn trade_as_seen(db: State, viewer: Viewer, partner_id: Str, seen: Seen<Terms>) 
   best
 }
 
-// A new proposal only replaces one that can no longer be made.
+// A new proposal only replaces one that no longer works.
 fn make_way(edit db: State, viewer: Viewer, earlier_id: Str, now: Moment) {
-  earlier = viewer.open_swap(db, earlier_id)
-  if viewer.can_go_ahead(db, earlier) {
+  earlier = open_swaps.with_id(db, viewer, earlier_id)
+  if earlier.works(viewer.own_collection(db), viewer.collection_of(db, earlier.partner_id)) {
     fail calls.invalid("You two already have a swap that's waiting for an answer.")
   }
 
-  end(edit db, viewer, earlier_id, earlier, :lapsed, now)
+  end(edit db, viewer, earlier_id, viewer.swap(db, earlier_id), :lapsed, now)
 }
 
 // A mutation is one transaction, so both albums are saved or neither is.

@@ -17,7 +17,7 @@ pub view AcceptAll(album_id: Text, waiting: List<Offer>) {
   var plan: Plan? = none
   var receipts: List<Receipt> = []
 
-  live covered = waiting.filter(it => it.is_incoming and it.obstacles.is_empty()).reversed()
+  live covered = waiting.filter(it => it.is_incoming and it.works).reversed()
   live spoiled = waiting.filter(it => not it.is_incoming and it.is_crowded_out).reversed()
 
   fn accept(confirmed: [Offer]) {

@@ -16,7 +16,7 @@ view MatchScreen(
   live best = await Server.partners.best_swap(album_id, partner_id)
 
   <title>"Swap with {@best.partner}"</title>
-  if @best.open_offer is some(offer) and offer.obstacles.is_empty() {
+  if @best.open_offer is some(offer) and offer.works {
     <OfferCard key={offer.id} album_id={album_id} offer={offer}/>
   } else if @best.sides.gets.is_empty() {
     <div class="card empty">

@@ -18,12 +18,11 @@ pub view OfferCard(album_id: Text, offer: Offer, can_fold: Bool = false) {
   var is_unfolded = false
 
   live size: Size = offer.sides.gets.size
-  live is_possible = offer.obstacles.is_empty()
   live is_long = can_fold and @size > shown_when_folded
 
   <div
     class="card stack offer"
-    class.impossible={not @is_possible}
+    class.impossible={not offer.works}
     class.folded={@is_long and not @is_unfolded}
   >
     <div class="who">
@@ -46,7 +45,7 @@ pub view OfferCard(album_id: Text, offer: Offer, can_fold: Bool = false) {
       <SwapSize size={@size}/>
     </div>
     if not offer.message.is_blank() { <blockquote>{offer.message}</blockquote> }
-    if not @is_possible {
+    if not offer.works {
       <p class="alert danger">"This swap no longer works. {offer.obstacles.join(" ")}"</p>
     }
     <SwapSides sides={offer.sides} size={@size}/>
@@ -67,7 +66,7 @@ pub view OfferCard(album_id: Text, offer: Offer, can_fold: Bool = false) {
           "Withdraw"
         </button>
       }
-      if not @is_possible {
+      if not offer.works {
         <a class="button primary" href="/albums/{album_id}/partners/{offer.partner_id}">
           "Look for a new swap"
         </a>
