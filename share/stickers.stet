@@ -10,6 +10,9 @@ pub type Copies = Int where 0 <= it <= max_copies
 
 pub fn up_to(last: Sticker) -> List<Sticker> { List.filled_by(last, index => Sticker(index + 1)) }
 
+// `group_spares` is how many spares of the sticker everyone in its album has between them.
+pub fn is_rare(group_spares: Int) -> Bool { group_spares == 1 }
+
 // How many copies someone has of each sticker. One that isn't listed has none.
 pub data Collection { copies: Map<Sticker, Copies> = Map() }
 

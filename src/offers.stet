@@ -6,7 +6,7 @@ import ./clashes { WorkingSwaps }
 import ./matching { Supply }
 import ./obstacles
 import ./open_swaps
-import ./partners { Sides, sides_of }
+import ./sides { Sides }
 import ./state { State }
 import ./swaps { Terms, terms_of }
 
@@ -65,7 +65,7 @@ pub fn describe(
     partner_id: swap.partner_id,
     partner: swap.partner,
     is_incoming: swap.is_incoming,
-    sides: sides_of(swap.my_side, supply).by_number(),  // as people pull them from a pile
+    sides: swap.sides(supply),
     message: swap.message,
     proposed_at: swap.proposed_at,
     expires_at: swap.expires_at,

@@ -2,6 +2,8 @@
 import ../share/stickers { Collection }
 import ./access { Viewer }
 import ./account
+import ./matching { Supply }
+import ./sides { Sides, sides_of }
 import ./state { State }
 import ./trade { Trade }
 
@@ -43,3 +45,6 @@ pub fn with_id(db: State, viewer: Viewer, id: Str) -> OpenSwap {
 pub fn OpenSwap.works(self, mine: Collection, theirs: Collection) -> Bool {
   @my_side.is_possible(mine, theirs)
 }
+
+// These are in order of number, as people pull them from a pile.
+pub fn OpenSwap.sides(self, supply: Supply) -> Sides { sides_of(@my_side, supply).by_number() }

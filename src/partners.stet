@@ -1,45 +1,18 @@
 // The swap that a collector has open, or could best make, with each of the others.
 import json { Json }
 import server/backend { User }
-import ../share/stickers { Collection, Sticker }
+import ../share/stickers { Collection, is_rare }
 import ./access { Viewer }
 import ./account
 import ./holds { Holds }
 import ./matching { Supply, best_trade }
 import ./offers { Offer }
 import ./open_swaps { OpenSwap }
+import ./sides { Sides, rate, sides_of }
 import ./state { State }
 import ./swap_rules
 import ./swaps { Terms, terms_of }
 import ./trade { Trade }
-
-pub data RatedSticker { key number: Sticker, group_spares: Int }
-
-// A trade as it's shown.
-pub data Sides { gives: List<RatedSticker>, gets: List<RatedSticker> }
-
-pub spec fn Sides.shows(self, trade: Trade) -> Bool {
-  every sticker: Sticker {
-    @gives.any(it => it.number == sticker) == trade.gives.has(sticker)
-      and @gets.any(it => it.number == sticker) == trade.gets.has(sticker)
-  }
-}
-
-// The hardest stickers to find come first.
-pub fn sides_of(trade: Trade, supply: Supply) -> Sides {
-  claim result.shows(trade)
-
-  Sides { gives: rate(trade.gives.keys(), supply), gets: rate(trade.gets.keys(), supply) }
-}
-
-pub fn Sides.by_number(self) -> Sides {
-  Sides { gives: @gives.sorted_by(it => it.number), gets: @gets.sorted_by(it => it.number) }
-}
-
-fn rate(numbers: [Sticker], supply: Supply) -> List<RatedSticker> {
-  supply.rarest_first(numbers)
-    .map(number => RatedSticker { number, group_spares: supply.spares_of(number) })
-}
 
 // ## Every partner
 
@@ -85,7 +58,7 @@ export query list(user: User, db: State, album_id: Text) -> List<Partner> {
     their_free = viewer.free_stickers(db, id, viewer.id)
     turn = ours.map(swap => turn_in(swap, mine, theirs))
     sides = match ours {
-      some(swap) if turn != :nobodys => sides_of(swap.my_side, supply).by_number()
+      some(swap) if turn != :nobodys => swap.sides(supply)
       else => sides_of(best_trade(my_free, their_free, supply), supply)
     }
 
@@ -104,7 +77,7 @@ fn turn_in(swap: OpenSwap, mine: Collection, theirs: Collection) -> Turn {
 }
 
 fn compare(id: Str, name: Str, mine: Collection, theirs: Collection, take sides: Sides) -> Partner {
-  (size, rare_count) = (sides.gets.size, sides.gets.count(sticker => sticker.group_spares == 1))
+  (size, rare_count) = (sides.gets.size, sides.gets.count(it => is_rare(it.group_spares)))
   sides.gives.truncate(preview_size)
   sides.gets.truncate(preview_size)
   (could_give, could_get) = (mine.spares_for(theirs).size, theirs.spares_for(mine).size)

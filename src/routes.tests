@@ -8,8 +8,9 @@ import ../share/stickers { Sticker }
 import ./account { signed_in }
 import ./collecting { Change }
 import ./main { play }
-import ./partners { Match, Partner, Sides }
+import ./partners { Match, Partner }
 import ./scenes { Club, club, disable, enable, partner_id, renaming }
+import ./sides { Sides }
 import ./state { Status }
 import ./swaps { Outcome, Terms }
 

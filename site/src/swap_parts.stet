@@ -1,7 +1,8 @@
 // How a swap's stickers are drawn.
 import icons { Icon }
 import locale
-import ../../src/partners { RatedSticker, Sides }
+import ../../share/stickers { is_rare }
+import ../../src/sides { RatedSticker, Sides }
 
 // `size` is how many the whole swap has on each side, since `sides` may have only the first few.
 pub view SwapSides(sides: Sides, size: Size) {
@@ -21,9 +22,8 @@ pub view SwapSides(sides: Sides, size: Size) {
 pub view StickerRow(stickers: List<RatedSticker>, are_mine: Bool, more: Int = 0) {
   <ul class="sticker-row">
     for sticker in stickers {
-      is_rare = sticker.group_spares == 1
       <li>
-        <span class="sticker" class.spare={are_mine} class.rare={is_rare}>
+        <span class="sticker" class.spare={are_mine} class.rare={is_rare(sticker.group_spares)}>
           <b>"{sticker.number}"</b>
         </span>
         <small>{sticker.group_spares.with_noun("spare", "spares")}</small>

@@ -1,7 +1,7 @@
 // What a visitor sees: what the app does, beside the form that signs them in.
 import router
 import ../../share/stickers { Sticker }
-import ../../src/partners { RatedSticker, Sides }
+import ../../src/sides { RatedSticker, Sides }
 import ./layout { Brand }
 import ./sign_in { SignInForm }
 import ./swap_parts { SwapSides }
