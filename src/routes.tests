@@ -8,7 +8,8 @@ import ../share/stickers { Sticker }
 import ./account { signed_in }
 import ./collecting { Change }
 import ./main { play }
-import ./partners { Match, Partner }
+import ./partner_screen { Match }
+import ./partners { Partner }
 import ./scenes { Club, club, disable, enable, partner_id, renaming }
 import ./sides { Sides }
 import ./state { Status }
@@ -365,9 +366,9 @@ fn expect_to_open(card: Partner, screen: Match) {
   sides = working?.sides else screen.sides
   expect card.preview == sides and card.size == sides.gets.size
   expect card.rare_count == sides.gets.count(it => it.group_spares == 1)
-  expect (card.turn == :yours) == (working?.is_incoming == true)
-  expect (card.turn == :theirs) == (working?.is_incoming == false)
-  expect (card.turn is none) == (screen.open_offer is none)
+  expect (card.open_swap == :waiting_for_you) == (working?.is_incoming == true)
+  expect (card.open_swap == :waiting_for_them) == (working?.is_incoming == false)
+  expect (card.open_swap is none) == (screen.open_offer is none)
 }
 
 fn Scene.compare(self, who: Who, model: Model) {

@@ -25,6 +25,11 @@ pub fn Sides.by_number(self) -> Sides {
   Sides { gives: @gives.sorted_by(it => it.number), gets: @gets.sorted_by(it => it.number) }
 }
 
+// Keeps up to `count` stickers on each side.
+pub fn Sides.first(self, count: Size) -> Sides {
+  Sides { gives: @gives[..min(count, @gives.size)], gets: @gets[..min(count, @gets.size)] }
+}
+
 pub fn rate(numbers: [Sticker], supply: Supply) -> List<RatedSticker> {
   supply.rarest_first(numbers)
     .map(number => RatedSticker { number, group_spares: supply.spares_of(number) })

@@ -2,7 +2,8 @@
 import avatar { Avatar }
 import calls
 import icons { Icon }
-import ../../src/partners { Held, Match }
+import ../../src/partner_screen { Held, Match }
+import ../../src/partners
 import ../../src/swaps
 import ./album_layout { AlbumLayout }
 import ./layout { Field }

@@ -1,7 +1,7 @@
 // Everyone that a collector could swap with, best first.
 import avatar { Avatar }
 import icons { Icon }
-import ../../src/partners { Partner, Turn }
+import ../../src/partners { Partner, Stage }
 import ./album_layout { AlbumLayout }
 import ./swap_parts { SwapSides, SwapSize, why_no_swap }
 
@@ -50,7 +50,7 @@ view PartnerCard(album_id: Text, partner: Partner) {
           <span class="badge rare">"{partner.rare_count} rare for you"</span>
         }
       </div>
-      <WhoseTurn turn={partner.turn}/>
+      if partner.open_swap is some(stage) { <StageLabel stage={stage}/> }
     </div>
     <SwapSides sides={partner.preview} size={partner.size}/>
     <a
@@ -71,7 +71,7 @@ view UnmatchedRow(album_id: Text, partner: Partner) {
     <div>
       {partner.name}
       <small>{why_no_swap(partner.could_give, partner.could_get, has_held)}</small>
-      <WhoseTurn turn={partner.turn}/>
+      if partner.open_swap is some(stage) { <StageLabel stage={stage}/> }
     </div>
     if has_held {
       <a
@@ -85,10 +85,10 @@ view UnmatchedRow(album_id: Text, partner: Partner) {
   </li>
 }
 
-view WhoseTurn(turn: Turn?) {
-  if turn == :yours { <span class="status warning">"Waiting for you"</span> }
-  if turn == :theirs { <span class="status primary">"You've proposed"</span> }
-  if turn == :nobodys {
-    <span class="status danger">"Your earlier swap no longer works"</span>
+view StageLabel(stage: Stage) {
+  match stage {
+    :waiting_for_you => <span class="status warning">"Waiting for you"</span>
+    :waiting_for_them => <span class="status primary">"You've proposed"</span>
+    :no_longer_works => <span class="status danger">"Your earlier swap no longer works"</span>
   }
 }
