@@ -1,9 +1,8 @@
 // Where a collector types in their stickers.
 import form_state
-import widgets/toasts
 import ../../share/sticker_list { Entry }
 import ../../share/stickers { Sticker }
-import ../../src/collecting { Change, ListText }
+import ../../src/collecting { ListText }
 import ./adjusting
 
 table verb(entry: Entry) -> Str {
@@ -18,13 +17,26 @@ table explanation(entry: Entry) -> Str {
   :set    => "Each one that you list gets exactly this count."
 }
 
+// A list that's `refused` wasn't saved. One that's `in_doubt` may have been, so it mustn't go back
+// in the box, where it could be counted twice.
+type Problem = refused(reason: Text) | in_doubt(list: Text)
+
+fn Problem.message(self) -> Text {
+  match self {
+    :refused(reason) => reason
+    :in_doubt(list) =>
+      "This list may have been saved, so check your counts before you enter it again: {list}"
+  }
+}
+
 pub view EntryForm(album_id: Text, album_size: Sticker) {
   var entry = Entry.add
   var list = ""
-  var problem: Text? = none
+  var problem: Problem? = none
 
   // A list leaves the box as it's sent, so that nothing that's typed meanwhile can send it again.
   fn send(list: ListText) {
+    // `save` would skip this list too, but by then it would have left the box, and be lost.
     if save.running { return }
     (@list, @problem) = ("", none)
     save(list)
@@ -32,14 +44,13 @@ pub view EntryForm(album_id: Text, album_size: Sticker) {
 
   // The form mustn't wait for this, or it would hold back that typing, and drop it at a refusal.
   action save(sent: ListText) {
-    skip if running
+    skip if running  // Every action that waits needs such a line, though `send` has seen to it.
 
     entered = await Server.collecting.enter(album_id, @entry, sent) catch error {
       if error.kind is :uncertain {
-        @problem =
-          "This list may have been saved, so check your counts before you enter it again: {sent}"
+        @problem = :in_doubt(sent)
       } else {
-        @problem = error.message
+        @problem = :refused(error.message)
 
         // Unlike an assignment, this counts as typing, which the page quotes if the screen is left.
         await form_state.enter("entry", "list", joined(sent, @list))
@@ -48,7 +59,7 @@ pub view EntryForm(album_id: Text, album_size: Sticker) {
       return
     }
 
-    offer_undo(album_id, entered.changes)
+    adjusting.offer_undo(album_id, entered.changes)
     adjusting.warn_of(entered.affected)
   }
 
@@ -79,7 +90,7 @@ pub view EntryForm(album_id: Text, album_size: Sticker) {
         value={edit @list}
       ></textarea>
       if @problem is some(problem) {
-        <small id="list-problem" class="field-error" role="alert">{problem}</small>
+        <small id="list-problem" class="field-error" role="alert">{problem.message()}</small>
       }
     </div>
     <div class="row">
@@ -107,25 +118,4 @@ fn describe(entry: Entry, list: Str, album_size: Sticker) -> Text {
   listed = sticker_list.parse(entry, list, album_size) catch _ { return "stickers" }
   total = listed.copies.values().sum(copies => Int(copies))
   if total == 0 { "stickers" } else { total.with_noun("sticker", "stickers") }
-}
-
-action offer_undo(album_id: Text, changes: List<Change>) {
-  restart if running
-
-  if changes.is_empty() { return toasts.show("Those counts were already right.") }
-  if await toasts.show_with_button(summarize(changes), "Undo", kind: :success) {
-    undoing = changes.map(change => Change { ..change, was: change.now, now: change.was })
-    adjusting.adjust(album_id, undoing)
-  }
-}
-
-fn summarize(changes: [Change]) -> Text {
-  added = changes.sum(change => Int(change.now) - change.was)
-  if changes.all(change => change.now > change.was) {
-    "Added {added.with_noun("sticker", "stickers")}: {changes.count(change => change.was == 0)} new."
-  } else if changes.all(change => change.now < change.was) {
-    "Removed {(-added).with_noun("sticker", "stickers")}."
-  } else {
-    "Changed {changes.size} counts."
-  }
 }
