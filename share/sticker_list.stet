@@ -42,12 +42,11 @@ fn add_up(runs: [Run]) -> Collection fails ListError {
     every sticker: Sticker { has_added(result, runs, sticker) }
   }
 
-  // Every other save waits for this, so it only visits so many stickers, whatever the list.
-  claim Collection.count.calls.size <= 202_000
+  claim Collection.count.calls.size <= max_lookups
 
-  var listed = Collection {}, mentions = 0
+  var listed = Collection {}, mentions: Mentions = 0
   for done, run in runs {
-    invariant Collection.count.calls.size == mentions and mentions <= max_mentions
+    invariant Collection.count.calls.size == mentions
     invariant every sticker: Sticker { has_added(listed, runs[..done], sticker) }
 
     for sticker in run.first..=run.last {
@@ -59,8 +58,7 @@ fn add_up(runs: [Run]) -> Collection fails ListError {
         Copies.of(listed.count(sticker) + (run.count else 1)) else fail too_many(sticker)
     }
 
-    mentions += run.last - run.first + 1
-    if mentions > max_mentions { fail too_long() }
+    mentions = mentions_after(run, mentions)
   }
 
   listed
@@ -79,11 +77,11 @@ fn recount(runs: [Run]) -> Collection fails ListError {
     }
   }
 
-  claim Tally.after.calls.size <= 202_000
+  claim Tally.after.calls.size <= max_lookups
 
-  var tallies = Map<Sticker, Tally>(), mentions = 0
+  var tallies = Map<Sticker, Tally>(), mentions: Mentions = 0
   for done, run in runs {
-    invariant Tally.after.calls.size == mentions and mentions <= max_mentions
+    invariant Tally.after.calls.size == mentions
     invariant every sticker: Sticker { has_tallied(tallies, runs[..done], sticker) }
 
     for sticker in run.first..=run.last {
@@ -98,42 +96,54 @@ fn recount(runs: [Run]) -> Collection fails ListError {
       tallies[sticker] = (tallies.get(sticker) else Tally {}).after(run)
     }
 
-    mentions += run.last - run.first + 1
-    if mentions > max_mentions { fail too_long() }
+    mentions = mentions_after(run, mentions)
   }
 
   // Only now can a sticker have too many mentions, since a later count would have replaced them.
   var listed = Collection {}
   for sticker, tally in tallies {
-    listed.copies[sticker] =
-      tally.last_count else Copies.of(tally.mentions) else fail too_many(sticker)
+    listed.copies[sticker] = tally.last_count else tally.one_per_mention else fail too_many(sticker)
   }
 
   listed
 }
 
-// What a recount has said of one sticker so far.
-data Tally { mentions: Mentions = 0, last_count: Copies? = none }
+// What a recount has said of one sticker so far. `one_per_mention` is what it gets if no count is
+// written, and is none once that would be too many copies.
+data Tally { one_per_mention: Copies? = 0, last_count: Copies? = none }
 
-fn Tally.after(self, run: Run) -> Tally fails ListError {
-  mentions = Mentions.of(@mentions + 1) else fail too_long()
-  Tally { mentions, last_count: run.count else @last_count }
+fn Tally.after(self, run: Run) -> Tally {
+  Tally {
+    one_per_mention: if @one_per_mention is some(copies) { Copies.of(copies + 1) } else { none },
+    last_count: run.count else @last_count,
+  }
 }
 
 spec fn has_tallied(tallies: Map<Sticker, Tally>, runs: [Run], sticker: Sticker) -> Bool {
-  tally = tallies.get(sticker) else Tally {}
-  tallies.has(sticker) == (tally.mentions > 0)
-    and tally.mentions == mentions_of(runs, sticker)
+  (tally, mentions) = (tallies.get(sticker) else Tally {}, mentions_of(runs, sticker))
+  tallies.has(sticker) == (mentions > 0)
     and tally.last_count == last_count_of(runs, sticker)
+    and if tally.one_per_mention is some(copies) {
+      copies == mentions
+    } else {
+      mentions > max_copies
+    }
 }
 
-// Only a list that keeps repeating itself can get past this without having too many copies.
+// Every other save waits while a list is worked out, so it can only name so many stickers. Only one
+// that keeps repeating itself can get past this without having too many copies.
 const max_mentions = max_sticker * (max_copies + 1)
+
+// A run is counted after it's worked out, so the one that's refused can add a whole album.
+const max_lookups = max_mentions + max_sticker
+
+claim max_lookups == 202_000  // README.md promises this figure.
 
 type Mentions = Int where 0 <= it <= max_mentions
 
-fn too_long() -> ListError {
-  ListError { message: "That list is too long. Enter it in parts." }
+fn mentions_after(run: Run, earlier: Mentions) -> Mentions fails ListError {
+  Mentions.of(earlier + run.last - run.first + 1)
+    else fail ListError { message: "That list is too long. Enter it in parts." }
 }
 
 pub fn too_many(sticker: Int) -> ListError {

@@ -71,6 +71,13 @@ test "a list can't go over the album again and again for no copies" {
     and error.message.contains("too long")
 }
 
+test "a list may name 200,000 stickers, whether that's the whole album or just one, but no more" {
+  longest = each("1-2000x0 ".repeat(100), "1x0 ".repeat(200_000))
+  entry = each(Entry.add, :set)
+  expect parse(entry, longest, 2_000) succeeds
+  expect parse(entry, "{longest} 1", 2_000) fails error and error.message.contains("too long")
+}
+
 test "the most that a collector can have may be listed a copy at a time" {
   expect parse(:add, "1-2000x0 " + "1-2000 ".repeat(99), 2_000) == holding(List.filled(2_000, 99))
 }
