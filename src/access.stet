@@ -7,6 +7,7 @@ import ../share/stickers { Collection }
 import ./holds { Holds }
 import ./matching { Supply }
 import ./other_swaps
+import ./rules { inside }
 import ./state { Album, AlbumKey, State, Swap }
 import ./swap_rules
 import ./trade { Trade }
@@ -220,7 +221,7 @@ pub fn Viewer.take_out(self, edit db: State, collector_id: Str, now: Moment) {
   spec start = db
   open_keys = db.open_swap_keys(@album_id, collector_id)
   for done, (_, id) in open_keys {
-    invariant swap_rules.only_lapses_swaps_of(start, db, @album_id, collector_id)
+    invariant only_lapses_swaps_of(start, db, @album_id, collector_id)
     invariant every key in open_keys[..done] {
       db.swaps.row(key)?.owner != @album_id or db.open_swap_at(key) is none
     }
@@ -231,4 +232,30 @@ pub fn Viewer.take_out(self, edit db: State, collector_id: Str, now: Moment) {
       db.put_swap(@album_id, id, Swap { ..swap, status: :lapsed, changed_at: now })
     }
   }
+}
+
+// ## What the claims mean
+
+// Nothing differs between the two, except that some of this collector's open swaps have lapsed.
+spec fn only_lapses_swaps_of(
+  before: State,
+  after: State,
+  album_id: Str,
+  collector_id: Str,
+) -> Bool {
+  identical(after.albums, before.albums)
+    and identical(after.collections, before.collections)
+    and every key: AlbumKey {
+      identical(after.swaps.row(key), before.swaps.row(key))
+        or (before.swaps.row(key) is some(was)
+          and after.swaps.row(key) is some(row)
+          and key.0 == album_id
+          and row.owner == album_id
+          and inside(was).involves(collector_id)
+          and has_lapsed(inside(was), inside(row)))
+    }
+}
+
+spec fn has_lapsed(earlier: Swap, later: Swap) -> Bool {
+  earlier.status == :open and later.status == :lapsed and swap_rules.has_same_terms(earlier, later)
 }

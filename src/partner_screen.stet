@@ -6,9 +6,9 @@ import ./account
 import ./matching { Supply, best_trade }
 import ./offers { Offer }
 import ./open_swaps
+import ./proposal_rules
 import ./sides { Sides, rate, sides_of }
 import ./state { State }
-import ./swap_rules
 import ./swaps { Terms, terms_of }
 import ./trade { Trade }
 
@@ -36,7 +36,7 @@ pub spec fn Match.has_the_best(
   any trade: Trade {
     @terms.lists(trade)
       and @sides.shows(trade)
-      and swap_rules.is_best_in(db, album_id, my_id, partner_id, trade)
+      and proposal_rules.is_best_in(db, album_id, my_id, partner_id, trade)
   }
 }
 
@@ -48,7 +48,7 @@ pub fn match_with(db: State, viewer: Viewer, partner_id: Str) -> Match {
   (my_free, their_free) = viewer.free_pair(db, partner_id)
   supply = viewer.supply(db)
   best = best_trade(my_free, their_free, supply)
-  prove swap_rules.is_best_in(db, viewer.album_id, viewer.id, partner_id, best)
+  prove proposal_rules.is_best_in(db, viewer.album_id, viewer.id, partner_id, best)
   Match {
     partner: account.name_of(db, partner_id),
     terms: terms_of(best),

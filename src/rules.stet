@@ -1,8 +1,8 @@
 // The rules that every change to the saved data has to follow, whichever mutation made it.
 // `State.rules` applies them.
 import server/private_rows { Private }
+import ./acceptance_rules
 import ./state { State }
-import ./swap_rules
 
 pub fn only_organizers_change_albums(before: State, after: State, user_id: Str) -> Bool {
   after.albums.all_changes(before.albums, (_, old_album, new_album) => {
@@ -16,7 +16,7 @@ pub fn only_owners_change_collections(before: State, after: State, user_id: Str)
     (album_id, collector_id) = key
     if collector_id == user_id { return true }
     if new_row is none { return before.albums.get(album_id)?.organizer_id == user_id }
-    swap_rules.accepts_offer_from(before, after, album_id, collector_id)
+    acceptance_rules.accepts_offer_from(before, after, album_id, collector_id)
   })
 }
 

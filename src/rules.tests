@@ -1,7 +1,7 @@
 // These tests break each rule on purpose. The mutations never do, so nothing else would notice if a
 // rule were weakened or removed.
 import server/saved_state
-import ../share/stickers { holding }
+import ../share/stickers { Copies, holding }
 import ./roles { Role }
 import ./state { Album, AlbumSize, Status, Swap }
 import ./trade { trade_of }
@@ -56,6 +56,13 @@ pub fn album_of(organizer_id: Str, size: AlbumSize = 4, invite_code: Str = "code
 pub fn set_status(edit db: State, id: Str, status: Status) {
   swap = inside(db.swaps.get(("cup", id)) else panic("it's in the sample"))
   db.put_swap("cup", id, Swap { ..swap, status })
+}
+
+// Marks a swap as accepted, and gives Bo and Cy these collections.
+pub fn force_accept(edit db: State, id: Str, bos: [Copies] = [1, 1, 1], cys: [Copies] = [1, 2]) {
+  set_status(edit db, id, :accepted)
+  db.put_collection("cup", "bo", holding(bos))
+  db.put_collection("cup", "cy", holding(cys))
 }
 
 fn take_out_ed(edit db: State) {

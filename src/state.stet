@@ -5,9 +5,11 @@ import server/private_rows { Private }
 import server/saved_state
 import server/store
 import ../share/stickers { Collection, Sticker, max_sticker }
+import ./acceptance_rules
 import ./disabled
 import ./invariants
 import ./names { adds_no_namesake }
+import ./proposal_rules
 import ./quotas
 import ./roles { Role }
 import ./rules
@@ -274,25 +276,25 @@ pub State is saved_state.Stored {
 
     kept_proposals = tx.keeps_rule(
       "a new swap only lists spares that the other collector needs",
-      swap_rules.proposals_are_possible(before, after),
+      proposal_rules.proposals_are_possible(before, after),
     )
     proved require kept_proposals
 
     kept_holds = tx.keeps_rule(
       "a new swap takes no spare or gap that another holds",
-      swap_rules.proposals_respect_holds(before, after),
+      proposal_rules.proposals_respect_holds(before, after),
     )
     proved require kept_holds
 
     kept_moves = tx.keeps_rule(
       "accepting a swap fills both collectors' gaps from their spares",
-      swap_rules.acceptance_updates_both(before, after),
+      acceptance_rules.acceptance_updates_both(before, after),
     )
     proved require kept_moves
 
     kept_sums = tx.keeps_rule(
       "accepting moves just what's listed, with no last copy and nothing twice",
-      swap_rules.acceptances_add_up(before, after),
+      acceptance_rules.acceptances_add_up(before, after),
     )
     proved require kept_sums
 
@@ -326,8 +328,8 @@ pub State is saved_state.Stored {
 
     // These are only proved, since checking them would read far more than the changed rows.
     if not tx.skips_proof {
-      proved require swap_rules.proposals_are_best(before, after)
-      proved require swap_rules.acceptance_keeps_totals(before, after)
+      proved require proposal_rules.proposals_are_best(before, after)
+      proved require acceptance_rules.acceptance_keeps_totals(before, after)
       proved require if is_valid(before) { is_valid(after) }
     }
   }

@@ -1,17 +1,9 @@
-import ../share/stickers { Copies, holding }
-import ./rules { bos_offer, sample_state, sample_with_open, set_status, verdict, verdict_from }
+import ./rules {
+  bos_offer, force_accept, sample_state, sample_with_open, set_status, verdict, verdict_from,
+}
 import ./trade { trade_of }
 
 const wrong_step = "a swap is proposed and ended by the right people, and never altered"
-const wrong_move = "accepting a swap fills both collectors' gaps from their spares"
-const wrong_sum = "accepting moves just what's listed, with no last copy and nothing twice"
-
-// Marks a swap as accepted, and gives Bo and Cy these collections.
-fn force_accept(edit db: State, id: Str, bos: [Copies] = [1, 1, 1], cys: [Copies] = [1, 2]) {
-  set_status(edit db, id, :accepted)
-  db.put_collection("cup", "bo", holding(bos))
-  db.put_collection("cup", "cy", holding(cys))
-}
 
 fn allowed_for(allowed: Str, who: Str) -> Text {
   if who == allowed { "allowed" } else { wrong_step }
@@ -25,37 +17,6 @@ test "only its proposer can make or withdraw an offer, and only the other can an
   expect verdict(who, db => set_status(edit db, "open", :withdrawn)) == allowed_for("bo", who)
   expect verdict(who, db => set_status(edit db, "open", :declined)) == allowed_for("cy", who)
   expect verdict(who, db => force_accept(edit db, "open")) == allowed_for("cy", who)
-}
-
-test "a new swap lists no last copy, nothing that's already owned, and nobody outside the album" {
-  proposed = each(
-    Swap { ..bos_offer(), proposer_id: "flo", partner_id: "ed", trade: trade_of([2], [3]) },
-    Swap { ..bos_offer(), trade: trade_of([3], [2]) },
-    Swap { ..bos_offer(), partner_id: "ed", trade: trade_of([1], [1]) },
-    Swap { ..bos_offer(), partner_id: "di" },
-  )
-  expect verdict(proposed.proposer_id, db => db.put_swap("cup", "new", proposed))
-    == "a new swap only lists spares that the other collector needs"
-}
-
-test "a new swap takes no spare or gap that's held, whichever of the two proposes" {
-  // Bo's open swap gives Cy 1 for 2. Each case has Bo's stickers, and his side of a swap with Ed.
-  held = "a new swap takes no spare or gap that another holds"
-  (bos, side, expected) = each<(List<Copies>, Trade, Text)>(
-    ([2], trade_of([1], [4]), held),
-    ([3], trade_of([1], [4]), "allowed"),
-    ([2, 0, 2], trade_of([3], [2]), held),
-    ([2, 0, 2], trade_of([3], [4]), "allowed"),
-  )
-  var before = sample_with_open(["open"])
-  before.put_collection("cup", "bo", holding(bos))
-  before.put_collection("cup", "ed", holding([0, 2, 0, 2]))
-  proposed = each(
-    Swap { ..bos_offer(), partner_id: "ed", trade: side },
-    Swap { ..bos_offer(), proposer_id: "ed", partner_id: "bo", trade: side.reversed() },
-  )
-  expect verdict_from(before, proposed.proposer_id, db => db.put_swap("cup", "new", proposed))
-    == expected
 }
 
 test "a swap isn't altered, erased or ended twice" {
@@ -89,57 +50,6 @@ test "a swap's week can't be moved by giving it another date" {
   eds_offer = Swap { ..dated, proposer_id: "ed", partner_id: "flo" }
   expect verdict("ed", db => db.put_swap("cup", "new", eds_offer)) == wrong_time
   expect verdict("bo", db => db.put_swap("cup", "open", dated)) == wrong_step
-}
-
-test "accepting moves exactly what's listed, in both albums" {
-  expect verdict("cy", db => force_accept(edit db, "open", bos: [2, 0, 1])) == wrong_move
-  expect verdict("cy", db => force_accept(edit db, "open", cys: [1, 3])) == wrong_sum
-  expect verdict("cy", db => force_accept(edit db, "open", bos: [1, 1, 0])) == wrong_sum
-}
-
-test "accepting never takes a last copy" {
-  expect verdict("flo", db => {
-    set_status(edit db, "last copy", :accepted)
-    db.put_collection("cup", "bo", holding([2, 1]))
-    db.put_collection("cup", "flo", holding([0, 2, 1]))
-  }) == wrong_move
-}
-
-test "accepting is no cover for changing a third collection" {
-  expect verdict("cy", db => {
-    force_accept(edit db, "open")
-    db.put_collection("cup", "ann", holding([]))
-  }) == "a collection only changes with its owner's consent"
-}
-
-test "one spare can't pay for two swaps that list the same stickers" {
-  expect verdict("cy", db => {
-    force_accept(edit db, "open")
-    set_status(edit db, "from ed", :accepted)
-    db.put_collection("cup", "ed", holding([1, 1]))
-  }) == wrong_sum
-}
-
-test "a change may accept two of a collector's swaps, if each has a spare and a gap of its own" {
-  // Cy gives 2 to both Bo and Ed. Bo gives her 1, and Ed gives her `from_ed`.
-  (cys, from_ed, cys_afterward, expected) = each<(List<Copies>, Sticker, List<Copies>, Text)>(
-    ([0, 3], 3, [1, 1, 1], "allowed"),
-    ([0, 3], 3, [1, 2, 1], wrong_sum),
-    ([0, 3], 3, [1, 1, 0], wrong_move),
-    ([0, 3], 3, [1, 1, 1, 1], wrong_sum),
-    ([0, 2], 3, [1, 0, 1], wrong_sum),
-    ([0, 3], 1, [2, 1], wrong_sum),
-  )
-  var before = sample_state()
-  before.put_collection("cup", "cy", holding(cys))
-  before.put_collection("cup", "ed", holding([2, 0, 2]))
-  eds_offer = Swap { ..bos_offer(), proposer_id: "ed", trade: trade_of([from_ed], [2]) }
-  before.put_swap("cup", "from ed", eds_offer)
-  expect verdict_from(before, "cy", db => {
-    force_accept(edit db, "open", cys: cys_afterward)
-    set_status(edit db, "from ed", :accepted)
-    db.put_collection("cup", "ed", holding(if from_ed == 1 { [1, 1, 2] } else { [2, 1, 1] }))
-  }) == expected
 }
 
 test "two collectors have at most one open swap, whichever of them proposes" {

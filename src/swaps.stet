@@ -2,7 +2,7 @@
 import calls { CallError, Seen }
 import server/backend { Tx, User }
 import ../share/stickers { Sticker, max_sticker }
-import ./accepting { accepts_one, accepts_some }
+import ./acceptance_lemmas { accepts_one, accepts_some }
 import ./access { Viewer }
 import ./account
 import ./disabled { is_disabled }
@@ -10,10 +10,10 @@ import ./matching { best_trade }
 import ./obstacles
 import ./open_swaps
 import ./other_swaps
+import ./proposal_rules
 import ./quotas
 import ./rules
 import ./state { AlbumKey, Note, State, Status, Swap }
-import ./swap_rules
 import ./trade { Trade }
 import ./valid_state { is_valid }
 
@@ -74,7 +74,7 @@ export mutation propose(
 
   proof other_swaps.own_swap_is_not_counted(old db, db, album_id, user.id, partner_id)
   proof other_swaps.own_swap_is_not_counted(old db, db, album_id, partner_id, user.id)
-  prove swap_rules.is_best_in(db, album_id, user.id, partner_id, offered)
+  prove proposal_rules.is_best_in(db, album_id, user.id, partner_id, offered)
   quotas.check_proposals(db, user.id)
   id
 }
@@ -89,7 +89,7 @@ fn check_both_enabled(db: State, tx: Tx, viewer: Viewer, other_id: Str, conseque
 
 fn trade_as_seen(db: State, viewer: Viewer, partner_id: Str, seen: Seen<Terms>) -> Trade {
   claim if succeeds {
-    swap_rules.is_best_in(db, viewer.album_id, viewer.id, partner_id, result)
+    proposal_rules.is_best_in(db, viewer.album_id, viewer.id, partner_id, result)
   }
 
   claim if succeeds { seen.value.lists(result) }
@@ -134,7 +134,7 @@ export mutation accept(user: User, edit db: State, edit tx: Tx, album_id: Text, 
   claim if succeeds { accepts_one(old db, db, tx, user.id, (album_id, id)) }
   claim accepts_some(old db, db, tx, user.id) and identical(tx, old tx)
 
-  proof accepting.none_at_first(db, tx, user.id)
+  proof acceptance_lemmas.none_at_first(db, tx, user.id)
   viewer = access.viewer(db, user, album_id)
   swap = viewer.swap_to_answer(db, id)
   if tx.now >= swap.expires_at() { fail calls.invalid(access.has_expired) }
@@ -150,11 +150,11 @@ export mutation accept(user: User, edit db: State, edit tx: Tx, album_id: Text, 
   db.put_collection(album_id, swap.proposer_id, swap.trade.applied_to(theirs))
   end(edit db, viewer, id, swap, :accepted, tx.now)
 
-  prove accepting.keeps_the_rest(old db, db)
-  prove accepting.is_rightly_accepted(old db, db, tx, user.id, (album_id, id))
-  prove accepting.has_made(old db, db, (album_id, user.id), my_side)
-  prove accepting.has_made(old db, db, (album_id, swap.proposer_id), swap.trade)
-  proof accepting.one_more(old db, old db, db, tx, user.id, (album_id, id))
+  prove acceptance_lemmas.keeps_the_rest(old db, db)
+  prove acceptance_lemmas.is_rightly_accepted(old db, db, tx, user.id, (album_id, id))
+  prove acceptance_lemmas.has_made(old db, db, (album_id, user.id), my_side)
+  prove acceptance_lemmas.has_made(old db, db, (album_id, swap.proposer_id), swap.trade)
+  proof acceptance_lemmas.one_more(old db, old db, db, tx, user.id, (album_id, id))
 }
 
 // What became of one offer. It was accepted if it has no `refusal`.
@@ -196,7 +196,7 @@ export mutation accept_all(
   // The proof of `State.rules` goes by this.
   claim accepts_some(old db, db, tx, user.id) and identical(tx, old tx)
 
-  proof accepting.none_at_first(db, tx, user.id)
+  proof acceptance_lemmas.none_at_first(db, tx, user.id)
   viewer = access.viewer(db, user, album_id)
   oldest_first = ids.keys().sorted()
   var outcomes = List<Outcome>()
@@ -225,7 +225,7 @@ export mutation accept_all(
     var refusal: Text? = none
     accept(user, edit db, edit tx, album_id, id) catch CallError(why) { refusal = why.message }
     if refusal is none {
-      proof accepting.one_more(old db, so_far, db, tx, user.id, (album_id, id))
+      proof acceptance_lemmas.one_more(old db, so_far, db, tx, user.id, (album_id, id))
     }
 
     outcomes.push(Outcome { id, partner, size: SideSize(swap.trade.gets.size), refusal })

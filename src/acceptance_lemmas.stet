@@ -2,10 +2,10 @@
 // so these lemmas carry what's true of each acceptance over to the whole run of them.
 import server/backend { Tx }
 import ../share/stickers { Sticker }
+import ./acceptance_rules { adds_up, copies_in, has_received, moves, times_moved }
 import ./disabled { is_disabled }
 import ./rules { inside }
 import ./state { AlbumKey, State, Swap }
-import ./swap_rules { adds_up, copies_in, has_received, moves, times_moved }
 import ./trade { Trade }
 import ./valid_state { is_valid }
 
@@ -93,7 +93,7 @@ spec fn is_same_or_has_swapped(
     or identical(after.collections.row(collector), before.collections.row(collector))
     or any id: Text {
       before.open_swap_at((collector.0, id))?.proposer_id == collector.1
-        and swap_rules.is_accepted(after, (collector.0, id))
+        and acceptance_rules.is_accepted(after, (collector.0, id))
     }
 }
 
@@ -144,9 +144,11 @@ pub proof fn one_more(
   }
 
   prove every collector: AlbumKey {
-    every sticker: Sticker { swap_rules.adds_up_at(start, after, collector, sticker) }
+    every sticker: Sticker {
+      acceptance_rules.adds_up_at(start, after, collector, sticker)
+    }
   } by {
-    prove swap_rules.adds_up_at(start, before, collector, sticker)
+    prove acceptance_rules.adds_up_at(start, before, collector, sticker)
     counts_once(start, before, after, key, collector, sticker, true)
     counts_once(start, before, after, key, collector, sticker, false)
   }
