@@ -1,8 +1,14 @@
-// What several acceptances in one change come to. `State.rules` only sees the two ends of a change,
-// so these lemmas carry what's true of each acceptance over to the whole run of them.
+// Why `accept` and `accept_all` keep the rules in acceptance_rules.stet. Nothing here runs.
+//
+// `State.rules` only sees the two ends of a change, and `accept_all` calls `accept` in a loop. So
+// `accepts_one` says what one call does, and `accepts_some` what any run of them does, which is
+// enough for the rules. `none_at_first` and `one_more` get from the first to the second, by
+// induction.
 import server/backend { Tx }
 import ../share/stickers { Sticker }
-import ./acceptance_rules { adds_up, copies_in, has_received, moves, times_moved }
+import ./acceptance_rules {
+  Direction, adds_up, copies_in, fills_gaps_from_spares, moves, times_moved,
+}
 import ./disabled { is_disabled }
 import ./rules { inside }
 import ./state { AlbumKey, State, Swap }
@@ -17,7 +23,7 @@ pub spec fn accepts_one(before: State, after: State, tx: Tx, user_id: Str, key: 
     and before.open_swap_at(key) is some(swap)
     and every collector: AlbumKey {
       if collector.0 == key.0 and swap.involves(collector.1) {
-        has_made(before, after, collector, swap.trade_for(collector.1))
+        changes_by_just(before, after, collector, swap.trade_for(collector.1))
       } else {
         identical(after.collections.row(collector), before.collections.row(collector))
       }
@@ -55,11 +61,13 @@ pub spec fn is_rightly_accepted(
     and tx.now < swap.changed_at + 168h
     and not is_disabled(tx.members, swap.proposer_id)
     and not is_disabled(tx.members, swap.partner_id)
-    and has_received(before, after, (key.0, swap.proposer_id), swap.trade)
-    and has_received(before, after, (key.0, swap.partner_id), swap.trade.reversed())
+    and fills_gaps_from_spares(before, after, (key.0, swap.proposer_id), swap.trade)
+    and fills_gaps_from_spares(before, after, (key.0, swap.partner_id), swap.trade.reversed())
 }
 
-pub spec fn has_made(before: State, after: State, collector: AlbumKey, side: Trade) -> Bool {
+// Whether the collector's counts differ by this side of one swap, and by nothing else. That's only
+// true across one call of `accept`. `adds_up` says the like of several.
+pub spec fn changes_by_just(before: State, after: State, collector: AlbumKey, side: Trade) -> Bool {
   every sticker: Sticker {
     (was, now) = (before.copies_at(collector, sticker), after.copies_at(collector, sticker))
     if side.gives.has(sticker) {
@@ -112,8 +120,8 @@ pub proof fn none_at_first(db: State, tx: Tx, user_id: Str) {
 
   prove every collector: AlbumKey {
     every sticker: Sticker {
-      times_moved(db, db, collector, sticker, true) == 0
-        and times_moved(db, db, collector, sticker, false) == 0
+      times_moved(db, db, collector, sticker, :given) == 0
+        and times_moved(db, db, collector, sticker, :got) == 0
     }
   }
 }
@@ -149,11 +157,12 @@ pub proof fn one_more(
     }
   } by {
     prove acceptance_rules.adds_up_at(start, before, collector, sticker)
-    counts_once(start, before, after, key, collector, sticker, true)
-    counts_once(start, before, after, key, collector, sticker, false)
+    counts_once(start, before, after, key, collector, sticker, :given)
+    counts_once(start, before, after, key, collector, sticker, :got)
   }
 }
 
+// Accepting the swap at `key` adds just that swap to what has moved since `start`.
 proof fn counts_once(
   start: State,
   before: State,
@@ -161,27 +170,27 @@ proof fn counts_once(
   key: AlbumKey,
   collector: AlbumKey,
   sticker: Sticker,
-  is_giver: Bool,
+  direction: Direction,
 ) {
   require after.swaps.differs_only_at(before.swaps, key), before.open_swap_at(key) is not none
 
   spec keys = start.open_keys_of(collector.0, collector.1)
-  claim times_moved(start, after, collector, sticker, is_giver)
-    == times_moved(start, before, collector, sticker, is_giver)
-      + Int(keys.has(key) and moves(after, key, collector.1, sticker, is_giver))
+  claim times_moved(start, after, collector, sticker, direction)
+    == times_moved(start, before, collector, sticker, direction)
+      + Int(keys.has(key) and moves(after, key, collector.1, sticker, direction))
 
   if keys.find(key) is some(at) {
     count_differs_at(
       keys,
       at,
-      it => moves(after, it, collector.1, sticker, is_giver),
-      it => moves(before, it, collector.1, sticker, is_giver),
+      it => moves(after, it, collector.1, sticker, direction),
+      it => moves(before, it, collector.1, sticker, direction),
     )
   } else {
     count_same(
       keys,
-      it => moves(after, it, collector.1, sticker, is_giver),
-      it => moves(before, it, collector.1, sticker, is_giver),
+      it => moves(after, it, collector.1, sticker, direction),
+      it => moves(before, it, collector.1, sticker, direction),
     )
   }
 }

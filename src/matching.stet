@@ -29,10 +29,11 @@ pub fn best_trade(mine: Collection, theirs: Collection, supply: Supply) -> Trade
   claim result.is_possible(mine, theirs)
 
   // One of them gives everything that the other could use, so no even trade is larger.
-  claim is_everything(result.gives, mine, theirs) or is_everything(result.gets, theirs, mine)
+  claim has_all_that_could_pass(result.gives, mine, theirs)
+    or has_all_that_could_pass(result.gets, theirs, mine)
 
-  claim has_the_rarest(result.gives, mine, theirs, supply)
-  claim has_the_rarest(result.gets, theirs, mine, supply)
+  claim is_rarest_by(supply, result.gives, mine, theirs)
+  claim is_rarest_by(supply, result.gets, theirs, mine)
 
   (could_give, could_get) = (mine.spares_for(theirs), theirs.spares_for(mine))
   size = min(could_give.size, could_get.size)
@@ -54,7 +55,66 @@ pub fn Supply.rarest_first(self, stickers: [Sticker]) -> List<Sticker> {
   stickers.sorted_by(sticker => (@spares_of(sticker), sticker))
 }
 
-// ## What the claims mean
+// ## What `best_trade` claims
+//
+// "Best" is said at two levels. This one goes by the arguments of `best_trade`, which knows nothing
+// of holds or of how a `Supply` is counted. `is_best`, below, is what the rules promise.
+
+spec fn could_pass(sticker: Sticker, giver: Collection, taker: Collection) -> Bool {
+  giver.count(sticker) > 1 and taker.count(sticker) == 0
+}
+
+spec fn has_all_that_could_pass(side: Set<Sticker>, giver: Collection, taker: Collection) -> Bool {
+  every sticker: Sticker {
+    if could_pass(sticker, giver, taker) { side.has(sticker) }
+  }
+}
+
+spec fn is_rarest_by(
+  supply: Supply,
+  side: Set<Sticker>,
+  giver: Collection,
+  taker: Collection,
+) -> Bool {
+  every left_over: Sticker {
+    if could_pass(left_over, giver, taker) and not side.has(left_over) {
+      every chosen in side { supply.puts_first(chosen, left_over) }
+    }
+  }
+}
+
+// The one with fewer spares goes first, and of two that are equally rare, the lower number.
+spec fn Supply.puts_first(self, first: Sticker, second: Sticker) -> Bool {
+  @spares_of(first) < @spares_of(second)
+    or (@spares_of(first) == @spares_of(second) and first < second)
+}
+
+// It makes no difference which of the two asks `best_trade`.
+pub proof fn both_get_the_same_trade(mine: Collection, theirs: Collection, supply: Supply) {
+  claim best_trade(theirs, mine, supply) == best_trade(mine, theirs, supply).reversed()
+}
+
+pub proof fn no_trade_is_larger(
+  other: Trade,
+  mine: Collection,
+  theirs: Collection,
+  supply: Supply,
+) {
+  require other.is_possible(mine, theirs)
+  claim other.gives.size <= best_trade(mine, theirs, supply).gives.size
+
+  best = best_trade(mine, theirs, supply)
+  if has_all_that_could_pass(best.gives, mine, theirs) {
+    pigeonhole(other.gives.keys(), sticker => sticker, best.gives.keys())
+  } else {
+    pigeonhole(other.gets.keys(), sticker => sticker, best.gets.keys())
+  }
+}
+
+// ## What the rules promise
+//
+// This level goes by the saved rows, and not by `Holds` or `Supply`, so that a mistake in those
+// would break the claim. `best_trade_is_best` joins the two levels.
 
 // Whether a trade is the one to build, going only by the collections and open swaps themselves.
 pub spec fn is_best(trade: Trade, mine: Stock, theirs: Stock, group: [Collection]) -> Bool {
@@ -95,41 +155,23 @@ spec fn spares_in(group: [Collection], sticker: Sticker) -> Int {
   group.sum(collection => max(0, collection.count(sticker) - 1))
 }
 
-spec fn could_pass(sticker: Sticker, giver: Collection, taker: Collection) -> Bool {
-  giver.count(sticker) > 1 and taker.count(sticker) == 0
-}
-
-spec fn is_everything(side: Set<Sticker>, giver: Collection, taker: Collection) -> Bool {
-  every sticker: Sticker {
-    if could_pass(sticker, giver, taker) { side.has(sticker) }
-  }
-}
-
-spec fn has_the_rarest(
-  side: Set<Sticker>,
-  giver: Collection,
-  taker: Collection,
+// Given what's free and the whole group's spares, `best_trade` builds what the rules promise.
+pub proof fn best_trade_is_best(
+  mine: Stock,
+  theirs: Stock,
+  my_free: Collection,
+  their_free: Collection,
+  group: [Collection],
   supply: Supply,
-) -> Bool {
-  every left_over: Sticker {
-    if could_pass(left_over, giver, taker) and not side.has(left_over) {
-      every chosen in side { supply.puts_first(chosen, left_over) }
-    }
-  }
+) {
+  require mine.leaves_free(my_free) and theirs.leaves_free(their_free)
+  require every sticker: Sticker { supply.spares_of(sticker) == spares_in(group, sticker) }
+  claim is_best(best_trade(my_free, their_free, supply), mine, theirs, group)
 }
 
-// The one with fewer spares goes first, and of two that are equally rare, the lower number.
-spec fn Supply.puts_first(self, first: Sticker, second: Sticker) -> Bool {
-  @spares_of(first) < @spares_of(second)
-    or (@spares_of(first) == @spares_of(second) and first < second)
-}
-
-// It makes no difference which of the two asks.
-pub proof fn both_get_the_same_trade(mine: Collection, theirs: Collection, supply: Supply) {
-  claim best_trade(theirs, mine, supply) == best_trade(mine, theirs, supply).reversed()
-}
-
-// Only one trade is the best, whichever of the two it's worked out for.
+// Only one trade is the best, whichever of the two it's worked out for. `both_get_the_same_trade`
+// is only about what `best_trade` returns, where this shows that the rules allow nothing else. That
+// one also holds for any `Supply`, so neither covers the other.
 pub proof fn the_best_is_mutual(
   for_me: Trade,
   for_them: Trade,
@@ -165,22 +207,5 @@ proof fn sides_agree(
   } else if has_all_that_is_free(side, giver, taker) {
     // A side that has everything has all of `other`.
     pigeonhole(other.keys(), sticker => sticker, side.keys())
-  }
-}
-
-pub proof fn no_trade_is_larger(
-  other: Trade,
-  mine: Collection,
-  theirs: Collection,
-  supply: Supply,
-) {
-  require other.is_possible(mine, theirs)
-  claim other.gives.size <= best_trade(mine, theirs, supply).gives.size
-
-  best = best_trade(mine, theirs, supply)
-  if is_everything(best.gives, mine, theirs) {
-    pigeonhole(other.gives.keys(), sticker => sticker, best.gives.keys())
-  } else {
-    pigeonhole(other.gets.keys(), sticker => sticker, best.gets.keys())
   }
 }

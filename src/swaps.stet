@@ -152,8 +152,8 @@ export mutation accept(user: User, edit db: State, edit tx: Tx, album_id: Text, 
 
   prove acceptance_lemmas.keeps_the_rest(old db, db)
   prove acceptance_lemmas.is_rightly_accepted(old db, db, tx, user.id, (album_id, id))
-  prove acceptance_lemmas.has_made(old db, db, (album_id, user.id), my_side)
-  prove acceptance_lemmas.has_made(old db, db, (album_id, swap.proposer_id), swap.trade)
+  prove acceptance_lemmas.changes_by_just(old db, db, (album_id, user.id), my_side)
+  prove acceptance_lemmas.changes_by_just(old db, db, (album_id, swap.proposer_id), swap.trade)
   proof acceptance_lemmas.one_more(old db, old db, db, tx, user.id, (album_id, id))
 }
 
