@@ -62,6 +62,15 @@ export mutation propose(
     make_way(edit db, viewer, earlier_id, tx.now)
   }
 
+  // The two now have no open swap, so the new one will be their only one.
+  prove if is_valid(old db) {
+    every key: AlbumKey {
+      if key.0 == album_id and db.open_swap_at(key) is some(swap) {
+        not (swap.involves(user.id) and swap.involves(partner_id))
+      }
+    }
+  }
+
   id = tx.new_id()
   db.add_swap(album_id, id, Swap {
     proposer_id: user.id,
