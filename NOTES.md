@@ -1,4 +1,5 @@
 # Notes
+README.md explains the words that are used here.
 
 ## Open questions about the spec
 There are none.
@@ -67,7 +68,6 @@ There are none.
 - Afterward you're told whose offers were accepted, how many new stickers they brought, and why any other wasn't. One that you had accepted meanwhile, as in another tab, is among those others. Each report stays until you dismiss it or leave "My swaps", even if you accept more.
 
 ### Albums and accounts
-- An album has 1 to 2,000 stickers, numbered from 1. A collector can record up to 99 copies of each.
 - An album can always be made larger, and smaller as far as the highest sticker that anyone has.
 - Leaving an album, or being removed, erases your stickers from it. Past swaps stay in your partners' lists. A removal also replaces the invitation link.
 - An organizer has to hand the album over before leaving it, to a collector whose account isn't disabled.

@@ -1,18 +1,36 @@
 # Got It, Need It
 
-A sticker swapping board. An organizer sets up an album and sends its link to the group. Collectors type in what they have, as in `7, 12-15, 20x3`, or tap it into a grid. For each possible partner the app builds the largest one-for-one swap, with the stickers that are hardest to find going in first. One proposes it, the other accepts, and both albums change together. Until then the swap holds its stickers, so that no new swap takes them, and after a week it expires. Someone with several offers to answer can press "Accept all".
+This is a web app for a group of people who collect the same sticker album, such as a school class. Each of them types in the stickers that they have. The app then works out the largest one-for-one swap that any two of them can make, and when there's a choice, it puts in the stickers that are hardest to find. One collector proposes the swap, the other accepts it, and both albums change together. Nobody ever gives away their last copy.
 
-    stet run --watch    # serves it at http://127.0.0.1:8081, and needs Node 22.15 or later
-    stet test           # needs Chromium. Add --scripts to try the built server too, which needs Python 3
-    stet prove
-    slow/release.py     # releases the last commit and starts it, which takes some minutes
-    slow/upgrade.py     # starts the last commit on data that an older one saved
+## Running it
+You need Stet, and Node 22.15 or later. Run this in the project's folder, and open http://127.0.0.1:8081 once it has started.
 
-Create an account, with the code that `stet run` prints in place of mailing it, and press "New album". To try a swap, open the invitation link in a private window, as a second person.
+    stet run --watch
 
-NOTES.md has the rules and who may see what. In the code, start with src/trade.stet, src/matching.stet and src/holds.stet, and then read src/state.stet, src/access.stet and src/swaps.stet. The page is in site/, and share/ has what both sides use.
+It sends no mail when it's run this way. The code that a new account needs is printed in the terminal instead.
+
+## A first swap
+You can play both people. Use an ordinary window for Ann, and a private one for Bo.
+
+1. As Ann, press "Create an account", fill in the form and press "Join". Copy the code from the terminal, and press "Join" again.
+2. Press "New album". Give it the title World Cup and 10 stickers, and press "Set up album".
+3. Under "Type in stickers", type `1x3, 2-3x2, 4` and press "Add 8 stickers". That's three copies of sticker 1, two each of 2 and 3, and one of 4.
+4. Press "Copy invitation link", and open that link in Bo's window. Create his account in the same way, with another email address, and press "Join this album".
+5. As Bo, type `4-6x2` and press "Add 6 stickers".
+6. As Ann, open "Find a swap" and press "See swap". It has her giving 2 and 3, and getting 5 and 6. Bo needs 1 as well, but he has only two stickers for her, and 1 is the easiest to find, since it has two spares. Press "Propose this swap".
+7. As Bo, open "My swaps", press "Accept", and then press "Swap".
+
+"My stickers" now shows each of them their new album, and "My swaps" lists what to hand over.
+
+| Collector | Typed | Gave | Got | Ends up with |
+|-|-|-|-|-|
+| Ann | `1x3, 2-3x2, 4` | 2 and 3 | 5 and 6 | `1x3, 2-6` |
+| Bo | `4-6x2` | 5 and 6 | 2 and 3 | `2, 3, 4x2, 5, 6` |
+
+You can also tap a sticker in the grid to add a copy or remove one. Someone who has several offers to answer can press "Accept all".
 
 ## The words that it uses
+- An album's **organizer** is the collector who runs it, and at first that's whoever set it up. Its **group** is all of its collectors.
 - A **spare** is any copy of a sticker after your first, and a **gap** is a sticker that you don't have yet.
 - A swap is **open** from when it's proposed until it ends. An open swap is also called an **offer**.
 - An open swap **holds** the spares that it gives and the gaps that it fills, so that no new swap takes them. Any other spare or gap is **free**.
@@ -21,9 +39,10 @@ NOTES.md has the rules and who may see what. In the code, start with src/trade.s
 - A swap ends when it's accepted, declined or withdrawn, or in one of two other ways. It **expires** if nobody answers it for a week. It **lapses** if one of its collectors leaves the album or is removed, or if it no longer works and a new proposal replaces it.
 
 ## Lists
-Add and Remove add up every mention of a sticker, so adding `1-20, 5x3` adds four copies of sticker 5. In a Recount, a count that's written for a sticker is its count, however often it's also named without one, so the same list leaves three. If several counts are written for it, the last wins. A sticker with no written count gets one copy for each mention, so `7 7 7` leaves three.
+A list can be added to what you have, removed from it, or entered as a Recount, which replaces the counts of the stickers that it names. Add and Remove add up every mention of a sticker, so adding `1-20, 5x3` adds four copies of sticker 5. In a Recount, a count that's written for a sticker is its count, however often it's also named without one, so the same list leaves three. If several counts are written for it, the last wins. A sticker with no written count gets one copy for each mention, so `7 7 7` leaves three.
 
 ## Limits
+- An album has 1 to 2,000 stickers, numbered from 1. A collector can record up to 99 copies of each.
 - A comma or a tab between two numbers always separates stickers, so `1,050` is 1 and 50.
 - The sticker comes before its count, so `2x 15` is fifteen of sticker 2.
 - Someone who leaves an album, or is removed, loses sight of their past swaps in it.
@@ -33,18 +52,16 @@ Add and Remove add up every mention of a sticker, so adding `1-20, 5x3` adds fou
 You can't join an album in which another collector has your name, or change yours to that of someone in any of your albums. A newcomer who's refused can change their name on the invitation's own screen. People who share no album may share a name. Names are compared ignoring capitals, spaces at the ends and repeated spaces. In a name, i, I, ı and İ are the same letter. Other letters that only look alike count as different, such as a Latin and a Cyrillic o, so someone who sets out to imitate a name still can. So do a letter with an accent and one without, and a name with an invisible character added. Two collectors in older data whose names now count as the same can carry on.
 
 ## What's proved
-The proofs take it that Stet's store works as it says, and that signing in finds the right user. They stop at what a query or a mutation returns, so they don't cover what the page draws, and they say nothing of a call that panics. Of the page, it's only proved that no index, sum or type's limit in its own code can cause a panic, which leaves out Stet's libraries and widgets. `stet prove` alone doesn't show that, so test/page_guards.py asks for it.
+Stet's prover has shown that these statements hold for every input, and not just for the ones that a test tries.
 
-The proofs also take three things on trust, which are only tested: telling whether an account is disabled, telling whether two names are the same, and telling whether a quota is used up.
-
-**For any collections** (src/matching.stet, src/trade.stet, src/holds.stet and src/clashes.stet):
-- The *best* swap is even, has only free spares that fill the other collector's free gaps, and is as large as any such swap could be. It never leaves out a free sticker for one that has more spares in the group, or for an equally rare one with a higher number.
+**These are true of any collections** (src/matching.stet, src/trade.stet, src/holds.stet and src/clashes.stet).
+- The *best* swap is even, has only free spares that fill the other collector's free gaps, and is as large as any such swap could be. It never passes over a free sticker for one that has more spares in the group, or for an equally rare one with a higher number.
 - There's only one best swap, and it's the same whichever of the two asks.
 - Carrying out a swap moves one copy of each listed sticker and nothing else, and nobody loses their last copy.
 - A new swap that uses nothing held doesn't spoil any one of your open swaps: whichever of the two goes first, you can still make the other. That three or more all go through, in any order, is only tested.
-- Given your album and your working swaps, those named as clashing with one are just the others that bring a sticker that it brings, or give one that it gives and that you have too few spares of for them all. Finding your working swaps, and putting the names on the card, are only tested.
+- Given your album and your working swaps, the app finds exactly the ones that each clashes with. Finding your working swaps, and putting the names on the card, are only tested.
 
-**For every kind of change,** including any that's added later (`State.rules`):
+**Every change to the saved data keeps these rules,** and so must any kind of change that's added later (`State.rules` in src/state.stet).
 - A new swap takes no spare or gap that either collector's open swap with someone else holds. It's the best one for the two, going by all the spares of everyone in that album, held or not.
 - A swap can't be accepted once it's 168 hours old by the server's clock, and never expires sooner.
 - A swap is only accepted while every listed sticker is still spare and needed, and the same change updates both albums by just those stickers. If a change accepts several of a collector's swaps, their album changes by the sum, and still gives no last copy and gets no sticker twice. No sticker is made or lost.
@@ -52,15 +69,15 @@ The proofs also take three things on trust, which are only tested: telling wheth
 - Nobody else changes your stickers, except by accepting your swap, or as the organizer who removes you or deletes the album.
 - Only its organizer edits, hands over or deletes an album, or replaces its link.
 - No two collectors in an album come to share a name, though two who did in older data still may.
-- No swap is proposed or accepted while either of its collectors is disabled, and nobody is put in an album while its organizer is.
-- Nobody goes over their quota by setting up or joining an album, or by proposing a swap (src/quotas.stet).
+- No swap is proposed or accepted while the site's staff have disabled either collector's account, and nobody is put in an album while its organizer's is disabled.
+- Nobody goes over their *quota*, which is how many albums and proposals one account may have, by setting up or joining an album or by proposing a swap (src/quotas.stet).
 
-**Of the saved rows,** from a server's start and after every change (src/valid_state.stet):
+**These are always true of the saved data,** from a server's start and after every change (src/valid_state.stet).
 - Two collectors have at most one open swap in an album, and both are still in that album.
 - Nobody has a sticker whose number isn't in the album, and every album has its organizer among its collectors.
 - No collection or swap outlives its album.
 
-**Of single calls:**
+**These are true of particular requests to the server.**
 - Accepting goes through exactly when the swap is open, you were the one asked, its week isn't up, neither of you is disabled, and every listed sticker is still spare and needed. A refusal changes nothing. Declining and withdrawing go through exactly when the swap is open and you're the right person, and move no sticker.
 - "Accept all" touches only the offers that the page sends, and answers for each. If it says that one was accepted, this call accepted it, and the name and size are right. It leaves the rest as they were, and none of them could still be accepted, so one refusal doesn't stop the others. The whole call is only refused if you aren't in the album, or send a swap that isn't yours.
 - The step that expires a swap does so if it's open and its week is up. That the step is run within a minute is only tested.
@@ -70,26 +87,39 @@ The proofs also take three things on trust, which are only tested: telling wheth
 - Leaving or a removal erases just that collector's stickers in that album, and deleting an album erases no stickers outside it. The organizer's other commands change nobody's stickers, and handing over goes to the collector who was named.
 - Only an album's collectors get the right to read its stickers and swaps, and asking for a swap by its id only works for the two who are in it. The server also reads other people's swaps, to check its rules, expire them and work out what's held. That no reply gives those away is only tested.
 
+### Where the proofs stop
+The proofs take it that Stet's store works as it says, and that signing in finds the right user. They stop at what the server replies, so they don't cover what the page draws, and they say nothing of a request that panics, which means that it stops at a bug. Of the page, it's only proved that no index, sum or type's limit in its own code can cause a panic, which leaves out Stet's libraries and widgets. `stet prove` alone doesn't show that, so test/page_guards.py asks for it.
+
+The proofs also take three things on trust, which are only tested: telling whether an account is disabled, telling whether two names are the same, and telling whether a quota is used up.
+
 ## What's checked at run time
-The rules for every change and for the saved rows are also checked on each change, and a change that breaks one saves nothing. Two parts of them are only proved: that a new swap is the largest and rarest, and that an acceptance keeps each sticker's total. A new release checks all the saved rows before it starts on them. That only staff set another person's name, and that a new account is in no album yet, are checked and not proved.
+The rules for every change and for the saved data are also checked on each change, and a change that breaks one saves nothing. Two parts of them are only proved: that a new swap is the largest and rarest, and that an acceptance keeps each sticker's total. A new release checks all the saved data before it starts. That only staff set another person's name, and that a new account is in no album yet, are checked and not proved.
 
 ## What's only tested
-- That a valid proposal, list, tap, join, rename or departure goes through, and that the lists of partners, offers, held stickers and past swaps show the right ones. So is which partners a list or a tap is said to affect. src/routes.tests compares those with a plain model, over generated steps. The organizer's other commands are tested by example.
-- Which offers "Accept all" lists, that the page sends just those and shows the answer, the totals, whose a refused offer was and why, and that the older of two that clash goes through. test/heavy_use.py accepts 200 at once.
-- That its confirmation names the offers that a clash would leave out or spoil, and gives the right total. src/offers.tests draws five swaps, and compares that with what confirming then does.
-- That a partner's card shows the same swap that it opens, after each of the model's steps.
-- That each number that's typed is saved once or is still in the box, over generated typing, refusals and network faults.
-- That no reply shows your stickers outside your album, or your email address to another collector. Nor does one tell anyone outside a swap its message, whom a sticker is held for, who proposed that swap or when, or whether it was declined, withdrawn or expired. Others can work out which stickers are held, and may guess the rest from whose holds come and go, and when. An accepted swap can be guessed from the counts that it changes. How long a reply takes isn't tested.
-- That no other call lets someone into an album without its link, and that a link stops working when it's replaced or someone is removed.
-- That a link works again once its organizer is enabled, and that two collectors who already share a name can carry on.
-- That swaps which overlap, as those saved before there were holds may, all hold their stickers, expire by their own dates, and warn of their clash.
-- That an account can use all of its quota. test/greedy_account.py sees that others can then still save.
-- That past swaps slow no query about an album, and that none slows much faster than its group grows, up to 200 collectors (test/heavy_use.py).
-- Reading typed lists, the wording of refusals, and everything that the page shows.
-- People acting at once, lost replies, crashes and failing disks, all in simulation. test/largest_album.py runs the built server with 2,000 stickers and 30 collectors, who all propose to one another.
+Tests try each of these on some inputs, so a mistake could still get past them.
+- A valid proposal, list, tap, join, rename or departure goes through. The lists of partners, offers, held stickers and past swaps show the right ones, a partner's card shows the same swap that it opens, and a list or a tap names the right partners as affected. src/routes.tests takes random steps, and compares all that with a plain model after each one. The organizer's other commands are tested by example.
+- "Accept all" lists the right offers, sends just those, and of two that clash accepts the older. Its report has the right totals, and says whose each refused offer was and why. test/heavy_use.py accepts 200 at once.
+- Its confirmation names the offers that a clash would leave out or spoil, and gives the right total. src/clashes.tests makes five random swaps, and compares the confirmation with what confirming then does.
+- Each number that's typed is saved once or is still in the box, through random typing, refusals and network faults.
+- No reply shows your stickers outside your album, or your email address to another collector. Nor does one tell anyone outside a swap its message, whom a sticker is held for, who proposed that swap or when, or whether it was declined, withdrawn or expired. Others can work out which stickers are held, and may guess the rest from whose holds come and go, and when. An accepted swap can be guessed from the counts that it changes. What the time of a reply gives away isn't tested.
+- No request other than joining lets someone into an album, and a link stops working when it's replaced or someone is removed.
+- A link works again once its organizer is enabled, and two collectors who already share a name can carry on.
+- Swaps that list the same spare, as those saved before there were holds may, all hold their stickers, expire by their own dates, and warn of their clash.
+- An account can use all of its quota, and others can then still save (test/greedy_account.py).
+- Past swaps slow none of the requests that read an album, and none of those slows much faster than its group grows, up to 200 collectors (test/heavy_use.py).
+- Typed lists are read correctly, refusals have the right words, and the page shows what it should. src/readme.tests follows "A first swap" above.
+- The app copes with people acting at once, lost replies, crashes and failing disks, which are all simulated. test/largest_album.py runs the built server with 2,000 stickers and 30 collectors, who all propose to one another.
+
+## Working on it
+NOTES.md has the rules and who may see what, and AGENTS.md says where to start in the code.
+
+    stet test           # needs Chromium. Add --scripts to try the built server too, which needs Python 3
+    stet prove          # checks the proofs, which takes some minutes the first time
+    slow/release.py     # releases the last commit and starts it, which takes some minutes
+    slow/upgrade.py     # starts the last commit on data that an older one saved
 
 ## The page's parts
-It uses Stet's look, data tables, dialogs, toasts, tabs, menus, tooltips, avatars and icons. The combobox's MultiSelect was left out, because a list of hundreds of numbers with ranges and counts is quicker as plain text than as chips. So were shortcuts, since each screen has only one or two commands. "Accept all" lists its offers in plain lists, since a name and a size need no columns or sorting, and a data table would make each a card on a phone. Its report isn't a toast, since it's long and stays while stickers are handed over.
+The page uses Stet's look, data tables, dialogs, toasts, tabs, menus, tooltips, avatars and icons. The combobox's MultiSelect was left out, because a list of hundreds of numbers with ranges and counts is quicker as plain text than as chips. So were shortcuts, since each screen has only one or two commands. "Accept all" lists its offers in plain lists, since a name and a size need no columns or sorting, and a data table would make each a card on a phone. Its report isn't a toast, since it's long and stays while stickers are handed over.
 
 ## Putting it online
 Stet's pages are experimental, and `stet doc KNOWN.pages` lists their known bugs.
