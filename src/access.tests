@@ -136,10 +136,10 @@ test "nobody outside an album can tell which stickers a collector has" with scen
   })
 }
 
-// Each seed takes about half a minute, so this names two in place of drawing 128.
+// Each seed takes about half a minute, so this names four in place of drawing 128.
 test "no request breaks a rule or panics" with scenarios {
   set_time_limit(10m)
-  request_search.run(play, each(1, 2), set_up_users)
+  request_search.run(play, each(1, 2, 3, 4), set_up_users)
 }
 
 // List what a lower role may use after `except`, so that a route that's added later is refused too.
